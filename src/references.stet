@@ -1,0 +1,151 @@
+// Finds the names of other files inside a text. Every editor has its own format, so this parses
+// none of them. It looks for something that ends like a file name, and reads leftward from there
+// for the longest path that leads to a file. That way a name may have spaces in it.
+import html
+import json
+import system
+import ./names
+import ./paths
+
+pub type Syntax = prose | plain | xml | json
+
+pub data Document { bytes: List<u8>, syntax: Syntax }
+
+pub fn Document.new(file_name: Str, take bytes: List<u8>) -> Document {
+  syntax: Syntax = match names.extension_of(file_name).lower_ascii() {
+    "txt" | "md" => :prose
+    "json" => :json
+    "xmp" | "xml" => :xml
+    else => if bytes.trim_start().starts_with("<") { :xml } else { :plain }
+  }
+
+  Document { bytes, syntax }
+}
+
+// Where a document is. A relative path in it starts from its folder, or else from its home.
+pub data Place { folder: Text, home: Text }
+
+pub type Anchor = folder | home | absolute
+
+// The document's bytes from `start` to `end` name the file at the absolute path `target`.
+pub data Reference { start: Size, end: Size, target: Text, anchor: Anchor, is_url: Bool }
+
+// Linux's limits on a name and a path, allowing for escapes.
+const max_name_bytes = 255 * 3
+const max_path_bytes = 4096
+
+const alphanumerics = ascii_set_where(c => c is 'a'..='z' | 'A'..='Z' | '0'..='9')
+const openers = ascii_set(" \t\r\n\"'`=:;,<>()[]\{}|*")
+const never_in_paths = ascii_set("\t\r\n\"<>|")
+const unicode_openers: List<Text> = ["\u{feff}", "“", "‘", "„", "«", "—", "–"]
+const unicode_closers: List<Text> = ["”", "’", "“", "»", "—", "–", "…"]
+
+// Returns the references in order. They don't overlap.
+pub fn Document.references(self, place: Place, exists: fn(Str) -> Bool) -> List<Reference> {
+  var found = List<Reference>()
+  for dot, byte in @bytes {
+    if byte != '.' { continue }
+    end = @bytes.skip(dot + 1, alphanumerics)
+    if not @bytes[dot + 1..end].any(c => c.is_letter()) or not ends_name(@bytes[end..]) { continue }
+    reference = @longest_reference(end, found, place, exists) else continue
+
+    // The one before was only the beginning of this name, as in "a.tif copy.jpg".
+    if found.last() is some(last) and last.end > reference.start { _ = found.pop() }
+    found.push(reference)
+  }
+
+  found
+}
+
+// A path that begins with ../ counts even if no file is known there, as one outside the archive
+// isn't.
+fn Document.longest_reference(
+  self,
+  end: Size,
+  earlier: [Reference],
+  place: Place,
+  exists: fn(Str) -> Bool,
+) -> Reference? {
+  previous_end = earlier.last()?.end else 0
+  lowest_start = max(earlier.get(earlier.size - 2)?.end else 0, end - max_path_bytes)
+  var known: Reference? = none, unknown: Reference? = none, name_size = 0
+  for start in reverse lowest_start..end {
+    name_size = if @bytes[start] == '/' { 0 } else { name_size + 1 }
+    if never_in_paths.has(@bytes[start]) or name_size > max_name_bytes { break }
+    if not @may_start(start, end, previous_end) { continue }
+
+    readings = @readings(start, end, place)
+    if readings.first_where(reading => exists(reading.target)) is some(reading) {
+      known = reading
+    } else if start >= previous_end and @bytes[start..].starts_with("../") {
+      unknown = readings.first()
+    }
+  }
+
+  known else unknown
+}
+
+fn ends_name(rest: [u8]) -> Bool {
+  next = rest.first() else return true
+  if next == '.' {
+    return not (rest.get(1) is some(after) and alphanumerics.has(after))
+  }
+
+  if next >= 0x80 {
+    return unicode_closers.any(closer => rest.starts_with(closer))
+  }
+
+  next is not '_' | '-' | '/' | '~'
+}
+
+fn Document.may_start(self, start: Size, end: Size, previous_end: Size) -> Bool {
+  before = @bytes[..start]
+  if before.ends_with("file://") { return true }
+  if @bytes[start..].starts_with("//") { return false }
+  last = before.last() else return true
+
+  // A setting such as "copy of a.tif" names a file of its own, even if that's missing.
+  is_quoted_value = @syntax is not :prose and @bytes.get(end) is some('"' | '<')
+  follows_word = last == ' ' and before.get(start - 2) is some(c) and alphanumerics.has(c)
+  if is_quoted_value and follows_word and start - 1 != previous_end { return false }
+
+  openers.has(last) or unicode_openers.any(opener => before.ends_with(opener))
+}
+
+// Returns what these bytes could refer to, with the likeliest first.
+fn Document.readings(self, start: Size, end: Size, place: Place) -> List<Reference> {
+  written = @syntax.unescape(system.decode_file_name(@bytes[start..end])) else return []
+  var spellings = List<(Text, Bool)>()
+  is_file_url = @bytes[..start].ends_with("file://")
+  if not is_file_url { spellings.push((written, false)) }
+  if (is_file_url or written.has('%')) and written.bytes.percent_decode() is some(decoded) {
+    spellings.push((system.decode_file_name(decoded), true))
+  }
+
+  var readings = List<Reference>()
+  for (path, is_url) in spellings {
+    anchors: List<Anchor> = if path.starts_with("/") { [:absolute] } else { [:folder, :home] }
+    for anchor in anchors {
+      target = paths.resolve(place.base(anchor), path)
+      readings.push(Reference { start, end, target, anchor, is_url })
+    }
+  }
+
+  readings
+}
+
+fn Place.base(self, anchor: Anchor) -> Str {
+  match anchor {
+    :folder => @folder
+    :home => @home
+    :absolute => ""
+  }
+}
+
+fn Syntax.unescape(self, take written: Text) -> Text? {
+  match self {
+    :xml => html.unescape_attribute(written)
+    :json => json.try_decode<Text>("\"{written}\"")
+    :prose | :plain => written
+  }
+}

@@ -1,0 +1,88 @@
+const existing: List<Text> = [
+  "/p/roll/a.tif",
+  "/p/roll/b.tif",
+  "/p/roll/Mum & Dad é.tif",
+  "/p/roll/gran's a.tif",
+  "/p/roll/a.tif copy.jpg",
+  "/p/presets/warm.pp3",
+]
+
+const in_roll = Place { folder: "/p/roll", home: "/p/roll" }
+
+fn targets(file_name: Str, text: Str, place: Place = in_roll) -> List<Text> {
+  found = Document(file_name, copy text.bytes).references(place, path => existing.has(path))
+  found.map(reference => reference.target.trim_prefix("/p/roll/"))
+}
+
+test "a name is found however it's set off" {
+  text = each(
+    "a.tif",
+    "Source=a.tif\r\n",
+    `<x DerivedFrom="a.tif"/>`,
+    "<x>a.tif</x>",
+    "src: 'a.tif'",
+    "Gran is in a.tif.",
+    "\u{feff}a.tif",
+    "see “a.tif”",
+    "[gran](./a.tif)",
+    "f=/p/roll/a.tif",
+    "f=../roll/a.tif",
+    "file:///p/roll/a.tif",
+    "f=file:a.tif",
+  )
+  expect targets("x.pp3", text) == ["a.tif"]
+}
+
+test "part of another name isn't a reference" {
+  text = each(
+    "aa.tif",
+    "a.tiff",
+    "a.tif.bak",
+    "a.tif_2",
+    "old-a.tif",
+    "other/a.tif",
+    `C:\scans\a.tif`,
+    "éa.tif",
+    "http://p/roll/a.tif",
+    `f="copy of a.tif"`,
+    "/q/roll/a.tif",
+  )
+  expect targets("x.pp3", text) == []
+}
+
+test "the longest name wins" {
+  expect targets("x.txt", "see gran's a.tif and a.tif copy.jpg, b.tif")
+    == ["gran's a.tif", "a.tif copy.jpg", "b.tif"]
+  expect targets("x.xmp", `f="a.tif b.tif"`) == ["a.tif", "b.tif"]
+}
+
+test "escapes are read" {
+  (file_name, text) = each(
+    ("x.xmp", `<x f="Mum &amp; Dad &#233;.tif"/>`),
+    ("x.json", `{"f": ".\/Mum & Dad \u00e9.tif"}`),
+    ("x.md", "[x](Mum%20%26%20Dad%20%C3%A9.tif)"),
+  )
+  expect targets(file_name, text) == ["Mum & Dad é.tif"]
+}
+
+expect targets("x.pp3", "../../icc/my film.icc a.tif") == ["/icc/my film.icc", "a.tif"]
+expect targets("x.pp3", "a.tif", Place { folder: "/p/roll/edits", home: "/p/roll" }) == ["a.tif"]
+
+table Piece | text: Str {
+  name      | "a.tif"
+  tail      | " copy.jpg"
+  up        | "../"
+  space     | " "
+  quote     | "\""
+  dot       | "."
+  odd       | "%é&\\"
+}
+
+test "references are in order and apart" (pieces: List<Piece>, syntax: Syntax) {
+  bytes = pieces.map(piece => piece.text).join("").into_bytes()
+  var at = 0
+  for reference in Document { bytes, syntax }.references(in_roll, path => existing.has(path)) {
+    expect at <= reference.start < reference.end <= bytes.size
+    at = reference.end
+  }
+}
