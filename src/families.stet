@@ -1,6 +1,7 @@
 // Works out which files are scans, and which scans each other file belongs to.
 import ./names { Name }
 import ./paths
+import ./references { Place, Reference }
 import ./survey { Entry }
 
 // Scans are given by their paths. `named_after` is the owner whose title the companion carries.
@@ -10,7 +11,13 @@ pub type Standing =
   | doubtful(claimants: List<Text>)
   | stray
 
-pub data File { entry: Entry, name: Name, home: Text, standing: Standing = :stray }
+pub data File {
+  entry: Entry,
+  name: Name,
+  home: Text,
+  references: List<Reference> = [],
+  standing: Standing = :stray,
+}
 
 // `files` is keyed by path.
 pub data Archive { top: Text, files: Map<Text, File> }
@@ -27,12 +34,30 @@ pub fn Archive.new(top: Str, take entries: List<Entry>) -> Archive {
     files[path] = File { entry, name: Name(paths.name_of(path)), home }
   }
 
+  known = Set.of(files.keys())
+  for path, edit file in files {
+    document = file.entry.document else continue
+    file.references = document.references(place_of(top, path), target => known.has(target))
+  }
+
   scans = mark_scans(edit files)
-  for _, edit file in files {
-    if file.is_companion() { file.standing = judge(file.namesakes(scans)) }
+  var standings = Map<Text, Standing>()
+  for path, file in files {
+    if not file.is_companion() { continue }
+    standings[path] = judge(file.namesakes(scans), file.mentioned_scans(files))
+  }
+
+  pass_on_claims(edit standings, uses_by_path(files, standings))
+  for path, edit file in files {
+    if standings.swap_remove(path) is some(standing) { file.standing = standing }
   }
 
   Archive { top, files }
+}
+
+pub fn place_of(top: Str, path: Str) -> Place {
+  folder = paths.folder_of(path)
+  Place { folder, home: names.home_of(top, folder) }
 }
 
 // Returns the scans, by home and title.
@@ -77,10 +102,100 @@ fn File.namesakes(self, scans: Map<Key, List<Text>>) -> List<Text> {
   if spelled.is_empty() { same_title } else { spelled }
 }
 
-fn judge(namesakes: [Text]) -> Standing {
-  match namesakes {
-    [] => :stray
-    [scan] => :owned([scan], scan)
-    else => :doubtful(namesakes)
+fn File.mentioned_scans(self, files: Map<Text, File>) -> List<Text> {
+  targets = Set.of(@references.map(reference => reference.target)).keys()
+  targets.filter(target => files.get(target)?.standing is some(:scan))
+}
+
+// Weighs what a companion's name says against what its text says.
+fn judge(namesakes: [Text], mentioned: [Text]) -> Standing {
+  // No scan that has a claim is overlooked.
+  claim every scan in mentioned { result.claimants().has(scan) }
+  claim if mentioned.is_empty() {
+    every scan in namesakes { result.claimants().has(scan) }
   }
+
+  // A name that fits two scans, or that the text contradicts, gives the file to neither.
+  claim (result is :doubtful(_))
+    == if mentioned.is_empty() {
+      namesakes.size > 1
+    } else {
+      not namesakes.is_empty() and not namesakes.any(scan => mentioned.has(scan))
+    }
+
+  if mentioned.is_empty() {
+    return match namesakes {
+      [] => :stray
+      [scan] => :owned([scan], scan)
+      else => :doubtful(namesakes)
+    }
+  }
+
+  if namesakes.is_empty() { return :owned(mentioned, none) }
+  match namesakes.filter(scan => mentioned.has(scan)) {
+    [] => :doubtful(namesakes + mentioned)
+    [scan] => :owned(mentioned, scan)
+    else => :owned(mentioned, none)
+  }
+}
+
+pub fn Standing.claimants(self) -> [Text] {
+  match self {
+    :owned(scans, _) | :doubtful(scans) => scans
+    :scan | :stray => []
+  }
+}
+
+// Returns the companions that each companion uses, as settings use a preset or a mask. A catalog of
+// several frames doesn't use the files that have a frame already, or all would share everything.
+fn uses_by_path(files: Map<Text, File>, standings: Map<Text, Standing>) -> Map<Text, List<Text>> {
+  var used = Map<Text, List<Text>>()
+  for path, standing in standings {
+    file = files.get(path) else panic("a standing has no file")
+    is_catalog = standing is :owned(owners, none) and owners.size > 1
+    for reference in file.references {
+      target = standings.get(reference.target) else continue
+      if target is :stray or not is_catalog { used.get_or_insert(path, []).push(reference.target) }
+    }
+  }
+
+  used
+}
+
+// A scan also claims whatever its companions use, however indirectly. A file that's only reached
+// through a doubtful one is doubtful too.
+fn pass_on_claims(edit standings: Map<Text, Standing>, used: Map<Text, List<Text>>) {
+  var claimed_by_scan = Map<Text, List<Text>>(), owned = List<Text>(), doubtful = Set<Text>()
+  for path, standing in standings {
+    for scan in standing.claimants() { claimed_by_scan.get_or_insert(scan, []).push(path) }
+    if standing is :owned(_, _) { owned.push(path) }
+    if standing is :doubtful(_) { _ = doubtful.add(path) }
+  }
+
+  var claimants_by_path = Map<Text, List<Text>>()
+  for scan, claimed in claimed_by_scan {
+    for path in reachable(claimed, used, Set()) {
+      claimants_by_path.get_or_insert(path, []).push(scan)
+    }
+  }
+
+  certain = reachable(owned, used, doubtful)
+  for path, claimants in claimants_by_path {
+    named_after: Text? = if standings.get(path) is some(:owned(_, scan)) { scan } else { none }
+    standings[path] = if certain.has(path) {
+      :owned(claimants.sorted(), named_after)
+    } else {
+      :doubtful(claimants.sorted())
+    }
+  }
+}
+
+fn reachable(starts: [Text], used: Map<Text, List<Text>>, barred: Set<Text>) -> Set<Text> {
+  var reached = Set<Text>(), waiting: List<Text> = starts
+  while waiting.pop() is some(path) {
+    if barred.has(path) or not reached.add(path) { continue }
+    if used.get(path) is some(targets) { waiting.extend(targets) }
+  }
+
+  reached
 }

@@ -47,6 +47,62 @@ test "strays and doubtful companions are listed" with scenarios {
   )
 }
 
+test "references tie files to frames, and may share them" with scenarios {
+  with_files(
+    [
+      ("a.tif", ""),
+      ("a.pp3", "Preset=presets/warm.pp3\nMask=masks/sky.png"),
+      ("a_print.jpg", ""),
+      ("b.tif", ""),
+      ("b.pp3", "Preset=presets/warm.pp3"),
+      ("evening.nlp", "source = b.tif"),
+      ("masks/sky.png", ""),
+      ("presets/warm.pp3", "Profile=film.icc"),
+      ("presets/film.icc", "\0 a.tif"),
+      ("roll.txt", "Gran is in a.tif and b.tif. I printed a_print.jpg."),
+    ],
+    () => expect_output("list", [
+      "a.tif",
+      "  a.pp3",
+      "  a_print.jpg",
+      "  masks/sky.png",
+      "  presets/film.icc (shared)",
+      "  presets/warm.pp3 (shared)",
+      "  roll.txt (shared)",
+      "b.tif",
+      "  b.pp3",
+      "  evening.nlp",
+      "  presets/film.icc (shared)",
+      "  presets/warm.pp3 (shared)",
+      "  roll.txt (shared)",
+    ]),
+  )
+}
+
+test "a reference can settle a doubt, or raise one" with scenarios {
+  with_files(
+    [
+      ("a.tif", ""),
+      ("a.dng", ""),
+      ("a.xmp", `<x from="a.dng"/>`),
+      ("b.tif", ""),
+      ("b.xmp", `<x from="a.tif" curve="steep.acv"/>`),
+      ("steep.acv", ""),
+      ("one.ini", "two.ini"),
+      ("two.ini", "one.ini"),
+    ],
+    () => {
+      expect_output("list", ["a.dng", "  a.xmp", "a.tif", "b.tif"])
+      expect_output("check", [
+        "doubtful b.xmp: a.tif or b.tif",
+        "stray one.ini",
+        "doubtful steep.acv: a.tif or b.tif",
+        "stray two.ini",
+      ])
+    },
+  )
+}
+
 test "a wrong command line exits with 2, and a missing archive with 1" with scenarios {
   with_names([], () => {
     expect run_command("sort").exit_code == 2

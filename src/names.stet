@@ -62,7 +62,7 @@ pub fn Name.new(file_name: Str) -> Name {
 // Returns what follows the last dot, or "" if there's no dot.
 pub fn extension_of(file_name: Str) -> Str { file_name.cut_last('.').1 else "" }
 
-fn format_of(extension: Str) -> Format {
+pub fn format_of(extension: Str) -> Format {
   if master_formats.has(extension) { return :master }
   if export_formats.has(extension) { :export } else { :other }
 }

@@ -19,7 +19,7 @@ pub fn families(archive: Archive) -> Text {
     :owned(owners, _) = file.standing else continue
     for owner in owners {
       edit lines = lines_by_scan.get(owner) else continue
-      lines.add("  {shown(archive.top, path)}\n")
+      lines.add("  {shown(archive.top, path)}{if owners.size > 1 { " (shared)" } else { "" }}\n")
     }
   }
 

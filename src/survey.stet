@@ -1,7 +1,9 @@
 // Reads what's in an archive from the disk.
 import io
 import system { FileTime }
+import ./names
 import ./paths
+import ./references { Document }
 
 // Tells whether a file has changed. It has no inode, since a FAT stick doesn't keep those.
 pub data Stamp { size: Int, modified: FileTime }
@@ -11,7 +13,8 @@ pub fn Stamp.of(stat: io.Stat) -> Stamp { Stamp { size: stat.size, modified: sta
 // A link, a pipe or a device is `special`. It's never opened, followed or moved.
 pub type Kind = file | folder | special
 
-pub data Entry { path: Text, kind: Kind, stamp: Stamp }
+// Only a text file has a `document`.
+pub data Entry { path: Text, kind: Kind, stamp: Stamp, document: Document? }
 
 // An open folder, and its absolute path.
 pub data Root { folder: io.Folder, top: Text }
@@ -31,7 +34,23 @@ pub fn Root.entries(self) -> List<Entry> {
       else => :special
     },
     stamp: Stamp.of(entry.stat),
+    document: if entry.stat.kind is :file { @document(entry.name) } else { none },
   })
+}
+
+// These may look like text, but would be damaged if a name in them changed its length.
+const page_formats: List<Text> = ["pdf", "ps", "eps", "rtf"]
+
+// Settings have many extensions, so a file is taken for text if it has no zero byte.
+fn Root.document(self, path: Str) -> Document? {
+  file_name = paths.name_of(path).lower_ascii()
+  extension = names.extension_of(file_name)
+  if names.format_of(extension) is not :other or page_formats.has(extension) { return none }
+
+  file = @folder.open(path)
+  if file.read_exact(0, 4096) is some(start) and start.has(0) { return none }
+  bytes = file.read_all()
+  if bytes.has(0) { none } else { Document(file_name, bytes) }
 }
 
 fn is_visible(path: Str) -> Bool {
