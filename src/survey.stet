@@ -23,6 +23,11 @@ pub fn Root.open(path: Path) -> Root {
   Root { folder: io.Folder.open_to_edit(path), top: paths.resolve("", io.real_path(path)) }
 }
 
+// Returns an absolute path as `folder` takes it.
+pub fn Root.inside(self, path: Str) -> Text {
+  paths.below(@top, path) else panic("the path is outside the open folder")
+}
+
 // Anything that can't be read fails the survey, since it might show that a companion is shared.
 pub fn Root.entries(self) -> List<Entry> {
   found = @folder.walk(enter: is_visible).filter(entry => is_visible(entry.name))

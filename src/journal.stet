@@ -1,0 +1,252 @@
+// Changes several files completely or not at all. A change has three stages, and a journal file at
+// the top of the archive tells the next run which one was reached.
+//
+// 1. Gathering. New contents are written under hidden names, and the originals take hidden names.
+// 2. Placing. The hidden files take their final names.
+// 3. Done. The originals that new contents have replaced are removed.
+//
+// Until it's done, a change is undone backward. Every rename has a hidden name at one end, which
+// nobody else uses, so whether that name exists shows whether the rename has happened.
+import file_details
+import io
+import json { Json }
+import tasks
+import ./paths
+import ./refusal { Refusal }
+import ./survey { Root, Stamp }
+
+// Paths are absolute. `seen` is the file as it was surveyed, and `contents` replace its own.
+pub data Step { from: Text, to: Text, seen: Stamp, contents: List<u8>? = none }
+
+pub data Change { steps: List<Step>, keeps_originals: Bool }
+
+// A change could be neither finished nor put back yet. Its journal stays for the next run.
+pub data Unsettled { cause: Text }
+
+pub type Recovery = nothing_pending | put_back | finished
+
+const draft_file = ".negatives-draft"
+const gathering_file = ".negatives-gathering"
+const placing_file = ".negatives-placing"
+const done_file = ".negatives-done"
+
+// Paths are relative to the journal's folder, so the disk may be mounted elsewhere next time.
+data Journal { id: u32, new_folders: List<Text>, items: List<Item> }
+
+Journal is Json { is_saved = true }
+
+// A copy has no `from`. A fresh item arrives as a newly written file, which `written` describes
+// once it's there. Any other arrives as the original itself.
+data Item { from: Text?, to: Text, is_fresh: Bool, written: Stamp? = none }
+
+fn Journal.hidden(self, beside: Str, role: Str, index: Int) -> Text {
+  "{beside[..beside.size - paths.name_of(beside).size]}.negatives-{@id}-{role}-{index}"
+}
+
+fn Journal.lifted(self, index: Int, from: Str) -> Text { @hidden(from, "old", index) }
+
+fn Journal.arriving(self, index: Int, item: Item) -> Text {
+  if item.from is some(from) and not item.is_fresh { return @lifted(index, from) }
+  @hidden(item.to, "new", index)
+}
+
+// The files come from `source`, which is `root` itself unless they're copied. The caller holds the
+// locks, and has called `recover`.
+pub fn carry_out(source: Root, root: Root, change: Change) {
+  // Only a rename can tell for sure that two folders are on different mounts.
+  attempt(source, root, change, crosses_disks: false) catch io.Error { reason: :cross_device, .. } {
+    attempt(source, root, change, crosses_disks: true)
+  }
+}
+
+fn attempt(source: Root, root: Root, change: Change, crosses_disks: Bool) {
+  var journal = Journal(root, change, crosses_disks)
+  {
+    journal.gather(source, root, change)
+    journal.place(root.folder)
+  } catch e {
+    if recover(root.folder) is not :finished { fail e }
+    return
+  }
+
+  tasks.uncanceled(forever, () => journal.finish(root.folder)) catch e {
+    Log.line("negatives: the change is made, but the next command will have to tidy up: {e}")
+  }
+}
+
+fn Journal.new(root: Root, change: Change, crosses_disks: Bool) -> Journal {
+  var new_folders = List<Text>(), items = List<Item>()
+  for step in change.steps {
+    to = root.inside(step.to)
+    for at, byte in to.bytes {
+      if byte == '/' and not root.folder.exists(to[..at]) { _ = new_folders.push_unique(to[..at]) }
+    }
+
+    must_copy = crosses_disks and paths.folder_of(step.from) != paths.folder_of(step.to)
+    items.push(Item {
+      from: if change.keeps_originals { none } else { root.inside(step.from) },
+      to,
+      is_fresh: change.keeps_originals or must_copy or step.contents is not none,
+    })
+  }
+
+  Journal { id: u32(Random.below(1 << 32)), new_folders, items }
+}
+
+fn Journal.gather(edit self, source: Root, root: Root, change: Change) {
+  for step in change.steps { ensure_unchanged(source, source.inside(step.from), step) }
+  @save(root.folder, gathering_file)
+  for folder in @new_folders { root.folder.make_folders(folder) }
+  for index, step in change.steps {
+    if not @items[index].is_fresh { continue }
+    @items[index].written = write_fresh(source, step, root.folder, @arriving(index, @items[index]))
+    ensure_unchanged(source, source.inside(step.from), step)
+  }
+
+  for index, step in change.steps {
+    from = @items[index].from else continue
+    root.folder.rename_new(from, @lifted(index, from))
+
+    // No editor can open it under this name, so no later edit can be lost with it.
+    ensure_unchanged(root, @lifted(index, from), step)
+  }
+}
+
+fn ensure_unchanged(root: Root, path: Str, step: Step) {
+  if root.folder.is_open_for_writing(path) == true {
+    fail Refusal("another program is writing {root.inside(step.from)}")
+  }
+
+  if root.folder.stat(path).map(stat => Stamp.of(stat)) != step.seen {
+    fail Refusal("another program has just changed {root.inside(step.from)}")
+  }
+}
+
+// The new file has the original's permissions and attributes, and a plain copy has its date too.
+fn write_fresh(source: Root, step: Step, folder: io.Folder, path: Str) -> Stamp {
+  original = source.inside(step.from)
+  file = folder.create_new(path, replacing: original, replacing_in: source.folder)
+  if step.contents is some(contents) {
+    file.add(contents)
+  } else {
+    source.folder.open(original).read_with(chunk => file.add(chunk))
+
+    // Some network disks don't let their users set dates.
+    file_details.set_metadata(file, modified: step.seen.modified) catch io.Error {
+      reason: :denied | :unsupported,
+      ..,
+    } {}
+  }
+
+  file.sync()
+  file.close()
+  folder.sync(paths.folder_of(path))
+  Stamp.of(folder.stat(path) else fail folder.error(path, :missing))
+}
+
+fn Journal.place(self, folder: io.Folder) {
+  @save(folder, placing_file)
+  for index, item in @items { folder.rename_new(@arriving(index, item), item.to) }
+  folder.rename_new(placing_file, done_file)
+}
+
+fn Journal.save(self, folder: io.Folder, name: Str) {
+  file = folder.create_new(draft_file, replacing: none)
+  file.add(json.encode(self))
+  file.sync()
+  file.close()
+  folder.rename_new(draft_file, name)
+}
+
+// Settles the change that was interrupted here, if any. It writes no data, so it works on a full
+// disk, and it can be interrupted itself.
+pub fn recover(folder: io.Folder) -> Recovery {
+  tasks.uncanceled(forever, () => settle(folder)) catch e { fail Unsettled { cause: "{e}" } }
+}
+
+fn settle(folder: io.Folder) -> Recovery {
+  if folder.exists(draft_file) { folder.remove(draft_file) }
+  if load(folder, done_file) is some(journal) {
+    journal.finish(folder)
+    return :finished
+  }
+
+  if load(folder, placing_file) is some(journal) { journal.undo_placing(folder) }
+  journal = load(folder, gathering_file) else return :nothing_pending
+  journal.undo_gathering(folder)
+  :put_back
+}
+
+// A run that was killed may not have synced its last change, so this syncs before relying on it.
+fn load(folder: io.Folder, name: Str) -> Journal? {
+  saved = folder.read(name) catch io.Error { reason: :missing, .. } { return none }
+  folder.sync()
+  json.decode_saved<Journal>(saved) catch _ { fail folder.error(name, :invalid) }
+}
+
+fn Journal.finish(self, folder: io.Folder) {
+  for index, item in @items {
+    if item.is_fresh and item.from is some(from) { folder.remove(@lifted(index, from)) }
+  }
+
+  for name in [gathering_file, placing_file, done_file] { folder.remove(name) }
+}
+
+fn Journal.undo_placing(self, folder: io.Folder) {
+  for index, item in @items {
+    hidden = @arriving(index, item)
+    drop_second_name(folder, hidden, item.to)
+    if folder.exists(hidden) {
+      folder.sync(paths.folder_of(hidden))
+    } else if folder.stat(item.to) is some(stat) {
+      is_edited = item.written is some(written) and written != Stamp.of(stat)
+      if is_edited { keep_edited(folder, item.to) } else { folder.rename_new(item.to, hidden) }
+    } else if not item.is_fresh {
+      Log.line("negatives: {item.to} is no longer there, so it isn't put back")
+    }
+
+    folder.sync(paths.folder_of(item.to))
+  }
+
+  folder.remove(placing_file)
+}
+
+// The new file would be removed, but someone has worked on it since the change was interrupted.
+fn keep_edited(folder: io.Folder, path: Str) {
+  var kept = "{path}.edited"
+  while folder.exists(kept) { kept.add(".edited") }
+  folder.rename_new(path, kept)
+  Log.line("negatives: {path} was edited meanwhile, so that version is kept as {kept}")
+}
+
+fn Journal.undo_gathering(self, folder: io.Folder) {
+  for index, item in @items {
+    if item.is_fresh and folder.exists(@arriving(index, item)) {
+      folder.remove(@arriving(index, item))
+    }
+
+    folder.sync(paths.folder_of(item.to))
+    from = item.from else continue
+    hidden = @lifted(index, from)
+    drop_second_name(folder, hidden, from)
+    if folder.exists(hidden) { folder.rename_new(hidden, from) }
+    folder.sync(paths.folder_of(from))
+  }
+
+  for new_folder in reverse @new_folders {
+    _ = folder.remove_folder_if_empty(new_folder)
+    folder.sync(paths.folder_of(new_folder))
+  }
+
+  folder.remove(gathering_file)
+}
+
+// On some disks, a rename that's interrupted leaves the file with both names.
+fn drop_second_name(folder: io.Folder, hidden: Str, visible: Str) {
+  first = folder.stat(hidden) else return
+  second = folder.stat(visible) else return
+  if first.is_same_file(second) {
+    folder.sync(paths.folder_of(visible))
+    folder.remove(hidden)
+  }
+}
