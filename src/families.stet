@@ -1,4 +1,5 @@
 // Works out which files are scans, and which scans each other file belongs to.
+import printf
 import ./names { Name }
 import ./paths
 import ./references { Place, Reference }
@@ -53,6 +54,15 @@ pub fn Archive.new(top: Str, take entries: List<Entry>) -> Archive {
   }
 
   Archive { top, files }
+}
+
+pub fn Archive.file(self, path: Str) -> read File {
+  @files.get(path) else panic("the path didn't come from this archive")
+}
+
+// Returns a path as the archive's owner would write it, and safe to show in a terminal.
+pub fn Archive.shown(self, path: Str) -> Text {
+  printf.replace_control_chars(paths.below(@top, path) else path)
 }
 
 pub fn place_of(top: Str, path: Str) -> Place {

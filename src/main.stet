@@ -1,7 +1,11 @@
 import cli
 import io
-import ./families { Archive }
-import ./report
+import system
+import ./commands
+import ./journal { Unsettled }
+import ./paths
+import ./plan { Request }
+import ./refusal { Refusal }
 import ./survey { Root }
 
 // Moves, copies or discards a scan together with its edits, notes and print files.
@@ -11,24 +15,57 @@ data Options {
 }
 
 type Command =
-  | list   // show each scan with its companions
+  | list  // show each scan with its companions
   | check  // show stray companions, and those that two scans could both claim
+  | move(scan: cli.File, folder: cli.File)  // file a frame in another folder
 
 Options is cli.Cli { archive as "-a --archive FOLDER", command as "COMMAND" }
 
 // Returns what to print.
 fn run(options: Options) -> Text {
   root = Root.open(options.archive?.path() else ".")
-  archive = Archive(root.top, root.entries())
   match options.command {
-    :list => report.families(archive)
-    :check => report.loose_ends(archive)
+    :list => commands.list(root)
+    :check => commands.check(root)
+    :move(scan, folder) => commands.change(root, Request {
+      action: :move,
+      scan: locate(scan, options, root),
+      folder: locate(folder, options, root),
+    })
   }
+}
+
+fn real_path(path: Path) -> Text { paths.resolve("", io.real_path(path)) }
+
+// Returns the absolute path of an operand. It may be missing: a folder may be new, and a scan may
+// be hidden by a change that's under way or was interrupted.
+fn locate(operand: cli.File, options: Options, root: Root) -> Text {
+  real_path(operand.path()) catch io.Error { reason: :missing, .. } {
+    // The archive may have been named through a link, and then the operand probably was too.
+    current = real_path(".")
+    as_typed = paths.resolve(current, operand.text())
+    top_as_typed = paths.resolve(current, options.archive?.text() else ".")
+    paths.resolve(root.top, paths.below(top_as_typed, as_typed) else as_typed)
+  }
+}
+
+fn complain(exit_code: u8, message: Str) -> u8 {
+  io.report(exit_code, "negatives: {system.unquoted_line(message)}")
 }
 
 fn main() -> u8 {
   options = cli.read<Options>("negatives") catch e { return cli.report(e) }
-  output = run(options) catch e { return io.report(1, "negatives: {e}") }
-  io.with_stdout(add => add(output)) catch e { return io.report(1, "negatives: {e}") }
+  output = run(options) catch e {
+    return match e {
+      Refusal(refusal) => complain(1, refusal.message)
+      io.Error(error) => complain(1, "{error}")
+      Unsettled(unsettled) => complain(
+        3,
+        "a change is unfinished, and the next command will settle it once this is mended: {unsettled.cause}",
+      )
+    }
+  }
+
+  io.with_stdout(add => add(output)) catch e { return complain(4, "the output was lost: {e}") }
   0
 }

@@ -1,5 +1,8 @@
 // These tests run the real main on a simulated machine, whose current folder is /here.
-import server/scenarios { CommandResult, run_command }
+import server/scenarios {
+  CommandResult, check_all_or_nothing, check_concurrent, main_host, read_file, run_command,
+  write_file,
+}
 
 fn with_files(files: [(Str, [u8])], scene: fn()) {
   scenarios.run(main, autostart: false, files: files, scene)
@@ -13,6 +16,19 @@ fn with_names(file_names: [Str], scene: fn()) {
 
 fn expect_output(arguments: Str, lines: [Str]) {
   expect run_command(arguments) == CommandResult { stdout: lines.map(line => "{line}\n").join("") }
+}
+
+// Every file on the disk, hidden ones too.
+fn disk_contents() -> List<(Text, List<u8>)> {
+  main_host().edit_disk(disk => disk.files.map((path, bytes) => (copy path, copy bytes)).sorted())
+}
+
+fn expect_files(expected: [Text]) { expect disk_contents().map(file => copy file.0) == expected }
+
+fn expect_refusal(arguments: Str, message: Str) {
+  before = disk_contents()
+  expect run_command(arguments) == CommandResult { exit_code: 1, stderr: "negatives: {message}\n" }
+  expect disk_contents() == before
 }
 
 test "companions are found by their names" with scenarios {
@@ -109,4 +125,76 @@ test "a wrong command line exits with 2, and a missing archive with 1" with scen
     expect run_command("-a gone list")
       == CommandResult { exit_code: 1, stderr: "negatives: \"gone\": no such file or folder\n" }
   })
+}
+
+test "a family moves together, and a doubtful companion stays" with scenarios {
+  with_names(["in/a.tif", "in/a.dng", "in/a.tif.pp3", "in/a.xmp", "in/prints/a.tif.jpg"], () => {
+    expect_output("move in/a.tif 1962/june/", [
+      "in/a.tif -> 1962/june/a.tif",
+      "in/a.tif.pp3 -> 1962/june/a.tif.pp3",
+      "in/prints/a.tif.jpg -> 1962/june/prints/a.tif.jpg",
+      "in/a.xmp stays (doubtful)",
+    ])
+    expect_files([
+      "1962/june/a.tif", "1962/june/a.tif.pp3", "1962/june/prints/a.tif.jpg", "in/a.dng",
+      "in/a.xmp",
+    ])
+    expect read_file("1962/june/a.tif") == "\0in/a.tif"
+    expect_output("move in/a.dng in", ["in/a.dng is already there"])
+  })
+}
+
+test "a move that makes no sense is refused" with scenarios {
+  with_names(["in/a.tif", "in/a.xmp", "out/b.tif"], () => {
+    expect_refusal("move in/a.xmp out", "in/a.xmp isn't a scan")
+    expect_refusal("move in out", "/here/in isn't a file in the archive")
+    expect_refusal("move in/a.tif out/prints", "out/prints isn't a folder for scans")
+    expect_refusal("move in/a.tif .hidden/x", ".hidden/x isn't a folder for scans")
+    expect_refusal(
+      "-a in move in/a.tif out",
+      "/here/out is outside the archive; name a folder above both with --archive",
+    )
+    expect_refusal("move in/a.tif out/b.tif", "out/b.tif isn't a folder for scans")
+  })
+}
+
+test "an unfinished change of another archive's stops every command" with scenarios {
+  with_names(
+    ["in/a.xmp", "in/.negatives-7-old-0"],
+    () => expect_refusal(
+      "check",
+      "in/.negatives-7-old-0 belongs to an unfinished change; run a command in the archive where it began",
+    ),
+  )
+}
+
+const roll: List<(Text, Text)> = [
+  ("in/a.tif", "scan a"),
+  ("in/a.xmp", `<x from="a.tif" preset="warm.pp3"/>`),
+  ("in/b.tif", "scan b"),
+  ("in/b.xmp", `<x from="b.tif" preset="warm.pp3"/>`),
+  ("in/prints/a.jpg", "print"),
+  ("in/roll.txt", "Gran is in a.tif and b.tif."),
+  ("in/warm.pp3", "warmth=3"),
+]
+
+fn with_roll(scene: fn()) {
+  with_files([], () => {
+    for (path, text) in roll { write_file(path, text) }
+    scene()
+  })
+}
+
+table Writing | arguments: Str {
+  move_a      | "move in/a.tif 1962"
+  move_b      | "move in/b.tif 1962"
+}
+
+test "whatever fails, a family is all in the old place or all in the new" with scenarios {
+  with_roll(() => check_all_or_nothing("move in/a.tif 1962", reads: ["list", "check"]))
+}
+
+test "two commands at once act as if one ran after the other" (first: Writing, second: Writing)
+    with scenarios {
+  with_roll(() => check_concurrent(first.arguments, second.arguments))
 }

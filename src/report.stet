@@ -1,25 +1,20 @@
 // The text that the commands print.
-import printf
 import ./families { Archive }
-import ./paths
-
-// Returns a path as the archive's owner would write it, and safe to show in a terminal.
-pub fn shown(top: Str, path: Str) -> Text {
-  printf.replace_control_chars(paths.below(top, path) else path)
-}
+import ./journal { Change }
+import ./plan { Request }
 
 // Each scan, with its companions indented below it.
 pub fn families(archive: Archive) -> Text {
   var lines_by_scan = Map<Text, Text>()
   for path, file in archive.files {
-    if file.standing is :scan { lines_by_scan[path] = "{shown(archive.top, path)}\n" }
+    if file.standing is :scan { lines_by_scan[path] = "{archive.shown(path)}\n" }
   }
 
   for path, file in archive.files {
     :owned(owners, _) = file.standing else continue
     for owner in owners {
       edit lines = lines_by_scan.get(owner) else continue
-      lines.add("  {shown(archive.top, path)}{if owners.size > 1 { " (shared)" } else { "" }}\n")
+      lines.add("  {archive.shown(path)}{if owners.size > 1 { " (shared)" } else { "" }}\n")
     }
   }
 
@@ -31,13 +26,32 @@ pub fn loose_ends(archive: Archive) -> Text {
   var lines = ""
   for path, file in archive.files {
     match file.standing {
-      :stray => lines.add("stray {shown(archive.top, path)}\n")
+      :stray => lines.add("stray {archive.shown(path)}\n")
       :doubtful(claimants) => {
-        choices = claimants.map(scan => shown(archive.top, scan)).join(" or ")
-        lines.add("doubtful {shown(archive.top, path)}: {choices}\n")
+        choices = claimants.map(scan => archive.shown(scan)).join(" or ")
+        lines.add("doubtful {archive.shown(path)}: {choices}\n")
       }
       :scan | :owned(_, _) => {}
     }
+  }
+
+  lines
+}
+
+// What happens to each file that the frame has a claim on.
+pub fn change(archive: Archive, request: Request, made: Change) -> Text {
+  if made.steps.is_empty() { return "{archive.shown(request.scan)} is already there\n" }
+
+  var lines = "", going = Set<Text>()
+  for step in made.steps {
+    lines.add("{archive.shown(step.from)} -> {archive.shown(step.to)}\n")
+    _ = going.add(step.from)
+  }
+
+  for path, file in archive.files {
+    if going.has(path) or not file.standing.claimants().has(request.scan) { continue }
+    reason = if file.standing is :doubtful(_) { "doubtful" } else { "shared" }
+    lines.add("{archive.shown(path)} stays ({reason})\n")
   }
 
   lines

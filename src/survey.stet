@@ -4,6 +4,7 @@ import system { FileTime }
 import ./names
 import ./paths
 import ./references { Document }
+import ./refusal { Refusal }
 
 // Tells whether a file has changed. It has no inode, since a FAT stick doesn't keep those.
 pub data Stamp { size: Int, modified: FileTime }
@@ -30,8 +31,17 @@ pub fn Root.inside(self, path: Str) -> Text {
 
 // Anything that can't be read fails the survey, since it might show that a companion is shared.
 pub fn Root.entries(self) -> List<Entry> {
-  found = @folder.walk(enter: is_visible).filter(entry => is_visible(entry.name))
-  found.map(entry => Entry {
+  found = @folder.walk(enter: is_surveyed)
+
+  // Another journal's files are hidden, so some family here would look incomplete.
+  if found.first_where(entry => paths.name_of(entry.name).starts_with(".negatives-"))
+      is some(hidden) {
+    fail Refusal(
+      "{hidden.name} belongs to an unfinished change; run a command in the archive where it began"
+    )
+  }
+
+  found.filter(entry => is_surveyed(entry.name)).map(entry => Entry {
     path: "{@top}/{entry.name}",
     kind: match entry.stat.kind {
       :file => :file
@@ -58,6 +68,7 @@ fn Root.document(self, path: Str) -> Document? {
   if bytes.has(0) { none } else { Document(file_name, bytes) }
 }
 
-fn is_visible(path: Str) -> Bool {
-  path != "lost+found" and not paths.name_of(path).starts_with(".")
+// Takes a path below the top of the archive.
+pub fn is_surveyed(path: Str) -> Bool {
+  path.cut('/').0 != "lost+found" and not path.split('/').any(name => name.starts_with("."))
 }

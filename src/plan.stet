@@ -1,0 +1,46 @@
+// Turns a command into the change that carries it out, without touching the disk.
+import ./families { Archive, File }
+import ./journal { Change, Step }
+import ./names
+import ./paths
+import ./refusal { Refusal }
+import ./survey
+import ./travel { Action }
+
+// The paths are absolute.
+pub data Request { action: Action, scan: Text, folder: Text }
+
+pub fn change_for(archive: Archive, request: Request) -> Change {
+  scan = scan_at(archive, request.scan)
+  ensure_scans_belong_in(archive, request.folder)
+  if request.folder == scan.home { return Change { steps: [], keeps_originals: false } }
+
+  members = [request.scan] + travel.companions(archive, request.scan, request.action)
+  steps = members.map(path => {
+    member = archive.file(path)
+    Step { from: path, to: new_path(member, request), seen: member.entry.stamp }
+  })
+
+  Change { steps, keeps_originals: false }
+}
+
+fn scan_at(archive: Archive, path: Str) -> read File {
+  file = archive.files.get(path) else fail Refusal("{path} isn't a file in the archive")
+  if file.standing is not :scan { fail Refusal("{archive.shown(path)} isn't a scan") }
+  file
+}
+
+// In a hidden folder or a companion folder, the scan would no longer be found as one.
+fn ensure_scans_belong_in(archive: Archive, folder: Str) {
+  inside = paths.below(archive.top, folder)
+    else fail Refusal("{folder} is outside the archive; name a folder above both with --archive")
+  is_for_scans = survey.is_surveyed(inside) and names.home_of(archive.top, folder) == folder
+  if not is_for_scans or archive.files.has(folder) {
+    fail Refusal("{inside} isn't a folder for scans")
+  }
+}
+
+// A file in a companion folder, such as prints, goes to one of the same name beside the scan.
+fn new_path(member: File, request: Request) -> Text {
+  "{request.folder}{member.entry.path[member.home.size..]}"
+}

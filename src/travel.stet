@@ -1,0 +1,36 @@
+// Decides which companions go with a frame.
+import ./families { Archive, Standing }
+
+pub type Action = move
+
+fn travels(standing: Standing, scan: Str, action: Action) -> Bool {
+  :owned(owners, named_after) = standing else return false
+  if not owners.has(scan) { return false }
+
+  is_shared = owners.any(owner => owner != scan)
+  match action {
+    :move => not is_shared or named_after == scan
+  }
+}
+
+// Returns the paths of the companions that go with the scan.
+pub fn companions(archive: Archive, scan: Str, action: Action) -> List<Text> {
+  // Only this frame's certain companions go, so no doubtful one, stray or other scan does.
+  claim every path in result {
+    archive.files.get(path) is some(file)
+      and file.standing is :owned(owners, _)
+      and owners.has(scan)
+  }
+
+  // A companion of this frame alone is never left behind.
+  claim every path, file in archive.files {
+    if file.standing is :owned([owner], _) and owner == scan { result.has(path) }
+  }
+
+  var going = List<Text>()
+  for path, file in archive.files {
+    if travels(file.standing, scan, action) { going.push(path) }
+  }
+
+  going
+}
