@@ -21,15 +21,19 @@ pub data File {
 }
 
 // `files` is keyed by path.
-pub data Archive { top: Text, files: Map<Text, File> }
+pub data Archive { top: Text, files: Map<Text, File>, folders: Set<Text> }
 
 // A home folder and a title.
-type Key = (Text, Text)
+pub type Key = (Text, Text)
 
 pub fn Archive.new(top: Str, take entries: List<Entry>) -> Archive {
-  var files = Map<Text, File>()
+  var files = Map<Text, File>(), folders = Set<Text>()
   for entry in take entries {
-    if entry.kind is :folder { continue }
+    if entry.kind is :folder {
+      _ = folders.add(entry.path)
+      continue
+    }
+
     path = copy entry.path
     home = names.home_of(top, paths.folder_of(path))
     files[path] = File { entry, name: Name(paths.name_of(path)), home }
@@ -53,7 +57,7 @@ pub fn Archive.new(top: Str, take entries: List<Entry>) -> Archive {
     if standings.swap_remove(path) is some(standing) { file.standing = standing }
   }
 
-  Archive { top, files }
+  Archive { top, files, folders }
 }
 
 pub fn Archive.file(self, path: Str) -> read File {
@@ -92,9 +96,9 @@ fn mark_scans(edit files: Map<Text, File>) -> Map<Key, List<Text>> {
   scans
 }
 
-fn File.key(self) -> Key { (@home, @name.title) }
+pub fn File.key(self) -> Key { (@home, @name.title) }
 
-fn File.short_key(self) -> Key? { (@home, try @name.short_title) }
+pub fn File.short_key(self) -> Key? { (@home, try @name.short_title) }
 
 fn File.may_be_scan(self) -> Bool {
   is_picture = @entry.kind is :file and @name.format is not :other

@@ -144,6 +144,43 @@ test "a family moves together, and a doubtful companion stays" with scenarios {
   })
 }
 
+test "one name that's taken gives every member the same suffix" with scenarios {
+  in_the_way =
+    each("a.tif", "A.DNG", "a.xmp", "a_notes.txt", "a_8x10.jpg", "prints/a.png", "a.tif/x")
+  with_names(
+    ["in/a.tif", "in/a.tif.xmp", "in/prints/a_crop.jpg", "out/{in_the_way}", "out/a-2.txt"],
+    () => {
+      expect_output("move in/a.tif out", [
+        "in/a.tif -> out/a-3.tif",
+        "in/a.tif.xmp -> out/a-3.tif.xmp",
+        "in/prints/a_crop.jpg -> out/prints/a-3_crop.jpg",
+      ])
+      expect read_file("out/{in_the_way}") == "\0out/{in_the_way}"
+      expect run_command("list").stdout
+        .contains("out/a-3.tif\n  out/a-3.tif.xmp\n  out/prints/a-3_crop.jpg\n")
+    },
+  )
+}
+
+test "a member with a name of its own can clash, and takes the suffix too" with scenarios {
+  with_files([("a.tif", ""), ("a.pp3", "warm.icc"), ("warm.icc", ""), ("out/warm.icc", "")], () => {
+    expect_output("move a.tif out", [
+      "a.tif -> out/a-2.tif",
+      "a.pp3 -> out/a-2.pp3",
+      "warm.icc -> out/warm-2.icc",
+    ])
+  })
+}
+
+test "two members can't be given one name" with scenarios {
+  with_files(
+    [("a.tif", ""), ("a.pp3", "x/k.icc y/k.icc"), ("x/k.icc", ""), ("y/k.icc", "")],
+    () => {
+      expect_refusal("move a.tif out", "/here/x/k.icc and /here/y/k.icc would have the same name")
+    },
+  )
+}
+
 test "a move that makes no sense is refused" with scenarios {
   with_names(["in/a.tif", "in/a.xmp", "out/b.tif"], () => {
     expect_refusal("move in/a.xmp out", "in/a.xmp isn't a scan")

@@ -19,7 +19,7 @@ const companion_folders: List<Text> = [
   "crops", "edits", "masks", "notes", "presets", "prints", "profiles", "settings",
 ]
 
-const separators = ascii_set(" ._-")
+pub const separators = ascii_set(" ._-")
 const digits = ascii_set("0123456789")
 
 pub type Format = master | export | other

@@ -2,6 +2,7 @@
 import ./families { Archive, File }
 import ./journal { Change, Step }
 import ./names
+import ./naming { Slot, Taken }
 import ./paths
 import ./refusal { Refusal }
 import ./survey
@@ -16,9 +17,12 @@ pub fn change_for(archive: Archive, request: Request) -> Change {
   if request.folder == scan.home { return Change { steps: [], keeps_originals: false } }
 
   members = [request.scan] + travel.companions(archive, request.scan, request.action)
-  steps = members.map(path => {
-    member = archive.file(path)
-    Step { from: path, to: new_path(member, request), seen: member.entry.stamp }
+  slots = members.map(path => Slot(archive.file(path), scan, request.folder))
+  new_paths = naming.free_paths(slots, Taken(archive, leaving: Set.of(members)))
+  steps = List.filled_by(members.size, i => Step {
+    from: members[i],
+    to: new_paths[i],
+    seen: archive.file(members[i]).entry.stamp,
   })
 
   Change { steps, keeps_originals: false }
@@ -38,9 +42,4 @@ fn ensure_scans_belong_in(archive: Archive, folder: Str) {
   if not is_for_scans or archive.files.has(folder) {
     fail Refusal("{inside} isn't a folder for scans")
   }
-}
-
-// A file in a companion folder, such as prints, goes to one of the same name beside the scan.
-fn new_path(member: File, request: Request) -> Text {
-  "{request.folder}{member.entry.path[member.home.size..]}"
 }

@@ -1,0 +1,85 @@
+// Chooses the paths that a family will have, with one suffix for all if a name is taken.
+import ./families { Archive, File, Key }
+import ./names { Name }
+import ./paths
+import ./refusal { Refusal }
+
+// The names that the files which aren't leaving have a hold on. It isn't enough for a path to be
+// free: a scan that arrived beside a stray of the same title would adopt it, and one beside another
+// scan of that title would cast doubt on the companions of both.
+pub type Taken { top: Text, paths: Set<Text>, titles: Set<Key>, short_titles: Set<Key> }
+
+pub fn Taken.new(archive: Archive, leaving: Set<Text>) -> Taken {
+  // Every file that stays holds on to its path.
+  claim every path, _ in archive.files { leaving.has(path) or result.paths.has(path) }
+
+  var taken = Taken { top: archive.top, paths: archive.folders, titles: Set(), short_titles: Set() }
+  for path, file in archive.files {
+    if leaving.has(path) { continue }
+    _ = taken.paths.add(path)
+    _ = taken.titles.add(file.key())
+    if file.short_key() is some(key) { _ = taken.short_titles.add(key) }
+  }
+
+  taken
+}
+
+fn Taken.has(self, path: Str) -> Bool {
+  if @paths.has(path) { return true }
+
+  home = names.home_of(@top, paths.folder_of(path))
+  name = Name(paths.name_of(path))
+  if name.short_title is some(short) and @titles.has((home, short)) { return true }
+  @titles.has((home, name.title)) or @short_titles.has((home, name.title))
+}
+
+// A member's new path is `head`, then the family's suffix, then `tail`.
+pub data Slot { from: Text, head: Text, tail: Text }
+
+// The suffix follows the scan's title in a name that begins with that, so the names still match.
+// A file in a companion folder, such as prints, goes to one of the same name in `home`.
+pub fn Slot.new(member: File, scan: File, home: Str) -> Slot {
+  from = member.entry.path
+  folder = "{home}{paths.folder_of(from)[member.home.size..]}"
+  file_name = paths.name_of(from)
+  title_size = if carries_title(member, scan) {
+    scan.name.title.size
+  } else {
+    member.name.title.size
+  }
+
+  Slot { from, head: "{folder}/{file_name[..title_size]}", tail: file_name[title_size..] }
+}
+
+// This takes in more than the names that make a companion, such as darktable's frame12_01.tif.xmp.
+fn carries_title(member: File, scan: File) -> Bool {
+  rest = member.name.title.strip_prefix(scan.name.title) else return false
+  next = rest.get(0) else return true
+  names.separators.has(next)
+}
+
+fn Slot.path(self, suffix: Str) -> Text { "{@head}{suffix}{@tail}" }
+
+// Returns a path for each slot: with no suffix if all are free, or else with -2, -3 and so on.
+pub fn free_paths(slots: [Slot], taken: Taken) -> List<Text> {
+  ensure_distinct(slots)
+  var suffix = "", number = 1
+  while slots.any(slot => taken.has(slot.path(suffix))) {
+    number += 1
+    suffix = "-{number}"
+  }
+
+  slots.map(slot => slot.path(suffix))
+}
+
+// No suffix can tell apart two members that come from different folders with the same name.
+fn ensure_distinct(slots: [Slot]) {
+  var sources = Map<Text, Text>()
+  for slot in slots {
+    if sources.get(slot.path("")) is some(other) {
+      fail Refusal("{other} and {slot.from} would have the same name")
+    }
+
+    sources[slot.path("")] = slot.from
+  }
+}
