@@ -168,6 +168,7 @@ test "a member with a name of its own can clash, and takes the suffix too" with 
       "a.tif -> out/a-2.tif",
       "a.pp3 -> out/a-2.pp3",
       "warm.icc -> out/warm-2.icc",
+      "updated references in out/a-2.pp3",
     ])
   })
 }
@@ -219,6 +220,97 @@ fn with_roll(scene: fn()) {
   with_files([], () => {
     for (path, text) in roll { write_file(path, text) }
     scene()
+  })
+}
+
+test "a shared companion stays until its last frame moves, and references follow" with scenarios {
+  with_roll(() => {
+    expect_output("move in/a.tif 1962", [
+      "in/a.tif -> 1962/a.tif",
+      "in/a.xmp -> 1962/a.xmp",
+      "in/prints/a.jpg -> 1962/prints/a.jpg",
+      "in/roll.txt stays (shared)",
+      "in/warm.pp3 stays (shared)",
+      "updated references in 1962/a.xmp",
+      "updated references in in/roll.txt",
+    ])
+    expect read_file("1962/a.xmp") == `<x from="a.tif" preset="../in/warm.pp3"/>`
+    expect read_file("in/roll.txt") == "Gran is in ../1962/a.tif and b.tif."
+
+    expect run_command("move in/b.tif 1963").exit_code == 0
+    expect read_file("in/roll.txt") == "Gran is in ../1962/a.tif and ../1963/b.tif."
+  })
+}
+
+test "a shared companion follows the frame that it's named after" with scenarios {
+  with_files([("a.tif", ""), ("a_mask.png", ""), ("b.tif", ""), ("b.pp3", "m=a_mask.png")], () => {
+    expect run_command("move a.tif out").exit_code == 0
+    expect_files(["b.pp3", "b.tif", "out/a.tif", "out/a_mask.png"])
+    expect read_file("b.pp3") == "m=out/a_mask.png"
+  })
+}
+
+test "a reference keeps its style" with scenarios {
+  (file_name, before, after) = each(
+    (
+      "n.ini",
+      "\u{feff}a=./a.tif\r\nb=/here/a.tif\r\n",
+      "\u{feff}a=./M & D/a.tif\r\nb=/here/M & D/a.tif\r\n",
+    ),
+    (
+      "n.xmp",
+      `<x a="a.tif">file:///here/a.tif</x>`,
+      `<x a="M &amp; D/a.tif">file:///here/M%20%26%20D/a.tif</x>`,
+    ),
+    (
+      "n.json",
+      `["a\u002etif.x", "a.tif", ".\/b.tif"]`,
+      `["a\u002etif.x", "M & D/a.tif", ".\/b.tif"]`,
+    ),
+    ("n.md", "[gran](a.tif) aa.tif", "[gran](M%20%26%20D/a.tif) aa.tif"),
+  )
+  with_files([("a.tif", ""), ("b.tif", ""), (file_name, "{before} b.tif")], () => {
+    expect run_command("move a.tif 'M & D'").exit_code == 0
+    expect read_file(file_name) == "{after} b.tif"
+  })
+}
+
+test "a path that leads out of the archive still leads there" with scenarios {
+  with_files([("a.tif", ""), ("edits/a.pp3", "a.tif ../../icc/film.icc")], () => {
+    expect run_command("move a.tif out").exit_code == 0
+    expect read_file("out/edits/a.pp3") == "a.tif ../../../icc/film.icc"
+  })
+}
+
+test "a stale reference never comes to lead to another frame" with scenarios {
+  with_files(
+    [
+      ("a.tif", ""),
+      ("b.tif", ""),
+      ("b.pp3", "c.tif"),
+      ("out/c.tif", ""),
+      ("out/lost.pp3", "a.tif"),
+    ],
+    () => {
+      expect_output("move a.tif out", ["a.tif -> out/a-2.tif"])
+      expect_refusal(
+        "move b.tif out",
+        "/here/b.pp3 would come to refer to /here/out/c.tif, which it doesn't now",
+      )
+    },
+  )
+}
+
+test "a path that would break a settings file is refused" with scenarios {
+  with_files([("a.tif", ""), ("b.tif", ""), ("n.yaml", "['a.tif', 'b.tif']")], () => {
+    expect_refusal(
+      `move a.tif "gran's"`,
+      "a reference to /here/gran's/a.tif can't be written in /here/n.yaml",
+    )
+    expect_refusal(
+      "move a.tif 'x|y'",
+      "a reference to /here/x|y/a.tif can't be written in /here/n.yaml",
+    )
   })
 }
 

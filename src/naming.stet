@@ -61,15 +61,19 @@ fn carries_title(member: File, scan: File) -> Bool {
 fn Slot.path(self, suffix: Str) -> Text { "{@head}{suffix}{@tail}" }
 
 // Returns a path for each slot: with no suffix if all are free, or else with -2, -3 and so on.
-pub fn free_paths(slots: [Slot], taken: Taken) -> List<Text> {
+// `is_awaited` may turn down paths that are free. It's slow, so it's asked last.
+pub fn free_paths(slots: [Slot], taken: Taken, is_awaited: fn([Text]) -> Bool) -> List<Text> {
   ensure_distinct(slots)
   var suffix = "", number = 1
-  while slots.any(slot => taken.has(slot.path(suffix))) {
+  loop {
+    candidates = slots.map(slot => slot.path(suffix))
+    if not candidates.any(path => taken.has(path)) and not is_awaited(candidates) {
+      return candidates
+    }
+
     number += 1
     suffix = "-{number}"
   }
-
-  slots.map(slot => slot.path(suffix))
 }
 
 // No suffix can tell apart two members that come from different folders with the same name.

@@ -5,6 +5,7 @@ import ./names
 import ./naming { Slot, Taken }
 import ./paths
 import ./refusal { Refusal }
+import ./relink
 import ./survey
 import ./travel { Action }
 
@@ -18,12 +19,38 @@ pub fn change_for(archive: Archive, request: Request) -> Change {
 
   members = [request.scan] + travel.companions(archive, request.scan, request.action)
   slots = members.map(path => Slot(archive.file(path), scan, request.folder))
-  new_paths = naming.free_paths(slots, Taken(archive, leaving: Set.of(members)))
-  steps = List.filled_by(members.size, i => Step {
-    from: members[i],
-    to: new_paths[i],
-    seen: archive.file(members[i]).entry.stamp,
-  })
+  family = Set.of(members)
+  arriving = naming.free_paths(
+    slots,
+    Taken(archive, leaving: family),
+    candidates => relink.is_awaited(archive, family, candidates),
+  )
+
+  var new_paths = Map<Text, Text>()
+  for index, path in members { new_paths[path] = arriving[index] }
+
+  // The texts that stay behind and refer to the family are rewritten in place.
+  var affected = members
+  for path, file in archive.files {
+    refers_to_family = file.references.any(reference => family.has(reference.target))
+    if refers_to_family and not family.has(path) { affected.push(path) }
+  }
+
+  var steps = List<Step>()
+  for from in affected {
+    file = archive.file(from)
+    to = new_paths.get(from) else from
+    contents = relink.updated_text(
+      file,
+      families.place_of(archive.top, to),
+      new_paths,
+      path => arriving.has(path) or (archive.files.has(path) and not family.has(path)),
+    )
+
+    if to != from or contents is not none {
+      steps.push(Step { from, to, seen: file.entry.stamp, contents })
+    }
+  }
 
   Change { steps, keeps_originals: false }
 }

@@ -1,6 +1,7 @@
 // Finds the names of other files inside a text. Every editor has its own format, so this parses
 // none of them. It looks for something that ends like a file name, and reads leftward from there
 // for the longest path that leads to a file. That way a name may have spaces in it.
+import codec
 import html
 import json
 import system
@@ -27,8 +28,16 @@ pub data Place { folder: Text, home: Text }
 
 pub type Anchor = folder | home | absolute
 
-// The document's bytes from `start` to `end` name the file at the absolute path `target`.
-pub data Reference { start: Size, end: Size, target: Text, anchor: Anchor, is_url: Bool }
+// The document's bytes from `start` to `end` are `path`, once their escapes are read. That leads
+// from `anchor` to the absolute path `target`.
+pub data Reference {
+  start: Size,
+  end: Size,
+  path: Text,
+  target: Text,
+  anchor: Anchor,
+  is_url: Bool,
+}
 
 // Linux's limits on a name and a path, allowing for escapes.
 const max_name_bytes = 255 * 3
@@ -127,7 +136,7 @@ fn Document.readings(self, start: Size, end: Size, place: Place) -> List<Referen
     anchors: List<Anchor> = if path.starts_with("/") { [:absolute] } else { [:folder, :home] }
     for anchor in anchors {
       target = paths.resolve(place.base(anchor), path)
-      readings.push(Reference { start, end, target, anchor, is_url })
+      readings.push(Reference { start, end, path, target, anchor, is_url })
     }
   }
 
@@ -147,5 +156,43 @@ fn Syntax.unescape(self, take written: Text) -> Text? {
     :xml => html.unescape_attribute(written)
     :json => json.try_decode<Text>("\"{written}\"")
     :prose | :plain => written
+  }
+}
+
+// Returns what to put in the place of `reference`, for it to lead from `place` to `target`. It
+// keeps the reference's style. Returns none if the quotes around it can't hold that path.
+pub fn Document.spelling(self, reference: Reference, place: Place, target: Str) -> List<u8>? {
+  base = place.base(reference.anchor)
+  if paths.resolve(base, reference.path) == target {
+    return copy @bytes[reference.start..reference.end]
+  }
+
+  var path: Text = if reference.anchor is :absolute { target } else { paths.relative(base, target) }
+  if reference.path.starts_with("./") and not path.starts_with("../") { path.insert(0, "./") }
+
+  before = @bytes[..reference.start]
+  is_markdown_link = before.ends_with("](")
+  if reference.is_url or is_markdown_link {
+    path = path.split('/').map(name => system.raw_name_bytes(name).percent_encode()).join("/")
+  }
+
+  if @syntax is :plain {
+    if before.ends_with("'") and path.has('\'') { return none }
+    if before.ends_with("\"") and path.has('\\') { return none }
+  }
+
+  system.raw_name_bytes(@syntax.escape(path))
+}
+
+const markup = ascii_set("&<>\"'")
+
+fn Syntax.escape(self, path: Str) -> Text {
+  match self {
+    :xml => codec.escape_markup(path, markup)
+    :json => {
+      quoted = json.quote(path)
+      quoted[1..quoted.size - 1]
+    }
+    :prose | :plain => path
   }
 }

@@ -44,6 +44,7 @@ pub fn change(archive: Archive, request: Request, made: Change) -> Text {
 
   var lines = "", going = Set<Text>()
   for step in made.steps {
+    if step.from == step.to { continue }
     lines.add("{archive.shown(step.from)} -> {archive.shown(step.to)}\n")
     _ = going.add(step.from)
   }
@@ -52,6 +53,12 @@ pub fn change(archive: Archive, request: Request, made: Change) -> Text {
     if going.has(path) or not file.standing.claimants().has(request.scan) { continue }
     reason = if file.standing is :doubtful(_) { "doubtful" } else { "shared" }
     lines.add("{archive.shown(path)} stays ({reason})\n")
+  }
+
+  for step in made.steps {
+    if step.contents is not none {
+      lines.add("updated references in {archive.shown(step.to)}\n")
+    }
   }
 
   lines

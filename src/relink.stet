@@ -1,0 +1,60 @@
+// Brings the references in a text up to date with files that have new paths.
+import ./families { Archive, File }
+import ./references { Document, Place, Reference }
+import ./refusal { Refusal }
+
+// Returns the file's text as it should be at `place`, or none if it's right as it is. `new_paths`
+// says where files go, and `will_exist` which paths there will be afterward.
+pub fn updated_text(
+  file: File,
+  place: Place,
+  new_paths: Map<Text, Text>,
+  will_exist: fn(Str) -> Bool,
+) -> List<u8>? {
+  document = try file.entry.document
+  var bytes = List<u8>(), copied_to: Size = 0, intended = Map<Size, Text>()
+  for reference in file.references {
+    target = new_paths.get(reference.target) else reference.target
+    bytes.extend(document.bytes[copied_to..reference.start])
+    intended[bytes.size] = target
+    bytes.extend(document.spelling(reference, place, target) else fail unwritable(file, target))
+    copied_to = reference.end
+  }
+
+  bytes.extend(document.bytes[copied_to..])
+  updated = Document { ..document, bytes }
+
+  // Reading the text back catches a name that its format can't hold, and a stale reference that
+  // would begin to lead to a stranger. One that leads to the family itself does no harm.
+  targets = Set.of(intended.values())
+  for found in updated.references(place, path => targets.has(path) or will_exist(path)) {
+    if intended.get(found.start) == found.target {
+      _ = intended.swap_remove(found.start)
+    } else if not new_paths.any((_, to) => to == found.target) {
+      fail Refusal("{file.entry.path} would come to refer to {found.target}, which it doesn't now")
+    }
+  }
+
+  if intended.values().first() is some(target) { fail unwritable(file, target) }
+  if updated.bytes == document.bytes { none } else { updated.bytes }
+}
+
+fn unwritable(file: File, target: Str) -> Refusal {
+  Refusal("a reference to {target} can't be written in {file.entry.path}")
+}
+
+// Whether a file outside the family already names one of these paths, and so would seem to belong
+// to a frame that arrived there.
+pub fn is_awaited(archive: Archive, family: Set<Text>, arriving: [Text]) -> Bool {
+  new = Set.of(arriving.filter(path => not archive.files.has(path)))
+  for path, file in archive.files {
+    document = file.entry.document else continue
+    if family.has(path) { continue }
+
+    place = families.place_of(archive.top, path)
+    found = document.references(place, target => new.has(target) or archive.files.has(target))
+    if found.any(reference => new.has(reference.target)) { return true }
+  }
+
+  false
+}
