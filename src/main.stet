@@ -7,6 +7,7 @@ import ./paths
 import ./plan { Request }
 import ./refusal { Refusal }
 import ./survey { Root }
+import ./travel { Action }
 
 // Moves, copies or discards a scan together with its edits, notes and print files.
 data Options {
@@ -18,6 +19,7 @@ type Command =
   | list  // show each scan with its companions
   | check  // show stray companions, and those that two scans could both claim
   | move(scan: cli.File, folder: cli.File)  // file a frame in another folder
+  | rename(scan: cli.File, name: Text)  // give a frame another name
 
 Options is cli.Cli { archive as "-a --archive FOLDER", command as "COMMAND" }
 
@@ -27,12 +29,13 @@ fn run(options: Options) -> Text {
   match options.command {
     :list => commands.list(root)
     :check => commands.check(root)
-    :move(scan, folder) => commands.change(root, Request {
-      action: :move,
-      scan: locate(scan, options, root),
-      folder: locate(folder, options, root),
-    })
+    :move(scan, folder) => change(scan, :move(locate(folder, options, root)), options, root)
+    :rename(scan, name) => change(scan, :rename(name), options, root)
   }
+}
+
+fn change(scan: cli.File, take action: Action, options: Options, root: Root) -> Text {
+  commands.change(root, Request { scan: locate(scan, options, root), action })
 }
 
 fn real_path(path: Path) -> Text { paths.resolve("", io.real_path(path)) }

@@ -314,8 +314,72 @@ test "a path that would break a settings file is refused" with scenarios {
   })
 }
 
+test "a new name goes to every member that carries the old one" with scenarios {
+  name = each("'Mum & Dad'", "'Mum & Dad.TIF'")
+  with_files(
+    [
+      ("a.tif", ""),
+      ("A.pp3", "icc/film.icc"),
+      ("a_01.tif.xmp", `<x f="a.tif"/>`),
+      ("icc/film.icc", ""),
+      ("prints/a_8x10.jpg", ""),
+    ],
+    () => {
+      expect run_command("rename a.tif {name}").exit_code == 0
+      expect_files([
+        "Mum & Dad.pp3",
+        "Mum & Dad.tif",
+        "Mum & Dad_01.tif.xmp",
+        "icc/film.icc",
+        "prints/Mum & Dad_8x10.jpg",
+      ])
+      expect read_file("Mum & Dad_01.tif.xmp") == `<x f="Mum &amp; Dad.tif"/>`
+    },
+  )
+}
+
+test "a rename to another frame's name takes a suffix" with scenarios {
+  with_roll(() => {
+    expect run_command("rename in/a.tif b").exit_code == 0
+    expect read_file("in/b-2.xmp") == `<x from="b-2.tif" preset="warm.pp3"/>`
+    expect read_file("in/roll.txt") == "Gran is in b-2.tif and b.tif."
+    expect read_file("in/prints/b-2.jpg") == "print"
+  })
+}
+
+test "a member may take the name that another is leaving" with scenarios {
+  with_files([("a.tif", ""), ("a.pp3", "first"), ("a_x.pp3", "a.tif")], () => {
+    expect run_command("rename a.tif a_x").exit_code == 0
+    expect (read_file("a_x.pp3"), read_file("a_x_x.pp3")) == (some("first"), some("a_x.tif"))
+  })
+}
+
+test "a rename can change only the case, even on a disk that ignores it" with scenarios {
+  with_names(["gran.tif", "gran.xmp"], () => {
+    main_host().edit_disk(disk => disk.ignores_case = true)
+    expect_output("rename gran.tif Gran", ["gran.tif -> Gran.tif", "gran.xmp -> Gran.xmp"])
+    expect_files(["Gran.tif", "Gran.xmp"])
+  })
+}
+
+test "a name that would break up the family is refused" with scenarios {
+  with_names(["a", "a.tif"], () => {
+    for name in ["", ".a", "x/y", " x", "x\"y"] {
+      expect_refusal("rename a.tif '{name}'", "'{name}' can't be a scan's name")
+    }
+
+    expect_refusal("rename a.tif x_print", "x_print.tif would be taken for a companion")
+    expect_refusal("rename a.tif x.jpg", "x.jpg.tif would be taken for a companion")
+    expect_refusal(
+      "rename a.tif x.y",
+      "/here/a would be left with a name that doesn't match its frame's",
+    )
+  })
+}
+
 table Writing | arguments: Str {
   move_a      | "move in/a.tif 1962"
+  rename      | "rename in/b.tif gran"
   move_b      | "move in/b.tif 1962"
 }
 

@@ -38,17 +38,41 @@ pub data Slot { from: Text, head: Text, tail: Text }
 
 // The suffix follows the scan's title in a name that begins with that, so the names still match.
 // A file in a companion folder, such as prints, goes to one of the same name in `home`.
-pub fn Slot.new(member: File, scan: File, home: Str) -> Slot {
+pub fn Slot.new(member: File, scan: File, home: Str, new_title: Str? = none) -> Slot {
   from = member.entry.path
   folder = "{home}{paths.folder_of(from)[member.home.size..]}"
   file_name = paths.name_of(from)
-  title_size = if carries_title(member, scan) {
-    scan.name.title.size
-  } else {
-    member.name.title.size
+  is_titled = carries_title(member, scan)
+  title_size = if is_titled { scan.name.title.size } else { member.name.title.size }
+  title = if is_titled and new_title is some(given) { given } else { file_name[..title_size] }
+  tail = file_name[title_size..]
+
+  // A title with a dot in it would be cut short in a name with no extension.
+  if not Name("{title}{tail}").title.starts_with(title.lower_ascii()) {
+    fail Refusal("{from} would be left with a name that doesn't match its frame's")
   }
 
-  Slot { from, head: "{folder}/{file_name[..title_size]}", tail: file_name[title_size..] }
+  Slot { from, head: "{folder}/{title}", tail }
+}
+
+const unfit_for_titles = ascii_set("/\\\"<>|")
+
+// Returns the title that the user means, who may have typed the scan's extension after it.
+pub fn checked_title(given: Str, scan: File) -> Text {
+  extensions = paths.name_of(scan.entry.path)[scan.name.title.size..]
+  has_extensions = given.lower_ascii().ends_with(extensions.lower_ascii())
+  title = if has_extensions { given[..given.size - extensions.size] } else { given }
+  is_odd = title.has_controls() or title.bytes.find_in(unfit_for_titles) is not none
+  if is_odd or title.is_empty() or title.starts_with(".") or title != title.trim() {
+    fail Refusal("'{given}' can't be a scan's name")
+  }
+
+  name = Name("{title}{extensions}")
+  if name.has_label or name.title != title.lower_ascii() {
+    fail Refusal("{title}{extensions} would be taken for a companion")
+  }
+
+  title
 }
 
 // This takes in more than the names that make a companion, such as darktable's frame12_01.tif.xmp.
@@ -58,7 +82,7 @@ fn carries_title(member: File, scan: File) -> Bool {
   names.separators.has(next)
 }
 
-fn Slot.path(self, suffix: Str) -> Text { "{@head}{suffix}{@tail}" }
+pub fn Slot.path(self, suffix: Str) -> Text { "{@head}{suffix}{@tail}" }
 
 // Returns a path for each slot: with no suffix if all are free, or else with -2, -3 and so on.
 // `is_awaited` may turn down paths that are free. It's slow, so it's asked last.
@@ -67,9 +91,8 @@ pub fn free_paths(slots: [Slot], taken: Taken, is_awaited: fn([Text]) -> Bool) -
   var suffix = "", number = 1
   loop {
     candidates = slots.map(slot => slot.path(suffix))
-    if not candidates.any(path => taken.has(path)) and not is_awaited(candidates) {
-      return candidates
-    }
+    is_clash = slots.any(slot => slot.path(suffix) != slot.from and taken.has(slot.path(suffix)))
+    if not is_clash and not is_awaited(candidates) { return candidates }
 
     number += 1
     suffix = "-{number}"

@@ -9,16 +9,15 @@ import ./relink
 import ./survey
 import ./travel { Action }
 
-// The paths are absolute.
-pub data Request { action: Action, scan: Text, folder: Text }
+// `scan` is an absolute path.
+pub data Request { scan: Text, action: Action }
 
 pub fn change_for(archive: Archive, request: Request) -> Change {
   scan = scan_at(archive, request.scan)
-  ensure_scans_belong_in(archive, request.folder)
-  if request.folder == scan.home { return Change { steps: [], keeps_originals: false } }
-
   members = [request.scan] + travel.companions(archive, request.scan, request.action)
-  slots = members.map(path => Slot(archive.file(path), scan, request.folder))
+  slots = slots_for(archive, scan, members.map(path => archive.file(path)), request.action)
+  if slots[0].path("") == request.scan { return Change { steps: [], keeps_originals: false } }
+
   family = Set.of(members)
   arriving = naming.free_paths(
     slots,
@@ -59,6 +58,19 @@ fn scan_at(archive: Archive, path: Str) -> read File {
   file = archive.files.get(path) else fail Refusal("{path} isn't a file in the archive")
   if file.standing is not :scan { fail Refusal("{archive.shown(path)} isn't a scan") }
   file
+}
+
+fn slots_for(archive: Archive, scan: File, members: [read File], action: Action) -> List<Slot> {
+  match action {
+    :move(folder) => {
+      ensure_scans_belong_in(archive, folder)
+      members.map(member => Slot(member, scan, folder))
+    }
+    :rename(given) => {
+      title = naming.checked_title(given, scan)
+      members.map(member => Slot(member, scan, member.home, title))
+    }
+  }
 }
 
 // In a hidden folder or a companion folder, the scan would no longer be found as one.

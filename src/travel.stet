@@ -1,7 +1,8 @@
 // Decides which companions go with a frame.
 import ./families { Archive, Standing }
 
-pub type Action = move
+// A folder is an absolute path.
+pub type Action = move(folder: Text) | rename(title: Text)
 
 fn travels(standing: Standing, scan: Str, action: Action) -> Bool {
   :owned(owners, named_after) = standing else return false
@@ -9,7 +10,7 @@ fn travels(standing: Standing, scan: Str, action: Action) -> Bool {
 
   is_shared = owners.any(owner => owner != scan)
   match action {
-    :move => not is_shared or named_after == scan
+    :move(_) | :rename(_) => not is_shared or named_after == scan
   }
 }
 
