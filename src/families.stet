@@ -64,6 +64,10 @@ pub fn Archive.file(self, path: Str) -> read File {
   @files.get(path) else panic("the path didn't come from this archive")
 }
 
+pub fn Archive.bin(self) -> Text { "{@top}/{survey.bin}" }
+
+pub fn Archive.is_discarded(self, path: Str) -> Bool { path.starts_with("{@bin()}/") }
+
 // Returns a path as the archive's owner would write it, and safe to show in a terminal.
 pub fn Archive.shown(self, path: Str) -> Text {
   printf.replace_control_chars(paths.below(@top, path) else path)

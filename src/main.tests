@@ -377,17 +377,63 @@ test "a name that would break up the family is refused" with scenarios {
   })
 }
 
-table Writing | arguments: Str {
-  move_a      | "move in/a.tif 1962"
-  rename      | "rename in/b.tif gran"
-  move_b      | "move in/b.tif 1962"
+test "a shared companion is discarded only with its last frame" with scenarios {
+  with_roll(() => {
+    expect run_command("discard in/a.tif").exit_code == 0
+    expect_output("list", ["in/b.tif", "  in/b.xmp", "  in/roll.txt", "  in/warm.pp3"])
+    expect read_file("in/roll.txt") == "Gran is in ../.discarded/in/a.tif and b.tif."
+
+    expect run_command("discard in/b.tif").exit_code == 0
+    expect disk_contents() == roll.map(((path, text)) => (".discarded/{path}", copy text.bytes))
+    expect_output("list", [])
+    expect_output("check", [])
+  })
+}
+
+test "a discarded frame can be moved back" with scenarios {
+  with_roll(() => {
+    before = disk_contents()
+    expect run_command("discard in/a.tif").exit_code == 0
+    expect_refusal("discard .discarded/in/a.tif", ".discarded/in/a.tif is already discarded")
+    expect_refusal("move in/b.tif .discarded", ".discarded isn't a folder for scans")
+    expect run_command("move .discarded/in/a.tif in").exit_code == 0
+    expect disk_contents() == before
+  })
+}
+
+test "a discard spares what another frame uses or might own, even if it's named after this one"
+    with scenarios {
+  with_files(
+    [("a.tif", ""), ("a.pp3", "b.tif"), ("a_mask.png", ""), ("b.tif", ""), ("b.pp3", "a_mask.png")],
+    () => {
+      expect_output("discard a.tif", [
+        "a.tif -> .discarded/a.tif",
+        "a.pp3 stays (doubtful)",
+        "a_mask.png stays (shared)",
+      ])
+    },
+  )
+}
+
+test "an earlier discard of the same name is kept" with scenarios {
+  with_names(["a.tif", "a.xmp", ".discarded/a.tif"], () => {
+    expect_output("discard a.tif", ["a.tif -> .discarded/a-2.tif", "a.xmp -> .discarded/a-2.xmp"])
+  })
 }
 
 test "whatever fails, a family is all in the old place or all in the new" with scenarios {
   with_roll(() => check_all_or_nothing("move in/a.tif 1962", reads: ["list", "check"]))
 }
 
-test "two commands at once act as if one ran after the other" (first: Writing, second: Writing)
+test "two frames that share companions are changed at once as if one after the other"
     with scenarios {
-  with_roll(() => check_concurrent(first.arguments, second.arguments))
+  set_time_limit(120s)
+  (first, second) = each(
+    ("move in/a.tif 1962", "move in/b.tif 1962"),
+    ("discard in/a.tif", "discard in/b.tif"),
+    ("rename in/a.tif gran", "rename in/b.tif gran"),
+    ("move in/a.tif 1962", "discard in/a.tif"),
+    ("move in/a.tif 1962", "list"),
+  )
+  with_roll(() => check_concurrent(first, second))
 }

@@ -70,15 +70,21 @@ fn slots_for(archive: Archive, scan: File, members: [read File], action: Action)
       title = naming.checked_title(given, scan)
       members.map(member => Slot(member, scan, member.home, title))
     }
+    :discard => {
+      path = scan.entry.path
+      if archive.is_discarded(path) { fail Refusal("{archive.shown(path)} is already discarded") }
+      members.map(member => Slot(member, scan, archive.bin() + scan.home[archive.top.size..]))
+    }
   }
 }
 
-// In a hidden folder or a companion folder, the scan would no longer be found as one.
+// In a hidden folder or a companion folder, the scan would no longer be found as one. Only a
+// discard may use the bin, since a move can take a shared companion along.
 fn ensure_scans_belong_in(archive: Archive, folder: Str) {
   inside = paths.below(archive.top, folder)
     else fail Refusal("{folder} is outside the archive; name a folder above both with --archive")
   is_for_scans = survey.is_surveyed(inside) and names.home_of(archive.top, folder) == folder
-  if not is_for_scans or archive.files.has(folder) {
+  if not is_for_scans or archive.is_discarded("{folder}/") or archive.files.has(folder) {
     fail Refusal("{inside} isn't a folder for scans")
   }
 }

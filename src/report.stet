@@ -3,35 +3,39 @@ import ./families { Archive }
 import ./journal { Change }
 import ./plan { Request }
 
-// Each scan, with its companions indented below it.
+// Each scan that remains, with its companions indented below it.
 pub fn families(archive: Archive) -> Text {
   var lines_by_scan = Map<Text, Text>()
   for path, file in archive.files {
-    if file.standing is :scan { lines_by_scan[path] = "{archive.shown(path)}\n" }
+    if file.standing is :scan and not archive.is_discarded(path) {
+      lines_by_scan[path] = "{archive.shown(path)}\n"
+    }
   }
 
   for path, file in archive.files {
     :owned(owners, _) = file.standing else continue
+    remark = if owners.count(owner => lines_by_scan.has(owner)) > 1 { " (shared)" } else { "" }
     for owner in owners {
-      edit lines = lines_by_scan.get(owner) else continue
-      lines.add("  {archive.shown(path)}{if owners.size > 1 { " (shared)" } else { "" }}\n")
+      if edit lines_by_scan.get(owner) is some(lines) {
+        lines.add("  {archive.shown(path)}{remark}\n")
+      }
     }
   }
 
   lines_by_scan.values().join("")
 }
 
-// The companions that no scan claims, and those that several could.
+// The companions that no remaining scan claims, and those that several could.
 pub fn loose_ends(archive: Archive) -> Text {
   var lines = ""
   for path, file in archive.files {
-    match file.standing {
-      :stray => lines.add("stray {archive.shown(path)}\n")
-      :doubtful(claimants) => {
-        choices = claimants.map(scan => archive.shown(scan)).join(" or ")
-        lines.add("doubtful {archive.shown(path)}: {choices}\n")
-      }
-      :scan | :owned(_, _) => {}
+    if archive.is_discarded(path) or file.standing is :scan { continue }
+    claimants = file.standing.claimants()
+    if claimants.all(scan => archive.is_discarded(scan)) {
+      lines.add("stray {archive.shown(path)}\n")
+    } else if file.standing is :doubtful(_) {
+      choices = claimants.map(scan => archive.shown(scan)).join(" or ")
+      lines.add("doubtful {archive.shown(path)}: {choices}\n")
     }
   }
 

@@ -68,7 +68,13 @@ fn Root.document(self, path: Str) -> Document? {
   if bytes.has(0) { none } else { Document(file_name, bytes) }
 }
 
+// Discarded frames are kept in this folder at the top of the archive. It's surveyed too, so that
+// their references stay right and they can be brought back.
+pub const bin = ".discarded"
+
 // Takes a path below the top of the archive.
 pub fn is_surveyed(path: Str) -> Bool {
-  path.cut('/').0 != "lost+found" and not path.split('/').any(name => name.starts_with("."))
+  (first, rest) = path.cut('/')
+  outside_bin = if first == bin { rest else "" } else { path }
+  first != "lost+found" and not outside_bin.split('/').any(name => name.starts_with("."))
 }

@@ -2,15 +2,16 @@
 import ./families { Archive, Standing }
 
 // A folder is an absolute path.
-pub type Action = move(folder: Text) | rename(title: Text)
+pub type Action = move(folder: Text) | rename(title: Text) | discard
 
-fn travels(standing: Standing, scan: Str, action: Action) -> Bool {
+fn travels(archive: Archive, standing: Standing, scan: Str, action: Action) -> Bool {
   :owned(owners, named_after) = standing else return false
   if not owners.has(scan) { return false }
 
-  is_shared = owners.any(owner => owner != scan)
+  is_shared = owners.any(owner => owner != scan and not archive.is_discarded(owner))
   match action {
     :move(_) | :rename(_) => not is_shared or named_after == scan
+    :discard => not is_shared
   }
 }
 
@@ -23,6 +24,15 @@ pub fn companions(archive: Archive, scan: Str, action: Action) -> List<Text> {
       and owners.has(scan)
   }
 
+  // A companion is never discarded while another frame that claims it remains.
+  claim if action is :discard {
+    every path in result {
+      archive.files.get(path) is some(file) and every claimant in file.standing.claimants() {
+        claimant == scan or archive.is_discarded(claimant)
+      }
+    }
+  }
+
   // A companion of this frame alone is never left behind.
   claim every path, file in archive.files {
     if file.standing is :owned([owner], _) and owner == scan { result.has(path) }
@@ -30,7 +40,7 @@ pub fn companions(archive: Archive, scan: Str, action: Action) -> List<Text> {
 
   var going = List<Text>()
   for path, file in archive.files {
-    if travels(file.standing, scan, action) { going.push(path) }
+    if travels(archive, file.standing, scan, action) { going.push(path) }
   }
 
   going
