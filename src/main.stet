@@ -20,6 +20,7 @@ type Command =
   | check  // show stray companions, and those that two scans could both claim
   | move(scan: cli.File, folder: cli.File)  // file a frame in another folder
   | rename(scan: cli.File, name: Text)  // give a frame another name
+  | copy(scan: cli.File, folder: cli.File)  // copy a frame to a folder
   | discard(scan: cli.File)  // put a frame in the folder .discarded
 
 Options is cli.Cli { archive as "-a --archive FOLDER", command as "COMMAND" }
@@ -32,6 +33,7 @@ fn run(options: Options) -> Text {
     :check => commands.check(root)
     :move(scan, folder) => change(scan, :move(locate(folder, options, root)), options, root)
     :rename(scan, name) => change(scan, :rename(name), options, root)
+    :copy(scan, folder) => change(scan, :duplicate(locate(folder, options, root)), options, root)
     :discard(scan) => change(scan, :discard, options, root)
   }
 }

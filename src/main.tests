@@ -421,6 +421,23 @@ test "an earlier discard of the same name is kept" with scenarios {
   })
 }
 
+test "a copy refers to its own files, and to the originals of the shared ones" with scenarios {
+  with_roll(() => {
+    before = disk_contents()
+    expect run_command("copy in/a.tif in").exit_code == 0
+    expect disk_contents().filter(file => not file.0.contains("a-2")) == before
+    expect read_file("in/a-2.tif") == "scan a" and read_file("in/prints/a-2.jpg") == "print"
+    expect read_file("in/a-2.xmp") == `<x from="a-2.tif" preset="warm.pp3"/>`
+
+    expect run_command("copy in/b.tif best").exit_code == 0
+    expect read_file("best/b.xmp") == `<x from="b.tif" preset="../in/warm.pp3"/>`
+  })
+}
+
+test "whatever fails, a copy is whole or isn't there" with scenarios {
+  with_roll(() => check_all_or_nothing("copy in/b.tif best", reads: ["list", "check"]))
+}
+
 test "whatever fails, a family is all in the old place or all in the new" with scenarios {
   with_roll(() => check_all_or_nothing("move in/a.tif 1962", reads: ["list", "check"]))
 }
@@ -433,6 +450,7 @@ test "two frames that share companions are changed at once as if one after the o
     ("discard in/a.tif", "discard in/b.tif"),
     ("rename in/a.tif gran", "rename in/b.tif gran"),
     ("move in/a.tif 1962", "discard in/a.tif"),
+    ("move in/a.tif 1962", "copy in/a.tif 1962"),
     ("move in/a.tif 1962", "list"),
   )
   with_roll(() => check_concurrent(first, second))

@@ -24,8 +24,12 @@ pub fn Taken.new(archive: Archive, leaving: Set<Text>) -> Taken {
   taken
 }
 
-fn Taken.has(self, path: Str) -> Bool {
+fn Taken.blocks(self, slot: Slot, suffix: Str) -> Bool {
+  path = slot.path(suffix)
   if @paths.has(path) { return true }
+
+  // A member that keeps its path is no more in anyone's way than it was.
+  if path == slot.from { return false }
 
   home = names.home_of(@top, paths.folder_of(path))
   name = Name(paths.name_of(path))
@@ -91,7 +95,7 @@ pub fn free_paths(slots: [Slot], taken: Taken, is_awaited: fn([Text]) -> Bool) -
   var suffix = "", number = 1
   loop {
     candidates = slots.map(slot => slot.path(suffix))
-    is_clash = slots.any(slot => slot.path(suffix) != slot.from and taken.has(slot.path(suffix)))
+    is_clash = slots.any(slot => taken.blocks(slot, suffix))
     if not is_clash and not is_awaited(candidates) { return candidates }
 
     number += 1

@@ -16,34 +16,30 @@ pub fn change_for(archive: Archive, request: Request) -> Change {
   scan = scan_at(archive, request.scan)
   members = [request.scan] + travel.companions(archive, request.scan, request.action)
   slots = slots_for(archive, scan, members.map(path => archive.file(path)), request.action)
-  if slots[0].path("") == request.scan { return Change { steps: [], keeps_originals: false } }
+  keeps_originals = request.action.keeps_originals()
+  if slots[0].path("") == request.scan and not keeps_originals {
+    return Change { steps: [], keeps_originals }
+  }
 
-  family = Set.of(members)
+  leaving = if keeps_originals { Set<Text>() } else { Set.of(members) }
   arriving = naming.free_paths(
     slots,
-    Taken(archive, leaving: family),
-    candidates => relink.is_awaited(archive, family, candidates),
+    Taken(archive, leaving),
+    candidates => relink.is_awaited(archive, leaving, candidates),
   )
 
   var new_paths = Map<Text, Text>()
   for index, path in members { new_paths[path] = arriving[index] }
 
-  // The texts that stay behind and refer to the family are rewritten in place.
-  var affected = members
-  for path, file in archive.files {
-    refers_to_family = file.references.any(reference => family.has(reference.target))
-    if refers_to_family and not family.has(path) { affected.push(path) }
-  }
-
   var steps = List<Step>()
-  for from in affected {
+  for from in members + left_referring(archive, leaving) {
     file = archive.file(from)
     to = new_paths.get(from) else from
     contents = relink.updated_text(
       file,
       families.place_of(archive.top, to),
       new_paths,
-      path => arriving.has(path) or (archive.files.has(path) and not family.has(path)),
+      path => arriving.has(path) or (archive.files.has(path) and not leaving.has(path)),
     )
 
     if to != from or contents is not none {
@@ -51,7 +47,15 @@ pub fn change_for(archive: Archive, request: Request) -> Change {
     }
   }
 
-  Change { steps, keeps_originals: false }
+  Change { steps, keeps_originals }
+}
+
+// Returns the texts that stay behind and refer to a file that's leaving.
+fn left_referring(archive: Archive, leaving: Set<Text>) -> List<Text> {
+  archive.files.keys().filter(path => {
+    references = archive.file(path).references
+    not leaving.has(path) and references.any(reference => leaving.has(reference.target))
+  })
 }
 
 fn scan_at(archive: Archive, path: Str) -> read File {
@@ -62,7 +66,7 @@ fn scan_at(archive: Archive, path: Str) -> read File {
 
 fn slots_for(archive: Archive, scan: File, members: [read File], action: Action) -> List<Slot> {
   match action {
-    :move(folder) => {
+    :move(folder) | :duplicate(folder) => {
       ensure_scans_belong_in(archive, folder)
       members.map(member => Slot(member, scan, folder))
     }

@@ -43,13 +43,13 @@ fn unwritable(file: File, target: Str) -> Refusal {
   Refusal("a reference to {target} can't be written in {file.entry.path}")
 }
 
-// Whether a file outside the family already names one of these paths, and so would seem to belong
+// Whether a file that stays already names one of these paths, and so would seem to belong
 // to a frame that arrived there.
-pub fn is_awaited(archive: Archive, family: Set<Text>, arriving: [Text]) -> Bool {
+pub fn is_awaited(archive: Archive, leaving: Set<Text>, arriving: [Text]) -> Bool {
   new = Set.of(arriving.filter(path => not archive.files.has(path)))
   for path, file in archive.files {
     document = file.entry.document else continue
-    if family.has(path) { continue }
+    if leaving.has(path) { continue }
 
     place = families.place_of(archive.top, path)
     found = document.references(place, target => new.has(target) or archive.files.has(target))

@@ -2,7 +2,9 @@
 import ./families { Archive, Standing }
 
 // A folder is an absolute path.
-pub type Action = move(folder: Text) | rename(title: Text) | discard
+pub type Action = move(folder: Text) | rename(title: Text) | discard | duplicate(folder: Text)
+
+pub fn Action.keeps_originals(self) -> Bool { self is :duplicate(_) }
 
 fn travels(archive: Archive, standing: Standing, scan: Str, action: Action) -> Bool {
   :owned(owners, named_after) = standing else return false
@@ -10,7 +12,7 @@ fn travels(archive: Archive, standing: Standing, scan: Str, action: Action) -> B
 
   is_shared = owners.any(owner => owner != scan and not archive.is_discarded(owner))
   match action {
-    :move(_) | :rename(_) => not is_shared or named_after == scan
+    :move(_) | :rename(_) | :duplicate(_) => not is_shared or named_after == scan
     :discard => not is_shared
   }
 }
