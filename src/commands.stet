@@ -19,17 +19,34 @@ pub fn check(root: Root) -> Text {
 pub fn change(root: Root, request: Request) -> Text {
   _lock = root.folder.lock()
   archive = settled_archive(root)
-  change = plan.change_for(archive, request)
+  change = plan.change_for(archive, archive, request)
   if not change.steps.is_empty() { journal.carry_out(root, root, change) }
   report.change(archive, request, change)
 }
 
+// The archive doesn't change, so the journal is kept in the folder outside.
+pub fn export(root: Root, scan: Str, outside: Root) -> Text {
+  // Two exports in opposite directions would otherwise wait for each other.
+  _first_lock = if root.top < outside.top { root.folder.lock() } else { outside.folder.lock() }
+  _second_lock = if root.top < outside.top { outside.folder.lock() } else { root.folder.lock() }
+  archive = settled_archive(root)
+  settle(outside)
+
+  request = Request { scan, action: :export(outside.top) }
+  change = plan.change_for(archive, Archive(outside.top, outside.top_entries()), request)
+  journal.carry_out(root, outside, change)
+  report.change(archive, request, change)
+}
+
 fn settled_archive(root: Root) -> Archive {
+  settle(root)
+  Archive(root.top, root.entries())
+}
+
+fn settle(root: Root) {
   match journal.recover(root.folder) {
     :put_back => io.print_error("negatives: an interrupted change has been put back")
     :finished => io.print_error("negatives: an interrupted change has been finished")
     :nothing_pending => {}
   }
-
-  Archive(root.top, root.entries())
 }

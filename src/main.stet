@@ -33,7 +33,14 @@ fn run(options: Options) -> Text {
     :check => commands.check(root)
     :move(scan, folder) => change(scan, :move(locate(folder, options, root)), options, root)
     :rename(scan, name) => change(scan, :rename(name), options, root)
-    :copy(scan, folder) => change(scan, :duplicate(locate(folder, options, root)), options, root)
+    :copy(scan, folder) => {
+      destination = locate(folder, options, root)
+      if paths.below(root.top, destination) is none {
+        return commands.export(root, locate(scan, options, root), Root.open(folder.path()))
+      }
+
+      change(scan, :duplicate(destination), options, root)
+    }
     :discard(scan) => change(scan, :discard, options, root)
   }
 }

@@ -190,7 +190,7 @@ test "a move that makes no sense is refused" with scenarios {
     expect_refusal("move in/a.tif .hidden/x", ".hidden/x isn't a folder for scans")
     expect_refusal(
       "-a in move in/a.tif out",
-      "/here/out is outside the archive; name a folder above both with --archive",
+      "/here/out is outside the archive; name a folder above both with --archive, or copy and then discard",
     )
     expect_refusal("move in/a.tif out/b.tif", "out/b.tif isn't a folder for scans")
   })
@@ -431,6 +431,32 @@ test "a copy refers to its own files, and to the originals of the shared ones" w
 
     expect run_command("copy in/b.tif best").exit_code == 0
     expect read_file("best/b.xmp") == `<x from="b.tif" preset="../in/warm.pp3"/>`
+  })
+}
+
+test "a copy outside the archive takes its own copies of the shared companions" with scenarios {
+  with_roll(() => {
+    write_file("stick/b_notes.txt", "someone else's")
+    before = disk_contents()
+    expect run_command("-a in copy in/a.tif stick").exit_code == 0
+    expect run_command("-a in copy in/b.tif stick").exit_code == 0
+    expect before.all(file => disk_contents().has(file))
+    expect_output("-a stick list", [
+      "a.tif",
+      "  a.xmp",
+      "  a_shared_roll.txt",
+      "  a_shared_warm.pp3",
+      "  prints/a.jpg",
+      "b-2.tif",
+      "  b-2.xmp",
+      "  b-2_shared_roll.txt",
+      "  b-2_shared_warm.pp3",
+    ])
+    expect read_file("stick/a.xmp") == `<x from="a.tif" preset="a_shared_warm.pp3"/>`
+    expect read_file("stick/a_shared_roll.txt") == "Gran is in a.tif and ../in/b.tif."
+
+    // The stick may not be mounted, so a folder outside is never made.
+    expect_refusal("-a in copy in/a.tif gone", "\"gone\": no such file or folder")
   })
 }
 

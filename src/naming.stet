@@ -59,6 +59,20 @@ pub fn Slot.new(member: File, scan: File, home: Str, new_title: Str? = none) -> 
   Slot { from, head: "{folder}/{title}", tail }
 }
 
+// Like `new`, for a copy of a shared companion. Its name begins as frame12_shared_, so
+// that it clashes neither with the frame's own files nor with the copy that the next frame brings.
+pub fn Slot.for_private_copy(member: File, scan: File, home: Str) -> Slot {
+  slot = Slot(member, scan, home)
+  if carries_title(member, scan) { return slot }
+
+  title = paths.name_of(scan.entry.path)[..scan.name.title.size]
+  Slot {
+    ..slot,
+    head: "{paths.folder_of(slot.head)}/{title}",
+    tail: "_shared_{paths.name_of(slot.from)}",
+  }
+}
+
 const unfit_for_titles = ascii_set("/\\\"<>|")
 
 // Returns the title that the user means, who may have typed the scan's extension after it.

@@ -12,7 +12,8 @@ import ./travel { Action }
 // `scan` is an absolute path.
 pub data Request { scan: Text, action: Action }
 
-pub fn change_for(archive: Archive, request: Request) -> Change {
+// `destination` is the archive itself, except in an export.
+pub fn change_for(archive: Archive, destination: Archive, request: Request) -> Change {
   scan = scan_at(archive, request.scan)
   members = [request.scan] + travel.companions(archive, request.scan, request.action)
   slots = slots_for(archive, scan, members.map(path => archive.file(path)), request.action)
@@ -24,8 +25,8 @@ pub fn change_for(archive: Archive, request: Request) -> Change {
   leaving = if keeps_originals { Set<Text>() } else { Set.of(members) }
   arriving = naming.free_paths(
     slots,
-    Taken(archive, leaving),
-    candidates => relink.is_awaited(archive, leaving, candidates),
+    Taken(destination, leaving),
+    candidates => relink.is_awaited(destination, leaving, candidates),
   )
 
   var new_paths = Map<Text, Text>()
@@ -37,9 +38,12 @@ pub fn change_for(archive: Archive, request: Request) -> Change {
     to = new_paths.get(from) else from
     contents = relink.updated_text(
       file,
-      families.place_of(archive.top, to),
+      families.place_of(destination.top, to),
       new_paths,
-      path => arriving.has(path) or (archive.files.has(path) and not leaving.has(path)),
+      path => {
+        exists = archive.files.has(path) or destination.files.has(path)
+        arriving.has(path) or (exists and not leaving.has(path))
+      },
     )
 
     if to != from or contents is not none {
@@ -70,6 +74,14 @@ fn slots_for(archive: Archive, scan: File, members: [read File], action: Action)
       ensure_scans_belong_in(archive, folder)
       members.map(member => Slot(member, scan, folder))
     }
+    :export(folder) => members.map(member => {
+      is_shared = travel.is_shared(archive, member.standing, scan.entry.path)
+      if is_shared {
+        Slot.for_private_copy(member, scan, folder)
+      } else {
+        Slot(member, scan, folder)
+      }
+    })
     :rename(given) => {
       title = naming.checked_title(given, scan)
       members.map(member => Slot(member, scan, member.home, title))
@@ -85,8 +97,9 @@ fn slots_for(archive: Archive, scan: File, members: [read File], action: Action)
 // In a hidden folder or a companion folder, the scan would no longer be found as one. Only a
 // discard may use the bin, since a move can take a shared companion along.
 fn ensure_scans_belong_in(archive: Archive, folder: Str) {
-  inside = paths.below(archive.top, folder)
-    else fail Refusal("{folder} is outside the archive; name a folder above both with --archive")
+  inside = paths.below(archive.top, folder) else fail Refusal(
+    "{folder} is outside the archive; name a folder above both with --archive, or copy and then discard"
+  )
   is_for_scans = survey.is_surveyed(inside) and names.home_of(archive.top, folder) == folder
   if not is_for_scans or archive.is_discarded("{folder}/") or archive.files.has(folder) {
     fail Refusal("{inside} isn't a folder for scans")

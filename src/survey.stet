@@ -31,7 +31,22 @@ pub fn Root.inside(self, path: Str) -> Text {
 
 // Anything that can't be read fails the survey, since it might show that a companion is shared.
 pub fn Root.entries(self) -> List<Entry> {
-  found = @folder.walk(enter: is_surveyed)
+  var entries = @listing(is_surveyed)
+  for edit entry in entries {
+    if entry.kind is :file { entry.document = @document(@inside(entry.path)) }
+  }
+
+  entries
+}
+
+// Only the names that a frame could clash with at the top. The folder may be a whole disk, or hold
+// other people's files, so no file is read.
+pub fn Root.top_entries(self) -> List<Entry> {
+  @listing(folder => names.home_of(@top, "{@top}/{folder}") == @top)
+}
+
+fn Root.listing(self, enter: fn(Str) -> Bool) -> List<Entry> {
+  found = @folder.walk(enter: folder => enter(folder))
 
   // Another journal's files are hidden, so some family here would look incomplete.
   if found.first_where(entry => paths.name_of(entry.name).starts_with(".negatives-"))
@@ -49,7 +64,7 @@ pub fn Root.entries(self) -> List<Entry> {
       else => :special
     },
     stamp: Stamp.of(entry.stat),
-    document: if entry.stat.kind is :file { @document(entry.name) } else { none },
+    document: none,
   })
 }
 

@@ -1,19 +1,31 @@
 // Decides which companions go with a frame.
 import ./families { Archive, Standing }
 
-// A folder is an absolute path.
-pub type Action = move(folder: Text) | rename(title: Text) | discard | duplicate(folder: Text)
+// A folder is an absolute path. A duplicate is a copy within the archive, and an export one
+// outside.
+pub type Action =
+  | move(folder: Text)
+  | rename(title: Text)
+  | discard
+  | duplicate(folder: Text)
+  | export(folder: Text)
 
-pub fn Action.keeps_originals(self) -> Bool { self is :duplicate(_) }
+pub fn Action.keeps_originals(self) -> Bool { self is :duplicate(_) | :export(_) }
+
+// Whether a frame other than `scan`, which hasn't been discarded, has a claim on the companion.
+pub fn is_shared(archive: Archive, standing: Standing, scan: Str) -> Bool {
+  standing.claimants().any(claimant => claimant != scan and not archive.is_discarded(claimant))
+}
 
 fn travels(archive: Archive, standing: Standing, scan: Str, action: Action) -> Bool {
   :owned(owners, named_after) = standing else return false
   if not owners.has(scan) { return false }
 
-  is_shared = owners.any(owner => owner != scan and not archive.is_discarded(owner))
   match action {
-    :move(_) | :rename(_) | :duplicate(_) => not is_shared or named_after == scan
-    :discard => not is_shared
+    :move(_) | :rename(_) | :duplicate(_) =>
+      named_after == scan or not is_shared(archive, standing, scan)
+    :discard => not is_shared(archive, standing, scan)
+    :export(_) => true
   }
 }
 
