@@ -16,16 +16,20 @@ pub fn check(root: Root) -> Text {
   report.loose_ends(settled_archive(root))
 }
 
-pub fn change(root: Root, request: Request) -> Text {
+pub fn change(root: Root, request: Request, is_dry_run: Bool) -> Text {
+  claim if is_dry_run { journal.carry_out never called }
+
   _lock = root.folder.lock()
   archive = settled_archive(root)
   change = plan.change_for(archive, archive, request)
-  if not change.steps.is_empty() { journal.carry_out(root, root, change) }
+  if not is_dry_run and not change.steps.is_empty() { journal.carry_out(root, root, change) }
   report.change(archive, request, change)
 }
 
 // The archive doesn't change, so the journal is kept in the folder outside.
-pub fn export(root: Root, scan: Str, outside: Root) -> Text {
+pub fn export(root: Root, scan: Str, outside: Root, is_dry_run: Bool) -> Text {
+  claim if is_dry_run { journal.carry_out never called }
+
   // Two exports in opposite directions would otherwise wait for each other.
   _first_lock = if root.top < outside.top { root.folder.lock() } else { outside.folder.lock() }
   _second_lock = if root.top < outside.top { outside.folder.lock() } else { root.folder.lock() }
@@ -34,7 +38,7 @@ pub fn export(root: Root, scan: Str, outside: Root) -> Text {
 
   request = Request { scan, action: :export(outside.top) }
   change = plan.change_for(archive, Archive(outside.top, outside.top_entries()), request)
-  journal.carry_out(root, outside, change)
+  if not is_dry_run { journal.carry_out(root, outside, change) }
   report.change(archive, request, change)
 }
 

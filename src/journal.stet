@@ -129,7 +129,11 @@ fn write_fresh(source: Root, step: Step, folder: io.Folder, path: Str) -> Stamp 
   if step.contents is some(contents) {
     file.add(contents)
   } else {
-    source.folder.open(original).read_with(chunk => file.add(chunk))
+    source.folder.open(original).read_with(chunk => {
+      _ = tasks.yield_now()
+      if tasks.is_canceled() { fail file.error(:canceled) }
+      file.add(chunk)
+    })
 
     // Some network disks don't let their users set dates.
     file_details.set_metadata(file, modified: step.seen.modified) catch io.Error {

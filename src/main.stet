@@ -1,5 +1,6 @@
 import cli
 import io
+import sockets
 import system
 import ./commands
 import ./journal { Unsettled }
@@ -12,6 +13,7 @@ import ./travel { Action }
 // Moves, copies or discards a scan together with its edits, notes and print files.
 data Options {
   archive: cli.File?,  // the folder that holds all the scans, if it isn't the current one
+  dry_run: Bool,       // only show what would happen
   command: Command,
 }
 
@@ -23,7 +25,9 @@ type Command =
   | copy(scan: cli.File, folder: cli.File)  // copy a frame to a folder
   | discard(scan: cli.File)  // put a frame in the folder .discarded
 
-Options is cli.Cli { archive as "-a --archive FOLDER", command as "COMMAND" }
+Options is cli.Cli {
+  archive as "-a --archive FOLDER", dry_run as "-n --dry-run", command as "COMMAND"
+}
 
 // Returns what to print.
 fn run(options: Options) -> Text {
@@ -36,7 +40,12 @@ fn run(options: Options) -> Text {
     :copy(scan, folder) => {
       destination = locate(folder, options, root)
       if paths.below(root.top, destination) is none {
-        return commands.export(root, locate(scan, options, root), Root.open(folder.path()))
+        return commands.export(
+          root,
+          locate(scan, options, root),
+          Root.open(folder.path()),
+          options.dry_run,
+        )
       }
 
       change(scan, :duplicate(destination), options, root)
@@ -46,7 +55,7 @@ fn run(options: Options) -> Text {
 }
 
 fn change(scan: cli.File, take action: Action, options: Options, root: Root) -> Text {
-  commands.change(root, Request { scan: locate(scan, options, root), action })
+  commands.change(root, Request { scan: locate(scan, options, root), action }, options.dry_run)
 }
 
 fn real_path(path: Path) -> Text { paths.resolve("", io.real_path(path)) }
@@ -67,8 +76,7 @@ fn complain(exit_code: u8, message: Str) -> u8 {
   io.report(exit_code, "negatives: {system.unquoted_line(message)}")
 }
 
-fn main() -> u8 {
-  options = cli.read<Options>("negatives") catch e { return cli.report(e) }
+fn run_and_report(options: Options) -> u8 {
   output = run(options) catch e {
     return match e {
       Refusal(refusal) => complain(1, refusal.message)
@@ -82,4 +90,14 @@ fn main() -> u8 {
 
   io.with_stdout(add => add(output)) catch e { return complain(4, "the output was lost: {e}") }
   0
+}
+
+fn main() -> u8 {
+  options = cli.read<Options>("negatives") catch e { return cli.report(e) }
+
+  // A signal cancels the work, which then finishes or puts everything back before it ends.
+  (exit_code, received) =
+    sockets.until_signal([:int, :term, :hup], 1m, () => run_and_report(options))
+  if received is some(signal) { Signals.exit_with_signal(signal) }
+  exit_code
 }

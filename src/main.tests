@@ -1,7 +1,8 @@
 // These tests run the real main on a simulated machine, whose current folder is /here.
+import sim
 import server/scenarios {
   CommandResult, check_all_or_nothing, check_concurrent, main_host, read_file, run_command,
-  write_file,
+  set_disk_fault, start_command, wait, write_file,
 }
 
 fn with_files(files: [(Str, [u8])], scene: fn()) {
@@ -480,4 +481,52 @@ test "two frames that share companions are changed at once as if one after the o
     ("move in/a.tif 1962", "list"),
   )
   with_roll(() => check_concurrent(first, second))
+}
+
+test "a dry run prints what the command will, and changes nothing" with scenarios {
+  command = each("move in/a.tif 1962", "discard in/a.tif", "-a in copy in/a.tif .")
+  with_roll(() => {
+    before = disk_contents()
+    preview = run_command("--dry-run {command}")
+    expect disk_contents() == before
+    expect preview.exit_code == 0 and preview == run_command(command)
+  })
+}
+
+test "after Ctrl-C, the family is whole without another command" with scenarios {
+  with_roll(() => {
+    before = disk_contents()
+    set_disk_fault(:slow(10ms), optional: true)  // The earliest signal comes before any sync.
+    process = start_command("move in/a.tif 1962")
+    delay = each(0..=12)
+    wait(50ms * delay)
+    process.signal(:int)
+    _ = process.wait_for_exit(1m)
+    if delay == 12 { expect disk_contents() != before }  // So no stage was left out.
+    if disk_contents() != before {
+      expect_files([
+        "1962/a.tif", "1962/a.xmp", "1962/prints/a.jpg", "in/b.tif", "in/b.xmp", "in/roll.txt",
+        "in/warm.pp3",
+      ])
+    }
+  })
+}
+
+test "an edit that's saved during a move isn't lost" with scenarios {
+  set_time_limit(120s)
+  with_roll(() => {
+    edited = "Gran is in a.tif and b.tif, with the dog."
+    operation = each(0..=60) * 7 + 1
+    (_, editor) = sim.pause_at_file_operation(
+      operation,
+      1m,
+      () => run_command("move in/a.tif 1962"),
+      _ => write_file("in/roll.txt", edited),
+    )
+
+    if operation > 420 { expect editor is none }  // So no stage was left out.
+    if editor is not none {
+      expect disk_contents().any(file => file.1.ends_with("with the dog."))
+    }
+  })
 }
