@@ -1,4 +1,5 @@
 import cli
+import file_details
 import io
 import sockets
 import system
@@ -9,6 +10,27 @@ import ./plan { Request }
 import ./refusal { Refusal }
 import ./survey { Root }
 import ./travel { Action }
+
+// These are the only ways in which the program changes a disk. None of them replaces a file, or
+// opens an existing one for writing.
+claim never uses files except [
+  files.read,
+  file_details.set_metadata,
+  io.File.add,
+  io.File.close,
+  io.File.sync,
+  io.Folder.create_new,
+  io.Folder.lock,
+  io.Folder.make_folders,
+  io.Folder.open_to_edit,
+  io.Folder.remove,
+  io.Folder.remove_folder_if_empty,
+  io.Folder.rename_new,
+  io.Folder.sync,
+]
+
+// It only deletes files that have its own hidden names.
+claim before io.Folder.remove(_, path, _) { path.contains(".negatives-") }
 
 // Moves, copies or discards a scan together with its edits, notes and print files.
 data Options {

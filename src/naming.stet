@@ -102,19 +102,23 @@ fn carries_title(member: File, scan: File) -> Bool {
 
 pub fn Slot.path(self, suffix: Str) -> Text { "{@head}{suffix}{@tail}" }
 
-// Returns a path for each slot: with no suffix if all are free, or else with -2, -3 and so on.
-// `is_awaited` may turn down paths that are free. It's slow, so it's asked last.
-pub fn free_paths(slots: [Slot], taken: Taken, is_awaited: fn([Text]) -> Bool) -> List<Text> {
+// Returns the family's suffix: "" if all its names are free, or else -2, -3 and so on. `is_awaited`
+// may turn down paths that are free. It's slow, so it's asked last.
+pub fn free_suffix(slots: [Slot], taken: Taken, is_awaited: fn([Text]) -> Bool) -> Text {
+  // With that one suffix, no member lands on a path that's taken.
+  claim if succeeds {
+    every slot in slots { not taken.paths.has(slot.path(result)) }
+  }
+
   ensure_distinct(slots)
   var suffix = "", number = 1
-  loop {
-    candidates = slots.map(slot => slot.path(suffix))
-    is_clash = slots.any(slot => taken.blocks(slot, suffix))
-    if not is_clash and not is_awaited(candidates) { return candidates }
-
+  while slots.any(slot => taken.blocks(slot, suffix))
+      or is_awaited(slots.map(slot => slot.path(suffix))) {
     number += 1
     suffix = "-{number}"
   }
+
+  suffix
 }
 
 // No suffix can tell apart two members that come from different folders with the same name.

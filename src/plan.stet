@@ -23,15 +23,14 @@ pub fn change_for(archive: Archive, destination: Archive, request: Request) -> C
   }
 
   leaving = if keeps_originals { Set<Text>() } else { Set.of(members) }
-  arriving = naming.free_paths(
+  suffix = naming.free_suffix(
     slots,
     Taken(destination, leaving),
     candidates => relink.is_awaited(destination, leaving, candidates),
   )
 
-  var new_paths = Map<Text, Text>()
-  for index, path in members { new_paths[path] = arriving[index] }
-
+  new_paths = Map.of(slots, slot => (copy slot.from, slot.path(suffix)))
+  arriving = Set.of(new_paths.values())
   var steps = List<Step>()
   for from in members + left_referring(archive, leaving) {
     file = archive.file(from)
