@@ -1,0 +1,42 @@
+#!/usr/bin/env python3
+"""Runs each command on a lifetime's negatives: 10,800 frames, all named in one catalog."""
+import json
+import os
+import subprocess
+import time
+from pathlib import Path
+
+ROLLS, FRAMES = 300, 36
+CURVE = '<step value="0.5" module="tone.curve"/>\n' * 100
+
+
+def run(*arguments):
+    started = time.monotonic()
+    done = subprocess.run([os.environ["PROGRAM"], *arguments], check=True, stdout=subprocess.PIPE)
+    print(f"{arguments[0]}: {time.monotonic() - started:.1f} s")
+    return done.stdout.decode().splitlines()
+
+
+os.makedirs("photos/presets")
+os.mkdir("stick")
+os.chdir("photos")
+Path("presets/film.icc").write_bytes(b"\0")
+catalog = []
+for roll in range(ROLLS):
+    os.makedirs(f"roll{roll}/prints")
+    for frame in range(FRAMES):
+        scan, crop = f"roll{roll}/f{frame}.tif", f"roll{roll}/prints/f{frame}_crop.jpg"
+        Path(scan).touch()
+        Path(crop).touch()
+        Path(f"{scan}.xmp").write_text(f'<x from="f{frame}.tif" icc="../presets/film.icc">{CURVE}</x>')
+        catalog += [scan, crop]
+Path("catalog.json").write_text(json.dumps(catalog))
+
+assert len(run("list")) == ROLLS * FRAMES * 5
+assert "roll1/f1.tif -> roll2/f1-2.tif" in run("move", "roll1/f1.tif", "roll2")
+run("rename", "roll3/f3.tif", "gran")
+run("copy", "roll4/f4.tif", "best")
+run("copy", "roll5/f5.tif", "../stick")
+run("discard", "roll6/f6.tif")
+assert run("check") == []
+assert all(os.path.exists(path) for path in json.loads(Path("catalog.json").read_text()))

@@ -1,0 +1,60 @@
+#!/bin/sh
+# Tries the built program, $PROGRAM, on what a simulated disk can't show. It runs in an empty folder.
+set -e
+
+fail() { echo "$*"; exit 1; }
+same() { [ "$1" = "$2" ] || fail "expected '$2', but got '$1'"; }
+snapshot() { ls -AR .; }
+
+mkdir -p photos/in stick
+ln -s photos shortcut
+cd photos
+echo scan > in/a.tif
+echo 'Source=a.tif' > in/a.pp3
+chmod 440 in/a.tif in/a.pp3
+touch -d 1962-06-01 in/a.tif
+
+# A copy keeps the mode and the date, and a rewritten file keeps its mode.
+"$PROGRAM" copy in/a.tif ../stick > /dev/null
+same "$(stat -c '%a %Y' ../stick/a.tif)" "$(stat -c '%a %Y' in/a.tif)"
+inode=$(stat -c %i in/a.tif)
+"$PROGRAM" rename in/a.tif gran > /dev/null
+same "$(stat -c %a in/gran.pp3) $(cat in/gran.pp3)" '440 Source=gran.tif'
+same "$(stat -c %i in/gran.tif)" "$inode"
+
+# Links and pipes are never followed, read or moved.
+ln -s ../../stick/a.pp3 in/gran.xmp
+mkfifo in/gran.txt
+same "$("$PROGRAM" check)" "$(printf 'stray in/gran.txt\nstray in/gran.xmp')"
+rm in/gran.xmp in/gran.txt
+
+# The archive can be named through a link, from another folder.
+(cd .. && "$PROGRAM" -a shortcut move shortcut/in/gran.tif shortcut/1962/june > /dev/null)
+same "$(ls 1962/june)" "$(printf 'gran.pp3\ngran.tif')"
+
+# A name needn't be UTF-8.
+latin=$(printf 'm\351m\351')
+"$PROGRAM" rename 1962/june/gran.tif "$latin" > /dev/null
+same "$(cat "1962/june/$latin.pp3")" "Source=$latin.tif"
+
+# A frame that the scanner is still writing stays where it is.
+exec 3> in/b.tif
+if "$PROGRAM" move in/b.tif 1963 2> ../err 3>&-; then fail 'a file that was being written moved'; fi
+same "$(cat ../err)" 'negatives: another program is writing in/b.tif'
+exec 3>&-
+
+# A long copy is stopped partway. SIGTERM puts it back at once, and after SIGKILL the next run does.
+truncate -s 4G in/b.tif
+echo notes > in/b.txt
+before=$(snapshot)
+for signal in TERM KILL; do
+  "$PROGRAM" copy in/b.tif 1963 > /dev/null 2>&1 &
+  copier=$!
+  until ls -A 1963 2> /dev/null | grep -q negatives; do kill -0 "$copier"; done
+  kill -s "$signal" "$copier"
+  if wait "$copier" 2> /dev/null; then fail "the copy outlived SIG$signal"; fi
+  if [ "$signal" = KILL ]; then
+    same "$("$PROGRAM" check 2>&1)" 'negatives: an interrupted change has been put back'
+  fi
+  same "$(snapshot)" "$before"
+done
