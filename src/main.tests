@@ -276,6 +276,15 @@ test "a reference keeps its style" with scenarios {
   })
 }
 
+fn utf16(text: Str) -> List<u8> { text.to_utf16().flat_map(unit => copy unit.le_bytes()[..]) }
+
+test "a settings file in UTF-16 is read, and stays in UTF-16" with scenarios {
+  with_files([("a.tif", ""), ("job.ini", utf16("\u{feff}File=a.tif\r\n"))], () => {
+    expect run_command("rename a.tif mémé").exit_code == 0
+    expect main_host().read_file_bytes("job.ini") == utf16("\u{feff}File=mémé.tif\r\n")
+  })
+}
+
 test "a path that leads out of the archive still leads there" with scenarios {
   with_files([("a.tif", ""), ("edits/a.pp3", "a.tif ../../icc/film.icc")], () => {
     expect run_command("move a.tif out").exit_code == 0

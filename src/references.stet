@@ -5,22 +5,28 @@ import codec
 import html
 import json
 import system
+import ./encoding { Encoding }
 import ./names
 import ./paths
 
 pub type Syntax = prose | plain | xml | json
 
-pub data Document { bytes: List<u8>, syntax: Syntax }
+// `bytes` are already decoded, and `encoding` is how the file stores them.
+pub data Document { bytes: List<u8>, syntax: Syntax, encoding: Encoding = :bytes }
 
-pub fn Document.new(file_name: Str, take bytes: List<u8>) -> Document {
+// Returns none if the file isn't text.
+pub fn Document.of(file_name: Str, take stored: List<u8>) -> Document? {
+  encoding = Encoding.of(stored)
+  bytes = try encoding.decode(stored)
+  is_markup = (bytes.strip_prefix("\u{feff}") else bytes).trim_start().starts_with("<")
   syntax: Syntax = match names.extension_of(file_name).lower_ascii() {
     "txt" | "md" => :prose
     "json" => :json
     "xmp" | "xml" => :xml
-    else => if bytes.trim_start().starts_with("<") { :xml } else { :plain }
+    else => if is_markup { :xml } else { :plain }
   }
 
-  Document { bytes, syntax }
+  Document { bytes, syntax, encoding }
 }
 
 // Where a document is. A relative path in it starts from its folder, or else from its home.

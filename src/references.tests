@@ -10,7 +10,8 @@ const existing: List<Text> = [
 const in_roll = Place { folder: "/p/roll", home: "/p/roll" }
 
 fn targets(file_name: Str, text: Str, place: Place = in_roll) -> List<Text> {
-  found = Document(file_name, copy text.bytes).references(place, path => existing.has(path))
+  document = Document.of(file_name, copy text.bytes) else panic("it isn't text")
+  found = document.references(place, path => existing.has(path))
   found.map(reference => reference.target.trim_prefix("/p/roll/"))
 }
 

@@ -36,7 +36,9 @@ pub fn updated_text(
   }
 
   if intended.values().first() is some(target) { fail unwritable(file, target) }
-  if updated.bytes == document.bytes { none } else { updated.bytes }
+  if updated.bytes == document.bytes { return none }
+  document.encoding.encode(updated.bytes)
+    else fail Refusal("{file.entry.path} is in UTF-16, which can't hold the new name")
 }
 
 fn unwritable(file: File, target: Str) -> Refusal {

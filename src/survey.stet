@@ -1,6 +1,7 @@
 // Reads what's in an archive from the disk.
 import io
 import system { FileTime }
+import ./encoding { Encoding }
 import ./names
 import ./paths
 import ./references { Document }
@@ -71,16 +72,17 @@ fn Root.listing(self, enter: fn(Str) -> Bool) -> List<Entry> {
 // These may look like text, but would be damaged if a name in them changed its length.
 const page_formats: List<Text> = ["pdf", "ps", "eps", "rtf"]
 
-// Settings have many extensions, so a file is taken for text if it has no zero byte.
+// Settings have many extensions, so a file is taken for text if it has no zero character. Its start
+// is enough to rule out most others, which may be very large.
 fn Root.document(self, path: Str) -> Document? {
   file_name = paths.name_of(path).lower_ascii()
   extension = names.extension_of(file_name)
   if names.format_of(extension) is not :other or page_formats.has(extension) { return none }
 
   file = @folder.open(path)
-  if file.read_exact(0, 4096) is some(start) and start.has(0) { return none }
-  bytes = file.read_all()
-  if bytes.has(0) { none } else { Document(file_name, bytes) }
+  start = file.read_exact(0, 4096) else []
+  if Encoding.of(start) is :bytes and start.has(0) { return none }
+  Document.of(file_name, file.read_all())
 }
 
 // Discarded frames are kept in this folder at the top of the archive. It's surveyed too, so that

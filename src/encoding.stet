@@ -1,0 +1,47 @@
+// Some Windows programs save text as UTF-16. That's converted to UTF-8 to be searched, and back
+// again to be saved. Any other text is left as the bytes that it is.
+
+pub type Encoding = bytes | utf16_little | utf16_big
+
+// Goes by the byte-order mark, so the start of a file is enough.
+pub fn Encoding.of(start: [u8]) -> Encoding {
+  match start {
+    [0xff, 0xfe, ..] => :utf16_little
+    [0xfe, 0xff, ..] => :utf16_big
+    else => :bytes
+  }
+}
+
+// Returns none for what isn't text, or couldn't be written back exactly.
+pub fn Encoding.decode(self, take stored: List<u8>) -> List<u8>? {
+  if self is :bytes {
+    return if stored.has(0) { none } else { stored }
+  }
+
+  var units = List<u16>()
+  for at in 0..stored.size by 2 {
+    units.push(try if self is :utf16_big { stored.be16(at) } else { stored.le16(at) })
+  }
+
+  text = Text.from_utf16(units)
+  if units.has(0) or text.to_utf16() != units { none } else { text.into_bytes() }
+}
+
+// Returns none if the text has bytes that this encoding can't hold.
+pub fn Encoding.encode(self, take text: List<u8>) -> List<u8>? {
+  if self is :bytes { return text }
+
+  var stored = List<u8>()
+  for unit in (try text.utf8()).to_utf16() {
+    if self is :utf16_big { stored.put_be16(unit) } else { stored.put_le16(unit) }
+  }
+
+  stored
+}
+
+expect Encoding.utf16_big.decode([0xfe, 0xff, 0, 'a']) == copy "\u{feff}a".bytes
+expect Encoding.utf16_little.decode([0xff, 0xfe, 0x00, 0xd8]) is none
+
+test "what's read is written back exactly" (encoding: Encoding, stored: List<u8>) {
+  if encoding.decode(stored) is some(text) { expect encoding.encode(text) == stored }
+}
