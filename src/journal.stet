@@ -202,14 +202,14 @@ fn Journal.undo_placing(self, folder: io.Folder) {
     drop_second_name(folder, hidden, item.to)
     if folder.exists(hidden) {
       folder.sync(paths.folder_of(hidden))
-    } else if folder.stat(item.to) is some(stat) {
+    } else if destination_stat(folder, item.to) is some(stat) {
       is_edited = item.written is some(written) and written != Stamp.of(stat)
       if is_edited { keep_edited(folder, item.to) } else { folder.rename_new(item.to, hidden) }
     } else if not item.is_fresh {
       Log.line("negatives: {item.to} is no longer there, so it isn't put back")
     }
 
-    folder.sync(paths.folder_of(item.to))
+    sync_destination(folder, item.to)
   }
 
   folder.remove(placing_file)
@@ -225,11 +225,11 @@ fn keep_edited(folder: io.Folder, path: Str) {
 
 fn Journal.undo_gathering(self, folder: io.Folder) {
   for index, item in @items {
-    if item.is_fresh and folder.exists(@arriving(index, item)) {
+    if item.is_fresh and destination_stat(folder, @arriving(index, item)) is not none {
       folder.remove(@arriving(index, item))
     }
 
-    folder.sync(paths.folder_of(item.to))
+    sync_destination(folder, item.to)
     from = item.from else continue
     hidden = @lifted(index, from)
     drop_second_name(folder, hidden, from)
@@ -238,17 +238,31 @@ fn Journal.undo_gathering(self, folder: io.Folder) {
   }
 
   for new_folder in reverse @new_folders {
-    _ = folder.remove_folder_if_empty(new_folder)
-    folder.sync(paths.folder_of(new_folder))
+    if destination_stat(folder, new_folder) is not none {
+      _ = folder.remove_folder_if_empty(new_folder)
+    }
+
+    sync_destination(folder, new_folder)
   }
 
   folder.remove(gathering_file)
 }
 
+// A change may have failed because no file can have this path: it's too long, or leads through a
+// link. Nothing is there, then, and that mustn't keep the family from being put back.
+fn destination_stat(folder: io.Folder, path: Str) -> io.Stat? {
+  folder.stat(path) catch io.Error { reason: :invalid | :link, .. } { none }
+}
+
+fn sync_destination(folder: io.Folder, path: Str) {
+  parent = paths.folder_of(path)
+  if destination_stat(folder, parent)?.kind is some(:folder) { folder.sync(parent) }
+}
+
 // On some disks, a rename that's interrupted leaves the file with both names.
 fn drop_second_name(folder: io.Folder, hidden: Str, visible: Str) {
   first = folder.stat(hidden) else return
-  second = folder.stat(visible) else return
+  second = destination_stat(folder, visible) else return
   if first.is_same_file(second) {
     folder.sync(paths.folder_of(visible))
     folder.remove(hidden)

@@ -37,6 +37,21 @@ latin=$(printf 'm\351m\351')
 "$PROGRAM" rename 1962/june/gran.tif "$latin" > /dev/null
 same "$(cat "1962/june/$latin.pp3")" "Source=$latin.tif"
 
+# A destination that can't exist is refused, and doesn't stop the family from being put back.
+mkdir -p 1964 1962/june/prints
+ln -s ../in 1964/prints
+touch 1964/plain "1962/june/prints/$latin.jpg"
+long=$(printf '%0252d' 0)
+before=$(snapshot)
+for change in "rename $long" "move new/$long$long/x" "copy new/$long$long" "move 1964" "copy 1964" \
+  "move 1964/plain/x"; do
+  code=0
+  "$PROGRAM" "${change% *}" "1962/june/$latin.tif" "${change#* }" 2> ../err || code=$?
+  [ "$code" = 1 ] || fail "$change exited with $code: $(cat ../err)"
+  same "$(snapshot)" "$before"
+done
+rm -r 1964
+
 # A frame that the scanner is still writing stays where it is.
 exec 3> in/b.tif
 if "$PROGRAM" move in/b.tif 1963 2> ../err 3>&-; then fail 'a file that was being written moved'; fi
