@@ -204,7 +204,7 @@ fn Journal.undo_placing(self, folder: io.Folder) {
       folder.sync(paths.folder_of(hidden))
     } else if destination_stat(folder, item.to) is some(stat) {
       is_edited = item.written is some(written) and written != Stamp.of(stat)
-      if is_edited { keep_edited(folder, item.to) } else { folder.rename_new(item.to, hidden) }
+      if is_edited { keep_edited(folder, item.to) } else { hide_again(folder, item.to, hidden) }
     } else if not item.is_fresh {
       Log.line("negatives: {item.to} is no longer there, so it isn't put back")
     }
@@ -213,6 +213,13 @@ fn Journal.undo_placing(self, folder: io.Folder) {
   }
 
   folder.remove(placing_file)
+}
+
+// The folder that the family left may have been tidied away since the change was interrupted.
+fn hide_again(folder: io.Folder, path: Str, hidden: Str) {
+  parent = paths.folder_of(hidden)
+  if folder.stat(parent) is none { folder.make_folders(parent) }
+  folder.rename_new(path, hidden)
 }
 
 // The new file would be removed, but someone has worked on it since the change was interrupted.

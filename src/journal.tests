@@ -24,7 +24,7 @@ fn step(from: Str, to: Str, contents: Str?) -> Step {
   Step {
     from: "/here/{from}",
     to: "/here/{to}",
-    seen: Stamp.of(io.stat("./{from}") else panic("no such file")),
+    seen: Stamp.of(Root.open(".").folder.stat(from) else panic("no such file")),
     contents: contents.map(text => copy text.bytes),
   }
 }
@@ -85,9 +85,8 @@ test "a file that has changed since the survey stops the change" {
 }
 
 // Leaves the change as a kill would, just before it's done.
-fn interrupt_filing() {
+fn interrupt(change: Change) {
   root = Root.open(".")
-  change = filing()
   var journal = Journal(root, change, false)
   journal.gather(root, root, change)
   journal.place(root.folder)
@@ -95,14 +94,14 @@ fn interrupt_filing() {
 }
 
 test "an edit that's made after a crash is kept" {
-  interrupt_filing()
+  interrupt(filing())
   io.save("roll.txt", "is, and more")
   expect recover_here() == :put_back
   expect files_on_disk() == before + [("roll.txt.edited", "is, and more")]
 }
 
 test "a new file under an old name isn't overwritten, and recovery waits for it to go" {
-  interrupt_filing()
+  interrupt(filing())
   io.save("a.tif", "the next scan")
   expect recover_here() fails Unsettled { .. }
   io.rename_new("a.tif", "z.tif")
@@ -111,8 +110,16 @@ test "a new file under an old name isn't overwritten, and recovery waits for it 
 }
 
 test "a change is put back even on a full disk" {
-  interrupt_filing()
+  interrupt(filing())
   Fs.free_bytes = 0
   expect recover_here() == :put_back
   expect files_on_disk() == before and not io.exists("new")
+}
+
+test "a folder that was emptied and then removed is made again" {
+  carry_out_here(filing())
+  interrupt(Change { steps: [step("new/box/a.tif", "a.tif", none)], keeps_originals: false })
+  io.remove_tree("new")
+  expect recover_here() == :put_back
+  expect io.read_text("new/box/a.tif") == "scan" and not io.exists("a.tif")
 }
