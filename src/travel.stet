@@ -42,7 +42,7 @@ pub fn companions(archive: Archive, scan: Str, action: Action) -> List<Text> {
   claim if action is :discard {
     every path in result {
       archive.files.get(path) is some(file) and every claimant in file.standing.claimants() {
-        claimant == scan or archive.is_discarded(claimant)
+        claimant == scan or claimant.starts_with("{archive.top}/.discarded/")
       }
     }
   }
