@@ -7,6 +7,8 @@
   `gran_beach.xmp` is a stray beside `gran.tif`, and doesn't belong to it.
 - **Does a shared companion follow a frame that moves?** Only the frame that it's named after, or
   the last one that uses it. Otherwise it stays, and the references on both sides are updated.
+- **Should a doubt be remembered?** It isn't. Once one of two claimants has left, the doubtful file
+  that stayed belongs to the other. The command that leaves it behind lists it.
 
 ## Rules that must always hold
 
@@ -16,3 +18,28 @@
 4. A companion that several frames share is never discarded while one of them remains.
 5. Doubtful companions, strays and other frames stay where they are.
 6. A reference leads to the same file afterward, or to its copy, and the rest of the text is as it was.
+
+## Other rules
+
+- Only the archive is looked at, so a frame outside it doesn't make a companion shared.
+- Hidden files and folders are ignored, apart from `.discarded`. Links, pipes and devices are strays.
+- A file or folder in the archive that can't be read stops every command.
+- A picture with a label in its name, or in a companion folder, is never a scan. A JPEG or PNG is a
+  companion beside a TIFF or raw file of the same title, and otherwise a scan.
+- Any file with no zero character is text, except a picture, PDF, PostScript or RTF.
+- A reference is a path with an extension and forward slashes: absolute, a `file://` URL, or relative
+  to the text's folder or its scans' folder. It has to match in case, and links in it aren't followed.
+- A path that begins with `../` is kept leading to the same place, even if nothing's there.
+- A catalog of several frames doesn't make the companions that it names shared, if they have a frame.
+- References are updated in doubtful files and strays too, though those files stay where they are.
+- A name is also taken if a file there has the same title, or if a text already refers to that name.
+- A rename changes only the members that carry the scan's title. A suffix goes to every member.
+- Companions arrive beside the scan, or in a companion folder of the name that they came from.
+- A copy in the archive uses the originals of shared companions that aren't named after its frame.
+- A copy outside the archive brings those along, as `f12_shared_NAME`. Its folder has to exist.
+- A move can't leave the archive, but may go to a disk that's mounted inside it.
+- A change is refused if a member is open for writing, if two members would get one name, if a text
+  can't hold a new path, or if a stale reference would begin to lead to another family's file.
+- Every command, even a dry run, first settles an interrupted change. A rewritten or copied file that
+  has been edited since is kept as `NAME.edited`.
+- Commands on one archive take turns.
