@@ -54,8 +54,9 @@ test "files move, on one disk or between two" {
 
 test "a power cut at any point leaves all or nothing" {
   Fs.supports_new_renames = each(true, false)
+  if each(false, true) { Fs.mount("new") }
   change = filing()
-  cut = each(0..=80)
+  cut = each(0..=160)
   Disk.power_loss_after = cut
   is_reported_done = {
     carry_out_here(change)
@@ -64,7 +65,7 @@ test "a power cut at any point leaves all or nothing" {
     false
   }
 
-  if cut == 80 { expect files_on_disk() == after }  // So no point was left out.
+  if cut == 160 { expect files_on_disk() == after }  // So no point was left out.
   Disk.restart(each(0..3))
   _ = recover_here()
   expect files_on_disk() == after or (not is_reported_done and files_on_disk() == before)
