@@ -276,6 +276,64 @@ test "a reference keeps its style" with scenarios {
   })
 }
 
+test "the words before a path aren't part of it" with scenarios {
+  (file_name, before, behind) = each(
+    ("roll.txt", "Gran at the lake is also in ", "\n"),
+    ("roll.xmp", "<note>Gran is also in ", "</note>"),
+  )
+  note = "1962/june/{file_name}"
+  with_files(
+    [("f3.tif", "scan"), ("1962/june/f3.tif", "scan"), (note, "{before}../../f3.tif{behind}")],
+    () => {
+      expect_output("rename 1962/june/f3.tif lake", ["1962/june/f3.tif -> 1962/june/lake.tif"])
+      expect read_file(note) == "{before}../../f3.tif{behind}"
+
+      expect_output("rename f3.tif Gran", ["f3.tif -> Gran.tif", "updated references in {note}"])
+      expect read_file(note) == "{before}../../Gran.tif{behind}"
+    },
+  )
+}
+
+test "the key before a path doesn't change which preset it names" with scenarios {
+  with_files(
+    [
+      ("warm.pp3", "Warmth=1\n"),
+      ("1962/june/warm.pp3", "Warmth=2\n"),
+      ("1962/june/f1.tif", "scan"),
+      ("1962/june/f1.pp3", "Preset=../../warm.pp3\n"),
+    ],
+    () => {
+      expect_output("move 1962/june/f1.tif 1963", [
+        "1962/june/f1.tif -> 1963/f1.tif",
+        "1962/june/f1.pp3 -> 1963/f1.pp3",
+        "warm.pp3 -> 1963/warm.pp3",
+        "updated references in 1963/f1.pp3",
+      ])
+      expect read_file("1963/f1.pp3") == "Preset=warm.pp3\n"
+      expect read_file("1963/warm.pp3") == "Warmth=1\n"
+    },
+  )
+}
+
+test "a note that refers to a frame doesn't take that frame's name in its own folder"
+    with scenarios {
+  with_files(
+    [
+      ("f2.tif", "scan"),
+      ("1962/june/f1.tif", "scan"),
+      ("1962/june/f1.txt", "f1.tif is sharper than ../../f2.tif.\n"),
+    ],
+    () => {
+      expect_output("move f2.tif 1962/june", [
+        "f2.tif -> 1962/june/f2.tif",
+        "1962/june/f1.txt stays (shared)",
+        "updated references in 1962/june/f1.txt",
+      ])
+      expect read_file("1962/june/f1.txt") == "f1.tif is sharper than f2.tif.\n"
+    },
+  )
+}
+
 fn utf16(text: Str) -> List<u8> { text.to_utf16().flat_map(unit => copy unit.le_bytes()[..]) }
 
 test "a settings file in UTF-16 is read, and stays in UTF-16" with scenarios {
