@@ -1,5 +1,6 @@
 // Runs generated commands on generated archives, in memory, and checks the rules of NOTES.md after
-// each one. Every file's first line is its identity, and every other line is a path to a file.
+// each one. Every file's first line is its identity, and every other line is a path to a file, in
+// some wording.
 import system { FileTime }
 import ./survey { Entry, Stamp }
 import ./references { Document }
@@ -7,6 +8,7 @@ import ./references { Document }
 table Folder | path: Str {
   top        | "/p"
   roll       | "/p/roll"
+  june       | "/p/roll/june"
   box        | "/p/old box"
 }
 
@@ -27,7 +29,20 @@ table Pattern | before: Str | behind: Str {
   preset      | ""          | "warm.ini"
 }
 
-data Sketch { folder: Folder, title: Title, pattern: Pattern, refers_to: (u8?, u8?) }
+// A line has the first wording that it fits.
+table Wording | before: Str             | behind: Str {
+  sentence    | "Gran is also in "      | ", at the lake."
+  key         | "Preset="               | ""
+  quoted      | "Note=\"She is in "     | "\""
+  slashed     | "On 3/6/1962: "         | "."
+  climbing    | "From ../negatives to " | ""
+  bare        | ""                      | ""
+}
+
+// The path may go by way of another folder, as old box/../a.tif does.
+data Mention { target: u8, wording: Wording, by_way_of: Folder? }
+
+data Sketch { folder: Folder, title: Title, pattern: Pattern, refers_to: (Mention?, Mention?) }
 
 type Order = move(u8, Folder) | rename(u8, Title) | duplicate(u8, Folder) | discard(u8)
 
@@ -44,13 +59,25 @@ fn shelf_of(scans: [(Folder, Title)], sketches: [Sketch]) -> Shelf {
   for sketch in sketches {
     if sketch.pattern is :raw | :export | :print { continue }
     for choice in [sketch.refers_to.0, sketch.refers_to.1] {
-      target = all_paths[Int(choice else continue) % all_paths.size]
-      written = paths.relative(sketch.folder.path, target)
-      shelf.get_or_insert(sketch.path(), "").add("\n{written}")
+      mention = choice else continue
+      line = mention.line(sketch.folder, all_paths[Int(mention.target) % all_paths.size])
+      shelf.get_or_insert(sketch.path(), "").add("\n{line}")
     }
   }
 
   shelf
+}
+
+fn Mention.line(self, folder: Folder, target: Str) -> Text {
+  via = @by_way_of else folder
+  var path = paths.relative(via.path, target)
+  if via != folder {
+    path.insert(0, paths.relative(folder.path, via.path).trim_suffix("/") + "/")
+  }
+
+  // In quotes, a name that follows a word would be the end of a longer name.
+  if @wording is :quoted and not path.starts_with(".") { path.insert(0, "./") }
+  "{@wording.before}{path}{@wording.behind}"
 }
 
 fn Sketch.path(self) -> Text {
@@ -59,12 +86,17 @@ fn Sketch.path(self) -> Text {
 
 fn archive_of(shelf: Shelf) -> Archive {
   stamp = Stamp { size: 0, modified: FileTime.from_seconds(0) }
-  Archive("/p", shelf.map((path, text) => Entry {
+  folders = Folder.all
+    .filter(folder => folder is not :top)
+    .map(folder => Entry { path: folder.path, kind: :folder, stamp, document: none })
+  files = shelf.map((path, text) => Entry {
     path,
     kind: :file,
     stamp,
     document: Document { bytes: text.bytes, syntax: :plain },
-  }))
+  })
+
+  Archive("/p", folders + files)
 }
 
 fn applied(shelf: Shelf, change: Change) -> Shelf {
@@ -83,11 +115,28 @@ fn applied(shelf: Shelf, change: Change) -> Shelf {
 
 fn text_at(shelf: Shelf, path: Str) -> Text { shelf.get(path) else panic("{path} is missing") }
 
-// The identity of the file, and then that of each file that it refers to.
-fn identities(shelf: Shelf, path: Str) -> List<Text> {
-  text = text_at(shelf, path)
-  targets = text.lines()[1..].map(line => paths.resolve(paths.folder_of(path), line))
-  ([Text(path)] + targets).map(target => Text(text_at(shelf, target).cut('\n').0))
+// Follows a path as Linux does, which only passes through folders that are there.
+fn followed(shelf: Shelf, folder: Str, path: Str) -> Text {
+  var reached: Text = folder
+  for name in path.split('/') {
+    expect Folder.all.any(known => known.path == reached)
+      or shelf.any((file, _) => file.starts_with("{reached}/"))
+    reached = paths.resolve(reached, name)
+  }
+
+  reached
+}
+
+// The file's text, with each path replaced by the identity of the file that it leads to.
+fn meaning(shelf: Shelf, path: Str) -> List<Text> {
+  text_at(shelf, path).lines().map(line => {
+    if line.starts_with("#") { return Text(line) }
+    wording = Wording.all.first_where(w => line.starts_with(w.before) and line.ends_with(w.behind))
+      else panic("every line fits the bare wording")
+    written = line.trim_prefix(wording.before).trim_suffix(wording.behind)
+    target = followed(shelf, paths.folder_of(path), written)
+    "{wording.before}{text_at(shelf, target).cut('\n').0}{wording.behind}"
+  })
 }
 
 fn request_for(order: Order, archive: Archive) -> Request? {
@@ -109,7 +158,7 @@ fn expect_rules_kept(shelf: Shelf, request: Request, change: Change) {
   new_paths = Map.of(change.steps, step => (copy step.from, copy step.to))
   for path, file in old_archive.files {
     new_path = new_paths.get(path) else path
-    expect identities(after, new_path) == identities(shelf, path)
+    expect meaning(after, new_path) == meaning(shelf, path)
     if change.keeps_originals { expect text_at(after, path) == text_at(shelf, path) }
 
     :owned(owners, _) = file.standing else {
