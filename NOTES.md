@@ -17,7 +17,8 @@
 3. If a name is taken, every member gets the same new suffix.
 4. A companion that several frames share is never discarded while one of them remains.
 5. Doubtful companions, strays and other frames stay where they are.
-6. A reference leads to the same file afterward, or to its copy, and the rest of the text is as it was.
+6. Updating a reference changes that path and no other character of my text, and it leads to the same
+   file as before, or to its copy.
 
 ## Other rules
 
@@ -29,6 +30,10 @@
 - Any file with no zero character is text, except a picture, PDF, PostScript or RTF.
 - A reference is a path with an extension and forward slashes: absolute, a `file://` URL, or relative
   to the text's folder or its scans' folder. It has to match in case, and links in it aren't followed.
+- A path is set off by a space, a quote or punctuation such as `=`. The words or key before that are
+  never part of it: `..` only leaves a folder of the archive, or one whose name is a single plain word.
+- In a setting's quotes or tags, a path that follows a word has to begin with a dot or a slash, and is
+  given `./` if it needs it. Otherwise the words are taken for part of the name, as in "copy of a.tif".
 - A path that begins with `../` is kept leading to the same place, even if nothing's there.
 - A catalog of several frames doesn't make the companions that it names shared, if they have a frame.
 - References are updated in doubtful files and strays too, though those files stay where they are.

@@ -40,9 +40,9 @@ pub fn Archive.new(top: Str, take entries: List<Entry>) -> Archive {
   }
 
   known = Set.of(files.keys())
-  for path, edit file in files {
+  for _, edit file in files {
     document = file.entry.document else continue
-    file.references = document.references(place_of(top, path), target => known.has(target))
+    file.references = document.references(file.place(), folders, target => known.has(target))
   }
 
   scans = mark_scans(edit files)
@@ -99,6 +99,8 @@ fn mark_scans(edit files: Map<Text, File>) -> Map<Key, List<Text>> {
 
   scans
 }
+
+pub fn File.place(self) -> Place { Place { folder: paths.folder_of(@entry.path), home: @home } }
 
 pub fn File.key(self) -> Key { (@home, @name.title) }
 

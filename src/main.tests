@@ -294,6 +294,16 @@ test "the words before a path aren't part of it" with scenarios {
   )
 }
 
+test "in quotes, a path after a word stays recognizable as a path" with scenarios {
+  with_files(
+    [("a.tif", ""), ("in/b.tif", ""), ("in/b.xmp", `<x f="b.tif" n="like ../a.tif"/>`)],
+    () => {
+      expect run_command("move a.tif in").exit_code == 0
+      expect read_file("in/b.xmp") == `<x f="b.tif" n="like ./a.tif"/>`
+    },
+  )
+}
+
 test "the key before a path doesn't change which preset it names" with scenarios {
   with_files(
     [

@@ -38,6 +38,7 @@ pub fn change_for(archive: Archive, destination: Archive, request: Request) -> C
     contents = relink.updated_text(
       file,
       families.place_of(destination.top, to),
+      archive.folders,
       new_paths,
       path => {
         exists = archive.files.has(path) or destination.files.has(path)

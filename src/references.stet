@@ -55,14 +55,19 @@ const never_in_paths = ascii_set("\t\r\n\"<>|")
 const unicode_openers: List<Text> = ["\u{feff}", "“", "‘", "„", "«", "—", "–"]
 const unicode_closers: List<Text> = ["”", "’", "“", "»", "—", "–", "…"]
 
-// Returns the references in order. They don't overlap.
-pub fn Document.references(self, place: Place, exists: fn(Str) -> Bool) -> List<Reference> {
+// Returns the references in order. They don't overlap. `exists` says where there's a file.
+pub fn Document.references(
+  self,
+  place: Place,
+  folders: Set<Text>,
+  exists: fn(Str) -> Bool,
+) -> List<Reference> {
   var found = List<Reference>()
   for dot, byte in @bytes {
     if byte != '.' { continue }
     end = @bytes.skip(dot + 1, alphanumerics)
     if not @bytes[dot + 1..end].any(c => c.is_letter()) or not ends_name(@bytes[end..]) { continue }
-    reference = @longest_reference(end, found, place, exists) else continue
+    reference = @longest_reference(end, found, place, folders, exists) else continue
 
     // The one before was only the beginning of this name, as in "a.tif copy.jpg".
     if found.last() is some(last) and last.end > reference.start { _ = found.pop() }
@@ -73,12 +78,13 @@ pub fn Document.references(self, place: Place, exists: fn(Str) -> Bool) -> List<
 }
 
 // A path that begins with ../ counts even if no file is known there, as one outside the archive
-// isn't.
+// isn't. It begins at the nearest ../, since one before that begins another path.
 fn Document.longest_reference(
   self,
   end: Size,
   earlier: [Reference],
   place: Place,
+  folders: Set<Text>,
   exists: fn(Str) -> Bool,
 ) -> Reference? {
   previous_end = earlier.last()?.end else 0
@@ -89,10 +95,10 @@ fn Document.longest_reference(
     if never_in_paths.has(@bytes[start]) or name_size > max_name_bytes { break }
     if not @may_start(start, end, previous_end) { continue }
 
-    readings = @readings(start, end, place)
+    readings = @readings(start, end, place, folders)
     if readings.first_where(reading => exists(reading.target)) is some(reading) {
       known = reading
-    } else if start >= previous_end and @bytes[start..].starts_with("../") {
+    } else if unknown is none and start >= previous_end and @bytes[start..].starts_with("../") {
       unknown = readings.first()
     }
   }
@@ -118,17 +124,29 @@ fn Document.may_start(self, start: Size, end: Size, previous_end: Size) -> Bool 
   if before.ends_with("file://") { return true }
   if @bytes[start..].starts_with("//") { return false }
   last = before.last() else return true
-
-  // A setting such as "copy of a.tif" names a file of its own, even if that's missing.
-  is_quoted_value = @syntax is not :prose and @bytes.get(end) is some('"' | '<')
-  follows_word = last == ' ' and before.get(start - 2) is some(c) and alphanumerics.has(c)
-  if is_quoted_value and follows_word and start - 1 != previous_end { return false }
+  is_plainly_path = @bytes[start] is '.' | '/' or @bytes[start..].starts_with(`\/`)
+  if @ends_longer_name(start, end, previous_end) and not is_plainly_path { return false }
 
   openers.has(last) or unicode_openers.any(opener => before.ends_with(opener))
 }
 
+// Whether a name here would only be the end of one. A setting such as "copy of a.tif" names a file
+// of its own, even if that's missing.
+fn Document.ends_longer_name(self, start: Size, end: Size, previous_end: Size) -> Bool {
+  before = @bytes[..start]
+  is_quoted_value = @syntax is not :prose and @bytes.get(end) is some('"' | '<')
+  follows_word = before.ends_with(" ") and before.get(start - 2) is some(c) and alphanumerics.has(c)
+  is_quoted_value and follows_word and start - 1 != previous_end
+}
+
 // Returns what these bytes could refer to, with the likeliest first.
-fn Document.readings(self, start: Size, end: Size, place: Place) -> List<Reference> {
+fn Document.readings(
+  self,
+  start: Size,
+  end: Size,
+  place: Place,
+  folders: Set<Text>,
+) -> List<Reference> {
   written = @syntax.unescape(system.decode_file_name(@bytes[start..end])) else return []
   var spellings = List<(Text, Bool)>()
   is_file_url = @bytes[..start].ends_with("file://")
@@ -141,12 +159,24 @@ fn Document.readings(self, start: Size, end: Size, place: Place) -> List<Referen
   for (path, is_url) in spellings {
     anchors: List<Anchor> = if path.starts_with("/") { [:absolute] } else { [:folder, :home] }
     for anchor in anchors {
-      target = paths.resolve(place.base(anchor), path)
+      base = place.base(anchor)
+      if not paths.detours(base, path).all(folder => may_be_folder(folder, folders)) { continue }
+      target = paths.resolve(base, path)
       readings.push(Reference { start, end, path, target, anchor, is_url })
     }
   }
 
   readings
+}
+
+const word_characters =
+  ascii_set_where(c => c is 'a'..='z' | 'A'..='Z' | '0'..='9' | '.' | '_' | '-')
+
+// In "see ../../a.tif", "see .." is no folder for the second `..` to leave. Not every folder is
+// surveyed, so a name that's one plain word is trusted too.
+fn may_be_folder(path: Str, folders: Set<Text>) -> Bool {
+  name = paths.name_of(path)
+  folders.has(path) or (name.bytes.all(c => word_characters.has(c)) and not name.ends_with("."))
 }
 
 fn Place.base(self, anchor: Anchor) -> Str {
@@ -165,16 +195,29 @@ fn Syntax.unescape(self, take written: Text) -> Text? {
   }
 }
 
-// Returns what to put in the place of `reference`, for it to lead from `place` to `target`. It
-// keeps the reference's style. Returns none if the quotes around it can't hold that path.
-pub fn Document.spelling(self, reference: Reference, place: Place, target: Str) -> List<u8>? {
-  base = place.base(reference.anchor)
-  if paths.resolve(base, reference.path) == target {
+// Returns what to put in the place of `reference`, for it to lead to `target` once the document has
+// gone from `old_place` to `place`. It keeps the reference's style. Returns none if the quotes
+// around it can't hold that path.
+pub fn Document.spelling(
+  self,
+  reference: Reference,
+  previous_end: Size,
+  old_place: Place,
+  place: Place,
+  target: Str,
+) -> List<u8>? {
+  (old_base, base) = (old_place.base(reference.anchor), place.base(reference.anchor))
+  has_same_detours = paths.detours(base, reference.path) == paths.detours(old_base, reference.path)
+  if paths.resolve(base, reference.path) == target and has_same_detours {
     return copy @bytes[reference.start..reference.end]
   }
 
   var path: Text = if reference.anchor is :absolute { target } else { paths.relative(base, target) }
-  if reference.path.starts_with("./") and not path.starts_with("../") { path.insert(0, "./") }
+  needs_dot = reference.path.starts_with("./")
+    or @ends_longer_name(reference.start, reference.end, previous_end)
+  if needs_dot and not path.starts_with("../") and not path.starts_with("/") {
+    path.insert(0, "./")
+  }
 
   before = @bytes[..reference.start]
   is_markdown_link = before.ends_with("](")

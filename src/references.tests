@@ -7,11 +7,13 @@ const existing: List<Text> = [
   "/p/presets/warm.pp3",
 ]
 
+const folders = Set.of<Text>(["/p/presets", "/p/roll", "/p/roll/old box"])
+
 const in_roll = Place { folder: "/p/roll", home: "/p/roll" }
 
 fn targets(file_name: Str, text: Str, place: Place = in_roll) -> List<Text> {
   document = Document.of(file_name, copy text.bytes) else panic("it isn't text")
-  found = document.references(place, path => existing.has(path))
+  found = document.references(place, folders, path => existing.has(path))
   found.map(reference => reference.target.trim_prefix("/p/roll/"))
 }
 
@@ -57,6 +59,19 @@ test "the longest name wins" {
   expect targets("x.xmp", `f="a.tif b.tif"`) == ["a.tif", "b.tif"]
 }
 
+test "a reference is the path alone, whatever stands before it" {
+  words = each("see ", "k=", "k: ", "a/b or ", "../raw or ", "“", "50% of ", "see\n")
+  path = each("../../p/roll/a.tif", "./b.tif", "/p/roll/b.tif", "../../../icc/my film.icc")
+  (syntax, quote) = each((Syntax.prose, ""), (:plain, ""), (:plain, "\""), (:xml, "\""))
+  text = "{quote}{words}{path}{quote}"
+  found = Document { bytes: text.bytes, syntax }.references(in_roll, folders, p => existing.has(p))
+  expect found.map(reference => Text(text[reference.start..reference.end])) == [Text(path)]
+}
+
+expect targets("x.json", `["see ..\/..\/p\/roll\/a.tif"]`) == ["a.tif"]
+expect targets("x.txt", "see old box/../a.tif or .hidden/../b.tif") == ["a.tif", "b.tif"]
+expect targets("x.txt", "see../../a.tif #../../a.tif ../x or#../../roll/a.tif") == []
+
 test "escapes are read" {
   (file_name, text) = each(
     ("x.xmp", `<x f="Mum &amp; Dad &#233;.tif"/>`),
@@ -82,7 +97,11 @@ table Piece | text: Str {
 test "references are in order and apart" (pieces: List<Piece>, syntax: Syntax) {
   bytes = pieces.map(piece => piece.text).join("").into_bytes()
   var at = 0
-  for reference in Document { bytes, syntax }.references(in_roll, path => existing.has(path)) {
+  for reference in Document { bytes, syntax }.references(
+    in_roll,
+    folders,
+    path => existing.has(path),
+  ) {
     expect at <= reference.start < reference.end <= bytes.size
     at = reference.end
   }

@@ -8,16 +8,19 @@ import ./refusal { Refusal }
 pub fn updated_text(
   file: File,
   place: Place,
+  folders: Set<Text>,
   new_paths: Map<Text, Text>,
   will_exist: fn(Str) -> Bool,
 ) -> List<u8>? {
   document = try file.entry.document
+  old_place = file.place()
   var bytes = List<u8>(), copied_to: Size = 0, intended = Map<Size, Text>()
   for reference in file.references {
     target = new_paths.get(reference.target) else reference.target
     bytes.extend(document.bytes[copied_to..reference.start])
     intended[bytes.size] = target
-    bytes.extend(document.spelling(reference, place, target) else fail unwritable(file, target))
+    spelling = document.spelling(reference, copied_to, old_place, place, target)
+    bytes.extend(spelling else fail unwritable(file, target))
     copied_to = reference.end
   }
 
@@ -27,7 +30,7 @@ pub fn updated_text(
   // Reading the text back catches a name that its format can't hold, and a stale reference that
   // would begin to lead to a stranger. One that leads to the family itself does no harm.
   targets = Set.of(intended.values())
-  for found in updated.references(place, path => targets.has(path) or will_exist(path)) {
+  for found in updated.references(place, folders, path => targets.has(path) or will_exist(path)) {
     if intended.get(found.start) == found.target {
       _ = intended.swap_remove(found.start)
     } else if not new_paths.any((_, to) => to == found.target) {
@@ -53,8 +56,11 @@ pub fn is_awaited(archive: Archive, leaving: Set<Text>, arriving: [Text]) -> Boo
     document = file.entry.document else continue
     if leaving.has(path) { continue }
 
-    place = families.place_of(archive.top, path)
-    found = document.references(place, target => new.has(target) or archive.files.has(target))
+    found = document.references(
+      file.place(),
+      archive.folders,
+      target => new.has(target) or archive.files.has(target),
+    )
     if found.any(reference => new.has(reference.target)) { return true }
   }
 
