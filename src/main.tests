@@ -243,6 +243,12 @@ test "a shared companion stays until its last frame moves, and references follow
   })
 }
 
+test "a companion of one frame that keeps its path isn't called shared" with scenarios {
+  with_files([("f1.tif", ""), ("f1.pp3", "Mask=masks/sky.png"), ("masks/sky.png", "")], () => {
+    expect_output("rename f1.tif Gran", ["f1.tif -> Gran.tif", "f1.pp3 -> Gran.pp3"])
+  })
+}
+
 test "a shared companion follows the frame that it's named after" with scenarios {
   with_files([("a.tif", ""), ("a_mask.png", ""), ("b.tif", ""), ("b.pp3", "m=a_mask.png")], () => {
     expect run_command("move a.tif out").exit_code == 0
