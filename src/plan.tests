@@ -2,6 +2,7 @@
 // each one. Every file's first line is its identity, and every other line is a path to a file, in
 // some wording.
 import system { FileTime }
+import ./report
 import ./survey { Entry, Stamp }
 import ./references { Document }
 
@@ -179,6 +180,32 @@ fn expect_rules_kept(shelf: Shelf, request: Request, change: Change) {
   }
 }
 
+// What the command prints has to agree with what `list` showed before it.
+fn expect_true_report(archive: Archive, request: Request, change: Change) {
+  if change.steps.is_empty() { return }
+
+  var frames_by_companion = Map<Text, List<Text>>(), frame = ""
+  for line in report.families(archive).lines() {
+    if line.strip_prefix("  ") is some(companion) {
+      frames_by_companion.get_or_insert(companion.trim_suffix(" (shared)"), []).push(frame)
+    } else {
+      frame = line
+    }
+  }
+
+  lines = report.change(archive, request, change).lines().map(line => Text(line))
+  scan = archive.shown(request.scan)
+  for path in archive.files.keys().map(path => archive.shown(path)) {
+    frames = frames_by_companion.get(path) else []
+    has_other_frame = frames.any(other => other != scan)
+    if lines.has("{path} stays (shared)") {
+      expect has_other_frame
+    } else if has_other_frame and frames.has(scan) {
+      expect lines.any(line => line.starts_with("{path} -> "))
+    }
+  }
+}
+
 test "any commands keep the rules" (
   scans: [(Folder, Title); 4],
   sketches: [Sketch; 8],
@@ -195,6 +222,7 @@ test "any commands keep the rules" (
     }
 
     expect_rules_kept(shelf, request, change)
+    expect_true_report(archive, request, change)
     shelf = applied(shelf, change)
   }
 }
