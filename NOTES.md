@@ -39,6 +39,8 @@
 - References are updated in doubtful files and strays too, though those files stay where they are.
 - A name is also taken if a file there has the same title, or if a text already refers to that name.
 - A rename changes only the members that carry the scan's title. A suffix goes to every member.
+- `stays (shared)` is only printed for a file that another remaining frame claims. A companion of this
+  frame alone that keeps its path gets no `stays` line.
 - Companions arrive beside the scan, or in a companion folder of the name that they came from.
 - A copy in the archive uses the originals of shared companions that aren't named after its frame.
 - A copy outside the archive brings those along, as `f12_shared_NAME`. Its folder has to exist.

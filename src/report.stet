@@ -2,6 +2,7 @@
 import ./families { Archive }
 import ./journal { Change }
 import ./plan { Request }
+import ./travel
 
 // Each scan that remains, with its companions indented below it.
 pub fn families(archive: Archive) -> Text {
@@ -42,7 +43,8 @@ pub fn loose_ends(archive: Archive) -> Text {
   lines
 }
 
-// What happens to each file that the frame has a claim on.
+// What happens to each file that the frame has a claim on. One that's the frame's alone, and keeps
+// its path, isn't mentioned.
 pub fn change(archive: Archive, request: Request, made: Change) -> Text {
   if made.steps.is_empty() { return "{archive.shown(request.scan)} is already there\n" }
 
@@ -55,8 +57,11 @@ pub fn change(archive: Archive, request: Request, made: Change) -> Text {
 
   for path, file in archive.files {
     if going.has(path) or not file.standing.claimants().has(request.scan) { continue }
-    reason = if file.standing is :doubtful(_) { "doubtful" } else { "shared" }
-    lines.add("{archive.shown(path)} stays ({reason})\n")
+    if file.standing is :doubtful(_) {
+      lines.add("{archive.shown(path)} stays (doubtful)\n")
+    } else if travel.is_shared(archive, file.standing, request.scan) {
+      lines.add("{archive.shown(path)} stays (shared)\n")
+    }
   }
 
   for step in made.steps {
