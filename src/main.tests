@@ -217,12 +217,14 @@ const roll: List<(Text, Text)> = [
   ("in/warm.pp3", "warmth=3"),
 ]
 
-fn with_roll(scene: fn()) {
+fn with_texts(texts: [(Text, Text)], scene: fn()) {
   with_files([], () => {
-    for (path, text) in roll { write_file(path, text) }
+    for (path, text) in texts { write_file(path, text) }
     scene()
   })
 }
+
+fn with_roll(scene: fn()) { with_texts(roll, scene) }
 
 test "a shared companion stays until its last frame moves, and references follow" with scenarios {
   with_roll(() => {
@@ -255,6 +257,69 @@ test "a shared companion follows the frame that it's named after" with scenarios
     expect_files(["b.pp3", "b.tif", "out/a.tif", "out/a_mask.png"])
     expect read_file("b.pp3") == "m=out/a_mask.png"
   })
+}
+
+const note_on_f3: List<(Text, Text)> = [
+  ("in/f3.tif", "scan"),
+  ("in/f3.txt", "Gran at the lake. Sharper than f4.tif.\n"),
+  ("in/f4.tif", "scan"),
+]
+
+test "a frame's note follows it, and isn't discarded with a frame that it mentions" with scenarios {
+  with_texts(note_on_f3, () => {
+    expect_output("move in/f3.tif 1962", [
+      "in/f3.tif -> 1962/f3.tif",
+      "in/f3.txt -> 1962/f3.txt",
+      "updated references in 1962/f3.txt",
+    ])
+    expect_output("discard in/f4.tif", [
+      "in/f4.tif -> .discarded/in/f4.tif",
+      "1962/f3.txt stays (shared)",
+      "updated references in 1962/f3.txt",
+    ])
+    expect read_file("1962/f3.txt") == "Gran at the lake. Sharper than ../.discarded/in/f4.tif.\n"
+  })
+}
+
+test "a frame's note is discarded with the last of its frame and those that it mentions"
+    with scenarios {
+  (first, last) = each(("f3", "f4"), ("f4", "f3"))
+  with_texts(note_on_f3, () => {
+    expect run_command("discard in/{first}.tif").stdout.contains("in/f3.txt stays (shared)\n")
+    expect run_command("discard in/{last}.tif").exit_code == 0
+    expect_files(note_on_f3.map(((path, _)) => ".discarded/{path}"))
+  })
+}
+
+test "settings that name a flat-field picture follow their own frame" with scenarios {
+  with_files(
+    [
+      ("f1.nef", "scan"),
+      ("flat.nef", "scan"),
+      ("f1.nef.pp3", "FlatFieldFile=flat.nef\n"),
+      ("f1.xmp", "<x mask=\"masks/sky.png\"/>\n"),
+      ("masks/sky.png", "mask"),
+    ],
+    () => expect_output("rename f1.nef Gran", [
+      "f1.nef -> Gran.nef",
+      "f1.nef.pp3 -> Gran.nef.pp3",
+      "f1.xmp -> Gran.xmp",
+    ]),
+  )
+}
+
+test "a note that mentions another frame is doubtful only if its name fits two scans"
+    with scenarios {
+  with_files(
+    [
+      ("f1.tif", "scan"),
+      ("f1.dng", "scan"),
+      ("f2.tif", "scan"),
+      ("f1.txt", "Like f2.tif.\n"),
+      ("f2.txt", "Like f1.tif.\n"),
+    ],
+    () => expect_output("check", ["doubtful f1.txt: f1.dng or f1.tif or f2.tif"]),
+  )
 }
 
 test "a reference keeps its style" with scenarios {
