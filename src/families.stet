@@ -135,6 +135,11 @@ fn judge(namesakes: [Text], mentioned: [Text]) -> Standing {
     every scan in namesakes { result.claimants().has(scan) }
   }
 
+  // Nothing that a text says can take it away from the one scan that it's named after.
+  claim if namesakes is [scan] {
+    result is :owned(owners, named_after) and owners.has(scan) and named_after == scan
+  }
+
   // A name that fits two scans, or that the text contradicts, gives the file to neither.
   claim (result is :doubtful(_))
     == if mentioned.is_empty() {

@@ -180,6 +180,34 @@ fn expect_rules_kept(shelf: Shelf, request: Request, change: Change) {
   }
 }
 
+// Goes by the names alone, and not by who the program thinks owns a file.
+fn expect_namesakes_kept(archive: Archive, request: Request, change: Change) {
+  new_paths = Map.of(change.steps, step => (copy step.from, copy step.to))
+  scans = archive.files.keys().filter(path => archive.file(path).standing is :scan)
+  for scan in scans {
+    for pattern in Pattern.all {
+      if pattern is :preset { continue }  // Its title is its own.
+      path = pattern.path_beside(scan)
+      fitting = scans.filter(other => pattern.path_beside(other) == path)
+      is_spelled = pattern is :spelled and scan.ends_with(".tif")
+      if not archive.files.has(path) or scans.has(path) or (fitting.size > 1 and not is_spelled) {
+        continue
+      }
+
+      new_path = new_paths.get(path) else path
+      if scan == request.scan and request.action is :move(_) | :rename(_) {
+        expect new_path == pattern.path_beside(new_paths.get(scan) else scan)
+      } else if scan != request.scan and not archive.is_discarded(scan) {
+        expect new_path == path
+      }
+    }
+  }
+}
+
+fn Pattern.path_beside(self, scan: Str) -> Text {
+  "{paths.folder_of(scan)}/{@before}{paths.name_of(scan).cut_last('.').0}{@behind}"
+}
+
 // What the command prints has to agree with what `list` showed before it.
 fn expect_true_report(archive: Archive, request: Request, change: Change) {
   if change.steps.is_empty() { return }
@@ -222,6 +250,7 @@ test "any commands keep the rules" (
     }
 
     expect_rules_kept(shelf, request, change)
+    expect_namesakes_kept(archive, request, change)
     expect_true_report(archive, request, change)
     shelf = applied(shelf, change)
   }

@@ -52,6 +52,15 @@ pub fn companions(archive: Archive, scan: Str, action: Action) -> List<Text> {
     if file.standing is :owned([owner], _) and owner == scan { result.has(path) }
   }
 
+  // Nor is one that's named after this frame, when the frame is filed or renamed.
+  claim if action is :move(_) | :rename(_) {
+    every path, file in archive.files {
+      if file.standing is :owned(owners, named_after) and owners.has(scan) and named_after == scan {
+        result.has(path)
+      }
+    }
+  }
+
   var going = List<Text>()
   for path, file in archive.files {
     if travels(archive, file.standing, scan, action) { going.push(path) }
