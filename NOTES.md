@@ -19,6 +19,8 @@
 5. Doubtful companions, strays and other frames stay where they are.
 6. Updating a reference changes that path and no other character of my text, and it leads to the same
    file as before, or to its copy.
+7. A file whose name fits exactly one scan follows that scan when it's filed or renamed, and is never
+   discarded while that scan remains.
 
 ## Other rules
 

@@ -33,19 +33,23 @@ A *scan* is a picture (TIFF, raw, JPEG, PNG and the like) that isn't a companion
   edits, masks, notes, presets, prints, profiles or settings.
 - **By reference:** any text file that names `f12.tif`, and any companion that its companions name.
 
-A companion that references tie to several frames is *shared*. It's *doubtful* if its name fits two
-scans, as with `f12.tif` and `f12.dng`, and it refers to neither, or if it's named after one and
-refers only to others. With no scan, it's a *stray*. [NOTES.md](NOTES.md) has the finer points.
+A file whose name fits exactly one scan belongs to that scan, whichever others it mentions. A
+companion that its name or references tie to several frames is *shared*. It follows only the frame
+that it's named after, or its last frame, and isn't discarded while any of them remains. It's
+*doubtful* if its name fits two scans, as with `f12.tif` and `f12.dng`, and it refers to neither.
+With no scan, it's a *stray*. [NOTES.md](NOTES.md) has the finer points.
 
 ## What's proved, and what's only tested
 
 Proved:
 
 - The companions that are chosen to go with a frame are all certainly its own or shared with it, and
-  include every one that's its alone. None is chosen for a discard while another frame that claims
-  it remains. Finding who claims what, and turning that choice into moves, are only tested.
-- Given the scans that a file is named after and those that it mentions, it's doubtful in just the
-  two cases above. Passing a doubt on to the files that it uses is only tested.
+  include every one that's its alone. For a move or a rename, they also include the shared ones that
+  are named after it. None is chosen for a discard while another frame that claims it remains.
+  Finding who claims what, and turning that choice into moves, are only tested.
+- Given the scans that a file is named after and those that it mentions, each one that it mentions
+  has a claim on it. If it's named after just one, it belongs to that one, and it's doubtful in just
+  the case above. Passing claims and doubts on to the files that it uses is only tested.
 - The chosen suffix leaves no member on the path of a surveyed file that stays.
 - The program uses no call that replaces a file or writes to an existing one. It deletes only empty
   folders, and files whose path has `.negatives-` in it. That it never deletes the last copy of a

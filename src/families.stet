@@ -140,23 +140,20 @@ fn judge(namesakes: [Text], mentioned: [Text]) -> Standing {
     result is :owned(owners, named_after) and owners.has(scan) and named_after == scan
   }
 
-  // A name that fits two scans, or that the text contradicts, gives the file to neither.
+  // A name that fits two scans gives the file to neither, unless the text mentions one of them.
   claim (result is :doubtful(_))
-    == if mentioned.is_empty() {
-      namesakes.size > 1
-    } else {
-      not namesakes.is_empty() and not namesakes.any(scan => mentioned.has(scan))
-    }
+    == (namesakes.size > 1 and not namesakes.any(scan => mentioned.has(scan)))
 
-  if mentioned.is_empty() {
-    return match namesakes {
-      [] => :stray
-      [scan] => :owned([scan], scan)
-      else => :doubtful(namesakes)
-    }
+  if namesakes.is_empty() {
+    return if mentioned.is_empty() { :stray } else { :owned(mentioned, none) }
   }
 
-  if namesakes.is_empty() { return :owned(mentioned, none) }
+  if namesakes is [only] {
+    var owners: List<Text> = mentioned
+    owners.push_unique(only)
+    return :owned(owners, only)
+  }
+
   match namesakes.filter(scan => mentioned.has(scan)) {
     [] => :doubtful(namesakes + mentioned)
     [scan] => :owned(mentioned, scan)

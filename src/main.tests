@@ -96,24 +96,25 @@ test "references tie files to frames, and may share them" with scenarios {
   )
 }
 
-test "a reference can settle a doubt, or raise one" with scenarios {
+test "a reference can settle a doubt, or pass one on" with scenarios {
   with_files(
     [
       ("a.tif", ""),
       ("a.dng", ""),
       ("a.xmp", `<x from="a.dng"/>`),
       ("b.tif", ""),
+      ("b.dng", ""),
       ("b.xmp", `<x from="a.tif" curve="steep.acv"/>`),
       ("steep.acv", ""),
       ("one.ini", "two.ini"),
       ("two.ini", "one.ini"),
     ],
     () => {
-      expect_output("list", ["a.dng", "  a.xmp", "a.tif", "b.tif"])
+      expect_output("list", ["a.dng", "  a.xmp", "a.tif", "b.dng", "b.tif"])
       expect_output("check", [
-        "doubtful b.xmp: a.tif or b.tif",
+        "doubtful b.xmp: a.tif or b.dng or b.tif",
         "stray one.ini",
-        "doubtful steep.acv: a.tif or b.tif",
+        "doubtful steep.acv: a.tif or b.dng or b.tif",
         "stray two.ini",
       ])
     },
@@ -283,11 +284,14 @@ test "a frame's note follows it, and isn't discarded with a frame that it mentio
 
 test "a frame's note is discarded with the last of its frame and those that it mentions"
     with scenarios {
-  (first, last) = each(("f3", "f4"), ("f4", "f3"))
+  (first, last, in_bin) = each(
+    ("f4", "f3", ["f3.tif", "f3.txt", "f4.tif"]),
+    ("f3", "f4", ["f3-2.txt", "f3.tif", "f4-2.tif"]),  // The title f3 is taken in the bin.
+  )
   with_texts(note_on_f3, () => {
     expect run_command("discard in/{first}.tif").stdout.contains("in/f3.txt stays (shared)\n")
     expect run_command("discard in/{last}.tif").exit_code == 0
-    expect_files(note_on_f3.map(((path, _)) => ".discarded/{path}"))
+    expect_files(in_bin.map(name => ".discarded/in/{name}"))
   })
 }
 
@@ -553,12 +557,23 @@ test "a discarded frame can be moved back" with scenarios {
 test "a discard spares what another frame uses or might own, even if it's named after this one"
     with scenarios {
   with_files(
-    [("a.tif", ""), ("a.pp3", "b.tif"), ("a_mask.png", ""), ("b.tif", ""), ("b.pp3", "a_mask.png")],
+    [
+      ("a.tif", ""),
+      ("a.pp3", "b.tif"),
+      ("a_mask.png", ""),
+      ("b.tif", ""),
+      ("b.pp3", "a_mask.png"),
+      ("c.dng", ""),
+      ("c.tif", ""),
+      ("c.txt", "a.tif"),
+    ],
     () => {
       expect_output("discard a.tif", [
         "a.tif -> .discarded/a.tif",
-        "a.pp3 stays (doubtful)",
+        "a.pp3 stays (shared)",
         "a_mask.png stays (shared)",
+        "c.txt stays (doubtful)",
+        "updated references in c.txt",
       ])
     },
   )
