@@ -435,6 +435,19 @@ test "a path that leads out of the archive still leads there" with scenarios {
   })
 }
 
+test "the words after a path to an unknown file are left as they are" with scenarios {
+  (file_name, before, rest) = each(
+    ("a.txt", "The raw files are in ", "../raw, or see http://example.com"),
+    ("a.md", "[These](", "../raw) need film.icc"),
+    ("a.md", "[profile](", "../../my%20icc/film.icc)"),
+    ("a.xmp", "<x>", "../raw hasn't got film.icc</x>"),
+  )
+  with_files([("in/a.tif", ""), ("in/{file_name}", "{before}{rest}")], () => {
+    expect run_command("move in/a.tif 1962/june").exit_code == 0
+    expect read_file("1962/june/{file_name}") == "{before}../{rest}"
+  })
+}
+
 test "a stale reference never comes to lead to another frame" with scenarios {
   with_files(
     [
