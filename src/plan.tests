@@ -4,7 +4,7 @@
 import system { FileTime }
 import ./report
 import ./survey { Entry, Stamp }
-import ./references { Document }
+import ./references { Document, Syntax }
 
 table Folder | path: Str {
   top        | "/p"
@@ -85,7 +85,7 @@ fn Sketch.path(self) -> Text {
   "{@folder.path}/{@pattern.before}{@title.text}{@pattern.behind}"
 }
 
-fn archive_of(shelf: Shelf) -> Archive {
+fn archive_of(shelf: Shelf, syntax: Syntax = :plain) -> Archive {
   stamp = Stamp { size: 0, modified: FileTime.from_seconds(0) }
   folders = Folder.all
     .filter(folder => folder is not :top)
@@ -94,7 +94,7 @@ fn archive_of(shelf: Shelf) -> Archive {
     path,
     kind: :file,
     stamp,
-    document: Document { bytes: text.bytes, syntax: :plain },
+    document: Document { bytes: text.bytes, syntax },
   })
 
   Archive("/p", folders + files)
@@ -254,4 +254,35 @@ test "any commands keep the rules" (
     expect_true_report(archive, request, change)
     shelf = applied(shelf, change)
   }
+}
+
+table Scrap | text: Str {
+  words     | " and so "
+  slashes   | "//"
+  dot       | "/./"
+  bracket   | ")"
+  quote     | "'"
+  percent   | "%20"
+  entity    | "&#233;"
+  escape    | `\u00e9`
+  accent    | "é"
+  name      | "film.icc,"
+}
+
+test "whatever follows a path to an unknown file, a move changes only how far it climbs" (
+  to: Folder,
+  syntax: Syntax,
+  scraps: [Scrap; 5],
+) {
+  from = each(Folder.roll, :june, :box)
+  before = each("See ", "[raw](", "k='")
+  rest = "raw{scraps.map(scrap => scrap.text).join("")}x.icc"
+  shelf = Map.of_pairs<Text, Text>([
+    ("{from.path}/a.tif", ""),
+    ("{from.path}/a.txt", "{before}{paths.relative(from.path, "/p")}{rest}"),
+  ])
+  archive = archive_of(shelf, syntax)
+  request = Request { scan: "{from.path}/a.tif", action: :move(to.path) }
+  after = applied(shelf, change_for(archive, archive, request))
+  expect text_at(after, "{to.path}/a.txt") == "{before}{paths.relative(to.path, "/p")}{rest}"
 }
