@@ -37,6 +37,7 @@
 - In a setting's quotes or tags, a path that follows a word has to begin with a dot or a slash, and is
   given `./` if it needs it. Otherwise the words are taken for part of the name, as in "copy of a.tif".
 - A path that begins with `../` is kept leading to the same place, even if nothing's there.
+  Only the folders at its start are rewritten then, since it may run on into other words.
 - A catalog of several frames doesn't make the companions that it names shared, if they have a frame.
 - References are updated in doubtful files and strays too, though those files stay where they are.
 - A name is also taken if a file there has the same title, or if a text already refers to that name.

@@ -448,6 +448,16 @@ test "the words after a path to an unknown file are left as they are" with scena
   })
 }
 
+test "a path to an unknown file takes the shortest way, in its own style" with scenarios {
+  with_files(
+    [("old box/june/a.tif", ""), ("old box/june/a.md", "[x](../my%20icc/x.icc) ../../out/y.icc")],
+    () => {
+      expect run_command("move 'old box/june/a.tif' out").exit_code == 0
+      expect read_file("out/a.md") == "[x](../old%20box/my%20icc/x.icc) y.icc"
+    },
+  )
+}
+
 test "a stale reference never comes to lead to another frame" with scenarios {
   with_files(
     [

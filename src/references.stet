@@ -35,7 +35,8 @@ pub data Place { folder: Text, home: Text }
 pub type Anchor = folder | home | absolute
 
 // The document's bytes from `start` to `end` are `path`, once their escapes are read. That leads
-// from `anchor` to the absolute path `target`.
+// from `anchor` to the absolute path `target`. If no file is known there, nothing shows where the
+// path really ends, and it may run on into the words after it.
 pub data Reference {
   start: Size,
   end: Size,
@@ -43,6 +44,7 @@ pub data Reference {
   target: Text,
   anchor: Anchor,
   is_url: Bool,
+  is_known: Bool = false,
 }
 
 // Linux's limits on a name and a path, allowing for escapes.
@@ -97,9 +99,10 @@ fn Document.longest_reference(
 
     readings = @readings(start, end, place, folders)
     if readings.first_where(reading => exists(reading.target)) is some(reading) {
-      known = reading
+      known = Reference { ..reading, is_known: true }
     } else if unknown is none and start >= previous_end and @bytes[start..].starts_with("../") {
-      unknown = readings.first()
+      is_link = @is_markdown_link(start)
+      unknown = readings.first_where(reading => reading.is_url == is_link) else readings.first()
     }
   }
 
@@ -138,6 +141,8 @@ fn Document.ends_longer_name(self, start: Size, end: Size, previous_end: Size) -
   follows_word = before.ends_with(" ") and before.get(start - 2) is some(c) and alphanumerics.has(c)
   is_quoted_value and follows_word and start - 1 != previous_end
 }
+
+fn Document.is_markdown_link(self, start: Size) -> Bool { @bytes[..start].ends_with("](") }
 
 // Returns what these bytes could refer to, with the likeliest first.
 fn Document.readings(
@@ -208,29 +213,45 @@ pub fn Document.spelling(
 ) -> List<u8>? {
   (old_base, base) = (old_place.base(reference.anchor), place.base(reference.anchor))
   has_same_detours = paths.detours(base, reference.path) == paths.detours(old_base, reference.path)
-  if paths.resolve(base, reference.path) == target and has_same_detours {
-    return copy @bytes[reference.start..reference.end]
-  }
+  written = @bytes[reference.start..reference.end]
+  if paths.resolve(base, reference.path) == target and has_same_detours { return copy written }
 
   var path: Text = if reference.anchor is :absolute { target } else { paths.relative(base, target) }
+  var kept: [u8] = []
+  if not reference.is_known { (path, kept) = with_new_start(written, old_base, base) }
+
   needs_dot = reference.path.starts_with("./")
     or @ends_longer_name(reference.start, reference.end, previous_end)
   if needs_dot and not path.starts_with("../") and not path.starts_with("/") {
     path.insert(0, "./")
   }
 
-  before = @bytes[..reference.start]
-  is_markdown_link = before.ends_with("](")
-  if reference.is_url or is_markdown_link {
+  if reference.is_url or @is_markdown_link(reference.start) {
     path = path.split('/').map(name => system.raw_name_bytes(name).percent_encode()).join("/")
   }
 
   if @syntax is :plain {
+    before = @bytes[..reference.start]
     if before.ends_with("'") and path.has('\'') { return none }
     if before.ends_with("\"") and path.has('\\') { return none }
   }
 
-  system.raw_name_bytes(@syntax.escape(path))
+  concat([system.raw_name_bytes(@syntax.escape(path)), kept])
+}
+
+// Returns the folders that a path from `old_base` has to begin with to lead from `base`, and the
+// rest of it as it's written.
+fn with_new_start(written: [u8], old_base: Str, base: Str) -> (Text, [u8]) {
+  var reached: Text = old_base, rest = written
+  while rest.cut('/') is (name, some(after)) {
+    next = paths.resolve(reached, system.decode_file_name(name))
+    if name != ".." and paths.below(next, base) is none { break }
+    reached = next
+    rest = after
+  }
+
+  way = paths.relative(base, reached).trim_suffix("/")
+  (if way.is_empty() { "" } else { "{way}/" }, rest)
 }
 
 const markup = ascii_set("&<>\"'")
