@@ -2,13 +2,12 @@
 
 ## Open questions about the spec
 
-- **Should a discard delete?** Here it doesn't. The family goes to `.discarded` in the archive.
-- **Which name patterns count?** The spec names none. A file has to carry the scan's whole title, so
-  `gran_beach.xmp` is a stray beside `gran.tif`, and doesn't belong to it.
-- **Does a shared companion follow a frame that moves?** Only the frame that it's named after, or
-  the last one that uses it. Otherwise it stays, and the references on both sides are updated.
-- **Should a doubt be remembered?** It isn't. Once one of two claimants has left, the doubtful file
-  that stayed belongs to the other. The command that leaves it behind lists it.
+- **Is a bare name after a word, in a setting's quotes or tags, a reference?** Here it isn't, since
+  `"copy of a.tif"` may name a file of its own. So `<note>like a.tif</note>` isn't updated, though
+  `<note>like ../a.tif</note>` and the same words in a `.txt` are.
+- **Should a discarded frame get its shared note back?** It doesn't. `f3.txt` stays while a frame that
+  it mentions remains, and belongs to that frame from then on. It holds the title, so `f3.tif` comes
+  back from the bin as `f3-2.tif`.
 
 ## Rules that must always hold
 
@@ -27,6 +26,7 @@
 - Only the archive is looked at, so a frame outside it doesn't make a companion shared.
 - Hidden files and folders are ignored, apart from `.discarded`. Links, pipes and devices are strays.
 - A file or folder in the archive that can't be read stops every command.
+- A file has to carry the scan's whole title, so `gran_beach.xmp` is a stray beside `gran.tif`.
 - A picture with a label in its name, or in a companion folder, is never a scan. A JPEG or PNG is a
   companion beside a TIFF or raw file of the same title, and otherwise a scan.
 - Any file with no zero character is text, except a picture, PDF, PostScript or RTF.
@@ -34,8 +34,8 @@
   to the text's folder or its scans' folder. It has to match in case, and links in it aren't followed.
 - A path is set off by a space, a quote or punctuation such as `=`. The words or key before that are
   never part of it: `..` only leaves a folder of the archive, or one whose name is a single plain word.
-- In a setting's quotes or tags, a path that follows a word has to begin with a dot or a slash, and is
-  given `./` if it needs it. Otherwise the words are taken for part of the name, as in "copy of a.tif".
+- In a setting's quotes or tags, a path that follows a word has to begin with a dot or a slash, and an
+  update gives it `./` if it needs it.
 - A path that begins with `../` is kept leading to the same place, even if nothing's there.
   Only the folders at its start are rewritten then, since it may run on into other words.
 - A catalog of several frames doesn't make the companions that it names shared, if they have a frame.

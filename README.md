@@ -39,6 +39,10 @@ that it's named after, or its last frame, and isn't discarded while any of them 
 *doubtful* if its name fits two scans, as with `f12.tif` and `f12.dng`, and it refers to neither.
 With no scan, it's a *stray*. [NOTES.md](NOTES.md) has the finer points.
 
+**A doubt isn't remembered.** Once one of two scans with the same title has left, a doubtful file
+that stayed goes with the other, even to the bin. So when a command says `stays (doubtful)`, settle
+it before you move or discard the other scan.
+
 ## What's proved, and what's only tested
 
 Proved:
@@ -57,6 +61,6 @@ Proved:
 - A dry run never starts the change.
 
 Only tested: all or nothing under kills, power cuts and failing disks, two commands at once, edits
-that are saved during a move, reading names, and finding and rewriting references. On every run, a
-rewritten text is read back to check its references, and each file is checked for changes since it
-was read.
+that are saved during a move, reading names, what the commands print, and finding and rewriting
+references without touching the words around them. On every run, a rewritten text is read back to
+check its references, and each file is checked for changes since it was read.
