@@ -31,6 +31,8 @@ pub fn resolve(folder: Str, path: Str) -> Text {
 
 // Returns the folders that `path` goes into, from `folder`, only to leave them again by `..`.
 pub fn detours(folder: Str, path: Str) -> List<Text> {
+  if not path.contains("/..") { return [] }  // This is asked of every place where a path may start.
+
   var left = List<Text>(), depth = 0, at = 0
   for part in path.split('/') {
     match part {
