@@ -168,7 +168,7 @@ fn expect_rules_kept(shelf: Shelf, request: Request, change: Change) {
     }
 
     if not owners.has(request.scan) { expect new_path == path }
-    if owners.any(owner => owner != request.scan and not owner.contains(".discarded")) {
+    if is_shared(owners, request) {
       expect not new_path.contains(".discarded") or path.contains(".discarded")
     }
 
@@ -206,6 +206,70 @@ fn expect_namesakes_kept(archive: Archive, request: Request, change: Change) {
 
 fn Pattern.path_beside(self, scan: Str) -> Text {
   "{paths.folder_of(scan)}/{@before}{paths.name_of(scan).cut_last('.').0}{@behind}"
+}
+
+// Every member has the name that it should, with the first suffix that clashes with nothing.
+fn expect_one_suffix(archive: Archive, shelf: Shelf, request: Request, change: Change) {
+  family = family_of(archive, request)
+  is_copy = request.action is :duplicate(_) | :export(_)
+  if not is_copy and wanted_path(archive, request, request.scan, "") == request.scan {
+    expect change.steps.is_empty()
+    return
+  }
+
+  taken = shelf.keys().filter(path => is_copy or not family.has(path)).map(home_and_title)
+  var suffix = "", number = 1
+  while family.any(member => {
+    path = wanted_path(archive, request, member, suffix)
+    (is_copy or path != member) and taken.has(home_and_title(path))
+  }) {
+    number += 1
+    suffix = "-{number}"
+  }
+
+  wanted = family.map(member => (copy member, wanted_path(archive, request, member, suffix)))
+  made = change.steps.map(step => (copy step.from, copy step.to))
+  expect made.filter(((from, to)) => from != to) == wanted.filter(((from, to)) => from != to)
+}
+
+fn family_of(archive: Archive, request: Request) -> List<Text> {
+  [request.scan] + archive.files.keys().filter(path => {
+    :owned(owners, named_after) = archive.file(path).standing else return false
+    follows_name = named_after == request.scan and request.action is not :discard
+    owners.has(request.scan)
+      and (request.action is :export(_) or follows_name or not is_shared(owners, request))
+  })
+}
+
+fn is_shared(owners: [Text], request: Request) -> Bool {
+  owners.any(owner => owner != request.scan and not owner.contains(".discarded"))
+}
+
+fn wanted_path(archive: Archive, request: Request, member: Str, suffix: Str) -> Text {
+  (old_home, _) = home_and_title(member)
+  (scan_home, scan_title) = home_and_title(request.scan)
+  home: Text = match request.action {
+    :move(folder) | :duplicate(folder) | :export(folder) => folder
+    :rename(_) => old_home
+    :discard => "/p/.discarded{scan_home.trim_prefix("/p")}"
+  }
+
+  folder = "{home}{paths.folder_of(member).trim_prefix(old_home)}"
+  name = paths.name_of(member)
+  if name.strip_prefix(scan_title) is some(rest) and rest[0] is '.' | '_' | '-' {
+    title = if request.action is :rename(given) { given } else { scan_title }
+    return "{folder}/{title}{suffix}{rest}"
+  }
+
+  // With no scan of its own, a name such as b_8x10 is all title.
+  own_title = name.cut('.').0.trim_suffix("_notes")
+  "{folder}/{own_title}{suffix}{name.trim_prefix(own_title)}"
+}
+
+// This only knows the drawn names.
+fn home_and_title(path: Str) -> (Text, Text) {
+  stem = paths.name_of(path).cut('.').0
+  (paths.folder_of(path).trim_suffix("/prints"), stem.trim_suffix("_notes").trim_suffix("_8x10"))
 }
 
 // What the command prints has to agree with what `list` showed before it.
@@ -251,6 +315,7 @@ test "any commands keep the rules" (
 
     expect_rules_kept(shelf, request, change)
     expect_namesakes_kept(archive, request, change)
+    expect_one_suffix(archive, shelf, request, change)
     expect_true_report(archive, request, change)
     shelf = applied(shelf, change)
   }
