@@ -13,6 +13,12 @@ table Folder | path: Str {
   box        | "/p/old box"
 }
 
+// A folder outside the archive, which is /p.
+table Outside | path: Str {
+  stick       | "/stick"
+  above       | ""
+}
+
 table Title | text: Str {
   a         | "a"
   second    | "a-2"
@@ -45,9 +51,14 @@ data Mention { target: u8, wording: Wording, by_way_of: Folder? }
 
 data Sketch { folder: Folder, title: Title, pattern: Pattern, refers_to: (Mention?, Mention?) }
 
-type Order = move(u8, Folder) | rename(u8, Title) | duplicate(u8, Folder) | discard(u8)
+type Order =
+  | move(u8, Folder)
+  | rename(u8, Title)
+  | duplicate(u8, Folder)
+  | export(u8, Outside)
+  | discard(u8)
 
-// The text of each file, by path.
+// The text of each file, inside the archive or outside, by path.
 type Shelf = Map<Text, Text>
 
 fn shelf_of(scans: [(Folder, Title)], sketches: [Sketch]) -> Shelf {
@@ -85,11 +96,10 @@ fn Sketch.path(self) -> Text {
   "{@folder.path}/{@pattern.before}{@title.text}{@pattern.behind}"
 }
 
-fn archive_of(shelf: Shelf, syntax: Syntax = :plain) -> Archive {
+fn archive_of(shelf: Shelf, syntax: Syntax = :plain, top: Str = "/p") -> Archive {
   stamp = Stamp { size: 0, modified: FileTime.from_seconds(0) }
-  folders = Folder.all
-    .filter(folder => folder is not :top)
-    .map(folder => Entry { path: folder.path, kind: :folder, stamp, document: none })
+  folders =
+    Folder.all.map(folder => Entry { path: folder.path, kind: :folder, stamp, document: none })
   files = shelf.map((path, text) => Entry {
     path,
     kind: :file,
@@ -97,7 +107,17 @@ fn archive_of(shelf: Shelf, syntax: Syntax = :plain) -> Archive {
     document: Document { bytes: text.bytes, syntax },
   })
 
-  Archive("/p", folders + files)
+  Archive(top, (folders + files).filter(entry => entry.path.starts_with("{top}/")))
+}
+
+// Of a folder outside, the program only sees the names at its top.
+fn destination_of(shelf: Shelf, request: Request) -> Archive {
+  :export(top) = request.action else return archive_of(shelf)
+  entries = archive_of(shelf, top: top).files
+    .values()
+    .filter(file => file.home == top)
+    .map(file => Entry { ..file.entry, document: none })
+  Archive(top, entries)
 }
 
 fn applied(shelf: Shelf, change: Change) -> Shelf {
@@ -128,15 +148,17 @@ fn followed(shelf: Shelf, folder: Str, path: Str) -> Text {
   reached
 }
 
-// The file's text, with each path replaced by the identity of the file that it leads to.
-fn meaning(shelf: Shelf, path: Str) -> List<Text> {
+// The file's text, with each path replaced by the place that it leads to, or by the place that
+// `new_paths` takes that to.
+fn meaning(shelf: Shelf, path: Str, new_paths: Map<Text, Text> = Map()) -> List<Text> {
   text_at(shelf, path).lines().map(line => {
     if line.starts_with("#") { return Text(line) }
     wording = Wording.all.first_where(w => line.starts_with(w.before) and line.ends_with(w.behind))
       else panic("every line fits the bare wording")
     written = line.trim_prefix(wording.before).trim_suffix(wording.behind)
     target = followed(shelf, paths.folder_of(path), written)
-    "{wording.before}{text_at(shelf, target).cut('\n').0}{wording.behind}"
+    expect shelf.has(target)
+    "{wording.before}{new_paths.get(target) else target}{wording.behind}"
   })
 }
 
@@ -147,6 +169,7 @@ fn request_for(order: Order, archive: Archive) -> Request? {
     :move(n, folder) => (n, :move(folder.path))
     :rename(n, title) => (n, :rename(title.text))
     :duplicate(n, folder) => (n, :duplicate(folder.path))
+    :export(n, outside) => (n, :export(outside.path))
     :discard(n) => (n, :discard)
   }
 
@@ -155,12 +178,21 @@ fn request_for(order: Order, archive: Archive) -> Request? {
 
 fn expect_rules_kept(shelf: Shelf, request: Request, change: Change) {
   after = applied(shelf, change)
-  (old_archive, new_archive) = (archive_of(shelf), archive_of(after))
+  old_archive = archive_of(shelf)
+  new_archive = archive_of(after, top: if request.action is :export(top) { top } else { "/p" })
   new_paths = Map.of(change.steps, step => (copy step.from, copy step.to))
+  expect change.keeps_originals == (request.action is :duplicate(_) | :export(_))
+  for path, text in shelf {
+    if change.keeps_originals or not old_archive.files.has(path) {
+      expect text_at(after, path) == text
+    }
+  }
+
   for path, file in old_archive.files {
     new_path = new_paths.get(path) else path
-    expect meaning(after, new_path) == meaning(shelf, path)
-    if change.keeps_originals { expect text_at(after, path) == text_at(shelf, path) }
+    if new_path != path or not change.keeps_originals {
+      expect meaning(after, new_path) == meaning(shelf, path, new_paths)
+    }
 
     :owned(owners, _) = file.standing else {
       expect new_path == path or path == request.scan
@@ -198,7 +230,8 @@ fn expect_namesakes_kept(archive: Archive, request: Request, change: Change) {
       if scan == request.scan and request.action is :move(_) | :rename(_) {
         expect new_path == pattern.path_beside(new_paths.get(scan) else scan)
       } else if scan != request.scan and not archive.is_discarded(scan) {
-        expect new_path == path
+        // A copy outside the archive brings copies of the shared ones along.
+        expect new_path == path or request.action is :export(_)
       }
     }
   }
@@ -261,6 +294,11 @@ fn wanted_path(archive: Archive, request: Request, member: Str, suffix: Str) -> 
     return "{folder}/{title}{suffix}{rest}"
   }
 
+  if request.action is :export(_)
+      and is_shared(archive.file(member).standing.claimants(), request) {
+    return "{folder}/{scan_title}{suffix}_shared_{name}"
+  }
+
   // With no scan of its own, a name such as b_8x10 is all title.
   own_title = name.cut('.').0.trim_suffix("_notes")
   "{folder}/{own_title}{suffix}{name.trim_prefix(own_title)}"
@@ -307,7 +345,7 @@ test "any commands keep the rules" (
   for order in orders {
     archive = archive_of(shelf)
     request = request_for(order, archive) else return
-    change = change_for(archive, archive, request) catch Refusal(refusal) {
+    change = change_for(archive, destination_of(shelf, request), request) catch Refusal(refusal) {
       expect refusal.message.contains("the same name")
         or refusal.message.ends_with("already discarded")
       continue
