@@ -1,7 +1,8 @@
 // Runs generated commands on generated archives, in memory, and checks the rules of NOTES.md after
 // each one. Every file's first line is its identity, and every other line is a path to a file, in
-// some wording.
+// some wording of the file's format.
 import system { FileTime }
+import ./drawn_texts { Coding, Format, Wording }
 import ./report
 import ./survey { Entry, Stamp }
 import ./references { Document, Syntax }
@@ -24,6 +25,7 @@ table Title | text: Str {
   second    | "a-2"
   b         | "b"
   spaced    | "Mum & b"
+  odd       | "Mémé's 50% (#1)"
 }
 
 table Pattern | before: Str | behind: Str {
@@ -31,25 +33,23 @@ table Pattern | before: Str | behind: Str {
   sidecar     | ""          | ".xmp"
   spelled     | ""          | ".tif.pp3"
   note        | ""          | "_notes.txt"
+  recipe      | ""          | ".json"
+  story       | ""          | ".md"
   export      | ""          | ".jpg"
   print       | "prints/"   | "_8x10.jpg"
   preset      | ""          | "warm.ini"
 }
 
-// A line has the first wording that it fits.
-table Wording | before: Str             | behind: Str {
-  sentence    | "Gran is also in "      | ", at the lake."
-  key         | "Preset="               | ""
-  quoted      | "Note=\"She is in "     | "\""
-  slashed     | "On 3/6/1962: "         | "."
-  climbing    | "From ../negatives to " | ""
-  bare        | ""                      | ""
-}
-
 // The path may go by way of another folder, as old box/../a.tif does.
-data Mention { target: u8, wording: Wording, by_way_of: Folder? }
+data Mention { target: u8, wording: u8, by_way_of: Folder?, escapes_more: Bool }
 
-data Sketch { folder: Folder, title: Title, pattern: Pattern, refers_to: (Mention?, Mention?) }
+data Sketch {
+  folder: Folder,
+  title: Title,
+  pattern: Pattern,
+  coding: Coding,
+  refers_to: (Mention?, Mention?),
+}
 
 type Order =
   | move(u8, Folder)
@@ -58,53 +58,54 @@ type Order =
   | export(u8, Outside)
   | discard(u8)
 
-// The text of each file, inside the archive or outside, by path.
-type Shelf = Map<Text, Text>
+// The bytes of each file, inside the archive or outside, by path.
+type Shelf = Map<Text, List<u8>>
 
 fn shelf_of(scans: [(Folder, Title)], sketches: [Sketch]) -> Shelf {
-  var shelf = Shelf()
-  for (folder, title) in scans { shelf["{folder.path}/{title.text}.tif"] = "" }
-  for sketch in sketches { shelf[sketch.path()] = "" }
+  var texts = Map<Text, Text>(), codings = Map<Text, Coding>()
+  for (folder, title) in scans { texts["{folder.path}/{title.text}.tif"] = "" }
+  for sketch in sketches { texts[sketch.path()] = "" }
 
-  all_paths = shelf.keys()
-  for index, path in all_paths { shelf[path] = "#{index}" }
+  all_paths = texts.keys()
+  for index, path in all_paths { texts[path] = "#{index}" }
   for sketch in sketches {
     if sketch.pattern is :raw | :export | :print { continue }
+    codings[sketch.path()] = sketch.coding
     for choice in [sketch.refers_to.0, sketch.refers_to.1] {
       mention = choice else continue
-      line = mention.line(sketch.folder, all_paths[Int(mention.target) % all_paths.size])
-      shelf.get_or_insert(sketch.path(), "").add("\n{line}")
+      line = mention.line(sketch, all_paths[Int(mention.target) % all_paths.size])
+      texts.get_or_insert(sketch.path(), "").add("\n{line}")
     }
   }
 
-  shelf
+  Map.of_pairs(
+    texts.map((path, text) => (copy path, (codings.get(path) else Coding.utf8).stored(text)))
+  )
 }
 
-fn Mention.line(self, folder: Folder, target: Str) -> Text {
-  via = @by_way_of else folder
+fn Mention.line(self, sketch: Sketch, target: Str) -> Text {
+  via = @by_way_of else sketch.folder
   var path = paths.relative(via.path, target)
-  if via != folder {
-    path.insert(0, paths.relative(folder.path, via.path).trim_suffix("/") + "/")
+  if via != sketch.folder {
+    path.insert(0, paths.relative(sketch.folder.path, via.path).trim_suffix("/") + "/")
   }
 
-  // In quotes, a name that follows a word would be the end of a longer name.
-  if @wording is :quoted and not path.starts_with(".") { path.insert(0, "./") }
-  "{@wording.before}{path}{@wording.behind}"
+  Wording.of(Format.of(sketch.path()), @wording).line(path, @escapes_more)
 }
 
 fn Sketch.path(self) -> Text {
   "{@folder.path}/{@pattern.before}{@title.text}{@pattern.behind}"
 }
 
-fn archive_of(shelf: Shelf, syntax: Syntax = :plain, top: Str = "/p") -> Archive {
+fn archive_of(shelf: Shelf, top: Str = "/p") -> Archive {
   stamp = Stamp { size: 0, modified: FileTime.from_seconds(0) }
   folders =
     Folder.all.map(folder => Entry { path: folder.path, kind: :folder, stamp, document: none })
-  files = shelf.map((path, text) => Entry {
+  files = shelf.map((path, stored) => Entry {
     path,
     kind: :file,
     stamp,
-    document: Document { bytes: text.bytes, syntax },
+    document: Document.of(paths.name_of(path), stored),
   })
 
   Archive(top, (folders + files).filter(entry => entry.path.starts_with("{top}/")))
@@ -128,13 +129,13 @@ fn applied(shelf: Shelf, change: Change) -> Shelf {
 
   for step in change.steps {
     expect not after.has(step.to)
-    after[step.to] = step.contents?.utf8_lossy() else text_at(shelf, step.from)
+    after[step.to] = step.contents else bytes_at(shelf, step.from)
   }
 
   after
 }
 
-fn text_at(shelf: Shelf, path: Str) -> Text { shelf.get(path) else panic("{path} is missing") }
+fn bytes_at(shelf: Shelf, path: Str) -> List<u8> { shelf.get(path) else panic("{path} is missing") }
 
 // Follows a path as Linux does, which only passes through folders that are there.
 fn followed(shelf: Shelf, folder: Str, path: Str) -> Text {
@@ -148,17 +149,16 @@ fn followed(shelf: Shelf, folder: Str, path: Str) -> Text {
   reached
 }
 
-// The file's text, with each path replaced by the place that it leads to, or by the place that
+// How the file is saved, and each line's wording and the place that it leads to, or the place that
 // `new_paths` takes that to.
 fn meaning(shelf: Shelf, path: Str, new_paths: Map<Text, Text> = Map()) -> List<Text> {
-  text_at(shelf, path).lines().map(line => {
-    if line.starts_with("#") { return Text(line) }
-    wording = Wording.all.first_where(w => line.starts_with(w.before) and line.ends_with(w.behind))
-      else panic("every line fits the bare wording")
-    written = line.trim_prefix(wording.before).trim_suffix(wording.behind)
+  (coding, text) = drawn_texts.read_text(bytes_at(shelf, path))
+  text.split('\n').map(line => {
+    if line.starts_with("#") { return "{line} in {coding}" }
+    (wording, written) = drawn_texts.read_line(Format.of(path), line)
     target = followed(shelf, paths.folder_of(path), written)
     expect shelf.has(target)
-    "{wording.before}{new_paths.get(target) else target}{wording.behind}"
+    "{wording}: {new_paths.get(target) else target}"
   })
 }
 
@@ -182,9 +182,9 @@ fn expect_rules_kept(shelf: Shelf, request: Request, change: Change) {
   new_archive = archive_of(after, top: if request.action is :export(top) { top } else { "/p" })
   new_paths = Map.of(change.steps, step => (copy step.from, copy step.to))
   expect change.keeps_originals == (request.action is :duplicate(_) | :export(_))
-  for path, text in shelf {
+  for path, stored in shelf {
     if change.keeps_originals or not old_archive.files.has(path) {
-      expect text_at(after, path) == text
+      expect bytes_at(after, path) == stored
     }
   }
 
@@ -380,12 +380,20 @@ test "whatever follows a path to an unknown file, a move changes only how far it
   from = each(Folder.roll, :june, :box)
   before = each("See ", "[raw](", "k='")
   rest = "raw{scraps.map(scrap => scrap.text).join("")}x.icc"
-  shelf = Map.of_pairs<Text, Text>([
-    ("{from.path}/a.tif", ""),
-    ("{from.path}/a.txt", "{before}{paths.relative(from.path, "/p")}{rest}"),
+  name = match syntax {
+    :prose => "a.txt"
+    :plain => "a.pp3"
+    :xml => "a.xmp"
+    :json => "a.json"
+  }
+
+  shelf = Map.of_pairs<Text, List<u8>>([
+    ("{from.path}/a.tif", []),
+    ("{from.path}/{name}", "{before}{paths.relative(from.path, "/p")}{rest}".bytes),
   ])
-  archive = archive_of(shelf, syntax)
+  archive = archive_of(shelf)
   request = Request { scan: "{from.path}/a.tif", action: :move(to.path) }
   after = applied(shelf, change_for(archive, archive, request))
-  expect text_at(after, "{to.path}/a.txt") == "{before}{paths.relative(to.path, "/p")}{rest}"
+  expect bytes_at(after, "{to.path}/{name}").utf8_lossy()
+    == "{before}{paths.relative(to.path, "/p")}{rest}"
 }

@@ -1,0 +1,125 @@
+// Writes paths into the drawn texts of plan.tests as other programs would, and reads them back as
+// those programs would. None of this calls the code that finds or rewrites references.
+import json
+
+pub type Format = plain | xml | json | markdown
+
+pub fn Format.of(path: Str) -> Format {
+  match path.cut_last('.').1 else "" {
+    "xmp" => :xml
+    "json" => :json
+    "md" => :markdown
+    else => :plain
+  }
+}
+
+// What's around the path on a line. A line has the first wording of its format that it fits.
+pub table Wording | format: Format | before: Str                | behind: Str {
+  sentence        | :plain         | "Gran is also in "         | ", at the lake."
+  key             | :plain         | "Preset="                  | ""
+  windows         | :plain         | "Fichier lié="             | "\r"
+  quoted          | :plain         | "Note=\"She is in "        | "\""
+  slashed         | :plain         | "On 3/6/1962: "            | "."
+  climbing        | :plain         | "From ../negatives to "    | ""
+  bare            | :plain         | ""                         | ""
+  attribute       | :xml           | `<x n="&#233;" from="`     | `"/>`
+  apostrophes     | :xml           | "<x from='"                | "' to='&lt;'/>"
+  element         | :xml           | "<from>"                   | "</from>"
+  remark          | :xml           | "<n>Mum &amp; Dad are in " | "</n>"
+  member          | :json          | `"from": "`                | `",`
+  comment         | :json          | `"n": "\"Mum\"\tis in `    | `",`
+  item            | :json          | `["\u00e9", "`             | `", 1.5e3]`
+  picture         | :markdown      | "![Gran, 50%]("            | ")"
+  link            | :markdown      | "(See [this]("             | ` "the lake").`
+  code            | :markdown      | "*Gran* is in `"           | "`."
+}
+
+pub fn Wording.of(format: Format, choice: u8) -> Wording {
+  fitting = Wording.all.filter(wording => wording.format == format)
+  fitting[Int(choice) % fitting.size]
+}
+
+// Some programs escape more characters than they have to.
+pub fn Wording.line(self, path: Str, escapes_more: Bool) -> Text {
+  var written: Text = path
+
+  // In a setting's quotes or tags, a name that follows a word would be the end of a longer name.
+  if self is :quoted | :remark | :comment and not path.starts_with(".") { written.insert(0, "./") }
+  if self is :picture | :link { written = as_url(written, escapes_more) }
+  "{@before}{@format.escape(written, escapes_more)}{@behind}"
+}
+
+// Returns the line's wording and its path. It fails the test if the format's reader would balk.
+pub fn read_line(format: Format, line: Str) -> (Wording, Text) {
+  wording = Wording.all.first_where(
+    w => w.format == format and line.starts_with(w.before) and line.ends_with(w.behind),
+  ) else panic("the words around a path have changed: {line}")
+  path = format.unescape(line.trim_prefix(wording.before).trim_suffix(wording.behind))
+  (wording, if wording is :picture | :link { from_url(path) } else { path })
+}
+
+const not_in_urls = ascii_set(" #?()")
+
+fn as_url(path: Str, escapes_more: Bool) -> Text {
+  url = path.replace("%", "%25").replace(" ", "%20").replace("#", "%23").replace("'", "%27")
+    .replace("(", "%28").replace(")", "%29")
+  if escapes_more { url.replace("é", "%c3%a9").replace("&", "%26") } else { url }
+}
+
+fn from_url(url: Str) -> Text {
+  expect url.bytes.find_in(not_in_urls) is none
+  url.bytes.percent_decode()?.into_text() else panic("{url} isn't a URL")
+}
+
+const entities: List<(Text, Text)> = [("'", "&#39;"), ("'", "&apos;"), ("é", "&#233;"), ("&", "&amp;")]
+
+fn Format.escape(self, path: Str, escapes_more: Bool) -> Text {
+  match self {
+    :xml => {
+      escaped = path.replace("&", "&amp;").replace("'", "&apos;")
+      if escapes_more { escaped.replace("é", "&#233;") } else { escaped }
+    }
+    :json if escapes_more => path.replace("/", `\/`).replace("é", `\u00e9`)
+    :json | :plain | :markdown => path
+  }
+}
+
+fn Format.unescape(self, written: Str) -> Text {
+  match self {
+    :xml => {
+      expect written.count("&") == entities.sum(((_, entity)) => written.count(entity))
+      expect not written.has('\'')
+      var path: Text = written
+      for (character, entity) in entities { path = path.replace(entity, character) }
+      path
+    }
+    :json => json.decode_strict<Text>("\"{written}\"") catch e { panic("{written}: {e}") }
+    :plain | :markdown => written
+  }
+}
+
+// How a text is saved. All but the first begin with a byte-order mark.
+pub type Coding = utf8 | marked_utf8 | utf16_little | utf16_big
+
+pub fn Coding.stored(self, text: Str) -> List<u8> {
+  marked = "\u{feff}{text}"
+  match self {
+    :utf8 => text.bytes
+    :marked_utf8 => marked.bytes
+    :utf16_little => marked.to_utf16().flat_map(unit => copy unit.le_bytes()[..])
+    :utf16_big => marked.to_utf16().flat_map(unit => copy unit.be_bytes()[..])
+  }
+}
+
+pub fn read_text(stored: [u8]) -> (Coding, Text) {
+  coding = Coding.all.last_where(coding => stored.starts_with(coding.stored(""))) else never
+  rest = stored[coding.stored("").size..]
+  text = match coding {
+    :utf8 | :marked_utf8 => rest.utf8_lossy()
+    :utf16_little => Text.from_utf16(rest.chunks(2).map(pair => pair.le16(0) else 0))
+    :utf16_big => Text.from_utf16(rest.chunks(2).map(pair => pair.be16(0) else 0))
+  }
+
+  expect coding.stored(text) == stored
+  (coding, text)
+}
