@@ -39,30 +39,41 @@ pub fn Wording.of(format: Format, choice: u8) -> Wording {
   fitting[Int(choice) % fitting.size]
 }
 
-// Some programs escape more characters than they have to.
-pub fn Wording.line(self, path: Str, escapes_more: Bool) -> Text {
+pub type Style = relative | absolute | file_url
+
+// `path` is absolute unless the style is relative. Some programs escape more than they have to.
+pub fn Wording.line(self, style: Style, path: Str, escapes_more: Bool) -> Text {
   var written: Text = path
 
   // In a setting's quotes or tags, a name that follows a word would be the end of a longer name.
-  if self is :quoted | :remark | :comment and not path.starts_with(".") { written.insert(0, "./") }
-  if self is :picture | :link { written = as_url(written, escapes_more) }
+  if self is :quoted | :remark | :comment and path[0] is not '.' | '/' { written.insert(0, "./") }
+  if self is :picture | :link or style is :file_url { written = as_url(written, escapes_more) }
+  if style is :file_url { written.insert(0, "file://") }
   "{@before}{@format.escape(written, escapes_more)}{@behind}"
 }
 
-// Returns the line's wording and its path. It fails the test if the format's reader would balk.
-pub fn read_line(format: Format, line: Str) -> (Wording, Text) {
+// Returns what `line` was given. It fails the test if the format's reader would balk.
+pub fn read_line(format: Format, line: Str) -> (Wording, Style, Text) {
   wording = Wording.all.first_where(
-    w => w.format == format and line.starts_with(w.before) and line.ends_with(w.behind),
+    w => w.format == format and line.starts_with(w.before) and line.ends_with(w.behind)
   ) else panic("the words around a path have changed: {line}")
-  path = format.unescape(line.trim_prefix(wording.before).trim_suffix(wording.behind))
-  (wording, if wording is :picture | :link { from_url(path) } else { path })
+  written = format.unescape(line.trim_prefix(wording.before).trim_suffix(wording.behind))
+  if written.strip_prefix("file://") is some(url) { return (wording, :file_url, from_url(url)) }
+
+  style: Style = if written.starts_with("/") { :absolute } else { :relative }
+  (wording, style, if wording is :picture | :link { from_url(written) } else { written })
 }
 
 const not_in_urls = ascii_set(" #?()")
 
 fn as_url(path: Str, escapes_more: Bool) -> Text {
-  url = path.replace("%", "%25").replace(" ", "%20").replace("#", "%23").replace("'", "%27")
-    .replace("(", "%28").replace(")", "%29")
+  url = path
+    .replace("%", "%25")
+    .replace(" ", "%20")
+    .replace("#", "%23")
+    .replace("'", "%27")
+    .replace("(", "%28")
+    .replace(")", "%29")
   if escapes_more { url.replace("é", "%c3%a9").replace("&", "%26") } else { url }
 }
 
@@ -71,7 +82,12 @@ fn from_url(url: Str) -> Text {
   url.bytes.percent_decode()?.into_text() else panic("{url} isn't a URL")
 }
 
-const entities: List<(Text, Text)> = [("'", "&#39;"), ("'", "&apos;"), ("é", "&#233;"), ("&", "&amp;")]
+const entities: List<(Text, Text)> = [
+  ("'", "&#39;"),
+  ("'", "&apos;"),
+  ("é", "&#233;"),
+  ("&", "&amp;"),
+]
 
 fn Format.escape(self, path: Str, escapes_more: Bool) -> Text {
   match self {

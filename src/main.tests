@@ -343,6 +343,11 @@ test "a reference keeps its style" with scenarios {
       `["a\u002etif.x", "a.tif", ".\/b.tif"]`,
       `["a\u002etif.x", "M & D/a.tif", ".\/b.tif"]`,
     ),
+    (
+      "n.json",
+      `["file:\/\/\/here\/a.tif", "http:\/\/here\/a.tif"]`,
+      `["file:\/\//here/M%20%26%20D/a.tif", "http:\/\/here\/a.tif"]`,
+    ),
     ("n.md", "[gran](a.tif) aa.tif", "[gran](M%20%26%20D/a.tif) aa.tif"),
   )
   with_files([("a.tif", ""), ("b.tif", ""), (file_name, "{before} b.tif")], () => {

@@ -2,7 +2,7 @@
 // each one. Every file's first line is its identity, and every other line is a path to a file, in
 // some wording of the file's format.
 import system { FileTime }
-import ./drawn_texts { Coding, Format, Wording }
+import ./drawn_texts { Coding, Format, Style, Wording }
 import ./report
 import ./survey { Entry, Stamp }
 import ./references { Document, Syntax }
@@ -41,7 +41,7 @@ table Pattern | before: Str | behind: Str {
 }
 
 // The path may go by way of another folder, as old box/../a.tif does.
-data Mention { target: u8, wording: u8, by_way_of: Folder?, escapes_more: Bool }
+data Mention { target: u8, wording: u8, style: Style, by_way_of: Folder?, escapes_more: Bool }
 
 data Sketch {
   folder: Folder,
@@ -86,11 +86,13 @@ fn shelf_of(scans: [(Folder, Title)], sketches: [Sketch]) -> Shelf {
 fn Mention.line(self, sketch: Sketch, target: Str) -> Text {
   via = @by_way_of else sketch.folder
   var path = paths.relative(via.path, target)
-  if via != sketch.folder {
+  if @style is not :relative {
+    path = if @by_way_of is none { target } else { "{via.path}/{path}" }
+  } else if via != sketch.folder {
     path.insert(0, paths.relative(sketch.folder.path, via.path).trim_suffix("/") + "/")
   }
 
-  Wording.of(Format.of(sketch.path()), @wording).line(path, @escapes_more)
+  Wording.of(Format.of(sketch.path()), @wording).line(@style, path, @escapes_more)
 }
 
 fn Sketch.path(self) -> Text {
@@ -139,7 +141,7 @@ fn bytes_at(shelf: Shelf, path: Str) -> List<u8> { shelf.get(path) else panic("{
 
 // Follows a path as Linux does, which only passes through folders that are there.
 fn followed(shelf: Shelf, folder: Str, path: Str) -> Text {
-  var reached: Text = folder
+  var reached: Text = if path.starts_with("/") { "" } else { folder }
   for name in path.split('/') {
     expect Folder.all.any(known => known.path == reached)
       or shelf.any((file, _) => file.starts_with("{reached}/"))
@@ -149,16 +151,16 @@ fn followed(shelf: Shelf, folder: Str, path: Str) -> Text {
   reached
 }
 
-// How the file is saved, and each line's wording and the place that it leads to, or the place that
-// `new_paths` takes that to.
+// How the file is saved, and each line's wording, its style and the place that it leads to, or the
+// place that `new_paths` takes that to.
 fn meaning(shelf: Shelf, path: Str, new_paths: Map<Text, Text> = Map()) -> List<Text> {
   (coding, text) = drawn_texts.read_text(bytes_at(shelf, path))
   text.split('\n').map(line => {
     if line.starts_with("#") { return "{line} in {coding}" }
-    (wording, written) = drawn_texts.read_line(Format.of(path), line)
+    (wording, style, written) = drawn_texts.read_line(Format.of(path), line)
     target = followed(shelf, paths.folder_of(path), written)
     expect shelf.has(target)
-    "{wording}: {new_paths.get(target) else target}"
+    "{wording}, {style}: {new_paths.get(target) else target}"
   })
 }
 

@@ -124,8 +124,8 @@ fn ends_name(rest: [u8]) -> Bool {
 
 fn Document.may_start(self, start: Size, end: Size, previous_end: Size) -> Bool {
   before = @bytes[..start]
-  if before.ends_with("file://") { return true }
-  if @bytes[start..].starts_with("//") { return false }
+  if @is_file_url(start) { return true }
+  if @bytes[start..].starts_with("//") or @bytes[start..].starts_with(`\/\/`) { return false }
   last = before.last() else return true
   is_plainly_path = @bytes[start] is '.' | '/' or @bytes[start..].starts_with(`\/`)
   if @ends_longer_name(start, end, previous_end) and not is_plainly_path { return false }
@@ -142,6 +142,11 @@ fn Document.ends_longer_name(self, start: Size, end: Size, previous_end: Size) -
   is_quoted_value and follows_word and start - 1 != previous_end
 }
 
+// Some programs write every slash in JSON as \/.
+fn Document.is_file_url(self, start: Size) -> Bool {
+  @bytes[..start].ends_with("file://") or @bytes[..start].ends_with(`file:\/\/`)
+}
+
 fn Document.is_markdown_link(self, start: Size) -> Bool { @bytes[..start].ends_with("](") }
 
 // Returns what these bytes could refer to, with the likeliest first.
@@ -154,7 +159,7 @@ fn Document.readings(
 ) -> List<Reference> {
   written = @syntax.unescape(system.decode_file_name(@bytes[start..end])) else return []
   var spellings = List<(Text, Bool)>()
-  is_file_url = @bytes[..start].ends_with("file://")
+  is_file_url = @is_file_url(start)
   if not is_file_url { spellings.push((written, false)) }
   if (is_file_url or written.has('%')) and written.bytes.percent_decode() is some(decoded) {
     spellings.push((system.decode_file_name(decoded), true))
