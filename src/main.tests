@@ -440,6 +440,20 @@ test "a path that leads out of the archive still leads there" with scenarios {
   })
 }
 
+test "a path that leads out of the archive may have its slashes escaped" with scenarios {
+  with_files([("a.tif", ""), ("a.json", `["..\/icc\/film.icc"]`)], () => {
+    expect run_command("move a.tif out").exit_code == 0
+    expect read_file("out/a.json") == `["../../icc\/film.icc"]`
+  })
+}
+
+test "a text may have both a relative and an absolute path to one file outside" with scenarios {
+  with_files([("a.tif", ""), ("a.pp3", "In=../icc/film.icc\nOut=/icc/film.icc")], () => {
+    expect run_command("move a.tif out").exit_code == 0
+    expect read_file("out/a.pp3") == "In=../../icc/film.icc\nOut=/icc/film.icc"
+  })
+}
+
 test "the words after a path to an unknown file are left as they are" with scenarios {
   (file_name, before, rest) = each(
     ("a.txt", "The raw files are in ", "../raw, or see http://example.com"),

@@ -61,10 +61,14 @@ type Order =
 // The bytes of each file, inside the archive or outside, by path.
 type Shelf = Map<Text, List<u8>>
 
+// The program never sees this file, but has to keep a path that begins with ../ leading to it.
+const outside_profile = "/icc/Mum & Mémé.icc"
+
 fn shelf_of(scans: [(Folder, Title)], sketches: [Sketch]) -> Shelf {
   var texts = Map<Text, Text>(), codings = Map<Text, Coding>()
   for (folder, title) in scans { texts["{folder.path}/{title.text}.tif"] = "" }
   for sketch in sketches { texts[sketch.path()] = "" }
+  texts[outside_profile] = ""
 
   all_paths = texts.keys()
   for index, path in all_paths { texts[path] = "#{index}" }
@@ -84,7 +88,7 @@ fn shelf_of(scans: [(Folder, Title)], sketches: [Sketch]) -> Shelf {
 }
 
 fn Mention.line(self, sketch: Sketch, target: Str) -> Text {
-  via = @by_way_of else sketch.folder
+  via = if target == outside_profile { sketch.folder } else { @by_way_of else sketch.folder }
   var path = paths.relative(via.path, target)
   if @style is not :relative {
     path = if @by_way_of is none { target } else { "{via.path}/{path}" }
@@ -92,7 +96,13 @@ fn Mention.line(self, sketch: Sketch, target: Str) -> Text {
     path.insert(0, paths.relative(sketch.folder.path, via.path).trim_suffix("/") + "/")
   }
 
-  Wording.of(Format.of(sketch.path()), @wording).line(@style, path, @escapes_more)
+  // With no known file after it, this wording's own ../negatives is the path that's kept up.
+  var wording = Wording.of(Format.of(sketch.path()), @wording)
+  if wording is :climbing and target == outside_profile and @style is not :relative {
+    wording = :bare
+  }
+
+  wording.line(@style, path, @escapes_more)
 }
 
 fn Sketch.path(self) -> Text {

@@ -100,7 +100,7 @@ fn Document.longest_reference(
     readings = @readings(start, end, place, folders)
     if readings.first_where(reading => exists(reading.target)) is some(reading) {
       known = Reference { ..reading, is_known: true }
-    } else if unknown is none and start >= previous_end and @bytes[start..].starts_with("../") {
+    } else if unknown is none and start >= previous_end and @climbs(start) {
       is_link = @is_markdown_link(start)
       unknown = readings.first_where(reading => reading.is_url == is_link) else readings.first()
     }
@@ -143,6 +143,10 @@ fn Document.ends_longer_name(self, start: Size, end: Size, previous_end: Size) -
 }
 
 // Some programs write every slash in JSON as \/.
+fn Document.climbs(self, start: Size) -> Bool {
+  @bytes[start..].starts_with("../") or (@syntax is :json and @bytes[start..].starts_with(`..\/`))
+}
+
 fn Document.is_file_url(self, start: Size) -> Bool {
   @bytes[..start].ends_with("file://") or @bytes[..start].ends_with(`file:\/\/`)
 }
@@ -223,7 +227,9 @@ pub fn Document.spelling(
 
   var path: Text = if reference.anchor is :absolute { target } else { paths.relative(base, target) }
   var kept: [u8] = []
-  if not reference.is_known { (path, kept) = with_new_start(written, old_base, base) }
+  if not reference.is_known {
+    (path, kept) = @syntax.with_new_start(written, old_base, base)
+  }
 
   needs_dot = reference.path.starts_with("./")
     or @ends_longer_name(reference.start, reference.end, previous_end)
@@ -246,9 +252,10 @@ pub fn Document.spelling(
 
 // Returns the folders that a path from `old_base` has to begin with to lead from `base`, and the
 // rest of it as it's written.
-fn with_new_start(written: [u8], old_base: Str, base: Str) -> (Text, [u8]) {
+fn Syntax.with_new_start(self, written: [u8], old_base: Str, base: Str) -> (Text, [u8]) {
   var reached: Text = old_base, rest = written
-  while rest.cut('/') is (name, some(after)) {
+  while rest.cut('/') is (before, some(after)) {
+    name = if self is :json { before.strip_suffix(`\`) else before } else { before }
     next = paths.resolve(reached, system.decode_file_name(name))
     if name != ".." and paths.below(next, base) is none { break }
     reached = next

@@ -28,12 +28,14 @@ pub fn updated_text(
   updated = Document { ..document, bytes }
 
   // Reading the text back catches a name that its format can't hold, and a stale reference that
-  // would begin to lead to a stranger. One that leads to the family itself does no harm.
+  // would begin to lead to a stranger. One that leads to the family itself does no harm, and nor
+  // does a second path to a file outside the archive, which is only found because of the first.
   targets = Set.of(intended.values())
   for found in updated.references(place, folders, path => targets.has(path) or will_exist(path)) {
+    is_outside = targets.has(found.target) and not will_exist(found.target)
     if intended.get(found.start) == found.target {
       _ = intended.swap_remove(found.start)
-    } else if not new_paths.any((_, to) => to == found.target) {
+    } else if not is_outside and not new_paths.any((_, to) => to == found.target) {
       fail Refusal("{file.entry.path} would come to refer to {found.target}, which it doesn't now")
     }
   }
