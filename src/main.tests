@@ -674,6 +674,33 @@ test "whatever fails, a family is all in the old place or all in the new" with s
   with_roll(() => check_all_or_nothing("move in/a.tif 1962", reads: ["list", "check"]))
 }
 
+test "whatever fails, a copy outside the archive is whole or isn't there" with scenarios {
+  with_roll(() => {
+    write_file("stick/b_notes.txt", "someone else's")
+    if each(false, true) { main_host().edit_disk(disk => disk.mount("stick")) }
+
+    // The journal is on the stick, so only a command there settles it.
+    check_all_or_nothing("-a in copy in/b.tif stick", reads: [
+      "-a stick list", "-a stick check", "-a in list",
+    ])
+  })
+}
+
+test "whatever fails, a member that takes another's name doesn't take its contents" with scenarios {
+  with_texts(
+    [("a.tif", "scan"), ("a.pp3", "first"), ("a_x.pp3", "a.tif"), ("a_x_x.pp3", "a.tif a_x.pp3")],
+    () => check_all_or_nothing("rename a.tif a_x", reads: ["list", "check"]),
+  )
+}
+
+test "whatever fails, a family and the last use of a shared companion go to the bin together"
+    with scenarios {
+  with_roll(() => {
+    expect run_command("discard in/a.tif").exit_code == 0
+    check_all_or_nothing("discard in/b.tif", reads: ["list", "check"])
+  })
+}
+
 test "two frames that share companions are changed at once as if one after the other"
     with scenarios {
   set_time_limit(120s)
@@ -686,6 +713,16 @@ test "two frames that share companions are changed at once as if one after the o
     ("move in/a.tif 1962", "list"),
   )
   with_roll(() => check_concurrent(first, second))
+}
+
+test "two copies outside the archive are made as if one after the other" with scenarios {
+  set_time_limit(120s)
+  second =
+    each("-a in copy in/a.tif stick", "-a stick copy stick/c.tif in", "-a in discard in/a.tif")
+  with_texts(
+    [("in/a.tif", "scan a"), ("in/a.pp3", "a.tif"), ("stick/c.tif", "scan c")],
+    () => check_concurrent("-a in copy in/a.tif stick", second),
+  )
 }
 
 test "a dry run prints what the command will, and changes nothing" with scenarios {
