@@ -46,15 +46,24 @@ fn carry_out_here(change: Change) {
 
 fn recover_here() -> Recovery { recover(Root.open(".").folder) }
 
+// A folder that's missing can't be mounted, and the fake doesn't say so.
+fn mount_second_disk() {
+  io.make_folders("new")
+  Fs.mount("new")
+}
+
 test "files move, on one disk or between two" {
-  if each(false, true) { Fs.mount("new") }
+  has_two_disks = each(false, true)
+  if has_two_disks { mount_second_disk() }
+  scan = io.stat("a.tif") else panic("no such file")
   carry_out_here(filing())
+  expect has_two_disks == (io.stat("new/box/a.tif")?.is_same_file(scan) == false)
   expect files_on_disk() == after
 }
 
 test "a power cut at any point leaves all or nothing" {
   Fs.supports_new_renames = each(true, false)
-  if each(false, true) { Fs.mount("new") }
+  if each(false, true) { mount_second_disk() }
   change = filing()
   cut = each(0..=160)
   Disk.power_loss_after = cut
