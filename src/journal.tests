@@ -1,3 +1,4 @@
+import sim
 import system { FakeDisk }
 
 const before: List<(Text, Text)> = [("a.tif", "scan"), ("a.xmp", "old"), ("roll.txt", "was")]
@@ -132,4 +133,118 @@ test "a folder that was emptied and then removed is made again" {
   io.remove_tree("new")
   expect recover_here() == :put_back
   expect io.read_text("new/box/a.tif") == "scan" and not io.exists("a.tif")
+}
+
+// The first four hold a file at the start. With so few, a step often goes to the name that another
+// is leaving, or to one that stays taken.
+table Spot | path: Str {
+  a        | "a"
+  b        | "b"
+  inner_a  | "in/a"
+  inner_b  | "in/b"
+  inner_c  | "in/c"
+  new_a    | "new/box/a"
+  new_b    | "new/b"
+}
+
+type Filled = Spot where Int(it) < 4
+type Manner = move | duplicate | export
+type Fault = power_cut | failed_change
+
+data Drawn {
+  manner: Manner,
+  moves: [(Filled, Spot, Bool); 3],  // The last part says whether the text is rewritten.
+  has_two_disks: Bool,
+  supports_new_renames: Bool,
+}
+
+// A copy outside goes to the folder "in", as if that were a stick.
+fn Drawn.root(self) -> Root {
+  Root.open(if @manner is :export { "in" } else { "." })
+}
+
+fn Drawn.change(self) -> Change {
+  var steps = List<Step>()
+  for (from, to, is_rewritten) in @moves {
+    path: Text = if @manner is :export { "in/{to.path}" } else { to.path }
+    next = step(from.path, path, if is_rewritten { "{from} rewritten" } else { none })
+    if steps.all(other => other.from != next.from and other.to != next.to) { steps.push(next) }
+  }
+
+  Change { steps, keeps_originals: @manner is not :move }
+}
+
+fn Drawn.disk(self) -> FakeDisk {
+  var disk = FakeDisk.new()
+  for spot in Spot.all[..4] { disk.files[spot.path] = copy "{spot}".bytes }
+  if @has_two_disks { disk.mount("in") }
+  disk.supports_new_renames = @supports_new_renames
+  disk
+}
+
+// Returns none if the change would overwrite a file.
+fn files_after(files: [(Text, Text)], change: Change) -> List<(Text, Text)>? {
+  was = Map.of(files, ((path, text)) => ("/here/{path}", copy text))
+  var now = copy was
+  now.retain((path, _) => change.keeps_originals or change.steps.all(step => step.from != path))
+  for step in change.steps {
+    if now.has(step.to) { return none }
+    now[step.to] = step.contents?.utf8_lossy() else was.get(step.from) else panic("no such file")
+  }
+
+  now.map((path, text) => (Text(path.trim_prefix("/here/")), copy text)).sorted()
+}
+
+type Outcome = done | put_back | unsettled
+
+fn outcome_of(drawn: Drawn, change: Change) -> Outcome {
+  carry_out(Root.open("."), drawn.root(), change) catch e {
+    return if e is Unsettled(_) { :unsettled } else { :put_back }
+  }
+
+  :done
+}
+
+// Returns false if the change ended before the fault came.
+fn expect_all_or_nothing(drawn: Drawn, fault: Fault, point: Int) -> Bool {
+  with Fs, Disk, FileInfo, FileControl = drawn.disk() {
+    (change, was, start) = (drawn.change(), files_on_disk(), Fs.changes_tried)
+    whole = files_after(was, change)
+    match fault {
+      :power_cut => Disk.power_loss_after = point
+      :failed_change => Fs.failing_changes = [point]
+    }
+
+    outcome = outcome_of(drawn, change)
+    has_met_fault = Fs.changes_tried - start >= point
+    if not has_met_fault { expect (outcome is :done) == (whole is not none) }
+    if fault is :failed_change and outcome is :put_back { expect files_on_disk() == was }
+
+    // The power also goes during the first try at recovery.
+    Fs.failing_changes = []
+    Disk.restart(Sim.below(4))
+    root = drawn.root()
+    Disk.power_loss_after = Sim.below(40)
+    _ = recover(root.folder) catch Unsettled(_) { :nothing_pending }
+    Disk.restart(Sim.below(4))
+    _ = recover(drawn.root().folder)
+
+    now = files_on_disk()
+    match outcome {
+      :done => expect now == whole
+      :put_back => expect now == was
+      :unsettled => expect now == was or now == whole
+    }
+
+    has_met_fault
+  }
+}
+
+test "any change is all or nothing, wherever the power goes or the disk fails" (
+  drawn: Drawn,
+  fault: Fault,
+) {
+  var point = 0
+  while expect_all_or_nothing(drawn, fault, point) { point += 1 }
+  expect point > 10  // So the faults did come.
 }
