@@ -202,11 +202,15 @@ fn Journal.undo_placing(self, folder: io.Folder) {
     drop_second_name(folder, hidden, item.to)
     if folder.exists(hidden) {
       folder.sync(paths.folder_of(hidden))
-    } else if destination_stat(folder, item.to) is some(stat) {
-      is_edited = item.written is some(written) and written != Stamp.of(stat)
-      if is_edited { keep_edited(folder, item.to) } else { hide_again(folder, item.to, hidden) }
+    } else if destination_stat(folder, item.to) is not none {
+      hide_again(folder, item.to, hidden)
     } else if not item.is_fresh {
       Log.line("negatives: {item.to} is no longer there, so it isn't put back")
+    }
+
+    // This is only asked once the file is hidden, or an edit could be saved just after the answer.
+    if item.written is some(written) and is_edited(folder, hidden, written) {
+      keep_edited(folder, hidden, item.to)
     }
 
     sync_destination(folder, item.to)
@@ -222,11 +226,16 @@ fn hide_again(folder: io.Folder, path: Str, hidden: Str) {
   folder.rename_new(path, hidden)
 }
 
+fn is_edited(folder: io.Folder, hidden: Str, written: Stamp) -> Bool {
+  if folder.is_open_for_writing(hidden) == true { return true }
+  folder.stat(hidden) is some(stat) and Stamp.of(stat) != written
+}
+
 // The new file would be removed, but someone has worked on it since the change was interrupted.
-fn keep_edited(folder: io.Folder, path: Str) {
+fn keep_edited(folder: io.Folder, hidden: Str, path: Str) {
   var kept = "{path}.edited"
   while folder.exists(kept) { kept.add(".edited") }
-  folder.rename_new(path, kept)
+  folder.rename_new(hidden, kept)
   Log.line("negatives: {path} was edited meanwhile, so that version is kept as {kept}")
 }
 

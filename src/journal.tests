@@ -111,6 +111,37 @@ test "an edit that's made after a crash is kept" {
   expect files_on_disk() == before + [("roll.txt.edited", "is, and more")]
 }
 
+test "that edit is kept beside an earlier one, even if the power goes during recovery" {
+  io.save("roll.txt.edited", "earlier")
+  interrupt(filing())
+  io.save("roll.txt", "later")
+  cut = each(0..=80)
+  root = Root.open(".")
+  Disk.power_loss_after = cut
+  first_try = recover(root.folder) catch Unsettled(_) { :nothing_pending }
+  if cut == 80 { expect first_try == :put_back }  // So no point was left out.
+
+  Disk.restart(each(0..3))
+  _ = recover_here()
+  expect files_on_disk()
+    == before + [("roll.txt.edited", "earlier"), ("roll.txt.edited.edited", "later")]
+}
+
+test "a file that an editor has open for writing isn't removed when a change is put back" {
+  interrupt(filing())
+  file = io.open_to_write("roll.txt")
+  expect recover_here() == :put_back
+  file.add(", and more")
+  expect files_on_disk() == before + [("roll.txt.edited", "is, and more")]
+}
+
+test "a file that an editor has open for writing stops the change" {
+  change = filing()
+  _file = io.open_to_write("roll.txt")
+  expect carry_out_here(change) fails Refusal { message: "another program is writing roll.txt" }
+  expect files_on_disk() == before
+}
+
 test "a new file under an old name isn't overwritten, and recovery waits for it to go" {
   interrupt(filing())
   io.save("a.tif", "the next scan")

@@ -754,21 +754,46 @@ test "after Ctrl-C, the family is whole without another command" with scenarios 
   })
 }
 
+// Saves `edited` just before the command's nth file operation, and expects the word "mine" in it
+// to be on the disk afterward. Returns false if the command ended before that operation.
+fn expect_edit_kept(command: Str, operation: Int, path: Str, edited: Str) -> Bool {
+  (_, editor) = sim.pause_at_file_operation(
+    operation,
+    1m,
+    () => run_command(command),
+    _ => write_file(path, edited),
+  )
+
+  if editor is none { return false }
+  expect disk_contents().any(file => file.1.contains("mine"))
+  true
+}
+
 test "an edit that's saved during a move isn't lost" with scenarios {
   set_time_limit(120s)
+  (path, edited) = each(
+    ("in/roll.txt", "Gran is in a.tif and b.tif, with a dog of mine."),
+    ("in/a.xmp", `<x from="a.tif" preset="mine.pp3"/>`),  // Only its date shows the change.
+    ("1962/a.xmp", "<mine/>"),
+  )
+  operation = each(1..=421)
   with_roll(() => {
-    edited = "Gran is in a.tif and b.tif, with the dog."
-    operation = each(0..=60) * 7 + 1
-    (_, editor) = sim.pause_at_file_operation(
-      operation,
-      1m,
-      () => run_command("move in/a.tif 1962"),
-      _ => write_file("in/roll.txt", edited),
-    )
+    was_saved = expect_edit_kept("move in/a.tif 1962", operation, path, edited)
+    if operation == 421 { expect not was_saved }  // So no operation was left out.
+  })
+}
 
-    if operation > 420 { expect editor is none }  // So no stage was left out.
-    if editor is not none {
-      expect disk_contents().any(file => file.1.ends_with("with the dog."))
-    }
+test "an edit that's saved while a move is being put back isn't lost" with scenarios {
+  operation = each(1..=300)
+  with_roll(() => {
+    set_disk_fault(:slow(10ms))
+    process = start_command("move in/a.tif 1962")
+    while read_file("1962/a.xmp") is none { wait(5ms) }
+    process.signal(:kill)
+    _ = process.wait_for_exit(1m)
+
+    was_saved = expect_edit_kept("check", operation, "1962/a.xmp", "<mine/>")
+    if operation == 300 { expect not was_saved }  // So no operation was left out.
+    expect read_file("in/a.xmp") == `<x from="a.tif" preset="warm.pp3"/>`
   })
 }
