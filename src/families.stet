@@ -20,8 +20,12 @@ pub data File {
   standing: Standing = :stray,
 }
 
-// `files` is keyed by path.
-pub data Archive { top: Text, files: Map<Text, File>, folders: Set<Text> }
+pub type Archive {
+  pub readonly top: Text,
+  pub readonly files: Map<Text, File>,
+  pub readonly folders: Set<Text>,
+}
+  claim every path, file in @files { file.entry.path == path }
 
 // A home folder and a title.
 pub type Key = (Text, Text)

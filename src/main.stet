@@ -32,6 +32,11 @@ claim never uses files except [
 // It only deletes files that have its own hidden names.
 claim before io.Folder.remove(_, path, _) { path.contains(".negatives-") }
 
+// The only change that it starts is the one that was planned, so the plan's claims hold of that.
+claim before journal.carry_out(_, _, change) {
+  last plan.change_for returned planned and identical(planned, change)
+}
+
 // Moves, copies or discards a scan together with its edits, notes and print files.
 data Options {
   archive: cli.File?,  // the folder that holds all the scans, if it isn't the current one

@@ -14,15 +14,40 @@ pub data Request { scan: Text, action: Action }
 
 // `destination` is the archive itself, except in an export.
 pub fn change_for(archive: Archive, destination: Archive, request: Request) -> Change {
-  scan = scan_at(archive, request.scan)
-  members = [request.scan] + travel.companions(archive, request.scan, request.action)
-  slots = slots_for(archive, scan, members.map(path => archive.file(path)), request.action)
+  // Only the scan and its certain companions move, so no doubtful one, stray or other frame does.
+  claim if succeeds {
+    every step in result.steps {
+      step.to == step.from
+        or step.from == request.scan
+        or (archive.files.get(step.from) is some(file)
+          and file.standing is :owned(owners, _)
+          and owners.has(request.scan))
+    }
+  }
+
+  // A companion is never discarded while another frame that claims it remains.
+  claim if succeeds and request.action is :discard {
+    every step in result.steps {
+      if step.to != step.from and archive.files.get(step.from) is some(file) {
+        every claimant in file.standing.claimants() {
+          claimant == request.scan or claimant.starts_with("{archive.top}/.discarded/")
+        }
+      }
+    }
+  }
+
+  // A copy leaves the originals, and nothing else does.
+  claim if succeeds {
+    result.keeps_originals == (request.action is :duplicate(_) | :export(_))
+  }
+
+  slots = slots_for(archive, request)
   keeps_originals = request.action.keeps_originals()
   if slots[0].path("") == request.scan and not keeps_originals {
     return Change { steps: [], keeps_originals }
   }
 
-  leaving = if keeps_originals { Set<Text>() } else { Set.of(members) }
+  leaving = if keeps_originals { Set<Text>() } else { Set.of(slots.map(slot => copy slot.from)) }
   suffix = naming.free_suffix(
     slots,
     Taken(destination, leaving),
@@ -30,9 +55,31 @@ pub fn change_for(archive: Archive, destination: Archive, request: Request) -> C
   )
 
   new_paths = Map.of(slots, slot => (copy slot.from, slot.path(suffix)))
+  spec companions = travel.companions(archive, request.scan, request.action)
+  prove every slot in slots { slot.from == request.scan or companions.has(slot.from) }
+  prove every from, _ in new_paths { from == request.scan or companions.has(from) }
+  Change { steps: steps_for(archive, destination, new_paths, leaving), keeps_originals }
+}
+
+fn steps_for(
+  archive: Archive,
+  destination: Archive,
+  new_paths: Map<Text, Text>,
+  leaving: Set<Text>,
+) -> List<Step> {
+  claim if succeeds {
+    every step in result { step.to == (new_paths.get(step.from) else step.from) }
+  }
+
+  claim if succeeds {
+    every from, to in new_paths {
+      to == from or any step in result { step.from == from }
+    }
+  }
+
   arriving = Set.of(new_paths.values())
   var steps = List<Step>()
-  for from in members + left_referring(archive, leaving) {
+  for from in new_paths.keys() + left_referring(archive, leaving) {
     file = archive.file(from)
     to = new_paths.get(from) else from
     contents = relink.updated_text(
@@ -51,7 +98,7 @@ pub fn change_for(archive: Archive, destination: Archive, request: Request) -> C
     }
   }
 
-  Change { steps, keeps_originals }
+  steps
 }
 
 // Returns the texts that stay behind and refer to a file that's leaving.
@@ -68,28 +115,47 @@ fn scan_at(archive: Archive, path: Str) -> read File {
   file
 }
 
-fn slots_for(archive: Archive, scan: File, members: [read File], action: Action) -> List<Slot> {
+// Returns a slot for each member of the family, with the scan's first.
+fn slots_for(archive: Archive, request: Request) -> List<Slot> {
+  claim if succeeds {
+    archive.files.get(request.scan) is some(file) and file.standing is :scan
+  }
+
+  claim if succeeds {
+    result.map(slot => slot.from)
+      == [request.scan] + travel.companions(archive, request.scan, request.action)
+  }
+
+  scan = scan_at(archive, request.scan)
+  members = [request.scan] + travel.companions(archive, request.scan, request.action)
+  var slots = List<Slot>()
+  for at, path in members {
+    invariant slots.map(slot => slot.from) == members[..at]
+
+    slots.push(slot_for(archive, scan, archive.file(path), request.action))
+  }
+
+  slots
+}
+
+fn slot_for(archive: Archive, scan: File, member: File, action: Action) -> Slot {
+  claim if succeeds { result.from == member.entry.path }
+
   match action {
     :move(folder) | :duplicate(folder) => {
       ensure_scans_belong_in(archive, folder)
-      members.map(member => Slot(member, scan, folder))
+      Slot(member, scan, folder)
     }
-    :export(folder) => members.map(member => {
-      is_shared = travel.is_shared(archive, member.standing, scan.entry.path)
-      if is_shared {
-        Slot.for_private_copy(member, scan, folder)
-      } else {
-        Slot(member, scan, folder)
-      }
-    })
-    :rename(given) => {
-      title = naming.checked_title(given, scan)
-      members.map(member => Slot(member, scan, member.home, title))
+    :export(folder) => if travel.is_shared(archive, member.standing, scan.entry.path) {
+      Slot.for_private_copy(member, scan, folder)
+    } else {
+      Slot(member, scan, folder)
     }
+    :rename(given) => Slot(member, scan, member.home, naming.checked_title(given, scan))
     :discard => {
       path = scan.entry.path
       if archive.is_discarded(path) { fail Refusal("{archive.shown(path)} is already discarded") }
-      members.map(member => Slot(member, scan, archive.bin() + scan.home[archive.top.size..]))
+      Slot(member, scan, archive.bin() + scan.home[archive.top.size..])
     }
   }
 }
