@@ -184,6 +184,22 @@ test "two members can't be given one name" with scenarios {
   )
 }
 
+test "nor can a suffix give two members one name" with scenarios {
+  with_files(
+    [
+      ("a.tif", ""),
+      ("a.pp3", "a_x-2.icc b-2_x.icc"),
+      ("a_x-2.icc", ""),
+      ("b-2_x.icc", ""),
+      ("b.tif", ""),
+    ],
+    () => expect_refusal(
+      "-n rename a.tif b",
+      "/here/a_x-2.icc and /here/b-2_x.icc would have the same name",
+    ),
+  )
+}
+
 test "a move that makes no sense is refused" with scenarios {
   with_names(["in/a.tif", "in/a.xmp", "out/b.tif"], () => {
     expect_refusal("move in/a.xmp out", "in/a.xmp isn't a scan")

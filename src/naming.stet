@@ -102,6 +102,10 @@ fn carries_title(member: File, scan: File) -> Bool {
 
 pub fn Slot.path(self, suffix: Str) -> Text { "{@head}{suffix}{@tail}" }
 
+pub spec fn Slot.is_filled_by(self, path: Str, suffix: Str) -> Bool {
+  path.bytes == @head.bytes + suffix.bytes + @tail.bytes
+}
+
 // Returns the family's suffix: "" if all its names are free, or else -2, -3 and so on. `is_awaited`
 // may turn down paths that are free. It's slow, so it's asked last.
 pub fn free_suffix(slots: [Slot], taken: Taken, is_awaited: fn([Text]) -> Bool) -> Text {
@@ -110,7 +114,9 @@ pub fn free_suffix(slots: [Slot], taken: Taken, is_awaited: fn([Text]) -> Bool) 
     every slot in slots { not taken.paths.has(slot.path(result)) }
   }
 
-  ensure_distinct(slots)
+  // Nor do two members land on one path.
+  claim if succeeds { slots.all_distinct(slot => slot.path(result)) }
+
   var suffix = "", number = 1
   while slots.any(slot => taken.blocks(slot, suffix))
       or is_awaited(slots.map(slot => slot.path(suffix))) {
@@ -118,17 +124,20 @@ pub fn free_suffix(slots: [Slot], taken: Taken, is_awaited: fn([Text]) -> Bool) 
     suffix = "-{number}"
   }
 
+  ensure_distinct(slots, suffix)
   suffix
 }
 
-// No suffix can tell apart two members that come from different folders with the same name.
-fn ensure_distinct(slots: [Slot]) {
+// Two members may come from different folders with the same name.
+fn ensure_distinct(slots: [Slot], suffix: Str) {
+  claim if succeeds { slots.all_distinct(slot => slot.path(suffix)) }
+
   var sources = Map<Text, Text>()
   for slot in slots {
-    if sources.get(slot.path("")) is some(other) {
+    if sources.get(slot.path(suffix)) is some(other) {
       fail Refusal("{other} and {slot.from} would have the same name")
     }
 
-    sources[slot.path("")] = slot.from
+    sources[slot.path(suffix)] = slot.from
   }
 }

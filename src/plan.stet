@@ -12,6 +12,12 @@ import ./travel { Action }
 // `scan` is an absolute path.
 pub data Request { scan: Text, action: Action }
 
+// A member that keeps its path needs no step.
+spec fn goes_to(steps: [Step], slot: Slot, suffix: Text) -> Bool {
+  (slot.is_filled_by(slot.from, suffix) or any step in steps { step.from == slot.from })
+    and every step in steps { step.from != slot.from or slot.is_filled_by(step.to, suffix) }
+}
+
 // `destination` is the archive itself, except in an export.
 pub fn change_for(archive: Archive, destination: Archive, request: Request) -> Change {
   // Only the scan and its certain companions move, so no doubtful one, stray or other frame does.
@@ -32,6 +38,27 @@ pub fn change_for(archive: Archive, destination: Archive, request: Request) -> C
         every claimant in file.standing.claimants() {
           claimant == request.scan or claimant.starts_with("{archive.top}/.discarded/")
         }
+      }
+    }
+  }
+
+  // Every member goes to its slot, and all with one suffix, unless the scan is already there.
+  claim if succeeds {
+    slots_for(archive, request) returns family
+      and ((result.steps.is_empty()
+          and not result.keeps_originals
+          and family[0].is_filled_by(request.scan, ""))
+        or any suffix: Text {
+          every slot in family { goes_to(result.steps, slot, suffix) }
+        })
+  }
+
+  // No file goes to the path of a surveyed file, unless that's a member which is leaving it.
+  claim if succeeds {
+    every step in result.steps {
+      if step.to != step.from and destination.files.has(step.to) {
+        not result.keeps_originals
+          and any other in result.steps { other.from == step.to and other.to != other.from }
       }
     }
   }
@@ -58,7 +85,20 @@ pub fn change_for(archive: Archive, destination: Archive, request: Request) -> C
   spec companions = travel.companions(archive, request.scan, request.action)
   prove every slot in slots { slot.from == request.scan or companions.has(slot.from) }
   prove every from, _ in new_paths { from == request.scan or companions.has(from) }
-  Change { steps: steps_for(archive, destination, new_paths, leaving), keeps_originals }
+  prove slots.all_distinct(slot => slot.from)
+  prove every slot in slots {
+    new_paths.get(slot.from) is some(to) and slot.is_filled_by(to, suffix)
+  }
+
+  steps = steps_for(archive, destination, new_paths, leaving)
+  prove every slot in slots { goes_to(steps, slot, suffix) }
+  prove every from, to in new_paths {
+    every other, its in new_paths { from == other or to != its }
+  }
+
+  prove every _, to in new_paths { not destination.files.has(to) or leaving.has(to) }
+  prove every path in leaving { new_paths.has(path) }
+  Change { steps, keeps_originals }
 }
 
 fn steps_for(
@@ -125,6 +165,8 @@ fn slots_for(archive: Archive, request: Request) -> List<Slot> {
     result.map(slot => slot.from)
       == [request.scan] + travel.companions(archive, request.scan, request.action)
   }
+
+  claim if succeeds { result.all_distinct(slot => slot.from) }
 
   scan = scan_at(archive, request.scan)
   members = [request.scan] + travel.companions(archive, request.scan, request.action)

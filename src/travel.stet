@@ -61,6 +61,8 @@ pub fn companions(archive: Archive, scan: Str, action: Action) -> List<Text> {
     }
   }
 
+  claim result.all_distinct(path => path)
+
   var going = List<Text>()
   for path, file in archive.files {
     if travels(archive, file.standing, scan, action) { going.push(path) }
