@@ -31,6 +31,10 @@ pub type Archive {
 pub type Key = (Text, Text)
 
 pub fn Archive.new(top: Str, take entries: List<Entry>) -> Archive {
+  claim mentions_are_claims(result.files)
+  claim namesakes_are_owned(result.files)
+  claim used_files_are_claimed(result.files)
+
   var files = Map<Text, File>(), folders = Set<Text>()
   for entry in take entries {
     if entry.kind is :folder {
@@ -50,18 +54,254 @@ pub fn Archive.new(top: Str, take entries: List<Entry>) -> Archive {
   }
 
   scans = mark_scans(edit files)
+  mark_companions(edit files, scans)
+  Archive { top, files, folders }
+}
+
+// Each scan that a companion's text names has a claim on it.
+spec fn mentions_are_claims(files: Map<Text, File>) -> Bool {
+  every _, file in files {
+    every reference in file.references {
+      if file.is_companion() and is_scan(files, reference.target) {
+        file.standing.claimants().has(reference.target)
+      }
+    }
+  }
+}
+
+// A companion that has the home and the title of just one scan belongs to that scan.
+spec fn namesakes_are_owned(files: Map<Text, File>) -> Bool {
+  every _, file in files {
+    every scan: Text {
+      if file.is_companion() and is_only_scan(files, scan, file.key()) {
+        is_named_after(file.standing, scan)
+      }
+    }
+  }
+}
+
+// Whoever claims a companion claims the companions that it names, unless it's a catalog.
+spec fn used_files_are_claimed(files: Map<Text, File>) -> Bool {
+  every _, file in files {
+    every reference in file.references {
+      if passes_claims_on(files, file, file.standing)
+          and files.get(reference.target) is some(target)
+          and target.is_companion() {
+        every scan in file.standing.claimants() { target.standing.claimants().has(scan) }
+      }
+    }
+  }
+}
+
+// A catalog names several scans, and is named after none of them.
+spec fn passes_claims_on(files: Map<Text, File>, file: File, standing: Standing) -> Bool {
+  file.is_companion()
+    and not (standing is :owned(_, none) and names_two_scans(files, file.references))
+}
+
+spec fn is_companion(files: Map<Text, File>, path: Text) -> Bool {
+  files.get(path) is some(file) and file.is_companion()
+}
+
+spec fn is_scan(files: Map<Text, File>, path: Text) -> Bool {
+  files.get(path) is some(file) and file.standing is :scan
+}
+
+spec fn is_only_scan(files: Map<Text, File>, scan: Text, key: Key) -> Bool {
+  files.has(scan) and every path, file in files {
+    (file.standing is :scan and file.key() == key) == (path == scan)
+  }
+}
+
+spec fn is_named_after(standing: Standing, scan: Text) -> Bool {
+  standing is :owned(owners, named_after) and owners.has(scan) and named_after == scan
+}
+
+spec fn names_two_scans(files: Map<Text, File>, found: [Reference]) -> Bool {
+  any first in found {
+    any second in found {
+      first.target != second.target
+        and is_scan(files, first.target)
+        and is_scan(files, second.target)
+    }
+  }
+}
+
+// `scans` has each scan once, under its own key, and nothing else.
+spec fn lists_scans(scans: Map<Key, List<Text>>, files: Map<Text, File>) -> Bool {
+  (every path, file in files {
+    if file.standing is :scan { scans.get(file.key()) is some(found) and found.has(path) }
+  })
+    and every key, found in scans {
+      found.all_distinct(path => path) and every path in found {
+        files.get(path) is some(file) and file.standing is :scan and file.key() == key
+      }
+    }
+}
+
+proof fn only_scan_is_listed(
+  scans: Map<Key, List<Text>>,
+  files: Map<Text, File>,
+  scan: Text,
+  key: Key,
+) {
+  require lists_scans(scans, files), is_only_scan(files, scan, key)
+  claim scans.get(key) is some([only]) and only == scan
+
+  if scans.get(key) is some(found) { prove found.has(scan) }
+}
+
+fn mark_companions(edit files: Map<Text, File>, scans: Map<Key, List<Text>>) {
+  proved require lists_scans(scans, files)
+  claim every path, file in files {
+    (old files).get(path) is some(was)
+      and identical(file.entry, was.entry)
+      and identical(file.references, was.references)
+  }
+
+  claim mentions_are_claims(files)
+  claim namesakes_are_owned(files)
+  claim used_files_are_claimed(files)
+
+  standings = standings_of(files, scans)
+  set_standings(edit files, standings)
+  prove every path: Text { is_scan(files, path) == is_scan(old files, path) }
+
+  prove every _, file in files {
+    every scan: Text {
+      if is_only_scan(old files, scan, file.key()) {
+        scans.get(file.key()) is some([only]) and only == scan
+      }
+    }
+  } by {
+    only_scan_is_listed(scans, old files, scan, file.key())
+  }
+
+  prove every _, file in files {
+    if names_two_scans(old files, file.references) { names_two_scans(files, file.references) }
+  }
+
+  prove every path, file in files {
+    every reference in file.references {
+      if passes_claims_on(files, file, file.standing) and is_companion(files, reference.target) {
+        every scan in file.standing.claimants() { is_claimed(standings, reference.target, scan) }
+      }
+    }
+  } by {
+    prove (old files).get(path) is some(was)
+      and was.is_companion()
+      and identical(was.references, file.references)
+  }
+
+  prove every path, file in files {
+    every scan: Text {
+      if file.is_companion() and is_claimed(standings, path, scan) {
+        file.standing.claimants().has(scan)
+      }
+    }
+  }
+}
+
+fn set_standings(edit files: Map<Text, File>, standings: Map<Text, Standing>) {
+  claim every path, _ in old files { files.has(path) }
+  claim every path, file in files {
+    (old files).get(path) is some(was)
+      and identical(file, File { ..was, standing: file.standing })
+      and if was.is_companion() {
+        standings.get(path) is some(standing) and identical(file.standing, standing)
+      } else {
+        identical(file.standing, was.standing)
+      }
+  }
+
+  for path, edit file in files {
+    if file.is_companion() {
+      file.standing = standings.get(path) else panic("it has no standing")
+    }
+  }
+}
+
+// Returns the standing of each companion.
+fn standings_of(files: Map<Text, File>, scans: Map<Key, List<Text>>) -> Map<Text, Standing> {
+  claim every _, standing in result { standing is not :scan }
+  claim every path, file in files {
+    every reference in file.references {
+      if file.is_companion() and is_scan(files, reference.target) {
+        is_claimed(result, path, reference.target)
+      }
+    }
+  }
+
+  claim every path, file in files {
+    if file.is_companion() and scans.get(file.key()) is some([scan]) {
+      result.get(path) is some(standing) and is_named_after(standing, scan)
+    }
+  }
+
+  claim every path, file in files {
+    every reference in file.references {
+      if result.get(path) is some(standing)
+          and passes_claims_on(files, file, standing)
+          and is_companion(files, reference.target) {
+        every scan in standing.claimants() { is_claimed(result, reference.target, scan) }
+      }
+    }
+  }
+
+  var standings = judged(files, scans)
+  used = uses_by_path(files, standings)
+  pass_on_claims(edit standings, used)
+
+  prove every path, file in files {
+    every reference in file.references {
+      if standings.get(path) is some(standing)
+          and passes_claims_on(files, file, standing)
+          and is_companion(files, reference.target) {
+        lists(used, path, reference.target)
+      }
+    }
+  }
+
+  standings
+}
+
+// Returns what each companion's own name and text say of it.
+fn judged(files: Map<Text, File>, scans: Map<Key, List<Text>>) -> Map<Text, Standing> {
+  claim every _, standing in result { standing is not :scan }
+  claim every path, file in files {
+    if file.is_companion() {
+      result.get(path) is some(standing) and is_judged(file, standing, files, scans)
+    }
+  }
+
   var standings = Map<Text, Standing>()
   for path, file in files {
     if not file.is_companion() { continue }
-    standings[path] = judge(file.namesakes(scans), file.mentioned_scans(files))
+    mentioned = file.mentioned_scans(files)
+    standing = judge(file.namesakes(scans), mentioned)
+    prove if mentioned.size > 1 {
+      mentioned[0] != mentioned[1] and names_two_scans(files, file.references)
+    }
+
+    standings[path] = standing
   }
 
-  pass_on_claims(edit standings, uses_by_path(files, standings))
-  for path, edit file in files {
-    if standings.swap_remove(path) is some(standing) { file.standing = standing }
-  }
+  standings
+}
 
-  Archive { top, files, folders }
+spec fn is_judged(
+  file: File,
+  standing: Standing,
+  files: Map<Text, File>,
+  scans: Map<Key, List<Text>>,
+) -> Bool {
+  (every reference in file.references {
+    if is_scan(files, reference.target) { standing.claimants().has(reference.target) }
+  })
+    and (if scans.get(file.key()) is some([scan]) { is_named_after(standing, scan) })
+    and (if standing is :owned(owners, none) and owners.size > 1 {
+      names_two_scans(files, file.references)
+    })
 }
 
 pub fn Archive.file(self, path: Str) -> read File {
@@ -84,6 +324,13 @@ pub fn place_of(top: Str, path: Str) -> Place {
 
 // Returns the scans, by home and title.
 fn mark_scans(edit files: Map<Text, File>) -> Map<Key, List<Text>> {
+  proved require every _, file in files { file.standing is :stray }
+  claim every path, file in files {
+    (old files).get(path) is some(was) and identical(file, File { ..was, standing: file.standing })
+  }
+
+  claim lists_scans(result, files)
+
   var pictures = Set<Key>(), masters = Set<Key>()
   for _, file in files {
     if not file.may_be_scan() { continue }
@@ -120,6 +367,8 @@ fn File.is_companion(self) -> Bool { @entry.kind is :file and @standing is not :
 // Returns the scans that this file may be named after. If the name spells one out in full, as
 // frame12.tif.xmp does, that rules out the others.
 fn File.namesakes(self, scans: Map<Key, List<Text>>) -> List<Text> {
+  claim if scans.get(@key()) is some([scan]) { result is [only] and only == scan }
+
   same_title = scans.get(@key()) else scans.get(@short_key() else return []) else return []
   own_name = paths.name_of(@entry.path).lower_ascii()
   spelled = same_title.filter(scan => own_name.starts_with("{paths.name_of(scan).lower_ascii()}."))
@@ -127,6 +376,15 @@ fn File.namesakes(self, scans: Map<Key, List<Text>>) -> List<Text> {
 }
 
 fn File.mentioned_scans(self, files: Map<Text, File>) -> List<Text> {
+  claim every reference in @references {
+    if is_scan(files, reference.target) { result.has(reference.target) }
+  }
+
+  claim result.all_distinct(scan => scan)
+  claim every scan in result {
+    is_scan(files, scan) and any reference in @references { reference.target == scan }
+  }
+
   targets = Set.of(@references.map(reference => reference.target)).keys()
   targets.filter(target => files.get(target)?.standing is some(:scan))
 }
@@ -166,6 +424,9 @@ fn judge(namesakes: [Text], mentioned: [Text]) -> Standing {
 }
 
 pub fn Standing.claimants(self) -> [Text] {
+  // The claims about sharing are stated with this, so it mustn't leave anyone out.
+  claim if self is :owned(scans, _) | :doubtful(scans) { result == scans }
+
   match self {
     :owned(scans, _) | :doubtful(scans) => scans
     :scan | :stray => []
@@ -175,11 +436,29 @@ pub fn Standing.claimants(self) -> [Text] {
 // Returns the companions that each companion uses, as settings use a preset or a mask. A catalog of
 // several frames doesn't use the files that have a frame already, or all would share everything.
 fn uses_by_path(files: Map<Text, File>, standings: Map<Text, Standing>) -> Map<Text, List<Text>> {
+  claim every path, standing in standings {
+    if files.get(path) is some(file)
+        and not (standing is :owned(owners, none) and owners.size > 1) {
+      every reference in file.references {
+        if standings.has(reference.target) { lists(result, path, reference.target) }
+      }
+    }
+  }
+
   var used = Map<Text, List<Text>>()
   for path, standing in standings {
+    spec before = used
     file = files.get(path) else panic("a standing has no file")
     is_catalog = standing is :owned(owners, none) and owners.size > 1
-    for reference in file.references {
+    for at, reference in file.references {
+      invariant every done: Text, other: Text {
+        if lists(before, done, other) { lists(used, done, other) }
+      }
+
+      invariant every earlier in file.references[..at] {
+        if not is_catalog and standings.has(earlier.target) { lists(used, path, earlier.target) }
+      }
+
       target = standings.get(reference.target) else continue
       if target is :stray or not is_catalog { used.get_or_insert(path, []).push(reference.target) }
     }
@@ -210,6 +489,10 @@ fn pass_on_claims(edit standings: Map<Text, Standing>, used: Map<Text, List<Text
   // No claimant is dropped, no file loses the scan that it's named after, and no doubt is lifted.
   claim every path, was in old standings {
     standings.get(path) is some(now) and keeps_claims(was, now)
+  }
+
+  claim every path, now in standings {
+    now is not :scan or (old standings).get(path) is some(:scan)
   }
 
   // Whoever claims a file claims those that it uses.
@@ -257,6 +540,7 @@ fn pass_on_claims(edit standings: Map<Text, Standing>, used: Map<Text, List<Text
   }
 }
 
+// Returns the companions that each scan claims directly.
 fn claims_by_scan(standings: Map<Text, Standing>) -> Map<Text, List<Text>> {
   claim every path: Text, scan: Text {
     if is_claimed(standings, path, scan) { lists(result, scan, path) }
