@@ -14,6 +14,8 @@ pub fn Encoding.of(start: [u8]) -> Encoding {
 
 // Returns none for what isn't text, or couldn't be written back exactly.
 pub fn Encoding.decode(self, take stored: List<u8>) -> List<u8>? {
+  claim if self is :bytes and result is some(text) { text == old stored }
+
   if self is :bytes {
     return if stored.has(0) { none } else { stored }
   }
@@ -29,6 +31,8 @@ pub fn Encoding.decode(self, take stored: List<u8>) -> List<u8>? {
 
 // Returns none if the text has bytes that this encoding can't hold.
 pub fn Encoding.encode(self, take text: List<u8>) -> List<u8>? {
+  claim if self is :bytes { result == old text }
+
   if self is :bytes { return text }
 
   var stored = List<u8>()

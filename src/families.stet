@@ -28,6 +28,9 @@ pub type Archive {
   pub readonly folders: Set<Text>,
 }
   claim every path, file in @files { file.entry.path == path }
+  claim every _, file in @files {
+    if file.entry.document is some(text) { text.has_paths_at(file.references) }
+  }
 
 // A home folder and a title.
 pub type Key = (Text, Text)

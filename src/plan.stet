@@ -18,6 +18,13 @@ spec fn goes_to(steps: [Step], slot: Slot, suffix: Text) -> Bool {
     and every step in steps { step.from != slot.from or slot.is_filled_by(step.to, suffix) }
 }
 
+// The step also has the stamp of the file that was read, so the journal can tell if that's stale.
+spec fn keeps_words(archive: Archive, step: Step) -> Bool {
+  archive.files.get(step.from) is some(file)
+    and step.seen == file.entry.stamp
+    and if step.contents is some(stored) { relink.keeps_words(file, stored) }
+}
+
 // `destination` is the archive itself, except in an export.
 pub fn change_for(archive: Archive, destination: Archive, request: Request) -> Change {
   // Only the scan and its certain companions move, so no doubtful one, stray or other frame does.
@@ -61,6 +68,11 @@ pub fn change_for(archive: Archive, destination: Archive, request: Request) -> C
           and any other in result.steps { other.from == step.to and other.to != other.from }
       }
     }
+  }
+
+  // A rewritten text differs only in its references.
+  claim if succeeds {
+    every step in result.steps { keeps_words(archive, step) }
   }
 
   // A copy leaves the originals, and nothing else does.
@@ -115,6 +127,10 @@ fn steps_for(
     every from, to in new_paths {
       to == from or any step in result { step.from == from }
     }
+  }
+
+  claim if succeeds {
+    every step in result { keeps_words(archive, step) }
   }
 
   arriving = Set.of(new_paths.values())

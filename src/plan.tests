@@ -204,6 +204,7 @@ fn expect_rules_kept(shelf: Shelf, request: Request, change: Change) {
     new_path = new_paths.get(path) else path
     if new_path != path or not change.keeps_originals {
       expect meaning(after, new_path) == meaning(shelf, path, new_paths)
+      if new_path == path { expect_other_paths_untouched(shelf, after, path, new_paths) }
     }
 
     :owned(owners, _) = file.standing else {
@@ -221,6 +222,16 @@ fn expect_rules_kept(shelf: Shelf, request: Request, change: Change) {
       scan = new_paths.get(request.scan) else request.scan
       expect new_archive.file(new_path).standing.claimants().has(scan)
     }
+  }
+}
+
+// In a text that stays, a path to a file that stays keeps its detours and its escapes.
+fn expect_other_paths_untouched(shelf: Shelf, after: Shelf, path: Str, new_paths: Map<Text, Text>) {
+  (was, now) = (meaning(shelf, path), meaning(shelf, path, new_paths))
+  (_, old_text) = drawn_texts.read_text(bytes_at(shelf, path))
+  (_, new_text) = drawn_texts.read_text(bytes_at(after, path))
+  for at, line in old_text.split('\n') {
+    if was[at] == now[at] { expect new_text.split('\n').get(at) == line }
   }
 }
 

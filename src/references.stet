@@ -64,8 +64,12 @@ pub fn Document.references(
   folders: Set<Text>,
   exists: fn(Str) -> Bool,
 ) -> List<Reference> {
+  claim @has_paths_at(result)
+
   var found = List<Reference>()
   for dot, byte in @bytes {
+    invariant @has_paths_at(found)
+
     if byte != '.' { continue }
     end = @bytes.skip(dot + 1, alphanumerics)
     if not @bytes[dot + 1..end].any(c => c.is_letter()) or not ends_name(@bytes[end..]) { continue }
@@ -79,6 +83,18 @@ pub fn Document.references(
   found
 }
 
+pub spec fn Document.has_paths_at(self, found: [Reference]) -> Bool {
+  (every reference in found { @is_one_path(reference) })
+    and every at in 1..found.size { found[at - 1].end <= found[at].start }
+}
+
+// A reference never takes in a line break, a tab, a double quote or a tag's bracket.
+spec fn Document.is_one_path(self, reference: Reference) -> Bool {
+  reference.start < reference.end <= @bytes.size and every at in reference.start..reference.end {
+    @bytes[at] is not '\n' | '\r' | '\t' | '"' | '<' | '>'
+  }
+}
+
 // A path that begins with ../ counts even if no file is known there, as one outside the archive
 // isn't. It begins at the nearest ../, since one before that begins another path.
 fn Document.longest_reference(
@@ -89,10 +105,24 @@ fn Document.longest_reference(
   folders: Set<Text>,
   exists: fn(Str) -> Bool,
 ) -> Reference? {
+  proved require end <= @bytes.size
+  claim if result is some(reference) {
+    @is_one_path(reference) and reference.start >= (earlier.get(earlier.size - 2)?.end else 0)
+  }
+
   previous_end = earlier.last()?.end else 0
   lowest_start = max(earlier.get(earlier.size - 2)?.end else 0, end - max_path_bytes)
   var known: Reference? = none, unknown: Reference? = none, name_size = 0
   for start in reverse lowest_start..end {
+    invariant every at in start..end { @bytes[at] is not '\n' | '\r' | '\t' | '"' | '<' | '>' }
+    invariant if known is some(reference) {
+      @is_one_path(reference) and reference.start >= lowest_start
+    }
+
+    invariant if unknown is some(reference) {
+      @is_one_path(reference) and reference.start >= lowest_start
+    }
+
     name_size = if @bytes[start] == '/' { 0 } else { name_size + 1 }
     if never_in_paths.has(@bytes[start]) or name_size > max_name_bytes { break }
     if not @may_start(start, end, previous_end) { continue }
@@ -161,6 +191,8 @@ fn Document.readings(
   place: Place,
   folders: Set<Text>,
 ) -> List<Reference> {
+  claim every reading in result { reading.start == start and reading.end == end }
+
   written = @syntax.unescape(system.decode_file_name(@bytes[start..end])) else return []
   var spellings = List<(Text, Bool)>()
   is_file_url = @is_file_url(start)

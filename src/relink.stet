@@ -12,20 +12,31 @@ pub fn updated_text(
   new_paths: Map<Text, Text>,
   will_exist: fn(Str) -> Bool,
 ) -> List<u8>? {
+  claim if succeeds and result is some(stored) { keeps_words(file, stored) }
+
   document = try file.entry.document
   old_place = file.place()
   var bytes = List<u8>(), copied_to: Size = 0, intended = Map<Size, Text>()
-  for reference in file.references {
+  spec var spellings: List<List<u8>> = []
+  for at, reference in file.references {
+    invariant spellings.size == at and copied_to == end_of(file.references, at)
+    invariant bytes == spliced(document.bytes, file.references, spellings)
+
+    spec before = spellings
     target = new_paths.get(reference.target) else reference.target
     bytes.extend(document.bytes[copied_to..reference.start])
     intended[bytes.size] = target
     spelling = document.spelling(reference, copied_to, old_place, place, target)
-    bytes.extend(spelling else fail unwritable(file, target))
+      else fail unwritable(file, target)
+    bytes.extend(spelling)
+    spec spellings = spellings + [spelling]
+    prove spellings[..at] == before
     copied_to = reference.end
   }
 
   bytes.extend(document.bytes[copied_to..])
   updated = Document { ..document, bytes }
+  prove is_respelled(document.bytes, file.references, Spellings { items: spellings }, updated.bytes)
 
   // Reading the text back catches a name that its format can't hold, and a stale reference that
   // would begin to lead to a stranger. One that leads to the family itself does no harm, and nor
@@ -44,6 +55,38 @@ pub fn updated_text(
   if updated.bytes == document.bytes { return none }
   document.encoding.encode(updated.bytes)
     else fail Refusal("{file.entry.path} is in UTF-16, which can't hold the new name")
+}
+
+// What stands in the place of each reference.
+pub spec data Spellings { items: List<List<u8>> }
+
+// `stored` is the file's text in its own encoding, with nothing changed outside its references.
+pub spec fn keeps_words(file: File, stored: List<u8>) -> Bool {
+  file.entry.document is some(document) and any spellings: Spellings, text: List<u8> {
+    is_respelled(document.bytes, file.references, spellings, text)
+      and document.encoding.encode(text) == stored
+  }
+}
+
+spec fn is_respelled(was: [u8], found: [Reference], spellings: Spellings, now: [u8]) -> Bool {
+  spellings.items.size == found.size
+    and now
+      == spliced(was, found, spellings.items) + between(was, end_of(found, found.size), was.size)
+}
+
+// The text as far as the last of these spellings, with each in the place of its reference.
+spec fn spliced(text: [u8], found: [Reference], spellings: [List<u8>]) -> [u8] {
+  at = spellings.size - 1
+  reference = found.get(at) else return []
+  spliced(text, found, spellings[..at])
+    + between(text, end_of(found, at), reference.start)
+    + spellings[at]
+}
+
+spec fn end_of(found: [Reference], count: Int) -> Int { found.get(count - 1)?.end else 0 }
+
+spec fn between(text: [u8], start: Int, end: Int) -> [u8] {
+  if 0 <= start <= end <= text.size { text[start..end] } else { [] }
 }
 
 fn unwritable(file: File, target: Str) -> Refusal {
