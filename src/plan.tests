@@ -264,6 +264,71 @@ fn Pattern.path_beside(self, scan: Str) -> Text {
   "{paths.folder_of(scan)}/{@before}{paths.name_of(scan).cut_last('.').0}{@behind}"
 }
 
+// Works out from README.md who has a claim on each file, and which files are doubtful.
+fn expect_true_standings(shelf: Shelf, archive: Archive) {
+  files = archive.files.keys()
+  scans = files.filter(path => is_scan(files, path))
+  companions = files.filter(path => not scans.has(path))
+  var claims = Set<(Text, Text)>(), certain = Set<Text>(), doubtful = Set<Text>()
+  var catalogs = Set<Text>(), mentions = List<(Text, Text)>()
+  for path in companions {
+    targets = targets_of(shelf, path)
+    for target in targets { mentions.push((path, target)) }
+    mentioned = scans.filter(scan => targets.has(scan))
+    var fitting = scans.filter(scan => home_and_title(scan) == home_and_title(path))
+    if fitting.any(scan => path.starts_with("{scan}.")) {
+      fitting.retain(scan => path.starts_with("{scan}."))
+    }
+
+    if fitting.any(scan => mentioned.has(scan)) { fitting.retain(scan => mentioned.has(scan)) }
+    for scan in fitting + mentioned { _ = claims.add((scan, path)) }
+    if fitting.size > 1 and not mentioned.has(fitting[0]) {
+      _ = doubtful.add(path)
+    } else if not (fitting + mentioned).is_empty() {
+      _ = certain.add(path)
+      if fitting.size != 1 and mentioned.size > 1 { _ = catalogs.add(path) }
+    }
+  }
+
+  has_frame = certain.union(doubtful)
+  links = mentions.filter(((path, target)) => {
+    companions.has(target) and not (catalogs.has(path) and has_frame.has(target))
+  })
+
+  var count = -1
+  while claims.size + certain.size > count {
+    count = claims.size + certain.size
+    for (path, target) in links {
+      for scan in scans {
+        if claims.has((scan, path)) { _ = claims.add((scan, target)) }
+      }
+
+      if certain.has(path) and not doubtful.has(target) { _ = certain.add(target) }
+    }
+  }
+
+  for path, file in archive.files {
+    claimants = scans.filter(scan => claims.has((scan, path))).sorted()
+    match file.standing {
+      :scan => expect scans.has(path)
+      :owned(owners, _) => expect certain.has(path) and owners == claimants
+      :doubtful(found) => expect not certain.has(path) and found == claimants and found.size > 1
+      :stray => expect companions.has(path) and claimants.is_empty()
+    }
+  }
+}
+
+fn is_scan(files: [Text], path: Str) -> Bool {
+  (stem, extension) = path.cut_last('.')
+  has_master = files.has("{stem}.tif") or files.has("{stem}.dng")
+  extension is some("tif" | "dng")
+    or (extension == "jpg" and not has_master and not path.contains("/prints/"))
+}
+
+fn targets_of(shelf: Shelf, path: Str) -> List<Text> {
+  meaning(shelf, path)[1..].map(line => Text(line.cut_text(": ").1 else ""))
+}
+
 // Every member has the name that it should, with the first suffix that clashes with nothing.
 fn expect_one_suffix(archive: Archive, shelf: Shelf, request: Request, change: Change) {
   family = family_of(archive, request)
@@ -367,6 +432,7 @@ test "any commands keep the rules" (
   var shelf = shelf_of(scans, sketches)
   for order in orders {
     archive = archive_of(shelf)
+    expect_true_standings(shelf, archive)
     request = request_for(order, archive) else return
     change = change_for(archive, destination_of(shelf, request), request) catch Refusal(refusal) {
       expect refusal.message.contains("the same name")
