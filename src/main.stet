@@ -32,6 +32,11 @@ claim never uses files except [
 // It only deletes files that have its own hidden names.
 claim before io.Folder.remove(_, path, _) { path.contains(".negatives-") }
 
+// Every rename has such a name at one end, which is how recovery tells whether it has happened.
+claim before io.Folder.rename_new(_, from, to, _) {
+  from.contains(".negatives-") or to.contains(".negatives-")
+}
+
 // The only change that it starts is the one that was planned, so the plan's claims hold of that.
 claim before journal.carry_out(_, _, change) {
   last plan.change_for returned planned and identical(planned, change)

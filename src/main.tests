@@ -342,6 +342,16 @@ test "a note that mentions another frame is doubtful only if its name fits two s
   )
 }
 
+test "a note that mentions both scans of its title is shared by them" with scenarios {
+  with_files([("a.tif", ""), ("a.dng", ""), ("a.txt", "a.tif was made from a.dng")], () => {
+    expect_output("discard a.dng", [
+      "a.dng -> .discarded/a.dng",
+      "a.txt stays (shared)",
+      "updated references in a.txt",
+    ])
+  })
+}
+
 test "a reference keeps its style" with scenarios {
   (file_name, before, after) = each(
     (
@@ -521,6 +531,15 @@ test "a path that would break a settings file is refused" with scenarios {
     expect_refusal(
       "move a.tif 'x|y'",
       "a reference to /here/x|y/a.tif can't be written in /here/n.yaml",
+    )
+  })
+}
+
+test "so is a backslash between a setting's double quotes" with scenarios {
+  with_files([("a.tif", ""), ("b.tif", ""), ("n.toml", `scans = ["a.tif", "b.tif"]`)], () => {
+    expect_refusal(
+      `move a.tif 'x\y'`,
+      `a reference to /here/x\y/a.tif can't be written in /here/n.toml`,
     )
   })
 }
