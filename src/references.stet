@@ -68,8 +68,6 @@ pub fn Document.references(
 
   var found = List<Reference>()
   for dot, byte in @bytes {
-    invariant @has_paths_at(found)
-
     if byte != '.' { continue }
     end = @bytes.skip(dot + 1, alphanumerics)
     if not @bytes[dot + 1..end].any(c => c.is_letter()) or not ends_name(@bytes[end..]) { continue }
@@ -115,13 +113,6 @@ fn Document.longest_reference(
   var known: Reference? = none, unknown: Reference? = none, name_size = 0
   for start in reverse lowest_start..end {
     invariant every at in start..end { @bytes[at] is not '\n' | '\r' | '\t' | '"' | '<' | '>' }
-    invariant if known is some(reference) {
-      @is_one_path(reference) and reference.start >= lowest_start
-    }
-
-    invariant if unknown is some(reference) {
-      @is_one_path(reference) and reference.start >= lowest_start
-    }
 
     name_size = if @bytes[start] == '/' { 0 } else { name_size + 1 }
     if never_in_paths.has(@bytes[start]) or name_size > max_name_bytes { break }

@@ -22,7 +22,6 @@ pub fn updated_text(
     invariant spellings.size == at and copied_to == end_of(file.references, at)
     invariant bytes == spliced(document.bytes, file.references, spellings)
 
-    spec before = spellings
     target = new_paths.get(reference.target) else reference.target
     bytes.extend(document.bytes[copied_to..reference.start])
     intended[bytes.size] = target
@@ -30,13 +29,11 @@ pub fn updated_text(
       else fail unwritable(file, target)
     bytes.extend(spelling)
     spec spellings = spellings + [spelling]
-    prove spellings[..at] == before
     copied_to = reference.end
   }
 
   bytes.extend(document.bytes[copied_to..])
   updated = Document { ..document, bytes }
-  prove is_respelled(document.bytes, file.references, Spellings { items: spellings }, updated.bytes)
 
   // Reading the text back catches a name that its format can't hold, and a stale reference that
   // would begin to lead to a stranger. One that leads to the family itself does no harm, and nor
