@@ -121,6 +121,13 @@ test "a reference can settle a doubt, or pass one on" with scenarios {
   )
 }
 
+test "a catalog doesn't make its frames claim a doubtful file that it names" with scenarios {
+  with_files(
+    [("a.tif", ""), ("a.dng", ""), ("a.xmp", ""), ("b.tif", ""), ("roll.txt", "a.tif b.tif a.xmp")],
+    () => expect_output("check", ["doubtful a.xmp: a.dng or a.tif"]),
+  )
+}
+
 test "a wrong command line exits with 2, and a missing archive with 1" with scenarios {
   with_names([], () => {
     expect run_command("sort").exit_code == 2

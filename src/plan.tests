@@ -35,6 +35,7 @@ table Pattern | before: Str | behind: Str {
   note        | ""          | "_notes.txt"
   recipe      | ""          | ".json"
   story       | ""          | ".md"
+  edit_folder | "edits/"    | ".pp3"
   export      | ""          | ".jpg"
   print       | "prints/"   | "_8x10.jpg"
   preset      | ""          | "warm.ini"
@@ -88,12 +89,14 @@ fn shelf_of(scans: [(Folder, Title)], sketches: [Sketch]) -> Shelf {
 }
 
 fn Mention.line(self, sketch: Sketch, target: Str) -> Text {
-  via = if target == outside_profile { sketch.folder } else { @by_way_of else sketch.folder }
-  var path = paths.relative(via.path, target)
+  folder = paths.folder_of(sketch.path())
+  detour = if target == outside_profile { none } else { @by_way_of }
+  via = detour?.path else folder
+  var path = paths.relative(via, target)
   if @style is not :relative {
-    path = if @by_way_of is none { target } else { "{via.path}/{path}" }
-  } else if via != sketch.folder {
-    path.insert(0, paths.relative(sketch.folder.path, via.path).trim_suffix("/") + "/")
+    path = if detour is none { target } else { "{via}/{path}" }
+  } else if via != folder {
+    path.insert(0, paths.relative(folder, via).trim_suffix("/") + "/")
   }
 
   // With no known file after it, this wording's own ../negatives is the path that's kept up.
@@ -395,7 +398,8 @@ fn wanted_path(archive: Archive, request: Request, member: Str, suffix: Str) -> 
 // This only knows the drawn names.
 fn home_and_title(path: Str) -> (Text, Text) {
   stem = paths.name_of(path).cut('.').0
-  (paths.folder_of(path).trim_suffix("/prints"), stem.trim_suffix("_notes").trim_suffix("_8x10"))
+  home = paths.folder_of(path).trim_suffix("/prints").trim_suffix("/edits")
+  (home, stem.trim_suffix("_notes").trim_suffix("_8x10"))
 }
 
 // What the command prints has to agree with what `list` showed before it.
