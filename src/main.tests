@@ -381,6 +381,11 @@ test "a reference keeps its style" with scenarios {
       `["file:\/\/\/here\/a.tif", "http:\/\/here\/a.tif"]`,
       `["file:\/\//here/M%20%26%20D/a.tif", "http:\/\/here\/a.tif"]`,
     ),
+    (
+      "n.xmp",
+      "<x><![CDATA[<b> a.tif]]>a.tif</x>",
+      "<x><![CDATA[<b> M & D/a.tif]]>M &amp; D/a.tif</x>",
+    ),
     ("n.md", "[gran](a.tif) aa.tif", "[gran](M%20%26%20D/a.tif) aa.tif"),
   )
   with_files([("a.tif", ""), ("b.tif", ""), (file_name, "{before} b.tif")], () => {

@@ -270,7 +270,16 @@ pub fn Document.spelling(
     if before.ends_with("\"") and path.has('\\') { return none }
   }
 
-  concat([system.raw_name_bytes(@syntax.escape(path)), kept])
+  var escaped = @syntax.escape(path)
+  if escaped != path and @is_in_cdata(reference.start) { escaped = path }
+  concat([system.raw_name_bytes(escaped), kept])
+}
+
+// XML has no escapes there. This searches far back, so it's only asked if the answer matters.
+fn Document.is_in_cdata(self, start: Size) -> Bool {
+  @syntax is :xml
+    and @bytes[..start].cut_last_bytes("<![CDATA[").1 is some(section)
+    and not section.contains("]]>")
 }
 
 // Returns the folders that a path from `old_base` has to begin with to lead from `base`, and the
