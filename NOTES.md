@@ -38,6 +38,8 @@
   update gives it `./` if it needs it.
 - A path that begins with `../` is kept leading to the same place, even if nothing's there.
   Only the folders at its start are rewritten then, since it may run on into other words.
+- A new path is escaped as XML or JSON needs, and as a URL after `file://` or in a Markdown link such as
+  `[text](path)`. Anywhere else it's written as it is, even if it has a space or a comma.
 - A catalog of several frames doesn't make the companions that it names shared, if they have a frame.
 - References are updated in doubtful files and strays too, though those files stay where they are.
 - A name is also taken if a file there has the same title, or if a text already refers to that name.
@@ -51,5 +53,6 @@
 - A change is refused if a member is open for writing, if two members would get one name, if a text
   can't hold a new path, or if a stale reference would begin to lead to another family's file.
 - Every command, even a dry run, first settles an interrupted change. A rewritten or copied file that
-  has been edited since is kept as `NAME.edited`.
+  has been edited since, or is open for writing, is kept as `NAME.edited`.
+- An interrupted copy outside the archive is only settled by a command on that folder, or a copy to it.
 - Commands on one archive take turns.

@@ -17,7 +17,8 @@ the folder that holds all your scans, or name that folder with `--archive`.
 
 If a name is taken, the whole family gets `-2`, `-3` and so on. If anything fails, everything is put
 back. After a kill or a power cut, some files may be under hidden names until the next command, such
-as `check`, puts the family back.
+as `check`, puts the family back. If it was a copy outside the archive, run that command on the
+folder outside, as in `negatives -a ../stick check`, or copy to it again.
 
 It exits with 1 if it was refused or put back, 2 for a wrong command line, 3 if a change is left
 unfinished until you mend what the message names, and 4 if only the output was lost.
@@ -45,22 +46,46 @@ it before you move or discard the other scan.
 
 ## What's proved, and what's only tested
 
-Proved:
+Proved, about whose companion a file is:
 
-- The companions that are chosen to go with a frame are all certainly its own or shared with it, and
-  include every one that's its alone. For a move or a rename, they also include the shared ones that
-  are named after it. None is chosen for a discard while another frame that claims it remains.
-  Finding who claims what, and turning that choice into moves, are only tested.
-- Given the scans that a file is named after and those that it mentions, each one that it mentions
-  has a claim on it. If it's named after just one, it belongs to that one, and it's doubtful in just
-  the case above. Passing claims and doubts on to the files that it uses is only tested.
-- The chosen suffix leaves no member on the path of a surveyed file that stays.
+- Each scan that a companion refers to has a claim on it. A companion with the title of just one scan
+  in its folder belongs to that scan. Whoever claims a companion also claims those that it refers to,
+  unless it's a catalog of several scans. Passing claims on drops no claimant and lifts no doubt.
+- Given the scans that a file is named after and those that it mentions, it starts out doubtful in
+  just the case above.
+
+These proofs take the files, their titles and their references as found. Telling scans from
+companions, names such as `f12_8x10.jpg` that fit only in part, which files inherit a doubt, and that
+no scan gets a claim without cause, are only tested, against a plain model on generated archives.
+
+Proved, about the change that a command plans, if it isn't refused:
+
+- It moves or copies only the scan and companions that are certainly its own or shared with it. So no
+  doubtful companion, stray or other frame goes anywhere.
+- It takes every companion that's the frame's alone. A move or a rename also takes the shared ones
+  that are named after it. Nothing moves if the scan is already where it should be.
+- A discard takes no companion while another frame that claims it remains.
+- Every member gets the same suffix, or none does. No two get one path, and none gets the path of a
+  surveyed file that stays.
+- A rewritten text differs only inside its references, and none of those takes in a line break, a
+  tab, a double quote, `<` or `>`. For UTF-16, that's proved of the text once it's decoded.
+- No other change is ever started, and a dry run starts none.
+
+That a fair command isn't refused, which folder and name each member gets, which suffix is chosen and
+where in the name it goes, are only tested, on generated archives and commands. So is finding every
+reference, just where it begins and ends, and writing its new path. Those tests cover plain text,
+XML, JSON, Markdown and UTF-16, relative and absolute paths, `file://` URLs and copies outside the
+archive. A path that starts from the scans' folder, and not the text's own, has only examples.
+
+Proved, about the disk:
+
 - The program uses no call that replaces a file or writes to an existing one. It deletes only empty
-  folders, and files whose path has `.negatives-` in it. That it never deletes the last copy of a
-  file under such a name is only tested.
-- A dry run never starts the change.
+  folders, and files whose path has `.negatives-` in it. Every rename has such a path at one end.
 
-Only tested: all or nothing under kills, power cuts and failing disks, two commands at once, edits
-that are saved during a move, reading names, what the commands print, and finding and rewriting
-references without touching the words around them. On every run, a rewritten text is read back to
-check its references, and each file is checked for changes since it was read.
+Carrying out the plan is only tested, and so is never deleting the last copy of a file. Generated
+moves and copies meet a power cut or a failing disk at each of their writes, on one disk and between
+two. Whole commands are also killed, run two at once, and have edits saved during a move and during
+its recovery. What the commands print is only tested too.
+
+Checked on every run: a rewritten text is read back to see that each path leads to the right file, and
+each file is checked for changes since it was read.

@@ -113,6 +113,7 @@ pub fn change_for(archive: Archive, destination: Archive, request: Request) -> C
   Change { steps, keeps_originals }
 }
 
+// Returns a step for each member that gets a new path, and for each text that needs rewriting.
 fn steps_for(
   archive: Archive,
   destination: Archive,
