@@ -166,6 +166,23 @@ test "a folder that was emptied and then removed is made again" {
   expect io.read_text("new/box/a.tif") == "scan" and not io.exists("a.tif")
 }
 
+test "a rewritten file is kept if its hidden original was removed with that folder" {
+  carry_out_here(filing())
+  steps = [step("new/box/a.tif", "a.tif", none), step("new/box/a.xmp", "a.xmp", "newer")]
+  interrupt(Change { steps, keeps_originals: false })
+  io.remove_tree("new")
+
+  var expected: List<(Text, Text)> = [("a.xmp.kept", "newer"), ("new/box/a.tif", "scan")]
+  if each(false, true) {
+    io.make_folders("new/box")
+    io.save("new/box/a.xmp", "the next frame's")
+    expected.push(("new/box/a.xmp", "the next frame's"))
+  }
+
+  expect recover_here() == :put_back
+  expect files_on_disk() == expected + [("roll.txt", "is")]
+}
+
 // The first four hold a file at the start. With so few, a step often goes to the name that another
 // is leaving, or to one that stays taken.
 table Spot | path: Str {
