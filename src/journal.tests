@@ -253,6 +253,15 @@ fn outcome_of(drawn: Drawn, change: Change) -> Outcome {
   :done
 }
 
+// The power also goes during the first try at recovery.
+fn recover_despite_power_cut(drawn: Drawn) {
+  root = drawn.root()
+  Disk.power_loss_after = Sim.below(40)
+  _ = recover(root.folder) catch Unsettled(_) { :nothing_pending }
+  Disk.restart(Sim.below(4))
+  _ = recover(drawn.root().folder)
+}
+
 // Returns false if the change ended before the fault came.
 fn expect_all_or_nothing(drawn: Drawn, fault: Fault, point: Int) -> Bool {
   with Fs, Disk, FileInfo, FileControl = drawn.disk() {
@@ -268,14 +277,9 @@ fn expect_all_or_nothing(drawn: Drawn, fault: Fault, point: Int) -> Bool {
     if not has_met_fault { expect (outcome is :done) == (whole is not none) }
     if fault is :failed_change and outcome is :put_back { expect files_on_disk() == was }
 
-    // The power also goes during the first try at recovery.
     Fs.failing_changes = []
     Disk.restart(Sim.below(4))
-    root = drawn.root()
-    Disk.power_loss_after = Sim.below(40)
-    _ = recover(root.folder) catch Unsettled(_) { :nothing_pending }
-    Disk.restart(Sim.below(4))
-    _ = recover(drawn.root().folder)
+    recover_despite_power_cut(drawn)
 
     now = files_on_disk()
     match outcome {
@@ -294,5 +298,38 @@ test "any change is all or nothing, wherever the power goes or the disk fails" (
 ) {
   var point = 0
   while expect_all_or_nothing(drawn, fault, point) { point += 1 }
+  expect point > 10  // So the faults did come.
+}
+
+// Returns the spots whose file is whole under some name that fits, as it was or as it's rewritten.
+fn spots_with_a_version(fits: fn(Str) -> Bool) -> List<Spot> {
+  Spot.all.filter(spot => files_on_disk()
+    .any(((path, text)) => { fits(path) and text.trim_suffix(" rewritten") == "{spot}" }))
+}
+
+// Returns false if the move ended before the power went.
+fn expect_last_copies_kept(drawn: Drawn, point: Int) -> Bool {
+  with Fs, Disk, FileInfo, FileControl = drawn.disk() {
+    (change, start) = (drawn.change(), Fs.changes_tried)
+    Disk.power_loss_after = point
+    _ = outcome_of(drawn, change)
+    has_met_fault = Fs.changes_tried - start >= point
+    Disk.restart(Sim.below(4))
+
+    for name in io.list_names("in") { io.remove_tree("in/{name}") }
+
+    // Once a move is done, an original that's still hidden is only waiting to be removed.
+    if io.exists(done_file) { return has_met_fault }
+
+    left = spots_with_a_version(_ => true)
+    recover_despite_power_cut(drawn)
+    expect spots_with_a_version(path => not path.contains(".negatives-")) == left
+    has_met_fault
+  }
+}
+
+test "putting a move back never removes the last copy of a file" (drawn: Drawn) {
+  var point = 0
+  while expect_last_copies_kept(Drawn { ..drawn, manner: :move }, point) { point += 1 }
   expect point > 10  // So the faults did come.
 }
