@@ -53,6 +53,7 @@
 - A change is refused if a member is open for writing, if two members would get one name, if a text
   can't hold a new path, or if a stale reference would begin to lead to another family's file.
 - Every command, even a dry run, first settles an interrupted change. A rewritten or copied file that
-  has been edited since, or is open for writing, is kept as `NAME.edited`.
+  has been edited since, or is open for writing, is kept as `NAME.edited`. In a move, one whose
+  original has gone since is kept as `NAME.kept`.
 - An interrupted copy outside the archive is only settled by a command on that folder, or a copy to it.
 - Commands on one archive take turns.

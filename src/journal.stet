@@ -210,7 +210,13 @@ fn Journal.undo_placing(self, folder: io.Folder) {
 
     // This is only asked once the file is hidden, or an edit could be saved just after the answer.
     if item.written is some(written) and is_edited(folder, hidden, written) {
-      keep_edited(folder, hidden, item.to)
+      kept = keep(folder, hidden, item.to, ".edited")
+      Log.line("negatives: {item.to} was edited meanwhile, so that version is kept as {kept}")
+    }
+
+    // Every original was lifted before this stage, so a file under its old name is another one.
+    if item.is_fresh and item.from is some(from) and not folder.exists(@lifted(index, from)) {
+      if folder.exists(hidden) { keep_last_copy(folder, hidden, from, item.to) }
     }
 
     sync_destination(folder, item.to)
@@ -231,18 +237,31 @@ fn is_edited(folder: io.Folder, hidden: Str, written: Stamp) -> Bool {
   folder.stat(hidden) is some(stat) and Stamp.of(stat) != written
 }
 
-// The new file would be removed, but someone has worked on it since the change was interrupted.
-fn keep_edited(folder: io.Folder, hidden: Str, path: Str) {
-  var kept = "{path}.edited"
-  while folder.exists(kept) { kept.add(".edited") }
+// Saves a new file from being removed, and returns its name, which is `path` with an ending.
+fn keep(folder: io.Folder, hidden: Str, path: Str, ending: Str) -> Text {
+  var kept = "{path}{ending}"
+  while folder.exists(kept) { kept.add(ending) }
   folder.rename_new(hidden, kept)
-  Log.line("negatives: {path} was edited meanwhile, so that version is kept as {kept}")
+  kept
+}
+
+// A folder that holds only hidden originals looks empty, so it may have been tidied away.
+fn keep_last_copy(folder: io.Folder, hidden: Str, from: Str, to: Str) {
+  kept = keep(folder, hidden, to, ".kept")
+  Log.line("negatives: the original of {from} has gone, so its copy is kept as {kept}")
 }
 
 fn Journal.undo_gathering(self, folder: io.Folder) {
   for index, item in @items {
-    if item.is_fresh and destination_stat(folder, @arriving(index, item)) is not none {
-      folder.remove(@arriving(index, item))
+    arriving = @arriving(index, item)
+    if item.is_fresh and destination_stat(folder, arriving) is not none {
+      if item.from is some(from)
+          and not folder.exists(from)
+          and not folder.exists(@lifted(index, from)) {
+        keep_last_copy(folder, arriving, from, item.to)
+      } else {
+        folder.remove(arriving)
+      }
     }
 
     sync_destination(folder, item.to)
