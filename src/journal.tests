@@ -183,6 +183,25 @@ test "a rewritten file is kept if its hidden original was removed with that fold
   expect files_on_disk() == expected + [("roll.txt", "is")]
 }
 
+// The fake can't unmount a disk, so it's moved aside. As on Linux, an empty folder is left.
+fn without_disk(path: Str, scene: fn()) {
+  root = Root.open(".")
+  root.folder.rename_new(path, "unplugged")
+  root.folder.make_folders(path)
+  scene()
+  expect root.folder.remove_folder_if_empty(path)
+  root.folder.rename_new("unplugged", path)
+}
+
+test "recovery waits for a disk that isn't mounted" {
+  mount_second_disk()
+  io.save("new/b.tif", "another scan")
+  interrupt(Change { steps: [step("new/b.tif", "new/c.tif", none)], keeps_originals: false })
+  without_disk("new", () => { expect recover_here() fails Unsettled { .. } })
+  expect recover_here() == :put_back
+  expect io.list_names("new") == ["b.tif"]
+}
+
 // The first four hold a file at the start. With so few, a step often goes to the name that another
 // is leaving, or to one that stays taken.
 table Spot | path: Str {
