@@ -222,6 +222,7 @@ data Drawn {
   manner: Manner,
   moves: [(Filled, Spot, Bool); 3],  // The last part says whether the text is rewritten.
   has_two_disks: Bool,
+  is_mounted_late: Bool,  // The second disk isn't there yet for the first command after the fault.
   supports_new_renames: Bool,
 }
 
@@ -298,6 +299,12 @@ fn expect_all_or_nothing(drawn: Drawn, fault: Fault, point: Int) -> Bool {
 
     Fs.failing_changes = []
     Disk.restart(Sim.below(4))
+    if drawn.has_two_disks and drawn.is_mounted_late {
+      without_disk("in", () => {
+        _ = recover_here() catch Unsettled(_) { :nothing_pending }
+      })
+    }
+
     recover_despite_power_cut(drawn)
 
     now = files_on_disk()
