@@ -55,5 +55,7 @@
 - Every command, even a dry run, first settles an interrupted change. A rewritten or copied file that
   has been edited since, or is open for writing, is kept as `NAME.edited`. In a move, one whose
   original has gone since is kept as `NAME.kept`.
+- If an interrupted change used a disk inside the archive, every command exits with 3 until that's
+  mounted again. If it has gone for good, put any file in the folder where it was mounted.
 - An interrupted copy outside the archive is only settled by a command on that folder, or a copy to it.
 - Commands on one archive take turns.

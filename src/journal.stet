@@ -10,6 +10,7 @@
 import file_details
 import io
 import json { Json }
+import printf
 import tasks
 import ./paths
 import ./refusal { Refusal }
@@ -31,7 +32,8 @@ const placing_file = ".negatives-placing"
 const done_file = ".negatives-done"
 
 // Paths are relative to the journal's folder, so the disk may be mounted elsewhere next time.
-data Journal { id: u32, new_folders: List<Text>, items: List<Item> }
+// `mounts` are the folders on the way to any item where another disk begins.
+data Journal { id: u32, new_folders: List<Text>, items: List<Item>, mounts: List<Text> = [] }
 
 Journal is Json { is_saved = true }
 
@@ -75,13 +77,11 @@ fn attempt(source: Root, root: Root, change: Change, crosses_disks: Bool) {
 }
 
 fn Journal.new(root: Root, change: Change, crosses_disks: Bool) -> Journal {
-  var new_folders = List<Text>(), items = List<Item>()
+  var folders = Set<Text>(), items = List<Item>()
   for step in change.steps {
     to = root.inside(step.to)
-    for at, byte in to.bytes {
-      if byte == '/' and not root.folder.exists(to[..at]) { _ = new_folders.push_unique(to[..at]) }
-    }
-
+    folders.extend(paths.folders_above(to))
+    if not change.keeps_originals { folders.extend(paths.folders_above(root.inside(step.from))) }
     must_copy = crosses_disks and paths.folder_of(step.from) != paths.folder_of(step.to)
     items.push(Item {
       from: if change.keeps_originals { none } else { root.inside(step.from) },
@@ -90,7 +90,14 @@ fn Journal.new(root: Root, change: Change, crosses_disks: Bool) -> Journal {
     })
   }
 
-  Journal { id: u32(Random.below(1 << 32)), new_folders, items }
+  new_folders = folders.keys().filter(path => not root.folder.exists(path))
+  mounts = folders.keys().filter(path => is_mount(root.folder, path))
+  Journal { id: u32(Random.below(1 << 32)), new_folders, items, mounts }
+}
+
+fn is_mount(folder: io.Folder, path: Str) -> Bool {
+  stat = folder.stat(path) else return false
+  folder.stat(paths.folder_of(path))?.device != stat.device
 }
 
 fn Journal.gather(edit self, source: Root, root: Root, change: Change) {
@@ -165,7 +172,9 @@ fn Journal.save(self, folder: io.Folder, name: Str) {
 // Settles the change that was interrupted here, if any. It writes no data, so it works on a full
 // disk, and it can be interrupted itself.
 pub fn recover(folder: io.Folder) -> Recovery {
-  tasks.uncanceled(forever, () => settle(folder)) catch e { fail Unsettled { cause: "{e}" } }
+  tasks.uncanceled(forever, () => settle(folder)) catch io.Error(error) {
+    fail Unsettled { cause: "{error}" }
+  }
 }
 
 fn settle(folder: io.Folder) -> Recovery {
@@ -185,7 +194,18 @@ fn settle(folder: io.Folder) -> Recovery {
 fn load(folder: io.Folder, name: Str) -> Journal? {
   saved = folder.read(name) catch io.Error { reason: :missing, .. } { return none }
   folder.sync()
-  json.decode_saved<Journal>(saved) catch _ { fail folder.error(name, :invalid) }
+  journal = json.decode_saved<Journal>(saved) catch _ { fail folder.error(name, :invalid) }
+  for path in journal.mounts { ensure_mounted(folder, path) }
+  journal
+}
+
+// Without its disk, the files there would seem to have gone. A folder that has files in it will do
+// too, since the archive may have been copied to one disk.
+fn ensure_mounted(folder: io.Folder, path: Str) {
+  if is_mount(folder, path) { return }
+  if not folder.exists(path) or folder.list_names(path).is_empty() {
+    fail Unsettled { cause: "the disk at {printf.replace_control_chars(path)} isn't mounted" }
+  }
 }
 
 fn Journal.finish(self, folder: io.Folder) {

@@ -96,9 +96,9 @@ test "a file that has changed since the survey stops the change" {
 }
 
 // Leaves the change as a kill would, just before it's done.
-fn interrupt(change: Change) {
+fn interrupt(change: Change, crosses_disks: Bool = false) {
   root = Root.open(".")
-  var journal = Journal(root, change, false)
+  var journal = Journal(root, change, crosses_disks)
   journal.gather(root, root, change)
   journal.place(root.folder)
   root.folder.rename_new(done_file, placing_file)
@@ -197,9 +197,24 @@ test "recovery waits for a disk that isn't mounted" {
   mount_second_disk()
   io.save("new/b.tif", "another scan")
   interrupt(Change { steps: [step("new/b.tif", "new/c.tif", none)], keeps_originals: false })
-  without_disk("new", () => { expect recover_here() fails Unsettled { .. } })
+  without_disk("new", () => {
+    expect recover_here() fails Unsettled { cause: "the disk at new isn't mounted" }
+  })
+
   expect recover_here() == :put_back
   expect io.list_names("new") == ["b.tif"]
+}
+
+test "a file in the place of a disk that has gone for good ends the wait" {
+  mount_second_disk()
+  interrupt(filing(), crosses_disks: true)
+  without_disk("new", () => {
+    io.save("new/gone", "")
+    expect recover_here() == :put_back
+    io.remove("new/gone")
+  })
+
+  expect files_on_disk().filter(file => not file.0.starts_with("new/")) == before
 }
 
 // The first four hold a file at the start. With so few, a step often goes to the name that another

@@ -8,6 +8,16 @@ pub fn name_of(path: Str) -> Str {
   after else before
 }
 
+// Returns the folders that a relative path leads through, with the outermost first.
+pub fn folders_above(path: Str) -> List<Text> {
+  var folders = List<Text>()
+  for at, byte in path.bytes {
+    if byte == '/' { folders.push(path[..at]) }
+  }
+
+  folders
+}
+
 // Returns the part of `path` that's below `folder`, which is "" for the folder itself.
 pub fn below(folder: Str, path: Str) -> Text? {
   rest = try path.strip_prefix(folder)
@@ -66,6 +76,7 @@ expect resolve("/a/b", "../c/./d.tif") == "/a/c/d.tif"
 expect resolve("/a/b", "///c.tif") == "/c.tif"
 expect resolve("/a", "../../c.tif") == "/c.tif"
 expect detours("/a/b", "../c/./d/../../../e/f.tif") == ["/a/c/d", "/a/c"]
+expect folders_above("a/b/c.tif") == ["a", "a/b"]
 expect below("/a", "/ab/c") is none
 expect relative("/a/b", "/a/bc/d.tif") == "../bc/d.tif"
 
