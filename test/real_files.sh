@@ -28,6 +28,12 @@ mkfifo in/gran.txt
 same "$("$PROGRAM" check)" "$(printf 'stray in/gran.txt\nstray in/gran.xmp')"
 rm in/gran.xmp in/gran.txt
 
+# Nor does a command on a link act on the frame that it leads to.
+ln -s in/gran.tif best.tif
+if "$PROGRAM" discard best.tif 2> ../err; then fail 'a link was taken for its scan'; fi
+same "$(cat ../err)" "negatives: best.tif is a link, not a scan"
+rm best.tif
+
 # The archive can be named through a link, from another folder.
 (cd .. && "$PROGRAM" -a shortcut move shortcut/in/gran.tif shortcut/1962/june > /dev/null)
 same "$(ls 1962/june)" "$(printf 'gran.pp3\ngran.tif')"
