@@ -1,4 +1,5 @@
 // These tests run the real main on a simulated machine, whose current folder is /here.
+import file_details
 import sim
 import server/scenarios {
   CommandResult, check_all_or_nothing, check_concurrent, main_host, read_file, run_command,
@@ -249,6 +250,33 @@ fn with_texts(texts: [(Text, Text)], scene: fn()) {
 }
 
 fn with_roll(scene: fn()) { with_texts(roll, scene) }
+
+test "a command acts on a scan, however its folder is reached, and never through a link to it"
+    with scenarios {
+  (verb, rest) =
+    each(("move", "1962"), ("rename", "gran"), ("copy", "1962"), ("copy", "/tmp"), ("discard", ""))
+  folder = each("in", "/here/in", "shortcut", "./shortcut/../in")
+  name = each("a.tif", "best.tif", "very_best.tif")
+  with_roll(() => {
+    main_host()
+      .run_function(
+        () => {
+          file_details.make_symlink("in", "shortcut")
+          file_details.make_symlink("a.tif", "in/best.tif")
+          file_details.make_symlink("best.tif", "in/very_best.tif")
+        } catch e {
+          panic("{e}")
+        }
+      )
+
+    command = "{verb} {folder}/{name} {rest}"
+    if name == "a.tif" {
+      expect run_command(command).stdout.starts_with("in/a.tif -> ")
+    } else {
+      expect_refusal(command, "{folder}/{name} is a link, not a scan")
+    }
+  })
+}
 
 test "a shared companion stays until its last frame moves, and references follow" with scenarios {
   with_roll(() => {
