@@ -74,7 +74,7 @@ fn run(options: Options) -> Text {
       if paths.below(root.top, destination) is none {
         return commands.export(
           root,
-          locate(scan, options, root),
+          locate_scan(scan, options, root),
           Root.open(folder.path()),
           options.dry_run,
         )
@@ -87,10 +87,19 @@ fn run(options: Options) -> Text {
 }
 
 fn change(scan: cli.File, take action: Action, options: Options, root: Root) -> Text {
-  commands.change(root, Request { scan: locate(scan, options, root), action }, options.dry_run)
+  commands.change(root, Request { scan: locate_scan(scan, options, root), action }, options.dry_run)
 }
 
 fn real_path(path: Path) -> Text { paths.resolve("", io.real_path(path)) }
+
+// A link is a stray, and doesn't stand for the frame that it leads to.
+fn locate_scan(scan: cli.File, options: Options, root: Root) -> Text {
+  if file_details.metadata(scan.path(), follow: false)?.kind is some(:link) {
+    fail Refusal("{scan.text()} is a link, not a scan")
+  }
+
+  locate(scan, options, root)
+}
 
 // Returns the absolute path of an operand. It may be missing: a folder may be new, and a scan may
 // be hidden by a change that's under way or was interrupted.
