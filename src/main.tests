@@ -222,6 +222,18 @@ test "a move that makes no sense is refused" with scenarios {
   })
 }
 
+test "a frame can be filed on a disk inside the archive, whose lost+found can't be read"
+    with scenarios {
+  with_names(["a.tif", "disk/lost+found/#12"], () => {
+    main_host().edit_disk(disk => {
+      disk.mount("disk")
+      disk.denied = ["disk/lost+found/#12"]
+    })
+
+    expect_output("move a.tif disk/1962", ["a.tif -> disk/1962/a.tif"])
+  })
+}
+
 test "an unfinished change of another archive's stops every command" with scenarios {
   with_names(
     ["in/a.xmp", "in/.negatives-7-old-0"],
