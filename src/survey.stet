@@ -95,3 +95,17 @@ pub fn is_surveyed(path: Str) -> Bool {
   outside_bin = if first == bin { rest else "" } else { path }
   first != "lost+found" and not outside_bin.split('/').any(name => name.starts_with("."))
 }
+
+table Part | name: Str {
+  roll     | "roll"
+  hidden   | ".Trash-1000"
+  salvage  | "lost+found"
+  alike    | "lost+found 2"
+}
+
+// Any folder may be the top of a disk.
+test "what's left out at the top is left out in every folder" (parts: List<Part>) {
+  path = parts.map(part => "{part.name}/").join("") + "a.tif"
+  is_wanted = parts.all(part => part is :roll | :alike)
+  expect is_surveyed(path) == is_wanted and is_surveyed("{bin}/{path}") == is_wanted
+}
