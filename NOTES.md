@@ -24,8 +24,8 @@
 ## Other rules
 
 - Only the archive is looked at, so a frame outside it doesn't make a companion shared.
-- Hidden files and folders are ignored, apart from `.discarded`. Links, pipes and devices are strays,
-  so a command on a link to a scan is refused.
+- Hidden files and folders are ignored, apart from `.discarded`, and so is any `lost+found`.
+- Links, pipes and devices are strays, so a command on a link to a scan is refused.
 - A file or folder in the archive that can't be read stops every command.
 - A file has to carry the scan's whole title, so `gran_beach.xmp` is a stray beside `gran.tif`.
 - A picture with a label in its name, or in a companion folder, is never a scan. A JPEG or PNG is a

@@ -93,7 +93,7 @@ pub const bin = ".discarded"
 pub fn is_surveyed(path: Str) -> Bool {
   (first, rest) = path.cut('/')
   outside_bin = if first == bin { rest else "" } else { path }
-  first != "lost+found" and not outside_bin.split('/').any(name => name.starts_with("."))
+  not outside_bin.split('/').any(name => name.starts_with(".") or name == "lost+found")
 }
 
 table Part | name: Str {
