@@ -708,6 +708,26 @@ test "a discard spares what another frame uses or might own, even if it's named 
   )
 }
 
+test "a discard spares a preset that another frame names, however that sets it off" with scenarios {
+  (file_name, text) = each(
+    ("b.json", `{"uses": "Profiles:\nicc/warm.icc"}`),
+    ("b.on1", `{"uses": "icc\/warm.icc"}`),
+    ("b.txt", "Voir «\u{a0}icc/warm.icc\u{a0}»"),
+    ("b.txt", "Siehe »icc/warm.icc«"),
+    ("b.plist", "<string>file://localhost/here/icc/warm.icc</string>"),
+  )
+  with_files(
+    [
+      ("a.tif", ""),
+      ("a.pp3", "icc/warm.icc"),
+      ("icc/warm.icc", ""),
+      ("b.tif", ""),
+      (file_name, text),
+    ],
+    () => expect run_command("discard a.tif").stdout.contains("icc/warm.icc stays (shared)"),
+  )
+}
+
 test "an earlier discard of the same name is kept" with scenarios {
   with_names(["a.tif", "a.xmp", ".discarded/a.tif"], () => {
     expect_output("discard a.tif", ["a.tif -> .discarded/a-2.tif", "a.xmp -> .discarded/a-2.xmp"])
