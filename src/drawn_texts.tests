@@ -21,6 +21,7 @@ pub table Wording | format: Format | before: Str                | behind: Str {
   quoted          | :plain         | "Note=\"She is in "        | "\""
   slashed         | :plain         | "On 3/6/1962: "            | "."
   climbing        | :plain         | "From ../negatives to "    | ""
+  french          | :plain         | "Voir «\u{a0}"             | "\u{a0}»"
   bare            | :plain         | ""                         | ""
   attribute       | :xml           | `<x n="&#233;" from="`     | `"/>`
   apostrophes     | :xml           | "<x from='"                | "' to='&lt;'/>"
@@ -28,6 +29,7 @@ pub table Wording | format: Format | before: Str                | behind: Str {
   remark          | :xml           | "<n>Mum &amp; Dad are in " | "</n>"
   member          | :json          | `"from": "`                | `",`
   comment         | :json          | `"n": "\"Mum\"\tis in `    | `",`
+  next_line       | :json          | `"n": "Same day:\n`        | `\nSharp.",`
   item            | :json          | `["\u00e9", "`             | `", 1.5e3]`
   picture         | :markdown      | "![Gran, 50%]("            | ")"
   link            | :markdown      | "(See [this]("             | ` "the lake").`
@@ -39,7 +41,7 @@ pub fn Wording.of(format: Format, choice: u8) -> Wording {
   fitting[Int(choice) % fitting.size]
 }
 
-pub type Style = relative | absolute | file_url
+pub type Style = relative | absolute | file_url | localhost_url
 
 // `path` is absolute unless the style is relative. Some programs escape more than they have to.
 pub fn Wording.line(self, style: Style, path: Str, escapes_more: Bool) -> Text {
@@ -47,8 +49,12 @@ pub fn Wording.line(self, style: Style, path: Str, escapes_more: Bool) -> Text {
 
   // In a setting's quotes or tags, a name that follows a word would be the end of a longer name.
   if self is :quoted | :remark | :comment and path[0] is not '.' | '/' { written.insert(0, "./") }
-  if self is :picture | :link or style is :file_url { written = as_url(written, escapes_more) }
+  if self is :picture | :link or style is :file_url | :localhost_url {
+    written = as_url(written, escapes_more)
+  }
+
   if style is :file_url { written.insert(0, "file://") }
+  if style is :localhost_url { written.insert(0, "file://localhost") }
   "{@before}{@format.escape(written, escapes_more)}{@behind}"
 }
 
@@ -58,6 +64,10 @@ pub fn read_line(format: Format, line: Str) -> (Wording, Style, Text) {
     w => w.format == format and line.starts_with(w.before) and line.ends_with(w.behind)
   ) else panic("the words around a path have changed: {line}")
   written = format.unescape(line.trim_prefix(wording.before).trim_suffix(wording.behind))
+  if written.strip_prefix("file://localhost") is some(url) {
+    return (wording, :localhost_url, from_url(url))
+  }
+
   if written.strip_prefix("file://") is some(url) { return (wording, :file_url, from_url(url)) }
 
   style: Style = if written.starts_with("/") { :absolute } else { :relative }

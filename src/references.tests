@@ -1,3 +1,5 @@
+import unicode
+
 const existing: List<Text> = [
   "/p/roll/a.tif",
   "/p/roll/b.tif",
@@ -34,6 +36,51 @@ test "a name is found however it's set off" {
     "f=file:a.tif",
   )
   expect targets("x.pp3", text) == ["a.tif"]
+}
+
+// Every character of Unicode's first plane that has one of these categories.
+fn characters(categories: [unicode.Category]) -> List<Char> {
+  var found = List<Char>()
+  for code in 0..=0xffff {
+    if Char.of(u32(code)) is some(c) and categories.has(unicode.category(c)) { found.push(c) }
+  }
+
+  found
+}
+
+// As Python writes JSON, with an escape for all but printable ASCII.
+fn ascii_json(text: Str) -> Text {
+  escaped = json.quote(text).char_list().map(c => {
+    if Int(c) < 0x80 { "{c}" } else { "\\u{Int(c).hex(4)}" }
+  })
+
+  "\{\"note\": {escaped.join("")}}"
+}
+
+test "any space, quote or bracket sets a name off, in a note and in JSON by any name" {
+  json_file = each("x.json", "x.on1")
+  marks = characters([
+    :space_separator,
+    :line_separator,
+    :initial_punctuation,
+    :final_punctuation,
+    :open_punctuation,
+    :close_punctuation,
+  ])
+
+  for mark in marks + ['\n', '\r', '\t', '"'] {
+    note = "see{mark}a.tif{mark}too"
+    expect targets("x.txt", note) == ["a.tif"]
+    expect targets(json_file, ascii_json(note)) == ["a.tif"]
+  }
+}
+
+test "a name doesn't begin after a letter or an accent, even one that's escaped" {
+  letter = each("", "n")
+  for mark in characters([:lowercase_letter, :nonspacing_mark]) + ['\\'] {
+    note = "{mark}{letter}a.tif"
+    expect targets("x.txt", note) == [] and targets("x.json", ascii_json(note)) == []
+  }
 }
 
 test "part of another name isn't a reference" {
