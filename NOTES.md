@@ -33,8 +33,10 @@
 - Any file with no zero character is text, except a picture, PDF, PostScript or RTF.
 - A reference is a path with an extension and forward slashes: absolute, a `file://` URL, or relative
   to the text's folder or its scans' folder. It has to match in case, and links in it aren't followed.
-- A path is set off by a space, a quote or punctuation such as `=`. The words or key before that are
-  never part of it: `..` only leaves a folder of the archive, or one whose name is a single plain word.
+- XML and JSON are known by their extension, or else by what's in them.
+- A path is set off by a space, a quote, a bracket, one of `=:;,|*` or any punctuation beyond ASCII.
+  The words or key before that are never part of it: `..` only leaves a folder of the archive, or one
+  whose name is a single plain word.
 - In a setting's quotes or tags, a path that follows a word has to begin with a dot or a slash, and an
   update gives it `./` if it needs it.
 - A path that begins with `../` is kept leading to the same place, even if nothing's there.

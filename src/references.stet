@@ -5,6 +5,7 @@ import codec
 import html
 import json
 import system
+import unicode
 import ./encoding { Encoding }
 import ./names
 import ./paths
@@ -18,15 +19,23 @@ pub data Document { bytes: List<u8>, syntax: Syntax, encoding: Encoding = :bytes
 pub fn Document.of(file_name: Str, take stored: List<u8>) -> Document? {
   encoding = Encoding.of(stored)
   bytes = try encoding.decode(stored)
-  is_markup = (bytes.strip_prefix("\u{feff}") else bytes).trim_start().starts_with("<")
   syntax: Syntax = match names.extension_of(file_name).lower_ascii() {
     "txt" | "md" => :prose
     "json" => :json
     "xmp" | "xml" => :xml
-    else => if is_markup { :xml } else { :plain }
+    else => Syntax.of((bytes.strip_prefix("\u{feff}") else bytes).trim_start())
   }
 
   Document { bytes, syntax, encoding }
+}
+
+// Many editors give XML or JSON an extension of their own.
+fn Syntax.of(text: [u8]) -> Syntax {
+  match text {
+    ['<', ..] => :xml
+    ['{' | '[', ..] if json.find_error(text, from_request: false) is none => :json
+    else => :plain
+  }
 }
 
 // Where a document is. A relative path in it starts from its folder, or else from its home.
@@ -54,8 +63,6 @@ const max_path_bytes = 4096
 const alphanumerics = ascii_set_where(c => c is 'a'..='z' | 'A'..='Z' | '0'..='9')
 const openers = ascii_set(" \t\r\n\"'`=:;,<>()[]\{}|*")
 const never_in_paths = ascii_set("\t\r\n\"<>|")
-const unicode_openers: List<Text> = ["\u{feff}", "“", "‘", "„", "«", "—", "–"]
-const unicode_closers: List<Text> = ["”", "’", "“", "»", "—", "–", "…"]
 
 // Returns the references in order. They don't overlap. `exists` says where there's a file.
 pub fn Document.references(
@@ -136,9 +143,7 @@ fn ends_name(rest: [u8]) -> Bool {
     return not (rest.get(1) is some(after) and alphanumerics.has(after))
   }
 
-  if next >= 0x80 {
-    return unicode_closers.any(closer => rest.starts_with(closer))
-  }
+  if next >= 0x80 { return rest.decode_char(0) is some((c, _)) and sets_off(c) }
 
   next is not '_' | '-' | '/' | '~'
 }
@@ -147,11 +152,36 @@ fn Document.may_start(self, start: Size, end: Size, previous_end: Size) -> Bool 
   before = @bytes[..start]
   if @is_file_url(start) { return true }
   if @bytes[start..].starts_with("//") or @bytes[start..].starts_with(`\/\/`) { return false }
-  last = before.last() else return true
+  if before.is_empty() { return true }
   is_plainly_path = @bytes[start] is '.' | '/' or @bytes[start..].starts_with(`\/`)
   if @ends_longer_name(start, end, previous_end) and not is_plainly_path { return false }
 
-  openers.has(last) or unicode_openers.any(opener => before.ends_with(opener))
+  @syntax.last_char(before) is some(c) and sets_off(c)
+}
+
+// Beyond ASCII, that's any space or punctuation, or the byte-order mark.
+fn sets_off(c: Char) -> Bool {
+  if Int(c) < 0x80 { return openers.has(u8(Int(c))) }
+  c.is_space() or c == '\u{feff}' or unicode.category(c).label.starts_with("P")
+}
+
+// Returns the character that these bytes end with, which JSON may have written as an escape.
+fn Syntax.last_char(self, before: [u8]) -> Char? {
+  if self is :json {
+    for size in [`\n`.size, `\u00a0`.size] {
+      at = before.size - size
+      if at < 0 or before[at] != '\\' { continue }
+      is_escaped = (at - before[..at].trim_end_chars(`\`).size) % 2 == 1
+      if not is_escaped and @unescape(before[at..].utf8_lossy())?.char_list() is some([c]) {
+        return c
+      }
+    }
+  }
+
+  tail = before.last_items(4)
+  at = try tail.find_last_where(byte => byte is not 0x80..=0xbf)
+  (c, size) = try tail.decode_char(at)
+  if at + size == tail.size { c } else { none }
 }
 
 // Whether a name here would only be the end of one. A setting such as "copy of a.tif" names a file
@@ -169,7 +199,8 @@ fn Document.climbs(self, start: Size) -> Bool {
 }
 
 fn Document.is_file_url(self, start: Size) -> Bool {
-  @bytes[..start].ends_with("file://") or @bytes[..start].ends_with(`file:\/\/`)
+  before = @bytes[..start].strip_suffix("localhost") else @bytes[..start]
+  before.ends_with("file://") or before.ends_with(`file:\/\/`)
 }
 
 fn Document.is_markdown_link(self, start: Size) -> Bool { @bytes[..start].ends_with("](") }
