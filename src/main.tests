@@ -596,6 +596,17 @@ test "so is a backslash between a setting's double quotes" with scenarios {
   })
 }
 
+test "so is a name that would add a column to a CSV, or end a quote early" with scenarios {
+  (file_name, text) =
+    each(("n.csv", "a.tif,1962\nb.tif,1963\n"), ("n.toml", "a = 'see ./a.tif'\nb = 'b.tif'\n"))
+  with_files([("a.tif", ""), ("b.tif", ""), (file_name, text)], () => {
+    expect_refusal(
+      `rename a.tif "Gran's, 1962"`,
+      "a reference to /here/Gran's, 1962.tif can't be written in /here/{file_name}",
+    )
+  })
+}
+
 test "a new name goes to every member that carries the old one" with scenarios {
   name = each("'Mum & Dad'", "'Mum & Dad.TIF'")
   with_files(
