@@ -1,6 +1,7 @@
 // Runs generated commands on generated archives, in memory, and checks the rules of NOTES.md after
 // each one. Every file's first line is its identity, and every other line is a path to a file, in
 // some wording of the file's format.
+import csv
 import system { FileTime }
 import ./drawn_texts { Coding, Format, Style, Wording }
 import ./report
@@ -489,4 +490,54 @@ test "whatever follows a path to an unknown file, a move changes only how far it
   after = applied(shelf, change_for(archive, archive, request))
   expect bytes_at(after, "{to.path}/{name}").utf8_lossy()
     == "{before}{paths.relative(to.path, "/p")}{rest}"
+}
+
+// Texts whose readers take some character for more than a part of a name.
+table Holder    | file_name: Str | before: Str                      | behind: Str {
+  commas        | "n.csv"        | "year,file,note\n1962,"          | ",lake; sharp\n"
+  semicolons    | "n.CSV"        | "year;file;note\n1962;"          | ";lake, sharp\n"
+  one_column    | "n.csv"        | ""                               | "\n"
+  quoted_cell   | "n.csv"        | "1962,\"Gran\nis \"\"here\"\": " | ", left\"\n"
+  after_quotes  | "n.csv"        | "\"Gran, left\","                | "\n"
+  single_quotes | "n.toml"       | "title = \"Mum's\"\nnote = '"    | "'\n"
+  after_words   | "n.toml"       | "note = 'see "                   | " too'\n"
+  double_quotes | "n.toml"       | "note = \"it's "                 | " too\"\n"
+  no_quotes     | "n.ini"        | "a = 'b'\nGran's file = "        | "\n"
+}
+
+// Whether the text's own reader would see this path, written as it is.
+fn Holder.can_hold(self, path: Str) -> Bool {
+  match self {
+    :single_quotes | :after_words => not path.has('\'')
+    :double_quotes => not path.has('\\')
+    :no_quotes => true
+    else => {
+      separator: csv.Separator = if self is :semicolons { ';' } else { ',' }
+      rows = csv.rows("{@before}{path}{@behind}", separator) catch _ { return false }
+      rows.any(row => row.any(cell => cell.contains(path)))
+    }
+  }
+}
+
+test "a move is refused just if a text's own reader would misread the new path" {
+  holder = each(Holder.all)
+  text_path = "/p/{holder.file_name}"
+  shelf = Map.of_pairs<Text, List<u8>>([
+    ("/p/a.tif", []),
+    ("/p/b.tif", []),
+    ("/p/b.txt", holder.file_name.bytes),
+    (text_path, "{holder.before}./a.tif{holder.behind}".bytes),
+  ])
+
+  archive = archive_of(shelf)
+  for mark in ` !#$%&'()*+,-.:;=?@[\]^_{}~é`.chars {
+    request = Request { scan: "/p/a.tif", action: :move("/p/x{mark}y") }
+    path = "./x{mark}y/a.tif"
+    if holder.can_hold(path) {
+      after = applied(shelf, change_for(archive, archive, request))
+      expect bytes_at(after, text_path).utf8_lossy() == "{holder.before}{path}{holder.behind}"
+    } else {
+      expect change_for(archive, archive, request) fails Refusal { .. }
+    }
+  }
 }
