@@ -42,7 +42,8 @@
 - A path that begins with `../` is kept leading to the same place, even if nothing's there.
   Only the folders at its start are rewritten then, since it may run on into other words.
 - A new path is escaped as XML or JSON needs, and as a URL after `file://` or in a Markdown link such as
-  `[text](path)`. Anywhere else it's written as it is, even if it has a space or a comma.
+  `[text](path)`. Anywhere else it's written as it is. So a CSV can't hold one with its separator in an
+  unquoted cell, and a setting can't hold an apostrophe in single quotes or a backslash in double ones.
 - A catalog of several frames doesn't make the companions that it names shared, if they have a frame.
 - References are updated in doubtful files and strays too, though those files stay where they are.
 - A name is also taken if a file there has the same title, or if a text already refers to that name.

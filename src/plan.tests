@@ -477,6 +477,7 @@ test "whatever follows a path to an unknown file, a move changes only how far it
   name = match syntax {
     :prose => "a.txt"
     :plain => "a.pp3"
+    :csv => "a.csv"
     :xml => "a.xmp"
     :json => "a.json"
   }

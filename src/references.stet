@@ -10,7 +10,7 @@ import ./encoding { Encoding }
 import ./names
 import ./paths
 
-pub type Syntax = prose | plain | xml | json
+pub type Syntax = prose | plain | csv | xml | json
 
 // `bytes` are already decoded, and `encoding` is how the file stores them.
 pub data Document { bytes: List<u8>, syntax: Syntax, encoding: Encoding = :bytes }
@@ -21,6 +21,7 @@ pub fn Document.of(file_name: Str, take stored: List<u8>) -> Document? {
   bytes = try encoding.decode(stored)
   syntax: Syntax = match names.extension_of(file_name).lower_ascii() {
     "txt" | "md" => :prose
+    "csv" => :csv
     "json" => :json
     "xmp" | "xml" => :xml
     else => Syntax.of((bytes.strip_prefix("\u{feff}") else bytes).trim_start())
@@ -259,13 +260,13 @@ fn Syntax.unescape(self, take written: Text) -> Text? {
   match self {
     :xml => html.unescape_attribute(written)
     :json => json.try_decode<Text>("\"{written}\"")
-    :prose | :plain => written
+    :prose | :plain | :csv => written
   }
 }
 
 // Returns what to put in the place of `reference`, for it to lead to `target` once the document has
 // gone from `old_place` to `place`. It keeps the reference's style. Returns none if the quotes
-// around it can't hold that path.
+// or the cell around it can't hold that path.
 pub fn Document.spelling(
   self,
   reference: Reference,
@@ -295,15 +296,41 @@ pub fn Document.spelling(
     path = path.split('/').map(name => system.raw_name_bytes(name).percent_encode()).join("/")
   }
 
-  if @syntax is :plain {
-    before = @bytes[..reference.start]
-    if before.ends_with("'") and path.has('\'') { return none }
-    if before.ends_with("\"") and path.has('\\') { return none }
-  }
+  if not @can_hold(path, reference.start) { return none }
 
   var escaped = @syntax.escape(path)
   if escaped != path and @is_in_cdata(reference.start) { escaped = path }
   concat([system.raw_name_bytes(escaped), kept])
+}
+
+// XML and JSON have escapes for whatever a path holds, and prose needs none.
+fn Document.can_hold(self, path: Str, start: Size) -> Bool {
+  before = @bytes[..start]
+  match @syntax {
+    :plain => not (path.has('\'') and is_in_quotes(before, '\''))
+      and not (path.has('\\') and is_in_quotes(before, '"'))
+    :csv => {
+      separator = @bytes.first_where(byte => byte is ',' | ';') else ','
+      not path.has(separator) or before.count(byte => byte == '"') % 2 == 1
+    }
+    :prose | :xml | :json => true
+  }
+}
+
+// Whether that quote is open on the last line. An apostrophe inside a word opens none.
+fn is_in_quotes(before: [u8], quote: u8) -> Bool {
+  var open: u8? = none, previous: u8 = ' '
+  for byte in before.cut_last('\n').1 else before {
+    if open == byte and not (byte == '"' and previous == '\\') {
+      open = none
+    } else if open is none and (byte == '"' or (byte == '\'' and not alphanumerics.has(previous))) {
+      open = byte
+    }
+
+    previous = byte
+  }
+
+  open == quote or previous == quote
 }
 
 // XML has no escapes there. This searches far back, so it's only asked if the answer matters.
@@ -338,6 +365,6 @@ fn Syntax.escape(self, path: Str) -> Text {
       quoted = json.quote(path)
       quoted[1..quoted.size - 1]
     }
-    :prose | :plain => path
+    :prose | :plain | :csv => path
   }
 }
