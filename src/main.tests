@@ -518,6 +518,21 @@ test "a path that leads out of the archive still leads there" with scenarios {
   })
 }
 
+test "so does a path into a hidden folder, or through a link" with scenarios {
+  folder = each(".icc", "shortcut")
+  with_files(
+    [("in/a.tif", ""), ("in/a.pp3", "P=../{folder}/film.icc"), (".icc/film.icc", "")],
+    () => {
+      main_host()
+        .run_function(() => file_details.make_symlink(".icc", "shortcut") catch e { panic("{e}") })
+      expect run_command("move in/a.tif .").exit_code == 0
+      expect read_file("a.pp3") == "P={folder}/film.icc"
+      expect run_command("move a.tif out").exit_code == 0
+      expect read_file("out/a.pp3") == "P=../{folder}/film.icc"
+    },
+  )
+}
+
 test "a path that leads out of the archive may have its slashes escaped" with scenarios {
   with_files([("a.tif", ""), ("a.json", `["..\/icc\/film.icc"]`)], () => {
     expect run_command("move a.tif out").exit_code == 0
