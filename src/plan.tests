@@ -63,14 +63,22 @@ type Order =
 // The bytes of each file, inside the archive or outside, by path.
 type Shelf = Map<Text, List<u8>>
 
-// The program never sees this file, but has to keep a path that begins with ../ leading to it.
-const outside_profile = "/icc/Mum & Mémé.icc"
+// The program never sees these files, but has to keep a relative path leading to them. One is
+// outside the archive, one in a hidden folder and one behind a link.
+const unseen_profiles: List<Text> = [
+  "/icc/Mum & Mémé.icc",
+  "{hidden_folder}/Mum & Mémé.icc",
+  "{linked_folder}/Mum & Mémé.icc",
+]
+
+const hidden_folder = "/p/roll/.icc"
+const linked_folder = "/p/old box/link"
 
 fn shelf_of(scans: [(Folder, Title)], sketches: [Sketch]) -> Shelf {
   var texts = Map<Text, Text>(), codings = Map<Text, Coding>()
   for (folder, title) in scans { texts["{folder.path}/{title.text}.tif"] = "" }
   for sketch in sketches { texts[sketch.path()] = "" }
-  texts[outside_profile] = ""
+  for path in unseen_profiles { texts[path] = "" }
 
   all_paths = texts.keys()
   for index, path in all_paths { texts[path] = "#{index}" }
@@ -91,7 +99,7 @@ fn shelf_of(scans: [(Folder, Title)], sketches: [Sketch]) -> Shelf {
 
 fn Mention.line(self, sketch: Sketch, target: Str) -> Text {
   folder = paths.folder_of(sketch.path())
-  detour = if target == outside_profile { none } else { @by_way_of }
+  detour = if unseen_profiles.has(target) { none } else { @by_way_of }
   via = detour?.path else folder
   var path = paths.relative(via, target)
   if @style is not :relative {
@@ -102,7 +110,7 @@ fn Mention.line(self, sketch: Sketch, target: Str) -> Text {
 
   // With no known file after it, this wording's own ../negatives is the path that's kept up.
   var wording = Wording.of(Format.of(sketch.path()), @wording)
-  if wording is :climbing and target == outside_profile and @style is not :relative {
+  if wording is :climbing and unseen_profiles.has(target) and @style is not :relative {
     wording = :bare
   }
 
@@ -124,7 +132,9 @@ fn archive_of(shelf: Shelf, top: Str = "/p") -> Archive {
     document: Document.of(paths.name_of(path), stored),
   })
 
-  Archive(top, (folders + files).filter(entry => entry.path.starts_with("{top}/")))
+  link = Entry { path: linked_folder, kind: :special, stamp, document: none }
+  seen = folders + files.filter(entry => not unseen_profiles.has(entry.path)) + [link]
+  Archive(top, seen.filter(entry => entry.path.starts_with("{top}/")))
 }
 
 // Of a folder outside, the program only sees the names at its top.
@@ -205,6 +215,7 @@ fn expect_rules_kept(shelf: Shelf, request: Request, change: Change) {
   }
 
   for path, file in old_archive.files {
+    if path == linked_folder { continue }
     new_path = new_paths.get(path) else path
     if new_path != path or not change.keeps_originals {
       expect meaning(after, new_path) == meaning(shelf, path, new_paths)
@@ -330,6 +341,7 @@ fn is_scan(files: [Text], path: Str) -> Bool {
 }
 
 fn targets_of(shelf: Shelf, path: Str) -> List<Text> {
+  if path == linked_folder { return [] }
   meaning(shelf, path)[1..].map(line => Text(line.cut_text(": ").1 else ""))
 }
 
@@ -450,6 +462,26 @@ test "any commands keep the rules" (
     expect_one_suffix(archive, shelf, request, change)
     expect_true_report(archive, request, change)
     shelf = applied(shelf, change)
+  }
+}
+
+test "wherever a frame goes, its paths to files that the program can't see lead there" (
+  sketch: Sketch,
+  mention: Mention,
+  stops: [Folder; 3],
+) {
+  var scan = "{sketch.folder.path}/{sketch.title.text}.tif"
+  var shelf = shelf_of([(sketch.folder, sketch.title)], [])
+  text = Sketch { ..sketch, pattern: each(Pattern.sidecar, :note, :recipe, :story, :edit_folder) }
+  line = Mention { ..mention, style: :relative }.line(text, each(unseen_profiles))
+  shelf[text.path()] = text.coding.stored("#text\n{line}")
+  for folder in stops {
+    archive = archive_of(shelf)
+    request = Request { scan, action: :move(folder.path) }
+    change = change_for(archive, archive, request)
+    expect_rules_kept(shelf, request, change)
+    shelf = applied(shelf, change)
+    scan = "{folder.path}/{sketch.title.text}.tif"
   }
 }
 
