@@ -452,6 +452,14 @@ test "the words before a path aren't part of it" with scenarios {
   )
 }
 
+test "the end of another file's name isn't updated, even after an XML escape" with scenarios {
+  settings = `<x from="/stick/L&#233;a.tif"/>`
+  with_files([("a.tif", ""), ("b.tif", ""), ("b.xmp", settings.bytes)], () => {
+    expect_output("rename a.tif gran", ["a.tif -> gran.tif"])
+    expect read_file("b.xmp") == settings
+  })
+}
+
 test "in quotes, a path after a word stays recognizable as a path" with scenarios {
   with_files(
     [("a.tif", ""), ("in/b.tif", ""), ("in/b.xmp", `<x f="b.tif" n="like ../a.tif"/>`)],
