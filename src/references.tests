@@ -57,7 +57,13 @@ fn ascii_json(text: Str) -> Text {
   "\{\"note\": {escaped.join("")}}"
 }
 
-test "any space, quote or bracket sets a name off, in a note and in JSON by any name" {
+// XML with a number for all but letters and dots.
+fn ascii_xml(text: Str) -> Text {
+  escaped = text.char_list().map(c => if c is 'a'..='z' | '.' { "{c}" } else { "&#{Int(c)};" })
+  "<note>{escaped.join("")}</note>"
+}
+
+test "any space, quote or bracket sets a name off, in a note, in XML and in JSON by any name" {
   json_file = each("x.json", "x.on1")
   marks = characters([
     :space_separator,
@@ -71,6 +77,7 @@ test "any space, quote or bracket sets a name off, in a note and in JSON by any 
   for mark in marks + ['\n', '\r', '\t', '"'] {
     note = "see{mark}a.tif{mark}too"
     expect targets("x.txt", note) == ["a.tif"]
+    expect targets("x.xmp", ascii_xml(note)) == ["a.tif"]
     expect targets(json_file, ascii_json(note)) == ["a.tif"]
   }
 }
@@ -80,6 +87,7 @@ test "a name doesn't begin after a letter or an accent, even one that's escaped"
   for mark in characters([:lowercase_letter, :nonspacing_mark]) + ['\\'] {
     note = "{mark}{letter}a.tif"
     expect targets("x.txt", note) == [] and targets("x.json", ascii_json(note)) == []
+    expect targets("x.xmp", ascii_xml(note)) == []
   }
 }
 
