@@ -61,6 +61,8 @@ pub data Reference {
 const max_name_bytes = 255 * 3
 const max_path_bytes = 4096
 
+const max_entity_bytes = "&#x0010ffff;".size
+
 const alphanumerics = ascii_set_where(c => c is 'a'..='z' | 'A'..='Z' | '0'..='9')
 const openers = ascii_set(" \t\r\n\"'`=:;,<>()[]\{}|*")
 const never_in_paths = ascii_set("\t\r\n\"<>|")
@@ -166,7 +168,7 @@ fn sets_off(c: Char) -> Bool {
   c.is_space() or c == '\u{feff}' or unicode.category(c).label.starts_with("P")
 }
 
-// Returns the character that these bytes end with, which JSON may have written as an escape.
+// Returns the character that these bytes end with, which may be written as an escape.
 fn Syntax.last_char(self, before: [u8]) -> Char? {
   if self is :json {
     for size in [`\n`.size, `\u00a0`.size] {
@@ -176,6 +178,13 @@ fn Syntax.last_char(self, before: [u8]) -> Char? {
       if not is_escaped and @unescape(before[at..].utf8_lossy())?.char_list() is some([c]) {
         return c
       }
+    }
+  }
+
+  if self is :xml and before.ends_with(";") {
+    if before.last_items(max_entity_bytes).cut_last('&').1 is some(entity)
+        and @unescape("&{entity.utf8_lossy()}")?.char_list() is some([c]) {
+      return c
     }
   }
 
