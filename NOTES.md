@@ -39,8 +39,9 @@
   whose name is a single plain word.
 - In a setting's quotes or tags, a path that follows a word has to begin with a dot or a slash, and an
   update gives it `./` if it needs it.
-- A path that begins with `../` is kept leading to the same place, even if nothing's there.
-  Only the folders at its start are rewritten then, since it may run on into other words.
+- A path that begins with `../`, or leads through a link or a hidden name in the archive, is kept
+  leading to the same place, even if nothing's there. Only the folders at its start are rewritten
+  then, since it may run on into other words.
 - A new path is escaped as XML or JSON needs, and as a URL after `file://` or in a Markdown link such as
   `[text](path)`. Anywhere else it's written as it is. So a CSV can't hold one with its separator in an
   unquoted cell, and a setting can't hold an apostrophe in single quotes or a backslash in double ones.

@@ -4,7 +4,7 @@ part owners, sharing
 import printf
 import ./names { Name }
 import ./paths
-import ./references { Place, Reference }
+import ./references { Place, Reference, Tree }
 import ./survey { Entry }
 
 // Scans are given by their paths. `named_after` is the owner whose title the companion carries.
@@ -25,7 +25,7 @@ pub data File {
 pub type Archive {
   pub readonly top: Text,
   pub readonly files: Map<Text, File>,
-  pub readonly folders: Set<Text>,
+  pub readonly tree: Tree,
 }
   claim every path, file in @files { file.entry.path == path }
   claim every _, file in @files {
@@ -40,12 +40,11 @@ pub fn Archive.new(top: Str, take entries: List<Entry>) -> Archive {
   claim namesakes_are_owned(result.files)
   claim used_files_are_claimed(result.files)
 
-  var files = Map<Text, File>(), folders = Set<Text>()
+  var files = Map<Text, File>(), tree = Tree { folders: Set() }
   for entry in take entries {
-    if entry.kind is :folder {
-      _ = folders.add(entry.path)
-      continue
-    }
+    if entry.kind is :folder { _ = tree.folders.add(entry.path) }
+    if entry.kind is :special | :ignored { _ = tree.unseen.add(entry.path) }
+    if entry.kind is :folder | :ignored { continue }
 
     path = copy entry.path
     home = names.home_of(top, paths.folder_of(path))
@@ -55,12 +54,12 @@ pub fn Archive.new(top: Str, take entries: List<Entry>) -> Archive {
   known = Set.of(files.keys())
   for _, edit file in files {
     document = file.entry.document else continue
-    file.references = document.references(file.place(), folders, target => known.has(target))
+    file.references = document.references(file.place(), tree, target => known.has(target))
   }
 
   scans = mark_scans(edit files)
   mark_companions(edit files, scans)
-  Archive { top, files, folders }
+  Archive { top, files, tree }
 }
 
 pub fn Archive.file(self, path: Str) -> read File {

@@ -13,7 +13,13 @@ pub fn Taken.new(archive: Archive, leaving: Set<Text>) -> Taken {
   // Every file that stays holds on to its path.
   claim every path, _ in archive.files { leaving.has(path) or result.paths.has(path) }
 
-  var taken = Taken { top: archive.top, paths: archive.folders, titles: Set(), short_titles: Set() }
+  var taken = Taken {
+    top: archive.top,
+    paths: archive.tree.folders,
+    titles: Set(),
+    short_titles: Set(),
+  }
+
   for path, file in archive.files {
     if leaving.has(path) { continue }
     _ = taken.paths.add(path)

@@ -142,7 +142,7 @@ fn steps_for(
     contents = relink.updated_text(
       file,
       families.place_of(destination.top, to),
-      archive.folders,
+      archive.tree,
       new_paths,
       path => {
         exists = archive.files.has(path) or destination.files.has(path)

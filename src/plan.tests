@@ -133,7 +133,8 @@ fn archive_of(shelf: Shelf, top: Str = "/p") -> Archive {
   })
 
   link = Entry { path: linked_folder, kind: :special, stamp, document: none }
-  seen = folders + files.filter(entry => not unseen_profiles.has(entry.path)) + [link]
+  hidden = Entry { path: hidden_folder, kind: :ignored, stamp, document: none }
+  seen = folders + files.filter(entry => not unseen_profiles.has(entry.path)) + [link, hidden]
   Archive(top, seen.filter(entry => entry.path.starts_with("{top}/")))
 }
 

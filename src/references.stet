@@ -42,6 +42,20 @@ fn Syntax.of(text: [u8]) -> Syntax {
 // Where a document is. A relative path in it starts from its folder, or else from its home.
 pub data Place { folder: Text, home: Text }
 
+// The folders that were surveyed, and the paths where the survey stopped, such as a link or a
+// hidden folder.
+pub data Tree { folders: Set<Text>, unseen: Set<Text> = Set() }
+
+fn Tree.hides(self, path: Str) -> Bool {
+  var above = path
+  while not above.is_empty() {
+    if @unseen.has(above) { return true }
+    above = paths.folder_of(above)
+  }
+
+  false
+}
+
 pub type Anchor = folder | home | absolute
 
 // The document's bytes from `start` to `end` are `path`, once their escapes are read. That leads
@@ -71,7 +85,7 @@ const never_in_paths = ascii_set("\t\r\n\"<>|")
 pub fn Document.references(
   self,
   place: Place,
-  folders: Set<Text>,
+  tree: Tree,
   exists: fn(Str) -> Bool,
 ) -> List<Reference> {
   claim @has_paths_at(result)
@@ -81,7 +95,7 @@ pub fn Document.references(
     if byte != '.' { continue }
     end = @bytes.skip(dot + 1, alphanumerics)
     if not @bytes[dot + 1..end].any(c => c.is_letter()) or not ends_name(@bytes[end..]) { continue }
-    reference = @longest_reference(end, found, place, folders, exists) else continue
+    reference = @longest_reference(end, found, place, tree, exists) else continue
 
     // The one before was only the beginning of this name, as in "a.tif copy.jpg".
     if found.last() is some(last) and last.end > reference.start { _ = found.pop() }
@@ -103,14 +117,14 @@ spec fn Document.is_one_path(self, reference: Reference) -> Bool {
   }
 }
 
-// A path that begins with ../ counts even if no file is known there, as one outside the archive
-// isn't. It begins at the nearest ../, since one before that begins another path.
+// A relative path counts even if no file is known there, if it begins with ../ or leads where the
+// survey didn't go. It begins at the nearest such place, since one before that begins another path.
 fn Document.longest_reference(
   self,
   end: Size,
   earlier: [Reference],
   place: Place,
-  folders: Set<Text>,
+  tree: Tree,
   exists: fn(Str) -> Bool,
 ) -> Reference? {
   proved require end <= @bytes.size
@@ -128,16 +142,27 @@ fn Document.longest_reference(
     if never_in_paths.has(@bytes[start]) or name_size > max_name_bytes { break }
     if not @may_start(start, end, previous_end) { continue }
 
-    readings = @readings(start, end, place, folders)
+    readings = @readings(start, end, place, tree)
     if readings.first_where(reading => exists(reading.target)) is some(reading) {
       known = Reference { ..reading, is_known: true }
-    } else if unknown is none and start >= previous_end and @climbs(start) {
-      is_link = @is_markdown_link(start)
-      unknown = readings.first_where(reading => reading.is_url == is_link) else readings.first()
+    } else if unknown is none and start >= previous_end {
+      unknown = @unknown_reading(start, readings, tree)
     }
   }
 
   known else unknown
+}
+
+fn Document.unknown_reading(self, start: Size, readings: [Reference], tree: Tree) -> Reference? {
+  claim if result is some(reading) { readings.has(reading) }
+
+  hidden =
+    readings.filter(reading => reading.anchor is not :absolute and tree.hides(reading.target))
+  if hidden.is_empty() and not @climbs(start) { return none }
+
+  fitting = if hidden.is_empty() { readings } else { hidden[..] }
+  is_link = @is_markdown_link(start)
+  fitting.first_where(reading => reading.is_url == is_link) else fitting.first()
 }
 
 fn ends_name(rest: [u8]) -> Bool {
@@ -216,13 +241,7 @@ fn Document.is_file_url(self, start: Size) -> Bool {
 fn Document.is_markdown_link(self, start: Size) -> Bool { @bytes[..start].ends_with("](") }
 
 // Returns what these bytes could refer to, with the likeliest first.
-fn Document.readings(
-  self,
-  start: Size,
-  end: Size,
-  place: Place,
-  folders: Set<Text>,
-) -> List<Reference> {
+fn Document.readings(self, start: Size, end: Size, place: Place, tree: Tree) -> List<Reference> {
   claim every reading in result { reading.start == start and reading.end == end }
 
   written = @syntax.unescape(system.decode_file_name(@bytes[start..end])) else return []
@@ -238,7 +257,7 @@ fn Document.readings(
     anchors: List<Anchor> = if path.starts_with("/") { [:absolute] } else { [:folder, :home] }
     for anchor in anchors {
       base = place.base(anchor)
-      if not paths.detours(base, path).all(folder => may_be_folder(folder, folders)) { continue }
+      if not paths.detours(base, path).all(folder => may_be_folder(folder, tree)) { continue }
       target = paths.resolve(base, path)
       readings.push(Reference { start, end, path, target, anchor, is_url })
     }
@@ -252,9 +271,10 @@ const word_characters =
 
 // In "see ../../a.tif", "see .." is no folder for the second `..` to leave. Not every folder is
 // surveyed, so a name that's one plain word is trusted too.
-fn may_be_folder(path: Str, folders: Set<Text>) -> Bool {
+fn may_be_folder(path: Str, tree: Tree) -> Bool {
   name = paths.name_of(path)
-  folders.has(path) or (name.bytes.all(c => word_characters.has(c)) and not name.ends_with("."))
+  tree.folders.has(path)
+    or (name.bytes.all(c => word_characters.has(c)) and not name.ends_with("."))
 }
 
 fn Place.base(self, anchor: Anchor) -> Str {
@@ -356,7 +376,7 @@ fn Syntax.with_new_start(self, written: [u8], old_base: Str, base: Str) -> (Text
   while rest.cut('/') is (before, some(after)) {
     name = if self is :json { before.strip_suffix(`\`) else before } else { before }
     next = paths.resolve(reached, system.decode_file_name(name))
-    if name != ".." and paths.below(next, base) is none { break }
+    if name is not "." | ".." and paths.below(next, base) is none { break }
     reached = next
     rest = after
   }

@@ -9,13 +9,13 @@ const existing: List<Text> = [
   "/p/presets/warm.pp3",
 ]
 
-const folders = Set.of<Text>(["/p/presets", "/p/roll", "/p/roll/old box"])
+const tree = Tree { folders: Set.of<Text>(["/p/presets", "/p/roll", "/p/roll/old box"]) }
 
 const in_roll = Place { folder: "/p/roll", home: "/p/roll" }
 
 fn targets(file_name: Str, text: Str, place: Place = in_roll) -> List<Text> {
   document = Document.of(file_name, copy text.bytes) else panic("it isn't text")
-  found = document.references(place, folders, path => existing.has(path))
+  found = document.references(place, tree, path => existing.has(path))
   found.map(reference => reference.target.trim_prefix("/p/roll/"))
 }
 
@@ -119,7 +119,7 @@ test "a reference is the path alone, whatever stands before it" {
   path = each("../../p/roll/a.tif", "./b.tif", "/p/roll/b.tif", "../../../icc/my film.icc")
   (syntax, quote) = each((Syntax.prose, ""), (:plain, ""), (:plain, "\""), (:xml, "\""))
   text = "{quote}{words}{path}{quote}"
-  found = Document { bytes: text.bytes, syntax }.references(in_roll, folders, p => existing.has(p))
+  found = Document { bytes: text.bytes, syntax }.references(in_roll, tree, p => existing.has(p))
   expect found.map(reference => Text(text[reference.start..reference.end])) == [Text(path)]
 }
 
@@ -154,7 +154,7 @@ test "references are in order and apart" (pieces: List<Piece>, syntax: Syntax) {
   var at = 0
   for reference in Document { bytes, syntax }.references(
     in_roll,
-    folders,
+    tree,
     path => existing.has(path),
   ) {
     expect at <= reference.start < reference.end <= bytes.size

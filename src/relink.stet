@@ -1,6 +1,6 @@
 // Brings the references in a text up to date with files that have new paths.
 import ./families { Archive, File }
-import ./references { Document, Place, Reference }
+import ./references { Document, Place, Reference, Tree }
 import ./refusal { Refusal }
 
 // Returns the file's text as it should be at `place`, or none if it's right as it is. `new_paths`
@@ -8,7 +8,7 @@ import ./refusal { Refusal }
 pub fn updated_text(
   file: File,
   place: Place,
-  folders: Set<Text>,
+  tree: Tree,
   new_paths: Map<Text, Text>,
   will_exist: fn(Str) -> Bool,
 ) -> List<u8>? {
@@ -39,7 +39,7 @@ pub fn updated_text(
   // would begin to lead to a stranger. One that leads to the family itself does no harm, and nor
   // does a second path to a file outside the archive, which is only found because of the first.
   targets = Set.of(intended.values())
-  for found in updated.references(place, folders, path => targets.has(path) or will_exist(path)) {
+  for found in updated.references(place, tree, path => targets.has(path) or will_exist(path)) {
     is_outside = targets.has(found.target) and not will_exist(found.target)
     if intended.get(found.start) == found.target {
       _ = intended.swap_remove(found.start)
@@ -100,7 +100,7 @@ pub fn is_awaited(archive: Archive, leaving: Set<Text>, arriving: [Text]) -> Boo
 
     found = document.references(
       file.place(),
-      archive.folders,
+      archive.tree,
       target => new.has(target) or archive.files.has(target),
     )
     if found.any(reference => new.has(reference.target)) { return true }

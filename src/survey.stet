@@ -12,8 +12,9 @@ pub data Stamp { size: Int, modified: FileTime }
 
 pub fn Stamp.of(stat: io.Stat) -> Stamp { Stamp { size: stat.size, modified: stat.modified } }
 
-// A link, a pipe or a device is `special`. It's never opened, followed or moved.
-pub type Kind = file | folder | special
+// A link, a pipe or a device is `special`. It's never opened, followed or moved. Of what's
+// `ignored`, such as a hidden folder, only the name is known.
+pub type Kind = file | folder | special | ignored
 
 // Only a text file has a `document`.
 pub data Entry { path: Text, kind: Kind, stamp: Stamp, document: Document? }
@@ -57,9 +58,10 @@ fn Root.listing(self, enter: fn(Str) -> Bool) -> List<Entry> {
     )
   }
 
-  found.filter(entry => is_surveyed(entry.name)).map(entry => Entry {
+  found.map(entry => Entry {
     path: "{@top}/{entry.name}",
     kind: match entry.stat.kind {
+      _ if not is_surveyed(entry.name) => :ignored
       :file => :file
       :folder => :folder
       else => :special
