@@ -183,6 +183,22 @@ test "a rewritten file is kept if its hidden original was removed with that fold
   expect files_on_disk() == expected + [("roll.txt", "is")]
 }
 
+test "a file on another disk isn't taken for a hidden original that has gone" {
+  mount_second_disk()
+  io.save("new/b.tif", "another scan")
+
+  // The first try at a move between two disks ends at its first rename across.
+  expect interrupt(Change {
+    steps: [step("new/b.tif", "b.tif", none)],
+    keeps_originals: false,
+  }) fails io.Error { reason: :cross_device, .. }
+
+  for name in io.list_names("new") { io.remove("new/{name}") }
+  io.save("b.tif", "from the backup")
+  expect recover_here() == :put_back
+  expect io.read_text("b.tif") == "from the backup"
+}
+
 // The fake can't unmount a disk, so it's moved aside. As on Linux, an empty folder is left.
 fn without_disk(path: Str, scene: fn()) {
   root = Root.open(".")
