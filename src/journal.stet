@@ -249,7 +249,9 @@ fn Journal.undo_placing(self, folder: io.Folder) {
 fn hide_again(folder: io.Folder, path: Str, hidden: Str) {
   parent = paths.folder_of(hidden)
   if folder.stat(parent) is none { folder.make_folders(parent) }
-  folder.rename_new(path, hidden)
+
+  // No rename can have brought a file to another disk, so that one is someone else's.
+  folder.rename_new(path, hidden) catch io.Error { reason: :cross_device, .. } {}
 }
 
 fn is_edited(folder: io.Folder, hidden: Str, written: Stamp) -> Bool {
