@@ -63,6 +63,9 @@ Options is cli.Cli {
 
 // Returns what to print.
 fn run(options: Options) -> Text {
+  // Whichever command it is, the option reaches it.
+  claim if options.dry_run { journal.carry_out never called }
+
   root = Root.open(options.archive?.path() else ".")
   match options.command {
     :list => commands.list(root)

@@ -60,6 +60,12 @@ pub fn change_for(archive: Archive, destination: Archive, request: Request) -> C
         })
   }
 
+  // If it is, nothing moves.
+  claim if succeeds and not result.keeps_originals {
+    slots_for(archive, request) returns family
+      and (result.steps.is_empty() or not family[0].is_filled_by(request.scan, ""))
+  }
+
   // No file goes to the path of a surveyed file, unless that's a member which is leaving it.
   claim if succeeds {
     every step in result.steps {
