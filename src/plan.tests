@@ -486,6 +486,44 @@ test "wherever a frame goes, its paths to files that the program can't see lead 
   }
 }
 
+// The note lies in the folder edits, and gives the way to b.tif from a.tif's folder.
+test "a path that starts from the scans' folder leads to the same file, or the move is refused" (
+  homes: (Folder, Folder),
+  bystander: Folder,
+  to: Folder,
+  wording: u8,
+) {
+  (a, b) = ("{homes.0.path}/a.tif", "{homes.1.path}/b.tif")
+  var shelf = shelf_of([(homes.0, :a), (homes.1, :b), (bystander, :b)], [])
+  note = "edits/a.{each("pp3", "xmp", "json", "md")}"
+  format = Format.of(note)
+  line = Wording.of(format, wording).line(:relative, paths.relative(homes.0.path, b), false)
+  shelf["{homes.0.path}/{note}"] = line.bytes
+  if is_read_from_own_folder(shelf, homes.0.path, b) { return }
+
+  archive = archive_of(shelf)
+  request = Request { scan: each(a, b), action: :move(to.path) }
+  home = if request.scan == a { to.path } else { homes.0.path }
+  change = change_for(archive, archive, request) catch Refusal(_) {
+    _ = shelf.swap_remove(request.scan)
+    expect is_read_from_own_folder(
+      shelf,
+      home,
+      if request.scan == b { "{to.path}/b.tif" } else { b },
+    )
+    return
+  }
+
+  after = applied(shelf, change)
+  (_, _, path) = drawn_texts.read_line(format, bytes_at(after, "{home}/{note}").utf8_lossy())
+  expect bytes_at(after, followed(after, home, path)) == bytes_at(shelf, b)
+}
+
+// Whether the way from `home` to `target` also leads to a file from home's folder edits.
+fn is_read_from_own_folder(shelf: Shelf, home: Str, target: Str) -> Bool {
+  shelf.has(paths.resolve("{home}/edits", paths.relative(home, target)))
+}
+
 table Scrap | text: Str {
   words     | " and so "
   slashes   | "//"
