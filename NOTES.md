@@ -2,12 +2,29 @@
 
 ## Open questions about the spec
 
+- **Should links in a path be followed?** They aren't. If `~/Pictures` is a link to the archive, and
+  an editor writes `/home/me/Pictures/warm.icc`, that isn't a reference. So it isn't updated, and
+  `warm.icc` can be discarded while that frame uses it. The same goes for a linked folder that leads
+  back into the archive. Following them would mean letting the program look outside the archive.
+- **What makes a text a catalog?** Here it's naming two scans and being named after neither. That
+  takes in settings such as `f1_01.nef.xmp` that also name a flat field, so `f2_mask.png` is discarded
+  with `f2` though those use it, and their path then leads into the bin. The other way round, a real
+  catalog shares each stray or `masks/sky.png` that it names among all its frames. So the mask stays
+  behind, `check` shows no stray, and a checksum list of 10,800 frames and 2,000 masks costs every
+  command 2.5 GB. A rule by name, such as "a catalog is called `catalog.*`", would end both.
 - **Is a bare name after a word, in a setting's quotes or tags, a reference?** Here it isn't, since
   `"copy of a.tif"` may name a file of its own. So `<note>like a.tif</note>` isn't updated, though
-  `<note>like ../a.tif</note>` and the same words in a `.txt` are.
+  `<note>like ../a.tif</note>` and the same words in a `.txt` are. Outside quotes and tags, or after a
+  word that doesn't end in A to Z or a digit, it is one. So `Source=/stick/copy of a.tif` changes when
+  the archive's own `a.tif` is renamed, since it can't be told from "from /stick to a.tif".
 - **Should a discarded frame get its shared note back?** It doesn't. `f3.txt` stays while a frame that
   it mentions remains, and belongs to that frame from then on. It holds the title, so `f3.tif` comes
-  back from the bin as `f3-2.tif`.
+  back from the bin as `f3-2.tif`. If both frames are in the bin, the first to come back takes it.
+- **Which other formats need their own rules?** A name with `#` is written as it is in an HTML link or
+  unquoted YAML, and `é` as UTF-8 in a Latin-1 file, and their readers then misread it. A path with
+  backslashes isn't found, and nor is any in UTF-16 with no byte-order mark. Each could be added.
+- **Should the archive remember an interrupted copy outside it?** It doesn't, so the stick may hold
+  part of a family until a command on it. Remembering would mean writing to the archive in a copy.
 
 ## Rules that must always hold
 
@@ -45,7 +62,8 @@
 - A new path is escaped as XML or JSON needs, and as a URL after `file://` or in a Markdown link such as
   `[text](path)`. Anywhere else it's written as it is. So a CSV can't hold one with its separator in an
   unquoted cell, and a setting can't hold an apostrophe in single quotes or a backslash in double ones.
-- A catalog of several frames doesn't make the companions that it names shared, if they have a frame.
+- A catalog of several frames doesn't make the companions that it names shared, if their own name or
+  text ties them to a frame.
 - References are updated in doubtful files and strays too, though those files stay where they are.
 - A name is also taken if a file there has the same title, or if a text already refers to that name.
 - A rename changes only the members that carry the scan's title. A suffix goes to every member.
@@ -56,7 +74,8 @@
 - A copy outside the archive brings those along, as `f12_shared_NAME`. Its folder has to exist.
 - A move can't leave the archive, but may go to a disk that's mounted inside it.
 - A change is refused if a member is open for writing, if two members would get one name, if a text
-  can't hold a new path, or if a stale reference would begin to lead to another family's file.
+  can't hold a new path, or if a stale reference would begin to lead to another family's file. So
+  is one where a path from the scans' folder would also lead to a file from the text's own.
 - Every command, even a dry run, first settles an interrupted change. A rewritten or copied file that
   has been edited since, or is open for writing, is kept as `NAME.edited`. In a move, one whose
   original has gone since is kept as `NAME.kept`.

@@ -17,8 +17,9 @@ the folder that holds all your scans, or name that folder with `--archive`.
 
 If a name is taken, the whole family gets `-2`, `-3` and so on. If anything fails, everything is put
 back. After a kill or a power cut, some files may be under hidden names until the next command, such
-as `check`, puts the family back. If it was a copy outside the archive, run that command on the
-folder outside, as in `negatives -a ../stick check`, or copy to it again.
+as `check`, puts the family back, so run one before you tidy away a folder that looks empty. If
+it was a copy outside the archive, run that command on the folder outside, as in
+`negatives -a ../stick check`, or copy to it again.
 
 It exits with 1 if it was refused or put back, 2 for a wrong command line, 3 if a change is left
 unfinished until you mend what the message names, and 4 if only the output was lost.
@@ -74,8 +75,10 @@ Proved, about the change that a command plans, if it isn't refused:
 That a fair command isn't refused, which folder and name each member gets, which suffix is chosen and
 where in the name it goes, are only tested, on generated archives and commands. So is finding every
 reference, just where it begins and ends, and writing its new path. Those tests cover plain text,
-XML, JSON, Markdown and UTF-16, relative and absolute paths, `file://` URLs and copies outside the
-archive. A path that starts from the scans' folder, and not the text's own, has only examples.
+XML, JSON, Markdown and UTF-16, relative and absolute paths, `file://` URLs, paths into hidden and
+linked folders, and copies outside the archive. A path that starts from the scans' folder, and not
+the text's own, is generated only for moves, and CSV has only examples. A reference that isn't found
+protects nothing, and NOTES.md lists the kinds that aren't.
 
 Proved, about the disk:
 
@@ -84,8 +87,9 @@ Proved, about the disk:
 
 Carrying out the plan is only tested, and so is never deleting the last copy of a file. Generated
 moves and copies meet a power cut or a failing disk at each of their writes, on one disk and between
-two. Whole commands are also killed, run two at once, and have edits saved during a move and during
-its recovery. What the commands print is only tested too.
+two. Before recovery, the second disk may be missing, or a folder may be emptied. Whole commands are
+also killed, run two at once, and have edits saved during a move and during its recovery. What the
+commands print is only tested too.
 
 Checked on every run: a rewritten text is read back to see that each path leads to the right file, and
 each file is checked for changes since it was read.
