@@ -263,6 +263,18 @@ fn with_texts(texts: [(Text, Text)], scene: fn()) {
 
 fn with_roll(scene: fn()) { with_texts(roll, scene) }
 
+fn make_link(at: Str, target: Str) {
+  main_host()
+    .run_function(
+      () => {
+        io.make_folders(system.any_path(paths.folder_of(paths.resolve("/here", at))))
+        file_details.make_symlink(system.any_path(target), system.any_path(at))
+      } catch e {
+        panic("{e}")
+      }
+    )
+}
+
 test "a command acts on a scan, however its folder is reached, and never through a link to it"
     with scenarios {
   (verb, rest) =
@@ -539,6 +551,48 @@ test "so does a path into a hidden folder, or through a link" with scenarios {
       expect read_file("out/a.pp3") == "P=../{folder}/film.icc"
     },
   )
+}
+
+// f1 and f2 share warm.icc, and f1 names it by way of `folder`.
+fn with_profile_behind(folder: Str, scene: fn()) {
+  with_texts(
+    [
+      ("f1.tif", "scan"),
+      ("f1.pp3", "Profile={folder}/warm.icc\n"),
+      ("f2.tif", "scan"),
+      ("f2.pp3", "Profile=warm.icc\n"),
+      ("warm.icc", "profile"),
+    ],
+    () => {
+      make_link("/home/me/Pictures", "/here")
+      make_link("here", ".")
+      scene()
+    },
+  )
+}
+
+test "a profile that a frame names through a linked folder is spared, and follows it"
+    with scenarios {
+  (link, from_1962) = each(("/home/me/Pictures", "/home/me/Pictures"), ("here", "../here"))
+  with_profile_behind(link, () => {
+    expect_output("discard f2.tif", [
+      "f2.tif -> .discarded/f2.tif",
+      "f2.pp3 -> .discarded/f2.pp3",
+      "warm.icc stays (shared)",
+      "updated references in .discarded/f2.pp3",
+    ])
+    expect run_command("move f1.tif 1962").stdout.contains("warm.icc -> 1962/warm.icc\n")
+    expect read_file("1962/f1.pp3") == "Profile={from_1962}/1962/warm.icc\n"
+  })
+}
+
+test "a new folder may be spelled through a link" with scenarios {
+  verb = each("move", "copy")
+  link = each("/home/me/Pictures", "here", "here/here")
+  with_profile_behind(".", () => {
+    output = run_command("{verb} f2.tif {link}/1962/june").stdout
+    expect output.starts_with("f2.tif -> 1962/june/f2.tif\n")
+  })
 }
 
 test "a path that leads out of the archive may have its slashes escaped" with scenarios {
