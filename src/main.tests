@@ -595,6 +595,92 @@ test "a new folder may be spelled through a link" with scenarios {
   })
 }
 
+// The ways from one folder to another, other than `..`. The archive is /here.
+table Way  | from: Str         | word: Str  | to: Str           | link_target: Str? {
+  archive  | ""                | "here"     | "/here"           | none
+  homes    | ""                | "home"     | "/home"           | none
+  own      | "/home"           | "my home"  | "/home/my home"   | none
+  year     | "/here"           | "1962"     | "/here/1962"      | none
+  month    | "/here/1962"      | "june"     | "/here/1962/june" | none
+  hidden   | "/here"           | ".links"   | "/here/.links"    | none
+  pictures | "/home/my home"   | "Pictures" | "/here"           | "/here"
+  chained  | "/home"           | "My June"  | "/here/1962/june" | "my home/Pictures/best"
+  itself   | "/here"           | "same"     | "/here"           | "."
+  best     | "/here"           | "best"     | "/here/1962/june" | "1962/june"
+  upward   | "/here/1962/june" | "up"       | "/here/1962"      | ".."
+  outward  | "/here/1962"      | "out"      | "/home"           | "../../home"
+  unseen   | "/here/.links"    | "mine"     | "/home/my home"   | "/home/my home"
+}
+
+// A path to `end` that first wanders about, and each link that it passes: how that's spelled, and
+// where it leads.
+fn wander(start: Str, turns: [u8], end: Str) -> (Text, List<(Text, Text)>) {
+  var path: Text = if start.is_empty() { "/" } else { "" }
+  var folder: Text = start, passed = List<(Text, Text)>()
+  for turn in turns {
+    ways = Way.all.filter(way => way.from == folder)
+    if ways.get(Int(turn) % (ways.size + 1)) is some(way) {
+      path.add("{way.word}/")
+      folder = way.to
+      if way.link_target is not none { passed.push((path, folder)) }
+    } else {
+      path.add("../")
+      folder = paths.folder_of(folder)
+    }
+  }
+
+  (path + paths.relative(folder, end), passed)
+}
+
+// The simulated machine says where a path leads.
+test "whichever linked folders a path leads through, its file is spared and it's kept up" (
+  to_profile: [u8; 6],
+  to_folder: [u8; 4],
+  is_absolute: Bool,
+  choice: u8,
+) with scenarios {
+  (path, passed) =
+    wander(if is_absolute { "" } else { "/here" }, to_profile, "/here/1962/june/warm.icc")
+  new_folder = ["/here/new", "/here/1962/new", "/here/1962/june/new"][Int(choice) % 3]
+  with_texts(
+    [
+      ("f1.tif", "scan"),
+      ("f1.pp3", "Profile={path}"),
+      ("f2.tif", "scan"),
+      ("f2.pp3", "Profile=1962/june/warm.icc"),
+      ("1962/june/warm.icc", "profile"),
+    ],
+    () => {
+      for way in Way.all {
+        if way.link_target is some(target) { make_link("{way.from}/{way.word}", target) }
+      }
+
+      expect text_at(path) == "profile"
+      expect run_command("discard f2.tif").stdout.contains("warm.icc stays (shared)")
+
+      (typed, _) = wander("/here", to_folder, new_folder)
+      expect run_command("move f1.tif '{typed}'").exit_code == 0
+      expect text_at("{new_folder}/warm.icc") == "profile"
+      new_path = text_at("{new_folder}/f1.pp3").trim_prefix("Profile=")
+      expect text_at(if is_absolute { new_path } else { "{new_folder}/{new_path}" }) == "profile"
+
+      link = passed.last_where(((_, folder)) => new_folder.starts_with("{folder}/"))
+      if link is some((spelled, folder)) {
+        rest = "{new_folder}/warm.icc".trim_prefix("{folder}/")
+        kept = if is_absolute { spelled } else { paths.name_of(spelled.trim_suffix("/")) + "/" }
+        expect new_path.ends_with("{kept}{rest}") and new_path.starts_with("/") == is_absolute
+      } else {
+        expect new_path == if is_absolute { "{new_folder}/warm.icc" } else { "warm.icc" }
+      }
+    },
+  )
+}
+
+// Unlike `read_file`, this follows links.
+fn text_at(path: Str) -> Text {
+  main_host().run_function(() => io.read_text(system.any_path(path)) catch e { panic("{e}") })
+}
+
 test "a path that leads out of the archive may have its slashes escaped" with scenarios {
   with_files([("a.tif", ""), ("a.json", `["..\/icc\/film.icc"]`)], () => {
     expect run_command("move a.tif out").exit_code == 0

@@ -42,8 +42,17 @@ table Pattern | before: Str | behind: Str {
   preset      | ""          | "warm.ini"
 }
 
-// The path may go by way of another folder, as old box/../a.tif does.
-data Mention { target: u8, wording: u8, style: Style, by_way_of: Folder?, escapes_more: Bool }
+// Links to the archive's folders.
+table Shortcut | path: Str         | folder: Folder {
+  outside      | "/Mum & Mémé"     | :top
+  inside       | "/p/old box/best" | :june
+  hidden       | "/p/roll/.icc/up" | :roll
+}
+
+// A path may go by way of another folder, as old box/../a.tif does, or through a link.
+type Detour = folder(Folder) | link(Shortcut)
+
+data Mention { target: u8, wording: u8, style: Style, by_way_of: Detour?, escapes_more: Bool }
 
 data Sketch {
   folder: Folder,
@@ -74,6 +83,9 @@ const unseen_profiles: List<Text> = [
 const hidden_folder = "/p/roll/.icc"
 const linked_folder = "/p/old box/link"
 
+// The links that the survey sees.
+const listed_links: List<Text> = [linked_folder, Shortcut.inside.path]
+
 fn shelf_of(scans: [(Folder, Title)], sketches: [Sketch]) -> Shelf {
   var texts = Map<Text, Text>(), codings = Map<Text, Coding>()
   for (folder, title) in scans { texts["{folder.path}/{title.text}.tif"] = "" }
@@ -100,8 +112,13 @@ fn shelf_of(scans: [(Folder, Title)], sketches: [Sketch]) -> Shelf {
 fn Mention.line(self, sketch: Sketch, target: Str) -> Text {
   folder = paths.folder_of(sketch.path())
   detour = if unseen_profiles.has(target) { none } else { @by_way_of }
-  via = detour?.path else folder
-  var path = paths.relative(via, target)
+  (via, reached): (Str, Str) = match detour {
+    some(:folder(other)) => (other.path, other.path)
+    some(:link(link)) => (link.path, link.folder.path)
+    none => (folder, folder)
+  }
+
+  var path = paths.relative(reached, target)
   if @style is not :relative {
     path = if detour is none { target } else { "{via}/{path}" }
   } else if via != folder {
@@ -132,9 +149,9 @@ fn archive_of(shelf: Shelf, top: Str = "/p") -> Archive {
     document: Document.of(paths.name_of(path), stored),
   })
 
-  link = Entry { path: linked_folder, kind: :special, stamp, document: none }
+  specials = listed_links.map(path => Entry { path, kind: :special, stamp, document: none })
   hidden = Entry { path: hidden_folder, kind: :ignored, stamp, document: none }
-  seen = folders + files.filter(entry => not unseen_profiles.has(entry.path)) + [link, hidden]
+  seen = folders + files.filter(entry => not unseen_profiles.has(entry.path)) + specials + [hidden]
   Archive(top, seen.filter(entry => entry.path.starts_with("{top}/")))
 }
 
@@ -171,6 +188,9 @@ fn followed(shelf: Shelf, folder: Str, path: Str) -> Text {
     expect Folder.all.any(known => known.path == reached)
       or shelf.any((file, _) => file.starts_with("{reached}/"))
     reached = paths.resolve(reached, name)
+    if Shortcut.all.first_where(link => link.path == reached) is some(link) {
+      reached = link.folder.path
+    }
   }
 
   reached
@@ -216,7 +236,7 @@ fn expect_rules_kept(shelf: Shelf, request: Request, change: Change) {
   }
 
   for path, file in old_archive.files {
-    if path == linked_folder { continue }
+    if listed_links.has(path) { continue }
     new_path = new_paths.get(path) else path
     if new_path != path or not change.keeps_originals {
       expect meaning(after, new_path) == meaning(shelf, path, new_paths)
@@ -342,7 +362,7 @@ fn is_scan(files: [Text], path: Str) -> Bool {
 }
 
 fn targets_of(shelf: Shelf, path: Str) -> List<Text> {
-  if path == linked_folder { return [] }
+  if listed_links.has(path) { return [] }
   meaning(shelf, path)[1..].map(line => Text(line.cut_text(": ").1 else ""))
 }
 
