@@ -2,10 +2,6 @@
 
 ## Open questions about the spec
 
-- **Should links in a path be followed?** They aren't. If `~/Pictures` is a link to the archive, and
-  an editor writes `/home/me/Pictures/warm.icc`, that isn't a reference. So it isn't updated, and
-  `warm.icc` can be discarded while that frame uses it. The same goes for a linked folder that leads
-  back into the archive. Following them would mean letting the program look outside the archive.
 - **What makes a text a catalog?** Here it's naming two scans and being named after neither. That
   takes in settings such as `f1_01.nef.xmp` that also name a flat field, so `f2_mask.png` is discarded
   with `f2` though those use it, and their path then leads into the bin. The other way round, a real
@@ -31,7 +27,8 @@
 1. A family moves completely or is put back completely, whatever fails and whenever the power goes.
 2. No file of mine is overwritten or lost, and no edit that I save meanwhile is thrown away.
 3. If a name is taken, every member gets the same new suffix.
-4. A companion that several frames share is never discarded while one of them remains.
+4. A companion that several frames share is never discarded while one of them remains, whichever
+   linked folders its path leads through.
 5. Doubtful companions, strays and other frames stay where they are.
 6. Updating a reference changes that path and no other character of my text, and it leads to the same
    file as before, or to its copy.
@@ -40,7 +37,8 @@
 
 ## Other rules
 
-- Only the archive is looked at, so a frame outside it doesn't make a companion shared.
+- Only the archive is read, so a frame outside it doesn't make a companion shared. Folders outside are
+  looked up, to follow a path, but no file there is opened, and a lookup that fails is no error.
 - Hidden files and folders are ignored, apart from `.discarded`, and so is any `lost+found`.
 - Links, pipes and devices are strays, so a command on a link to a scan is refused.
 - A file or folder in the archive that can't be read stops every command.
@@ -49,10 +47,15 @@
   companion beside a TIFF or raw file of the same title, and otherwise a scan.
 - Any file with no zero character is text, except a picture, PDF, PostScript or RTF.
 - A reference is a path with an extension and forward slashes: absolute, a `file://` URL, or relative
-  to the text's folder or its scans' folder. It has to match in case, and links in it aren't followed.
+  to the text's folder or its scans' folder. It has to match in case.
+- Linked folders in a path are followed as Linux does, so `link/..` is the folder above the link's
+  target. A link to a file isn't followed.
+- An update keeps a path's spelling up to the last link that the new place lies under, and otherwise
+  writes the direct path. If the text moves too, a relative path gets a new way to that link, as in
+  `../here/1962/warm.icc`.
 - XML and JSON are known by their extension, or else by what's in them.
 - A path is set off by a space, a quote, a bracket, one of `=:;,|*` or any punctuation beyond ASCII.
-  The words or key before that are never part of it: `..` only leaves a folder of the archive, or one
+  The words or key before that are never part of it: `..` only leaves a folder that's there, or one
   whose name is a single plain word.
 - In a setting's quotes or tags, a path that follows a word has to begin with a dot or a slash, and an
   update gives it `./` if it needs it.

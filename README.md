@@ -34,6 +34,8 @@ A *scan* is a picture (TIFF, raw, JPEG, PNG and the like) that isn't a companion
   preview, proof, settings or thumb. They may lie beside it, or in a folder there that's called crops,
   edits, masks, notes, presets, prints, profiles or settings.
 - **By reference:** any text file that names `f12.tif`, and any companion that its companions name.
+  A path may lead through linked folders, inside the archive or outside, and so may a folder on the
+  command line. Links to files aren't followed.
 
 A file whose name fits exactly one scan belongs to that scan, whichever others it mentions. A
 companion that its name or references tie to several frames is *shared*. It follows only the frame

@@ -40,7 +40,7 @@ pub fn Archive.new(top: Str, take entries: List<Entry>) -> Archive {
   claim namesakes_are_owned(result.files)
   claim used_files_are_claimed(result.files)
 
-  var files = Map<Text, File>(), tree = Tree { folders: Set() }
+  var files = Map<Text, File>(), tree = Tree { folders: Set.of<Text>([top]) }
   for entry in take entries {
     if entry.kind is :folder { _ = tree.folders.add(entry.path) }
     if entry.kind is :special | :ignored { _ = tree.unseen.add(entry.path) }

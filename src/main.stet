@@ -5,6 +5,7 @@ import sockets
 import system
 import ./commands
 import ./journal { Unsettled }
+import ./links { DiskFolders, Folders }
 import ./paths
 import ./plan { Request }
 import ./refusal { Refusal }
@@ -70,17 +71,12 @@ fn run(options: Options) -> Text {
   match options.command {
     :list => commands.list(root)
     :check => commands.check(root)
-    :move(scan, folder) => change(scan, :move(locate(folder, options, root)), options, root)
+    :move(scan, folder) => change(scan, :move(locate(folder)), options, root)
     :rename(scan, name) => change(scan, :rename(name), options, root)
     :copy(scan, folder) => {
-      destination = locate(folder, options, root)
+      destination = locate(folder)
       if paths.below(root.top, destination) is none {
-        return commands.export(
-          root,
-          locate_scan(scan, options, root),
-          Root.open(folder.path()),
-          options.dry_run,
-        )
+        return commands.export(root, locate_scan(scan), Root.open(folder.path()), options.dry_run)
       }
 
       change(scan, :duplicate(destination), options, root)
@@ -90,29 +86,25 @@ fn run(options: Options) -> Text {
 }
 
 fn change(scan: cli.File, take action: Action, options: Options, root: Root) -> Text {
-  commands.change(root, Request { scan: locate_scan(scan, options, root), action }, options.dry_run)
+  commands.change(root, Request { scan: locate_scan(scan), action }, options.dry_run)
 }
 
 fn real_path(path: Path) -> Text { paths.resolve("", io.real_path(path)) }
 
 // A link is a stray, and doesn't stand for the frame that it leads to.
-fn locate_scan(scan: cli.File, options: Options, root: Root) -> Text {
+fn locate_scan(scan: cli.File) -> Text {
   if file_details.metadata(scan.path(), follow: false)?.kind is some(:link) {
     fail Refusal("{scan.text()} is a link, not a scan")
   }
 
-  locate(scan, options, root)
+  locate(scan)
 }
 
-// Returns the absolute path of an operand. It may be missing: a folder may be new, and a scan may
+// Returns the real path of an operand. It may be missing: a folder may be new, and a scan may
 // be hidden by a change that's under way or was interrupted.
-fn locate(operand: cli.File, options: Options, root: Root) -> Text {
+fn locate(operand: cli.File) -> Text {
   real_path(operand.path()) catch io.Error { reason: :missing, .. } {
-    // The archive may have been named through a link, and then the operand probably was too.
-    current = real_path(".")
-    as_typed = paths.resolve(current, operand.text())
-    top_as_typed = paths.resolve(current, options.archive?.text() else ".")
-    paths.resolve(root.top, paths.below(top_as_typed, as_typed) else as_typed)
+    links.route(real_path("."), "{operand.text()}/", links.on_disk).end
   }
 }
 
@@ -121,7 +113,7 @@ fn complain(exit_code: u8, message: Str) -> u8 {
 }
 
 fn run_and_report(options: Options) -> u8 {
-  output = run(options) catch e {
+  output = with Folders = DiskFolders() { run(options) } catch e {
     return match e {
       Refusal(refusal) => complain(1, refusal.message)
       io.Error(error) => complain(1, "{error}")

@@ -595,6 +595,49 @@ test "a new folder may be spelled through a link" with scenarios {
   })
 }
 
+test "a path keeps its spelling up to the last link that its file is still under" with scenarios {
+  (file_name, before, after) = each(
+    ("n.ini", "/home/Léa//Pictures/./in/a.tif", "/home/Léa//Pictures/M & D/a.tif"),
+    ("n.ini", "/home/Léa/Pictures/best/a.tif", "/home/Léa/Pictures/M & D/a.tif"),
+    ("n.ini", "/here/best/a.tif", "/here/M & D/a.tif"),
+    ("n.ini", "./best/a.tif", "./M & D/a.tif"),
+    ("n.ini", "best/../in/a.tif", "M & D/a.tif"),
+    (
+      "n.md",
+      "[x](/home/L%c3%a9a/Pictures/in/a.tif)",
+      "[x](/home/L%c3%a9a/Pictures/M%20%26%20D/a.tif)",
+    ),
+    (
+      "n.xmp",
+      "/home/L&#233;a/Pictures&#47;in/a.tif",
+      "/home/L&#233;a/Pictures&#47;M &amp; D/a.tif",
+    ),
+    (
+      "n.json",
+      `"..\/home\/L\u00e9a\/Pictures\/in\/a.tif"`,
+      `"..\/home\/L\u00e9a\/Pictures\/M & D/a.tif"`,
+    ),
+  )
+  with_files([("in/a.tif", ""), ("b.tif", ""), (file_name, "{before}\nb.tif")], () => {
+    make_link("/home/Léa/Pictures", "/here")
+    make_link("best", "in")
+    expect run_command("move in/a.tif 'M & D'").exit_code == 0
+    expect read_file(file_name) == "{after}\nb.tif"
+  })
+}
+
+test "a link to a file isn't followed, and a lookup that fails is no error" with scenarios {
+  path = each("/home/best.icc", "/home/loop/warm.icc", "/home/gone/warm.icc", "/home/shut/warm.icc")
+  with_files([("a.tif", ""), ("a.pp3", "Profile={path}"), ("warm.icc", "")], () => {
+    make_link("/home/best.icc", "/here/warm.icc")
+    make_link("/home/loop", "loop")
+    make_link("/home/gone", "/nowhere")
+    make_link("/home/shut", "/here")
+    main_host().edit_disk(disk => disk.denied = ["/home/shut"])
+    expect_output("check", ["stray warm.icc"])
+  })
+}
+
 // The ways from one folder to another, other than `..`. The archive is /here.
 table Way  | from: Str         | word: Str  | to: Str           | link_target: Str? {
   archive  | ""                | "here"     | "/here"           | none

@@ -39,27 +39,6 @@ pub fn resolve(folder: Str, path: Str) -> Text {
   reached
 }
 
-// Returns the folders that `path` goes into, from `folder`, only to leave them again by `..`.
-pub fn detours(folder: Str, path: Str) -> List<Text> {
-  if not path.contains("/..") { return [] }  // This is asked of every place where a path may start.
-
-  var left = List<Text>(), depth = 0, at = 0
-  for part in path.split('/') {
-    match part {
-      "" | "." => {}
-      ".." => if depth > 0 {
-        left.push(resolve(folder, path[..at]))
-        depth -= 1
-      }
-      else => depth += 1
-    }
-
-    at += part.size + 1
-  }
-
-  left
-}
-
 // Returns the shortest path that leads from `folder` to `path`.
 pub fn relative(folder: Str, path: Str) -> Text {
   require path.is_empty() or path.starts_with("/")
@@ -75,7 +54,6 @@ pub fn relative(folder: Str, path: Str) -> Text {
 expect resolve("/a/b", "../c/./d.tif") == "/a/c/d.tif"
 expect resolve("/a/b", "///c.tif") == "/c.tif"
 expect resolve("/a", "../../c.tif") == "/c.tif"
-expect detours("/a/b", "../c/./d/../../../e/f.tif") == ["/a/c/d", "/a/c"]
 expect folders_above("a/b/c.tif") == ["a", "a/b"]
 expect below("/a", "/ab/c") is none
 expect relative("/a/b", "/a/bc/d.tif") == "../bc/d.tif"

@@ -1,4 +1,4 @@
-// Turns a command into the change that carries it out, without touching the disk.
+// Turns a command into the change that carries it out, without changing the disk.
 import ./families { Archive, File }
 import ./journal { Change, Step }
 import ./names

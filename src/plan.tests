@@ -4,6 +4,7 @@
 import csv
 import system { FileTime }
 import ./drawn_texts { Coding, Format, Style, Wording }
+import ./links { Folders, Found }
 import ./report
 import ./survey { Entry, Stamp }
 import ./references { Document, Syntax }
@@ -85,6 +86,19 @@ const linked_folder = "/p/old box/link"
 
 // The links that the survey sees.
 const listed_links: List<Text> = [linked_folder, Shortcut.inside.path]
+
+type DrawnFolders {}
+
+DrawnFolders is Folders {
+  fn look_up(self, path: Str) -> Found {
+    if path == hidden_folder { return :folder }
+    if path == linked_folder { return :link("/elsewhere") }
+    link = Shortcut.all.first_where(link => link.path == path) else return :nothing
+    :link(link.folder.path)
+  }
+}
+
+with Folders = DrawnFolders {}
 
 fn shelf_of(scans: [(Folder, Title)], sketches: [Sketch]) -> Shelf {
   var texts = Map<Text, Text>(), codings = Map<Text, Coding>()

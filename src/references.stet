@@ -7,6 +7,7 @@ import json
 import system
 import unicode
 import ./encoding { Encoding }
+import ./links { Folders, Found, Route }
 import ./names
 import ./paths
 
@@ -56,11 +57,22 @@ fn Tree.hides(self, path: Str) -> Bool {
   false
 }
 
+// The survey has seen all that's in its own folders, so only other paths are looked up.
+fn Tree.look_up(self, path: Str) -> Found {
+  if @folders.has(path) { return :folder }
+  if @folders.has(paths.folder_of(path)) and not @unseen.has(path) { return :nothing }
+  Folders.look_up(path)
+}
+
+fn Tree.route(self, base: Str, path: Str) -> Route {
+  links.route(base, path, folder => @look_up(folder))
+}
+
 pub type Anchor = folder | home | absolute
 
 // The document's bytes from `start` to `end` are `path`, once their escapes are read. That leads
-// from `anchor` to the absolute path `target`. If no file is known there, nothing shows where the
-// path really ends, and it may run on into the words after it.
+// from `anchor`, through any linked folders, to the absolute path `target`. If no file is known
+// there, nothing shows where the path really ends, and it may run on into the words after it.
 pub data Reference {
   start: Size,
   end: Size,
@@ -68,6 +80,7 @@ pub data Reference {
   target: Text,
   anchor: Anchor,
   is_url: Bool,
+  passes_link: Bool,
   is_known: Bool = false,
 }
 
@@ -117,8 +130,9 @@ spec fn Document.is_one_path(self, reference: Reference) -> Bool {
   }
 }
 
-// A relative path counts even if no file is known there, if it begins with ../ or leads where the
-// survey didn't go. It begins at the nearest such place, since one before that begins another path.
+// A relative path counts even if no file is known there, if it begins with ../, passes a link or
+// leads where the survey didn't go. It begins at the nearest such place, since one before that
+// begins another path.
 fn Document.longest_reference(
   self,
   end: Size,
@@ -156,8 +170,10 @@ fn Document.longest_reference(
 fn Document.unknown_reading(self, start: Size, readings: [Reference], tree: Tree) -> Reference? {
   claim if result is some(reading) { readings.has(reading) }
 
-  hidden =
-    readings.filter(reading => reading.anchor is not :absolute and tree.hides(reading.target))
+  hidden = readings.filter(reading => {
+    reading.anchor is not :absolute and (reading.passes_link or tree.hides(reading.target))
+  })
+
   if hidden.is_empty() and not @climbs(start) { return none }
 
   fitting = if hidden.is_empty() { readings } else { hidden[..] }
@@ -248,32 +264,34 @@ fn Document.readings(self, start: Size, end: Size, place: Place, tree: Tree) -> 
   var spellings = List<(Text, Bool)>()
   is_file_url = @is_file_url(start)
   if not is_file_url { spellings.push((written, false)) }
-  if (is_file_url or written.has('%')) and written.bytes.percent_decode() is some(decoded) {
-    spellings.push((system.decode_file_name(decoded), true))
+  if (is_file_url or written.has('%')) and from_url(written) is some(decoded) {
+    spellings.push((decoded, true))
   }
 
   var readings = List<Reference>()
   for (path, is_url) in spellings {
     anchors: List<Anchor> = if path.starts_with("/") { [:absolute] } else { [:folder, :home] }
     for anchor in anchors {
-      base = place.base(anchor)
-      if not paths.detours(base, path).all(folder => may_be_folder(folder, tree)) { continue }
-      target = paths.resolve(base, path)
-      readings.push(Reference { start, end, path, target, anchor, is_url })
+      way = tree.route(place.base(anchor), path)
+      if not way.detours.all(folder => may_be_folder(folder, tree)) { continue }
+      passes_link = not way.links.is_empty()
+      readings.push(Reference { start, end, path, target: way.end, anchor, is_url, passes_link })
     }
   }
 
   readings
 }
 
+fn from_url(url: Str) -> Text? { system.decode_file_name(try url.bytes.percent_decode()) }
+
 const word_characters =
   ascii_set_where(c => c is 'a'..='z' | 'A'..='Z' | '0'..='9' | '.' | '_' | '-')
 
-// In "see ../../a.tif", "see .." is no folder for the second `..` to leave. Not every folder is
-// surveyed, so a name that's one plain word is trusted too.
+// In "see ../../a.tif", "see .." is no folder for the second `..` to leave. A folder may be on a
+// disk that isn't there, so a name that's one plain word is trusted too.
 fn may_be_folder(path: Str, tree: Tree) -> Bool {
   name = paths.name_of(path)
-  tree.folders.has(path)
+  tree.look_up(path) is :folder
     or (name.bytes.all(c => word_characters.has(c)) and not name.ends_with("."))
 }
 
@@ -302,25 +320,51 @@ pub fn Document.spelling(
   previous_end: Size,
   old_place: Place,
   place: Place,
+  tree: Tree,
   target: Str,
 ) -> List<u8>? {
   (old_base, base) = (old_place.base(reference.anchor), place.base(reference.anchor))
-  has_same_detours = paths.detours(base, reference.path) == paths.detours(old_base, reference.path)
+  (old_way, way) = (tree.route(old_base, reference.path), tree.route(base, reference.path))
   written = @bytes[reference.start..reference.end]
-  if paths.resolve(base, reference.path) == target and has_same_detours { return copy written }
+  if way.end == target and way.detours == old_way.detours { return copy written }
 
-  var path: Text = if reference.anchor is :absolute { target } else { paths.relative(base, target) }
-  var kept: [u8] = []
+  // The new path is `head`, then some bytes of the old one, then `tail`.
+  var head: Text = if reference.anchor is :absolute { target } else { paths.relative(base, target) }
+  var kept: [u8] = [], tail = List<u8>()
   if not reference.is_known {
-    (path, kept) = @syntax.with_new_start(written, old_base, base)
+    (head, kept) = @syntax.with_new_start(written, old_base, base)
+  } else if @last_link_above(reference, old_way, target) is some((to_link, rest)) {
+    tail = try @escaped(rest, reference)
+    if base == old_base { return concat([to_link, tail]) }
+    (head, kept) = @syntax.with_new_start(to_link, old_base, base)
   }
 
   needs_dot = reference.path.starts_with("./")
     or @ends_longer_name(reference.start, reference.end, previous_end)
-  if needs_dot and not path.starts_with("../") and not path.starts_with("/") {
-    path.insert(0, "./")
+  if needs_dot and not head.starts_with("../") and not head.starts_with("/") {
+    head.insert(0, "./")
   }
 
+  concat([try @escaped(head, reference), kept, tail])
+}
+
+// Finds the last link in a reference that `target` lies under. Returns the reference's bytes as far
+// as that link's slash, and the way from there to `target`.
+fn Document.last_link_above(self, reference: Reference, way: Route, target: Str) -> ([u8], Text)? {
+  link = try way.links.last_where(link => target.starts_with("{link.folder}/"))
+  for end in reverse reference.start..reference.end {
+    to_link = @bytes[reference.start..end]
+    unescaped = @syntax.unescape(system.decode_file_name(to_link)) else continue
+    path = if reference.is_url { from_url(unescaped) else continue } else { unescaped }
+    if path == reference.path[..link.size] { return (to_link, paths.relative(link.folder, target)) }
+  }
+
+  none
+}
+
+// Returns a path, or a part of one, as it's written in the place of `reference`.
+fn Document.escaped(self, part: Str, reference: Reference) -> List<u8>? {
+  var path: Text = part
   if reference.is_url or @is_markdown_link(reference.start) {
     path = path.split('/').map(name => system.raw_name_bytes(name).percent_encode()).join("/")
   }
@@ -329,7 +373,7 @@ pub fn Document.spelling(
 
   var escaped = @syntax.escape(path)
   if escaped != path and @is_in_cdata(reference.start) { escaped = path }
-  concat([system.raw_name_bytes(escaped), kept])
+  system.raw_name_bytes(escaped)
 }
 
 // XML and JSON have escapes for whatever a path holds, and prose needs none.

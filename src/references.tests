@@ -11,6 +11,14 @@ const existing: List<Text> = [
 
 const tree = Tree { folders: Set.of<Text>(["/p/presets", "/p/roll", "/p/roll/old box"]) }
 
+type NoFolders {}
+
+NoFolders is Folders {
+  fn look_up(self, _path: Str) -> Found { :nothing }
+}
+
+with Folders = NoFolders {}
+
 const in_roll = Place { folder: "/p/roll", home: "/p/roll" }
 
 fn targets(file_name: Str, text: Str, place: Place = in_roll) -> List<Text> {

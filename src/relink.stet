@@ -25,7 +25,7 @@ pub fn updated_text(
     target = new_paths.get(reference.target) else reference.target
     bytes.extend(document.bytes[copied_to..reference.start])
     intended[bytes.size] = target
-    spelling = document.spelling(reference, copied_to, old_place, place, target)
+    spelling = document.spelling(reference, copied_to, old_place, place, tree, target)
       else fail unwritable(file, target)
     bytes.extend(spelling)
     spec spellings = spellings + [spelling]

@@ -38,6 +38,19 @@ rm best.tif
 (cd .. && "$PROGRAM" -a shortcut move shortcut/in/gran.tif shortcut/1962/june > /dev/null)
 same "$(ls 1962/june)" "$(printf 'gran.pp3\ngran.tif')"
 
+# A path may lead through links outside the archive and inside it, but not through a pipe or a loop.
+ln -s . here
+ln -s loop ../loop
+mkfifo ../pipe
+touch f1.tif f2.tif warm.icc
+outside=$(dirname "$PWD")
+printf 'A=%s\nB=%s\nC=%s\n' "$outside/shortcut/here/warm.icc" "$outside/loop/a.icc" "$outside/pipe/a.icc" > f1.pp3
+echo 'Profile=warm.icc' > f2.pp3
+"$PROGRAM" discard f2.tif 2>&1 | grep -qx 'warm.icc stays (shared)'
+same "$("$PROGRAM" move f1.tif ../shortcut/here/1961 2>&1 > /dev/null)" ''
+same "$(head -n 1 1961/f1.pp3)" "A=$outside/shortcut/here/1961/warm.icc"
+rm -r here 1961 .discarded
+
 # A name needn't be UTF-8.
 latin=$(printf 'm\351m\351')
 "$PROGRAM" rename 1962/june/gran.tif "$latin" > /dev/null
