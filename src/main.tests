@@ -263,6 +263,9 @@ fn with_texts(texts: [(Text, Text)], scene: fn()) {
 
 fn with_roll(scene: fn()) { with_texts(roll, scene) }
 
+// Ten scans, f0.tif to f9.tif.
+fn ten_scans() -> List<(Text, Text)> { List.filled_by(10, n => ("f{n}.tif", "scan")) }
+
 fn make_link(at: Str, target: Str) {
   main_host()
     .run_function(
@@ -385,6 +388,50 @@ test "settings that name a flat-field picture follow their own frame" with scena
       "f1.xmp -> Gran.xmp",
     ]),
   )
+}
+
+test "settings that name two scans protect another frame's mask" with scenarios {
+  with_files(
+    [
+      ("f1.nef", "scan"),
+      ("f2.nef", "scan"),
+      ("flat.nef", "scan"),
+      ("f2_mask.png", "mask"),
+      ("f1_01.nef.xmp", "<x from=\"f1.nef\" flat=\"flat.nef\" mask=\"f2_mask.png\"/>\n"),
+    ],
+    () => expect_output("discard f2.nef", [
+      "f2.nef -> .discarded/f2.nef",
+      "f2_mask.png stays (shared)",
+    ]),
+  )
+}
+
+fn checksums(listed: [Text]) -> Text { listed.map(path => "0a1b  {path}\n").join("") }
+
+test "a checksum list hides no stray and holds no mask back, and it's kept up" with scenarios {
+  listed = ten_scans() + [
+    ("f1.xmp", "<x mask=\"masks/sky.png\"/>\n"),
+    ("masks/sky.png", "mask"),
+    ("lost.xmp", "<x/>\n"),
+  ]
+  with_texts(listed + [("SHA256SUMS", checksums(listed.map(file => copy file.0)))], () => {
+    expect_output("check", ["stray lost.xmp"])
+    expect_output("move f1.tif 1962", [
+      "f1.tif -> 1962/f1.tif",
+      "f1.xmp -> 1962/f1.xmp",
+      "masks/sky.png -> 1962/masks/sky.png",
+      "SHA256SUMS stays (shared)",
+      "updated references in SHA256SUMS",
+    ])
+    expect read_file("SHA256SUMS") == checksums([
+      "f0.tif", "1962/f1.tif", "f2.tif", "f3.tif", "f4.tif", "f5.tif", "f6.tif", "f7.tif",
+      "f8.tif", "f9.tif", "1962/f1.xmp", "1962/masks/sky.png", "lost.xmp",
+    ])
+
+    // It's still a catalog with some of its ten in the bin.
+    expect run_command("discard f2.tif").exit_code == 0
+    expect_output("check", ["stray lost.xmp"])
+  })
 }
 
 test "a note that mentions another frame is doubtful only if its name fits two scans"
