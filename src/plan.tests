@@ -336,15 +336,11 @@ fn expect_true_standings(shelf: Shelf, archive: Archive) {
       _ = doubtful.add(path)
     } else if not (fitting + mentioned).is_empty() {
       _ = certain.add(path)
-      if fitting.size != 1 and mentioned.size > 1 { _ = catalogs.add(path) }
+      if fitting.is_empty() and mentioned.size >= 10 { _ = catalogs.add(path) }
     }
   }
 
-  has_frame = certain.union(doubtful)
-  links = mentions.filter(((path, target)) => {
-    companions.has(target) and not (catalogs.has(path) and has_frame.has(target))
-  })
-
+  links = mentions.filter(((path, target)) => companions.has(target) and not catalogs.has(path))
   var count = -1
   while claims.size + certain.size > count {
     count = claims.size + certain.size
@@ -497,6 +493,34 @@ test "any commands keep the rules" (
     expect_one_suffix(archive, shelf, request, change)
     expect_true_report(archive, request, change)
     shelf = applied(shelf, change)
+  }
+}
+
+// The list names each of its scans twice, and some of them are in the bin.
+test "a list passes its claims on, but listing files in a catalog never changes whose they are" (
+  scans: [(Folder, Title); 4],
+  sketches: [Sketch; 8],
+  list: (Folder, Title),
+  picks: [u8; 6],
+) {
+  var shelf = shelf_of(scans, sketches)
+  drawn = shelf.keys().filter(path => not unseen_profiles.has(path))
+  count = each(2, 9, 10)
+  frames =
+    List.filled_by(count, n => "/p/{if n % 3 == 0 { ".discarded" } else { "roll" }}/f{n}.tif")
+  for frame in frames { shelf[frame] = [] }
+  unlisted = archive_of(shelf)
+
+  path = "{list.0.path}/{list.1.text}.sums"
+  listed = frames + frames + picks.map(pick => copy drawn[Int(pick) % drawn.size])
+  shelf[path] = "#list\n{listed.join("\n")}".bytes
+  archive = archive_of(shelf)
+  expect_true_standings(shelf, archive)
+
+  is_named =
+    drawn.any(other => is_scan(drawn, other) and home_and_title(other) == home_and_title(path))
+  if count == 10 and not is_named {
+    for other, file in unlisted.files { expect archive.file(other).standing == file.standing }
   }
 }
 

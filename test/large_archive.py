@@ -1,12 +1,12 @@
 #!/usr/bin/env python3
-"""Runs each command on a lifetime's negatives: 10,800 frames, all named in one catalog."""
+"""Runs each command on a lifetime's negatives: 10,800 frames, with 2,100 masks, all named in two catalogs."""
 import json
 import os
 import subprocess
 import time
 from pathlib import Path
 
-ROLLS, FRAMES = 300, 36
+ROLLS, FRAMES, MASKS = 300, 36, 7
 CURVE = '<step value="0.5" module="tone.curve"/>\n' * 100
 
 
@@ -21,18 +21,25 @@ os.makedirs("photos/presets")
 os.mkdir("stick")
 os.chdir("photos")
 Path("presets/film.icc").write_bytes(b"\0")
-catalog = []
+catalog, masks = [], []
 for roll in range(ROLLS):
     os.makedirs(f"roll{roll}/prints")
+    os.makedirs(f"roll{roll}/masks")
     for frame in range(FRAMES):
         scan, crop = f"roll{roll}/f{frame}.tif", f"roll{roll}/prints/f{frame}_crop.jpg"
         Path(scan).touch()
         Path(crop).touch()
-        Path(f"{scan}.xmp").write_text(f'<x from="f{frame}.tif" icc="../presets/film.icc">{CURVE}</x>')
+        uses = 'icc="../presets/film.icc"'
+        if frame < MASKS:
+            uses += f' mask="masks/sky{frame}.png"'
+            masks.append(f"roll{roll}/masks/sky{frame}.png")
+            Path(masks[-1]).touch()
+        Path(f"{scan}.xmp").write_text(f'<x from="f{frame}.tif" {uses}>{CURVE}</x>')
         catalog += [scan, crop]
 Path("catalog.json").write_text(json.dumps(catalog))
+Path("SHA256SUMS").write_text("".join(f"{'0a1b' * 16}  {path}\n" for path in catalog + masks))
 
-assert len(run("list")) == ROLLS * FRAMES * 5
+assert len(run("list")) == ROLLS * FRAMES * 6 + len(masks)
 assert "roll1/f1.tif -> roll2/f1-2.tif" in run("move", "roll1/f1.tif", "roll2")
 run("rename", "roll3/f3.tif", "gran")
 run("copy", "roll4/f4.tif", "best")
@@ -40,3 +47,4 @@ run("copy", "roll5/f5.tif", "../stick")
 run("discard", "roll6/f6.tif")
 assert run("check") == []
 assert all(os.path.exists(path) for path in json.loads(Path("catalog.json").read_text()))
+assert all(os.path.exists(line[66:]) for line in Path("SHA256SUMS").read_text().splitlines())
