@@ -2,12 +2,6 @@
 
 ## Open questions about the spec
 
-- **What makes a text a catalog?** Here it's naming two scans and being named after neither. That
-  takes in settings such as `f1_01.nef.xmp` that also name a flat field, so `f2_mask.png` is discarded
-  with `f2` though those use it, and their path then leads into the bin. The other way round, a real
-  catalog shares each stray or `masks/sky.png` that it names among all its frames. So the mask stays
-  behind, `check` shows no stray, and a checksum list of 10,800 frames and 2,000 masks costs every
-  command 2.5 GB. A rule by name, such as "a catalog is called `catalog.*`", would end both.
 - **Is a bare name after a word, in a setting's quotes or tags, a reference?** Here it isn't, since
   `"copy of a.tif"` may name a file of its own. So `<note>like a.tif</note>` isn't updated, though
   `<note>like ../a.tif</note>` and the same words in a `.txt` are. Outside quotes and tags, or after a
@@ -34,6 +28,7 @@
    file as before, or to its copy.
 7. A file whose name fits exactly one scan follows that scan when it's filed or renamed, and is never
    discarded while that scan remains.
+8. Listing files in a catalog never changes whose they are.
 
 ## Other rules
 
@@ -65,8 +60,7 @@
 - A new path is escaped as XML or JSON needs, and as a URL after `file://` or in a Markdown link such as
   `[text](path)`. Anywhere else it's written as it is. So a CSV can't hold one with its separator in an
   unquoted cell, and a setting can't hold an apostrophe in single quotes or a backslash in double ones.
-- A catalog of several frames doesn't make the companions that it names shared, if their own name or
-  text ties them to a frame.
+- A text whose name fits two scans isn't a catalog, however many it names.
 - References are updated in doubtful files and strays too, though those files stay where they are.
 - A name is also taken if a file there has the same title, or if a text already refers to that name.
 - A rename changes only the members that carry the scan's title. A suffix goes to every member.

@@ -43,6 +43,10 @@ that it's named after, or its last frame, and isn't discarded while any of them 
 *doubtful* if its name fits two scans, as with `f12.tif` and `f12.dng`, and it refers to neither.
 With no scan, it's a *stray*. [NOTES.md](NOTES.md) has the finer points.
 
+A *catalog* is a text that names ten or more different scans, counting discarded ones, and is named
+after none, such as a checksum list. Those scans share it, and its references are kept up, but it
+gives them no claim on the other files that it names. A shorter list does, like any other text.
+
 **A doubt isn't remembered.** Once one of two scans with the same title has left, a doubtful file
 that stayed goes with the other, even to the bin. So when a command says `stays (doubtful)`, settle
 it before you move or discard the other scan.
@@ -53,7 +57,7 @@ Proved, about whose companion a file is:
 
 - Each scan that a companion refers to has a claim on it. A companion with the title of just one scan
   in its folder belongs to that scan. Whoever claims a companion also claims those that it refers to,
-  unless it's a catalog of several scans. Passing claims on drops no claimant and lifts no doubt.
+  unless it names ten scans or more and isn't named after just one. Passing claims on drops no claimant and lifts no doubt.
 - Given the scans that a file is named after and those that it mentions, it starts out doubtful in
   just the case above.
 

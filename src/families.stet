@@ -167,10 +167,10 @@ spec fn used_files_are_claimed(files: Map<Text, File>) -> Bool {
   }
 }
 
-// A catalog names several scans, and is named after none of them.
+// A catalog names ten or more scans, and is named after none of them.
 spec fn passes_claims_on(files: Map<Text, File>, file: File, standing: Standing) -> Bool {
   file.is_companion()
-    and not (standing is :owned(_, none) and names_two_scans(files, file.references))
+    and not (standing is :owned(_, none) and names_ten_scans(files, file.references))
 }
 
 spec fn is_companion(files: Map<Text, File>, path: Text) -> Bool {
@@ -191,13 +191,13 @@ spec fn is_named_after(standing: Standing, scan: Text) -> Bool {
   standing is :owned(owners, named_after) and owners.has(scan) and named_after == scan
 }
 
-spec fn names_two_scans(files: Map<Text, File>, found: [Reference]) -> Bool {
-  any first in found {
-    any second in found {
-      first.target != second.target
-        and is_scan(files, first.target)
-        and is_scan(files, second.target)
-    }
+spec fn names_ten_scans(files: Map<Text, File>, found: [Reference]) -> Bool {
+  any scans: List<Text> { scans.size >= 10 and names_scans(files, found, scans) }
+}
+
+spec fn names_scans(files: Map<Text, File>, found: [Reference], scans: [Text]) -> Bool {
+  scans.all_distinct(scan => scan) and every scan in scans {
+    is_scan(files, scan) and any reference in found { reference.target == scan }
   }
 }
 

@@ -82,12 +82,13 @@ test "references tie files to frames, and may share them" with scenarios {
     () => expect_output("list", [
       "a.tif",
       "  a.pp3",
-      "  a_print.jpg",
+      "  a_print.jpg (shared)",
       "  masks/sky.png",
       "  presets/film.icc (shared)",
       "  presets/warm.pp3 (shared)",
       "  roll.txt (shared)",
       "b.tif",
+      "  a_print.jpg (shared)",
       "  b.pp3",
       "  evening.nlp",
       "  presets/film.icc (shared)",
@@ -123,8 +124,9 @@ test "a reference can settle a doubt, or pass one on" with scenarios {
 }
 
 test "a catalog doesn't make its frames claim a doubtful file that it names" with scenarios {
-  with_files(
-    [("a.tif", ""), ("a.dng", ""), ("a.xmp", ""), ("b.tif", ""), ("roll.txt", "a.tif b.tif a.xmp")],
+  listed = ten_scans() + [("a.tif", ""), ("a.dng", ""), ("a.xmp", "")]
+  with_texts(
+    listed + [("roll.txt", listed.map(file => copy file.0).join(" "))],
     () => expect_output("check", ["doubtful a.xmp: a.dng or a.tif"]),
   )
 }
@@ -432,6 +434,14 @@ test "a checksum list hides no stray and holds no mask back, and it's kept up" w
     expect run_command("discard f2.tif").exit_code == 0
     expect_output("check", ["stray lost.xmp"])
   })
+}
+
+test "a note that fits two scans isn't a catalog, however many it names" with scenarios {
+  listed = ten_scans() + [("f1.dng", "scan"), ("f2_mask.png", "mask")]
+  with_texts(
+    listed + [("f1.txt", checksums(listed.map(file => copy file.0)))],
+    () => expect run_command("discard f2.tif").stdout.contains("f2_mask.png stays (shared)"),
+  )
 }
 
 test "a note that mentions another frame is doubtful only if its name fits two scans"

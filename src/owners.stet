@@ -28,7 +28,7 @@ fn mark_companions(edit files: Map<Text, File>, scans: Map<Key, List<Text>>) {
   }
 
   prove every _, file in files {
-    if names_two_scans(old files, file.references) { names_two_scans(files, file.references) }
+    if names_ten_scans(old files, file.references) { names_ten_scans(files, file.references) }
   }
 
   prove every path, file in files {
@@ -99,7 +99,7 @@ fn standings_of(files: Map<Text, File>, scans: Map<Key, List<Text>>) -> Map<Text
   }
 
   var standings = judged(files, scans)
-  used = uses_by_path(files, standings)
+  used = uses_by_path(files, scans, standings)
   pass_on_claims(edit standings, used)
 
   prove every path, file in files {
@@ -129,9 +129,7 @@ fn judged(files: Map<Text, File>, scans: Map<Key, List<Text>>) -> Map<Text, Stan
     if not file.is_companion() { continue }
     mentioned = file.mentioned_scans(files)
     standing = judge(file.namesakes(scans), mentioned)
-    prove if mentioned.size > 1 {
-      mentioned[0] != mentioned[1] and names_two_scans(files, file.references)
-    }
+    prove names_scans(files, file.references, mentioned)
 
     standings[path] = standing
   }
@@ -149,8 +147,8 @@ spec fn is_judged(
     if is_scan(files, reference.target) { standing.claimants().has(reference.target) }
   })
     and (if scans.get(file.key()) is some([scan]) { is_named_after(standing, scan) })
-    and (if standing is :owned(owners, none) and owners.size > 1 {
-      names_two_scans(files, file.references)
+    and (if standing is :owned(owners, none) and owners.size >= 10 {
+      names_ten_scans(files, file.references)
     })
 }
 

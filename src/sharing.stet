@@ -1,12 +1,18 @@
 // Passes a frame's claims on to the files that its companions use.
 part of families
 
-// Returns the companions that each companion uses, as settings use a preset or a mask. A catalog of
-// several frames doesn't use the files that have a frame already, or all would share everything.
-fn uses_by_path(files: Map<Text, File>, standings: Map<Text, Standing>) -> Map<Text, List<Text>> {
+const min_catalog_scans = 10
+
+// Returns the companions that each companion uses, as settings use a preset or a mask. A catalog
+// only lists files, and uses none.
+fn uses_by_path(
+  files: Map<Text, File>,
+  scans: Map<Key, List<Text>>,
+  standings: Map<Text, Standing>,
+) -> Map<Text, List<Text>> {
   claim every path, standing in standings {
     if files.get(path) is some(file)
-        and not (standing is :owned(owners, none) and owners.size > 1) {
+        and not (standing is :owned(owners, none) and owners.size >= 10) {
       every reference in file.references {
         if standings.has(reference.target) { lists(result, path, reference.target) }
       }
@@ -17,22 +23,28 @@ fn uses_by_path(files: Map<Text, File>, standings: Map<Text, Standing>) -> Map<T
   for path, standing in standings {
     spec before = used
     file = files.get(path) else panic("a standing has no file")
-    is_catalog = standing is :owned(owners, none) and owners.size > 1
+    if file.is_catalog(standing, scans) { continue }
     for at, reference in file.references {
       invariant every done: Text, other: Text {
         if lists(before, done, other) { lists(used, done, other) }
       }
 
       invariant every earlier in file.references[..at] {
-        if not is_catalog and standings.has(earlier.target) { lists(used, path, earlier.target) }
+        if standings.has(earlier.target) { lists(used, path, earlier.target) }
       }
 
-      target = standings.get(reference.target) else continue
-      if target is :stray or not is_catalog { used.get_or_insert(path, []).push(reference.target) }
+      if standings.has(reference.target) { used.get_or_insert(path, []).push(reference.target) }
     }
   }
 
   used
+}
+
+// `standing` is what the file's own name and text say of it. A note that mentions both scans of its
+// title has no `named_after`, but it isn't a catalog.
+fn File.is_catalog(self, standing: Standing, scans: Map<Key, List<Text>>) -> Bool {
+  :owned(mentioned, none) = standing else return false
+  mentioned.size >= min_catalog_scans and @namesakes(scans).is_empty()
 }
 
 spec fn keeps_claims(was: Standing, now: Standing) -> Bool {
