@@ -375,6 +375,52 @@ test "a frame's note is discarded with the last of its frame and those that it m
   })
 }
 
+const note_on_discarded_f3: List<(Text, Text)> = [
+  (".discarded/f3.tif", "scan"),
+  ("f3.txt", "Sharper than f4.tif.\n"),
+  ("f4.tif", "scan"),
+]
+
+test "a frame comes back from the bin to the note that stayed" with scenarios {
+  with_texts(note_on_discarded_f3, () => {
+    expect_output("move .discarded/f3.tif .", [
+      ".discarded/f3.tif -> f3.tif",
+      "f3.txt stays (shared)",
+    ])
+    expect_output("discard f4.tif", [
+      "f4.tif -> .discarded/f4.tif",
+      "f3.txt stays (shared)",
+      "updated references in f3.txt",
+    ])
+    expect read_file("f3.txt") == "Sharper than .discarded/f4.tif.\n"
+  })
+}
+
+test "settings that stayed follow their frame out of the bin" with scenarios {
+  with_texts(
+    [
+      (".discarded/in/f2.nef", "scan"),
+      ("flat.nef", "scan"),
+      ("in/f2.nef.pp3", "FlatFieldFile=../flat.nef\n"),
+    ],
+    () => {
+      expect_output("move .discarded/in/f2.nef 1962/june", [
+        ".discarded/in/f2.nef -> 1962/june/f2.nef",
+        "in/f2.nef.pp3 -> 1962/june/f2.nef.pp3",
+        "updated references in 1962/june/f2.nef.pp3",
+      ])
+      expect read_file("1962/june/f2.nef.pp3") == "FlatFieldFile=../../flat.nef\n"
+    },
+  )
+}
+
+test "a note joins its own frame in the bin when its last frame is discarded" with scenarios {
+  with_texts(note_on_discarded_f3, () => {
+    expect_output("discard f4.tif", ["f4.tif -> .discarded/f4.tif", "f3.txt -> .discarded/f3.txt"])
+    expect read_file(".discarded/f3.txt") == "Sharper than f4.tif.\n"
+  })
+}
+
 test "settings that name a flat-field picture follow their own frame" with scenarios {
   with_files(
     [
