@@ -320,17 +320,15 @@ fn expect_true_standings(shelf: Shelf, archive: Archive) {
   scans = files.filter(path => is_scan(files, path))
   companions = files.filter(path => not scans.has(path))
   var claims = Set<(Text, Text)>(), certain = Set<Text>(), doubtful = Set<Text>()
-  var catalogs = Set<Text>(), mentions = List<(Text, Text)>()
+  var catalogs = Set<Text>(), mentions = List<(Text, Text)>(), namesakes = Map<Text, Text>()
   for path in companions {
     targets = targets_of(shelf, path)
     for target in targets { mentions.push((path, target)) }
     mentioned = scans.filter(scan => targets.has(scan))
-    var fitting = scans.filter(scan => home_and_title(scan) == home_and_title(path))
-    if fitting.any(scan => path.starts_with("{scan}.")) {
-      fitting.retain(scan => path.starts_with("{scan}."))
-    }
-
+    var fitting = scans_fitting(scans, path)
+    if fitting.is_empty() and scans_fitting(scans, in_bin(path)) is [scan] { fitting = [scan] }
     if fitting.any(scan => mentioned.has(scan)) { fitting.retain(scan => mentioned.has(scan)) }
+    if fitting is [scan] { namesakes[path] = scan }
     for scan in fitting + mentioned { _ = claims.add((scan, path)) }
     if fitting.size > 1 and not mentioned.has(fitting[0]) {
       _ = doubtful.add(path)
@@ -357,11 +355,31 @@ fn expect_true_standings(shelf: Shelf, archive: Archive) {
     claimants = scans.filter(scan => claims.has((scan, path))).sorted()
     match file.standing {
       :scan => expect scans.has(path)
-      :owned(owners, _) => expect certain.has(path) and owners == claimants
+      :owned(owners, named_after) =>
+        expect certain.has(path) and owners == claimants and named_after == namesakes.get(path)
       :doubtful(found) => expect not certain.has(path) and found == claimants and found.size > 1
       :stray => expect companions.has(path) and claimants.is_empty()
     }
   }
+}
+
+fn scans_fitting(scans: [Text], path: Str) -> List<Text> {
+  same_title = scans.filter(scan => home_and_title(scan) == home_and_title(path))
+  spelled = same_title.filter(scan => path.starts_with("{scan}."))
+  if spelled.is_empty() { same_title } else { spelled }
+}
+
+fn in_bin(path: Str) -> Text { "/p/.discarded{path.trim_prefix("/p")}" }
+
+// The discarded frame that a file is, or is named after.
+fn discarded_frame(archive: Archive, path: Str) -> Text? {
+  frame: Text = match (try archive.files.get(path)).standing {
+    :scan => path
+    :owned(_, some(scan)) => scan
+    else => return none
+  }
+
+  if frame.contains(".discarded") { frame } else { none }
 }
 
 fn is_scan(files: [Text], path: Str) -> Bool {
@@ -385,11 +403,15 @@ fn expect_one_suffix(archive: Archive, shelf: Shelf, request: Request, change: C
     return
   }
 
-  taken = shelf.keys().filter(path => is_copy or not family.has(path)).map(home_and_title)
+  staying = shelf.keys().filter(path => is_copy or not family.has(path))
   var suffix = "", number = 1
   while family.any(member => {
     path = wanted_path(archive, request, member, suffix)
-    (is_copy or path != member) and taken.has(home_and_title(path))
+    frame = discarded_frame(archive, member)
+    (is_copy or path != member) and staying.any(other => {
+      is_kin = frame is not none and frame == discarded_frame(archive, other)
+      other == path or (home_and_title(other) == home_and_title(path) and not is_kin)
+    })
   }) {
     number += 1
     suffix = "-{number}"
@@ -419,7 +441,8 @@ fn wanted_path(archive: Archive, request: Request, member: Str, suffix: Str) -> 
   home: Text = match request.action {
     :move(folder) | :duplicate(folder) | :export(folder) => folder
     :rename(_) => old_home
-    :discard => "/p/.discarded{scan_home.trim_prefix("/p")}"
+    :discard =>
+      discarded_frame(archive, member).map(own => home_and_title(own).0) else in_bin(scan_home)
   }
 
   folder = "{home}{paths.folder_of(member).trim_prefix(old_home)}"
@@ -479,20 +502,79 @@ test "any commands keep the rules" (
 ) {
   var shelf = shelf_of(scans, sketches)
   for order in orders {
-    archive = archive_of(shelf)
-    expect_true_standings(shelf, archive)
-    request = request_for(order, archive) else return
-    change = change_for(archive, destination_of(shelf, request), request) catch Refusal(refusal) {
-      expect refusal.message.contains("the same name")
-        or refusal.message.ends_with("already discarded")
-      continue
-    }
+    request = request_for(order, archive_of(shelf)) else return
+    shelf = applied(shelf, checked_change(shelf, request) else continue)
+  }
+}
 
-    expect_rules_kept(shelf, request, change)
-    expect_namesakes_kept(archive, request, change)
-    expect_one_suffix(archive, shelf, request, change)
-    expect_true_report(archive, request, change)
-    shelf = applied(shelf, change)
+// Returns none if the command is fairly refused.
+fn checked_change(shelf: Shelf, request: Request) -> Change? {
+  archive = archive_of(shelf)
+  expect_true_standings(shelf, archive)
+  change = change_for(archive, destination_of(shelf, request), request) catch Refusal(refusal) {
+    expect refusal.message.contains("the same name")
+      or refusal.message.ends_with("already discarded")
+    return none
+  }
+
+  expect_rules_kept(shelf, request, change)
+  expect_namesakes_kept(archive, request, change)
+  expect_one_suffix(archive, shelf, request, change)
+  expect_true_report(archive, request, change)
+  change
+}
+
+// The identity of each companion of a scan, and whether it's named after that.
+fn companions_of(shelf: Shelf, scan: Str) -> List<(Text, Bool)> {
+  archive_of(shelf).files
+    .filter_map((path, file) => {
+      :owned(owners, named_after) = file.standing else return none
+      if owners.has(scan) { (meaning(shelf, path)[0], named_after == scan) } else { none }
+    })
+    .sorted()
+}
+
+// Most of the files here are named after a scan, and other frames may be in the bin already.
+test "a frame that's discarded and moved straight back has the same companions" (
+  scans: [(Folder, Title); 4],
+  sketches: [Sketch; 8],
+  earlier: [u8; 2],
+  later: Order,
+) {
+  var shelf = shelf_of(scans, List.filled_by(8, n => {
+    if n < 6 {
+      Sketch { ..sketches[n], folder: scans[n % 3].0, title: scans[n % 3].1 }
+    } else {
+      sketches[n]
+    }
+  }))
+
+  for choice in earlier[..each(0..=2)] {
+    request = request_for(:discard(choice), archive_of(shelf)) else return
+    shelf = applied(shelf, checked_change(shelf, request) else continue)
+  }
+
+  if request_for(later, archive_of(shelf)) is some(request) { _ = checked_change(shelf, request) }
+
+  scan = "{scans[0].0.path}/{scans[0].1.text}.tif"
+  if not shelf.has(scan) { return }
+  discard = checked_change(shelf, Request { scan, action: :discard }) else return
+  if discard.steps[0].to != in_bin(scan) { return }
+
+  binned = applied(shelf, discard)
+  request = Request { scan: in_bin(scan), action: :move(scans[0].0.path) }
+  back = checked_change(binned, request) else return
+  if back.steps[0].to == scan {
+    expect companions_of(applied(binned, back), scan) == companions_of(shelf, scan)
+  } else {
+    // Only another scan can hold its title, though a member with a name of its own may clash too.
+    files = binned.keys()
+    expect files.any(path => is_scan(files, path) and home_and_title(path) == home_and_title(scan))
+      or back.steps.any(step => {
+        step.from != step.to
+          and not paths.name_of(step.to)
+            .starts_with(paths.name_of(back.steps[0].to).trim_suffix(".tif"))
+      })
   }
 }
 
