@@ -7,9 +7,10 @@
   `<note>like ../a.tif</note>` and the same words in a `.txt` are. Outside quotes and tags, or after a
   word that doesn't end in A to Z or a digit, it is one. So `Source=/stick/copy of a.tif` changes when
   the archive's own `a.tif` is renamed, since it can't be told from "from /stick to a.tif".
-- **Should a discarded frame get its shared note back?** It doesn't. `f3.txt` stays while a frame that
-  it mentions remains, and belongs to that frame from then on. It holds the title, so `f3.tif` comes
-  back from the bin as `f3-2.tif`. If both frames are in the bin, the first to come back takes it.
+- **Should a picture that stays behind still be a discarded frame's?** It isn't. If `f3.jpg` or
+  `f3_8x10.jpg` stays because another frame uses it, it becomes a scan once `f3.tif` is in the bin.
+  So `f3.tif` meets a name clash and comes back as `f3-2.tif`, and `f3.jpg` keeps `f3.txt`. It can't
+  be told from a new scan of that negative, which mustn't go to the bin as another frame's companion.
 - **Which other formats need their own rules?** A name with `#` is written as it is in an HTML link or
   unquoted YAML, and `é` as UTF-8 in a Latin-1 file, and their readers then misread it. A path with
   backslashes isn't found, and nor is any in UTF-16 with no byte-order mark. Each could be added.
@@ -29,6 +30,8 @@
 7. A file whose name fits exactly one scan follows that scan when it's filed or renamed, and is never
    discarded while that scan remains.
 8. Listing files in a catalog never changes whose they are.
+9. A frame that's discarded and moved straight back has the same companions as before, if it met no
+   name clash.
 
 ## Other rules
 
@@ -63,6 +66,10 @@
 - A text whose name fits two scans isn't a catalog, however many it names.
 - References are updated in doubtful files and strays too, though those files stay where they are.
 - A name is also taken if a file there has the same title, or if a text already refers to that name.
+- A discarded frame and the files that are named after it don't hold their title against each other,
+  but do against any other frame.
+- If all the frames of a shared companion are in the bin, the first to come back takes it along.
+- `check` calls a file a stray if only discarded frames claim it.
 - A rename changes only the members that carry the scan's title. A suffix goes to every member.
 - `stays (shared)` is only printed for a file that another remaining frame claims. A companion of this
   frame alone that keeps its path gets no `stays` line.

@@ -47,6 +47,12 @@ A *catalog* is a text that names ten or more different scans, counting discarded
 after none, such as a checksum list. Those scans share it, and its references are kept up, but it
 gives them no claim on the other files that it names. A shorter list does, like any other text.
 
+A companion that stays behind is still named after its discarded frame, if its name fits no scan
+beside it and exactly one in the bin's folder of the same path. It follows that frame out of the bin.
+Until then it follows its last remaining frame, and if that's discarded, it goes beside its own frame
+in the bin. Only names and folders make this tie, so **a suffix or a move can break it**: a suffix
+that the frame or the companion gets, or a move that takes the companion to another folder.
+
 **A doubt isn't remembered.** Once one of two scans with the same title has left, a doubtful file
 that stayed goes with the other, even to the bin. So when a command says `stays (doubtful)`, settle
 it before you move or discard the other scan.
@@ -56,7 +62,8 @@ it before you move or discard the other scan.
 Proved, about whose companion a file is:
 
 - Each scan that a companion refers to has a claim on it. A companion with the title of just one scan
-  in its folder belongs to that scan. Whoever claims a companion also claims those that it refers to,
+  in its folder belongs to that scan. So does one that fits no scan there, and has the title of just
+  one in the bin's folder. Whoever claims a companion also claims those that it refers to,
   unless it names ten scans or more and isn't named after just one. Passing claims on drops no claimant and lifts no doubt.
 - Given the scans that a file is named after and those that it mentions, it starts out doubtful in
   just the case above.

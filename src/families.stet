@@ -18,6 +18,7 @@ pub data File {
   entry: Entry,
   name: Name,
   home: Text,
+  home_in_bin: Text,  // the bin's folder of the same path
   references: List<Reference> = [],
   standing: Standing = :stray,
 }
@@ -38,6 +39,7 @@ pub type Key = (Text, Text)
 pub fn Archive.new(top: Str, take entries: List<Entry>) -> Archive {
   claim mentions_are_claims(result.files)
   claim namesakes_are_owned(result.files)
+  claim discarded_namesakes_are_owned(result.files)
   claim used_files_are_claimed(result.files)
 
   var files = Map<Text, File>(), tree = Tree { folders: Set.of<Text>([top]) }
@@ -48,7 +50,8 @@ pub fn Archive.new(top: Str, take entries: List<Entry>) -> Archive {
 
     path = copy entry.path
     home = names.home_of(top, paths.folder_of(path))
-    files[path] = File { entry, name: Name(paths.name_of(path)), home }
+    home_in_bin = "{top}/{survey.bin}{home[top.size..]}"
+    files[path] = File { entry, name: Name(paths.name_of(path)), home, home_in_bin }
   }
 
   known = Set.of(files.keys())
@@ -69,6 +72,17 @@ pub fn Archive.file(self, path: Str) -> read File {
 pub fn Archive.bin(self) -> Text { "{@top}/{survey.bin}" }
 
 pub fn Archive.is_discarded(self, path: Str) -> Bool { path.starts_with("{@bin()}/") }
+
+// Returns the discarded frame that a file is, or is named after.
+pub fn Archive.discarded_frame(self, file: File) -> Text? {
+  frame = match file.standing {
+    :scan => file.entry.path
+    :owned(_, named_after) => try named_after
+    :doubtful(_) | :stray => return none
+  }
+
+  if @is_discarded(frame) { frame } else { none }
+}
 
 // Returns a path as the archive's owner would write it, and safe to show in a terminal.
 pub fn Archive.shown(self, path: Str) -> Text {
@@ -154,6 +168,28 @@ spec fn namesakes_are_owned(files: Map<Text, File>) -> Bool {
   }
 }
 
+// So does one that has no scan of its title beside it, and just one in the bin's folder of the
+// same path.
+spec fn discarded_namesakes_are_owned(files: Map<Text, File>) -> Bool {
+  every _, file in files {
+    every scan: Text {
+      if file.is_companion()
+          and fits_no_scan_beside(files, file)
+          and is_only_scan(files, scan, (file.home_in_bin, file.name.title)) {
+        is_named_after(file.standing, scan)
+      }
+    }
+  }
+}
+
+spec fn fits_no_scan_beside(files: Map<Text, File>, file: File) -> Bool {
+  every _, other in files {
+    if other.standing is :scan {
+      other.key() != file.key() and file.short_key() != other.key()
+    }
+  }
+}
+
 // Whoever claims a companion claims the companions that it names, unless it's a catalog.
 spec fn used_files_are_claimed(files: Map<Text, File>) -> Bool {
   every _, file in files {
@@ -207,7 +243,7 @@ spec fn lists_scans(scans: Map<Key, List<Text>>, files: Map<Text, File>) -> Bool
     if file.standing is :scan { scans.get(file.key()) is some(found) and found.has(path) }
   })
     and every key, found in scans {
-      found.all_distinct(path => path) and every path in found {
+      not found.is_empty() and found.all_distinct(path => path) and every path in found {
         files.get(path) is some(file) and file.standing is :scan and file.key() == key
       }
     }

@@ -364,14 +364,11 @@ test "a frame's note follows it, and isn't discarded with a frame that it mentio
 
 test "a frame's note is discarded with the last of its frame and those that it mentions"
     with scenarios {
-  (first, last, in_bin) = each(
-    ("f4", "f3", ["f3.tif", "f3.txt", "f4.tif"]),
-    ("f3", "f4", ["f3-2.txt", "f3.tif", "f4-2.tif"]),  // The title f3 is taken in the bin.
-  )
+  (first, last) = each(("f4", "f3"), ("f3", "f4"))
   with_texts(note_on_f3, () => {
     expect run_command("discard in/{first}.tif").stdout.contains("in/f3.txt stays (shared)\n")
     expect run_command("discard in/{last}.tif").exit_code == 0
-    expect_files(in_bin.map(name => ".discarded/in/{name}"))
+    expect_files([".discarded/in/f3.tif", ".discarded/in/f3.txt", ".discarded/in/f4.tif"])
   })
 }
 
@@ -419,6 +416,65 @@ test "a note joins its own frame in the bin when its last frame is discarded" wi
     expect_output("discard f4.tif", ["f4.tif -> .discarded/f4.tif", "f3.txt -> .discarded/f3.txt"])
     expect read_file(".discarded/f3.txt") == "Sharper than f4.tif.\n"
   })
+}
+
+test "a discarded frame's files don't clash with each other, wherever their last frames are"
+    with scenarios {
+  with_texts(
+    [
+      (".discarded/in/f3.tif", "scan"),
+      ("1962/f4.tif", "scan"),
+      ("in/f3.txt", "Sharper than ../1962/f4.tif."),
+      ("in/f5.tif", "scan"),
+      ("in/notes/f3_back.txt", "Like f5.tif."),
+    ],
+    () => {
+      expect run_command("discard 1962/f4.tif").exit_code == 0
+      expect read_file(".discarded/in/f3.txt") == "Sharper than ../1962/f4.tif."
+      expect run_command("move .discarded/1962/f4.tif in").exit_code == 0
+      expect run_command("move .discarded/in/f3.tif in").exit_code == 0
+      expect_files(["in/f3.tif", "in/f3.txt", "in/f4.tif", "in/f5.tif", "in/notes/f3_back.txt"])
+    },
+  )
+}
+
+test "a suffix or a move breaks a note's tie to its discarded frame" with scenarios {
+  (command, note) =
+    each(("discard f4.tif", ".discarded/f3-2.txt"), ("move f4.tif out", "out/f3.txt"))
+  with_texts(note_on_discarded_f3 + [(".discarded/f4.tif", "an earlier scan")], () => {
+    expect run_command(command).stdout.contains("f3.txt -> {note}\n")
+    expect_output("move .discarded/f3.tif .", [".discarded/f3.tif -> f3.tif"])
+  })
+}
+
+test "a file that fits a scan beside it, or two in the bin, isn't a discarded frame's"
+    with scenarios {
+  other = each("f3.jpg", ".discarded/f3.dng")
+  with_names(
+    [".discarded/f3.tif", "f3.txt", other],
+    () => expect_output("move .discarded/f3.tif out", [".discarded/f3.tif -> out/f3.tif"]),
+  )
+}
+
+test "a picture that stays behind is a scan from then on, and holds its title" with scenarios {
+  with_texts([("f3.tif", ""), ("f3.jpg", ""), ("f4.tif", ""), ("f4.txt", "Like f3.jpg.")], () => {
+    expect_output("discard f3.tif", ["f3.tif -> .discarded/f3.tif", "f3.jpg stays (shared)"])
+    expect_output("move .discarded/f3.tif .", [".discarded/f3.tif -> f3-2.tif"])
+  })
+}
+
+test "another frame still can't take the title of a discarded frame's note" with scenarios {
+  with_texts(
+    note_on_discarded_f3 + [("in/f3.tif", "another scan")],
+    () => expect_output("move in/f3.tif .", ["in/f3.tif -> f3-2.tif"]),
+  )
+}
+
+test "whatever fails, a frame comes back from the bin to its note, or stays there" with scenarios {
+  with_texts(
+    [(".discarded/f3.tif", "scan"), ("f3.txt", ".discarded/f3.tif beats f4.tif."), ("f4.tif", "")],
+    () => check_all_or_nothing("move .discarded/f3.tif .", reads: ["list", "check"]),
+  )
 }
 
 test "settings that name a flat-field picture follow their own frame" with scenarios {

@@ -7,7 +7,19 @@ import ./refusal { Refusal }
 // The names that the files which aren't leaving have a hold on. It isn't enough for a path to be
 // free: a scan that arrived beside a stray of the same title would adopt it, and one beside another
 // scan of that title would cast doubt on the companions of both.
-pub type Taken { top: Text, paths: Set<Text>, titles: Set<Key>, short_titles: Set<Key> }
+pub type Taken { top: Text, paths: Set<Text>, titles: Titles, short_titles: Titles }
+
+// A discarded frame and the files that are named after it don't hold their title against each
+// other. So each title has that frame, if they're the only ones to hold it.
+type Titles { frames: Map<Key, Text?> = Map() }
+
+fn Titles.add(edit self, key: Key, take frame: Text?) {
+  @frames[key] = if @blocks(key, frame) { none } else { frame }
+}
+
+fn Titles.blocks(self, key: Key, frame: Text?) -> Bool {
+  @frames.get(key) is some(holder) and (frame is none or holder != frame)
+}
 
 pub fn Taken.new(archive: Archive, leaving: Set<Text>) -> Taken {
   // Every file that stays holds on to its path.
@@ -16,15 +28,16 @@ pub fn Taken.new(archive: Archive, leaving: Set<Text>) -> Taken {
   var taken = Taken {
     top: archive.top,
     paths: archive.tree.folders,
-    titles: Set(),
-    short_titles: Set(),
+    titles: Titles {},
+    short_titles: Titles {},
   }
 
   for path, file in archive.files {
     if leaving.has(path) { continue }
     _ = taken.paths.add(path)
-    _ = taken.titles.add(file.key())
-    if file.short_key() is some(key) { _ = taken.short_titles.add(key) }
+    frame = archive.discarded_frame(file)
+    taken.titles.add(file.key(), frame)
+    if file.short_key() is some(key) { taken.short_titles.add(key, frame) }
   }
 
   taken
@@ -39,12 +52,14 @@ fn Taken.blocks(self, slot: Slot, suffix: Str) -> Bool {
 
   home = names.home_of(@top, paths.folder_of(path))
   name = Name(paths.name_of(path))
-  if name.short_title is some(short) and @titles.has((home, short)) { return true }
-  @titles.has((home, name.title)) or @short_titles.has((home, name.title))
+  frame = slot.discarded_frame
+  if name.short_title is some(short) and @titles.blocks((home, short), frame) { return true }
+  @titles.blocks((home, name.title), frame) or @short_titles.blocks((home, name.title), frame)
 }
 
-// A member's new path is `head`, then the family's suffix, then `tail`.
-pub data Slot { from: Text, head: Text, tail: Text }
+// A member's new path is `head`, then the family's suffix, then `tail`. It may be a discarded
+// frame, or be named after one.
+pub data Slot { from: Text, head: Text, tail: Text, discarded_frame: Text? = none }
 
 // The suffix follows the scan's title in a name that begins with that, so the names still match.
 // A file in a companion folder, such as prints, goes to one of the same name in `home`.

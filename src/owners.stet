@@ -11,6 +11,7 @@ fn mark_companions(edit files: Map<Text, File>, scans: Map<Key, List<Text>>) {
 
   claim mentions_are_claims(files)
   claim namesakes_are_owned(files)
+  claim discarded_namesakes_are_owned(files)
   claim used_files_are_claimed(files)
 
   standings = standings_of(files, scans)
@@ -25,6 +26,18 @@ fn mark_companions(edit files: Map<Text, File>, scans: Map<Key, List<Text>>) {
     }
   } by {
     only_scan_is_listed(scans, old files, scan, file.key())
+  }
+
+  prove every _, file in files {
+    every scan: Text {
+      if fits_no_scan_beside(files, file)
+          and is_only_scan(files, scan, (file.home_in_bin, file.name.title)) {
+        scans_of_title(file, scans) is some([only]) and only == scan
+      }
+    }
+  } by {
+    prove lists_scans(scans, files)
+    discarded_scan_is_listed(scans, files, file, scan)
   }
 
   prove every _, file in files {
@@ -83,7 +96,7 @@ fn standings_of(files: Map<Text, File>, scans: Map<Key, List<Text>>) -> Map<Text
   }
 
   claim every path, file in files {
-    if file.is_companion() and scans.get(file.key()) is some([scan]) {
+    if file.is_companion() and scans_of_title(file, scans) is some([scan]) {
       result.get(path) is some(standing) and is_named_after(standing, scan)
     }
   }
@@ -146,18 +159,38 @@ spec fn is_judged(
   (every reference in file.references {
     if is_scan(files, reference.target) { standing.claimants().has(reference.target) }
   })
-    and (if scans.get(file.key()) is some([scan]) { is_named_after(standing, scan) })
+    and (if scans_of_title(file, scans) is some([scan]) { is_named_after(standing, scan) })
     and (if standing is :owned(owners, none) and owners.size >= 10 {
       names_ten_scans(files, file.references)
     })
 }
 
-// Returns the scans that this file may be named after. If the name spells one out in full, as
-// frame12.tif.xmp does, that rules out the others.
-fn File.namesakes(self, scans: Map<Key, List<Text>>) -> List<Text> {
-  claim if scans.get(@key()) is some([scan]) { result is [only] and only == scan }
+// The scans that have the file's whole title: beside it, or in the bin if its name fits none there.
+spec fn scans_of_title(file: File, scans: Map<Key, List<Text>>) -> List<Text>? {
+  if scans.has(file.key()) or (file.short_key() is some(key) and scans.has(key)) {
+    return scans.get(file.key())
+  }
 
-  same_title = scans.get(@key()) else scans.get(@short_key() else return []) else return []
+  scans.get((file.home_in_bin, file.name.title))
+}
+
+// Returns the scans that this file may be named after. A discarded one only counts if no other
+// fits.
+fn File.namesakes(self, scans: Map<Key, List<Text>>) -> List<Text> {
+  claim if scans_of_title(self, scans) is some([scan]) { result is [only] and only == scan }
+
+  beside = @fitting_scans(@home, scans)
+  if not beside.is_empty() { return beside }
+  discarded = @fitting_scans(@home_in_bin, scans)
+  if discarded.size == 1 { discarded } else { [] }
+}
+
+// Returns the scans in `home` that this file's name fits. If the name spells one out in full, as
+// frame12.tif.xmp does, that rules out the others.
+fn File.fitting_scans(self, home: Str, scans: Map<Key, List<Text>>) -> List<Text> {
+  same_title = scans.get((home, @name.title))
+    else scans.get((home, @name.short_title else return []))
+    else return []
   own_name = paths.name_of(@entry.path).lower_ascii()
   spelled = same_title.filter(scan => own_name.starts_with("{paths.name_of(scan).lower_ascii()}."))
   if spelled.is_empty() { same_title } else { spelled }
@@ -221,4 +254,19 @@ proof fn only_scan_is_listed(
   claim scans.get(key) is some([only]) and only == scan
 
   if scans.get(key) is some(found) { prove found.has(scan) }
+}
+
+proof fn discarded_scan_is_listed(
+  scans: Map<Key, List<Text>>,
+  files: Map<Text, File>,
+  file: File,
+  scan: Text,
+) {
+  require lists_scans(scans, files), fits_no_scan_beside(files, file)
+  require is_only_scan(files, scan, (file.home_in_bin, file.name.title))
+  claim scans_of_title(file, scans) is some([only]) and only == scan
+
+  only_scan_is_listed(scans, files, scan, (file.home_in_bin, file.name.title))
+  if scans.get(file.key()) is some(found) { prove found.has(found[0]) }
+  if file.short_key() is some(key) and scans.get(key) is some(found) { prove found.has(found[0]) }
 }

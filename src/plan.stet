@@ -206,7 +206,8 @@ fn slots_for(archive: Archive, request: Request) -> List<Slot> {
 fn slot_for(archive: Archive, scan: File, member: File, action: Action) -> Slot {
   claim if succeeds { result.from == member.entry.path }
 
-  match action {
+  discarded_frame = archive.discarded_frame(member)
+  slot = match action {
     :move(folder) | :duplicate(folder) => {
       ensure_scans_belong_in(archive, folder)
       Slot(member, scan, folder)
@@ -220,9 +221,12 @@ fn slot_for(archive: Archive, scan: File, member: File, action: Action) -> Slot 
     :discard => {
       path = scan.entry.path
       if archive.is_discarded(path) { fail Refusal("{archive.shown(path)} is already discarded") }
-      Slot(member, scan, archive.bin() + scan.home[archive.top.size..])
+      own_home = discarded_frame.map(frame => copy archive.file(frame).home)
+      Slot(member, scan, own_home else scan.home_in_bin)
     }
   }
+
+  Slot { ..slot, discarded_frame }
 }
 
 // In a hidden folder or a companion folder, the scan would no longer be found as one. Only a

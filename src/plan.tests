@@ -524,14 +524,16 @@ fn checked_change(shelf: Shelf, request: Request) -> Change? {
   change
 }
 
-// The identity of each companion of a scan, and whether it's named after that.
-fn companions_of(shelf: Shelf, scan: Str) -> List<(Text, Bool)> {
-  archive_of(shelf).files
-    .filter_map((path, file) => {
-      :owned(owners, named_after) = file.standing else return none
-      if owners.has(scan) { (meaning(shelf, path)[0], named_after == scan) } else { none }
-    })
-    .sorted()
+// The identities of a scan's companions, and of those among them that are named after it.
+fn companions_of(shelf: Shelf, scan: Str) -> (Set<Text>, Set<Text>) {
+  var all = Set<Text>(), named = Set<Text>()
+  for path, file in archive_of(shelf).files {
+    :owned(owners, named_after) = file.standing else continue
+    if owners.has(scan) { _ = all.add(meaning(shelf, path)[0]) }
+    if named_after == scan { _ = named.add(meaning(shelf, path)[0]) }
+  }
+
+  (all, named)
 }
 
 // Most of the files here are named after a scan, and other frames may be in the bin already.
@@ -565,15 +567,17 @@ test "a frame that's discarded and moved straight back has the same companions" 
   request = Request { scan: in_bin(scan), action: :move(scans[0].0.path) }
   back = checked_change(binned, request) else return
   if back.steps[0].to == scan {
-    expect companions_of(applied(binned, back), scan) == companions_of(shelf, scan)
+    // One from another folder comes back beside the scan, where its name may fit for the first
+    // time.
+    (had, were_named) = companions_of(shelf, scan)
+    (has, are_named) = companions_of(applied(binned, back), scan)
+    expect has == had and are_named.has_all(were_named)
   } else {
     // Only another scan can hold its title, though a member with a name of its own may clash too.
     files = binned.keys()
     expect files.any(path => is_scan(files, path) and home_and_title(path) == home_and_title(scan))
       or back.steps.any(step => {
-        step.from != step.to
-          and not paths.name_of(step.to)
-            .starts_with(paths.name_of(back.steps[0].to).trim_suffix(".tif"))
+        step.from != step.to and home_and_title(step.from).1 != scans[0].1.text
       })
   }
 }

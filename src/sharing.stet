@@ -44,7 +44,7 @@ fn uses_by_path(
 // title has no `named_after`, but it isn't a catalog.
 fn File.is_catalog(self, standing: Standing, scans: Map<Key, List<Text>>) -> Bool {
   :owned(mentioned, none) = standing else return false
-  mentioned.size >= min_catalog_scans and @namesakes(scans).is_empty()
+  mentioned.size >= min_catalog_scans and @fitting_scans(@home, scans).is_empty()
 }
 
 spec fn keeps_claims(was: Standing, now: Standing) -> Bool {
