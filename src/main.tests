@@ -972,6 +972,19 @@ test "so is a name that would add a column to a CSV, or end a quote early" with 
   })
 }
 
+test "so is a # in a web page's path, or an accent in a Latin-1 note" with scenarios {
+  (file_name, text, name) = each(
+    ("index.html", concat(["<img src=\"f1.tif\">\n"]), "Gran #2"),
+    ("note.txt", concat(["L'", [0xe9], "glise: f1.tif\n"]), "Léa"),
+  )
+  with_files([("f1.tif", "scan"), (file_name, text)], () => {
+    expect_refusal(
+      "rename f1.tif '{name}'",
+      "a reference to /here/{name}.tif can't be written in /here/{file_name}",
+    )
+  })
+}
+
 test "a new name goes to every member that carries the old one" with scenarios {
   name = each("'Mum & Dad'", "'Mum & Dad.TIF'")
   with_files(
