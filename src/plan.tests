@@ -757,3 +757,48 @@ test "a move is refused just if a text's own reader would misread the new path" 
     }
   }
 }
+
+// Texts whose readers may take a # in a path for the start of something else.
+table Page | file_name: Str | before: Str     | behind: Str | ends_at_hash: Bool {
+  html     | "n.html"       | `<img src="`    | `">`        | true
+  htm      | "N.HTM"        | "See <img src=" | ">"         | true
+  yaml     | "n.yaml"       | "scan: "        | "\n"        | true
+  yml      | "n.yml"        | `{"scan": "`    | `"}`        | true
+  sidecar  | "n.xmp"        | `<x from="`     | `"/>`       | false
+  note     | "n.html.txt"   | "#1 is "        | "."         | false
+}
+
+// The last is a name in Latin-1.
+const folder_names: List<Text> = ["x", "x #2", "#3", "#2 #3", "x's", "é", "é é", "ë", "\u{10fee9}"]
+
+test "a move is refused just if it adds a # or an accent that the text's reader would misread" {
+  page = each(Page.all)
+  coding: Coding? = each(none, :utf8, :utf16_big)  // With none, it's in Latin-1.
+  is_url = each(false, true)
+  for from in folder_names {
+    // UTF-16 and JSON can't hold a name in Latin-1, and it would keep a text from being UTF-8.
+    if from == folder_names[8] and (coding is not none or page is :yml) { continue }
+    for to in folder_names {
+      if to == folder_names[8] and (coding is some(:utf16_big) or page is :yml) { continue }
+      old_url = "file:///p/{system.raw_name_bytes(from).percent_encode()}"
+      line = "{page.before}{if is_url { old_url } else { "./{from}" }}/a.tif{page.behind}"
+      stored = coding?.stored(line) else concat([system.raw_name_bytes(line), " ", [0xe0]])
+      archive = archive_of(Map.of_pairs<Text, List<u8>>([
+        ("/p/{from}/a.tif", []),
+        ("/p/b.tif", []),
+        ("/p/b.txt", page.file_name.bytes),
+        ("/p/{page.file_name}", stored),
+      ]))
+
+      adds_hash = page.ends_at_hash and to.count("#") > from.count("#")
+      adds_accent =
+        coding is none and ["é", "ë", folder_names[8]].any(c => to.count(c) > from.count(c))
+      request = Request { scan: "/p/{from}/a.tif", action: :move("/p/{to}") }
+      if (adds_hash or adds_accent) and not is_url {
+        expect change_for(archive, archive, request) fails Refusal { .. }
+      } else {
+        expect change_for(archive, archive, request).steps.size == if from == to { 0 } else { 2 }
+      }
+    }
+  }
+}
