@@ -11,9 +11,6 @@
   `f3_8x10.jpg` stays because another frame uses it, it becomes a scan once `f3.tif` is in the bin.
   So `f3.tif` meets a name clash and comes back as `f3-2.tif`, and `f3.jpg` keeps `f3.txt`. It can't
   be told from a new scan of that negative, which mustn't go to the bin as another frame's companion.
-- **Which other formats need their own rules?** A name with `#` is written as it is in an HTML link or
-  unquoted YAML, and `é` as UTF-8 in a Latin-1 file, and their readers then misread it. A path with
-  backslashes isn't found, and nor is any in UTF-16 with no byte-order mark. Each could be added.
 - **Should the archive remember an interrupted copy outside it?** It doesn't, so the stick may hold
   part of a family until a command on it. Remembering would mean writing to the archive in a copy.
 
@@ -63,6 +60,10 @@
 - A new path is escaped as XML or JSON needs, and as a URL after `file://` or in a Markdown link such as
   `[text](path)`. Anywhere else it's written as it is. So a CSV can't hold one with its separator in an
   unquoted cell, and a setting can't hold an apostrophe in single quotes or a backslash in double ones.
+- A `#` or a character beyond ASCII counts as added if the path has it more often than before, and not
+  if a URL escapes it. An accent that Latin-1 XML had as `&#233;` would be written out, so it counts.
+  A text that's all ASCII counts as UTF-8.
+- UTF-16 with no byte-order mark isn't taken for text.
 - A text whose name fits two scans isn't a catalog, however many it names.
 - References are updated in doubtful files and strays too, though those files stay where they are.
 - A name is also taken if a file there has the same title, or if a text already refers to that name.

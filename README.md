@@ -21,6 +21,9 @@ as `check`, puts the family back, so run one before you tidy away a folder that 
 it was a copy outside the archive, run that command on the folder outside, as in
 `negatives -a ../stick check`, or copy to it again.
 
+A change is refused, with the text's name, if it would add `#` to a path in an .html, .htm, .yaml or
+.yml file, or a character beyond ASCII to a text that's neither UTF-8 nor UTF-16.
+
 It exits with 1 if it was refused or put back, 2 for a wrong command line, 3 if a change is left
 unfinished until you mend what the message names, and 4 if only the output was lost.
 

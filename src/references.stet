@@ -14,13 +14,20 @@ import ./paths
 pub type Syntax = prose | plain | csv | xml | json
 
 // `bytes` are already decoded, and `encoding` is how the file stores them.
-pub data Document { bytes: List<u8>, syntax: Syntax, encoding: Encoding = :bytes }
+pub data Document {
+  bytes: List<u8>,
+  syntax: Syntax,
+  encoding: Encoding = :bytes,
+  is_unicode: Bool = true,      // It's in UTF-8 or UTF-16.
+  misreads_hash: Bool = false,  // Its reader may take a # for a fragment or a comment.
+}
 
 // Returns none if the file isn't text.
 pub fn Document.of(file_name: Str, take stored: List<u8>) -> Document? {
   encoding = Encoding.of(stored)
   bytes = try encoding.decode(stored)
-  syntax: Syntax = match names.extension_of(file_name).lower_ascii() {
+  extension = names.extension_of(file_name).lower_ascii()
+  syntax: Syntax = match extension {
     "txt" | "md" => :prose
     "csv" => :csv
     "json" => :json
@@ -28,7 +35,9 @@ pub fn Document.of(file_name: Str, take stored: List<u8>) -> Document? {
     else => Syntax.of((bytes.strip_prefix("\u{feff}") else bytes).trim_start())
   }
 
-  Document { bytes, syntax, encoding }
+  is_unicode = bytes.utf8() is not none
+  misreads_hash = extension is "html" | "htm" | "yaml" | "yml"
+  Document { bytes, syntax, encoding, is_unicode, misreads_hash }
 }
 
 // Many editors give XML or JSON an extension of their own.
@@ -375,6 +384,20 @@ fn Document.escaped(self, part: Str, reference: Reference) -> List<u8>? {
   if escaped != path and @is_in_cdata(reference.start) { escaped = path }
   system.raw_name_bytes(escaped)
 }
+
+// Whether `spelling` has a character that the text's reader would misread, more often than the
+// reference that it replaces. The # in an escape such as &#39; doesn't count.
+pub fn Document.adds_misread_character(self, reference: Reference, spelling: [u8]) -> Bool {
+  if @is_unicode and not @misreads_hash { return false }
+
+  was = system.decode_file_name(@bytes[reference.start..reference.end])
+  now = system.decode_file_name(spelling)
+  if @misreads_hash and @syntax.count_hashes(now) > @syntax.count_hashes(was) { return true }
+  not @is_unicode
+    and now.char_list().any(c => Int(c) >= 0x80 and now.count("{c}") > was.count("{c}"))
+}
+
+fn Syntax.count_hashes(self, written: Str) -> Int { (@unescape(written) else written).count("#") }
 
 // XML and JSON have escapes for whatever a path holds, and prose needs none.
 fn Document.can_hold(self, path: Str, start: Size) -> Bool {

@@ -27,6 +27,7 @@ pub fn updated_text(
     intended[bytes.size] = target
     spelling = document.spelling(reference, copied_to, old_place, place, tree, target)
       else fail unwritable(file, target)
+    if document.adds_misread_character(reference, spelling) { fail unwritable(file, target) }
     bytes.extend(spelling)
     spec spellings = spellings + [spelling]
     copied_to = reference.end
