@@ -2,17 +2,10 @@
 
 ## Open questions about the spec
 
-- **Is a bare name after a word, in a setting's quotes or tags, a reference?** Here it isn't, since
-  `"copy of a.tif"` may name a file of its own. So `<note>like a.tif</note>` isn't updated, though
-  `<note>like ../a.tif</note>` and the same words in a `.txt` are. Outside quotes and tags, or after a
-  word that doesn't end in A to Z or a digit, it is one. So `Source=/stick/copy of a.tif` changes when
-  the archive's own `a.tif` is renamed, since it can't be told from "from /stick to a.tif".
 - **Should a picture that stays behind still be a discarded frame's?** It isn't. If `f3.jpg` or
   `f3_8x10.jpg` stays because another frame uses it, it becomes a scan once `f3.tif` is in the bin.
   So `f3.tif` meets a name clash and comes back as `f3-2.tif`, and `f3.jpg` keeps `f3.txt`. It can't
   be told from a new scan of that negative, which mustn't go to the bin as another frame's companion.
-- **Should the archive remember an interrupted copy outside it?** It doesn't, so the stick may hold
-  part of a family until a command on it. Remembering would mean writing to the archive in a copy.
 
 ## Rules that must always hold
 
@@ -86,5 +79,4 @@
   original has gone since is kept as `NAME.kept`.
 - If an interrupted change used a disk inside the archive, every command exits with 3 until that's
   mounted again. If it has gone for good, put any file in the folder where it was mounted.
-- An interrupted copy outside the archive is only settled by a command on that folder, or a copy to it.
 - Commands on one archive take turns.

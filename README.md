@@ -60,20 +60,34 @@ that the frame or the companion gets, or a move that takes the companion to anot
 that stayed goes with the other, even to the bin. So when a command says `stays (doubtful)`, settle
 it before you move or discard the other scan.
 
+## Limits
+
+- **A bare name after a word** isn't a reference in a setting's quotes or tags, since `"copy of a.tif"`
+  may name a file of its own. So `<note>like a.tif</note>` isn't updated, though
+  `<note>like ./a.tif</note>` and the same words in a `.txt` are. Outside quotes and tags, or after a
+  word that doesn't end in A to Z or a digit, it is one. So `Source=/stick/copy of a.tif` changes when
+  the archive's own `a.tif` is renamed.
+- **A path with backslashes** isn't found, so it isn't updated and protects nothing.
+- **The archive doesn't remember an interrupted copy outside it.** The stick may hold part of a family
+  until you run a command on it, or copy to it again.
+
 ## What's proved, and what's only tested
 
 Proved, about whose companion a file is:
 
-- Each scan that a companion refers to has a claim on it. A companion with the title of just one scan
-  in its folder belongs to that scan. So does one that fits no scan there, and has the title of just
-  one in the bin's folder. Whoever claims a companion also claims those that it refers to,
-  unless it names ten scans or more and isn't named after just one. Passing claims on drops no claimant and lifts no doubt.
+- Each scan that a companion refers to has a claim on it. A companion with the title of just one
+  scan in its folder belongs to that scan. So does one that fits no scan there, and has the title of
+  just one in the bin's folder. Whoever claims a companion also claims those that it refers to,
+  unless it names ten scans or more and isn't named after just one. Passing claims on drops no
+  claimant and lifts no doubt.
 - Given the scans that a file is named after and those that it mentions, it starts out doubtful in
   just the case above.
 
 These proofs take the files, their titles and their references as found. Telling scans from
-companions, names such as `f12_8x10.jpg` that fit only in part, which files inherit a doubt, and that
-no scan gets a claim without cause, are only tested, against a plain model on generated archives.
+companions, names such as `f12_8x10.jpg` that fit only in part, which of the bin's folders has the
+same path, which files inherit a doubt, and that no scan gets a claim without cause, are only tested,
+against a plain model on generated archives. So is that a catalog changes no file's owners, and that a
+frame comes back from the bin with the same companions.
 
 Proved, about the change that a command plans, if it isn't refused:
 
@@ -92,14 +106,16 @@ That a fair command isn't refused, which folder and name each member gets, which
 where in the name it goes, are only tested, on generated archives and commands. So is finding every
 reference, just where it begins and ends, and writing its new path. Those tests cover plain text,
 XML, JSON, Markdown and UTF-16, relative and absolute paths, `file://` URLs, paths into hidden and
-linked folders, and copies outside the archive. A path that starts from the scans' folder, and not
-the text's own, is generated only for moves, and CSV has only examples. A reference that isn't found
-protects nothing, and NOTES.md lists the kinds that aren't.
+linked folders, chains of links that lead back into the archive, and copies outside it. A path that
+starts from the scans' folder, and not the text's own, is generated only for moves. CSV, HTML, YAML
+and Latin-1 have only examples. A reference that isn't found protects nothing, and the limits above
+and NOTES.md give the kinds that aren't.
 
 Proved, about the disk:
 
 - The program uses no call that replaces a file or writes to an existing one. It deletes only empty
   folders, and files whose path has `.negatives-` in it. Every rename has such a path at one end.
+- Looking up a folder on a path only asks what's there and where a link leads. It opens no file.
 
 Carrying out the plan is only tested, and so is never deleting the last copy of a file. Generated
 moves and copies meet a power cut or a failing disk at each of their writes, on one disk and between
