@@ -57,8 +57,8 @@ fn Taken.blocks(self, slot: Slot, suffix: Str) -> Bool {
   @titles.blocks((home, name.title), frame) or @short_titles.blocks((home, name.title), frame)
 }
 
-// A member's new path is `head`, then the family's suffix, then `tail`. It may be a discarded
-// frame, or be named after one.
+// A member's new path is `head`, then the family's suffix, then `tail`. `discarded_frame` is the
+// frame in the bin that the member is, or is named after.
 pub data Slot { from: Text, head: Text, tail: Text, discarded_frame: Text? = none }
 
 // The suffix follows the scan's title in a name that begins with that, so the names still match.

@@ -36,7 +36,6 @@ fn mark_companions(edit files: Map<Text, File>, scans: Map<Key, List<Text>>) {
       }
     }
   } by {
-    prove lists_scans(scans, files)
     discarded_scan_is_listed(scans, files, file, scan)
   }
 
@@ -142,8 +141,6 @@ fn judged(files: Map<Text, File>, scans: Map<Key, List<Text>>) -> Map<Text, Stan
     if not file.is_companion() { continue }
     mentioned = file.mentioned_scans(files)
     standing = judge(file.namesakes(scans), mentioned)
-    prove names_scans(files, file.references, mentioned)
-
     standings[path] = standing
   }
 
@@ -267,6 +264,4 @@ proof fn discarded_scan_is_listed(
   claim scans_of_title(file, scans) is some([only]) and only == scan
 
   only_scan_is_listed(scans, files, scan, (file.home_in_bin, file.name.title))
-  if scans.get(file.key()) is some(found) { prove found.has(found[0]) }
-  if file.short_key() is some(key) and scans.get(key) is some(found) { prove found.has(found[0]) }
 }
