@@ -2,18 +2,19 @@
 
 ## Open questions about the spec
 
-- **Should a picture that stays behind still be a discarded frame's?** It isn't. If `f3.jpg` or
-  `f3_8x10.jpg` stays because another frame uses it, it becomes a scan once `f3.tif` is in the bin.
-  So `f3.tif` meets a name clash and comes back as `f3-2.tif`, and `f3.jpg` keeps `f3.txt`. It can't
-  be told from a new scan of that negative, which mustn't go to the bin as another frame's companion.
+- **In what order are one frame's `updated references` lines?** The ticket gives an order, and also
+  says that one frame's answers are as before. Those differ only if a companion is rewritten but keeps
+  its path, as in a rename. With one frame its line is still among its family's. With several, it's
+  among the files that didn't go.
 
 ## Rules that must always hold
 
-1. A family moves completely or is put back completely, whatever fails and whenever the power goes.
+1. The frames of one command all go, with their whole families, or are all put back, whatever fails
+   and whenever the power goes.
 2. No file of mine is overwritten or lost, and no edit that I save meanwhile is thrown away.
-3. If a name is taken, every member gets the same new suffix.
-4. A companion that several frames share is never discarded while one of them remains, whichever
-   linked folders its path leads through.
+3. If a name is taken, every member of that family gets the same new suffix.
+4. A companion that several frames share is never discarded while one of them remains, however many
+   I discard at once, and whichever linked folders its path leads through.
 5. Doubtful companions, strays and other frames stay where they are.
 6. Updating a reference changes that path and no other character of my text, and it leads to the same
    file as before, or to its copy.
@@ -22,13 +23,17 @@
 8. Listing files in a catalog never changes whose they are.
 9. A frame that's discarded and moved straight back has the same companions as before, if it met no
    name clash.
+10. Two frames never arrive under one title, unless they already shared it in one folder.
 
 ## Other rules
 
 - Only the archive is read, so a frame outside it doesn't make a companion shared. Folders outside are
   looked up, to follow a path, but no file there is opened, and a lookup that fails is no error.
 - Hidden files and folders are ignored, apart from `.discarded`, and so is any `lost+found`.
-- Links, pipes and devices are strays, so a command on a link to a scan is refused.
+- Links, pipes and devices are strays, so a command on a link to a scan is refused. A link to a folder
+  stands for that folder's scans.
+- A frame that's named twice has the place where it was first named. A file is also passed over if the
+  claim on it is doubtful, or is that of a frame that's already there.
 - A file or folder in the archive that can't be read stops every command.
 - A file has to carry the scan's whole title, so `gran_beach.xmp` is a stray beside `gran.tif`.
 - A picture with a label in its name, or in a companion folder, is never a scan. A JPEG or PNG is a
@@ -59,21 +64,32 @@
 - UTF-16 with no byte-order mark isn't taken for text.
 - A text whose name fits two scans isn't a catalog, however many it names.
 - References are updated in doubtful files and strays too, though those files stay where they are.
-- A name is also taken if a file there has the same title, or if a text already refers to that name.
+- A name is also taken if a file there has the same title, or if a text outside the family already
+  refers to that name.
+- Scans that share a title in one folder choose their suffix together, at the first one's turn.
+- A shared file that goes on its own comes after the frames even if it's already in the new folder, so
+  it takes a suffix there if one of them brings its title.
+- A note that fits two scans and mentions both is named after neither, so it goes on its own.
 - A discarded frame and the files that are named after it don't hold their title against each other,
   but do against any other frame.
-- If all the frames of a shared companion are in the bin, the first to come back takes it along.
+- If all the frames of a shared companion are in the bin, the first command to bring any back takes it
+  along.
 - `check` calls a file a stray if only discarded frames claim it.
 - A rename changes only the members that carry the scan's title. A suffix goes to every member.
-- `stays (shared)` is only printed for a file that another remaining frame claims. A companion of this
-  frame alone that keeps its path gets no `stays` line.
+- A `stays` line is only printed for a file that a frame which goes has a claim on, and `stays (shared)`
+  only if a staying frame has one too. Any other companion that keeps its path gets no such line.
+- The `stays` lines come by path, after all the `->` lines. Then come the `updated references` lines:
+  first for the files that went, in the order printed, and then for the others, by path.
 - Companions arrive beside the scan, or in a companion folder of the name that they came from.
-- A copy in the archive uses the originals of shared companions that aren't named after its frame.
-- A copy outside the archive brings those along, as `f12_shared_NAME`. Its folder has to exist.
+- A copy in the archive uses the originals of companions that a staying frame shares, unless they're
+  named after a copied frame.
+- A copy outside the archive brings those along once, with the last of their copied frames, as
+  `f12_shared_NAME`. Its folder has to exist.
 - A move can't leave the archive, but may go to a disk that's mounted inside it.
-- A change is refused if a member is open for writing, if two members would get one name, if a text
-  can't hold a new path, or if a stale reference would begin to lead to another family's file. So
-  is one where a path from the scans' folder would also lead to a file from the text's own.
+- A change is refused if a member is open for writing, if two files with one suffix would get one
+  name, if a text can't hold a new path, or if a stale reference would begin to lead to another
+  family's file, even one of the same command. So is one where a path from the scans' folder would
+  also lead to a file from the text's own.
 - Every command, even a dry run, first settles an interrupted change. A rewritten or copied file that
   has been edited since, or is open for writing, is kept as `NAME.edited`. In a move, one whose
   original has gone since is kept as `NAME.kept`.
