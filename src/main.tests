@@ -939,6 +939,13 @@ test "a stale reference never comes to lead to another frame" with scenarios {
   )
 }
 
+test "every suffix that a stale reference awaits is passed over" with scenarios {
+  with_files(
+    [("a.tif", ""), ("out/lost.txt", "Not a.tif, nor a-2.tif.\nSee b a-3.tif.")],
+    () => expect_output("move a.tif out", ["a.tif -> out/a-4.tif"]),
+  )
+}
+
 test "a path that would break a settings file is refused" with scenarios {
   with_files([("a.tif", ""), ("b.tif", ""), ("n.yaml", "['a.tif', 'b.tif']")], () => {
     expect_refusal(

@@ -127,9 +127,22 @@ pub spec fn Slot.is_filled_by(self, path: Str, suffix: Str) -> Bool {
   path.bytes == @head.bytes + suffix.bytes + @tail.bytes
 }
 
+const digits = ascii_set("0123456789")
+
+// Whether `path` is one of `wanted`, with a suffix or without.
+pub fn is_wanted_with_any_suffix(wanted: Set<Text>, path: Str) -> Bool {
+  for at in paths.folder_of(path).size..path.size {
+    if path[at] != '-' { continue }
+    end = path.bytes.skip(at + 1, digits)
+    if end > at + 1 and wanted.has("{path[..at]}{path[end..]}") { return true }
+  }
+
+  wanted.has(path)
+}
+
 // Returns the family's suffix: "" if all its names are free, or else -2, -3 and so on. `is_awaited`
-// may turn down paths that are free. It's slow, so it's asked last.
-pub fn free_suffix(slots: [Slot], taken: Taken, is_awaited: fn([Text]) -> Bool) -> Text {
+// may turn down paths that are free.
+pub fn free_suffix(slots: [Slot], taken: Taken, is_awaited: fn(Str) -> Bool) -> Text {
   // With that one suffix, no member lands on a path that's taken.
   claim if succeeds {
     every slot in slots { not taken.paths.has(slot.path(result)) }
@@ -139,8 +152,7 @@ pub fn free_suffix(slots: [Slot], taken: Taken, is_awaited: fn([Text]) -> Bool) 
   claim if succeeds { slots.all_distinct(slot => slot.path(result)) }
 
   var suffix = "", number = 1
-  while slots.any(slot => taken.blocks(slot, suffix))
-      or is_awaited(slots.map(slot => slot.path(suffix))) {
+  while slots.any(slot => taken.blocks(slot, suffix) or is_awaited(slot.path(suffix))) {
     number += 1
     suffix = "-{number}"
   }

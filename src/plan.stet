@@ -93,10 +93,13 @@ pub fn change_for(archive: Archive, destination: Archive, request: Request) -> C
   }
 
   leaving = if keeps_originals { Set<Text>() } else { Set.of(slots.map(slot => copy slot.from)) }
+  wanted = Set.of(slots.map(slot => slot.path("")))
+  awaiting =
+    relink.awaiting_texts(destination, path => naming.is_wanted_with_any_suffix(wanted, path))
   suffix = naming.free_suffix(
     slots,
     Taken(destination, leaving),
-    candidates => relink.is_awaited(destination, leaving, candidates),
+    path => awaiting.get(path) is some(texts) and texts.any(text => not leaving.has(text)),
   )
 
   new_paths = Map.of(slots, slot => (copy slot.from, slot.path(suffix)))

@@ -91,21 +91,33 @@ fn unwritable(file: File, target: Str) -> Refusal {
   Refusal("a reference to {target} can't be written in {file.entry.path}")
 }
 
-// Whether a file that stays already names one of these paths, and so would seem to belong
-// to a frame that arrived there.
-pub fn is_awaited(archive: Archive, leaving: Set<Text>, arriving: [Text]) -> Bool {
-  new = Set.of(arriving.filter(path => not archive.files.has(path)))
+// Finds the texts that already name a path where there's no file, and so would seem to belong to a
+// frame that arrived there. Returns them by that path, for each one that `may_arrive` accepts.
+pub fn awaiting_texts(archive: Archive, may_arrive: fn(Str) -> Bool) -> Map<Text, List<Text>> {
+  var texts = Map<Text, List<Text>>()
   for path, file in archive.files {
     document = file.entry.document else continue
-    if leaving.has(path) { continue }
 
-    found = document.references(
-      file.place(),
-      archive.tree,
-      target => new.has(target) or archive.files.has(target),
-    )
-    if found.any(reference => new.has(reference.target)) { return true }
+    // A name may hide a shorter one, as "Mum & b.tif" does b.tif, so the text is read again
+    // without those that were found.
+    var awaited = Set<Text>()
+    loop {
+      found = document.references(file.place(), archive.tree, target => {
+        archive.files.has(target) or (may_arrive(target) and not awaited.has(target))
+      })
+
+      count = awaited.size
+      for reference in found {
+        if not archive.files.has(reference.target) and may_arrive(reference.target) {
+          _ = awaited.add(reference.target)
+        }
+      }
+
+      if awaited.size == count { break }
+    }
+
+    for target in awaited { texts.get_or_insert(target, []).push(path) }
   }
 
-  false
+  texts
 }
