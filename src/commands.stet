@@ -27,7 +27,7 @@ pub fn change(root: Root, request: Request, is_dry_run: Bool) -> Text {
 }
 
 // The archive doesn't change, so the journal is kept in the folder outside.
-pub fn export(root: Root, scan: Str, outside: Root, is_dry_run: Bool) -> Text {
+pub fn export(root: Root, scans: Set<Text>, outside: Root, is_dry_run: Bool) -> Text {
   claim if is_dry_run { journal.carry_out never called }
 
   // Two exports in opposite directions would otherwise wait for each other.
@@ -36,7 +36,7 @@ pub fn export(root: Root, scan: Str, outside: Root, is_dry_run: Bool) -> Text {
   archive = settled_archive(root)
   settle(outside)
 
-  request = Request { scan, action: :export(outside.top) }
+  request = Request { scans, action: :export(outside.top) }
   change = plan.change_for(archive, Archive(outside.top, outside.top_entries()), request)
   if not is_dry_run { journal.carry_out(root, outside, change) }
   report.change(archive, request, change)

@@ -43,7 +43,7 @@ claim before journal.carry_out(_, _, change) {
   last plan.change_for returned planned and identical(planned, change)
 }
 
-// Moves, copies or discards a scan together with its edits, notes and print files.
+// Moves, copies or discards scans together with their edits, notes and print files.
 data Options {
   archive: cli.File?,  // the folder that holds all the scans, if it isn't the current one
   dry_run: Bool,       // only show what would happen
@@ -53,10 +53,12 @@ data Options {
 type Command =
   | list  // show each scan with its companions
   | check  // show stray companions, and those that two scans could both claim
-  | move(scan: cli.File, folder: cli.File)  // file a frame in another folder
+  | move(scans: Scans, folder: cli.File)  // file frames in another folder
   | rename(scan: cli.File, name: Text)  // give a frame another name
-  | copy(scan: cli.File, folder: cli.File)  // copy a frame to a folder
-  | discard(scan: cli.File)  // put a frame in the folder .discarded
+  | copy(scans: Scans, folder: cli.File)  // copy frames to a folder
+  | discard(scans: Scans)  // put frames in the folder .discarded
+
+type Scans = List<cli.File> where it.size > 0
 
 Options is cli.Cli {
   archive as "-a --archive FOLDER", dry_run as "-n --dry-run", command as "COMMAND"
@@ -71,23 +73,25 @@ fn run(options: Options) -> Text {
   match options.command {
     :list => commands.list(root)
     :check => commands.check(root)
-    :move(scan, folder) => change(scan, :move(locate(folder)), options, root)
-    :rename(scan, name) => change(scan, :rename(name), options, root)
-    :copy(scan, folder) => {
+    :move(scans, folder) => change(scans, :move(locate(folder)), options, root)
+    :rename(scan, name) => change([scan], :rename(name), options, root)
+    :copy(scans, folder) => {
       destination = locate(folder)
       if paths.below(root.top, destination) is none {
-        return commands.export(root, locate_scan(scan), Root.open(folder.path()), options.dry_run)
+        return commands.export(root, locate_scans(scans), Root.open(folder.path()), options.dry_run)
       }
 
-      change(scan, :duplicate(destination), options, root)
+      change(scans, :duplicate(destination), options, root)
     }
-    :discard(scan) => change(scan, :discard, options, root)
+    :discard(scans) => change(scans, :discard, options, root)
   }
 }
 
-fn change(scan: cli.File, take action: Action, options: Options, root: Root) -> Text {
-  commands.change(root, Request { scan: locate_scan(scan), action }, options.dry_run)
+fn change(scans: [cli.File], take action: Action, options: Options, root: Root) -> Text {
+  commands.change(root, Request { scans: locate_scans(scans), action }, options.dry_run)
 }
+
+fn locate_scans(scans: [cli.File]) -> Set<Text> { Set.of(scans.map(scan => locate_scan(scan))) }
 
 fn real_path(path: Path) -> Text { paths.resolve("", io.real_path(path)) }
 

@@ -1300,3 +1300,136 @@ test "an edit that's saved while a move is being put back isn't lost" with scena
     expect read_file("in/a.xmp") == `<x from="a.tif" preset="warm.pp3"/>`
   })
 }
+
+test "each family of a roll has its own suffix, and none is pushed off its own name"
+    with scenarios {
+  with_texts(
+    [
+      ("a/f1.tif", "scan"),
+      ("b/f1.tif", "scan"),
+      ("b/f1.txt", "Gran\n"),
+      ("b/f1-2.tif", "scan"),
+      ("b/roll.txt", "../a/f1.tif f1.tif f1-2.tif\n"),
+      ("1962/roll.txt", "An older roll\n"),
+    ],
+    () => {
+      expect_output("move a/f1.tif b/f1.tif b/f1-2.tif 1962", [
+        "a/f1.tif -> 1962/f1.tif",
+        "b/f1.tif -> 1962/f1-3.tif",
+        "b/f1.txt -> 1962/f1-3.txt",
+        "b/f1-2.tif -> 1962/f1-2.tif",
+        "b/roll.txt -> 1962/roll-2.txt",
+        "updated references in 1962/roll-2.txt",
+      ])
+      expect read_file("1962/roll-2.txt") == "f1.tif f1-3.tif f1-2.tif\n"
+    },
+  )
+}
+
+const three_frames: List<(Text, Text)> = [
+  ("f1.tif", "scan"),
+  ("f2.tif", "scan"),
+  ("f3.tif", "scan"),
+  ("f1.pp3", "Profile=warm.icc\nMask=f2_mask.png\n"),
+  ("f2.pp3", "Profile=warm.icc\nCurve=soft.icc\n"),
+  ("f3.pp3", "Curve=soft.icc\n"),
+  ("f2_mask.png", "mask"),
+  ("warm.icc", "profile"),
+  ("soft.icc", "curve"),
+]
+
+test "what only the discarded frames share goes too, and comes back with them" with scenarios {
+  with_texts(three_frames, () => {
+    before = disk_contents()
+    expect_output("discard f2.tif f1.tif", [
+      "f2.tif -> .discarded/f2.tif",
+      "f2.pp3 -> .discarded/f2.pp3",
+      "f2_mask.png -> .discarded/f2_mask.png",
+      "f1.tif -> .discarded/f1.tif",
+      "f1.pp3 -> .discarded/f1.pp3",
+      "warm.icc -> .discarded/warm.icc",
+      "soft.icc stays (shared)",
+      "updated references in .discarded/f2.pp3",
+    ])
+    expect read_file(".discarded/f1.pp3") == "Profile=warm.icc\nMask=f2_mask.png\n"
+    expect read_file(".discarded/f2.pp3") == "Profile=warm.icc\nCurve=../soft.icc\n"
+
+    expect_output("move .discarded/f1.tif .discarded/f2.tif .", [
+      ".discarded/f1.tif -> f1.tif",
+      ".discarded/f1.pp3 -> f1.pp3",
+      ".discarded/f2.tif -> f2.tif",
+      ".discarded/f2.pp3 -> f2.pp3",
+      ".discarded/f2_mask.png -> f2_mask.png",
+      ".discarded/warm.icc -> warm.icc",
+      "soft.icc stays (shared)",
+      "updated references in f2.pp3",
+    ])
+    expect disk_contents() == before
+  })
+}
+
+test "a shared file goes to the bin where the last of its frames would take it" with scenarios {
+  (first, last) = each(("a", "b"), ("b", "a"))
+  with_texts([("a/f.tif", ""), ("b/f.tif", ""), ("roll.txt", "a/f.tif b/f.tif")], () => {
+    expect run_command("discard {first}/f.tif {last}/f.tif {first}/f.tif").exit_code == 0
+    expect read_file(".discarded/{last}/roll.txt") is not none
+  })
+}
+
+test "copies refer to each other, and a file that they share is copied once" with scenarios {
+  with_texts(
+    [
+      ("f1.tif", "scan"),
+      ("f2.tif", "scan"),
+      ("f3.tif", "scan"),
+      ("f1.txt", "Sharper than f2.tif, softer than f3.tif.\n"),
+      ("f1.pp3", "Profile=warm.icc\n"),
+      ("f2.pp3", "Profile=warm.icc\n"),
+      ("warm.icc", "profile"),
+    ],
+    () => {
+      expect_output("copy f1.tif f2.tif album", [
+        "f1.tif -> album/f1.tif",
+        "f1.pp3 -> album/f1.pp3",
+        "f1.txt -> album/f1.txt",
+        "f2.tif -> album/f2.tif",
+        "f2.pp3 -> album/f2.pp3",
+        "warm.icc -> album/warm.icc",
+        "updated references in album/f1.txt",
+      ])
+      expect read_file("album/f1.txt") == "Sharper than f2.tif, softer than ../f3.tif.\n"
+      for n in 1..=2 { expect read_file("album/f{n}.pp3") == "Profile=warm.icc\n" }
+    },
+  )
+}
+
+test "one copy of a shared file serves all the frames on a stick" with scenarios {
+  (scans, count, profile) = each(
+    ("in/f1.tif in/f2.tif", 2, "f2_shared_warm.icc"),
+    ("in/f1.tif in/f2.tif in/f3.tif", 3, "warm.icc"),
+  )
+  with_texts([("in/warm.icc", "profile"), ("stick/.keep", "")], () => {
+    for n in 1..=3 {
+      write_file("in/f{n}.tif", "scan")
+      write_file("in/f{n}.pp3", "Profile=warm.icc")
+    }
+
+    expect run_command("-a in copy {scans} stick").exit_code == 0
+    copies =
+      disk_contents().filter(file => file.0.starts_with("stick/") and file.0 != "stick/.keep")
+    expect copies.size == 2 * count + 1 and read_file("stick/{profile}") == "profile"
+    for n in 1..=count { expect read_file("stick/f{n}.pp3") == "Profile={profile}" }
+  })
+}
+
+test "one ground for refusal stops the whole roll" with scenarios {
+  with_texts(three_frames + [(".discarded/f4.tif", "scan"), ("f3.txt", "Gran\n")], () => {
+    expect_refusal("discard f1.tif f3.txt", "f3.txt isn't a scan")
+    expect_refusal("discard f1.tif f9.tif", "/here/f9.tif isn't a file in the archive")
+    expect_refusal("discard f1.tif .discarded/f4.tif", ".discarded/f4.tif is already discarded")
+    expect_refusal("move f1.tif f2.tif f3.tif", "f3.tif isn't a folder for scans")
+    for command in ["discard", "move f1.tif", "copy f1.tif", "rename f1.tif f2.tif gran"] {
+      expect run_command(command).exit_code == 2
+    }
+  })
+}

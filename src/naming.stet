@@ -1,4 +1,4 @@
-// Chooses the paths that a family will have, with one suffix for all if a name is taken.
+// Chooses the paths that families will have, with one suffix for all of one if a name is taken.
 import ./families { Archive, File, Key }
 import ./names { Name }
 import ./paths
@@ -7,7 +7,12 @@ import ./refusal { Refusal }
 // The names that the files which aren't leaving have a hold on. It isn't enough for a path to be
 // free: a scan that arrived beside a stray of the same title would adopt it, and one beside another
 // scan of that title would cast doubt on the companions of both.
-pub type Taken { top: Text, paths: Set<Text>, titles: Titles, short_titles: Titles }
+pub type Taken {
+  top: Text,
+  paths: Set<Text> = Set(),
+  titles: Titles = Titles {},
+  short_titles: Titles = Titles {},
+}
 
 // A discarded frame and the files that are named after it don't hold their title against each
 // other. So each title has that frame, if they're the only ones to hold it.
@@ -25,13 +30,7 @@ pub fn Taken.new(archive: Archive, leaving: Set<Text>) -> Taken {
   // Every file that stays holds on to its path.
   claim every path, _ in archive.files { leaving.has(path) or result.paths.has(path) }
 
-  var taken = Taken {
-    top: archive.top,
-    paths: archive.tree.folders,
-    titles: Titles {},
-    short_titles: Titles {},
-  }
-
+  var taken = Taken { top: archive.top, paths: archive.tree.folders }
   for path, file in archive.files {
     if leaving.has(path) { continue }
     _ = taken.paths.add(path)
@@ -43,23 +42,31 @@ pub fn Taken.new(archive: Archive, leaving: Set<Text>) -> Taken {
   taken
 }
 
-fn Taken.blocks(self, slot: Slot, suffix: Str) -> Bool {
-  path = slot.path(suffix)
+// The home and the name that a file would have at `path`.
+fn Taken.read_path(self, path: Str) -> (Text, Name) {
+  (names.home_of(@top, paths.folder_of(path)), Name(paths.name_of(path)))
+}
+
+fn Taken.add(edit self, slot: Slot, path: Str) {
+  (home, name) = @read_path(path)
+  _ = @paths.add(path)
+  @titles.add((home, name.title), slot.discarded_frame)
+  if name.short_title is some(short) { @short_titles.add((home, short), slot.discarded_frame) }
+}
+
+fn Taken.blocks(self, slot: Slot, path: Str) -> Bool {
   if @paths.has(path) { return true }
 
-  // A member that keeps its path is no more in anyone's way than it was.
-  if path == slot.from { return false }
-
-  home = names.home_of(@top, paths.folder_of(path))
-  name = Name(paths.name_of(path))
+  (home, name) = @read_path(path)
   frame = slot.discarded_frame
   if name.short_title is some(short) and @titles.blocks((home, short), frame) { return true }
   @titles.blocks((home, name.title), frame) or @short_titles.blocks((home, name.title), frame)
 }
 
-// A member's new path is `head`, then the family's suffix, then `tail`. `discarded_frame` is the
-// frame in the bin that the member is, or is named after.
-pub data Slot { from: Text, head: Text, tail: Text, discarded_frame: Text? = none }
+// A member's new path is `head`, then the family's suffix, then `tail`. `family` is the path of the
+// family's scan, or of its only file. `discarded_frame` is the frame in the bin that the member is,
+// or is named after.
+pub data Slot { from: Text, head: Text, tail: Text, family: Text, discarded_frame: Text? = none }
 
 // The suffix follows the scan's title in a name that begins with that, so the names still match.
 // A file in a companion folder, such as prints, goes to one of the same name in `home`.
@@ -77,7 +84,7 @@ pub fn Slot.new(member: File, scan: File, home: Str, new_title: Str? = none) -> 
     fail Refusal("{from} would be left with a name that doesn't match its frame's")
   }
 
-  Slot { from, head: "{folder}/{title}", tail }
+  Slot { from, head: "{folder}/{title}", tail, family: scan.entry.path }
 }
 
 // Like `new`, for a copy of a shared companion. Its name begins as frame12_shared_, so
@@ -140,37 +147,77 @@ pub fn is_wanted_with_any_suffix(wanted: Set<Text>, path: Str) -> Bool {
   wanted.has(path)
 }
 
-// Returns the family's suffix: "" if all its names are free, or else -2, -3 and so on. `is_awaited`
-// may turn down paths that are free.
-pub fn free_suffix(slots: [Slot], taken: Taken, is_awaited: fn(Str) -> Bool) -> Text {
-  // With that one suffix, no member lands on a path that's taken.
-  claim if succeeds {
-    every slot in slots { not taken.paths.has(slot.path(result)) }
+// Returns each family's suffix: "" if all its names are free, or else -2, -3 and so on.
+// `is_awaited` may turn down a path that's free.
+pub fn free_suffixes(
+  slots: [Slot],
+  taken: Taken,
+  is_awaited: fn(Slot, Str) -> Bool,
+) -> Map<Text, Text> {
+  // With its family's suffix, no member lands on a path that's taken.
+  claim every slot in slots {
+    result.get(slot.family) is some(suffix) and not taken.paths.has(slot.path(suffix))
   }
 
-  // Nor do two members land on one path.
-  claim if succeeds { slots.all_distinct(slot => slot.path(result)) }
+  members_by_family = slots.group_by(slot => copy slot.family)
+  var suffixes = Map<Text, Text>(), given = Taken { top: taken.top }
 
+  // Those that can keep their names do so first, so that no suffix pushes one of them off its own.
+  for may_take_suffix in [false, true] {
+    for family, members in members_by_family {
+      if suffixes.has(family) { continue }
+      suffix = free_suffix(members, may_take_suffix, taken, given, is_awaited) else continue
+      for slot in members { given.add(slot, slot.path(suffix)) }
+      suffixes[family] = suffix
+    }
+  }
+
+  suffixes
+}
+
+// `taken` has the names of the files that stay, and `given` those of the families before this one.
+fn free_suffix(
+  members: [Slot],
+  may_take_suffix: Bool,
+  taken: Taken,
+  given: Taken,
+  is_awaited: fn(Slot, Str) -> Bool,
+) -> Text? {
   var suffix = "", number = 1
-  while slots.any(slot => taken.blocks(slot, suffix) or is_awaited(slot.path(suffix))) {
+  while members.any(slot => {
+    path = slot.path(suffix)
+
+    // A member that keeps its path is no more in the way of those that stay than it was.
+    is_taken = if path == slot.from { taken.paths.has(path) } else { taken.blocks(slot, path) }
+    is_taken or given.blocks(slot, path) or is_awaited(slot, path)
+  }) {
+    if not may_take_suffix { return none }
     number += 1
     suffix = "-{number}"
   }
 
-  ensure_distinct(slots, suffix)
   suffix
 }
 
-// Two members may come from different folders with the same name.
-fn ensure_distinct(slots: [Slot], suffix: Str) {
-  claim if succeeds { slots.all_distinct(slot => slot.path(suffix)) }
+// Returns each member's new path. Two members may come from different folders with the same name.
+pub fn new_paths(slots: [Slot], suffixes: Map<Text, Text>) -> Map<Text, Text> {
+  // No two land on one path.
+  claim if succeeds {
+    every from, to in result {
+      every other, its in result { from == other or to != its }
+    }
+  }
 
-  var sources = Map<Text, Text>()
+  var sources = Map<Text, Text>(), targets = Map<Text, Text>()
   for slot in slots {
-    if sources.get(slot.path(suffix)) is some(other) {
+    path = slot.path(suffixes[slot.family])
+    if sources.get(path) is some(other) {
       fail Refusal("{other} and {slot.from} would have the same name")
     }
 
-    sources[slot.path(suffix)] = slot.from
+    sources[path] = slot.from
+    targets[slot.from] = path
   }
+
+  targets
 }

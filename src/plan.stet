@@ -7,10 +7,10 @@ import ./paths
 import ./refusal { Refusal }
 import ./relink
 import ./survey
-import ./travel { Action }
+import ./travel { Action, Traveler }
 
-// `scan` is an absolute path.
-pub data Request { scan: Text, action: Action }
+// `scans` are absolute paths, in the order that they're taken.
+pub data Request { scans: Set<Text>, action: Action }
 
 // A member that keeps its path needs no step.
 spec fn goes_to(steps: [Step], slot: Slot, suffix: Text) -> Bool {
@@ -27,14 +27,15 @@ spec fn keeps_words(archive: Archive, step: Step) -> Bool {
 
 // `destination` is the archive itself, except in an export.
 pub fn change_for(archive: Archive, destination: Archive, request: Request) -> Change {
-  // Only the scan and its certain companions move, so no doubtful one, stray or other frame does.
+  // Only the scans and their certain companions move, so no doubtful one, stray or other frame
+  // does.
   claim if succeeds {
     every step in result.steps {
       step.to == step.from
-        or step.from == request.scan
+        or request.scans.has(step.from)
         or (archive.files.get(step.from) is some(file)
           and file.standing is :owned(owners, _)
-          and owners.has(request.scan))
+          and any owner in owners { request.scans.has(owner) })
     }
   }
 
@@ -43,27 +44,27 @@ pub fn change_for(archive: Archive, destination: Archive, request: Request) -> C
     every step in result.steps {
       if step.to != step.from and archive.files.get(step.from) is some(file) {
         every claimant in file.standing.claimants() {
-          claimant == request.scan or claimant.starts_with("{archive.top}/.discarded/")
+          request.scans.has(claimant) or claimant.starts_with("{archive.top}/.discarded/")
         }
       }
     }
   }
 
-  // Every member goes to its slot, and all with one suffix, unless the scan is already there.
+  // Every member goes to its slot, and each family with one suffix.
   claim if succeeds {
-    slots_for(archive, request) returns family
-      and ((result.steps.is_empty()
-          and not result.keeps_originals
-          and family[0].is_filled_by(request.scan, ""))
-        or any suffix: Text {
-          every slot in family { goes_to(result.steps, slot, suffix) }
-        })
+    going_scans(archive, request) returns going
+      and slots_for(archive, going, request.action) returns slots
+      and any suffixes: Map<Text, Text> {
+        every slot in slots {
+          suffixes.get(slot.family) is some(suffix) and goes_to(result.steps, slot, suffix)
+        }
+      }
   }
 
-  // If it is, nothing moves.
-  claim if succeeds and not result.keeps_originals {
-    slots_for(archive, request) returns family
-      and (result.steps.is_empty() or not family[0].is_filled_by(request.scan, ""))
+  // If all the scans are already there, nothing moves.
+  claim if succeeds {
+    going_scans(archive, request) returns going
+      and (result.steps.is_empty() or not going.is_empty())
   }
 
   // No file goes to the path of a surveyed file, unless that's a member which is leaving it.
@@ -86,40 +87,44 @@ pub fn change_for(archive: Archive, destination: Archive, request: Request) -> C
     result.keeps_originals == (request.action is :duplicate(_) | :export(_))
   }
 
-  slots = slots_for(archive, request)
+  going = going_scans(archive, request)
   keeps_originals = request.action.keeps_originals()
-  if slots[0].path("") == request.scan and not keeps_originals {
-    return Change { steps: [], keeps_originals }
-  }
+  if going.is_empty() { return Change { steps: [], keeps_originals } }
 
+  slots = slots_for(archive, going, request.action)
   leaving = if keeps_originals { Set<Text>() } else { Set.of(slots.map(slot => copy slot.from)) }
   wanted = Set.of(slots.map(slot => slot.path("")))
   awaiting =
     relink.awaiting_texts(destination, path => naming.is_wanted_with_any_suffix(wanted, path))
-  suffix = naming.free_suffix(
+  suffixes = naming.free_suffixes(
     slots,
     Taken(destination, leaving),
-    path => awaiting.get(path) is some(texts) and texts.any(text => not leaving.has(text)),
+    (_, path) => awaiting.get(path) is some(texts) and texts.any(text => not leaving.has(text)),
   )
 
-  new_paths = Map.of(slots, slot => (copy slot.from, slot.path(suffix)))
-  spec companions = travel.companions(archive, request.scan, request.action)
-  prove every slot in slots { slot.from == request.scan or companions.has(slot.from) }
-  prove every from, _ in new_paths { from == request.scan or companions.has(from) }
-  prove slots.all_distinct(slot => slot.from)
-  prove every slot in slots {
-    new_paths.get(slot.from) is some(to) and slot.is_filled_by(to, suffix)
+  new_paths = naming.new_paths(slots, suffixes)
+  Change { steps: steps_for(archive, destination, new_paths, leaving), keeps_originals }
+}
+
+// Returns the request's scans, but for those that are already where it would move them.
+pub fn going_scans(archive: Archive, request: Request) -> Set<Text> {
+  claim if succeeds {
+    every path in result {
+      request.scans.has(path) and archive.files.get(path) is some(file) and file.standing is :scan
+    }
   }
 
-  steps = steps_for(archive, destination, new_paths, leaving)
-  prove every slot in slots { goes_to(steps, slot, suffix) }
-  prove every from, to in new_paths {
-    every other, its in new_paths { from == other or to != its }
+  // A copy takes them all.
+  claim if succeeds and request.action.keeps_originals() { result.has_all(request.scans) }
+
+  var going = Set<Text>()
+  for path in request.scans {
+    scan = scan_at(archive, path)
+    slot = slot_for(archive, scan, scan, request.scans, request.action)
+    if request.action.keeps_originals() or slot.path("") != path { _ = going.add(path) }
   }
 
-  prove every _, to in new_paths { not destination.files.has(to) or leaving.has(to) }
-  prove every path in leaving { new_paths.has(path) }
-  Change { steps, keeps_originals }
+  going
 }
 
 // Returns a step for each member that gets a new path, and for each text that needs rewriting.
@@ -181,32 +186,49 @@ fn scan_at(archive: Archive, path: Str) -> read File {
   file
 }
 
-// Returns a slot for each member of the family, with the scan's first.
-fn slots_for(archive: Archive, request: Request) -> List<Slot> {
+// Returns a slot for each file that goes, a family at a time: first each frame with its scan in
+// front, and then the files that go on their own.
+fn slots_for(archive: Archive, going: Set<Text>, action: Action) -> List<Slot> {
+  proved require every path in going {
+    archive.files.get(path) is some(file) and file.standing is :scan
+  }
+
+  // There's one for each scan and each companion that goes, in its family, and there are no others.
   claim if succeeds {
-    archive.files.get(request.scan) is some(file) and file.standing is :scan
+    every scan in going {
+      any slot in result { slot.from == scan and slot.family == scan }
+    }
   }
 
   claim if succeeds {
-    result.map(slot => slot.from)
-      == [request.scan] + travel.companions(archive, request.scan, request.action)
+    every one in travel.companions(archive, going, action) {
+      any slot in result { slot.from == one.path and slot.family == one.family() }
+    }
+  }
+
+  claim if succeeds {
+    every slot in result {
+      going.has(slot.from)
+        or any one in travel.companions(archive, going, action) { one.path == slot.from }
+    }
   }
 
   claim if succeeds { result.all_distinct(slot => slot.from) }
 
-  scan = scan_at(archive, request.scan)
-  members = [request.scan] + travel.companions(archive, request.scan, request.action)
-  var slots = List<Slot>()
-  for at, path in members {
-    invariant slots.map(slot => slot.from) == members[..at]
+  var travelers =
+    going.map(path => Traveler { path, frame: path }) + travel.companions(archive, going, action)
+  travelers.sort_by_int(one => going.position(one.family()) else going.size)
 
-    slots.push(slot_for(archive, scan, archive.file(path), request.action))
+  var slots = List<Slot>()
+  for one in travelers {
+    slot = slot_for(archive, archive.file(one.frame), archive.file(one.path), going, action)
+    slots.push(Slot { ..slot, family: one.family() })
   }
 
   slots
 }
 
-fn slot_for(archive: Archive, scan: File, member: File, action: Action) -> Slot {
+fn slot_for(archive: Archive, scan: File, member: File, going: Set<Text>, action: Action) -> Slot {
   claim if succeeds { result.from == member.entry.path }
 
   discarded_frame = archive.discarded_frame(member)
@@ -215,7 +237,7 @@ fn slot_for(archive: Archive, scan: File, member: File, action: Action) -> Slot 
       ensure_scans_belong_in(archive, folder)
       Slot(member, scan, folder)
     }
-    :export(folder) => if travel.is_shared(archive, member.standing, scan.entry.path) {
+    :export(folder) => if travel.is_shared(archive, member.standing, going) {
       Slot.for_private_copy(member, scan, folder)
     } else {
       Slot(member, scan, folder)

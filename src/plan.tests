@@ -223,6 +223,8 @@ fn meaning(shelf: Shelf, path: Str, new_paths: Map<Text, Text> = Map()) -> List<
   })
 }
 
+fn Request.scan(self) -> Text { @scans.key_at(0) }
+
 fn request_for(order: Order, archive: Archive) -> Request? {
   scans = archive.files.keys().filter(path => archive.file(path).standing is :scan)
   if scans.is_empty() { return none }
@@ -234,7 +236,7 @@ fn request_for(order: Order, archive: Archive) -> Request? {
     :discard(n) => (n, :discard)
   }
 
-  Request { scan: scans[Int(choice) % scans.size], action }
+  Request { scans: Set.of<Text>([scans[Int(choice) % scans.size]]), action }
 }
 
 fn expect_rules_kept(shelf: Shelf, request: Request, change: Change) {
@@ -258,18 +260,18 @@ fn expect_rules_kept(shelf: Shelf, request: Request, change: Change) {
     }
 
     :owned(owners, _) = file.standing else {
-      expect new_path == path or path == request.scan
+      expect new_path == path or path == request.scan()
       continue
     }
 
-    if not owners.has(request.scan) { expect new_path == path }
+    if not owners.has(request.scan()) { expect new_path == path }
     if is_shared(owners, request) {
       expect not new_path.contains(".discarded") or path.contains(".discarded")
     }
 
     // The frame still has every companion that was its alone.
-    if owners == [request.scan] {
-      scan = new_paths.get(request.scan) else request.scan
+    if owners == [request.scan()] {
+      scan = new_paths.get(request.scan()) else request.scan()
       expect new_archive.file(new_path).standing.claimants().has(scan)
     }
   }
@@ -300,9 +302,9 @@ fn expect_namesakes_kept(archive: Archive, request: Request, change: Change) {
       }
 
       new_path = new_paths.get(path) else path
-      if scan == request.scan and request.action is :move(_) | :rename(_) {
+      if scan == request.scan() and request.action is :move(_) | :rename(_) {
         expect new_path == pattern.path_beside(new_paths.get(scan) else scan)
-      } else if scan != request.scan and not archive.is_discarded(scan) {
+      } else if scan != request.scan() and not archive.is_discarded(scan) {
         // A copy outside the archive brings copies of the shared ones along.
         expect new_path == path or request.action is :export(_)
       }
@@ -398,7 +400,7 @@ fn targets_of(shelf: Shelf, path: Str) -> List<Text> {
 fn expect_one_suffix(archive: Archive, shelf: Shelf, request: Request, change: Change) {
   family = family_of(archive, request)
   is_copy = request.action is :duplicate(_) | :export(_)
-  if not is_copy and wanted_path(archive, request, request.scan, "") == request.scan {
+  if not is_copy and wanted_path(archive, request, request.scan(), "") == request.scan() {
     expect change.steps.is_empty()
     return
   }
@@ -423,21 +425,21 @@ fn expect_one_suffix(archive: Archive, shelf: Shelf, request: Request, change: C
 }
 
 fn family_of(archive: Archive, request: Request) -> List<Text> {
-  [request.scan] + archive.files.keys().filter(path => {
+  [request.scan()] + archive.files.keys().filter(path => {
     :owned(owners, named_after) = archive.file(path).standing else return false
-    follows_name = named_after == request.scan and request.action is not :discard
-    owners.has(request.scan)
+    follows_name = named_after == request.scan() and request.action is not :discard
+    owners.has(request.scan())
       and (request.action is :export(_) or follows_name or not is_shared(owners, request))
   })
 }
 
 fn is_shared(owners: [Text], request: Request) -> Bool {
-  owners.any(owner => owner != request.scan and not owner.contains(".discarded"))
+  owners.any(owner => owner != request.scan() and not owner.contains(".discarded"))
 }
 
 fn wanted_path(archive: Archive, request: Request, member: Str, suffix: Str) -> Text {
   (old_home, _) = home_and_title(member)
-  (scan_home, scan_title) = home_and_title(request.scan)
+  (scan_home, scan_title) = home_and_title(request.scan())
   home: Text = match request.action {
     :move(folder) | :duplicate(folder) | :export(folder) => folder
     :rename(_) => old_home
@@ -483,7 +485,7 @@ fn expect_true_report(archive: Archive, request: Request, change: Change) {
   }
 
   lines = report.change(archive, request, change).lines().map(line => Text(line))
-  scan = archive.shown(request.scan)
+  scan = archive.shown(request.scan())
   for path in archive.files.keys().map(path => archive.shown(path)) {
     frames = frames_by_companion.get(path) else []
     has_other_frame = frames.any(other => other != scan)
@@ -560,11 +562,11 @@ test "a frame that's discarded and moved straight back has the same companions" 
 
   scan = "{scans[0].0.path}/{scans[0].1.text}.tif"
   if not shelf.has(scan) { return }
-  discard = checked_change(shelf, Request { scan, action: :discard }) else return
+  discard = checked_change(shelf, Request { scans: Set.of([scan]), action: :discard }) else return
   if discard.steps[0].to != in_bin(scan) { return }
 
   binned = applied(shelf, discard)
-  request = Request { scan: in_bin(scan), action: :move(scans[0].0.path) }
+  request = Request { scans: Set.of<Text>([in_bin(scan)]), action: :move(scans[0].0.path) }
   back = checked_change(binned, request) else return
   if back.steps[0].to == scan {
     // One from another folder comes back beside the scan, where its name may fit for the first
@@ -622,7 +624,7 @@ test "wherever a frame goes, its paths to files that the program can't see lead 
   shelf[text.path()] = text.coding.stored("#text\n{line}")
   for folder in stops {
     archive = archive_of(shelf)
-    request = Request { scan, action: :move(folder.path) }
+    request = Request { scans: Set.of([scan]), action: :move(folder.path) }
     change = change_for(archive, archive, request)
     expect_rules_kept(shelf, request, change)
     shelf = applied(shelf, change)
@@ -646,14 +648,14 @@ test "a path that starts from the scans' folder leads to the same file, or the m
   if is_read_from_own_folder(shelf, homes.0.path, b) { return }
 
   archive = archive_of(shelf)
-  request = Request { scan: each(a, b), action: :move(to.path) }
-  home = if request.scan == a { to.path } else { homes.0.path }
+  request = Request { scans: Set.of<Text>([each(a, b)]), action: :move(to.path) }
+  home = if request.scan() == a { to.path } else { homes.0.path }
   change = change_for(archive, archive, request) catch Refusal(_) {
-    _ = shelf.swap_remove(request.scan)
+    _ = shelf.swap_remove(request.scan())
     expect is_read_from_own_folder(
       shelf,
       home,
-      if request.scan == b { "{to.path}/b.tif" } else { b },
+      if request.scan() == b { "{to.path}/b.tif" } else { b },
     )
     return
   }
@@ -702,7 +704,7 @@ test "whatever follows a path to an unknown file, a move changes only how far it
     ("{from.path}/{name}", "{before}{paths.relative(from.path, "/p")}{rest}".bytes),
   ])
   archive = archive_of(shelf)
-  request = Request { scan: "{from.path}/a.tif", action: :move(to.path) }
+  request = Request { scans: Set.of<Text>(["{from.path}/a.tif"]), action: :move(to.path) }
   after = applied(shelf, change_for(archive, archive, request))
   expect bytes_at(after, "{to.path}/{name}").utf8_lossy()
     == "{before}{paths.relative(to.path, "/p")}{rest}"
@@ -747,7 +749,7 @@ test "a move is refused just if a text's own reader would misread the new path" 
 
   archive = archive_of(shelf)
   for mark in ` !#$%&'()*+,-.:;=?@[\]^_{}~é`.chars {
-    request = Request { scan: "/p/a.tif", action: :move("/p/x{mark}y") }
+    request = Request { scans: Set.of<Text>(["/p/a.tif"]), action: :move("/p/x{mark}y") }
     path = "./x{mark}y/a.tif"
     if holder.can_hold(path) {
       after = applied(shelf, change_for(archive, archive, request))
@@ -793,7 +795,7 @@ test "a move is refused just if it adds a # or an accent that the text's reader 
       adds_hash = page.ends_at_hash and to.count("#") > from.count("#")
       adds_accent =
         coding is none and ["é", "ë", folder_names[8]].any(c => to.count(c) > from.count(c))
-      request = Request { scan: "/p/{from}/a.tif", action: :move("/p/{to}") }
+      request = Request { scans: Set.of<Text>(["/p/{from}/a.tif"]), action: :move("/p/{to}") }
       if (adds_hash or adds_accent) and not is_url {
         expect change_for(archive, archive, request) fails Refusal { .. }
       } else {

@@ -43,32 +43,38 @@ pub fn loose_ends(archive: Archive) -> Text {
   lines
 }
 
-// What happens to each file that the frame has a claim on. One that's the frame's alone, and keeps
-// its path, isn't mentioned.
+// What happens to each file that the frames have a claim on. One that no staying frame claims, and
+// that keeps its path, isn't mentioned.
 pub fn change(archive: Archive, request: Request, made: Change) -> Text {
-  if made.steps.is_empty() { return "{archive.shown(request.scan)} is already there\n" }
+  going = if made.steps.is_empty() { Set<Text>() } else { plan.going_scans(archive, request) }
+  var lines = "", gone = Set<Text>()
+  for scan in request.scans {
+    if not going.has(scan) { lines.add("{archive.shown(scan)} is already there\n") }
+  }
 
-  var lines = "", going = Set<Text>()
   for step in made.steps {
     if step.from == step.to { continue }
     lines.add("{archive.shown(step.from)} -> {archive.shown(step.to)}\n")
-    _ = going.add(step.from)
+    _ = gone.add(step.from)
   }
 
   for path, file in archive.files {
-    if going.has(path) or not file.standing.claimants().has(request.scan) { continue }
+    if gone.has(path) or not file.standing.claimants().any(scan => going.has(scan)) { continue }
     if file.standing is :doubtful(_) {
       lines.add("{archive.shown(path)} stays (doubtful)\n")
-    } else if travel.is_shared(archive, file.standing, request.scan) {
+    } else if travel.is_shared(archive, file.standing, going) {
       lines.add("{archive.shown(path)} stays (shared)\n")
     }
   }
 
-  for step in made.steps {
-    if step.contents is not none {
-      lines.add("updated references in {archive.shown(step.to)}\n")
-    }
+  // A single frame's lines are in the steps' order, even for a member that keeps its path.
+  var rewritten = made.steps.filter_map(step => step.contents.map(_ => copy step.to))
+  if request.scans.size > 1 {
+    kept =
+      Set.of(made.steps.filter_map(step => if step.from == step.to { copy step.to } else { none }))
+    rewritten.sort_by(path => if kept.has(path) { path[..] } else { "" })
   }
 
+  for path in rewritten { lines.add("updated references in {archive.shown(path)}\n") }
   lines
 }

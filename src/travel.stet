@@ -1,5 +1,5 @@
-// Decides which companions go with a frame.
-import ./families { Archive, Standing }
+// Decides which companions go with which frame.
+import ./families { Archive, File, Standing }
 
 // A folder is an absolute path. A duplicate is a copy within the archive, and an export one
 // outside.
@@ -12,61 +12,84 @@ pub type Action =
 
 pub fn Action.keeps_originals(self) -> Bool { self is :duplicate(_) | :export(_) }
 
-// Whether a frame other than `scan`, which hasn't been discarded, has a claim on the companion.
-pub fn is_shared(archive: Archive, standing: Standing, scan: Str) -> Bool {
-  standing.claimants().any(claimant => claimant != scan and not archive.is_discarded(claimant))
+// A companion goes where `frame` takes it. It's a member of that frame's family, unless it
+// `is_alone`, and so a family of its own.
+pub data Traveler { path: Text, frame: Text, is_alone: Bool = false }
+
+// The path of the family's scan, or of its only file.
+pub fn Traveler.family(self) -> Str {
+  if @is_alone { @path } else { @frame }
 }
 
-fn travels(archive: Archive, standing: Standing, scan: Str, action: Action) -> Bool {
-  :owned(owners, named_after) = standing else return false
-  if not owners.has(scan) { return false }
-
-  match action {
-    :move(_) | :rename(_) | :duplicate(_) =>
-      named_after == scan or not is_shared(archive, standing, scan)
-    :discard => not is_shared(archive, standing, scan)
-    :export(_) => true
-  }
+// Whether a frame that's neither going nor discarded has a claim on the companion.
+pub fn is_shared(archive: Archive, standing: Standing, going: Set<Text>) -> Bool {
+  standing.claimants().any(scan => not going.has(scan) and not archive.is_discarded(scan))
 }
 
-// Returns the paths of the companions that go with the scan.
-pub fn companions(archive: Archive, scan: Str, action: Action) -> List<Text> {
-  // Only this frame's certain companions go, so no doubtful one, stray or other scan does.
-  claim every path in result {
-    archive.files.get(path) is some(file)
+// Returns none if the file stays.
+fn traveler(archive: Archive, file: File, going: Set<Text>, action: Action) -> Traveler? {
+  :owned(owners, named_after) = file.standing else return none
+  takers = owners.filter(owner => going.has(owner))
+  last = try takers.max_by(owner => going.position(owner) else never)
+  is_needed = is_shared(archive, file.standing, going)
+  path = file.entry.path
+  if is_needed and action is :discard { return none }
+  if named_after is some(frame) and takers.has(frame) { return Traveler { path, frame } }
+  if is_needed and action is not :export(_) { return none }
+  Traveler { path, frame: last, is_alone: takers.size > 1 and not is_needed }
+}
+
+// Returns the companions that go with the scans in `going`, by path.
+pub fn companions(archive: Archive, going: Set<Text>, action: Action) -> List<Traveler> {
+  // Only these frames' certain companions go, so no doubtful one, stray or other scan does.
+  claim every one in result {
+    going.has(one.frame)
+      and archive.files.get(one.path) is some(file)
       and file.standing is :owned(owners, _)
-      and owners.has(scan)
+      and owners.has(one.frame)
   }
 
   // A companion is never discarded while another frame that claims it remains.
   claim if action is :discard {
-    every path in result {
-      archive.files.get(path) is some(file) and every claimant in file.standing.claimants() {
-        claimant == scan or claimant.starts_with("{archive.top}/.discarded/")
+    every one in result {
+      archive.files.get(one.path) is some(file) and every claimant in file.standing.claimants() {
+        going.has(claimant) or claimant.starts_with("{archive.top}/.discarded/")
       }
     }
   }
 
-  // A companion of this frame alone is never left behind.
+  // A companion of these frames alone is never left behind.
   claim every path, file in archive.files {
-    if file.standing is :owned([owner], _) and owner == scan { result.has(path) }
+    if file.standing is :owned(owners, _)
+        and not owners.is_empty()
+        and every owner in owners { going.has(owner) } {
+      any one in result { one.path == path }
+    }
   }
 
-  // Nor is one that's named after this frame, when the frame is filed or renamed.
+  // One that belongs to a single frame is in that frame's family.
+  claim every one in result {
+    if archive.files.get(one.path) is some(file) and file.standing is :owned([_], _) {
+      not one.is_alone
+    }
+  }
+
+  // So is one that's named after a frame, when the frame is filed or renamed.
   claim if action is :move(_) | :rename(_) {
     every path, file in archive.files {
-      if file.standing is :owned(owners, named_after) and owners.has(scan) and named_after == scan {
-        result.has(path)
+      if file.standing is :owned(owners, some(frame)) and owners.has(frame) and going.has(frame) {
+        any one in result { one.path == path and one.frame == frame and not one.is_alone }
       }
     }
   }
 
-  claim result.all_distinct(path => path)
+  // No file goes twice.
+  claim result.all_distinct(one => one.path)
 
-  var going = List<Text>()
-  for path, file in archive.files {
-    if travels(archive, file.standing, scan, action) { going.push(path) }
+  var travelers = List<Traveler>()
+  for _, file in archive.files {
+    if traveler(archive, file, going, action) is some(one) { travelers.push(one) }
   }
 
-  going
+  travelers
 }
