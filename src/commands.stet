@@ -4,7 +4,9 @@ import ./families { Archive }
 import ./journal
 import ./plan { Request }
 import ./report
+import ./selection
 import ./survey { Root }
+import ./travel { Action }
 
 pub fn list(root: Root) -> Text {
   _lock = root.folder.lock()
@@ -16,18 +18,21 @@ pub fn check(root: Root) -> Text {
   report.loose_ends(settled_archive(root))
 }
 
-pub fn change(root: Root, request: Request, is_dry_run: Bool) -> Text {
+// `operands` are the real paths of the scans, or of their folders.
+pub fn change(root: Root, operands: [Text], action: Action, is_dry_run: Bool) -> Text {
   claim if is_dry_run { journal.carry_out never called }
 
   _lock = root.folder.lock()
   archive = settled_archive(root)
+  scans = if action is :rename(_) { Set.of(operands) } else { selection.scans(archive, operands) }
+  request = Request { scans, action }
   change = plan.change_for(archive, archive, request)
   if not is_dry_run and not change.steps.is_empty() { journal.carry_out(root, root, change) }
   report.change(archive, request, change)
 }
 
 // The archive doesn't change, so the journal is kept in the folder outside.
-pub fn export(root: Root, scans: Set<Text>, outside: Root, is_dry_run: Bool) -> Text {
+pub fn export(root: Root, operands: [Text], outside: Root, is_dry_run: Bool) -> Text {
   claim if is_dry_run { journal.carry_out never called }
 
   // Two exports in opposite directions would otherwise wait for each other.
@@ -36,7 +41,7 @@ pub fn export(root: Root, scans: Set<Text>, outside: Root, is_dry_run: Bool) -> 
   archive = settled_archive(root)
   settle(outside)
 
-  request = Request { scans, action: :export(outside.top) }
+  request = Request { scans: selection.scans(archive, operands), action: :export(outside.top) }
   change = plan.change_for(archive, Archive(outside.top, outside.top_entries()), request)
   if not is_dry_run { journal.carry_out(root, outside, change) }
   report.change(archive, request, change)

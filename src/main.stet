@@ -7,7 +7,7 @@ import ./commands
 import ./journal { Unsettled }
 import ./links { DiskFolders, Folders }
 import ./paths
-import ./plan { Request }
+import ./plan
 import ./refusal { Refusal }
 import ./survey { Root }
 import ./travel { Action }
@@ -58,6 +58,7 @@ type Command =
   | copy(scans: Scans, folder: cli.File)  // copy frames to a folder
   | discard(scans: Scans)  // put frames in the folder .discarded
 
+// A folder stands for the scans that are directly in it.
 type Scans = List<cli.File> where it.size > 0
 
 Options is cli.Cli {
@@ -74,7 +75,8 @@ fn run(options: Options) -> Text {
     :list => commands.list(root)
     :check => commands.check(root)
     :move(scans, folder) => change(scans, :move(locate(folder)), options, root)
-    :rename(scan, name) => change([scan], :rename(name), options, root)
+    :rename(scan, name) =>
+      commands.change(root, [locate_scan(scan)], :rename(name), options.dry_run)
     :copy(scans, folder) => {
       destination = locate(folder)
       if paths.below(root.top, destination) is none {
@@ -87,11 +89,19 @@ fn run(options: Options) -> Text {
   }
 }
 
-fn change(scans: [cli.File], take action: Action, options: Options, root: Root) -> Text {
-  commands.change(root, Request { scans: locate_scans(scans), action }, options.dry_run)
+fn change(scans: [cli.File], action: Action, options: Options, root: Root) -> Text {
+  commands.change(root, locate_scans(scans), action, options.dry_run)
 }
 
-fn locate_scans(scans: [cli.File]) -> Set<Text> { Set.of(scans.map(scan => locate_scan(scan))) }
+// A folder may be named by a link to it.
+fn locate_scans(scans: [cli.File]) -> List<Text> {
+  scans.map(scan => if is_folder(scan) { locate(scan) } else { locate_scan(scan) })
+}
+
+// What can't be looked up is left for `locate_scan` to report.
+fn is_folder(operand: cli.File) -> Bool {
+  (io.stat(operand.path()) catch _ { none })?.kind is some(:folder)
+}
 
 fn real_path(path: Path) -> Text { paths.resolve("", io.real_path(path)) }
 

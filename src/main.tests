@@ -213,7 +213,7 @@ test "nor can a suffix give two members one name" with scenarios {
 test "a move that makes no sense is refused" with scenarios {
   with_names(["in/a.tif", "in/a.xmp", "out/b.tif"], () => {
     expect_refusal("move in/a.xmp out", "in/a.xmp isn't a scan")
-    expect_refusal("move in out", "/here/in isn't a file in the archive")
+    expect_refusal("rename in gran", "/here/in isn't a file in the archive")
     expect_refusal("move in/a.tif out/prints", "out/prints isn't a folder for scans")
     expect_refusal("move in/a.tif .hidden/x", ".hidden/x isn't a folder for scans")
     expect_refusal(
@@ -1354,7 +1354,7 @@ test "what only the discarded frames share goes too, and comes back with them" w
     expect read_file(".discarded/f1.pp3") == "Profile=warm.icc\nMask=f2_mask.png\n"
     expect read_file(".discarded/f2.pp3") == "Profile=warm.icc\nCurve=../soft.icc\n"
 
-    expect_output("move .discarded/f1.tif .discarded/f2.tif .", [
+    expect_output("move .discarded .", [
       ".discarded/f1.tif -> f1.tif",
       ".discarded/f1.pp3 -> f1.pp3",
       ".discarded/f2.tif -> f2.tif",
@@ -1432,4 +1432,84 @@ test "one ground for refusal stops the whole roll" with scenarios {
       expect run_command(command).exit_code == 2
     }
   })
+}
+
+const inbox: List<(Text, Text)> = [
+  ("inbox/f1.tif", "scan"),
+  ("inbox/f2.tif", "scan"),
+  ("inbox/f3.tif", "scan"),
+  ("inbox/f1.pp3", "Profile=warm.icc\n"),
+  ("inbox/f2.pp3", "Profile=warm.icc\n"),
+  ("inbox/prints/f2_8x10.jpg", "print"),
+  ("inbox/warm.icc", "profile"),
+  ("inbox/roll.txt", "Lake: f1.tif, f2.tif, f3.tif\n"),
+  ("inbox/later/f4.tif", "scan"),
+  ("1962/f2.tif", "scan"),
+]
+
+test "a folder stands for the scans directly in it, however it's reached" with scenarios {
+  operands = each("inbox", "inbox/", "shortcut", "inbox/f1.tif inbox inbox/roll.txt")
+  with_texts(inbox, () => {
+    make_link("shortcut", "inbox")
+    expect_output("move {operands} 1962", [
+      "inbox/f1.tif -> 1962/f1.tif",
+      "inbox/f1.pp3 -> 1962/f1.pp3",
+      "inbox/f2.tif -> 1962/f2-2.tif",
+      "inbox/f2.pp3 -> 1962/f2-2.pp3",
+      "inbox/prints/f2_8x10.jpg -> 1962/prints/f2-2_8x10.jpg",
+      "inbox/f3.tif -> 1962/f3.tif",
+      "inbox/roll.txt -> 1962/roll.txt",
+      "inbox/warm.icc -> 1962/warm.icc",
+      "updated references in 1962/roll.txt",
+    ])
+    for name in ["f1", "f2-2"] { expect read_file("1962/{name}.pp3") == "Profile=warm.icc\n" }
+    expect read_file("1962/roll.txt") == "Lake: f1.tif, f2-2.tif, f3.tif\n"
+  })
+}
+
+test "a folder's scans are taken in byte order, even if a name isn't UTF-8" with scenarios {
+  latin = "\u{10fee9}"  // The byte e9, which comes before the ef that begins U+FF41.
+  with_names(["\u{ff41}.tif", "{latin}.tif", "b.tif", "a10.tif", "a9.tif", "Z.tif"], () => {
+    printed = run_command("-n discard .").stdout.lines().map(line => Text(line.cut('.').0))
+    expect printed == ["Z", "a10", "a9", "b", "\u{fffd}", "\u{ff41}"]
+  })
+}
+
+test "a folder without scans, or a file that none of the frames claims, is refused" with scenarios {
+  with_texts(inbox + [("inbox/lost.xmp", "")], () => {
+    expect_refusal("move inbox inbox/prints 1962", "inbox/prints has no scans")
+    expect_refusal("discard .", ". has no scans")
+    expect_refusal("discard inbox/lost.xmp inbox", "inbox/lost.xmp isn't a scan")
+    expect_refusal("copy inbox/f1.tif inbox/f2.pp3 /tmp", "inbox/f2.pp3 isn't a scan")
+    expect_refusal("discard inbox/f1.pp3 inbox/warm.icc", "inbox/f1.pp3 isn't a scan")
+  })
+}
+
+test "a frame's companion is passed over, and one that's already there counts as staying"
+    with scenarios {
+  with_texts(
+    [
+      ("in/f1.tif", "scan"),
+      ("in/f1-Edit.tif", "edit"),
+      ("in/f2.tif", "scan"),
+      ("1962/f3.tif", "scan"),
+      ("in/roll.txt", "f1.tif f2.tif ../1962/f3.tif\n"),
+    ],
+    () => {
+      expect_output("move in/f1-Edit.tif in/f1.tif in/f2.tif 1962/f3.tif in/f1.tif 1962", [
+        "1962/f3.tif is already there",
+        "in/f1.tif -> 1962/f1.tif",
+        "in/f1-Edit.tif -> 1962/f1-Edit.tif",
+        "in/f2.tif -> 1962/f2.tif",
+        "in/roll.txt stays (shared)",
+        "updated references in in/roll.txt",
+      ])
+      expect read_file("in/roll.txt") == "../1962/f1.tif ../1962/f2.tif ../1962/f3.tif\n"
+      expect_output("move 1962/f2.tif 1962 1962/f1-Edit.tif 1962", [
+        "1962/f2.tif is already there",
+        "1962/f1.tif is already there",
+        "1962/f3.tif is already there",
+      ])
+    },
+  )
 }
