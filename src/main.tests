@@ -1513,3 +1513,97 @@ test "a frame's companion is passed over, and one that's already there counts as
     },
   )
 }
+
+test "scans that share a title in one folder get the same suffix, and their doubtful note stays"
+    with scenarios {
+  with_texts(
+    [
+      ("in/f1.dng", "scan"),
+      ("in/f1.tif", "scan"),
+      ("in/f1.dng.xmp", "<x/>\n"),
+      ("in/f1.txt", "Gran\n"),
+      ("in/f2.dng", "scan"),
+      ("in/f2.tif", "scan"),
+      ("1962/f1.tif", "scan"),
+    ],
+    () => expect_output("move in 1962", [
+      "in/f1.dng -> 1962/f1-2.dng",
+      "in/f1.dng.xmp -> 1962/f1-2.dng.xmp",
+      "in/f1.tif -> 1962/f1-2.tif",
+      "in/f2.dng -> 1962/f2.dng",
+      "in/f2.tif -> 1962/f2.tif",
+      "in/f1.txt stays (doubtful)",
+    ]),
+  )
+}
+
+test "they do even if only one meets a clash, and a note on both may keep their title"
+    with scenarios {
+  with_texts(
+    [
+      ("in/f1.dng", ""),
+      ("in/f1.tif", ""),
+      ("in/f1.tif.pp3", "warm.icc"),
+      ("in/f1_back.txt", "f1.tif f1.dng"),
+      ("in/f2.tif", ""),
+      ("in/warm.icc", ""),
+      ("1962/warm.icc", ""),
+    ],
+    () => {
+      expect_output("-n move in/f1.dng in/f2.tif in/f1.tif 1962", [
+        "in/f1.dng -> 1962/f1-2.dng",
+        "in/f2.tif -> 1962/f2.tif",
+        "in/f1.tif -> 1962/f1-2.tif",
+        "in/f1.tif.pp3 -> 1962/f1-2.tif.pp3",
+        "in/warm.icc -> 1962/warm-2.icc",
+        "in/f1_back.txt -> 1962/f1_back.txt",
+        "updated references in 1962/f1-2.tif.pp3",
+        "updated references in 1962/f1_back.txt",
+      ])
+      expect run_command("move in 1963").stdout.contains("in/f1_back.txt -> 1963/f1_back.txt\n")
+    },
+  )
+}
+
+test "two families' files only keep one title if they shared it in one folder" with scenarios {
+  (folder, suffix) = each(("a", ""), ("b", "-2"))
+  with_texts(
+    [
+      ("a/f1.tif", ""),
+      ("a/f1.pp3", "warm.icc"),
+      ("a/warm.icc", ""),
+      ("{folder}/f2.tif", ""),
+      ("{folder}/f2.pp3", "profiles/warm.dcp"),
+      ("{folder}/profiles/warm.dcp", ""),
+    ],
+    () => expect run_command("move a {folder} out").stdout.contains("-> out/f2{suffix}.tif\n"),
+  )
+}
+
+test "a frame doesn't arrive as a print of another" with scenarios {
+  with_names(["a/gran.tif", "b/gran_6x6.tif"], () => {
+    expect_output("-n move a b out", [
+      "a/gran.tif -> out/gran.tif",
+      "b/gran_6x6.tif -> out/gran_6x6-2.tif",
+    ])
+    expect_output("-n move b a out", [
+      "b/gran_6x6.tif -> out/gran_6x6.tif",
+      "a/gran.tif -> out/gran-2.tif",
+    ])
+  })
+}
+
+test "a shared file that's already there gives way to a frame with its title" with scenarios {
+  with_texts(
+    [
+      ("in/f1.tif", ""),
+      ("in/f2.tif", ""),
+      ("in/roll.tif", ""),
+      ("out/roll.txt", "../in/f1.tif ../in/f2.tif"),
+    ],
+    () => {
+      expect run_command("move in out").exit_code == 0
+      expect_files(["out/f1.tif", "out/f2.tif", "out/roll-2.txt", "out/roll.tif"])
+    },
+  )
+}

@@ -14,16 +14,24 @@ pub type Taken {
   short_titles: Titles = Titles {},
 }
 
-// A discarded frame and the files that are named after it don't hold their title against each
-// other. So each title has that frame, if they're the only ones to hold it.
-type Titles { frames: Map<Key, Text?> = Map() }
+// A file's hold on a title. `origin` is where a file that goes had the title before.
+data Holder { discarded_frame: Text?, origin: Key? = none }
 
-fn Titles.add(edit self, key: Key, take frame: Text?) {
-  @frames[key] = if @blocks(key, frame) { none } else { frame }
+// Files that go don't hold a title against each other if they already share it. Nor do a discarded
+// frame and the files that are named after it.
+fn Holder.tolerates(self, other: Holder) -> Bool {
+  (@origin is not none and @origin == other.origin)
+    or (@discarded_frame is not none and @discarded_frame == other.discarded_frame)
 }
 
-fn Titles.blocks(self, key: Key, frame: Text?) -> Bool {
-  @frames.get(key) is some(holder) and (frame is none or holder != frame)
+type Titles { holders: Map<Key, List<Holder>> = Map() }
+
+fn Titles.add(edit self, key: Key, take holder: Holder) {
+  @holders.get_or_insert(key, []).push(holder)
+}
+
+fn Titles.blocks(self, key: Key, newcomer: Holder) -> Bool {
+  @holders.get(key) is some(holders) and holders.any(holder => not holder.tolerates(newcomer))
 }
 
 pub fn Taken.new(archive: Archive, leaving: Set<Text>) -> Taken {
@@ -34,9 +42,9 @@ pub fn Taken.new(archive: Archive, leaving: Set<Text>) -> Taken {
   for path, file in archive.files {
     if leaving.has(path) { continue }
     _ = taken.paths.add(path)
-    frame = archive.discarded_frame(file)
-    taken.titles.add(file.key(), frame)
-    if file.short_key() is some(key) { taken.short_titles.add(key, frame) }
+    holder = Holder { discarded_frame: archive.discarded_frame(file) }
+    taken.titles.add(file.key(), holder)
+    if file.short_key() is some(key) { taken.short_titles.add(key, holder) }
   }
 
   taken
@@ -50,23 +58,41 @@ fn Taken.read_path(self, path: Str) -> (Text, Name) {
 fn Taken.add(edit self, slot: Slot, path: Str) {
   (home, name) = @read_path(path)
   _ = @paths.add(path)
-  @titles.add((home, name.title), slot.discarded_frame)
-  if name.short_title is some(short) { @short_titles.add((home, short), slot.discarded_frame) }
+  @titles.add((home, name.title), slot.holder())
+  if name.short_title is some(short) { @short_titles.add((home, short), slot.short_holder()) }
 }
 
 fn Taken.blocks(self, slot: Slot, path: Str) -> Bool {
   if @paths.has(path) { return true }
 
   (home, name) = @read_path(path)
-  frame = slot.discarded_frame
-  if name.short_title is some(short) and @titles.blocks((home, short), frame) { return true }
-  @titles.blocks((home, name.title), frame) or @short_titles.blocks((home, name.title), frame)
+  key = (home, name.title)
+  @titles.blocks(key, slot.holder())
+    or @short_titles.blocks(key, slot.holder())
+    or (name.short_title is some(short) and @titles.blocks((home, short), slot.short_holder()))
 }
 
-// A member's new path is `head`, then the family's suffix, then `tail`. `family` is the path of the
-// family's scan, or of its only file. `discarded_frame` is the frame in the bin that the member is,
-// or is named after.
-pub data Slot { from: Text, head: Text, tail: Text, family: Text, discarded_frame: Text? = none }
+// The families that get one suffix: those of the scans with a title in one folder, or else a file
+// that goes on its own.
+pub type Group = scans(Key) | file(Text)
+
+// A member's new path is `head`, then its group's suffix, then `tail`.
+pub data Slot {
+  from: Text,
+  head: Text,
+  tail: Text,
+  group: Group,
+  family: Text,  // the path of the family's scan, or of its only file
+  old_key: Key,
+  old_short_key: Key?,
+  discarded_frame: Text? = none,  // the frame in the bin that the member is, or is named after
+}
+
+fn Slot.holder(self) -> Holder {
+  Holder { discarded_frame: @discarded_frame, origin: @old_key }
+}
+
+fn Slot.short_holder(self) -> Holder { Holder { ..@holder(), origin: @old_short_key } }
 
 // The suffix follows the scan's title in a name that begins with that, so the names still match.
 // A file in a companion folder, such as prints, goes to one of the same name in `home`.
@@ -84,7 +110,15 @@ pub fn Slot.new(member: File, scan: File, home: Str, new_title: Str? = none) -> 
     fail Refusal("{from} would be left with a name that doesn't match its frame's")
   }
 
-  Slot { from, head: "{folder}/{title}", tail, family: scan.entry.path }
+  Slot {
+    from,
+    head: "{folder}/{title}",
+    tail,
+    group: :scans(scan.key()),
+    family: scan.entry.path,
+    old_key: member.key(),
+    old_short_key: member.short_key(),
+  }
 }
 
 // Like `new`, for a copy of a shared companion. Its name begins as frame12_shared_, so
@@ -147,35 +181,35 @@ pub fn is_wanted_with_any_suffix(wanted: Set<Text>, path: Str) -> Bool {
   wanted.has(path)
 }
 
-// Returns each family's suffix: "" if all its names are free, or else -2, -3 and so on.
+// Returns each group's suffix: "" if all its names are free, or else -2, -3 and so on.
 // `is_awaited` may turn down a path that's free.
 pub fn free_suffixes(
   slots: [Slot],
   taken: Taken,
   is_awaited: fn(Slot, Str) -> Bool,
-) -> Map<Text, Text> {
-  // With its family's suffix, no member lands on a path that's taken.
+) -> Map<Group, Text> {
+  // With its group's suffix, no member lands on a path that's taken.
   claim every slot in slots {
-    result.get(slot.family) is some(suffix) and not taken.paths.has(slot.path(suffix))
+    result.get(slot.group) is some(suffix) and not taken.paths.has(slot.path(suffix))
   }
 
-  members_by_family = slots.group_by(slot => copy slot.family)
-  var suffixes = Map<Text, Text>(), given = Taken { top: taken.top }
+  members_by_group = slots.group_by(slot => copy slot.group)
+  var suffixes = Map<Group, Text>(), given = Taken { top: taken.top }
 
   // Those that can keep their names do so first, so that no suffix pushes one of them off its own.
   for may_take_suffix in [false, true] {
-    for family, members in members_by_family {
-      if suffixes.has(family) { continue }
+    for group, members in members_by_group {
+      if suffixes.has(group) { continue }
       suffix = free_suffix(members, may_take_suffix, taken, given, is_awaited) else continue
       for slot in members { given.add(slot, slot.path(suffix)) }
-      suffixes[family] = suffix
+      suffixes[group] = suffix
     }
   }
 
   suffixes
 }
 
-// `taken` has the names of the files that stay, and `given` those of the families before this one.
+// `taken` has the names of the files that stay, and `given` those of the groups before this one.
 fn free_suffix(
   members: [Slot],
   may_take_suffix: Bool,
@@ -200,7 +234,7 @@ fn free_suffix(
 }
 
 // Returns each member's new path. Two members may come from different folders with the same name.
-pub fn new_paths(slots: [Slot], suffixes: Map<Text, Text>) -> Map<Text, Text> {
+pub fn new_paths(slots: [Slot], suffixes: Map<Group, Text>) -> Map<Text, Text> {
   // No two land on one path.
   claim if succeeds {
     every from, to in result {
@@ -210,7 +244,7 @@ pub fn new_paths(slots: [Slot], suffixes: Map<Text, Text>) -> Map<Text, Text> {
 
   var sources = Map<Text, Text>(), targets = Map<Text, Text>()
   for slot in slots {
-    path = slot.path(suffixes[slot.family])
+    path = slot.path(suffixes[slot.group])
     if sources.get(path) is some(other) {
       fail Refusal("{other} and {slot.from} would have the same name")
     }

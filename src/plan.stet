@@ -2,7 +2,7 @@
 import ./families { Archive, File }
 import ./journal { Change, Step }
 import ./names
-import ./naming { Slot, Taken }
+import ./naming { Group, Slot, Taken }
 import ./paths
 import ./refusal { Refusal }
 import ./relink
@@ -50,13 +50,13 @@ pub fn change_for(archive: Archive, destination: Archive, request: Request) -> C
     }
   }
 
-  // Every member goes to its slot, and each family with one suffix.
+  // Every member goes to its slot, and each group of families with one suffix.
   claim if succeeds {
     going_scans(archive, request) returns going
       and slots_for(archive, going, request.action) returns slots
-      and any suffixes: Map<Text, Text> {
+      and any suffixes: Map<Group, Text> {
         every slot in slots {
-          suffixes.get(slot.family) is some(suffix) and goes_to(result.steps, slot, suffix)
+          suffixes.get(slot.group) is some(suffix) and goes_to(result.steps, slot, suffix)
         }
       }
   }
@@ -222,7 +222,9 @@ fn slots_for(archive: Archive, going: Set<Text>, action: Action) -> List<Slot> {
   var slots = List<Slot>()
   for one in travelers {
     slot = slot_for(archive, archive.file(one.frame), archive.file(one.path), going, action)
-    slots.push(Slot { ..slot, family: one.family() })
+    slots.push(
+      if one.is_alone { Slot { ..slot, group: :file(one.path), family: one.path } } else { slot }
+    )
   }
 
   slots
