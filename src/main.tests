@@ -1607,3 +1607,24 @@ test "a shared file that's already there gives way to a frame with its title" wi
     },
   )
 }
+
+test "a stale reference never comes to lead to another frame of the same command" with scenarios {
+  with_texts(
+    [("a/f1.tif", ""), ("b/f2.tif", ""), ("out/.keep", ""), ("a/f1.txt", "Like f2.tif.")],
+    () => {
+      expect_refusal(
+        "{each("move", "copy")} a b out",
+        "/here/a/f1.txt would come to refer to /here/out/f2.tif, which it doesn't now",
+      )
+    },
+  )
+}
+
+test "a name that another family's text awaits is taken, but not one that its own does"
+    with scenarios {
+  (note, name) = each(("f1.txt", "f2-2"), ("f2.txt", "f2"))
+  with_texts([("in/f1.tif", ""), ("in/f2.tif", ""), ("in/{note}", "Was ../out/f2.tif")], () => {
+    expect run_command("move in out").stdout.contains("in/f2.tif -> out/{name}.tif\n")
+    expect read_file("out/{note}") == "Was ../out/f2.tif"
+  })
+}

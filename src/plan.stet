@@ -93,17 +93,23 @@ pub fn change_for(archive: Archive, destination: Archive, request: Request) -> C
 
   slots = slots_for(archive, going, request.action)
   leaving = if keeps_originals { Set<Text>() } else { Set.of(slots.map(slot => copy slot.from)) }
+  family_by_path = Map.of(slots, slot => (copy slot.from, copy slot.family))
   wanted = Set.of(slots.map(slot => slot.path("")))
   awaiting =
     relink.awaiting_texts(destination, path => naming.is_wanted_with_any_suffix(wanted, path))
   suffixes = naming.free_suffixes(
     slots,
     Taken(destination, leaving),
-    (_, path) => awaiting.get(path) is some(texts) and texts.any(text => not leaving.has(text)),
+    (slot, path) => awaiting.get(path) is some(texts) and texts.any(text => {
+      not leaving.has(text) or family_by_path.get(text) != slot.family
+    }),
   )
 
   new_paths = naming.new_paths(slots, suffixes)
-  Change { steps: steps_for(archive, destination, new_paths, leaving), keeps_originals }
+  Change {
+    steps: steps_for(archive, destination, new_paths, family_by_path, leaving),
+    keeps_originals,
+  }
 }
 
 // Returns the request's scans, but for those that are already where it would move them.
@@ -132,6 +138,7 @@ fn steps_for(
   archive: Archive,
   destination: Archive,
   new_paths: Map<Text, Text>,
+  family_by_path: Map<Text, Text>,
   leaving: Set<Text>,
 ) -> List<Step> {
   claim if succeeds {
@@ -148,7 +155,8 @@ fn steps_for(
     every step in result { keeps_words(archive, step) }
   }
 
-  arriving = Set.of(new_paths.values())
+  family_by_new_path =
+    Map.of_pairs(new_paths.map((from, to) => (copy to, copy family_by_path[from])))
   var steps = List<Step>()
   for from in new_paths.keys() + left_referring(archive, leaving) {
     file = archive.file(from)
@@ -160,8 +168,11 @@ fn steps_for(
       new_paths,
       path => {
         exists = archive.files.has(path) or destination.files.has(path)
-        arriving.has(path) or (exists and not leaving.has(path))
+        family_by_new_path.has(path) or (exists and not leaving.has(path))
       },
+      // A text that stays has had its say in the new names, so any of them will do.
+      path => family_by_new_path.get(path) is some(family)
+        and (family_by_path.get(from) else family) == family,
     )
 
     if to != from or contents is not none {
