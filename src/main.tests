@@ -890,6 +890,17 @@ test "a path that leads out of the archive may have its slashes escaped" with sc
   })
 }
 
+test "a folder with a dot in its name isn't taken for a file before an escaped slash"
+    with scenarios {
+  with_files(
+    [("in/a.tif", ""), ("in/a.json", `[".icc/a.icc", ".icc\/a.icc"]`), ("in/.icc/a.icc", "")],
+    () => {
+      expect run_command("move in/a.tif out").exit_code == 0
+      expect read_file("out/a.json") == `["../in/.icc/a.icc", "../in/.icc\/a.icc"]`
+    },
+  )
+}
+
 test "a text may have both a relative and an absolute path to one file outside" with scenarios {
   with_files([("a.tif", ""), ("a.pp3", "In=../icc/film.icc\nOut=/icc/film.icc")], () => {
     expect run_command("move a.tif out").exit_code == 0

@@ -117,6 +117,7 @@ pub fn Document.references(
     if byte != '.' { continue }
     end = @bytes.skip(dot + 1, alphanumerics)
     if not @bytes[dot + 1..end].any(c => c.is_letter()) or not ends_name(@bytes[end..]) { continue }
+    if @syntax is :json and @bytes[end..].starts_with(`\/`) { continue }  // That was a folder.
     reference = @longest_reference(end, found, place, tree, exists) else continue
 
     // The one before was only the beginning of this name, as in "a.tif copy.jpg".
