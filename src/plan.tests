@@ -64,11 +64,14 @@ data Sketch {
 }
 
 type Order =
-  | move(u8, Folder)
+  | move(Picks, Folder)
   | rename(u8, Title)
-  | duplicate(u8, Folder)
-  | export(u8, Outside)
-  | discard(u8)
+  | duplicate(Picks, Folder)
+  | export(Picks, Outside)
+  | discard(Picks)
+
+// One scan or several.
+data Picks { first: u8, others: [u8?; 3] = [none; 3] }
 
 // The bytes of each file, inside the archive or outside, by path.
 type Shelf = Map<Text, List<u8>>
@@ -223,24 +226,37 @@ fn meaning(shelf: Shelf, path: Str, new_paths: Map<Text, Text> = Map()) -> List<
   })
 }
 
-fn Request.scan(self) -> Text { @scans.key_at(0) }
-
 fn request_for(order: Order, archive: Archive) -> Request? {
   scans = archive.files.keys().filter(path => archive.file(path).standing is :scan)
   if scans.is_empty() { return none }
-  (choice, action): (u8, Action) = match order {
-    :move(n, folder) => (n, :move(folder.path))
-    :rename(n, title) => (n, :rename(title.text))
-    :duplicate(n, folder) => (n, :duplicate(folder.path))
-    :export(n, outside) => (n, :export(outside.path))
-    :discard(n) => (n, :discard)
+  (picks, action): (Picks, Action) = match order {
+    :move(picks, folder) => (picks, :move(folder.path))
+    :rename(first, title) => (Picks { first }, :rename(title.text))
+    :duplicate(picks, folder) => (picks, :duplicate(folder.path))
+    :export(picks, outside) => (picks, :export(outside.path))
+    :discard(picks) => (picks, :discard)
   }
 
-  Request { scans: Set.of<Text>([scans[Int(choice) % scans.size]]), action }
+  choices = [picks.first] + picks.others.filter_map(choice => choice)
+  Request { scans: Set.of(choices.map(n => copy scans[Int(n) % scans.size])), action }
+}
+
+fn request_of(scan: Str, action: Action) -> Request {
+  Request { scans: Set.of<Text>([scan]), action }
+}
+
+// The frames that aren't already where a move or a rename would put them.
+fn going_of(request: Request) -> List<Text> {
+  request.scans.keys().filter(scan => match request.action {
+    :move(folder) => paths.folder_of(scan) != folder
+    :rename(title) => home_and_title(scan).1 != title
+    else => true
+  })
 }
 
 fn expect_rules_kept(shelf: Shelf, request: Request, change: Change) {
   after = applied(shelf, change)
+  going = going_of(request)
   old_archive = archive_of(shelf)
   new_archive = archive_of(after, top: if request.action is :export(top) { top } else { "/p" })
   new_paths = Map.of(change.steps, step => (copy step.from, copy step.to))
@@ -260,21 +276,39 @@ fn expect_rules_kept(shelf: Shelf, request: Request, change: Change) {
     }
 
     :owned(owners, _) = file.standing else {
-      expect new_path == path or path == request.scan()
+      expect new_path == path or going.has(path)
       continue
     }
 
-    if not owners.has(request.scan()) { expect new_path == path }
-    if is_shared(owners, request) {
+    if not owners.any(owner => going.has(owner)) { expect new_path == path }
+    if is_shared(owners, going) {
       expect not new_path.contains(".discarded") or path.contains(".discarded")
     }
 
-    // The frame still has every companion that was its alone.
-    if owners == [request.scan()] {
-      scan = new_paths.get(request.scan()) else request.scan()
-      expect new_archive.file(new_path).standing.claimants().has(scan)
+    // The frames still have every companion that was theirs alone. One that's shared may only have
+    // been a frame's by way of a doubtful file, which stays.
+    if owners.all(owner => going.has(owner)) {
+      claimants = new_archive.file(new_path).standing.claimants()
+      for owner in owners {
+        expect claimants.has(new_paths.get(owner) else owner)
+          or (owners.size > 1 and has_doubtful_file(old_archive, owner))
+      }
     }
   }
+
+  // No frame has another's title, unless it did before.
+  for scan in going {
+    arrived = new_paths.get(scan) else scan
+    expect new_archive.file(arrived).standing is :scan
+    for other in going {
+      expect (home_and_title(arrived) == home_and_title(new_paths.get(other) else other))
+        == (home_and_title(scan) == home_and_title(other))
+    }
+  }
+}
+
+fn has_doubtful_file(archive: Archive, scan: Str) -> Bool {
+  archive.files.any((_, file) => file.standing is :doubtful(scans) and scans.has(scan))
 }
 
 // In a text that stays, a path to a file that stays keeps its detours and its escapes.
@@ -302,9 +336,9 @@ fn expect_namesakes_kept(archive: Archive, request: Request, change: Change) {
       }
 
       new_path = new_paths.get(path) else path
-      if scan == request.scan() and request.action is :move(_) | :rename(_) {
+      if request.scans.has(scan) and request.action is :move(_) | :rename(_) {
         expect new_path == pattern.path_beside(new_paths.get(scan) else scan)
-      } else if scan != request.scan() and not archive.is_discarded(scan) {
+      } else if not request.scans.has(scan) and not archive.is_discarded(scan) {
         // A copy outside the archive brings copies of the shared ones along.
         expect new_path == path or request.action is :export(_)
       }
@@ -396,50 +430,90 @@ fn targets_of(shelf: Shelf, path: Str) -> List<Text> {
   meaning(shelf, path)[1..].map(line => Text(line.cut_text(": ").1 else ""))
 }
 
+// A family's files, the frame that takes them, and whether that frame is one of them.
+data Family { members: List<Text>, frame: Text, has_frame: Bool }
+
 // Every member has the name that it should, with the first suffix that clashes with nothing.
-fn expect_one_suffix(archive: Archive, shelf: Shelf, request: Request, change: Change) {
-  family = family_of(archive, request)
-  is_copy = request.action is :duplicate(_) | :export(_)
-  if not is_copy and wanted_path(archive, request, request.scan(), "") == request.scan() {
-    expect change.steps.is_empty()
-    return
+fn expect_true_names(archive: Archive, shelf: Shelf, request: Request, change: Change) {
+  all = families_of(archive, request)
+  leaving = if change.keeps_originals { [] } else { all.flat_map(family => copy family.members) }
+  staying = shelf.keys().filter(path => not leaving.has(path))
+  var given = Map<Text, Text>()
+  for last_number in [1, 99] {
+    for family in all {
+      if given.has(family.members[0]) { continue }
+      together = all.filter(other => {
+        is_twin = home_and_title(other.frame) == home_and_title(family.frame)
+        other == family or (other.has_frame and family.has_frame and is_twin)
+      })
+
+      for number in 1..=last_number {
+        suffix = if number == 1 { "" } else { "-{number}" }
+        wanted = together.flat_map(one => one.members.map(member => {
+          (copy member, wanted_path(archive, request, one.frame, member, suffix))
+        }))
+
+        if wanted.all(((member, path)) => is_free(archive, member, path, staying, given)) {
+          for (member, path) in wanted { given[member] = path }
+          break
+        }
+      }
+    }
   }
 
-  staying = shelf.keys().filter(path => is_copy or not family.has(path))
-  var suffix = "", number = 1
-  while family.any(member => {
-    path = wanted_path(archive, request, member, suffix)
-    frame = discarded_frame(archive, member)
-    (is_copy or path != member) and staying.any(other => {
-      is_kin = frame is not none and frame == discarded_frame(archive, other)
-      other == path or (home_and_title(other) == home_and_title(path) and not is_kin)
-    })
-  }) {
-    number += 1
-    suffix = "-{number}"
-  }
-
-  wanted = family.map(member => (copy member, wanted_path(archive, request, member, suffix)))
+  wanted = all.flat_map(family => family.members.map(member => (copy member, copy given[member])))
   made = change.steps.map(step => (copy step.from, copy step.to))
   expect made.filter(((from, to)) => from != to) == wanted.filter(((from, to)) => from != to)
 }
 
-fn family_of(archive: Archive, request: Request) -> List<Text> {
-  [request.scan()] + archive.files.keys().filter(path => {
-    :owned(owners, named_after) = archive.file(path).standing else return false
-    follows_name = named_after == request.scan() and request.action is not :discard
-    owners.has(request.scan())
-      and (request.action is :export(_) or follows_name or not is_shared(owners, request))
+fn is_free(
+  archive: Archive,
+  member: Str,
+  path: Str,
+  staying: [Text],
+  given: Map<Text, Text>,
+) -> Bool {
+  if staying.has(path) or given.values().has(path) { return false }
+
+  frame = discarded_frame(archive, member)
+  rivals = given
+      .filter((from, _) => home_and_title(from) != home_and_title(member))
+      .map((from, to) => (copy from, copy to))
+    + staying.filter(_ => path != member).map(other => (copy other, copy other))
+  rivals.all(((was, now)) => {
+    is_kin = frame is not none and frame == discarded_frame(archive, was)
+    is_kin or home_and_title(now) != home_and_title(path)
   })
 }
 
-fn is_shared(owners: [Text], request: Request) -> Bool {
-  owners.any(owner => owner != request.scan() and not owner.contains(".discarded"))
+fn families_of(archive: Archive, request: Request) -> List<Family> {
+  going = going_of(request)
+  var all = going.map(frame => Family { members: [frame], frame, has_frame: true })
+  for path, file in archive.files {
+    :owned(owners, named_after) = file.standing else continue
+    last = going.find_last_where(frame => owners.has(frame)) else continue
+    namesake = going.find_where(frame => named_after == frame)
+    if is_shared(owners, going) {
+      if request.action is :discard { continue }
+      if namesake is none and request.action is not :export(_) { continue }
+    } else if namesake is none and going.count(frame => owners.has(frame)) > 1 {
+      all.push(Family { members: [path], frame: going[last], has_frame: false })
+      continue
+    }
+
+    all[namesake else last].members.push(path)
+  }
+
+  all
 }
 
-fn wanted_path(archive: Archive, request: Request, member: Str, suffix: Str) -> Text {
+fn is_shared(owners: [Text], going: [Text]) -> Bool {
+  owners.any(owner => not going.has(owner) and not owner.contains(".discarded"))
+}
+
+fn wanted_path(archive: Archive, request: Request, scan: Str, member: Str, suffix: Str) -> Text {
   (old_home, _) = home_and_title(member)
-  (scan_home, scan_title) = home_and_title(request.scan())
+  (scan_home, scan_title) = home_and_title(scan)
   home: Text = match request.action {
     :move(folder) | :duplicate(folder) | :export(folder) => folder
     :rename(_) => old_home
@@ -455,7 +529,7 @@ fn wanted_path(archive: Archive, request: Request, member: Str, suffix: Str) -> 
   }
 
   if request.action is :export(_)
-      and is_shared(archive.file(member).standing.claimants(), request) {
+      and is_shared(archive.file(member).standing.claimants(), going_of(request)) {
     return "{folder}/{scan_title}{suffix}_shared_{name}"
   }
 
@@ -485,16 +559,35 @@ fn expect_true_report(archive: Archive, request: Request, change: Change) {
   }
 
   lines = report.change(archive, request, change).lines().map(line => Text(line))
-  scan = archive.shown(request.scan())
+  going = going_of(request).map(scan => archive.shown(scan))
   for path in archive.files.keys().map(path => archive.shown(path)) {
     frames = frames_by_companion.get(path) else []
-    has_other_frame = frames.any(other => other != scan)
+    has_other_frame = frames.any(other => not going.has(other))
     if lines.has("{path} stays (shared)") {
       expect has_other_frame
-    } else if has_other_frame and frames.has(scan) {
+    } else if has_other_frame and frames.any(other => going.has(other)) {
       expect lines.any(line => line.starts_with("{path} -> "))
     }
   }
+
+  if request.scans.size > 1 { expect lines == roll_lines(archive, request, change, lines) }
+}
+
+// What's printed for several frames, with the `stays` lines that are in `printed`.
+fn roll_lines(archive: Archive, request: Request, change: Change, printed: [Text]) -> List<Text> {
+  there = request.scans.keys().filter(scan => not going_of(request).has(scan))
+  went = change.steps.filter(step => step.from != step.to)
+  others = change.steps.filter(step => step.from == step.to).sorted_by(step => copy step.to)
+  stays = archive.files.keys().flat_map(path => {
+    ["shared", "doubtful"].map(why => "{archive.shown(path)} stays ({why})")
+  })
+
+  there.map(scan => "{archive.shown(scan)} is already there")
+    + went.map(step => "{archive.shown(step.from)} -> {archive.shown(step.to)}")
+    + stays.filter(line => printed.has(line))
+    + (went + others)
+      .filter(step => step.contents is not none)
+      .map(step => "updated references in {archive.shown(step.to)}")
 }
 
 test "any commands keep the rules" (
@@ -505,6 +598,38 @@ test "any commands keep the rules" (
   var shelf = shelf_of(scans, sketches)
   for order in orders {
     request = request_for(order, archive_of(shelf)) else return
+    shelf = applied(shelf, checked_change(shelf, request) else continue)
+  }
+}
+
+// The scans lie in a folder or two, and a command takes whole folders.
+test "a roll keeps the rules" (
+  titles: [Title; 5],
+  sketches: [Sketch; 8],
+  folders: (Folder, Folder),
+  orders: [Order; 3],
+) {
+  scans = List.filled_by(5, n => (if n < 3 { folders.0 } else { folders.1 }, titles[n]))
+  var shelf = shelf_of(scans, List.filled_by(8, n => {
+    if n < 5 {
+      Sketch { ..sketches[n], folder: scans[n].0, title: scans[n].1 }
+    } else {
+      sketches[n]
+    }
+  }))
+
+  for order in orders {
+    if order is :rename(_, _) { continue }
+    archive = archive_of(shelf)
+    picked = request_for(order, archive) else return
+    rolls = picked.scans.map(scan => Text(paths.folder_of(scan)))
+    request = Request {
+      ..picked,
+      scans: Set.of(archive.files.keys().filter(path => {
+        archive.file(path).standing is :scan and rolls.has(paths.folder_of(path))
+      })),
+    }
+
     shelf = applied(shelf, checked_change(shelf, request) else continue)
   }
 }
@@ -521,7 +646,7 @@ fn checked_change(shelf: Shelf, request: Request) -> Change? {
 
   expect_rules_kept(shelf, request, change)
   expect_namesakes_kept(archive, request, change)
-  expect_one_suffix(archive, shelf, request, change)
+  expect_true_names(archive, shelf, request, change)
   expect_true_report(archive, request, change)
   change
 }
@@ -554,7 +679,7 @@ test "a frame that's discarded and moved straight back has the same companions" 
   }))
 
   for choice in earlier[..each(0..=2)] {
-    request = request_for(:discard(choice), archive_of(shelf)) else return
+    request = request_for(:discard(Picks { first: choice }), archive_of(shelf)) else return
     shelf = applied(shelf, checked_change(shelf, request) else continue)
   }
 
@@ -562,11 +687,11 @@ test "a frame that's discarded and moved straight back has the same companions" 
 
   scan = "{scans[0].0.path}/{scans[0].1.text}.tif"
   if not shelf.has(scan) { return }
-  discard = checked_change(shelf, Request { scans: Set.of([scan]), action: :discard }) else return
+  discard = checked_change(shelf, request_of(scan, :discard)) else return
   if discard.steps[0].to != in_bin(scan) { return }
 
   binned = applied(shelf, discard)
-  request = Request { scans: Set.of<Text>([in_bin(scan)]), action: :move(scans[0].0.path) }
+  request = request_of(in_bin(scan), :move(scans[0].0.path))
   back = checked_change(binned, request) else return
   if back.steps[0].to == scan {
     // One from another folder comes back beside the scan, where its name may fit for the first
@@ -624,7 +749,7 @@ test "wherever a frame goes, its paths to files that the program can't see lead 
   shelf[text.path()] = text.coding.stored("#text\n{line}")
   for folder in stops {
     archive = archive_of(shelf)
-    request = Request { scans: Set.of([scan]), action: :move(folder.path) }
+    request = request_of(scan, :move(folder.path))
     change = change_for(archive, archive, request)
     expect_rules_kept(shelf, request, change)
     shelf = applied(shelf, change)
@@ -648,15 +773,12 @@ test "a path that starts from the scans' folder leads to the same file, or the m
   if is_read_from_own_folder(shelf, homes.0.path, b) { return }
 
   archive = archive_of(shelf)
-  request = Request { scans: Set.of<Text>([each(a, b)]), action: :move(to.path) }
-  home = if request.scan() == a { to.path } else { homes.0.path }
+  moved = each(a, b)
+  request = request_of(moved, :move(to.path))
+  home = if moved == a { to.path } else { homes.0.path }
   change = change_for(archive, archive, request) catch Refusal(_) {
-    _ = shelf.swap_remove(request.scan())
-    expect is_read_from_own_folder(
-      shelf,
-      home,
-      if request.scan() == b { "{to.path}/b.tif" } else { b },
-    )
+    _ = shelf.swap_remove(moved)
+    expect is_read_from_own_folder(shelf, home, if moved == b { "{to.path}/b.tif" } else { b })
     return
   }
 
@@ -704,7 +826,7 @@ test "whatever follows a path to an unknown file, a move changes only how far it
     ("{from.path}/{name}", "{before}{paths.relative(from.path, "/p")}{rest}".bytes),
   ])
   archive = archive_of(shelf)
-  request = Request { scans: Set.of<Text>(["{from.path}/a.tif"]), action: :move(to.path) }
+  request = request_of("{from.path}/a.tif", :move(to.path))
   after = applied(shelf, change_for(archive, archive, request))
   expect bytes_at(after, "{to.path}/{name}").utf8_lossy()
     == "{before}{paths.relative(to.path, "/p")}{rest}"
@@ -749,7 +871,7 @@ test "a move is refused just if a text's own reader would misread the new path" 
 
   archive = archive_of(shelf)
   for mark in ` !#$%&'()*+,-.:;=?@[\]^_{}~é`.chars {
-    request = Request { scans: Set.of<Text>(["/p/a.tif"]), action: :move("/p/x{mark}y") }
+    request = request_of("/p/a.tif", :move("/p/x{mark}y"))
     path = "./x{mark}y/a.tif"
     if holder.can_hold(path) {
       after = applied(shelf, change_for(archive, archive, request))
@@ -795,7 +917,7 @@ test "a move is refused just if it adds a # or an accent that the text's reader 
       adds_hash = page.ends_at_hash and to.count("#") > from.count("#")
       adds_accent =
         coding is none and ["é", "ë", folder_names[8]].any(c => to.count(c) > from.count(c))
-      request = Request { scans: Set.of<Text>(["/p/{from}/a.tif"]), action: :move("/p/{to}") }
+      request = request_of("/p/{from}/a.tif", :move("/p/{to}"))
       if (adds_hash or adds_accent) and not is_url {
         expect change_for(archive, archive, request) fails Refusal { .. }
       } else {
