@@ -1240,7 +1240,14 @@ test "two copies outside the archive are made as if one after the other" with sc
 }
 
 test "a dry run prints what the command will, and changes nothing" with scenarios {
-  command = each("move in/a.tif 1962", "discard in/a.tif", "-a in copy in/a.tif .")
+  command = each(
+    "move in/a.tif 1962",
+    "discard in/a.tif",
+    "-a in copy in/a.tif .",
+    "move in 1962",
+    "discard in",
+    "-a in copy in .",
+  )
   with_roll(() => {
     before = disk_contents()
     preview = run_command("--dry-run {command}")
@@ -1638,4 +1645,28 @@ test "a name that another family's text awaits is taken, but not one that its ow
     expect run_command("move in out").stdout.contains("in/f2.tif -> out/{name}.tif\n")
     expect read_file("out/{note}") == "Was ../out/f2.tif"
   })
+}
+
+const two_frames: List<(Text, Text)> = [
+  ("in/a.tif", "scan a"),
+  ("in/b.tif", "scan b"),
+  ("in/roll.txt", "a.tif b.tif"),
+  ("out/b.tif", "another scan"),
+]
+
+test "whatever fails, the frames of one command all go or are all put back" with scenarios {
+  command = each("move in out", "discard in out", "copy in out")
+  with_texts(two_frames, () => check_all_or_nothing(command, reads: ["list", "check"]))
+}
+
+test "whatever fails, a roll's copy outside the archive is whole or isn't there" with scenarios {
+  with_texts(two_frames, () => {
+    check_all_or_nothing("-a in copy in out", reads: ["-a out list", "-a out check"])
+  })
+}
+
+test "a roll and another change are made as if one after the other" with scenarios {
+  set_time_limit(120s)
+  second = each("discard in/a.tif", "move out in")
+  with_texts(two_frames, () => check_concurrent("move in out", second))
 }

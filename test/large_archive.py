@@ -11,9 +11,11 @@ CURVE = '<step value="0.5" module="tone.curve"/>\n' * 100
 
 
 def run(*arguments):
+    global seconds
     started = time.monotonic()
     done = subprocess.run([os.environ["PROGRAM"], *arguments], check=True, stdout=subprocess.PIPE)
-    print(f"{arguments[0]}: {time.monotonic() - started:.1f} s")
+    seconds = time.monotonic() - started
+    print(f"{arguments[0]}, {len(arguments) - 1} operands: {seconds:.1f} s")
     return done.stdout.decode().splitlines()
 
 
@@ -45,6 +47,19 @@ run("rename", "roll3/f3.tif", "gran")
 run("copy", "roll4/f4.tif", "best")
 run("copy", "roll5/f5.tif", "../stick")
 run("discard", "roll6/f6.tif")
+
+# A roll is planned in little more time than a frame. The rest depends on the disk.
+run("-n", "move", "roll7/f7.tif", "1962")
+one_frame = seconds
+run("-n", "move", "roll7", "1962")
+assert seconds < 5 * one_frame
+
+# These 2,016 frames have only 36 titles.
+scans = [f"roll{roll}/f{frame}.tif" for roll in range(10, 66) for frame in range(FRAMES)]
+assert "roll65/f35.tif -> all/f35-56.tif" in run("move", *scans, "all")
+assert len(list(Path("all").glob("*.tif"))) == len(scans)
+assert not any(os.path.exists(scan) for scan in scans)
+
 assert run("check") == []
 assert all(os.path.exists(path) for path in json.loads(Path("catalog.json").read_text()))
 assert all(os.path.exists(line[66:]) for line in Path("SHA256SUMS").read_text().splitlines())
