@@ -26,7 +26,16 @@ fn Holder.tolerates(self, other: Holder) -> Bool {
 
 type Titles { holders: Map<Key, List<Holder>> = Map() }
 
+spec fn Titles.has(self, key: Key, holder: Holder) -> Bool {
+  @holders.get(key) is some(holders) and holders.has(holder)
+}
+
 fn Titles.add(edit self, key: Key, take holder: Holder) {
+  claim @has(key, old holder)
+  claim every other: Key, its: Holder {
+    if (old self).has(other, its) { @has(other, its) }
+  }
+
   @holders.get_or_insert(key, []).push(holder)
 }
 
@@ -37,6 +46,7 @@ fn Titles.blocks(self, key: Key, newcomer: Holder) -> Bool {
 pub fn Taken.new(archive: Archive, leaving: Set<Text>) -> Taken {
   // Every file that stays holds on to its path.
   claim every path, _ in archive.files { leaving.has(path) or result.paths.has(path) }
+  claim result.top == archive.top
 
   var taken = Taken { top: archive.top, paths: archive.tree.folders }
   for path, file in archive.files {
@@ -50,26 +60,42 @@ pub fn Taken.new(archive: Archive, leaving: Set<Text>) -> Taken {
   taken
 }
 
-// The home and the name that a file would have at `path`.
-fn Taken.read_path(self, path: Str) -> (Text, Name) {
-  (names.home_of(@top, paths.folder_of(path)), Name(paths.name_of(path)))
+// The home and the title that a file would have at `path`.
+pub fn key_at(top: Str, path: Str) -> Key {
+  (names.home_of(top, paths.folder_of(path)), Name(paths.name_of(path)).title)
+}
+
+fn short_key_at(top: Str, path: Str) -> Key? {
+  short = try Name(paths.name_of(path)).short_title
+  (names.home_of(top, paths.folder_of(path)), short)
 }
 
 fn Taken.add(edit self, slot: Slot, path: Str) {
-  (home, name) = @read_path(path)
+  claim @top == old @top and @titles.has(key_at(@top, path), slot.holder())
+  claim every key: Key, holder: Holder {
+    if (old @titles).has(key, holder) { @titles.has(key, holder) }
+  }
+
   _ = @paths.add(path)
-  @titles.add((home, name.title), slot.holder())
-  if name.short_title is some(short) { @short_titles.add((home, short), slot.short_holder()) }
+  @titles.add(key_at(@top, path), slot.holder())
+  if short_key_at(@top, path) is some(key) { @short_titles.add(key, slot.short_holder()) }
+}
+
+spec fn Taken.tolerates(self, slot: Slot, key: Key) -> Bool {
+  every holder: Holder {
+    if @titles.has(key, holder) { holder.tolerates(slot.holder()) }
+  }
 }
 
 fn Taken.blocks(self, slot: Slot, path: Str) -> Bool {
+  claim result or (not @paths.has(path) and @tolerates(slot, key_at(@top, path)))
+
   if @paths.has(path) { return true }
 
-  (home, name) = @read_path(path)
-  key = (home, name.title)
+  key = key_at(@top, path)
   @titles.blocks(key, slot.holder())
     or @short_titles.blocks(key, slot.holder())
-    or (name.short_title is some(short) and @titles.blocks((home, short), slot.short_holder()))
+    or (short_key_at(@top, path) is some(short) and @titles.blocks(short, slot.short_holder()))
 }
 
 // The families that get one suffix: those of the scans with a title in one folder, or else a file
@@ -193,15 +219,45 @@ pub fn free_suffixes(
     result.get(slot.group) is some(suffix) and not taken.paths.has(slot.path(suffix))
   }
 
+  // Nor does one get a title that it holds against a member of another group.
+  claim every one in slots {
+    every other in slots { are_apart(taken.top, result, one, other) }
+  }
+
   members_by_group = slots.group_by(slot => copy slot.group)
   var suffixes = Map<Group, Text>(), given = Taken { top: taken.top }
+  prove every slot in slots {
+    members_by_group.get(slot.group) is some(members) and members.has(slot)
+  }
+
+  prove every group, members in members_by_group {
+    every slot in members { slot.group == group }
+  }
 
   // Those that can keep their names do so first, so that no suffix pushes one of them off its own.
-  for may_take_suffix in [false, true] {
+  for pass in 0..2 {
+    invariant given.top == taken.top and is_settled(slots, suffixes, taken, given)
+    invariant pass < 2 or every group, _ in members_by_group { suffixes.has(group) }
+
     for group, members in members_by_group {
+      invariant given.top == taken.top and is_settled(slots, suffixes, taken, given)
+      invariant pass == 0
+        or every done, _ in members_by_group { _rest.has(done) or suffixes.has(done) }
+
       if suffixes.has(group) { continue }
-      suffix = free_suffix(members, may_take_suffix, taken, given, is_awaited) else continue
-      for slot in members { given.add(slot, slot.path(suffix)) }
+      suffix = free_suffix(members, taken, given, is_awaited, may_add: pass > 0) else continue
+      spec before = given
+      given.add_all(members, suffix)
+      prove every slot in slots { slot.group != group or members.has(slot) }
+      prove every one in slots {
+        every other in members {
+          if suffixes.get(one.group) is some(its)
+              and key_at(taken.top, one.path(its)) == key_at(taken.top, other.path(suffix)) {
+            one.holder().tolerates(other.holder()) and other.holder().tolerates(one.holder())
+          }
+        }
+      }
+
       suffixes[group] = suffix
     }
   }
@@ -209,14 +265,56 @@ pub fn free_suffixes(
   suffixes
 }
 
+// What holds of the groups that have their suffixes so far.
+spec fn is_settled(slots: [Slot], suffixes: Map<Group, Text>, taken: Taken, given: Taken) -> Bool {
+  (every slot in slots {
+    if suffixes.get(slot.group) is some(suffix) {
+      not taken.paths.has(slot.path(suffix))
+        and given.titles.has(key_at(taken.top, slot.path(suffix)), slot.holder())
+    }
+  })
+    and every one in slots {
+      every other in slots { are_apart(taken.top, suffixes, one, other) }
+    }
+}
+
+pub spec fn are_apart(top: Text, suffixes: Map<Group, Text>, one: Slot, other: Slot) -> Bool {
+  if one.group != other.group
+      and suffixes.get(one.group) is some(suffix)
+      and suffixes.get(other.group) is some(its)
+      and key_at(top, one.path(suffix)) == key_at(top, other.path(its)) {
+    one.old_key == other.old_key
+      or (one.discarded_frame is not none and one.discarded_frame == other.discarded_frame)
+  }
+}
+
+fn Taken.add_all(edit self, members: [Slot], suffix: Str) {
+  claim @top == old @top
+  claim every slot in members { @titles.has(key_at(@top, slot.path(suffix)), slot.holder()) }
+  claim every key: Key, holder: Holder {
+    if (old @titles).has(key, holder) { @titles.has(key, holder) }
+  }
+
+  for slot in members { @add(slot, slot.path(suffix)) }
+}
+
 // `taken` has the names of the files that stay, and `given` those of the groups before this one.
+// Returns none if the group needs a suffix, and mayn't add one.
 fn free_suffix(
   members: [Slot],
-  may_take_suffix: Bool,
   taken: Taken,
   given: Taken,
   is_awaited: fn(Slot, Str) -> Bool,
+  may_add: Bool,
 ) -> Text? {
+  claim if may_add { result is not none }
+  claim if result is some(suffix) {
+    every slot in members {
+      not taken.paths.has(slot.path(suffix))
+        and given.tolerates(slot, key_at(given.top, slot.path(suffix)))
+    }
+  }
+
   var suffix = "", number = 1
   while members.any(slot => {
     path = slot.path(suffix)
@@ -225,7 +323,7 @@ fn free_suffix(
     is_taken = if path == slot.from { taken.paths.has(path) } else { taken.blocks(slot, path) }
     is_taken or given.blocks(slot, path) or is_awaited(slot, path)
   }) {
-    if not may_take_suffix { return none }
+    if not may_add { return none }
     number += 1
     suffix = "-{number}"
   }
@@ -235,6 +333,22 @@ fn free_suffix(
 
 // Returns each member's new path. Two members may come from different folders with the same name.
 pub fn new_paths(slots: [Slot], suffixes: Map<Group, Text>) -> Map<Text, Text> {
+  proved require slots.all_distinct(slot => slot.from)
+  claim if succeeds {
+    every slot in slots {
+      suffixes.get(slot.group) is some(suffix)
+        and result.get(slot.from) is some(to)
+        and to == slot.path(suffix)
+        and slot.is_filled_by(to, suffix)
+    }
+  }
+
+  claim if succeeds {
+    every from, _ in result {
+      any slot in slots { slot.from == from }
+    }
+  }
+
   // No two land on one path.
   claim if succeeds {
     every from, to in result {
@@ -243,7 +357,19 @@ pub fn new_paths(slots: [Slot], suffixes: Map<Group, Text>) -> Map<Text, Text> {
   }
 
   var sources = Map<Text, Text>(), targets = Map<Text, Text>()
-  for slot in slots {
+  for at, slot in slots {
+    invariant every from, to in targets { sources.get(to) == from }
+    invariant every from, _ in targets {
+      any done in slots[..at] { done.from == from }
+    }
+
+    invariant every done in slots[..at] {
+      suffixes.get(done.group) is some(suffix)
+        and targets.get(done.from) is some(to)
+        and to == done.path(suffix)
+        and done.is_filled_by(to, suffix)
+    }
+
     path = slot.path(suffixes[slot.group])
     if sources.get(path) is some(other) {
       fail Refusal("{other} and {slot.from} would have the same name")

@@ -18,6 +18,12 @@ spec fn goes_to(steps: [Step], slot: Slot, suffix: Text) -> Bool {
     and every step in steps { step.from != slot.from or slot.is_filled_by(step.to, suffix) }
 }
 
+spec fn all_go_to_slots(steps: [Step], slots: [Slot], suffixes: Map<Group, Text>) -> Bool {
+  every slot in slots {
+    suffixes.get(slot.group) is some(suffix) and goes_to(steps, slot, suffix)
+  }
+}
+
 // The step also has the stamp of the file that was read, so the journal can tell if that's stale.
 spec fn keeps_words(archive: Archive, step: Step) -> Bool {
   archive.files.get(step.from) is some(file)
@@ -27,44 +33,56 @@ spec fn keeps_words(archive: Archive, step: Step) -> Bool {
 
 // `destination` is the archive itself, except in an export.
 pub fn change_for(archive: Archive, destination: Archive, request: Request) -> Change {
-  // Only the scans and their certain companions move, so no doubtful one, stray or other frame
-  // does.
+  // Only the scans that aren't already there move, with their certain companions. So no doubtful
+  // one, stray or other frame does.
   claim if succeeds {
-    every step in result.steps {
+    going_scans(archive, request) returns going and every step in result.steps {
       step.to == step.from
-        or request.scans.has(step.from)
+        or going.has(step.from)
         or (archive.files.get(step.from) is some(file)
           and file.standing is :owned(owners, _)
-          and any owner in owners { request.scans.has(owner) })
+          and any owner in owners { going.has(owner) })
     }
   }
 
   // A companion is never discarded while another frame that claims it remains.
   claim if succeeds and request.action is :discard {
-    every step in result.steps {
+    going_scans(archive, request) returns going and every step in result.steps {
       if step.to != step.from and archive.files.get(step.from) is some(file) {
         every claimant in file.standing.claimants() {
-          request.scans.has(claimant) or claimant.starts_with("{archive.top}/.discarded/")
+          going.has(claimant) or claimant.starts_with("{archive.top}/.discarded/")
         }
       }
     }
   }
 
-  // Every member goes to its slot, and each group of families with one suffix.
+  // Every member goes to its slot, and each group of families with one suffix. If all the scans are
+  // already there, nothing changes.
   claim if succeeds {
     going_scans(archive, request) returns going
-      and slots_for(archive, going, request.action) returns slots
-      and any suffixes: Map<Group, Text> {
-        every slot in slots {
-          suffixes.get(slot.group) is some(suffix) and goes_to(result.steps, slot, suffix)
-        }
+      and if going.is_empty() {
+        result.steps.is_empty()
+      } else {
+        slots_for(archive, going, request.action) returns slots
+          and any suffixes: Map<Group, Text> { all_go_to_slots(result.steps, slots, suffixes) }
       }
   }
 
-  // If all the scans are already there, nothing moves.
+  // Two frames never arrive under one title, unless they already shared it in one folder.
   claim if succeeds {
-    going_scans(archive, request) returns going
-      and (result.steps.is_empty() or not going.is_empty())
+    every first in result.steps {
+      every second in result.steps {
+        if first.to != first.from
+            and second.to != second.from
+            and archive.files.get(first.from) is some(one)
+            and archive.files.get(second.from) is some(other)
+            and one.standing is :scan
+            and other.standing is :scan
+            and one.key() != other.key() {
+          naming.key_at(destination.top, first.to) != naming.key_at(destination.top, second.to)
+        }
+      }
+    }
   }
 
   // No file goes to the path of a surveyed file, unless that's a member which is leaving it.
@@ -106,10 +124,42 @@ pub fn change_for(archive: Archive, destination: Archive, request: Request) -> C
   )
 
   new_paths = naming.new_paths(slots, suffixes)
-  Change {
-    steps: steps_for(archive, destination, new_paths, family_by_path, leaving),
-    keeps_originals,
+  spec companions = travel.companions(archive, going, request.action)
+  prove every slot in slots {
+    going.has(slot.from) or any one in companions { one.path == slot.from }
   }
+
+  prove every from, _ in new_paths {
+    going.has(from) or any one in companions { one.path == from }
+  }
+
+  prove every from, to in new_paths {
+    every other, its in new_paths {
+      if archive.files.get(from) is some(one)
+          and archive.files.get(other) is some(two)
+          and one.standing is :scan
+          and two.standing is :scan
+          and one.key() != two.key() {
+        naming.key_at(destination.top, to) != naming.key_at(destination.top, its)
+      }
+    }
+  }
+
+  steps = steps_for(archive, destination, new_paths, family_by_path, leaving)
+  prove every slot in slots {
+    suffixes.get(slot.group) is some(suffix)
+      and new_paths.get(slot.from) is some(to)
+      and slot.is_filled_by(to, suffix)
+  }
+
+  prove all_go_to_slots(steps, slots, suffixes)
+  prove every from, to in new_paths {
+    every other, its in new_paths { from == other or to != its }
+  }
+
+  prove every _, to in new_paths { not destination.files.has(to) or leaving.has(to) }
+  prove every path in leaving { new_paths.has(path) }
+  Change { steps, keeps_originals }
 }
 
 // Returns the request's scans, but for those that are already where it would move them.
@@ -120,8 +170,14 @@ pub fn going_scans(archive: Archive, request: Request) -> Set<Text> {
     }
   }
 
-  // A copy takes them all.
-  claim if succeeds and request.action.keeps_originals() { result.has_all(request.scans) }
+  claim if succeeds {
+    every path in request.scans {
+      archive.files.get(path) is some(scan)
+        and slot_for(archive, scan, scan, request.scans, request.action) returns slot
+        and result.has(path)
+          == (request.action.keeps_originals() or not slot.is_filled_by(path, ""))
+    }
+  }
 
   var going = Set<Text>()
   for path in request.scans {
@@ -197,41 +253,50 @@ fn scan_at(archive: Archive, path: Str) -> read File {
   file
 }
 
-// Returns a slot for each file that goes, a family at a time: first each frame with its scan in
-// front, and then the files that go on their own.
+// A scan's slot is in the group of its title, and no other scan is its discarded frame.
+spec fn is_scans_slot(archive: Archive, slot: Slot) -> Bool {
+  if archive.files.get(slot.from) is some(file) and file.standing is :scan {
+    slot.old_key == file.key()
+      and slot.group == :scans(file.key())
+      and (slot.discarded_frame is none or slot.discarded_frame == slot.from)
+  }
+}
+
+spec fn is_slot_of(archive: Archive, slot: Slot, one: Traveler) -> Bool {
+  slot.from == one.path
+    and slot.family == one.family()
+    and if one.is_alone {
+      slot.group == :file(one.path)
+    } else {
+      archive.files.get(one.frame) is some(scan) and slot.group == :scans(scan.key())
+    }
+}
+
+// Returns a slot for each file that goes, a family at a time.
 fn slots_for(archive: Archive, going: Set<Text>, action: Action) -> List<Slot> {
   proved require every path in going {
     archive.files.get(path) is some(file) and file.standing is :scan
   }
 
-  // There's one for each scan and each companion that goes, in its family, and there are no others.
   claim if succeeds {
-    every scan in going {
-      any slot in result { slot.from == scan and slot.family == scan }
-    }
+    spec travelers = travel.in_family_order(archive, going, action)
+    result.size == travelers.size
+      and every at, slot in result { is_slot_of(archive, slot, travelers[at]) }
   }
 
   claim if succeeds {
-    every one in travel.companions(archive, going, action) {
-      any slot in result { slot.from == one.path and slot.family == one.family() }
-    }
-  }
-
-  claim if succeeds {
-    every slot in result {
-      going.has(slot.from)
-        or any one in travel.companions(archive, going, action) { one.path == slot.from }
-    }
+    every slot in result { is_scans_slot(archive, slot) }
   }
 
   claim if succeeds { result.all_distinct(slot => slot.from) }
 
-  var travelers =
-    going.map(path => Traveler { path, frame: path }) + travel.companions(archive, going, action)
-  travelers.sort_by_int(one => going.position(one.family()) else going.size)
-
+  travelers = travel.in_family_order(archive, going, action)
   var slots = List<Slot>()
-  for one in travelers {
+  for at, one in travelers {
+    invariant slots.size == at
+    invariant every done, slot in slots { is_slot_of(archive, slot, travelers[done]) }
+    invariant every slot in slots { is_scans_slot(archive, slot) }
+
     slot = slot_for(archive, archive.file(one.frame), archive.file(one.path), going, action)
     slots.push(
       if one.is_alone { Slot { ..slot, group: :file(one.path), family: one.path } } else { slot }
@@ -242,7 +307,13 @@ fn slots_for(archive: Archive, going: Set<Text>, action: Action) -> List<Slot> {
 }
 
 fn slot_for(archive: Archive, scan: File, member: File, going: Set<Text>, action: Action) -> Slot {
-  claim if succeeds { result.from == member.entry.path }
+  claim if succeeds {
+    result.from == member.entry.path
+      and result.family == scan.entry.path
+      and result.group == :scans(scan.key())
+      and result.old_key == member.key()
+      and result.discarded_frame == archive.discarded_frame(member)
+  }
 
   discarded_frame = archive.discarded_frame(member)
   slot = match action {

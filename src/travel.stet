@@ -93,3 +93,39 @@ pub fn companions(archive: Archive, going: Set<Text>, action: Action) -> List<Tr
 
   travelers
 }
+
+// Returns all that goes, a family at a time: first each frame with its scan in front, and then the
+// files that go on their own.
+pub fn in_family_order(archive: Archive, going: Set<Text>, action: Action) -> List<Traveler> {
+  proved require every path in going {
+    archive.files.get(path) is some(file) and file.standing is :scan
+  }
+
+  claim every scan in going {
+    any one in result { one.is_scan(scan) }
+  }
+
+  claim every one in companions(archive, going, action) { result.has(one) }
+  claim every one in result {
+    (going.has(one.path) and one.is_scan(one.path)) or companions(archive, going, action).has(one)
+  }
+
+  claim result.all_distinct(one => one.path)
+
+  scans = going.keys().map(path => Traveler { path, frame: path })
+  prove scans.all_distinct(one => one.path)
+  var travelers = scans + companions(archive, going, action)
+  prove travelers.all_distinct(one => one.path)
+  prove every scan in going {
+    any one in travelers { one.is_scan(scan) }
+  }
+
+  spec unsorted = travelers
+  travelers.sort_by_int(one => going.position(one.family()) else going.size)
+  proof permutation_distinct(travelers, unsorted, one => one.path)
+  travelers
+}
+
+pub spec fn Traveler.is_scan(self, scan: Text) -> Bool {
+  @path == scan and @frame == scan and not @is_alone
+}
