@@ -359,10 +359,6 @@ pub fn new_paths(slots: [Slot], suffixes: Map<Group, Text>) -> Map<Text, Text> {
   var sources = Map<Text, Text>(), targets = Map<Text, Text>()
   for at, slot in slots {
     invariant every from, to in targets { sources.get(to) == from }
-    invariant every from, _ in targets {
-      any done in slots[..at] { done.from == from }
-    }
-
     invariant every done in slots[..at] {
       suffixes.get(done.group) is some(suffix)
         and targets.get(done.from) is some(to)

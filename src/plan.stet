@@ -125,10 +125,6 @@ pub fn change_for(archive: Archive, destination: Archive, request: Request) -> C
 
   new_paths = naming.new_paths(slots, suffixes)
   spec companions = travel.companions(archive, going, request.action)
-  prove every slot in slots {
-    going.has(slot.from) or any one in companions { one.path == slot.from }
-  }
-
   prove every from, _ in new_paths {
     going.has(from) or any one in companions { one.path == from }
   }

@@ -113,16 +113,10 @@ pub fn in_family_order(archive: Archive, going: Set<Text>, action: Action) -> Li
   claim result.all_distinct(one => one.path)
 
   scans = going.keys().map(path => Traveler { path, frame: path })
-  prove scans.all_distinct(one => one.path)
   var travelers = scans + companions(archive, going, action)
   prove travelers.all_distinct(one => one.path)
-  prove every scan in going {
-    any one in travelers { one.is_scan(scan) }
-  }
 
-  spec unsorted = travelers
   travelers.sort_by_int(one => going.position(one.family()) else going.size)
-  proof permutation_distinct(travelers, unsorted, one => one.path)
   travelers
 }
 
