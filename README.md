@@ -10,6 +10,7 @@ the folder that holds all your scans, or name that folder with `--archive`.
     negatives check                       # strays, and companions that two scans could both claim
     negatives -n move inbox/f12.tif 1962  # only show what would happen
     negatives move inbox/f12.tif 1962
+    negatives move inbox 1962             # file a whole roll
     negatives rename 1962/f12.tif "Gran at the lake"
     negatives copy inbox/f13.tif ../stick
     negatives discard inbox/f13.tif       # to .discarded, which you empty when you like
@@ -17,7 +18,7 @@ the folder that holds all your scans, or name that folder with `--archive`.
 
 If a name is taken, the whole family gets `-2`, `-3` and so on. If anything fails, everything is put
 back. After a kill or a power cut, some files may be under hidden names until the next command, such
-as `check`, puts the family back, so run one before you tidy away a folder that looks empty. If
+as `check`, puts the families back, so run one before you tidy away a folder that looks empty. If
 it was a copy outside the archive, run that command on the folder outside, as in
 `negatives -a ../stick check`, or copy to it again.
 
@@ -26,6 +27,25 @@ A change is refused, with the text's name, if it would add `#` to a path in an .
 
 It exits with 1 if it was refused or put back, 2 for a wrong command line, 3 if a change is left
 unfinished until you mend what the message names, and 4 if only the output was lost.
+
+## Filing a roll
+
+`move`, `copy` and `discard` take any number of scans, which all go or are all put back.
+
+    negatives move inbox 1962             # the scans directly in inbox, in byte order
+    negatives copy inbox/*.tif ../stick   # a companion that matches, like f1-Edit.tif, is passed over
+    negatives discard inbox/f7.tif inbox/f3.tif
+
+Any other file that isn't a scan, or a folder without scans, refuses the whole command. A frame
+that's already where a move would put it counts as staying.
+
+- **A file that only these frames share goes too,** such as the roll's notes or its colour profile.
+  It's in the family of the frame that it's named after, or else a family of its own, which goes
+  where the last of the frames would take it. Doubtful files stay, even if all their scans go.
+- **Each family has its own suffix.** Those that can keep their names do so first: the frames in the
+  order typed, and then the shared files by path. The others take their first free suffix. Scans
+  that share a title in one folder, like `f1.tif` and `f1.dng`, get the same one.
+- **No file is copied twice,** and references among the copies lead to the copies.
 
 ## Whose companion is it?
 
@@ -42,7 +62,7 @@ A *scan* is a picture (TIFF, raw, JPEG, PNG and the like) that isn't a companion
 
 A file whose name fits exactly one scan belongs to that scan, whichever others it mentions. A
 companion that its name or references tie to several frames is *shared*. It follows only the frame
-that it's named after, or its last frame, and isn't discarded while any of them remains. It's
+that it's named after, or its last frames, and isn't discarded while any of them remains. It's
 *doubtful* if its name fits two scans, as with `f12.tif` and `f12.dng`, and it refers to neither.
 With no scan, it's a *stray*. [NOTES.md](NOTES.md) has the finer points.
 
@@ -67,8 +87,11 @@ it before you move or discard the other scan.
   `<note>like ./a.tif</note>` and the same words in a `.txt` are. Outside quotes and tags, or after a
   word that doesn't end in A to Z or a digit, it is one. So `Source=/stick/copy of a.tif` changes when
   the archive's own `a.tif` is renamed.
+- **A picture that stays behind when its frame leaves may count as a scan.** If `f3.jpg` or
+  `f3_8x10.jpg` stays because another frame uses it, it can't be told from a new scan once `f3.tif`
+  has gone. So `f3.tif` comes back from the bin as `f3-2.tif`, and `f3.jpg` keeps `f3.txt`.
 - **A path with backslashes** isn't found, so it isn't updated and protects nothing.
-- **The archive doesn't remember an interrupted copy outside it.** The stick may hold part of a family
+- **The archive doesn't remember an interrupted copy outside it.** The stick may hold part of a copy
   until you run a command on it, or copy to it again.
 
 ## What's proved, and what's only tested
@@ -91,19 +114,23 @@ frame comes back from the bin with the same companions.
 
 Proved, about the change that a command plans, if it isn't refused:
 
-- It moves or copies only the scan and companions that are certainly its own or shared with it. So no
-  doubtful companion, stray or other frame goes anywhere.
-- It takes every companion that's the frame's alone. A move or a rename also takes the shared ones
-  that are named after it. Nothing moves if the scan is already where it should be.
+- It moves or copies only the chosen scans and companions that are certainly theirs or shared with
+  them. So no doubtful companion, stray or other frame goes anywhere, and no frame that's already
+  where it should be.
+- It takes every companion that no other frame claims, and none twice. A move or a rename also takes
+  the shared ones that are named after these frames, each in its frame's family.
 - A discard takes no companion while another frame that claims it remains.
-- Every member gets the same suffix, or none does. No two get one path, and none gets the path of a
-  surveyed file that stays.
+- Every member of a family gets the same suffix, or none does, and so do scans that share a title in
+  one folder. No two files get one path, and none gets the path of a surveyed file that stays.
+- No two frames arrive under one title, unless they already shared it in one folder. Reading a title
+  from a name is only tested.
 - A rewritten text differs only inside its references, and none of those takes in a line break, a
   tab, a double quote, `<` or `>`. For UTF-16, that's proved of the text once it's decoded.
 - No other change is ever started, and a dry run starts none.
 
-That a fair command isn't refused, which folder and name each member gets, which suffix is chosen and
-where in the name it goes, are only tested, on generated archives and commands. So is finding every
+Which scans the operands choose has only examples. That a fair command isn't refused, which family
+takes any other shared file, which folder and name each member gets, which suffix is chosen and where
+in the name it goes, are only tested, on generated archives and commands. So is finding every
 reference, just where it begins and ends, and writing its new path. Those tests cover plain text,
 XML, JSON, Markdown and UTF-16, relative and absolute paths, `file://` URLs, paths into hidden and
 linked folders, chains of links that lead back into the archive, and copies outside it. A path that
@@ -119,9 +146,9 @@ Proved, about the disk:
 
 Carrying out the plan is only tested, and so is never deleting the last copy of a file. Generated
 moves and copies meet a power cut or a failing disk at each of their writes, on one disk and between
-two. Before recovery, the second disk may be missing, or a folder may be emptied. Whole commands are
-also killed, run two at once, and have edits saved during a move and during its recovery. What the
-commands print is only tested too.
+two. Before recovery, the second disk may be missing, or a folder may be emptied. Whole commands, on
+one frame and on several, are also killed and run two at once. Edits are saved during a move and
+during its recovery. What the commands print is only tested too.
 
 Checked on every run: a rewritten text is read back to see that each path leads to the right file, and
 each file is checked for changes since it was read.
