@@ -117,8 +117,8 @@ Proved, about the change that a command plans, if it isn't refused:
 - It moves or copies only the chosen scans and companions that are certainly theirs or shared with
   them. So no doubtful companion, stray or other frame goes anywhere, and no frame that's already
   where it should be.
-- It takes every companion that no other frame claims, and none twice. A move or a rename also takes
-  the shared ones that are named after these frames, each in its frame's family.
+- It takes every certain companion that no other frame claims, each to one place. A move or a rename
+  also takes the shared ones that are named after these frames, each in its frame's family.
 - A discard takes no companion while another frame that claims it remains.
 - Every member of a family gets the same suffix, or none does, and so do scans that share a title in
   one folder. No two files get one path, and none gets the path of a surveyed file that stays.
