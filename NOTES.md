@@ -2,10 +2,10 @@
 
 ## Open questions about the spec
 
-- **In what order are one frame's `updated references` lines?** The ticket gives an order, and also
-  says that one frame's answers are as before. Those differ only if a companion is rewritten but keeps
-  its path, as in a rename. With one frame its line is still among its family's. With several, it's
-  among the files that didn't go.
+- **Should `copy --new` bring a whole frame again when just one of its files has changed?** It does
+  now, since nothing is overwritten and a family has one suffix. So after an edit to `f1.xmp`, the scan
+  comes again as `f1-2.tif`, and so does any frame whose texts name a file that gets a new path. That
+  includes a stick's `f12_shared_NAME`, once a later frame is the last to share it.
 
 ## Rules that must always hold
 
@@ -24,11 +24,14 @@
 9. A frame that's discarded and moved straight back has the same companions as before, if it met no
    name clash.
 10. Two frames never arrive under one title, unless they already shared it in one folder.
+11. A file that's reported as already there has just the bytes that its copy would have had.
+12. Copying a roll with `--new` to an empty folder, and then again, changes nothing the second time.
 
 ## Other rules
 
 - Only the archive is read, so a frame outside it doesn't make a companion shared. Folders outside are
-  looked up, to follow a path, but no file there is opened, and a lookup that fails is no error.
+  looked up, to follow a path, and a lookup that fails is no error. No file there is opened, except
+  that `--new` reads those at the paths that its copies could get.
 - Hidden files and folders are ignored, apart from `.discarded`, and so is any `lost+found`.
 - Links, pipes and devices are strays, so a command on a link to a scan is refused. A link to a folder
   stands for that folder's scans.
@@ -79,15 +82,26 @@
 - A `stays` line is only printed for a file that a frame which goes has a claim on, and `stays (shared)`
   only if a staying frame has one too. Any other companion that keeps its path gets no such line.
 - The `stays` lines come by path, after all the `->` lines. Then come the `updated references` lines:
-  first for the files that went, in the order printed, and then for the others, by path.
+  first for the files that went, in the order printed, and then for the others, by path. With one
+  frame, a companion that's rewritten but keeps its path has its line among its family's.
 - Companions arrive beside the scan, or in a companion folder of the name that they came from.
 - A copy in the archive uses the originals of companions that a staying frame shares, unless they're
   named after a copied frame.
 - A copy outside the archive brings those along once, with the last of their copied frames, as
   `f12_shared_NAME`. Its folder has to exist.
+- With `--new`, a family takes the first suffix at which each member is already there or has a free
+  name. So it's copied again if an earlier name has come free, and a frame that's copied to its own
+  folder is already at its own path.
+- Only a plain file can be already there. A link isn't, and nor is a file that I may not read.
+- No title is in the way of a file that's already there. That file holds no name against the
+  command's other files, by its title or by its references, unless the copy would have too.
+- Where a scan is already there, a file with its title isn't in the way of its family, or of a scan
+  that shares its title, even if that file is another scan or refers to a name that arrives.
+- With `--new`, a frame in the new folder doesn't make a file shared just by naming a doubtful file
+  elsewhere that uses it.
 - A move can't leave the archive, but may go to a disk that's mounted inside it.
-- A change is refused if a member is open for writing, if two files with one suffix would get one
-  name, if a text can't hold a new path, or if a stale reference would begin to lead to another
+- A change is refused if a file that goes is open for writing, if two files with one suffix would get
+  one name, if a text can't hold a new path, or if a stale reference would begin to lead to another
   family's file, even one of the same command. So is one where a path from the scans' folder would
   also lead to a file from the text's own.
 - Every command, even a dry run, first settles an interrupted change. A rewritten or copied file that
