@@ -4,5 +4,5 @@ stet 55 sha384:26ddffcae810c9e652173bd82c143449b901fbec22662ef3d37be99e9c436ea6b
 limits src/main.stet
   may edit ., args
   may read anything  // A text's path may lead through any folder, which src/links looks up.
-  only src/main, src/commands, src/survey, src/journal, src/links may use files
+  only src/main, src/commands, src/survey, src/contents, src/journal, src/links may use files
   only src/links may use system.any_path

@@ -1,5 +1,6 @@
 // Runs each command under the archive's lock, and returns what to print.
 import io
+import ./contents { DiskContents }
 import ./families { Archive }
 import ./journal
 import ./plan { Request }
@@ -19,20 +20,33 @@ pub fn check(root: Root) -> Text {
 }
 
 // `operands` are the real paths of the scans, or of their folders.
-pub fn change(root: Root, operands: [Text], action: Action, is_dry_run: Bool) -> Text {
+pub fn change(
+  root: Root,
+  operands: [Text],
+  action: Action,
+  only_new: Bool,
+  is_dry_run: Bool,
+) -> Text {
   claim if is_dry_run { journal.carry_out never called }
 
   _lock = root.folder.lock()
   archive = settled_archive(root)
   scans = if action is :rename(_) { Set.of(operands) } else { selection.scans(archive, operands) }
-  request = Request { scans, action }
-  change = plan.change_for(archive, archive, request)
-  if not is_dry_run and not change.steps.is_empty() { journal.carry_out(root, root, change) }
+  request = Request { scans, action, only_new }
+  var disk = DiskContents(root, root)
+  change = plan.change_for(archive, archive, request, edit disk)
+  if not is_dry_run { journal.carry_out(root, root, change) }
   report.change(archive, request, change)
 }
 
 // The archive doesn't change, so the journal is kept in the folder outside.
-pub fn export(root: Root, operands: [Text], outside: Root, is_dry_run: Bool) -> Text {
+pub fn export(
+  root: Root,
+  operands: [Text],
+  outside: Root,
+  only_new: Bool,
+  is_dry_run: Bool,
+) -> Text {
   claim if is_dry_run { journal.carry_out never called }
 
   // Two exports in opposite directions would otherwise wait for each other.
@@ -41,8 +55,15 @@ pub fn export(root: Root, operands: [Text], outside: Root, is_dry_run: Bool) -> 
   archive = settled_archive(root)
   settle(outside)
 
-  request = Request { scans: selection.scans(archive, operands), action: :export(outside.top) }
-  change = plan.change_for(archive, Archive(outside.top, outside.top_entries()), request)
+  request = Request {
+    scans: selection.scans(archive, operands),
+    action: :export(outside.top),
+    only_new,
+  }
+
+  destination = Archive(outside.top, outside.top_entries())
+  var disk = DiskContents(root, outside)
+  change = plan.change_for(archive, destination, request, edit disk)
   if not is_dry_run { journal.carry_out(root, outside, change) }
   report.change(archive, request, change)
 }

@@ -16,8 +16,15 @@ import ./paths
 import ./refusal { Refusal }
 import ./survey { Root, Stamp }
 
-// Paths are absolute. `seen` is the file as it was surveyed, and `contents` replace its own.
-pub data Step { from: Text, to: Text, seen: Stamp, contents: List<u8>? = none }
+// Paths are absolute. `seen` is the file as it was surveyed, and `contents` replace its own. A
+// copy that `is_there` already is only reported.
+pub data Step {
+  from: Text,
+  to: Text,
+  seen: Stamp,
+  contents: List<u8>? = none,
+  is_there: Bool = false,
+}
 
 pub data Change { steps: List<Step>, keeps_originals: Bool }
 
@@ -55,9 +62,12 @@ fn Journal.arriving(self, index: Int, item: Item) -> Text {
 // The files come from `source`, which is `root` itself unless they're copied. The caller holds the
 // locks, and has called `recover`.
 pub fn carry_out(source: Root, root: Root, change: Change) {
+  rest = Change { ..change, steps: change.steps.filter(step => not step.is_there) }
+  if rest.steps.is_empty() { return }
+
   // Only a rename can tell for sure that two folders are on different mounts.
-  attempt(source, root, change, crosses_disks: false) catch io.Error { reason: :cross_device, .. } {
-    attempt(source, root, change, crosses_disks: true)
+  attempt(source, root, rest, crosses_disks: false) catch io.Error { reason: :cross_device, .. } {
+    attempt(source, root, rest, crosses_disks: true)
   }
 }
 

@@ -47,8 +47,9 @@ claim before journal.carry_out(_, _, change) {
 data Options {
   archive: cli.File?,  // the folder that holds all the scans, if it isn't the current one
   dry_run: Bool,       // only show what would happen
+  only_new: Bool,      // with copy, leave out the files that are already there
   command: Command,
-}
+} where not only_new or command is :copy(_, _), "--new only goes with copy"
 
 type Command =
   | list  // show each scan with its companions
@@ -62,7 +63,10 @@ type Command =
 type Scans = List<cli.File> where it.size > 0
 
 Options is cli.Cli {
-  archive as "-a --archive FOLDER", dry_run as "-n --dry-run", command as "COMMAND"
+  archive as "-a --archive FOLDER",
+  dry_run as "-n --dry-run",
+  only_new as "--new",
+  command as "COMMAND"
 }
 
 // Returns what to print.
@@ -75,12 +79,23 @@ fn run(options: Options) -> Text {
     :list => commands.list(root)
     :check => commands.check(root)
     :move(scans, folder) => change(scans, :move(locate(folder)), options, root)
-    :rename(scan, name) =>
-      commands.change(root, [locate_scan(scan)], :rename(name), options.dry_run)
+    :rename(scan, name) => commands.change(
+      root,
+      [locate_scan(scan)],
+      :rename(name),
+      only_new: false,
+      is_dry_run: options.dry_run,
+    )
     :copy(scans, folder) => {
       destination = locate(folder)
       if paths.below(root.top, destination) is none {
-        return commands.export(root, locate_scans(scans), Root.open(folder.path()), options.dry_run)
+        return commands.export(
+          root,
+          locate_scans(scans),
+          Root.open(folder.path()),
+          options.only_new,
+          options.dry_run,
+        )
       }
 
       change(scans, :duplicate(destination), options, root)
@@ -90,7 +105,7 @@ fn run(options: Options) -> Text {
 }
 
 fn change(scans: [cli.File], action: Action, options: Options, root: Root) -> Text {
-  commands.change(root, locate_scans(scans), action, options.dry_run)
+  commands.change(root, locate_scans(scans), action, options.only_new, options.dry_run)
 }
 
 // A folder may be named by a link to it.

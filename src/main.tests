@@ -1670,3 +1670,136 @@ test "a roll and another change are made as if one after the other" with scenari
   second = each("discard in/a.tif", "move out in")
   with_texts(two_frames, () => check_concurrent("move in out", second))
 }
+
+// Runs a command that finds every file already there, and expects it not to write at all.
+fn expect_all_there(arguments: Str) {
+  before = main_host().edit_disk(disk => disk.changes_tried)
+  done = run_command(arguments)
+  expect done == CommandResult { stdout: done.stdout } and not done.stdout.is_empty()
+  expect done.stdout.lines()
+    .all(line => line.contains(" is already at ") or line.contains(" stays "))
+  expect main_host().edit_disk(disk => disk.changes_tried) == before
+}
+
+test "with --new, a frame that's already there isn't copied" with scenarios {
+  with_texts(
+    [("f1.tif", "one"), ("f1.txt", "Gran\n"), ("album/f1.tif", "one"), ("album/f1.txt", "Gran\n")],
+    () => {
+      expect_all_there("copy --new f1.tif album")
+      expect_output("copy --new f1.tif album", [
+        "f1.tif is already at album/f1.tif",
+        "f1.txt is already at album/f1.txt",
+      ])
+      expect_output("copy --new f1.tif .", [
+        "f1.tif is already at f1.tif",
+        "f1.txt is already at f1.txt",
+      ])
+    },
+  )
+}
+
+test "a different picture still means a suffix, where the next run finds the frame" with scenarios {
+  with_texts(
+    [("f1.tif", "one"), ("f1.xmp", "<x from=\"f1.tif\"/>\n"), ("album/f1.tif", "two")],
+    () => {
+      expect_output("copy --new f1.tif album", [
+        "f1.tif -> album/f1-2.tif",
+        "f1.xmp -> album/f1-2.xmp",
+        "updated references in album/f1-2.xmp",
+      ])
+      expect read_file("album/f1-2.xmp") == "<x from=\"f1-2.tif\"/>\n"
+      expect_all_there("copy --new f1.tif album")
+      expect_output("copy --new f1.tif album", [
+        "f1.tif is already at album/f1-2.tif",
+        "f1.xmp is already at album/f1-2.xmp",
+      ])
+      expect_output("copy f1.tif album", [
+        "f1.tif -> album/f1-3.tif",
+        "f1.xmp -> album/f1-3.xmp",
+        "updated references in album/f1-3.xmp",
+      ])
+    },
+  )
+}
+
+test "--new is a wrong command line with any other command" with scenarios {
+  with_texts([("f1.tif", "one"), ("album/f1.tif", "one")], () => {
+    before = disk_contents()
+    for command in [
+      "move --new f1.tif album",
+      "rename --new f1.tif a",
+      "discard --new f1.tif",
+      "list --new",
+      "--new check",
+    ] {
+      done = run_command(command)
+      expect done.exit_code == 2 and done.stdout.is_empty() and done.stderr.contains("--new")
+    }
+
+    expect disk_contents() == before
+  })
+}
+
+test "a roll that's on the stick isn't copied again" with scenarios {
+  scans = each("in", "in/a.tif")
+  with_texts(roll + [("stick/.keep", "")], () => {
+    expect run_command("-a in -n copy --new {scans} stick")
+      == run_command("-a in copy {scans} stick")
+    expect_all_there("-a in copy --new {scans} stick")
+    expect run_command("-a in -n copy --new {scans} stick").stdout
+      .starts_with("a.tif is already at /here/stick/a.tif\n")
+  })
+}
+
+test "one byte's difference, wherever it is, makes it another scan" with scenarios {
+  size = 2_200_000
+  at = each(0, 4095, 4096, 8192, 1 << 20, 1 << 21, size - 1, size)
+  scan = List.filled(size, u8(0))
+  var other = copy scan
+  if at < size { other[at] = 1 } else { other.push(0) }
+  with_files([("in/a.tif", scan), ("out/a.tif", other), ("out/a-2.tif", scan)], () => {
+    expect_output("copy --new in out", ["in/a.tif is already at out/a-2.tif"])
+  })
+}
+
+test "a text is only there if it has the bytes that its copy would" with scenarios {
+  found = each(
+    concat(["\u{feff}Like b.tif."]),
+    concat(["\u{feff}Like ../b.tif"]),
+    concat(["\u{feff}Like ../b.tif.\n"]),
+    concat(["\u{feff}Like ./../b.tif."]),
+    concat(["\u{feff}Like ../b.tif.\0"]),
+    utf16("\u{feff}Like ../b.tif."),
+  )
+  with_texts(
+    [("a.tif", "a"), ("a.txt", "\u{feff}Like b.tif."), ("b.tif", "b"), ("out/a.tif", "a")],
+    () => {
+      write_file("out/a.txt", found)
+      expect_output("copy --new a.tif out", [
+        "a.tif -> out/a-2.tif",
+        "a.txt -> out/a-2.txt",
+        "updated references in out/a-2.txt",
+      ])
+      expect_all_there("copy --new a.tif out")
+    },
+  )
+}
+
+test "a link, or a file that can't be read, isn't taken for a copy" with scenarios {
+  name = each("a.tif", "a.txt")
+  is_link = each(false, true)
+  with_texts([("in/a.tif", "scan"), ("in/a.txt", "a.tif"), ("stick/.keep", "")], () => {
+    if is_link {
+      make_link("stick/{name}", "../in/{name}")
+    } else {
+      write_file("stick/{name}", read_file("in/{name}") else "")
+      main_host()
+        .run_function(() => file_details.chmod(system.any_path("stick/{name}"), 0) catch e {
+          panic("{e}")
+        })
+    }
+
+    expect run_command("-a in copy --new in stick").stdout
+      .starts_with("a.tif -> /here/stick/a-2.tif\n")
+  })
+}

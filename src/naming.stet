@@ -87,7 +87,7 @@ spec fn Taken.tolerates(self, slot: Slot, key: Key) -> Bool {
   }
 }
 
-fn Taken.blocks(self, slot: Slot, path: Str) -> Bool {
+pub fn Taken.blocks(self, slot: Slot, path: Str) -> Bool {
   claim result or (not @paths.has(path) and @tolerates(slot, key_at(@top, path)))
 
   if @paths.has(path) { return true }
@@ -190,6 +190,8 @@ fn carries_title(member: File, scan: File) -> Bool {
 
 pub fn Slot.path(self, suffix: Str) -> Text { "{@head}{suffix}{@tail}" }
 
+pub fn Slot.suffix_in(self, path: Str) -> Str { path[@head.size..path.size - @tail.size] }
+
 pub spec fn Slot.is_filled_by(self, path: Str, suffix: Str) -> Bool {
   path.bytes == @head.bytes + suffix.bytes + @tail.bytes
 }
@@ -208,20 +210,24 @@ pub fn is_wanted_with_any_suffix(wanted: Set<Text>, path: Str) -> Bool {
 }
 
 // Returns each group's suffix: "" if all its names are free, or else -2, -3 and so on.
-// `is_awaited` may turn down a path that's free.
-pub fn free_suffixes(
+// `turns_down` may rule out a path that's free.
+pub fn free_suffixes<E>(
   slots: [Slot],
   taken: Taken,
-  is_awaited: fn(Slot, Str) -> Bool,
+  turns_down: fn(Slot, Str) -> Bool fails E,
 ) -> Map<Group, Text> {
   // With its group's suffix, no member lands on a path that's taken.
-  claim every slot in slots {
-    result.get(slot.group) is some(suffix) and not taken.paths.has(slot.path(suffix))
+  claim if succeeds {
+    every slot in slots {
+      result.get(slot.group) is some(suffix) and not taken.paths.has(slot.path(suffix))
+    }
   }
 
   // Nor does one get a title that it holds against a member of another group.
-  claim every one in slots {
-    every other in slots { are_apart(taken.top, result, one, other) }
+  claim if succeeds {
+    every one in slots {
+      every other in slots { are_apart(taken.top, result, one, other) }
+    }
   }
 
   members_by_group = slots.group_by(slot => copy slot.group)
@@ -245,7 +251,7 @@ pub fn free_suffixes(
         or every done, _ in members_by_group { _rest.has(done) or suffixes.has(done) }
 
       if suffixes.has(group) { continue }
-      suffix = free_suffix(members, taken, given, is_awaited, may_add: pass > 0) else continue
+      suffix = free_suffix(members, taken, given, turns_down, may_add: pass > 0) else continue
       spec before = given
       given.add_all(members, suffix)
       prove every slot in slots { slot.group != group or members.has(slot) }
@@ -300,15 +306,15 @@ fn Taken.add_all(edit self, members: [Slot], suffix: Str) {
 
 // `taken` has the names of the files that stay, and `given` those of the groups before this one.
 // Returns none if the group needs a suffix, and mayn't add one.
-fn free_suffix(
+fn free_suffix<E>(
   members: [Slot],
   taken: Taken,
   given: Taken,
-  is_awaited: fn(Slot, Str) -> Bool,
+  turns_down: fn(Slot, Str) -> Bool fails E,
   may_add: Bool,
 ) -> Text? {
-  claim if may_add { result is not none }
-  claim if result is some(suffix) {
+  claim if succeeds and may_add { result is not none }
+  claim if succeeds and result is some(suffix) {
     every slot in members {
       not taken.paths.has(slot.path(suffix))
         and given.tolerates(slot, key_at(given.top, slot.path(suffix)))
@@ -321,7 +327,7 @@ fn free_suffix(
 
     // A member that keeps its path is no more in the way of those that stay than it was.
     is_taken = if path == slot.from { taken.paths.has(path) } else { taken.blocks(slot, path) }
-    is_taken or given.blocks(slot, path) or is_awaited(slot, path)
+    is_taken or given.blocks(slot, path) or turns_down(slot, path)
   }) {
     if not may_add { return none }
     number += 1

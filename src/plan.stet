@@ -1,4 +1,5 @@
 // Turns a command into the change that carries it out, without changing the disk.
+import ./contents { Contents }
 import ./families { Archive, File }
 import ./journal { Change, Step }
 import ./names
@@ -6,11 +7,14 @@ import ./naming { Group, Slot, Taken }
 import ./paths
 import ./refusal { Refusal }
 import ./relink
+import ./reuse { Search }
 import ./survey
 import ./travel { Action, Traveler }
 
-// `scans` are absolute paths, in the order that they're taken.
-pub data Request { scans: Set<Text>, action: Action }
+// `scans` are absolute paths, in the order that they're taken. With `only_new`, a copy leaves out
+// the files that are already there.
+pub data Request { scans: Set<Text>, action: Action, only_new: Bool = false }
+  where not only_new or action.keeps_originals()
 
 // A member that keeps its path needs no step.
 spec fn goes_to(steps: [Step], slot: Slot, suffix: Text) -> Bool {
@@ -31,8 +35,13 @@ spec fn keeps_words(archive: Archive, step: Step) -> Bool {
     and if step.contents is some(stored) { relink.keeps_words(file, stored) }
 }
 
-// `destination` is the archive itself, except in an export.
-pub fn change_for(archive: Archive, destination: Archive, request: Request) -> Change {
+// `destination` is the archive itself, except in an export. `disk` is only asked with `only_new`.
+pub fn change_for(
+  archive: Archive,
+  destination: Archive,
+  request: Request,
+  edit disk: any Contents,
+) -> Change {
   // Only the scans that aren't already there move, with their certain companions. So no doubtful
   // one, stray or other frame does.
   claim if succeeds {
@@ -85,10 +94,11 @@ pub fn change_for(archive: Archive, destination: Archive, request: Request) -> C
     }
   }
 
-  // No file goes to the path of a surveyed file, unless that's a member which is leaving it.
+  // No file goes to the path of a surveyed file, unless that's a member which is leaving it. One
+  // that's already there doesn't go.
   claim if succeeds {
     every step in result.steps {
-      if step.to != step.from and destination.files.has(step.to) {
+      if step.to != step.from and not step.is_there and destination.files.has(step.to) {
         not result.keeps_originals
           and any other in result.steps { other.from == step.to and other.to != other.from }
       }
@@ -115,13 +125,18 @@ pub fn change_for(archive: Archive, destination: Archive, request: Request) -> C
   wanted = Set.of(slots.map(slot => slot.path("")))
   awaiting =
     relink.awaiting_texts(destination, path => naming.is_wanted_with_any_suffix(wanted, path))
-  suffixes = naming.free_suffixes(
-    slots,
-    Taken(destination, leaving),
-    (slot, path) => awaiting.get(path) is some(texts) and texts.any(text => {
-      not leaving.has(text) or family_by_path.get(text) != slot.family
-    }),
-  )
+  taken = Taken(destination, leaving)
+  suffixes = if request.only_new {
+    Search { archive, destination, slots, taken, awaiting }.suffixes(edit disk)
+  } else {
+    naming.free_suffixes(
+      slots,
+      taken,
+      (slot, path) => awaiting.get(path) is some(texts) and texts.any(text => {
+        not leaving.has(text) or family_by_path.get(text) != slot.family
+      }),
+    )
+  }
 
   new_paths = naming.new_paths(slots, suffixes)
   spec companions = travel.companions(archive, going, request.action)
@@ -141,7 +156,17 @@ pub fn change_for(archive: Archive, destination: Archive, request: Request) -> C
     }
   }
 
-  steps = steps_for(archive, destination, new_paths, family_by_path, leaving)
+  there = Set.of(
+    new_paths.values()
+      .filter(path => request.only_new and reuse.is_occupied(destination, path, disk))
+  )
+  steps = steps_for(archive, destination, new_paths, family_by_path, leaving, there)
+  for step in steps {
+    if step.is_there and not reuse.is_done(step, edit disk) {
+      fail Refusal("another program has just changed {step.to}")
+    }
+  }
+
   prove every slot in slots {
     suffixes.get(slot.group) is some(suffix)
       and new_paths.get(slot.from) is some(to)
@@ -186,12 +211,14 @@ pub fn going_scans(archive: Archive, request: Request) -> Set<Text> {
 }
 
 // Returns a step for each member that gets a new path, and for each text that needs rewriting.
+// `there` has the new paths that hold their copies already.
 fn steps_for(
   archive: Archive,
   destination: Archive,
   new_paths: Map<Text, Text>,
   family_by_path: Map<Text, Text>,
   leaving: Set<Text>,
+  there: Set<Text>,
 ) -> List<Step> {
   claim if succeeds {
     every step in result { step.to == (new_paths.get(step.from) else step.from) }
@@ -227,8 +254,8 @@ fn steps_for(
         and (family_by_path.get(from) else family) == family,
     )
 
-    if to != from or contents is not none {
-      steps.push(Step { from, to, seen: file.entry.stamp, contents })
+    if to != from or contents is not none or there.has(to) {
+      steps.push(Step { from, to, seen: file.entry.stamp, contents, is_there: there.has(to) })
     }
   }
 

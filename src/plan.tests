@@ -103,6 +103,24 @@ DrawnFolders is Folders {
 
 with Folders = DrawnFolders {}
 
+type ShelfContents { shelf: Shelf }
+
+ShelfContents is Contents {
+  fn exists(self, path: Str) -> Bool { @shelf.has(path) }
+
+  fn is_same(edit self, original: Str, path: Str) -> Bool { @shelf.get(path) == @shelf[original] }
+
+  fn text_at(self, path: Str) -> Document? {
+    Document.of(paths.name_of(path), try @shelf.get(path))
+  }
+}
+
+// For a request that compares no files.
+fn change_in(archive: Archive, request: Request) -> Change {
+  var disk = ShelfContents { shelf: Map() }
+  change_for(archive, archive, request, edit disk)
+}
+
 fn shelf_of(scans: [(Folder, Title)], sketches: [Sketch]) -> Shelf {
   var texts = Map<Text, Text>(), codings = Map<Text, Coding>()
   for (folder, title) in scans { texts["{folder.path}/{title.text}.tif"] = "" }
@@ -638,7 +656,13 @@ test "a roll keeps the rules" (
 fn checked_change(shelf: Shelf, request: Request) -> Change? {
   archive = archive_of(shelf)
   expect_true_standings(shelf, archive)
-  change = change_for(archive, destination_of(shelf, request), request) catch Refusal(refusal) {
+  var disk = ShelfContents { shelf }
+  change = change_for(
+    archive,
+    destination_of(shelf, request),
+    request,
+    edit disk,
+  ) catch Refusal(refusal) {
     expect refusal.message.contains("the same name")
       or refusal.message.ends_with("already discarded")
     return none
@@ -750,7 +774,7 @@ test "wherever a frame goes, its paths to files that the program can't see lead 
   for folder in stops {
     archive = archive_of(shelf)
     request = request_of(scan, :move(folder.path))
-    change = change_for(archive, archive, request)
+    change = change_in(archive, request)
     expect_rules_kept(shelf, request, change)
     shelf = applied(shelf, change)
     scan = "{folder.path}/{sketch.title.text}.tif"
@@ -776,7 +800,7 @@ test "a path that starts from the scans' folder leads to the same file, or the m
   moved = each(a, b)
   request = request_of(moved, :move(to.path))
   home = if moved == a { to.path } else { homes.0.path }
-  change = change_for(archive, archive, request) catch Refusal(_) {
+  change = change_in(archive, request) catch Refusal(_) {
     _ = shelf.swap_remove(moved)
     expect is_read_from_own_folder(shelf, home, if moved == b { "{to.path}/b.tif" } else { b })
     return
@@ -827,7 +851,7 @@ test "whatever follows a path to an unknown file, a move changes only how far it
   ])
   archive = archive_of(shelf)
   request = request_of("{from.path}/a.tif", :move(to.path))
-  after = applied(shelf, change_for(archive, archive, request))
+  after = applied(shelf, change_in(archive, request))
   expect bytes_at(after, "{to.path}/{name}").utf8_lossy()
     == "{before}{paths.relative(to.path, "/p")}{rest}"
 }
@@ -874,10 +898,10 @@ test "a move is refused just if a text's own reader would misread the new path" 
     request = request_of("/p/a.tif", :move("/p/x{mark}y"))
     path = "./x{mark}y/a.tif"
     if holder.can_hold(path) {
-      after = applied(shelf, change_for(archive, archive, request))
+      after = applied(shelf, change_in(archive, request))
       expect bytes_at(after, text_path).utf8_lossy() == "{holder.before}{path}{holder.behind}"
     } else {
-      expect change_for(archive, archive, request) fails Refusal { .. }
+      expect change_in(archive, request) fails Refusal { .. }
     }
   }
 }
@@ -919,9 +943,9 @@ test "a move is refused just if it adds a # or an accent that the text's reader 
         coding is none and ["é", "ë", folder_names[8]].any(c => to.count(c) > from.count(c))
       request = request_of("/p/{from}/a.tif", :move("/p/{to}"))
       if (adds_hash or adds_accent) and not is_url {
-        expect change_for(archive, archive, request) fails Refusal { .. }
+        expect change_in(archive, request) fails Refusal { .. }
       } else {
-        expect change_for(archive, archive, request).steps.size == if from == to { 0 } else { 2 }
+        expect change_in(archive, request).steps.size == if from == to { 0 } else { 2 }
       }
     }
   }

@@ -57,6 +57,31 @@ pub fn updated_text(
     else fail Refusal("{file.entry.path} is in UTF-16, which can't hold the new name")
 }
 
+// Whether `found` is the file's text as it would be at `place`, if each file that it names had one
+// of the paths that `new_paths` gives for it.
+pub fn may_become(
+  file: File,
+  found: Document,
+  place: Place,
+  tree: Tree,
+  new_paths: fn(Str) -> List<Text>,
+) -> Bool {
+  document = file.entry.document else return false
+  old_place = file.place()
+  var rest: [u8] = found.bytes, matched_to: Size = 0
+  for reference in file.references {
+    rest = rest.strip_prefix(document.bytes[matched_to..reference.start]) else return false
+    spellings = new_paths(reference.target).filter_map(
+      target => document.spelling(reference, matched_to, old_place, place, tree, target)
+    )
+    spelling = spellings.first_where(one => rest.starts_with(one)) else return false
+    rest = rest[spelling.size..]
+    matched_to = reference.end
+  }
+
+  rest == document.bytes[matched_to..] and found.encoding == document.encoding
+}
+
 // What stands in the place of each reference.
 pub spec data Spellings { items: List<List<u8>> }
 

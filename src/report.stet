@@ -53,8 +53,9 @@ pub fn change(archive: Archive, request: Request, made: Change) -> Text {
   }
 
   for step in made.steps {
-    if step.from == step.to { continue }
-    lines.add("{archive.shown(step.from)} -> {archive.shown(step.to)}\n")
+    if step.from == step.to and not step.is_there { continue }
+    verb = if step.is_there { "is already at" } else { "->" }
+    lines.add("{archive.shown(step.from)} {verb} {archive.shown(step.to)}\n")
     _ = gone.add(step.from)
   }
 
@@ -68,7 +69,10 @@ pub fn change(archive: Archive, request: Request, made: Change) -> Text {
   }
 
   // A single frame's lines are in the steps' order, even for a member that keeps its path.
-  var rewritten = made.steps.filter_map(step => step.contents.map(_ => copy step.to))
+  var rewritten = made.steps.filter_map(step => {
+    if step.contents is none or step.is_there { none } else { copy step.to }
+  })
+
   if request.scans.size > 1 {
     kept =
       Set.of(made.steps.filter_map(step => if step.from == step.to { copy step.to } else { none }))

@@ -76,7 +76,7 @@ const page_formats: List<Text> = ["pdf", "ps", "eps", "rtf"]
 
 // Settings have many extensions, so a file is taken for text if it has no zero character. Its start
 // is enough to rule out most others, which may be very large.
-fn Root.document(self, path: Str) -> Document? {
+pub fn Root.document(self, path: Str) -> Document? {
   file_name = paths.name_of(path).lower_ascii()
   extension = names.extension_of(file_name)
   if names.format_of(extension) is not :other or page_formats.has(extension) { return none }
