@@ -1803,3 +1803,153 @@ test "a link, or a file that can't be read, isn't taken for a copy" with scenari
       .starts_with("a.tif -> /here/stick/a-2.tif\n")
   })
 }
+
+const partly_copied: List<(Text, Text)> = [
+  ("in/f1.tif", "one"),
+  ("in/f1.pp3", "Profile=warm.icc\n"),
+  ("in/prints/f1_8x10.jpg", "print"),
+  ("in/f2.tif", "two"),
+  ("in/f2.pp3", "Profile=warm.icc\n"),
+  ("in/warm.icc", "profile"),
+  ("album/f1.tif", "one"),
+  ("album/f1.pp3", "Profile=warm.icc\n"),
+  ("album/warm.icc", "profile"),
+]
+
+test "a new print arrives beside its frame, and a new frame uses the profile that's there"
+    with scenarios {
+  with_texts(partly_copied, () => {
+    before = disk_contents()
+    preview = run_command("-n copy --new in album")
+    expect disk_contents() == before
+    lines: List<Str> = [
+      "in/f1.tif is already at album/f1.tif",
+      "in/f1.pp3 is already at album/f1.pp3",
+      "in/prints/f1_8x10.jpg -> album/prints/f1_8x10.jpg",
+      "in/f2.tif -> album/f2.tif",
+      "in/f2.pp3 -> album/f2.pp3",
+      "in/warm.icc is already at album/warm.icc",
+    ]
+    expect preview.stdout.lines() == lines
+    expect_output("copy --new in album", lines)
+    expect read_file("album/f2.pp3") == "Profile=warm.icc\n"
+    expect disk_contents().size == before.size + 3
+  })
+}
+
+test "files that only share the title of a scan that's there aren't in its way" with scenarios {
+  other = each("f1_notes.txt", "f1_back.jpg", "prints/F1.png", "f1.dng")
+  with_texts(
+    [
+      ("f1.tif", "one"),
+      ("f1.pp3", "Profile=warm.icc\n"),
+      ("f1.txt", "Sharper than f3.tif.\n"),
+      ("f3.tif", "three"),
+      ("f3.pp3", "Profile=warm.icc\n"),
+      ("warm.icc", "profile"),
+      ("album/f1.tif", "one"),
+      ("album/f1.pp3", "Profile=../warm.icc\n"),
+      ("album/{other}", "That is me in the hat.\n"),
+    ],
+    () => {
+      expect_output("copy --new f1.tif album", [
+        "f1.tif is already at album/f1.tif",
+        "f1.pp3 is already at album/f1.pp3",
+        "f1.txt -> album/f1.txt",
+        "warm.icc stays (shared)",
+        "updated references in album/f1.txt",
+      ])
+      expect read_file("album/f1.txt") == "Sharper than ../f3.tif.\n"
+      expect read_file("album/f1.pp3") == "Profile=../warm.icc\n"
+      expect read_file("album/{other}") == "That is me in the hat.\n"
+    },
+  )
+}
+
+test "they are if only a companion is there" with scenarios {
+  with_texts([("in/a.tif", "scan"), ("in/a.txt", "Gran"), ("out/a.txt", "Gran")], () => {
+    expect_output("-n copy --new in out", [
+      "in/a.tif -> out/a.tif",
+      "in/a.txt is already at out/a.txt",
+    ])
+    write_file("out/a_notes.txt", "mine")
+    expect_output("copy --new in out", ["in/a.tif -> out/a-2.tif", "in/a.txt -> out/a-2.txt"])
+    expect_all_there("copy --new in out")
+  })
+}
+
+test "a copy that has been deleted comes back under the name that the others give it"
+    with scenarios {
+  gone = each("a.tif", "b.tif", "warm.pp3", "roll.txt")
+  with_roll(() => {
+    expect run_command("copy in out").exit_code == 0
+    whole = disk_contents()
+    main_host()
+      .run_function(() => io.remove(system.any_path("out/{gone}")) catch e { panic("{e}") })
+    expect run_command("copy --new in out").stdout.count(" -> ") == 1
+    expect disk_contents() == whole
+  })
+}
+
+test "but a name that any other text awaits is still taken" with scenarios {
+  text = each("lost.txt", "roll.txt", "a.xmp")
+  with_texts(two_frames[..3] + [("in/a.xmp", "<x/>"), ("out/{text}", "Not b.tif")], () => {
+    expect run_command("copy --new in out").stdout.contains("in/b.tif -> out/b-2.tif\n")
+    expect_all_there("copy --new in out")
+  })
+}
+
+test "a new frame doesn't take the title of another that's already there" with scenarios {
+  with_texts([("a/f1.tif", "one"), ("b/f1.dng", "two"), ("out/f1.dng", "two")], () => {
+    expect_output("copy --new a b out", [
+      "a/f1.tif -> out/f1-2.tif",
+      "b/f1.dng is already at out/f1.dng",
+    ])
+  })
+}
+
+test "a scan that shares its title with one that's there arrives beside it" with scenarios {
+  with_texts(
+    [("in/f1.dng", "raw"), ("in/f1.tif", "one"), ("out/f1.tif", "one"), ("out/f1.txt", "mine")],
+    () => {
+      expect_output("copy --new in out", [
+        "in/f1.dng -> out/f1.dng",
+        "in/f1.tif is already at out/f1.tif",
+      ])
+    },
+  )
+}
+
+test "a copy that's there may name a file that has come since, but not one that comes now"
+    with scenarios {
+  with_texts([("a/f1.tif", "one"), ("a/f1.txt", "Like f2.tif."), ("b/f2.tif", "two")], () => {
+    expect run_command("copy a out").exit_code == 0
+    expect_refusal(
+      "copy --new a b out",
+      "/here/a/f1.txt would come to refer to /here/out/f2.tif, which it doesn't now",
+    )
+    write_file("out/f2.tif", "two")
+    expect_all_there("copy --new a b out")
+  })
+}
+
+test "on a stick that ignores case, a file is found however the stick spells it" with scenarios {
+  with_texts(
+    [
+      ("in/a.tif", "scan"),
+      ("in/a.txt", "a.tif"),
+      ("in/prints/a.jpg", "print"),
+      ("stick/Prints/b.jpg", ""),
+    ],
+    () => {
+      main_host().edit_disk(disk => disk.ignores_case = true)
+      expect run_command("-a in copy --new in stick").exit_code == 0
+      expect_all_there("-a in copy --new in stick")
+
+      write_file("in/a.xmp", "<x/>")
+      write_file("stick/A.XMP", "<mine/>")
+      expect run_command("-a in copy --new in stick").stdout
+        .contains("a.xmp -> /here/stick/a-2.xmp\n")
+    },
+  )
+}

@@ -14,8 +14,9 @@ pub type Taken {
   short_titles: Titles = Titles {},
 }
 
-// A file's hold on a title. `origin` is where a file that goes had the title before.
-data Holder { discarded_frame: Text?, origin: Key? = none }
+// A file's hold on a title. `origin` is where a file that goes had the title before, and `path` is
+// that of a file that stays.
+data Holder { discarded_frame: Text?, origin: Key? = none, path: Text? = none }
 
 // Files that go don't hold a title against each other if they already share it. Nor do a discarded
 // frame and the files that are named after it.
@@ -43,6 +44,11 @@ fn Titles.blocks(self, key: Key, newcomer: Holder) -> Bool {
   @holders.get(key) is some(holders) and holders.any(holder => not holder.tolerates(newcomer))
 }
 
+fn Titles.rivals(self, key: Key, newcomer: Holder) -> List<Text> {
+  holders = @holders.get(key) else return []
+  holders.filter_map(holder => if holder.tolerates(newcomer) { none } else { copy holder.path })
+}
+
 pub fn Taken.new(archive: Archive, leaving: Set<Text>) -> Taken {
   // Every file that stays holds on to its path.
   claim every path, _ in archive.files { leaving.has(path) or result.paths.has(path) }
@@ -52,7 +58,7 @@ pub fn Taken.new(archive: Archive, leaving: Set<Text>) -> Taken {
   for path, file in archive.files {
     if leaving.has(path) { continue }
     _ = taken.paths.add(path)
-    holder = Holder { discarded_frame: archive.discarded_frame(file) }
+    holder = Holder { discarded_frame: archive.discarded_frame(file), path }
     taken.titles.add(file.key(), holder)
     if file.short_key() is some(key) { taken.short_titles.add(key, holder) }
   }
@@ -87,7 +93,7 @@ spec fn Taken.tolerates(self, slot: Slot, key: Key) -> Bool {
   }
 }
 
-pub fn Taken.blocks(self, slot: Slot, path: Str) -> Bool {
+fn Taken.blocks(self, slot: Slot, path: Str) -> Bool {
   claim result or (not @paths.has(path) and @tolerates(slot, key_at(@top, path)))
 
   if @paths.has(path) { return true }
@@ -96,6 +102,14 @@ pub fn Taken.blocks(self, slot: Slot, path: Str) -> Bool {
   @titles.blocks(key, slot.holder())
     or @short_titles.blocks(key, slot.holder())
     or (short_key_at(@top, path) is some(short) and @titles.blocks(short, slot.short_holder()))
+}
+
+// Returns the staying files whose titles block the member from `path`.
+pub fn Taken.rivals(self, slot: Slot, path: Str) -> List<Text> {
+  key = key_at(@top, path)
+  found = @titles.rivals(key, slot.holder()) + @short_titles.rivals(key, slot.holder())
+  short = short_key_at(@top, path) else return found
+  found + @titles.rivals(short, slot.short_holder())
 }
 
 // The families that get one suffix: those of the scans with a title in one folder, or else a file

@@ -125,13 +125,12 @@ pub fn change_for(
   wanted = Set.of(slots.map(slot => slot.path("")))
   awaiting =
     relink.awaiting_texts(destination, path => naming.is_wanted_with_any_suffix(wanted, path))
-  taken = Taken(destination, leaving)
   suffixes = if request.only_new {
-    Search { archive, destination, slots, taken, awaiting }.suffixes(edit disk)
+    Search(archive, destination, slots, awaiting).suffixes(edit disk)
   } else {
     naming.free_suffixes(
       slots,
-      taken,
+      Taken(destination, leaving),
       (slot, path) => awaiting.get(path) is some(texts) and texts.any(text => {
         not leaving.has(text) or family_by_path.get(text) != slot.family
       }),
@@ -249,9 +248,16 @@ fn steps_for(
         exists = archive.files.has(path) or destination.files.has(path)
         family_by_new_path.has(path) or (exists and not leaving.has(path))
       },
-      // A text that stays has had its say in the new names, so any of them will do.
-      path => family_by_new_path.get(path) is some(family)
-        and (family_by_path.get(from) else family) == family,
+      path => {
+        // A copy that's already there may go on naming any file that it does now.
+        if there.has(to) and (archive.files.has(path) or destination.files.has(path)) {
+          return true
+        }
+
+        // A text that stays has had its say in the new names, so any of them will do.
+        family_by_new_path.get(path) is some(family)
+          and (family_by_path.get(from) else family) == family
+      },
     )
 
     if to != from or contents is not none or there.has(to) {

@@ -4,15 +4,15 @@ import ./references { Document, Place, Reference, Tree }
 import ./refusal { Refusal }
 
 // Returns the file's text as it should be at `place`, or none if it's right as it is. `new_paths`
-// says where files go, `will_exist` which paths there will be afterward, and `is_own_family` which
-// of those its own family will have.
+// says where files go, `will_exist` which paths there will be afterward, and `may_refer_to` which
+// of those a stale reference may lead to, such as its own family's.
 pub fn updated_text(
   file: File,
   place: Place,
   tree: Tree,
   new_paths: Map<Text, Text>,
   will_exist: fn(Str) -> Bool,
-  is_own_family: fn(Str) -> Bool,
+  may_refer_to: fn(Str) -> Bool,
 ) -> List<u8>? {
   claim if succeeds and result is some(stored) { keeps_words(file, stored) }
 
@@ -46,7 +46,7 @@ pub fn updated_text(
     is_outside = targets.has(found.target) and not will_exist(found.target)
     if intended.get(found.start) == found.target {
       _ = intended.swap_remove(found.start)
-    } else if not is_outside and not is_own_family(found.target) {
+    } else if not is_outside and not may_refer_to(found.target) {
       fail Refusal("{file.entry.path} would come to refer to {found.target}, which it doesn't now")
     }
   }
