@@ -1953,3 +1953,58 @@ test "on a stick that ignores case, a file is found however the stick spells it"
     },
   )
 }
+
+test "a frame isn't copied again because one that it names has a suffix" with scenarios {
+  // These are f2's notes on the stick, and now. Either may name f1 in turn.
+  (was, now) = each(
+    ("Gran", "Mum"),
+    ("f1.tif is Gran", "f1.tif is Mum"),
+    ("f1.tif f2.tif", "f1.tif f1.txt"),
+    ("f3.tif", "f1.tif"),
+  )
+  with_texts(
+    [
+      ("in/f1.tif", "one"),
+      ("in/f1.txt", "Like f2.tif."),
+      ("in/f2.tif", "two"),
+      ("in/f2.txt", now),
+      ("in/f3.tif", "three"),
+      ("in/f3.txt", "Like f1.tif."),
+      ("stick/f2.tif", "two"),
+      ("stick/f2.txt", was),
+    ],
+    () => {
+      expect run_command("-a in copy --new in stick").stdout
+        .contains("f1.tif -> /here/stick/f1.tif\n")
+      expect read_file("stick/f1.txt") == "Like f2-2.tif."
+      expect_all_there("-a in copy --new in stick")
+    },
+  )
+}
+
+test "frames that name each other are found after each has been edited in turn" with scenarios {
+  with_texts([("in/f1.tif", "one"), ("in/f1.txt", "f2.tif"), ("in/f2.tif", "two")], () => {
+    for (name, text, suffix) in [
+      ("f2", "f1.tif", ""),
+      ("f2", "f1.tif!", "-2"),
+      ("f1", "f2.tif!", "-3"),
+    ] {
+      write_file("in/{name}.txt", text)
+      expect run_command("copy --new in out").stdout
+        .starts_with("in/f1.tif -> out/f1{suffix}.tif\n")
+      expect_all_there("copy --new in out")
+    }
+  })
+}
+
+test "copies whose texts each want the other frame under a suffix both give way" with scenarios {
+  with_texts([("stick/f1.txt", "f2-2.tif"), ("stick/f2.txt", "f1-2.tif")], () => {
+    for (name, other) in [("f1", "f2"), ("f2", "f1")] {
+      write_file("in/{name}.tif", name)
+      write_file("in/{name}.txt", "{other}.tif")
+    }
+
+    expect run_command("-a in copy --new in stick").stdout.count(" -> ") == 4
+    expect_all_there("-a in copy --new in stick")
+  })
+}

@@ -223,6 +223,18 @@ pub fn is_wanted_with_any_suffix(wanted: Set<Text>, path: Str) -> Bool {
   wanted.has(path)
 }
 
+// Returns all that may be a suffix in a text, and "" for a name that has none.
+pub fn suffixes_in(text: [u8]) -> List<Text> {
+  var found = Set.of<Text>([""])
+  for at, byte in text {
+    if byte != '-' { continue }
+    end = text.skip(at + 1, digits)
+    if end > at + 1 { _ = found.add(text[at..end].utf8_lossy()) }
+  }
+
+  found.keys()
+}
+
 // Returns each group's suffix: "" if all its names are free, or else -2, -3 and so on.
 // `turns_down` may rule out a path that's free.
 pub fn free_suffixes<E>(

@@ -8,6 +8,7 @@ import ./contents { Contents }
 import ./families { Archive, Key }
 import ./journal { Step }
 import ./naming { Group, Slot, Taken }
+import ./references { Document }
 import ./relink
 
 pub type Search {
@@ -16,6 +17,7 @@ pub type Search {
   slots: [Slot],
   awaiting: read Map<Text, List<Text>>,
   taken: Taken,
+  slots_by_path: Map<Text, Slot>,
   scans: Map<Group, List<Slot>>,
 }
 
@@ -29,7 +31,15 @@ pub fn Search.new(
   scans = slots
     .filter(slot => archive.file(slot.from).standing is :scan)
     .group_by(slot => copy slot.group)
-  Search { archive, destination, slots, awaiting, taken: Taken(destination, Set()), scans }
+  Search {
+    archive,
+    destination,
+    slots,
+    awaiting,
+    taken: Taken(destination, Set()),
+    slots_by_path: Map.of(slots, slot => (copy slot.from, slot)),
+    scans,
+  }
 }
 
 // A group and one of its suffixes.
@@ -44,8 +54,12 @@ pub fn Search.suffixes(self, edit disk: any Contents) -> Map<Group, Text> {
   var ruled_out = Set<Choice>()
   loop {
     suffixes = naming.free_suffixes(@slots, folders, (slot, path) => {
-      ruled_out.has((slot.group, slot.suffix_in(path)))
-        or @is_in_way(slot, path, trusted, edit disk)
+      choice: Choice = (slot.group, slot.suffix_in(path))
+      if not ruled_out.has(choice) and @is_in_way(slot, path, trusted, edit disk) {
+        _ = ruled_out.add(choice)
+      }
+
+      ruled_out.has(choice)
     })
 
     strangers = @strangers(suffixes, edit disk)
@@ -54,7 +68,7 @@ pub fn Search.suffixes(self, edit disk: any Contents) -> Map<Group, Text> {
       continue
     }
 
-    wrong = @wrong_groups(suffixes, disk)
+    wrong = @wrong_groups(suffixes, ruled_out, disk)
     if wrong.is_empty() { return suffixes }
     for group in wrong { _ = ruled_out.add((group, suffixes[group])) }
   }
@@ -117,24 +131,72 @@ fn Search.strangers(self, suffixes: Map<Group, Text>, edit disk: any Contents) -
   rivals.difference(filled)
 }
 
-// Returns the groups with a text that's there, but isn't what its copy would be.
-fn Search.wrong_groups(self, suffixes: Map<Group, Text>, disk: any Contents) -> Set<Group> {
-  new_paths = Map.of(@slots, slot => (copy slot.from, slot.path(suffixes[slot.group])))
-  var wrong = Set<Group>()
-  for slot in @slots {
-    file = @archive.file(slot.from)
-    path = new_paths[slot.from]
-    if file.references.is_empty() or not is_occupied(@destination, path, disk) { continue }
-    place = families.place_of(@destination.top, path)
-    is_right = disk.text_at(path) is some(found)
-      and relink.may_become(file, found, place, @archive.tree, target => {
-        [new_paths.get(target) else target]
-      })
+// A member that names other files, and the text that's at its new path, if that file is text.
+data Pair { slot: Slot, found: Document? }
 
-    if not is_right { _ = wrong.add(slot.group) }
+// Returns the groups that have to give up their suffixes, for a text that isn't what its copy would
+// be. A text may only look wrong because a file that it names has yet to give up its own, so that
+// group goes first.
+fn Search.wrong_groups(
+  self,
+  suffixes: Map<Group, Text>,
+  ruled_out: Set<Choice>,
+  disk: any Contents,
+) -> Set<Group> {
+  var misfits = List<Pair>(), followers = Map<Group, List<Group>>()
+  for slot in @slots {
+    references = @archive.file(slot.from).references
+    path = slot.path(suffixes[slot.group])
+    if references.is_empty() or not is_occupied(@destination, path, disk) { continue }
+    pair = Pair { slot, found: disk.text_at(path) }
+    if not @fits(pair, suffixes, group => [suffixes[group]]) {
+      misfits.push(pair)
+      continue
+    }
+
+    for reference in references {
+      named = @slots_by_path.get(reference.target) else continue
+      followers.get_or_insert(named.group, []).push(slot.group)
+    }
   }
 
-  wrong
+  unsettled = with_followers(misfits, followers)
+  hopeless = misfits.filter(pair => {
+    written = naming.suffixes_in(pair.found?.bytes else [])
+    not @fits(pair, suffixes, group => {
+      if group == pair.slot.group or not unsettled.has(group) { return [suffixes[group]] }
+      written.filter(suffix => not ruled_out.has((group, suffix)))
+    })
+  })
+
+  // Texts that all wait for each other give way together.
+  if hopeless.is_empty() { unsettled } else { with_followers(hopeless, followers) }
+}
+
+// Whether the text that's there is the member's copy, if each group that it names has one of its
+// `choices` for a suffix.
+fn Search.fits(
+  self,
+  pair: Pair,
+  suffixes: Map<Group, Text>,
+  choices: fn(Group) -> List<Text>,
+) -> Bool {
+  found = pair.found else return false
+  place = families.place_of(@destination.top, pair.slot.path(suffixes[pair.slot.group]))
+  relink.may_become(@archive.file(pair.slot.from), found, place, @archive.tree, target => {
+    named = @slots_by_path.get(target) else return [target]
+    choices(named.group).map(suffix => named.path(suffix))
+  })
+}
+
+// A group's followers have a text that's only right while it keeps its suffix.
+fn with_followers(pairs: [Pair], followers: Map<Group, List<Group>>) -> Set<Group> {
+  var groups = Set<Group>(), waiting = pairs.map(pair => copy pair.slot.group)
+  while waiting.pop() is some(group) {
+    if groups.add(group) and followers.get(group) is some(more) { waiting.extend(more) }
+  }
+
+  groups
 }
 
 // Whether the step's new path already holds just what the step would put there.
