@@ -30,8 +30,9 @@ pub fn change(
   claim if is_dry_run { journal.carry_out never called }
 
   _lock = root.folder.lock()
-  archive = settled_archive(root)
+  var archive = settled_archive(root)
   scans = if action is :rename(_) { Set.of(operands) } else { selection.scans(archive, operands) }
+  if only_new and action is :duplicate(folder) { archive.drop_claims_through_doubts(folder, scans) }
   request = Request { scans, action, only_new }
   var disk = DiskContents(root, root)
   change = plan.change_for(archive, archive, request, edit disk)

@@ -65,6 +65,34 @@ pub fn Archive.new(top: Str, take entries: List<Entry>) -> Archive {
   Archive { top, files, tree }
 }
 
+// A doubtful file stays, so a copy that names it names the original. That gives the copy's frame a
+// claim on whatever the original uses, which the next copy would then leave out as shared. This
+// drops such claims of the frames in `folder`, apart from `scans`.
+pub fn Archive.drop_claims_through_doubts(edit self, folder: Str, scans: Set<Text>) {
+  doubtful = Set.of(@files.keys().filter(path => {
+    file = @file(path)
+    file.standing is :doubtful(_) and file.home != folder
+  }))
+
+  copies = @files.keys().filter(path => {
+    file = @file(path)
+    file.home == folder
+      and not file.standing.claimants().any(scan => scans.has(scan))
+      and file.references.any(reference => doubtful.has(reference.target))
+  })
+
+  if copies.is_empty() { return }
+
+  var files = copy @files
+  for path in copies {
+    files[path].references.retain(reference => not doubtful.has(reference.target))
+  }
+
+  scans_by_key =
+    files.keys().filter(path => files[path].standing is :scan).group_by(path => files[path].key())
+  set_standings(edit @files, standings_of(files, scans_by_key))
+}
+
 pub fn Archive.file(self, path: Str) -> read File {
   @files.get(path) else panic("the path didn't come from this archive")
 }

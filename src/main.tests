@@ -2008,3 +2008,24 @@ test "copies whose texts each want the other frame under a suffix both give way"
     expect_all_there("-a in copy --new in stick")
   })
 }
+
+test "a copy that names a doubtful file doesn't make the next run see a shared one" with scenarios {
+  with_texts(
+    [
+      ("in/f1.tif", "one"),
+      ("in/f1.pp3", "Profile=warm.icc\nLike=f2.xmp\n"),
+      ("in/f2.dng", "raw"),
+      ("in/f2.tif", "two"),
+      ("in/f2.xmp", `<x profile="warm.icc"/>`),
+      ("in/warm.icc", "profile"),
+    ],
+    () => {
+      expect run_command("copy --new in album").exit_code == 0
+      expect read_file("album/f1.pp3") == "Profile=warm.icc\nLike=../in/f2.xmp\n"
+      expect_all_there("copy --new in album")
+
+      write_file("in/prints/f1_8x10.jpg", "print")
+      expect run_command("copy --new in album").stdout.count(" -> ") == 1
+    },
+  )
+}

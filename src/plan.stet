@@ -177,7 +177,10 @@ pub fn change_for(
     every other, its in new_paths { from == other or to != its }
   }
 
-  prove every _, to in new_paths { not destination.files.has(to) or leaving.has(to) }
+  prove every _, to in new_paths {
+    not destination.files.has(to) or leaving.has(to) or there.has(to)
+  }
+
   prove every path in leaving { new_paths.has(path) }
   Change { steps, keeps_originals }
 }
