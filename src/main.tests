@@ -1997,14 +1997,19 @@ test "frames that name each other are found after each has been edited in turn" 
   })
 }
 
-test "copies whose texts each want the other frame under a suffix both give way" with scenarios {
+test "copies whose texts each want the other frame under a suffix settle on one" with scenarios {
   with_texts([("stick/f1.txt", "f2-2.tif"), ("stick/f2.txt", "f1-2.tif")], () => {
     for (name, other) in [("f1", "f2"), ("f2", "f1")] {
       write_file("in/{name}.tif", name)
       write_file("in/{name}.txt", "{other}.tif")
     }
 
-    expect run_command("-a in copy --new in stick").stdout.count(" -> ") == 4
+    expect_output("-a in copy --new in stick", [
+      "f1.tif -> /here/stick/f1.tif",
+      "f1.txt is already at /here/stick/f1.txt",
+      "f2.tif -> /here/stick/f2-2.tif",
+      "f2.txt -> /here/stick/f2-2.txt",
+    ])
     expect_all_there("-a in copy --new in stick")
   })
 }
@@ -2027,5 +2032,59 @@ test "a copy that names a doubtful file doesn't make the next run see a shared o
       write_file("in/prints/f1_8x10.jpg", "print")
       expect run_command("copy --new in album").stdout.count(" -> ") == 1
     },
+  )
+}
+
+test "of two such sets of copies, the one that's whole is found" with scenarios {
+  (path, text) = each(("f2-2.txt", "f1.tif"), ("f2-2.txt", "older words"), ("f2-2.tif", "other"))
+  with_texts([("stick/f1.tif", "f1"), ("stick/f1.txt", "f2-2.tif"), ("stick/{path}", text)], () => {
+    for (name, other, its_copy, others_copy) in [
+      ("f1", "f2", "f1-2", "f2"),
+      ("f2", "f1", "f2", "f1-2"),
+    ] {
+      for scan in ["in/{name}.tif", "stick/{its_copy}.tif"] { write_file(scan, name) }
+      write_file("in/{name}.txt", "{other}.tif")
+      write_file("stick/{its_copy}.txt", "{others_copy}.tif")
+    }
+
+    expect_all_there("-a in copy --new in stick")
+  })
+}
+
+test "a frame is found though another, before it gave way, pushed a shared file off its name"
+    with scenarios {
+  with_texts(
+    [
+      ("in/f1.tif", "one"),
+      ("in/f1.txt", "x/prints/f1_8x10.jpg"),
+      ("in/f2.tif", "two"),
+      ("in/f2.txt", "x/prints/f1_8x10.jpg"),
+      ("in/x/prints/f1_8x10.jpg", "print"),
+      ("stick/.keep", ""),
+    ],
+    () => {
+      expect run_command("-a in copy in/f1.tif stick").exit_code == 0
+      expect run_command("-a in copy --new in stick").stdout
+        .contains("f2.tif -> /here/stick/f2.tif\n")
+      expect_all_there("-a in copy --new in stick")
+    },
+  )
+}
+
+test "a scan comes back to its settings, whichever frames have its title" with scenarios {
+  with_texts(
+    [
+      ("a/f1.tif", "one"),
+      ("a/f1.pp3", "a"),
+      ("b/f1.tif", "two"),
+      ("out/f1.txt", "mine"),
+      ("out/f1-2.tif", "two"),
+      ("out/f1-3.pp3", "a"),
+    ],
+    () => expect_output("copy --new a b out", [
+      "a/f1.tif -> out/f1-3.tif",
+      "a/f1.pp3 is already at out/f1-3.pp3",
+      "b/f1.tif is already at out/f1-2.tif",
+    ]),
   )
 }

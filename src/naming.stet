@@ -235,6 +235,8 @@ pub fn suffixes_in(text: [u8]) -> List<Text> {
   found.keys()
 }
 
+pub fn is_earlier(suffix: Str, other: Str) -> Bool { (suffix.size, suffix) < (other.size, other) }
+
 // Returns each group's suffix: "" if all its names are free, or else -2, -3 and so on.
 // `turns_down` may rule out a path that's free.
 pub fn free_suffixes<E>(

@@ -451,6 +451,11 @@ fn targets_of(shelf: Shelf, path: Str) -> List<Text> {
 // A family's files, the frame that takes them, and whether that frame is one of them.
 data Family { members: List<Text>, frame: Text, has_frame: Bool }
 
+fn Family.shares_suffix_with(self, other: Family) -> Bool {
+  is_twin = home_and_title(other.frame) == home_and_title(@frame)
+  other == self or (other.has_frame and @has_frame and is_twin)
+}
+
 // Every member has the name that it should, with the first suffix that clashes with nothing.
 fn expect_true_names(archive: Archive, shelf: Shelf, request: Request, change: Change) {
   all = families_of(archive, request)
@@ -460,11 +465,7 @@ fn expect_true_names(archive: Archive, shelf: Shelf, request: Request, change: C
   for last_number in [1, 99] {
     for family in all {
       if given.has(family.members[0]) { continue }
-      together = all.filter(other => {
-        is_twin = home_and_title(other.frame) == home_and_title(family.frame)
-        other == family or (other.has_frame and family.has_frame and is_twin)
-      })
-
+      together = all.filter(other => family.shares_suffix_with(other))
       for number in 1..=last_number {
         suffix = if number == 1 { "" } else { "-{number}" }
         wanted = together.flat_map(one => one.members.map(member => {
@@ -949,4 +950,216 @@ test "a move is refused just if it adds a # or an accent that the text's reader 
       }
     }
   }
+}
+
+// Empty folders to copy to.
+table Album | path: Str {
+  inside    | "/p/album"
+  stick     | "/stick"
+}
+
+fn Album.request(self, scans: [Text], only_new: Bool = true) -> Request {
+  action: Action = if self is :inside { :duplicate(@path) } else { :export(@path) }
+  Request { scans: Set.of(scans), action, only_new }
+}
+
+// Returns none if the copy is fairly refused.
+fn planned_copy(shelf: Shelf, request: Request) -> Change? {
+  var disk = ShelfContents { shelf }, archive = archive_of(shelf)
+  if request.only_new and request.action is :duplicate(folder) {
+    archive.drop_claims_through_doubts(folder, request.scans)
+  }
+
+  change_for(archive, destination_of(shelf, request), request, edit disk) catch Refusal(refusal) {
+    expect refusal.message.contains("the same name")
+    none
+  }
+}
+
+// Like `applied`, but expects each file that's already there to have its copy's bytes.
+fn with_new_copies(shelf: Shelf, change: Change) -> Shelf {
+  for step in change.steps {
+    if step.is_there {
+      expect shelf.get(step.to) == (step.contents else bytes_at(shelf, step.from))
+    }
+  }
+
+  applied(shelf, Change { ..change, steps: change.steps.filter(step => not step.is_there) })
+}
+
+// The scans lie in a folder or two, and most other files are named after one. With `are_alike`,
+// all the scans have the same bytes.
+data Roll { titles: [Title; 5], sketches: [Sketch; 8], folders: (Folder, Folder), are_alike: Bool }
+
+fn Roll.shelf(self) -> Shelf {
+  scans = List.filled_by(5, n => (if n < 3 { @folders.0 } else { @folders.1 }, @titles[n]))
+  var shelf = shelf_of(scans, List.filled_by(8, n => {
+    if n < 6 {
+      Sketch { ..@sketches[n], folder: scans[n % 4].0, title: scans[n % 4].1 }
+    } else {
+      @sketches[n]
+    }
+  }))
+
+  for path, edit stored in shelf {
+    if @are_alike and path.ends_with(".tif") { stored = copy "#scan".bytes }
+  }
+
+  shelf
+}
+
+// Each bit of `left_out` drops a scan, but never the last one.
+fn some_scans(shelf: Shelf, left_out: u8) -> List<Text> {
+  files = shelf.keys()
+  var scans = List<Text>()
+  for at, scan in files.filter(path => is_scan(files, path)) {
+    if at == 0 or (Int(left_out) >> (at % 8)) & 1 == 0 { scans.push(scan) }
+  }
+
+  scans
+}
+
+test "--new copies a roll to an empty folder as a plain copy does, and then changes nothing" (
+  roll: Roll,
+  left_out: u8,
+) {
+  shelf = roll.shelf()
+  album = each(Album.all)
+  scans = some_scans(shelf, each(0, left_out))
+  first = planned_copy(shelf, album.request(scans))
+  expect first == planned_copy(shelf, album.request(scans, only_new: false))
+
+  change = first else return
+  expect planned_copy(with_new_copies(shelf, change), album.request(scans))?.steps
+    == change.steps.map(step => Step { ..step, is_there: true })
+}
+
+// What happens between one copy and the next.
+type Event =
+  | nothing
+  | edit_original(u8)
+  | edit_copy(u8)
+  | delete_copy(u8)
+  | write_note(Title)
+  | plain_copy
+
+fn Event.happen(self, edit shelf: Shelf, originals: [Text], request: Request, album: Album) {
+  copies = shelf.keys().filter(path => not originals.has(path))
+  path: Text = match self {
+    :edit_original(n) => originals[Int(n) % originals.size]
+    :edit_copy(n) | :delete_copy(n) if not copies.is_empty() => copies[Int(n) % copies.size]
+    :write_note(title) => "{album.path}/{title.text}_notes.txt"
+    :plain_copy => {
+      shelf =
+        applied(shelf, planned_copy(shelf, Request { ..request, only_new: false }) else return)
+      return
+    }
+    else => return
+  }
+
+  if self is :delete_copy(_) {
+    _ = shelf.swap_remove(path)
+  } else {
+    (coding, text) = drawn_texts.read_text(shelf.get(path) else [])
+    shelf[path] = coding.stored("#{text}")
+  }
+}
+
+test "whatever happens between copies, --new copies just what isn't there" (
+  roll: Roll,
+  history: [(Event, u8, Bool); 4],
+) {
+  var shelf = roll.shelf()
+  start = copy shelf
+  album = each(Album.all)
+  for (event, left_out, is_whole) in history {
+    request = album.request(some_scans(start, if is_whole { 0 } else { left_out }))
+    event.happen(edit shelf, start.keys(), request, album)
+    change = planned_copy(shelf, request) else continue
+    if album is :stick { expect_first_suffixes(shelf, request, change) }
+    shelf = with_new_copies(shelf, change)
+
+    // By the ticket's own rule, a frame may settle on another's copy if their scans are alike.
+    if is_tangled(archive_of(shelf), request) or roll.are_alike { continue }
+    expect planned_copy(shelf, request) is some(again) and again.steps.all(step => step.is_there)
+  }
+}
+
+// Works out from the ticket's words that each family may have its suffix, and no earlier one, given
+// where the others are. No text is read on a stick, so none there awaits a name.
+fn expect_first_suffixes(shelf: Shelf, request: Request, change: Change) {
+  archive = archive_of(shelf)
+  all = families_of(archive, request)
+  is_plain = not is_tangled(archive, request)
+  given = Map.of(change.steps, step => (copy step.from, copy step.to))
+  expect given.keys() == all.flat_map(family => copy family.members)
+  for family in all {
+    together = all.filter(other => family.shares_suffix_with(other))
+    for number in 1..=99 {
+      suffix = if number == 1 { "" } else { "-{number}" }
+      wanted = Map.of_pairs(together.flat_map(one => one.members.map(member => {
+        (copy member, wanted_path(archive, request, one.frame, member, suffix))
+      })))
+
+      is_given = wanted.all((member, path) => given[member] == path)
+      if is_given or is_plain { expect may_arrive(archive, shelf, wanted, given) == is_given }
+      if is_given { break }
+    }
+  }
+}
+
+// Whether these members could have the paths in `wanted`, if the others keep those in `given`.
+fn may_arrive(
+  archive: Archive,
+  shelf: Shelf,
+  wanted: Map<Text, Text>,
+  given: Map<Text, Text>,
+) -> Bool {
+  others = given.filter((from, _) => not wanted.has(from))
+  var new_paths = copy given
+  for member, path in wanted { new_paths[member] = path }
+  there = wanted.keys()
+    .filter(member => shelf.get(wanted[member]) == copy_of(archive, shelf, member, new_paths))
+  titles = there
+    .filter(member => archive.file(member).standing is :scan)
+    .map(scan => home_and_title(wanted[scan]))
+  strangers = shelf.keys()
+    .filter(path => not new_paths.values().has(path) and not titles.has(home_and_title(path)))
+  wanted.all((member, path) => {
+    if there.has(member) { return is_free(archive, member, path, [], others) }
+    not shelf.has(path) and is_free(archive, member, path, strangers, others)
+  })
+}
+
+// The bytes that a plain copy would write on the stick.
+fn copy_of(archive: Archive, shelf: Shelf, member: Str, new_paths: Map<Text, Text>) -> List<u8> {
+  relink.updated_text(
+    archive.file(member),
+    families.place_of(Album.stick.path, new_paths[member]),
+    archive.tree,
+    new_paths,
+    path => archive.files.has(path) or new_paths.values().has(path),
+    _ => true,
+  ) else bytes_at(shelf, member)
+}
+
+// Whether a text names another family's file, while two families vie for one title. Then one's
+// suffix can push another off its own, and so change what the first one's text should say. Several
+// answers may fit the ticket then, or none, and it doesn't say which to give.
+fn is_tangled(archive: Archive, request: Request) -> Bool {
+  all = families_of(archive, request)
+  var do_vie = false, names_other = false
+  for one in all {
+    for other in all.filter(other => not one.shares_suffix_with(other)) {
+      titles = other.members.map(path => Text(home_and_title(path).1.trim_suffix("-2")))
+      for path in one.members {
+        if titles.has(home_and_title(path).1.trim_suffix("-2")) { do_vie = true }
+        if archive.file(path).references.any(found => other.members.has(found.target)) {
+          names_other = true
+        }
+      }
+    }
+  }
+
+  do_vie and names_other
 }

@@ -95,7 +95,7 @@ pub data Reference {
 
 // Linux's limits on a name and a path, allowing for escapes.
 const max_name_bytes = 255 * 3
-const max_path_bytes = 4096
+pub const max_path_bytes = 4096
 
 const max_entity_bytes = "&#x0010ffff;".size
 

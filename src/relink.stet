@@ -57,29 +57,39 @@ pub fn updated_text(
     else fail Refusal("{file.entry.path} is in UTF-16, which can't hold the new name")
 }
 
-// Whether `found` is the file's text as it would be at `place`, if each file that it names had one
-// of the paths that `new_paths` gives for it.
-pub fn may_become(
+// Returns the new path that each of the file's references would need for its text to become `found`
+// at `place`, or none if there are no such paths. `candidates` gives the paths that a file could
+// have, and is shown the line of `found` from where that file is named.
+pub fn paths_to_become(
   file: File,
   found: Document,
   place: Place,
   tree: Tree,
-  new_paths: fn(Str) -> List<Text>,
-) -> Bool {
-  document = file.entry.document else return false
+  candidates: fn(Str, [u8]) -> List<Text>,
+) -> List<Text>? {
+  document = try file.entry.document
   old_place = file.place()
-  var rest: [u8] = found.bytes, matched_to: Size = 0
+  var rest: [u8] = found.bytes, matched_to: Size = 0, targets = List<Text>()
   for reference in file.references {
-    rest = rest.strip_prefix(document.bytes[matched_to..reference.start]) else return false
-    spellings = new_paths(reference.target).filter_map(
-      target => document.spelling(reference, matched_to, old_place, place, tree, target)
-    )
-    spelling = spellings.first_where(one => rest.starts_with(one)) else return false
-    rest = rest[spelling.size..]
+    rest = try rest.strip_prefix(document.bytes[matched_to..reference.start])
+    line = rest.first_items(references.max_path_bytes).cut('\n').0
+    paths = candidates(reference.target, line)
+    target = try paths.first_where(path => {
+      document.spelling(reference, matched_to, old_place, place, tree, path) is some(spelling)
+        and rest.starts_with(spelling)
+    })
+
+    rest =
+      rest[(try document.spelling(reference, matched_to, old_place, place, tree, target)).size..]
+    targets.push(target)
     matched_to = reference.end
   }
 
-  rest == document.bytes[matched_to..] and found.encoding == document.encoding
+  if rest == document.bytes[matched_to..] and found.encoding == document.encoding {
+    targets
+  } else {
+    none
+  }
 }
 
 // What stands in the place of each reference.

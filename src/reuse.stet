@@ -5,10 +5,9 @@
 // name is taken on trust until every group has a suffix. If that then turns out wrong, it's noted,
 // and they all choose again.
 import ./contents { Contents }
-import ./families { Archive, Key }
+import ./families { Archive }
 import ./journal { Step }
 import ./naming { Group, Slot, Taken }
-import ./references { Document }
 import ./relink
 
 pub type Search {
@@ -16,9 +15,10 @@ pub type Search {
   destination: read Archive,
   slots: [Slot],
   awaiting: read Map<Text, List<Text>>,
-  taken: Taken,
   slots_by_path: Map<Text, Slot>,
-  scans: Map<Group, List<Slot>>,
+  members: Map<Group, List<Slot>>,
+  taken: Taken,
+  folders: Taken,  // the names that are taken whatever the files hold
 }
 
 // `awaiting` has the texts that already name a path where there's no file, by that path.
@@ -28,49 +28,83 @@ pub fn Search.new(
   slots: [Slot],
   awaiting: Map<Text, List<Text>>,
 ) -> Search {
-  scans = slots
-    .filter(slot => archive.file(slot.from).standing is :scan)
-    .group_by(slot => copy slot.group)
   Search {
     archive,
     destination,
     slots,
     awaiting,
-    taken: Taken(destination, Set()),
     slots_by_path: Map.of(slots, slot => (copy slot.from, slot)),
-    scans,
+    members: slots.group_by(slot => copy slot.group),
+    taken: Taken(destination, Set()),
+    folders: Taken(destination, Set.of(destination.files.keys())),
   }
 }
 
 // A group and one of its suffixes.
 type Choice = (Group, Text)
 
+// What's known so far. `trusted` has the files that may yet stand in for a member.
+data Findings {
+  trusted: Set<Text>,
+  ruled_out: Set<Choice> = Set(),
+  needs: Map<Choice, List<Choice>?> = Map(),
+}
+
 // With its group's suffix, each member is either already there or has a free name.
 pub fn Search.suffixes(self, edit disk: any Contents) -> Map<Group, Text> {
-  folders = Taken(@destination, Set.of(@destination.files.keys()))
   wanted = Set.of(@slots.map(slot => slot.path("")))
-  var trusted =
-    Set.of(@destination.files.keys().filter(path => naming.is_wanted_with_any_suffix(wanted, path)))
-  var ruled_out = Set<Choice>()
+  trusted = @destination.files.keys().filter(path => naming.is_wanted_with_any_suffix(wanted, path))
+  var known = Findings { trusted: Set.of(trusted) }, given_up = List<Choice>()
   loop {
-    suffixes = naming.free_suffixes(@slots, folders, (slot, path) => {
-      choice: Choice = (slot.group, slot.suffix_in(path))
-      if not ruled_out.has(choice) and @is_in_way(slot, path, trusted, edit disk) {
-        _ = ruled_out.add(choice)
-      }
-
-      ruled_out.has(choice)
-    })
-
+    suffixes = @first_suffixes(edit known, edit disk)
     strangers = @strangers(suffixes, edit disk)
     if not strangers.is_empty() {
-      trusted = trusted.difference(strangers)
+      known.trusted = known.trusted.difference(strangers)
       continue
     }
 
-    wrong = @wrong_groups(suffixes, ruled_out, disk)
-    if wrong.is_empty() { return suffixes }
-    for group in wrong { _ = ruled_out.add((group, suffixes[group])) }
+    wrong = @wrong_groups(suffixes, edit known, edit disk)
+    if wrong.is_empty() { return @retried(suffixes, given_up, edit known, edit disk) }
+    for group in wrong {
+      _ = known.ruled_out.add((group, suffixes[group]))
+      given_up.push((group, suffixes[group]))
+    }
+  }
+}
+
+// Gives each group the first suffix that isn't known to be wrong.
+fn Search.first_suffixes(self, edit known: Findings, edit disk: any Contents) -> Map<Group, Text> {
+  naming.free_suffixes(
+    @slots,
+    @folders,
+    (slot, path) => @rules_out(slot, path, edit known, edit disk),
+  )
+}
+
+// A group may have given up a suffix that suits it, now that the others have settled. It has that
+// back if this upsets nothing else.
+fn Search.retried(
+  self,
+  take suffixes: Map<Group, Text>,
+  take given_up: List<Choice>,
+  edit known: Findings,
+  edit disk: any Contents,
+) -> Map<Group, Text> {
+  loop {
+    at = given_up.find_where(choice => {
+      needs = @needs(choice, edit known, disk) else return false
+      needs.all(need => need == choice or (need.0 != choice.0 and need.1 == suffixes[need.0]))
+    }) else return suffixes
+
+    choice = given_up.remove(at)
+    _ = known.ruled_out.swap_remove(choice)
+    trial = @first_suffixes(edit known, edit disk)
+    if @strangers(trial, edit disk).is_empty()
+        and @wrong_groups(trial, edit known, edit disk).is_empty() {
+      suffixes = trial
+    } else {
+      _ = known.ruled_out.add(choice)
+    }
   }
 }
 
@@ -78,42 +112,46 @@ pub fn is_occupied(destination: Archive, path: Str, disk: any Contents) -> Bool 
   destination.files.has(path) or disk.exists(path)
 }
 
-fn Search.is_in_way(
+// Whether the member can't have this path, whatever the other groups choose. A text that names
+// other files isn't compared yet.
+fn Search.rules_out(
   self,
   slot: Slot,
   path: Str,
-  trusted: Set<Text>,
+  edit known: Findings,
   edit disk: any Contents,
 ) -> Bool {
-  if not is_occupied(@destination, path, disk) {
-    return not @rivals(slot, path, edit disk).all(rival => trusted.has(rival))
+  choice: Choice = (slot.group, slot.suffix_in(path))
+  if known.ruled_out.has(choice) { return true }
+
+  is_in_way = if is_occupied(@destination, path, disk) {
+    @archive.file(slot.from).references.is_empty() and not disk.is_same(slot.from, path)
+  } else {
+    not @rivals(slot, path, edit disk).all(rival => known.trusted.has(rival))
   }
 
-  @archive.file(slot.from).references.is_empty() and not disk.is_same(slot.from, path)
+  if is_in_way { _ = known.ruled_out.add(choice) }
+  is_in_way
 }
 
-// Returns the files that keep a member from a free path, by their titles or their references. Those
-// with the title of a scan that's already there don't.
+// Returns the files that keep a member from a free path, by their titles or their references. Its
+// group's own files don't, and nor do those with the title of a scan of theirs that's there.
 fn Search.rivals(self, slot: Slot, path: Str, edit disk: any Contents) -> List<Text> {
   var rivals = @taken.rivals(slot, path) + (@awaiting.get(path) else [])
-  if not rivals.is_empty()
-      and @key_of_scan_there(slot.group, slot.suffix_in(path), edit disk) is some(key) {
-    rivals.retain(rival => {
-      file = @destination.file(rival)
-      file.key() != key and file.short_key() != key
-    })
+  for member in @members[slot.group] {
+    if rivals.is_empty() { break }
+    its_path = member.path(slot.suffix_in(path))
+    rivals.retain(rival => rival != its_path)
+    if @archive.file(member.from).standing is :scan and disk.is_same(member.from, its_path) {
+      key = naming.key_at(@destination.top, its_path)
+      rivals.retain(rival => {
+        file = @destination.file(rival)
+        file.key() != key and file.short_key() != key
+      })
+    }
   }
 
   rivals
-}
-
-fn Search.key_of_scan_there(self, group: Group, suffix: Str, edit disk: any Contents) -> Key? {
-  for scan in try @scans.get(group) {
-    path = scan.path(suffix)
-    if disk.is_same(scan.from, path) { return naming.key_at(@destination.top, path) }
-  }
-
-  none
 }
 
 // Returns the rivals that were trusted, but don't stand in for any member.
@@ -131,67 +169,108 @@ fn Search.strangers(self, suffixes: Map<Group, Text>, edit disk: any Contents) -
   rivals.difference(filled)
 }
 
-// A member that names other files, and the text that's at its new path, if that file is text.
-data Pair { slot: Slot, found: Document? }
+// Returns the choices that it takes for the texts that are there to be this group's copies, or none
+// if no choices would do.
+fn Search.needs(self, choice: Choice, edit known: Findings, disk: any Contents) -> List<Choice>? {
+  known.needs.get_or_insert_by(choice, () => {
+    var needs = Set<Choice>()
+    for slot in @members[choice.0] {
+      file = @archive.file(slot.from)
+      path = slot.path(choice.1)
+      if file.references.is_empty() or not is_occupied(@destination, path, disk) { continue }
+      place = families.place_of(@destination.top, path)
+      targets = try relink.paths_to_become(
+        file,
+        try disk.text_at(path),
+        place,
+        @archive.tree,
+        (target, line) => {
+          named = @slots_by_path.get(target) else return [target]
+          naming.suffixes_in(line).map(suffix => named.path(suffix))
+        },
+      )
 
-// Returns the groups that have to give up their suffixes, for a text that isn't what its copy would
-// be. A text may only look wrong because a file that it names has yet to give up its own, so that
-// group goes first.
+      for at, reference in file.references {
+        named = @slots_by_path.get(reference.target) else continue
+        _ = needs.add((named.group, named.suffix_in(targets[at])))
+      }
+    }
+
+    needs.keys()
+  })
+}
+
+// Returns a choice with all that it needs, however indirectly, or none if they can't all be had.
+fn Search.with_needs(
+  self,
+  first: Choice,
+  edit known: Findings,
+  edit disk: any Contents,
+) -> Map<Group, Text>? {
+  var all = Map<Group, Text>(), waiting: List<Choice> = [first]
+  while waiting.pop() is some((group, suffix)) {
+    if all.get(group) == suffix { continue }
+    if all.has(group)
+        or @members[group].any(slot => @rules_out(slot, slot.path(suffix), edit known, edit disk)) {
+      return none
+    }
+
+    all[group] = suffix
+    waiting.extend(try @needs((group, suffix), edit known, disk))
+  }
+
+  all
+}
+
+// Returns the groups that have to give up their suffixes, if any text that's there isn't what its
+// copy would be. It may only look wrong because a file that it names has yet to give up its own.
 fn Search.wrong_groups(
   self,
   suffixes: Map<Group, Text>,
-  ruled_out: Set<Choice>,
-  disk: any Contents,
+  edit known: Findings,
+  edit disk: any Contents,
 ) -> Set<Group> {
-  var misfits = List<Pair>(), followers = Map<Group, List<Group>>()
-  for slot in @slots {
-    references = @archive.file(slot.from).references
-    path = slot.path(suffixes[slot.group])
-    if references.is_empty() or not is_occupied(@destination, path, disk) { continue }
-    pair = Pair { slot, found: disk.text_at(path) }
-    if not @fits(pair, suffixes, group => [suffixes[group]]) {
-      misfits.push(pair)
-      continue
-    }
-
-    for reference in references {
-      named = @slots_by_path.get(reference.target) else continue
-      followers.get_or_insert(named.group, []).push(slot.group)
+  var misfits = List<Group>(), followers = Map<Group, List<Group>>()
+  for group, suffix in suffixes {
+    if @needs((group, suffix), edit known, disk) is some(needs)
+        and needs.all(((other, its)) => suffixes[other] == its) {
+      for (other, _) in needs { followers.get_or_insert(other, []).push(group) }
+    } else {
+      misfits.push(group)
     }
   }
 
+  // A group is likely to get what it needs if that only moves unsettled ones to later suffixes.
   unsettled = with_followers(misfits, followers)
-  hopeless = misfits.filter(pair => {
-    written = naming.suffixes_in(pair.found?.bytes else [])
-    not @fits(pair, suffixes, group => {
-      if group == pair.slot.group or not unsettled.has(group) { return [suffixes[group]] }
-      written.filter(suffix => not ruled_out.has((group, suffix)))
-    })
-  })
+  var impossible = List<Group>(), unlikely = List<Group>(), likely = List<Map<Group, Text>>()
+  for group in misfits {
+    match @with_needs((group, suffixes[group]), edit known, edit disk) {
+      none => impossible.push(group)
+      some(needs)
+        if needs.all((other, suffix) => {
+          suffix == suffixes[other]
+            or (unsettled.has(other) and naming.is_earlier(suffixes[other], suffix))
+        }) => likely.push(needs)
+      some(_) => unlikely.push(group)
+    }
+  }
 
-  // Texts that all wait for each other give way together.
-  if hopeless.is_empty() { unsettled } else { with_followers(hopeless, followers) }
+  if not impossible.is_empty() { return with_followers(impossible, followers) }
+  if not unlikely.is_empty() { return with_followers(unlikely, followers) }
+
+  // They all wait for each other, so the one that leaves the least to copy has its way.
+  winner = likely.min_by(needs => @count_missing(needs, disk)) else return Set()
+  with_followers(winner.keys().filter(group => winner[group] != suffixes[group]), followers)
 }
 
-// Whether the text that's there is the member's copy, if each group that it names has one of its
-// `choices` for a suffix.
-fn Search.fits(
-  self,
-  pair: Pair,
-  suffixes: Map<Group, Text>,
-  choices: fn(Group) -> List<Text>,
-) -> Bool {
-  found = pair.found else return false
-  place = families.place_of(@destination.top, pair.slot.path(suffixes[pair.slot.group]))
-  relink.may_become(@archive.file(pair.slot.from), found, place, @archive.tree, target => {
-    named = @slots_by_path.get(target) else return [target]
-    choices(named.group).map(suffix => named.path(suffix))
-  })
+fn Search.count_missing(self, suffixes: Map<Group, Text>, disk: any Contents) -> Int {
+  paths = suffixes.keys().flat_map(group => @members[group].map(slot => slot.path(suffixes[group])))
+  paths.count(path => not is_occupied(@destination, path, disk))
 }
 
 // A group's followers have a text that's only right while it keeps its suffix.
-fn with_followers(pairs: [Pair], followers: Map<Group, List<Group>>) -> Set<Group> {
-  var groups = Set<Group>(), waiting = pairs.map(pair => copy pair.slot.group)
+fn with_followers(take waiting: List<Group>, followers: Map<Group, List<Group>>) -> Set<Group> {
+  var groups = Set<Group>()
   while waiting.pop() is some(group) {
     if groups.add(group) and followers.get(group) is some(more) { waiting.extend(more) }
   }
