@@ -2088,3 +2088,30 @@ test "a scan comes back to its settings, whichever frames have its title" with s
     ]),
   )
 }
+
+const half_copied: List<(Text, Text)> = [
+  ("in/a.tif", "scan a"),
+  ("in/b.tif", "scan b"),
+  ("in/prints/a.jpg", "print"),
+  ("in/roll.txt", "a.tif b.tif"),
+  ("out/a.tif", "scan a"),
+  ("out/roll.txt", "a.tif b.tif"),
+]
+
+test "whatever fails, the new files all arrive or none does, and the others are kept"
+    with scenarios {
+  (command, reader) = each(("copy --new in out", ""), ("-a in copy --new in out", "-a out "))
+  with_texts(half_copied, () => check_all_or_nothing(command, reads: [
+    "{reader}list",
+    "{reader}check",
+  ]))
+}
+
+test "two copies with --new are made as if one after the other" with scenarios {
+  set_time_limit(120s)
+  (first, second) = each(
+    ("-a in copy --new in out", "-a in copy --new in out"),
+    ("-a in copy --new in out", "-a out discard out/a.tif"),
+  )
+  with_texts(half_copied, () => check_concurrent(first, second))
+}

@@ -29,7 +29,7 @@ for roll in range(ROLLS):
     os.makedirs(f"roll{roll}/masks")
     for frame in range(FRAMES):
         scan, crop = f"roll{roll}/f{frame}.tif", f"roll{roll}/prints/f{frame}_crop.jpg"
-        Path(scan).touch()
+        Path(scan).write_text(scan.ljust(32))
         Path(crop).touch()
         uses = 'icc="../presets/film.icc"'
         if frame < MASKS:
@@ -59,6 +59,12 @@ scans = [f"roll{roll}/f{frame}.tif" for roll in range(10, 66) for frame in range
 assert "roll65/f35.tif -> all/f35-56.tif" in run("move", *scans, "all")
 assert len(list(Path("all").glob("*.tif"))) == len(scans)
 assert not any(os.path.exists(scan) for scan in scans)
+
+# They're found on the stick again, though it has 56 scans of one size for each title.
+os.mkdir("../album")
+copied = run("copy", "--new", "all", "../album")
+found = run("copy", "--new", "all", "../album")
+assert found == [line.replace(" -> ", " is already at ") for line in copied if not line.startswith("updated")]
 
 assert run("check") == []
 assert all(os.path.exists(path) for path in json.loads(Path("catalog.json").read_text()))

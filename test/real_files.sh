@@ -14,9 +14,22 @@ echo 'Source=a.tif' > in/a.pp3
 chmod 440 in/a.tif in/a.pp3
 touch -d 1962-06-01 in/a.tif
 
-# A copy keeps the mode and the date, and a rewritten file keeps its mode.
+# A copy keeps the mode and the date.
 "$PROGRAM" copy in/a.tif ../stick > /dev/null
 same "$(stat -c '%a %Y' ../stick/a.tif)" "$(stat -c '%a %Y' in/a.tif)"
+
+# With --new, dates don't count, and what's there is left untouched.
+touch -d 2001-01-01 ../stick/a.tif
+there=$(stat -c '%i %y %z' ../stick ../stick/*)
+same "$("$PROGRAM" copy --new in/a.tif ../stick | grep -c ' is already at ')" 2
+same "$(stat -c '%i %y %z' ../stick ../stick/*)" "$there"
+
+# Nor is a pipe opened to compare it.
+mkdir ../piped
+mkfifo ../piped/a.tif ../piped/a-2.pp3
+"$PROGRAM" copy --new in/a.tif ../piped | grep -q -- '-> .*/piped/a-3.tif$'
+
+# A rename moves the file itself, and one that's rewritten keeps its mode.
 inode=$(stat -c %i in/a.tif)
 "$PROGRAM" rename in/a.tif gran > /dev/null
 same "$(stat -c %a in/gran.pp3) $(cat in/gran.pp3)" '440 Source=gran.tif'
