@@ -8,7 +8,7 @@ import ./refusal { Refusal }
 // free: a scan that arrived beside a stray of the same title would adopt it, and one beside another
 // scan of that title would cast doubt on the companions of both.
 pub type Taken {
-  top: Text,
+  pub readonly top: Text,
   paths: Set<Text> = Set(),
   titles: Titles = Titles {},
   short_titles: Titles = Titles {},

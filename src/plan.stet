@@ -105,6 +105,14 @@ pub fn change_for(
     }
   }
 
+  // Only with `only_new` is a file said to be there, and then only once it has passed the
+  // comparison with what the step would have written.
+  claim if succeeds {
+    every step in result.steps {
+      if step.is_there { request.only_new and reuse.is_done(step, _) returned true }
+    }
+  }
+
   // A rewritten text differs only in its references.
   claim if succeeds {
     every step in result.steps { keeps_words(archive, step) }
@@ -155,17 +163,9 @@ pub fn change_for(
     }
   }
 
-  there = Set.of(
-    new_paths.values()
-      .filter(path => request.only_new and reuse.is_occupied(destination, path, disk))
-  )
+  there = if request.only_new { reuse.occupied(destination, new_paths, disk) } else { Set<Text>() }
   steps = steps_for(archive, destination, new_paths, family_by_path, leaving, there)
-  for step in steps {
-    if step.is_there and not reuse.is_done(step, edit disk) {
-      fail Refusal("another program has just changed {step.to}")
-    }
-  }
-
+  reuse.ensure_done(steps, edit disk)
   prove every slot in slots {
     suffixes.get(slot.group) is some(suffix)
       and new_paths.get(slot.from) is some(to)
@@ -233,7 +233,9 @@ fn steps_for(
   }
 
   claim if succeeds {
-    every step in result { keeps_words(archive, step) }
+    every step in result {
+      keeps_words(archive, step) and step.is_there == there.has(step.to)
+    }
   }
 
   family_by_new_path =

@@ -8,6 +8,7 @@ import ./contents { Contents }
 import ./families { Archive }
 import ./journal { Step }
 import ./naming { Group, Slot, Taken }
+import ./refusal { Refusal }
 import ./relink
 
 pub type Search {
@@ -52,6 +53,8 @@ data Findings {
 
 // With its group's suffix, each member is either already there or has a free name.
 pub fn Search.suffixes(self, edit disk: any Contents) -> Map<Group, Text> {
+  claim if succeeds { @keeps_apart(result) }
+
   wanted = Set.of(@slots.map(slot => slot.path("")))
   trusted = @destination.files.keys().filter(path => naming.is_wanted_with_any_suffix(wanted, path))
   var known = Findings { trusted: Set.of(trusted) }, given_up = List<Choice>()
@@ -72,8 +75,17 @@ pub fn Search.suffixes(self, edit disk: any Contents) -> Map<Group, Text> {
   }
 }
 
+// No member gets a title that it holds against a member of another group.
+pub spec fn Search.keeps_apart(self, suffixes: Map<Group, Text>) -> Bool {
+  every one in @slots {
+    every other in @slots { naming.are_apart(@folders.top, suffixes, one, other) }
+  }
+}
+
 // Gives each group the first suffix that isn't known to be wrong.
 fn Search.first_suffixes(self, edit known: Findings, edit disk: any Contents) -> Map<Group, Text> {
+  claim if succeeds { @keeps_apart(result) }
+
   naming.free_suffixes(
     @slots,
     @folders,
@@ -90,7 +102,12 @@ fn Search.retried(
   edit known: Findings,
   edit disk: any Contents,
 ) -> Map<Group, Text> {
+  proved require @keeps_apart(suffixes)
+  claim if succeeds { @keeps_apart(result) }
+
   loop {
+    invariant @keeps_apart(suffixes)
+
     at = given_up.find_where(choice => {
       needs = @needs(choice, edit known, disk) else return false
       needs.all(need => need == choice or (need.0 != choice.0 and need.1 == suffixes[need.0]))
@@ -108,7 +125,7 @@ fn Search.retried(
   }
 }
 
-pub fn is_occupied(destination: Archive, path: Str, disk: any Contents) -> Bool {
+fn is_occupied(destination: Archive, path: Str, disk: any Contents) -> Bool {
   destination.files.has(path) or disk.exists(path)
 }
 
@@ -276,6 +293,35 @@ fn with_followers(take waiting: List<Group>, followers: Map<Group, List<Group>>)
   }
 
   groups
+}
+
+// Returns the new paths where there's a file already.
+pub fn occupied(destination: Archive, new_paths: Map<Text, Text>, disk: any Contents) -> Set<Text> {
+  claim if succeeds {
+    every _, path in new_paths { result.has(path) or not destination.files.has(path) }
+  }
+
+  var found = Set<Text>()
+  for _, path in new_paths {
+    if is_occupied(destination, path, disk) { _ = found.add(path) }
+  }
+
+  found
+}
+
+// The search isn't taken at its word. Each file that it found is held against the copy itself.
+pub fn ensure_done(steps: [Step], edit disk: any Contents) {
+  claim if succeeds {
+    every step in steps {
+      if step.is_there { is_done(step, _) returned true }
+    }
+  }
+
+  for step in steps {
+    if step.is_there and not is_done(step, edit disk) {
+      fail Refusal("another program has just changed {step.to}")
+    }
+  }
 }
 
 // Whether the step's new path already holds just what the step would put there.
