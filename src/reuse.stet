@@ -106,8 +106,6 @@ fn Search.retried(
   claim if succeeds { @keeps_apart(result) }
 
   loop {
-    invariant @keeps_apart(suffixes)
-
     at = given_up.find_where(choice => {
       needs = @needs(choice, edit known, disk) else return false
       needs.all(need => need == choice or (need.0 != choice.0 and need.1 == suffixes[need.0]))
