@@ -92,6 +92,8 @@
 - With `--new`, a family takes the first suffix at which each member is already there or has a free
   name. So it's copied again if an earlier name has come free, and a frame that's copied to its own
   folder is already at its own path.
+- If the texts that are there fit more than one choice of suffixes, as when two each name the other's
+  frame under a later one, the choice that leaves less to copy is taken.
 - Only a plain file can be already there. A link isn't, and nor is a file that I may not read.
 - No title is in the way of a file that's already there. That file holds no name against the
   command's other files, by its title or by its references, unless the copy would have too.

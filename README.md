@@ -13,6 +13,7 @@ the folder that holds all your scans, or name that folder with `--archive`.
     negatives move inbox 1962             # file a whole roll
     negatives rename 1962/f12.tif "Gran at the lake"
     negatives copy inbox/f13.tif ../stick
+    negatives copy --new album ../stick   # only what isn't on the stick yet
     negatives discard inbox/f13.tif       # to .discarded, which you empty when you like
     negatives move .discarded/inbox/f13.tif inbox
 
@@ -46,6 +47,24 @@ that's already where a move would put it counts as staying.
   order typed, and then the shared files by path. The others take their first free suffix. Scans
   that share a title in one folder, like `f1.tif` and `f1.dng`, get the same one.
 - **No file is copied twice,** and references among the copies lead to the copies.
+
+## Copying only what's new
+
+    $ negatives copy --new inbox album
+    inbox/f1.tif is already at album/f1.tif
+    inbox/prints/f1_8x10.jpg -> album/prints/f1_8x10.jpg
+    inbox/f2.tif -> album/f2.tif
+
+With `--new`, a file isn't copied if its copy's path already holds the same bytes, once its references
+are updated. Dates don't count, so both files are read in full. It works in the archive and outside
+it, and with `-n`.
+
+- **What's there is left untouched,** and references among the copies lead to it.
+- **A new print or note arrives beside its frame.** If the scan is there, other files with its title,
+  such as notes that were written on the stick, aren't in the way.
+- **A different file under a member's name still means a suffix** for the whole family, and the next
+  run finds it under that suffix. Nothing is replaced, so once you've edited `f1.xmp`, here or there,
+  the frame comes again as `f1-2.tif`. So do the frames whose texts name it.
 
 ## Whose companion is it?
 
@@ -90,6 +109,10 @@ it before you move or discard the other scan.
 - **A picture that stays behind when its frame leaves may count as a scan.** If `f3.jpg` or
   `f3_8x10.jpg` stays because another frame uses it, it can't be told from a new scan once `f3.tif`
   has gone. So `f3.tif` comes back from the bin as `f3-2.tif`, and `f3.jpg` keeps `f3.txt`.
+- **`--new` may not find an earlier copy of frames that vie for one title** in one command, as `a/f1.tif`
+  and `b/f1.tif` do, if their scans are identical or texts name other frames' files. That only happens
+  if the folder's files weren't all made by one run of the same command. The frames are then copied
+  again, under a suffix.
 - **A path with backslashes** isn't found, so it isn't updated and protects nothing.
 - **The archive doesn't remember an interrupted copy outside it.** The stick may hold part of a copy
   until you run a command on it, or copy to it again.
@@ -121,7 +144,8 @@ Proved, about the change that a command plans, if it isn't refused:
   also takes the shared ones that are named after these frames, each in its frame's family.
 - A discard takes no companion while another frame that claims it remains.
 - Every member of a family gets the same suffix, or none does, and so do scans that share a title in
-  one folder. No two files get one path, and none gets the path of a surveyed file that stays.
+  one folder. No two files get one path, and none is put at the path of a surveyed file that stays.
+  Only with `--new` is a file ever left out as already there.
 - No two frames arrive under one title, unless they already shared it in one folder. Reading a title
   from a name is only tested.
 - A rewritten text differs only inside its references, and none of those takes in a line break, a
@@ -138,6 +162,11 @@ starts from the scans' folder, and not the text's own, is generated only for mov
 and Latin-1 have only examples. A reference that isn't found protects nothing, and the limits above
 and NOTES.md give the kinds that aren't.
 
+What `--new` finds is only tested. Generated rolls are copied to an empty folder, in the archive and
+outside, and the second run has to change nothing. Others are copied again and again, with edits and
+deletions in between, and on a stick their suffixes are checked against a plain model. Comparing two
+files on the disk has only examples.
+
 Proved, about the disk:
 
 - The program uses no call that replaces a file or writes to an existing one. It deletes only empty
@@ -147,8 +176,10 @@ Proved, about the disk:
 Carrying out the plan is only tested, and so is never deleting the last copy of a file. Generated
 moves and copies meet a power cut or a failing disk at each of their writes, on one disk and between
 two. Before recovery, the second disk may be missing, or a folder may be emptied. Whole commands, on
-one frame and on several, are also killed and run two at once. Edits are saved during a move and
+one frame, on several and with `--new`, are also killed and run two at once. Edits are saved during a move and
 during its recovery. What the commands print is only tested too.
 
 Checked on every run: a rewritten text is read back to see that each path leads to the right file, and
-each file is checked for changes since it was read.
+each file that goes is checked for changes since it was read. A file is only called already there once
+it has been compared with the bytes that its copy would have. It's proved that the plan never skips
+that comparison.
