@@ -176,8 +176,8 @@ Proved, about the disk:
 Carrying out the plan is only tested, and so is never deleting the last copy of a file. Generated
 moves and copies meet a power cut or a failing disk at each of their writes, on one disk and between
 two. Before recovery, the second disk may be missing, or a folder may be emptied. Whole commands, on
-one frame, on several and with `--new`, are also killed and run two at once. Edits are saved during a move and
-during its recovery. What the commands print is only tested too.
+one frame, on several and with `--new`, are also killed and run two at once. Edits are saved during a
+move and during its recovery. What the commands print is only tested too.
 
 Checked on every run: a rewritten text is read back to see that each path leads to the right file, and
 each file that goes is checked for changes since it was read. A file is only called already there once
