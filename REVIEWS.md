@@ -1,0 +1,95 @@
+# Reviews
+
+## 2027-01-07, at 3c29899
+
+Tried on the built program:
+
+- About 50 small archives by hand: odd titles, scans that share a title, links, an archive inside
+  another, web addresses, old encodings, and the limits that README.md gives.
+- About 15,000 random archives, with up to three commands each. No file was lost or overwritten, every
+  reference led to the right file, and repeating a `copy --new` never changed anything.
+- 181 kills during `move`, `copy --new` and `discard`, at their renames, syncs and deletions, with
+  names that aren't UTF-8 or hold a line break. The next command left no file hidden or missing.
+- Albums of up to 2,016 frames, copied again after edits. None took over 3 s.
+
+Not tried: a real FAT stick, a second disk, two commands at once, or a user who isn't root.
+
+### Bugs, worst first
+
+The program exits with 0 in each, and gives no warning.
+
+**1. A profile that another frame uses is discarded, if that frame's text is in Latin-1 or
+Windows-1252.** With scans `f1.tif` and `f2.tif`, and a profile `warm.icc`:
+
+    printf 'P=warm.icc\n' > f1.pp3
+    printf 'Printed with \223warm.icc\224, like \223f1.tif\224.\n' > f2.txt   # curly quotes
+    negatives discard f1.tif
+
+- Right: `warm.icc stays (shared)`, and `f2.txt` is updated, as happens with the same note in UTF-8.
+  SPEC.md never discards a shared companion. NOTES.md has a path set off by "any punctuation beyond
+  ASCII", and no limit leaves these texts out.
+- Seen: `warm.icc -> .discarded/warm.icc`, and `f2.txt` is neither mentioned nor updated.
+- The same happens with `«warm.icc»` in Latin-1. It also happens to `sépia.icc`, if `f2.xmp` is
+  `<?xml version="1.0" encoding="ISO-8859-1"?><x p="sépia.icc"/>` in Latin-1, though `s&#233;pia.icc`
+  there is found.
+
+**2. A web address in a note is rewritten.** With a scan `Lake.jpg`:
+
+    echo 'From https://commons.wikimedia.org/wiki/File:Lake.jpg' > Lake.txt
+    negatives rename Lake.jpg Gran
+
+- Right: the address stays as it is, as `https://example.org/Lake.jpg` does. It names a page on the
+  web and no file in the archive, and it may be the only record of where the picture came from.
+- Seen: it becomes `https://commons.wikimedia.org/wiki/File:Gran.jpg`, and the old text isn't kept.
+- So does `https://example.org/get?file=Lake.jpg&size=2`. If the first address is in another frame's
+  note, `discard Lake.jpg` makes it end in `File:.discarded/Lake.jpg`.
+
+**3. `copy --new` brings a whole roll again, if two rolls each have their own copy of a profile.**
+Folder `a` has `a0.tif` to `a35.tif`, and `b` has `b0.tif` to `b35.tif`. Each scan has a `.pp3` that says
+`P=warm.icc`, and each folder has a `warm.icc` with the same bytes. The stick is empty.
+
+    negatives copy --new a ../stick
+    negatives copy --new b ../stick     # b/warm.icc is already at .../warm.icc
+    negatives copy --new a b ../stick
+
+- Right: the last command copies no frame. Every file is on the stick under its own name with just its
+  bytes, and the ticket says that such a file "doesn't make the name taken". README.md's limit is only
+  for frames that vie for one title, and these don't.
+- Seen: 73 files are copied. They're all of `b`, with `warm-2.icc`.
+- The other order fails too. On an empty stick, `copy --new a b` and then `copy --new b` copies all 36
+  frames of `b` a second time.
+
+**4. Long lines with many dots make every command take minutes,** even in a file that has nothing to
+do with any frame, such as the scripts of a saved web page. With one scan `f1.tif`:
+
+    python3 -c "print('e.x=t.y;' * 125000)" > app.js     # 1 MB
+    negatives move f1.tif x
+
+- Right: a second or so. With a line break after each `;`, it takes 0.4 s.
+- Seen: 85 s, and 27 s for `check`.
+- That file is a worst case, and real ones cost less for their size. 500 copies of a real minified
+  script (59 MB) took 84 s to move the one scan. A generated SVG drawing of 3.5 MB took 32 s.
+
+### For the owner to decide
+
+These follow README.md or NOTES.md, and each was tried. Any of them could hurt.
+
+- **Should one new frame bring the whole album to the stick again?** It does, if the album's frames use
+  a profile that a frame elsewhere uses too, and the new frame comes last. The stick's
+  `f2_shared_warm.icc` becomes `f3_shared_warm.icc`, so all the settings differ. Three runs, with 2, 3
+  and 4 frames, left 9 scans. That's the very trouble that the ticket describes. Likewise, after a
+  roll has been copied, `copy --new` of one of its frames copies it again if the roll shares a profile.
+- **Should an edit to `f1.xmp` bring `f1.tif` again,** and `f2.tif` too if its note names `f1.tif`?
+- **Should a frame that's on the stick as `f1-2.tif` come again** once the stick's other `f1.tif` has
+  been deleted?
+- **Should `Halloween mask.tif` go to the bin with `Halloween.tif`?** A label makes any picture a
+  companion. So does the end of `Gran 4x4.tif` beside `Gran.tif`, and `the print shop.tif` is a stray.
+- **Should a doubtful file stay when all its scans go together?** Filing a roll with `f1.tif` and
+  `f1.dng` leaves `f1.txt` and `f1.jpg` behind, and `f1.jpg` then counts as a scan that owns the note.
+  Discarding the two scans one at a time sends both files to the bin with the second.
+- **Should a discard spare a profile that another frame names in a way that isn't followed?** It goes
+  to the bin if that's `<n>use warm.icc</n>`, `profiles\warm.icc`, a link to the file, or a name whose
+  accent is stored as a separate character. Moving a scan also breaks any link to it.
+- **Should a rename be refused if a web page or YAML can't hold the new name?** Only `#` is. It writes
+  `<img src="Gran 100% sure?.jpg">` and `img: Gran: 1962.tif`, and their readers can follow neither.
+- **Should `Source=/stick/copy of a.tif` change** when the archive's own `a.tif` is renamed?
