@@ -121,19 +121,22 @@ it before you move or discard the other scan.
 
 Proved, about whose companion a file is:
 
-- Each scan that a companion refers to has a claim on it. A companion with the title of just one
-  scan in its folder belongs to that scan. So does one that fits no scan there, and has the title of
-  just one in the bin's folder. Whoever claims a companion also claims those that it refers to,
-  unless it names ten scans or more and isn't named after just one. Passing claims on drops no
-  claimant and lifts no doubt.
-- Given the scans that a file is named after and those that it mentions, it starts out doubtful in
-  just the case above.
+- Each scan that a companion refers to has a claim on it.
+- A companion with the title of just one scan in its folder belongs to that scan. If it fits no scan
+  there, and has the title of just one in the bin's folder, it belongs to that one.
+- A frame that claims a companion also claims the companions that it refers to, unless it names ten
+  scans or more and isn't named after just one. This takes no file from another frame, and makes no
+  doubtful file certain.
+- A file whose name fits several scans is doubtful if it mentions none of them. Finding those scans is
+  only tested.
 
-These proofs take the files, their titles and their references as found. Telling scans from
-companions, names such as `f12_8x10.jpg` that fit only in part, which of the bin's folders has the
-same path, which files inherit a doubt, and that no scan gets a claim without cause, are only tested,
-against a plain model on generated archives. So is that a catalog changes no file's owners, and that a
-frame comes back from the bin with the same companions.
+These proofs take the files, their titles and their references as found. They don't cover `copy --new`
+inside the archive, which may work out the owners a second time.
+
+These are only tested, against a plain model on generated archives: telling scans from companions,
+names such as `f12_8x10.jpg` that fit only in part, which of the bin's folders has the same path, which
+files inherit a doubt, and that no scan gets a claim without cause. It's also only tested that a catalog
+changes no file's owners, and that a frame comes back from the bin with the same companions.
 
 Proved, about the change that a command plans, if it isn't refused:
 
@@ -144,13 +147,16 @@ Proved, about the change that a command plans, if it isn't refused:
   also takes the shared ones that are named after these frames, each in its frame's family.
 - A discard takes no companion while another frame that claims it remains.
 - Every member of a family gets the same suffix, or none does, and so do scans that share a title in
-  one folder. No two files get one path, and none is put at the path of a surveyed file that stays.
-  Only with `--new` is a file ever left out as already there.
+  one folder.
+- No two files get one path, and none is put where a file was found that stays.
+- A file is only left out as already there with `--new`, and only after it has passed a comparison with
+  what its copy would hold. The comparison itself is only tested.
 - No two frames arrive under one title, unless they already shared it in one folder. Reading a title
   from a name is only tested.
 - A rewritten text differs only inside its references, and none of those takes in a line break, a
   tab, a double quote, `<` or `>`. For UTF-16, that's proved of the text once it's decoded.
-- No other change is ever started, and a dry run starts none.
+- No other change is ever started, and a dry run starts none. But even a dry run first finishes or
+  puts back a change that was interrupted.
 
 Which scans the operands choose has only examples. That a fair command isn't refused, which family
 takes any other shared file, which folder and name each member gets, which suffix is chosen and where
@@ -159,8 +165,11 @@ reference, just where it begins and ends, and writing its new path. Those tests 
 XML, JSON, Markdown and UTF-16, relative and absolute paths, `file://` URLs, paths into hidden and
 linked folders, chains of links that lead back into the archive, and copies outside it. A path that
 starts from the scans' folder, and not the text's own, is generated only for moves. CSV, HTML, YAML
-and Latin-1 have only examples. A reference that isn't found protects nothing, and the limits above
-and NOTES.md give the kinds that aren't.
+and Latin-1 have only examples.
+
+So a reference can be missed, and then it isn't updated and doesn't keep its file out of the bin. Words
+that only look like one, such as the end of a web address, can be rewritten. The limits above, NOTES.md
+and [REVIEWS.md](REVIEWS.md) give the known cases.
 
 What `--new` finds is only tested. Generated rolls are copied to an empty folder, in the archive and
 outside, and the second run has to change nothing. Others are copied again and again, with edits and
@@ -169,8 +178,10 @@ files on the disk has only examples.
 
 Proved, about the disk:
 
-- The program uses no call that replaces a file or writes to an existing one. It deletes only empty
-  folders, and files whose path has `.negatives-` in it. Every rename has such a path at one end.
+- The program never writes to an existing file, or renames one over another.
+- It deletes only empty folders, and files whose path has `.negatives-` in it. Every rename has such a
+  path at one end. Your own files get such names while they move, and one that's rewritten or goes to
+  another disk is then deleted, so this doesn't prove that nothing is lost.
 - Looking up a folder on a path only asks what's there and where a link leads. It opens no file.
 
 Carrying out the plan is only tested, and so is never deleting the last copy of a file. Generated
@@ -180,6 +191,5 @@ one frame, on several and with `--new`, are also killed and run two at once. Edi
 move and during its recovery. What the commands print is only tested too.
 
 Checked on every run: a rewritten text is read back to see that each path leads to the right file, and
-each file that goes is checked for changes since it was read. A file is only called already there once
-it has been compared with the bytes that its copy would have. It's proved that the plan never skips
-that comparison.
+each file that goes must still have the size and date that it had when it was read. A file that's called
+already there is compared byte for byte.
