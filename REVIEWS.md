@@ -93,3 +93,93 @@ These follow README.md or NOTES.md, and each was tried. Any of them could hurt.
 - **Should a rename be refused if a web page or YAML can't hold the new name?** Only `#` is. It writes
   `<img src="Gran 100% sure?.jpg">` and `img: Gran: 1962.tif`, and their readers can follow neither.
 - **Should `Source=/stick/copy of a.tif` change** when the archive's own `a.tif` is renamed?
+
+## 2027-01-07, a second look, at fd66157
+
+The code is as it was for the review above, so its four bugs stand. Tried on the built program:
+
+- Using the files between a kill and its recovery, and saving a command's output in the archive.
+- About 2,400 rounds of three commands at once: on one archive, on one inside another, and beside an
+  editor. No file or edit was lost, and no reference went wrong.
+- Read-only files and folders, and another user's files, as root with no capabilities.
+- A copy to a second disk, and the errors of a FAT stick or a network disk, injected by `strace`.
+- 30,000 random archives, half with garbled paths and escapes. Nothing panicked. In three, a file
+  changed owners, through a suffix or a new doubt.
+- 100 rolls with the same names, a chain of 3,000 notes, and catalogs of 10,000 scans. None took over 3 s.
+
+Not tried: a real FAT stick, a real power cut, or a disk that's mounted inside the archive.
+
+### Bugs, worst first
+
+**1. Putting back an interrupted copy deletes the last copy of a frame.** With scans `f1.tif` and
+`f2.tif`, a note `f1.txt` and an empty stick:
+
+    # Killed once f1's files have their names on the stick. A plain kill -9 at that point does too.
+    strace -f -o /dev/null -e inject=renameat2:signal=KILL:when=5 negatives copy f1.tif f2.tif ../stick
+    cmp f1.tif ../stick/f1.tif                    # it's there, and whole
+    negatives discard f1.tif && rm -r .discarded  # no word of the interrupted copy
+    negatives copy --new f2.tif ../stick
+
+- Right: the stick's `f1.tif` and `f1.txt` are kept, since their originals have gone, as a move keeps
+  `NAME.kept`. NOTES.md's rule 2 is that no file is lost, and README.md speaks of "never deleting the
+  last copy of a file". To "copy and then discard" is the program's own advice.
+- Seen: both are deleted, and the frame is nowhere. It exits with 0, and its only warning is "an
+  interrupted change has been put back". A dry run deletes them too.
+- A copy inside the archive loses them too, if the originals are deleted by hand before the next command.
+
+**2. A file that's open for writing isn't noticed if another user owns it,** as when a scanner's account
+or a relative writes to a shared folder. Here `f1.txt` says `This is f1.tif.`, and it and `f2.tif` have
+mode 666 and another owner. `negatives` ran under `setpriv --bounding-set=-all --inh-caps=-all`, which
+leaves root an ordinary user's rights.
+
+    exec 3>> f1.txt; negatives rename f1.tif Gran 3>&-; echo 'Gran is on the left.' >&3
+    exec 3>> f2.tif; negatives copy f2.tif ../stick 3>&-; echo 'the rest of the scan' >&3
+
+- Right: both are refused, as they are if the files are mine. NOTES.md refuses a change "if a file that
+  goes is open for writing", with no exception, and its rule 2 throws no edit away. At the least, the
+  program should say that it couldn't tell.
+- Seen: both exit with 0 and no warning. The note's new line is in no file, and the stick has only the
+  start of the scan.
+
+**3. Many raw files aren't taken for scans, so they go to the bin with their JPEGs.** That's so for
+`.3fr`, `.crw`, `.iiq`, `.mrw`, `.nrw`, `.rwl`, `.sr2`, `.srw` and `.x3f`. With `f3.3fr` and `f3.jpg`:
+
+    negatives discard f3.jpg
+
+- Right: it's refused, as `f3.jpg` isn't a scan. README.md calls a raw file a scan, NOTES.md makes a JPEG
+  the companion of a "raw file of the same title", and neither lists the formats that count.
+- Seen: `f3.3fr -> .discarded/f3.3fr`, with exit 0.
+- With `f1.tif` and `f2.3fr`, whose `.pp3` files both say `P=warm.icc`, `discard f1.tif` bins the profile
+  that `f2.3fr` still uses. Moving their folder leaves `f2.3fr` and its settings behind, with exit 0.
+
+**4. Another file's name is rewritten, if it's in single quotes.** With scans `a.tif` and `b.tif`:
+
+    echo "<x from='copy of a.tif'/>" > b.xmp
+    negatives rename a.tif Gran
+
+- Right: `b.xmp` is left alone, as it is with double quotes. README.md's first limit says that a bare
+  name after a word "isn't a reference in a setting's quotes or tags", and gives this very name.
+- Seen: it becomes `from='copy of Gran.tif'`, with exit 0.
+- So do `from = 'copy of a.tif'` in TOML, `p="copy of a.tif;b.tif"`, and `<x>copy of a.tif </x>`.
+
+### For the owner to decide
+
+These follow README.md or NOTES.md, and each was tried. Any of them could hurt.
+
+- **Should the program's own output count as a note?** After `negatives check > todo.txt`, with one
+  doubtful file, its two scans own every stray in the list. `check` no longer shows those, and
+  discarding both scans took an unrelated `will.pdf` and `tree.ged` to the bin. After
+  `negatives -n move inbox 1962 > plan.txt`, the real move gives every frame `-2`, though `1962` is empty.
+- **Should two companions with one name block a frame until one is renamed by hand?** If `in/f1.txt` says
+  `Sharper than f3.tif.`, then after `copy in/f1.tif album`, `copy in/f3.tif ../stick` is refused: the two
+  notes "would have the same name". So is that copy of any one frame that's in both its roll's
+  `SHA256SUMS` and the archive's. Two `index.txt` files that name just one scan block its move and discard.
+- **Should `copy --new` to a frame's own folder bring in its notes from other folders?** It does, and the
+  frame then has two of one name, so the same command, a move and a discard are all refused.
+- **Should `--new` copy a frame again because the stick is mounted somewhere else?** It does, if the
+  frame's settings have an absolute path, since the copy's path has the old place in it.
+- **Should `f12_3.5x5.jpg`, `f12_8.5x11.jpg` and `f12_10x15cm.jpg` be prints of `f12.tif`?** Each counts as
+  a scan of its own, so it doesn't follow the frame, and `check` doesn't show it.
+- **Should a damaged text stop a discard?** Settings with one zero byte at the end, or UTF-16 that's cut
+  short by a byte, aren't read. The profile that they name goes to the bin with another frame, as it
+  does if they name it by a path that begins with `~/`.
