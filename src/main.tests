@@ -2115,3 +2115,63 @@ test "two copies with --new are made as if one after the other" with scenarios {
   )
   with_texts(half_copied, () => check_concurrent(first, second))
 }
+
+const two_to_copy: List<(Text, Text)> = [
+  ("in/f1.tif", "one"),
+  ("in/f1.txt", "Gran"),
+  ("in/f2.tif", "two"),
+  ("stick/.keep", ""),
+]
+
+// Kills the copy once f1's files have their names in `folder`, and before f2's has.
+fn interrupt_copy_to(folder: Str) {
+  set_disk_fault(:slow(10ms))
+  process = start_command("-a in copy in/f1.tif in/f2.tif {folder}")
+  while read_file("{folder}/f1.txt") is none { wait(5ms) }
+  process.signal(:kill)
+  _ = process.wait_for_exit(1m)
+  expect read_file("{folder}/f2.tif") is none
+}
+
+fn delete(path: Str) {
+  main_host().run_function(() => io.remove_tree(system.any_path(path)) catch e { panic("{e}") })
+}
+
+fn names_in(folder: Str) -> List<Text> {
+  disk_contents().filter_map(file => paths.below(folder, file.0))
+}
+
+test "an interrupted copy keeps the files whose originals have been discarded since"
+    with scenarios {
+  is_discarded = each(true, false)
+  with_texts(two_to_copy, () => {
+    interrupt_copy_to("stick")
+    if is_discarded {
+      expect run_command("-a in discard in/f1.tif").exit_code == 0
+      delete("in/.discarded")
+    }
+
+    done = run_command("-a in copy --new in/f2.tif stick")
+    expect done.exit_code == 0
+    kept: List<Text> = if is_discarded { ["f1.tif.kept", "f1.txt.kept"] } else { [] }
+    expect names_in("stick") == [Text(".keep")] + kept + [Text("f2.tif")]
+    expect kept.all(name => done.stderr.contains(name))
+  })
+}
+
+test "so does one in the archive, whichever command puts it back" with scenarios {
+  (folder, command) = each(
+    ("in/album", "-a in check"),
+    ("in/album", "-a in -n discard in/f2.tif"),
+    ("stick", "-a stick check"),
+    ("stick", "-a in -n copy in/f2.tif stick"),
+  )
+  with_texts(two_to_copy, () => {
+    interrupt_copy_to(folder)
+    delete("in/f1.tif")
+    done = run_command(command)
+    expect done.exit_code == 0 and done.stderr.contains("f1.tif.kept")
+    expect names_in(folder).filter(name => name != ".keep") == ["f1.tif.kept"]
+    expect read_file("{folder}/f1.tif.kept") == "one"
+  })
+}
