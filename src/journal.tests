@@ -390,3 +390,59 @@ test "putting a move back never removes the last copy of a file" (drawn: Drawn) 
   while expect_last_copies_kept(Drawn { ..drawn, manner: :move }, point) { point += 1 }
   expect point > 10  // So the faults did come.
 }
+
+// What becomes of an original before its copy is put back. A double has its size and its date.
+type Fate = deleted | edited | replaced_by_double
+
+fn Fate.befall(self, path: Str) {
+  folder = io.Folder.open_to_edit(".")
+  stat = folder.stat(path) else panic("no such file")
+  folder.remove(path)
+  if self is :deleted { return }
+
+  file = folder.create_new(path, replacing: none)
+  file.add("?".repeat(if self is :edited { 99 } else { stat.size }))
+  if self is :replaced_by_double { file_details.set_metadata(file, modified: stat.modified) }
+  file.sync()
+  folder.sync(paths.folder_of(path))
+}
+
+// Returns false if the copy ended before the power went.
+fn expect_only_last_copies_kept(drawn: Drawn, fate: Fate, point: Int) -> Bool {
+  with Fs, Disk, FileInfo, FileControl = drawn.disk() {
+    (change, was, start) = (drawn.change(), files_on_disk(), Fs.changes_tried)
+    Disk.power_loss_after = point
+    _ = outcome_of(drawn, change)
+    has_met_fault = Fs.changes_tried - start >= point
+    Disk.restart(Sim.below(4))
+
+    spot = drawn.moves[0].0
+    fate.befall(spot.path)
+    left = spots_with_a_version(_ => true)
+    recover_despite_power_cut(drawn)
+    expect spots_with_a_version(path => not path.contains(".negatives-")) == left
+
+    // Besides that file's copy, which is whole, it's all or nothing.
+    (now, first) = (files_on_disk(), change.steps[0])
+    is_kept = now.any(file => "/here/{file.0}".starts_with("{first.to}.kept"))
+    others = now.filter(file => file.0 != spot.path and not file.0.ends_with(".kept"))
+    expect others == was.filter(file => file.0 != spot.path)
+      or (not is_kept and others == files_after(was, change)?.filter(file => file.0 != spot.path))
+    for (path, text) in now.filter(file => file.0.ends_with(".kept")) {
+      expect "/here/{path}".starts_with(first.to) and text.trim_suffix(" rewritten") == "{spot}"
+    }
+
+    has_met_fault
+  }
+}
+
+test "putting a copy back keeps the last copy of a file, and nothing else" (
+  drawn: Drawn,
+  is_outside: Bool,
+  fate: Fate,
+) {
+  copying = Drawn { ..drawn, manner: if is_outside { :export } else { :duplicate } }
+  var point = 0
+  while expect_only_last_copies_kept(copying, fate, point) { point += 1 }
+  expect point > 10  // So the faults did come.
+}
