@@ -26,12 +26,14 @@
 10. Two frames never arrive under one title, unless they already shared it in one folder.
 11. A file that's reported as already there has just the bytes that its copy would have had.
 12. Copying a roll with `--new` to an empty folder, and then again, changes nothing the second time.
+13. Putting back an interrupted copy never deletes the last copy of a file.
 
 ## Other rules
 
 - Only the archive is read, so a frame outside it doesn't make a companion shared. Folders outside are
   looked up, to follow a path, and a lookup that fails is no error. No file there is opened, except
-  that `--new` reads those at the paths that its copies could get.
+  that `--new` reads those at the paths that its copies could get. Putting back a copy looks up its
+  originals too, wherever they are.
 - Hidden files and folders are ignored, apart from `.discarded`, and so is any `lost+found`.
 - Links, pipes and devices are strays, so a command on a link to a scan is refused. A link to a folder
   stands for that folder's scans.
@@ -109,6 +111,11 @@
 - Every command, even a dry run, first settles an interrupted change. A rewritten or copied file that
   has been edited since, or is open for writing, is kept as `NAME.edited`. In a move, one whose
   original has gone since is kept as `NAME.kept`.
+- In a copy that's put back, a whole file is kept as `NAME.kept` even if it had no name yet, unless its
+  original is in place, unchanged. Any change counts, even of its permissions, and so does an original
+  that can't be looked up, as when its disk is missing or mounted elsewhere.
+- An earlier release's journal names no originals, so all its copies are kept if it had finished
+  writing them, and otherwise none is.
 - If an interrupted change used a disk inside the archive, every command exits with 3 until that's
   mounted again. If it has gone for good, put any file in the folder where it was mounted.
 - Commands on one archive take turns.

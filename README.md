@@ -21,7 +21,8 @@ If a name is taken, the whole family gets `-2`, `-3` and so on. If anything fail
 back. After a kill or a power cut, some files may be under hidden names until the next command, such
 as `check`, puts the families back, so run one before you tidy away a folder that looks empty. If
 it was a copy outside the archive, run that command on the folder outside, as in
-`negatives -a ../stick check`, or copy to it again.
+`negatives -a ../stick check`, or copy to it again. When a copy is put back, a file whose original has
+gone or changed since is kept as `NAME.kept`, with a warning.
 
 A change is refused, with the text's name, if it would add `#` to a path in an .html, .htm, .yaml or
 .yml file, or a character beyond ASCII to a text that's neither UTF-8 nor UTF-16.
@@ -186,9 +187,10 @@ Proved, about the disk:
 
 Carrying out the plan is only tested, and so is never deleting the last copy of a file. Generated
 moves and copies meet a power cut or a failing disk at each of their writes, on one disk and between
-two. Before recovery, the second disk may be missing, or a folder may be emptied. Whole commands, on
-one frame, on several and with `--new`, are also killed and run two at once. Edits are saved during a
-move and during its recovery. What the commands print is only tested too.
+two. Before recovery, the second disk may be missing, a folder may be emptied, or a copy's original
+may be deleted, edited or replaced. Whole commands, on one frame, on several and with `--new`, are also
+killed and run two at once. Edits are saved during a move and during its recovery. What the commands
+print is only tested too.
 
 Checked on every run: a rewritten text is read back to see that each path leads to the right file, and
 each file that goes must still have the size and date that it had when it was read. A file that's called

@@ -3,6 +3,6 @@ stet 55 sha384:26ddffcae810c9e652173bd82c143449b901fbec22662ef3d37be99e9c436ea6b
 // All that this program may access. If its code needs more, stet check says what to add.
 limits src/main.stet
   may edit ., args
-  may read anything  // A text's path may lead through any folder, which src/links looks up.
+  may read anything  // src/links looks up any folder on a text's path, and a copy's original.
   only src/main, src/commands, src/survey, src/contents, src/journal, src/links may use files
   only src/links may use system.any_path

@@ -11,7 +11,9 @@ import file_details
 import io
 import json { Json }
 import printf
+import system { FileTime }
 import tasks
+import ./links
 import ./paths
 import ./refusal { Refusal }
 import ./survey { Root, Stamp }
@@ -44,9 +46,45 @@ data Journal { id: u32, new_folders: List<Text>, items: List<Item>, mounts: List
 
 Journal is Json { is_saved = true }
 
-// A copy has no `from`. A fresh item arrives as a newly written file, which `written` describes
-// once it's there. Any other arrives as the original itself.
-data Item { from: Text?, to: Text, is_fresh: Bool, written: Stamp? = none }
+// A copy has no `from`, but an `original`, unless an earlier release began it. A fresh item arrives
+// as a newly written file, which `written` describes once it's there. Any other arrives as the
+// original itself.
+data Item {
+  from: Text?,
+  to: Text,
+  is_fresh: Bool,
+  written: Stamp? = none,
+  original: Original? = none,
+}
+
+// The file that a copy is made from. Its path is absolute if it's outside the journal's folder.
+// `changed` is its ctime, which tells it from another file with the same size and date.
+data Original { path: Text, seen: Stamp, changed: FileTime, copy_size: Int }
+
+fn Original.new(source: Root, root: Root, step: Step) -> Original {
+  path = source.inside(step.from)
+  found =
+    file_details.metadata_in(source.folder, path) else fail source.folder.error(path, :missing)
+  Original {
+    path: paths.below(root.top, step.from) else step.from,
+    seen: step.seen,
+    changed: found.changed,
+    copy_size: step.contents?.size else step.seen.size,
+  }
+}
+
+// One that can't be looked up may be on a disk that has failed, so its copy is needed too.
+fn Original.is_in_place(self, folder: io.Folder) -> Bool {
+  lookup = if @path.starts_with("/") {
+    links.metadata_at(@path)
+  } else {
+    file_details.metadata_in(folder, @path) catch _ { none }
+  }
+
+  lookup is some(found)
+    and Stamp { size: found.size, modified: found.modified } == @seen
+    and found.changed == @changed
+}
 
 fn Journal.hidden(self, beside: Str, role: Str, index: Int) -> Text {
   "{beside[..beside.size - paths.name_of(beside).size]}.negatives-{@id}-{role}-{index}"
@@ -72,7 +110,7 @@ pub fn carry_out(source: Root, root: Root, change: Change) {
 }
 
 fn attempt(source: Root, root: Root, change: Change, crosses_disks: Bool) {
-  var journal = Journal(root, change, crosses_disks)
+  var journal = Journal(source, root, change, crosses_disks)
   {
     journal.gather(source, root, change)
     journal.place(root.folder)
@@ -86,7 +124,7 @@ fn attempt(source: Root, root: Root, change: Change, crosses_disks: Bool) {
   }
 }
 
-fn Journal.new(root: Root, change: Change, crosses_disks: Bool) -> Journal {
+fn Journal.new(source: Root, root: Root, change: Change, crosses_disks: Bool) -> Journal {
   var folders = Set<Text>(), items = List<Item>()
   for step in change.steps {
     to = root.inside(step.to)
@@ -97,6 +135,7 @@ fn Journal.new(root: Root, change: Change, crosses_disks: Bool) -> Journal {
       from: if change.keeps_originals { none } else { root.inside(step.from) },
       to,
       is_fresh: change.keeps_originals or must_copy or step.contents is not none,
+      original: if change.keeps_originals { Original(source, root, step) } else { none },
     })
   }
 
@@ -116,8 +155,13 @@ fn Journal.gather(edit self, source: Root, root: Root, change: Change) {
   for folder in @new_folders { root.folder.make_folders(folder) }
   for index, step in change.steps {
     if not @items[index].is_fresh { continue }
-    @items[index].written = write_fresh(source, step, root.folder, @arriving(index, @items[index]))
-    ensure_unchanged(source, source.inside(step.from), step)
+    (original, hidden) = (source.inside(step.from), @arriving(index, @items[index]))
+    @items[index].written = write_fresh(source, step, root.folder, hidden)
+    ensure_unchanged(source, original, step) catch e {
+      // What was read during an edit is no version of the file, so it mustn't be kept as one.
+      if source.folder.exists(original) { root.folder.remove(hidden) }
+      fail e
+    }
   }
 
   for index, step in change.steps {
@@ -249,6 +293,11 @@ fn Journal.undo_placing(self, folder: io.Folder) {
       if folder.exists(hidden) { keep_last_copy(folder, hidden, from, item.to) }
     }
 
+    // Nothing in an earlier release's journal shows that a copy can be spared.
+    if item.from is none and item.original is none and folder.exists(hidden) {
+      keep_copy(folder, hidden, item.to)
+    }
+
     sync_destination(folder, item.to)
   }
 
@@ -283,14 +332,25 @@ fn keep_last_copy(folder: io.Folder, hidden: Str, from: Str, to: Str) {
   Log.line("negatives: the original of {from} has gone, so its copy is kept as {kept}")
 }
 
+fn keep_copy(folder: io.Folder, hidden: Str, to: Str) {
+  kept = keep(folder, hidden, to, ".kept")
+  Log.line(
+    "negatives: the original of {to} may have gone or changed, so the copy is kept as {kept}"
+  )
+}
+
 fn Journal.undo_gathering(self, folder: io.Folder) {
   for index, item in @items {
     arriving = @arriving(index, item)
-    if item.is_fresh and destination_stat(folder, arriving) is not none {
+    if item.is_fresh and destination_stat(folder, arriving) is some(stat) {
       if item.from is some(from)
           and not folder.exists(from)
           and not folder.exists(@lifted(index, from)) {
         keep_last_copy(folder, arriving, from, item.to)
+      } else if item.original is some(original)
+          and stat.size == original.copy_size
+          and not original.is_in_place(folder) {
+        keep_copy(folder, arriving, item.to)
       } else {
         folder.remove(arriving)
       }

@@ -98,7 +98,7 @@ test "a file that has changed since the survey stops the change" {
 // Leaves the change as a kill would, just before it's done.
 fn interrupt(change: Change, crosses_disks: Bool = false) {
   root = Root.open(".")
-  var journal = Journal(root, change, crosses_disks)
+  var journal = Journal(root, root, change, crosses_disks)
   journal.gather(root, root, change)
   journal.place(root.folder)
   root.folder.rename_new(done_file, placing_file)
@@ -389,6 +389,21 @@ test "putting a move back never removes the last copy of a file" (drawn: Drawn) 
   var point = 0
   while expect_last_copies_kept(Drawn { ..drawn, manner: :move }, point) { point += 1 }
   expect point > 10  // So the faults did come.
+}
+
+fn copying() -> Change { Change { steps: filing().steps[..2], keeps_originals: true } }
+
+test "a copy that an earlier release began is kept, since its journal names no originals" {
+  interrupt(copying())
+  journal = load(io.Folder.open_to_edit("."), placing_file) else panic("there's no journal")
+  items = journal.items.map(item => Item { ..item, original: none })
+  for name in [gathering_file, placing_file] {
+    io.save("./{name}", json.encode(Journal { ..journal, items }))
+  }
+
+  expect recover_here() == :put_back
+  expect files_on_disk()
+    == (before + [("new/box/a.tif.kept", "scan"), ("new/box/a.xmp.kept", "new")]).sorted()
 }
 
 // What becomes of an original before its copy is put back. A double has its size and its date.

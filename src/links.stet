@@ -2,6 +2,7 @@
 import file_details
 import io
 import system
+import unix
 import ./paths
 
 // Whether there's a folder at a path. A link to one has that folder's real path.
@@ -37,6 +38,11 @@ pub fn on_disk(path: Str) -> Found {
   } catch _ {
     :nothing
   }
+}
+
+// Describes what's at an absolute path, without opening it. Returns none if that can't be told.
+pub fn metadata_at(path: Str) -> unix.Metadata? {
+  file_details.metadata(system.any_path(path), follow: false) catch _ { none }
 }
 
 // The first `size` bytes of a path end with a link and its slash, and lead to `folder`.

@@ -2175,3 +2175,18 @@ test "so does one in the archive, whichever command puts it back" with scenarios
     expect read_file("{folder}/f1.tif.kept") == "one"
   })
 }
+
+test "an edit that's saved to an original while it's copied leaves no copy behind" with scenarios {
+  operation = each(1..=250)
+  with_texts([("in/f1.tif", "one"), ("stick/.keep", "")], () => {
+    (done, editor) = sim.pause_at_file_operation(
+      operation,
+      1m,
+      () => run_command("-a in copy in/f1.tif stick"),
+      _ => write_file("in/f1.tif", "two"),
+    )
+
+    if operation == 250 { expect editor is none }  // So no operation was left out.
+    expect names_in("stick") == if done.exit_code == 0 { [".keep", "f1.tif"] } else { [".keep"] }
+  })
+}
