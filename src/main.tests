@@ -2190,3 +2190,48 @@ test "an edit that's saved to an original while it's copied leaves no copy behin
     expect names_in("stick") == if done.exit_code == 0 { [".keep", "f1.tif"] } else { [".keep"] }
   })
 }
+
+test "a JPEG is the companion of a Hasselblad's raw file" with scenarios {
+  with_texts(
+    [("f3.3fr", "raw"), ("f3.jpg", "preview")],
+    () => expect_refusal("discard f3.jpg", "f3.jpg isn't a scan"),
+  )
+}
+
+test "a profile that a raw frame uses stays out of the bin" with scenarios {
+  with_texts(
+    [
+      ("f1.tif", "scan"),
+      ("f2.NRW", "raw"),
+      ("f1.pp3", "P=warm.icc\n"),
+      ("f2.pp3", "P=warm.icc\n"),
+      ("warm.icc", "profile"),
+    ],
+    () => {
+      expect_output("discard f1.tif", [
+        "f1.tif -> .discarded/f1.tif",
+        "f1.pp3 -> .discarded/f1.pp3",
+        "warm.icc stays (shared)",
+        "updated references in .discarded/f1.pp3",
+      ])
+      expect read_file(".discarded/f1.pp3") == "P=../warm.icc\n"
+    },
+  )
+}
+
+test "a folder's raw frames are filed with it" with scenarios {
+  with_texts(
+    [
+      ("in/f1.x3f", "raw"),
+      ("in/f2.srw", "raw"),
+      ("in/f2.jpg", "preview"),
+      ("in/f2.srw.xmp", "<x from=\"f2.srw\"/>\n"),
+    ],
+    () => expect_output("move in 1962", [
+      "in/f1.x3f -> 1962/f1.x3f",
+      "in/f2.srw -> 1962/f2.srw",
+      "in/f2.jpg -> 1962/f2.jpg",
+      "in/f2.srw.xmp -> 1962/f2.srw.xmp",
+    ]),
+  )
+}
