@@ -69,8 +69,14 @@ it, and with `-n`.
 
 ## Whose companion is it?
 
-A *scan* is a picture (TIFF, raw, JPEG, PNG and the like) that isn't a companion. These belong to
-`f12.tif`:
+A *scan* is a picture that isn't a companion. A picture has one of these endings, in any case:
+
+- **TIFF and raw:** 3f, 3fr, arw, cr2, cr3, crw, dcr, dng, erf, fff, iiq, kdc, mef, mos, mrw, nef, nrw,
+  orf, pef, raf, raw, rw2, rwl, sr2, srf, srw, tif, tiff, x3f.
+- **Others,** which are companions beside a TIFF or raw file of the same title: avif, bmp, gif, heic,
+  jp2, jpeg, jpg, jxl, png, webp.
+
+These belong to `f12.tif`:
 
 - **By name,** in any case of A to Z: `f12.xmp`, `f12.tif.pp3`, `f12.txt`, `f12.jpg`, `f12_8x10.jpg`,
   `f12_back.jpg`, and `f12_print_2.jpg` or the same with another label: crop, edit, mask, note,

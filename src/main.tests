@@ -2235,3 +2235,26 @@ test "a folder's raw frames are filed with it" with scenarios {
     ]),
   )
 }
+
+const readme: [u8] = embed "../README.md"
+
+// The endings in the item of README.md that begins with these words.
+fn endings_listed(words: Str) -> List<Text> {
+  text = readme.utf8_lossy()
+  item = text.cut_text("- **{words}").1 else panic("README.md has no such item")
+  listed = (item.cut(':').1 else "").cut('.').0
+  listed.trim_prefix("**").split(',').map(ending => Text(ending.trim()))
+}
+
+test "each ending that README.md lists makes a scan, in any case" with scenarios {
+  is_raw = each(true, false)
+  listed = each(endings_listed(if is_raw { "TIFF and raw" } else { "Others" }))
+  ending: Text = if each(false, true) { listed.upper_ascii() } else { listed }
+  scan = "f1.{ending}"
+  other = if is_raw { "f1.jpg" } else { "f1.tif" }
+  with_texts([(scan, "f2.tif"), ("{scan}.pp3", ""), ("f2.tif", "")], () => {
+    expect_output("list", [scan, "  {scan}.pp3", "f2.tif"])
+    write_file(other, "")
+    expect run_command("list").stdout.contains("  {if is_raw { other } else { scan }}\n")
+  })
+}
