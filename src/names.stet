@@ -1,8 +1,11 @@
 // What a file's name and folder say about it, without looking at any other file.
 import ./paths
 
+// README.md lists both kinds.
 const master_formats: List<Text> = [
-  "tif", "tiff", "dng", "raw", "3f", "fff", "arw", "cr2", "cr3", "nef", "orf", "pef", "raf", "rw2",
+  "3f", "3fr", "arw", "cr2", "cr3", "crw", "dcr", "dng", "erf", "fff", "iiq", "kdc", "mef", "mos",
+  "mrw", "nef", "nrw", "orf", "pef", "raf", "raw", "rw2", "rwl", "sr2", "srf", "srw", "tif", "tiff",
+  "x3f",
 ]
 
 const export_formats: List<Text> = [
