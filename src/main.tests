@@ -2258,3 +2258,45 @@ test "each ending that README.md lists makes a scan, in any case" with scenarios
     expect run_command("list").stdout.contains("  {if is_raw { other } else { scan }}\n")
   })
 }
+
+// f1 uses `profile`, and f2 has this text.
+fn with_old_text(profile: Str, file_name: Str, text: [u8], scene: fn()) {
+  with_texts(
+    [("f1.tif", "one"), ("f1.pp3", "P={profile}"), ("f2.tif", "two"), (profile, "")],
+    () => {
+      write_file(file_name, text)
+      scene()
+    },
+  )
+}
+
+test "a note in Windows-1252 or Latin-1 keeps a profile out of the bin, and is updated"
+    with scenarios {
+  (open, close): (u8, u8) = each((0x93, 0x94), (0xab, 0xbb))
+  start = concat(["Printed with ", [open], "warm.icc", [close], ", like ", [open]])
+  with_old_text("warm.icc", "f2.txt", concat([start, "f1.tif", [close], "."]), () => {
+    expect_output("discard f1.tif", [
+      "f1.tif -> .discarded/f1.tif",
+      "f1.pp3 -> .discarded/f1.pp3",
+      "f2.txt stays (shared)",
+      "warm.icc stays (shared)",
+      "updated references in .discarded/f1.pp3",
+      "updated references in f2.txt",
+    ])
+    expect main_host().read_file_bytes("f2.txt")
+      == concat([start, ".discarded/f1.tif", [close], "."])
+  })
+}
+
+fn latin1_settings(folder: Str) -> List<u8> {
+  concat([`<?xml version="1.0" encoding="ISO-8859-1"?><x p="`, folder, "s", [0xe9], `pia.icc"/>`])
+}
+
+test "a name with an accent is found in Latin-1, and stays in Latin-1" with scenarios {
+  (command, settings, folder) =
+    each(("discard f1.tif", "f2.xmp", ""), ("move f2.tif 1962", "1962/f2.xmp", "../"))
+  with_old_text("sépia.icc", "f2.xmp", latin1_settings(""), () => {
+    expect run_command(command).stdout.contains("sépia.icc stays (shared)\n")
+    expect main_host().read_file_bytes(settings) == latin1_settings(folder)
+  })
+}
