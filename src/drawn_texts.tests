@@ -22,6 +22,7 @@ pub table Wording | format: Format | before: Str                | behind: Str {
   slashed         | :plain         | "On 3/6/1962: "            | "."
   climbing        | :plain         | "From ../negatives to "    | ""
   french          | :plain         | "Voir «\u{a0}"             | "\u{a0}»"
+  curly           | :plain         | "Like “"                   | "”…"
   bare            | :plain         | ""                         | ""
   attribute       | :xml           | `<x n="&#233;" from="`     | `"/>`
   apostrophes     | :xml           | "<x from='"                | "' to='&lt;'/>"

@@ -1,6 +1,7 @@
 // Runs generated commands on generated archives, in memory, and checks the rules of NOTES.md after
 // each one. Every file's first line is its identity, and every other line is a path to a file, in
 // some wording of the file's format.
+import charset
 import csv
 import system { FileTime }
 import ./drawn_texts { Coding, Format, Style, Wording }
@@ -950,6 +951,48 @@ test "a move is refused just if it adds a # or an accent that the text's reader 
       }
     }
   }
+}
+
+fn in_windows_1252(shelf: Shelf) -> Shelf {
+  Map.of_pairs(shelf.map((path, stored) => {
+    (copy path, charset.table_for(:windows_1252).encode(stored.utf8_lossy()) catch _ { never })
+  }))
+}
+
+fn count_accents(stored: [u8]) -> Int { stored.utf8_lossy().count("é") }
+
+// Each text's first line has an accent, so none passes for UTF-8.
+test "texts in Windows-1252 have the same owners and updates as in UTF-8, unless an accent is added" (
+  roll: Roll,
+  order: Order,
+) {
+  var shelf = roll.shelf()
+  for _, edit stored in shelf { stored = "#à{drawn_texts.read_text(stored).1}".into_bytes() }
+  old_shelf = in_windows_1252(shelf)
+  (archive, old_archive) = (archive_of(shelf), archive_of(old_shelf))
+  for path, file in archive.files { expect old_archive.file(path).standing == file.standing }
+
+  request = request_for(order, archive) else return
+  change = checked_change(shelf, request) else return
+  adds_accent = change.steps.any(step => {
+    was = shelf[step.from].split('\n').map(line => count_accents(line))
+    now = (step.contents else shelf[step.from]).split('\n').map(line => count_accents(line))
+    List.filled_by(was.size, at => now[at] > was[at]).has(true)
+  })
+
+  var disk = ShelfContents { shelf: old_shelf }
+  old_change = change_for(
+    old_archive,
+    destination_of(old_shelf, request),
+    request,
+    edit disk,
+  ) catch Refusal(refusal) {
+    expect adds_accent and refusal.message.contains("can't be written")
+    return
+  }
+
+  expect not adds_accent
+    and applied(old_shelf, old_change) == in_windows_1252(applied(shelf, change))
 }
 
 // Empty folders to copy to.

@@ -1,3 +1,4 @@
+import charset
 import unicode
 
 const existing: List<Text> = [
@@ -21,8 +22,8 @@ with Folders = NoFolders {}
 
 const in_roll = Place { folder: "/p/roll", home: "/p/roll" }
 
-fn targets(file_name: Str, text: Str, place: Place = in_roll) -> List<Text> {
-  document = Document.of(file_name, copy text.bytes) else panic("it isn't text")
+fn targets(file_name: Str, text: [u8], place: Place = in_roll) -> List<Text> {
+  document = Document.of(file_name, copy text) else panic("it isn't text")
   found = document.references(place, tree, path => existing.has(path))
   found.map(reference => reference.target.trim_prefix("/p/roll/"))
 }
@@ -96,6 +97,24 @@ test "a name doesn't begin after a letter or an accent, even one that's escaped"
     note = "{mark}{letter}a.tif"
     expect targets("x.txt", note) == [] and targets("x.json", ascii_json(note)) == []
     expect targets("x.xmp", ascii_xml(note)) == []
+  }
+}
+
+test "any two characters around a name count in Windows-1252 as they do in UTF-8" {
+  (file_name, start, end) =
+    each(("x.txt", "", ""), ("x.xmp", `<x f="`, `"/>`), ("x.on1", `["\n.\/b.tif", "`, `"]`))
+  name = each("a.tif", "Mum & Dad é.tif")
+  code_page = charset.table_for(:windows_1252)
+  marks = code_page.decode_lossy(List.filled_by(128, n => u8(128 + n))).replace("\u{fffd}", "")
+  for mark in marks.chars {
+    for other in "É“ ".chars {
+      for text in ["{start}{other}{mark}{name}{other}{end}", "{start}{other}{name}{mark}{end}"] {
+        stored = code_page.encode(text) catch _ { never }
+        if stored.utf8() is none {
+          expect targets(file_name, stored) == targets(file_name, text)
+        }
+      }
+    }
   }
 }
 
