@@ -27,6 +27,7 @@
 11. A file that's reported as already there has just the bytes that its copy would have had.
 12. Copying a roll with `--new` to an empty folder, and then again, changes nothing the second time.
 13. Putting back an interrupted copy never deletes the last copy of a file.
+14. A text in Latin-1 or Windows-1252 keeps the same files out of the bin as it would in UTF-8.
 
 ## Other rules
 
@@ -66,6 +67,8 @@
 - A `#` or a character beyond ASCII counts as added if the path has it more often than before, and not
   if a URL escapes it. An accent that Latin-1 XML had as `&#233;` would be written out, so it counts.
   A text that's all ASCII counts as UTF-8.
+- A text that's neither UTF-8 nor UTF-16 is read both by its bytes and as Windows-1252. If a path names
+  one file each way, both are tied to the text, but only the one with those very bytes is kept up.
 - UTF-16 with no byte-order mark isn't taken for text.
 - A text whose name fits two scans isn't a catalog, however many it names.
 - References are updated in doubtful files and strays too, though those files stay where they are.

@@ -120,6 +120,9 @@ it before you move or discard the other scan.
   and `b/f1.tif` do, if their scans are identical or texts name other frames' files. That only happens
   if the folder's files weren't all made by one run of the same command. The frames are then copied
   again, under a suffix.
+- **Texts are read as UTF-8, UTF-16 or Windows-1252,** which covers Latin-1, and an update keeps the
+  encoding. In any other, such as Mac Roman, KOI8-R or Shift JIS, a path may be missed if it has a
+  character beyond ASCII in it or next to it. It then isn't updated, and protects nothing.
 - **A path with backslashes** isn't found, so it isn't updated and protects nothing.
 - **The archive doesn't remember an interrupted copy outside it.** The stick may hold part of a copy
   until you run a command on it, or copy to it again.
@@ -170,9 +173,9 @@ takes any other shared file, which folder and name each member gets, which suffi
 in the name it goes, are only tested, on generated archives and commands. So is finding every
 reference, just where it begins and ends, and writing its new path. Those tests cover plain text,
 XML, JSON, Markdown and UTF-16, relative and absolute paths, `file://` URLs, paths into hidden and
-linked folders, chains of links that lead back into the archive, and copies outside it. A path that
-starts from the scans' folder, and not the text's own, is generated only for moves. CSV, HTML, YAML
-and Latin-1 have only examples.
+linked folders, chains of links that lead back into the archive, and copies outside it. Texts in
+Windows-1252 have to give the same owners and updates as in UTF-8. A path that starts from the scans'
+folder, and not the text's own, is generated only for moves. CSV, HTML and YAML have only examples.
 
 So a reference can be missed, and then it isn't updated and doesn't keep its file out of the bin. Words
 that only look like one, such as the end of a web address, can be rewritten. The limits above, NOTES.md

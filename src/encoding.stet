@@ -1,5 +1,7 @@
 // Some Windows programs save text as UTF-16. That's converted to UTF-8 to be searched, and back
 // again to be saved. Any other text is left as the bytes that it is.
+import charset
+import system
 
 pub type Encoding = bytes | utf16_little | utf16_big
 
@@ -42,6 +44,25 @@ pub fn Encoding.encode(self, take text: List<u8>) -> List<u8>? {
 
   stored
 }
+
+// How a path's bytes are read: as Linux reads a file's name, or as older programs wrote their
+// texts. Windows-1252 has all of Latin-1's letters and marks.
+pub type Alphabet = raw | windows_1252
+
+pub fn Alphabet.text_of(self, written: [u8]) -> Text {
+  if self is :raw { return system.decode_file_name(written) }
+  charset.table_for(:windows_1252).decode_lossy(written)
+}
+
+// Returns none if the alphabet lacks one of the characters.
+pub fn Alphabet.bytes_of(self, text: Str) -> List<u8>? {
+  if self is :raw { return system.raw_name_bytes(text) }
+  charset.table_for(:windows_1252).encode(text) catch _ { none }
+}
+
+// Each byte's character.
+pub const windows_1252: List<Char> =
+  Alphabet.windows_1252.text_of(List.filled_by(256, n => u8(n))).char_list()
 
 expect Encoding.utf16_big.decode([0xfe, 0xff, 0, 'a']) == copy "\u{feff}a".bytes
 expect Encoding.utf16_little.decode([0xff, 0xfe, 0x00, 0xd8]) is none

@@ -2300,3 +2300,32 @@ test "a name with an accent is found in Latin-1, and stays in Latin-1" with scen
     expect main_host().read_file_bytes(settings) == latin1_settings(folder)
   })
 }
+
+test "a name in Latin-1 ties a text to the file with those bytes, and to its twin in UTF-8"
+    with scenarios {
+  ending = each("icc", "tif")
+  with_old_text("warm.icc", "f2.txt", concat(["s", [0xe9], "pia.{ending}"]), () => {
+    for accent in ["é", "\u{10fee9}"] { write_file("s{accent}pia.{ending}", "") }
+    expect_output("check", [])
+    expect run_command("list").stdout.count("f2.txt") == if ending == "tif" { 3 } else { 1 }
+  })
+}
+
+test "a path in Latin-1 keeps its accents through a link, and gains none" with scenarios {
+  with_old_text(
+    "sépia.icc",
+    "f2.txt",
+    concat([[0xe9], "t", [0xe9], "/s", [0xe9], "pia.icc"]),
+    () => {
+      make_link("été", ".")
+      expect run_command("discard f1.tif").stdout.contains("sépia.icc stays (shared)\n")
+      expect_refusal(
+        "move f2.tif Noël",
+        "a reference to /here/Noël/sépia.icc can't be written in /here/f2.txt",
+      )
+      expect run_command("move f2.tif 1962").exit_code == 0
+      expect main_host().read_file_bytes("1962/f2.txt")
+        == concat(["../", [0xe9], "t", [0xe9], "/1962/s", [0xe9], "pia.icc"])
+    },
+  )
+}

@@ -200,10 +200,10 @@ fn File.mentioned_scans(self, files: Map<Text, File>) -> List<Text> {
 
   claim result.all_distinct(scan => scan)
   claim every scan in result {
-    is_scan(files, scan) and any reference in @references { reference.target == scan }
+    is_scan(files, scan) and any reference in @references { reference.files().has(scan) }
   }
 
-  targets = Set.of(@references.map(reference => reference.target)).keys()
+  targets = Set.of(@references.flat_map(reference => reference.files())).keys()
   targets.filter(target => files.get(target)?.standing is some(:scan))
 }
 

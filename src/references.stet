@@ -6,7 +6,7 @@ import html
 import json
 import system
 import unicode
-import ./encoding { Encoding }
+import ./encoding { Alphabet, Encoding }
 import ./links { Folders, Found, Route }
 import ./names
 import ./paths
@@ -18,7 +18,7 @@ pub data Document {
   bytes: List<u8>,
   syntax: Syntax,
   encoding: Encoding = :bytes,
-  is_unicode: Bool = true,      // It's in UTF-8 or UTF-16.
+  is_unicode: Bool = true,      // It's in UTF-8 or UTF-16. If not, it's also read as Windows-1252.
   misreads_hash: Bool = false,  // Its reader may take a # for a fragment or a comment.
 }
 
@@ -44,7 +44,7 @@ pub fn Document.of(file_name: Str, take stored: List<u8>) -> Document? {
 fn Syntax.of(text: [u8]) -> Syntax {
   match text {
     ['<', ..] => :xml
-    ['{' | '[', ..] if json.find_error(text, from_request: false) is none => :json
+    ['{' | '[', ..] if json.find_error(text.utf8_lossy(), from_request: false) is none => :json
     else => :plain
   }
 }
@@ -82,6 +82,7 @@ pub type Anchor = folder | home | absolute
 // The document's bytes from `start` to `end` are `path`, once their escapes are read. That leads
 // from `anchor`, through any linked folders, to the absolute path `target`. If no file is known
 // there, nothing shows where the path really ends, and it may run on into the words after it.
+// `twin` is another file that the same bytes name in Windows-1252, if both are there.
 pub data Reference {
   start: Size,
   end: Size,
@@ -90,7 +91,14 @@ pub data Reference {
   anchor: Anchor,
   is_url: Bool,
   passes_link: Bool,
+  alphabet: Alphabet,
   is_known: Bool = false,
+  twin: Text? = none,
+}
+
+// The files that the text has a use for here. Only `target` is kept up.
+pub fn Reference.files(self) -> List<Text> {
+  if @twin is some(twin) { [@target, twin] } else { [@target] }
 }
 
 // Linux's limits on a name and a path, allowing for escapes.
@@ -116,7 +124,7 @@ pub fn Document.references(
   for dot, byte in @bytes {
     if byte != '.' { continue }
     end = @bytes.skip(dot + 1, alphanumerics)
-    if not @bytes[dot + 1..end].any(c => c.is_letter()) or not ends_name(@bytes[end..]) { continue }
+    if not @bytes[dot + 1..end].any(c => c.is_letter()) or not @ends_name(end) { continue }
     if @syntax is :json and @bytes[end..].starts_with(`\/`) { continue }  // That was a folder.
     reference = @longest_reference(end, found, place, tree, exists) else continue
 
@@ -168,7 +176,9 @@ fn Document.longest_reference(
 
     readings = @readings(start, end, place, tree)
     if readings.first_where(reading => exists(reading.target)) is some(reading) {
-      known = Reference { ..reading, is_known: true }
+      twin =
+        readings.first_where(other => other.alphabet != reading.alphabet and exists(other.target))
+      known = Reference { ..reading, is_known: true, twin: twin.map(other => copy other.target) }
     } else if unknown is none and start >= previous_end {
       unknown = @unknown_reading(start, readings, tree)
     }
@@ -191,13 +201,16 @@ fn Document.unknown_reading(self, start: Size, readings: [Reference], tree: Tree
   fitting.first_where(reading => reading.is_url == is_link) else fitting.first()
 }
 
-fn ends_name(rest: [u8]) -> Bool {
+fn Document.ends_name(self, end: Size) -> Bool {
+  rest = @bytes[end..]
   next = rest.first() else return true
   if next == '.' {
     return not (rest.get(1) is some(after) and alphanumerics.has(after))
   }
 
-  if next >= 0x80 { return rest.decode_char(0) is some((c, _)) and sets_off(c) }
+  if next >= 0x80 {
+    return (rest.decode_char(0) is some((c, _)) and sets_off(c)) or @is_old_mark(next)
+  }
 
   next is not '_' | '-' | '/' | '~'
 }
@@ -210,7 +223,13 @@ fn Document.may_start(self, start: Size, end: Size, previous_end: Size) -> Bool 
   is_plainly_path = @bytes[start] is '.' | '/' or @bytes[start..].starts_with(`\/`)
   if @ends_longer_name(start, end, previous_end) and not is_plainly_path { return false }
 
-  @syntax.last_char(before) is some(c) and sets_off(c)
+  (@syntax.last_char(before) is some(c) and sets_off(c)) or @is_old_mark(@bytes[start - 1])
+}
+
+// Whether the byte is a space or a punctuation mark beyond ASCII, in a text that may be
+// Windows-1252.
+fn Document.is_old_mark(self, byte: u8) -> Bool {
+  not @is_unicode and byte >= 0x80 and sets_off(encoding.windows_1252[Int(byte)])
 }
 
 // Beyond ASCII, that's any space or punctuation, or the byte-order mark.
@@ -270,22 +289,34 @@ fn Document.is_markdown_link(self, start: Size) -> Bool { @bytes[..start].ends_w
 fn Document.readings(self, start: Size, end: Size, place: Place, tree: Tree) -> List<Reference> {
   claim every reading in result { reading.start == start and reading.end == end }
 
-  written = @syntax.unescape(system.decode_file_name(@bytes[start..end])) else return []
-  var spellings = List<(Text, Bool)>()
+  var spellings = List<(Text, Bool, Alphabet)>()
   is_file_url = @is_file_url(start)
-  if not is_file_url { spellings.push((written, false)) }
-  if (is_file_url or written.has('%')) and from_url(written) is some(decoded) {
-    spellings.push((decoded, true))
+  for alphabet in Alphabet.all {
+    if alphabet is :windows_1252 and (@is_unicode or @bytes[start..end].is_ascii()) { continue }
+    written = @syntax.unescape(alphabet.text_of(@bytes[start..end])) else continue
+    if not is_file_url { spellings.push((written, false, alphabet)) }
+    if (is_file_url or written.has('%')) and from_url(written) is some(decoded) {
+      spellings.push((decoded, true, alphabet))
+    }
   }
 
   var readings = List<Reference>()
-  for (path, is_url) in spellings {
+  for (path, is_url, alphabet) in spellings {
     anchors: List<Anchor> = if path.starts_with("/") { [:absolute] } else { [:folder, :home] }
     for anchor in anchors {
       way = tree.route(place.base(anchor), path)
       if not way.detours.all(folder => may_be_folder(folder, tree)) { continue }
       passes_link = not way.links.is_empty()
-      readings.push(Reference { start, end, path, target: way.end, anchor, is_url, passes_link })
+      readings.push(Reference {
+        start,
+        end,
+        path,
+        target: way.end,
+        anchor,
+        is_url,
+        passes_link,
+        alphabet,
+      })
     }
   }
 
@@ -342,11 +373,11 @@ pub fn Document.spelling(
   var head: Text = if reference.anchor is :absolute { target } else { paths.relative(base, target) }
   var kept: [u8] = [], tail = List<u8>()
   if not reference.is_known {
-    (head, kept) = @syntax.with_new_start(written, old_base, base)
+    (head, kept) = @syntax.with_new_start(written, reference.alphabet, old_base, base)
   } else if @last_link_above(reference, old_way, target) is some((to_link, rest)) {
     tail = try @escaped(rest, reference)
     if base == old_base { return concat([to_link, tail]) }
-    (head, kept) = @syntax.with_new_start(to_link, old_base, base)
+    (head, kept) = @syntax.with_new_start(to_link, reference.alphabet, old_base, base)
   }
 
   needs_dot = reference.path.starts_with("./")
@@ -364,7 +395,7 @@ fn Document.last_link_above(self, reference: Reference, way: Route, target: Str)
   link = try way.links.last_where(link => target.starts_with("{link.folder}/"))
   for end in reverse reference.start..reference.end {
     to_link = @bytes[reference.start..end]
-    unescaped = @syntax.unescape(system.decode_file_name(to_link)) else continue
+    unescaped = @syntax.unescape(reference.alphabet.text_of(to_link)) else continue
     path = if reference.is_url { from_url(unescaped) else continue } else { unescaped }
     if path == reference.path[..link.size] { return (to_link, paths.relative(link.folder, target)) }
   }
@@ -383,7 +414,7 @@ fn Document.escaped(self, part: Str, reference: Reference) -> List<u8>? {
 
   var escaped = @syntax.escape(path)
   if escaped != path and @is_in_cdata(reference.start) { escaped = path }
-  system.raw_name_bytes(escaped)
+  reference.alphabet.bytes_of(escaped)
 }
 
 // Whether `spelling` has a character that the text's reader would misread, more often than the
@@ -391,8 +422,8 @@ fn Document.escaped(self, part: Str, reference: Reference) -> List<u8>? {
 pub fn Document.adds_misread_character(self, reference: Reference, spelling: [u8]) -> Bool {
   if @is_unicode and not @misreads_hash { return false }
 
-  was = system.decode_file_name(@bytes[reference.start..reference.end])
-  now = system.decode_file_name(spelling)
+  was = reference.alphabet.text_of(@bytes[reference.start..reference.end])
+  now = reference.alphabet.text_of(spelling)
   if @misreads_hash and @syntax.count_hashes(now) > @syntax.count_hashes(was) { return true }
   not @is_unicode
     and now.char_list().any(c => Int(c) >= 0x80 and now.count("{c}") > was.count("{c}"))
@@ -439,11 +470,17 @@ fn Document.is_in_cdata(self, start: Size) -> Bool {
 
 // Returns the folders that a path from `old_base` has to begin with to lead from `base`, and the
 // rest of it as it's written.
-fn Syntax.with_new_start(self, written: [u8], old_base: Str, base: Str) -> (Text, [u8]) {
+fn Syntax.with_new_start(
+  self,
+  written: [u8],
+  alphabet: Alphabet,
+  old_base: Str,
+  base: Str,
+) -> (Text, [u8]) {
   var reached: Text = old_base, rest = written
   while rest.cut('/') is (before, some(after)) {
     name = if self is :json { before.strip_suffix(`\`) else before } else { before }
-    next = paths.resolve(reached, system.decode_file_name(name))
+    next = paths.resolve(reached, alphabet.text_of(name))
     if name is not "." | ".." and paths.below(next, base) is none { break }
     reached = next
     rest = after

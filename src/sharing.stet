@@ -33,6 +33,10 @@ fn uses_by_path(
         if standings.has(earlier.target) { lists(used, path, earlier.target) }
       }
 
+      if reference.twin is some(twin) and standings.has(twin) {
+        used.get_or_insert(path, []).push(twin)
+      }
+
       if standings.has(reference.target) { used.get_or_insert(path, []).push(reference.target) }
     }
   }
