@@ -2329,3 +2329,42 @@ test "a path in Latin-1 keeps its accents through a link, and gains none" with s
     },
   )
 }
+
+test "a web address that ends in a scan's name isn't rewritten" with scenarios {
+  note = "From https://commons.wikimedia.org/wiki/File:Lake.jpg\n"
+    + "Also at http://example.org/get?file=Lake.jpg&size=2\n"
+  with_texts([("Lake.jpg", "scan"), ("Lake.txt", note)], () => {
+    expect_output("rename Lake.jpg Gran", ["Lake.jpg -> Gran.jpg", "Lake.txt -> Gran.txt"])
+    expect read_file("Gran.txt") == note
+  })
+}
+
+test "a web address ties no note to a frame" with scenarios {
+  note = "The same shore as https://commons.wikimedia.org/wiki/File:Lake.jpg\n"
+  with_texts([("Lake.jpg", "scan"), ("f2.tif", "scan"), ("f2.txt", note)], () => {
+    expect_output("discard Lake.jpg", ["Lake.jpg -> .discarded/Lake.jpg"])
+    expect read_file("f2.txt") == note
+  })
+}
+
+test "a web address ends with its cell or its brackets" with scenarios {
+  with_texts(
+    [
+      ("Lake.jpg", "scan"),
+      ("Lake.csv", "https://example.org/get?file=Lake.jpg,Lake.jpg\n"),
+      ("Lake.md", "[Source](https://example.org/wiki/File:Lake.jpg) of [the scan](Lake.jpg)\n"),
+    ],
+    () => {
+      expect_output("rename Lake.jpg Gran", [
+        "Lake.jpg -> Gran.jpg",
+        "Lake.csv -> Gran.csv",
+        "Lake.md -> Gran.md",
+        "updated references in Gran.csv",
+        "updated references in Gran.md",
+      ])
+      expect read_file("Gran.csv") == "https://example.org/get?file=Lake.jpg,Gran.jpg\n"
+      expect read_file("Gran.md")
+        == "[Source](https://example.org/wiki/File:Lake.jpg) of [the scan](Gran.jpg)\n"
+    },
+  )
+}
