@@ -23,6 +23,7 @@ pub table Wording | format: Format | before: Str                | behind: Str {
   climbing        | :plain         | "From ../negatives to "    | ""
   french          | :plain         | "Voir «\u{a0}"             | "\u{a0}»"
   curly           | :plain         | "Like “"                   | "”…"
+  sourced         | :plain         | "http://x.org/?f=a.tif "   | " http://x.org/F:b.tif"
   bare            | :plain         | ""                         | ""
   attribute       | :xml           | `<x n="&#233;" from="`     | `"/>`
   apostrophes     | :xml           | "<x from='"                | "' to='&lt;'/>"

@@ -135,6 +135,47 @@ test "part of another name isn't a reference" {
   expect targets("x.pp3", text) == []
 }
 
+// What may come before a name in a web address.
+table Crumb | text: Str {
+  page      | "/wiki/File:"
+  query     | "?file="
+  next      | "&f="
+  comma     | ","
+  semicolon | ";"
+  bar       | "|"
+  dash      | "–"
+  up        | "=../"
+  local     | "=file:///p/roll/"
+  absolute  | "=/p/roll/"
+  name      | ":a.tif"
+}
+
+fn as_cell(text: Str, separator: Str) -> Text {
+  if text.contains(separator) or text.has('"') { "\"{text.replace("\"", "\"\"")}\"" } else { text }
+}
+
+test "no reference begins in a web address, and one may begin right after it" (
+  crumbs: List<Crumb>,
+) {
+  scheme = each("http://", "https://", "HTTPS://")
+  address = "{scheme}example.org{crumbs.map(crumb => crumb.text).join("")}a.tif"
+  for mark in " \t\n\u{a0}\"'`“”«»()[]\{}<>".chars {
+    note = "b.tif,{address}{mark}b.tif"
+    stored = charset.table_for(:windows_1252).encode("{note} à") catch _ { never }
+    expect targets("x.txt", note) == ["b.tif", "b.tif"]
+    expect targets("x.txt", stored) == ["b.tif", "b.tif"]
+    expect targets("x.xmp", ascii_xml(note)) == ["b.tif", "b.tif"]
+    expect targets("x.json", ascii_json(note).replace("/", `\/`)) == ["b.tif", "b.tif"]
+  }
+
+  for separator in [",", ";"] {
+    cells: List<Str> = [`"Gran, left; Mum"`, `5" wide`, as_cell(address, separator), "b.tif"]
+    expect targets("x.csv", cells.join(separator)) == ["b.tif"]
+  }
+}
+
+expect targets("x.txt", "http:a.tif, https:/x,b.tif") == ["a.tif", "b.tif"]
+
 test "the longest name wins" {
   expect targets("x.txt", "see gran's a.tif and a.tif copy.jpg, b.tif")
     == ["gran's a.tif", "a.tif copy.jpg", "b.tif"]
