@@ -56,6 +56,9 @@
 - A path is set off by a space, a quote, a bracket, one of `=:;,|*` or any punctuation beyond ASCII.
   The words or key before that are never part of it: `..` only leaves a folder that's there, or one
   whose name is a single plain word.
+- A web address may have its `http` in any case. In XML and JSON, an escape such as `&quot;` or `\/`
+  counts as its character.
+- A CSV is a .csv file, and its separator is its first comma or semicolon outside quotes.
 - In a setting's quotes or tags, a path that follows a word has to begin with a dot or a slash, and an
   update gives it `./` if it needs it.
 - A path that begins with `../`, or leads through a link or a hidden name in the archive, is kept

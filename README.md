@@ -123,6 +123,10 @@ it before you move or discard the other scan.
 - **Texts are read as UTF-8, UTF-16 or Windows-1252,** which covers Latin-1, and an update keeps the
   encoding. In any other, such as Mac Roman, KOI8-R or Shift JIS, a path may be missed if it has a
   character beyond ASCII in it or next to it. It then isn't updated, and protects nothing.
+- **No reference begins inside a web address,** which runs from `http://` or `https://` to the next white
+  space, quote or bracket, or the end of a CSV cell. So it's never changed, and ties no file to a frame.
+  That goes for `a.tif` in `https://example.org,a.tif` too, unless the comma ends a cell. But what follows
+  a space or a bracket is read as usual, as in `https://example.org/File:Old Lake.jpg`.
 - **A path with backslashes** isn't found, so it isn't updated and protects nothing.
 - **The archive doesn't remember an interrupted copy outside it.** The stick may hold part of a copy
   until you run a command on it, or copy to it again.
@@ -175,10 +179,11 @@ reference, just where it begins and ends, and writing its new path. Those tests 
 XML, JSON, Markdown and UTF-16, relative and absolute paths, `file://` URLs, paths into hidden and
 linked folders, chains of links that lead back into the archive, and copies outside it. Texts in
 Windows-1252 have to give the same owners and updates as in UTF-8. A path that starts from the scans'
-folder, and not the text's own, is generated only for moves. CSV, HTML and YAML have only examples.
+folder, and not the text's own, is generated only for moves. Web addresses are generated in plain text, XML,
+JSON and CSV. Otherwise CSV, HTML and YAML have only examples.
 
 So a reference can be missed, and then it isn't updated and doesn't keep its file out of the bin. Words
-that only look like one, such as the end of a web address, can be rewritten. The limits above, NOTES.md
+that only look like one, such as the end of an `ftp://` address, can be rewritten. The limits above, NOTES.md
 and [REVIEWS.md](REVIEWS.md) give the known cases.
 
 What `--new` finds is only tested. Generated rolls are copied to an empty folder, in the archive and

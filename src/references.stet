@@ -1,6 +1,8 @@
 // Finds the names of other files inside a text. Every editor has its own format, so this parses
 // none of them. It looks for something that ends like a file name, and reads leftward from there
 // for the longest path that leads to a file. That way a name may have spaces in it.
+part addresses
+
 import codec
 import html
 import json
@@ -120,13 +122,14 @@ pub fn Document.references(
 ) -> List<Reference> {
   claim @has_paths_at(result)
 
+  addresses = @addresses()
   var found = List<Reference>()
   for dot, byte in @bytes {
     if byte != '.' { continue }
     end = @bytes.skip(dot + 1, alphanumerics)
     if not @bytes[dot + 1..end].any(c => c.is_letter()) or not @ends_name(end) { continue }
     if @syntax is :json and @bytes[end..].starts_with(`\/`) { continue }  // That was a folder.
-    reference = @longest_reference(end, found, place, tree, exists) else continue
+    reference = @longest_reference(end, found, addresses, place, tree, exists) else continue
 
     // The one before was only the beginning of this name, as in "a.tif copy.jpg".
     if found.last() is some(last) and last.end > reference.start { _ = found.pop() }
@@ -155,6 +158,7 @@ fn Document.longest_reference(
   self,
   end: Size,
   earlier: [Reference],
+  addresses: [Address],
   place: Place,
   tree: Tree,
   exists: fn(Str) -> Bool,
@@ -172,7 +176,7 @@ fn Document.longest_reference(
 
     name_size = if @bytes[start] == '/' { 0 } else { name_size + 1 }
     if never_in_paths.has(@bytes[start]) or name_size > max_name_bytes { break }
-    if not @may_start(start, end, previous_end) { continue }
+    if not @may_start(start, end, previous_end) or is_in_address(addresses, start) { continue }
 
     readings = @readings(start, end, place, tree)
     if readings.first_where(reading => exists(reading.target)) is some(reading) {
@@ -437,10 +441,7 @@ fn Document.can_hold(self, path: Str, start: Size) -> Bool {
   match @syntax {
     :plain => not (path.has('\'') and is_in_quotes(before, '\''))
       and not (path.has('\\') and is_in_quotes(before, '"'))
-    :csv => {
-      separator = @bytes.first_where(byte => byte is ',' | ';') else ','
-      not path.has(separator) or before.count(byte => byte == '"') % 2 == 1
-    }
+    :csv => not path.has(@separator()) or before.count(byte => byte == '"') % 2 == 1
     :prose | :xml | :json => true
   }
 }

@@ -160,7 +160,7 @@ test "no reference begins in a web address, and one may begin right after it" (
   scheme = each("http://", "https://", "HTTPS://")
   address = "{scheme}example.org{crumbs.map(crumb => crumb.text).join("")}a.tif"
   for mark in " \t\n\u{a0}\"'`“”«»()[]\{}<>".chars {
-    note = "b.tif,{address}{mark}b.tif"
+    note = "b.tif,{address}{mark}b.tif too"
     stored = charset.table_for(:windows_1252).encode("{note} à") catch _ { never }
     expect targets("x.txt", note) == ["b.tif", "b.tif"]
     expect targets("x.txt", stored) == ["b.tif", "b.tif"]

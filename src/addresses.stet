@@ -1,0 +1,96 @@
+// Finds the web addresses in a text. What looks like a file's name in one is no reference.
+part of references
+
+// It runs from http:// or https:// to the next white space, quote or bracket, or its cell's end.
+data Address { start: Size, end: Size }
+
+// Returns them in order.
+fn Document.addresses(self) -> List<Address> {
+  separator: u8? = if @syntax is :csv { @separator() } else { none }
+  var found = List<Address>(), at: Size = 0, is_quoted = false
+  while at < @bytes.size {
+    if @bytes[at] is 'h' | 'H' | '&' | '\\'
+        and (@spells("http://", at) or @spells("https://", at)) {
+      end = @address_end(at, if is_quoted { none } else { separator })
+      found.push(Address { start: at, end })
+      at = end
+    } else {
+      is_quoted = @is_quoted_after(at, is_quoted)
+      at += 1
+    }
+  }
+
+  found
+}
+
+fn is_in_address(addresses: [Address], at: Size) -> Bool {
+  next = addresses.get(addresses.partition_point(address => address.end <= at)) else return false
+  next.start <= at
+}
+
+// Whether the text has this word here, in any case, and with or without escapes.
+fn Document.spells(self, word: Str, start: Size) -> Bool {
+  var at = start
+  for wanted in word.chars {
+    (c, size) = @escape_at(at) else @bytes.decode_char(at) else return false
+    if c.lower_ascii() != wanted { return false }
+    at += size
+  }
+
+  true
+}
+
+fn Document.address_end(self, start: Size, separator: u8?) -> Size {
+  var at = start
+  while @bytes.get(at) is some(byte) and byte != separator {
+    if @escape_at(at) is some((c, size)) {
+      if ends_address(c) { break }
+      at += size
+    } else {
+      if @bytes.decode_char(at) is some((c, _)) and ends_address(c) { break }
+      if not @is_unicode and ends_address(encoding.windows_1252[Int(byte)]) { break }
+      at += 1
+    }
+  }
+
+  at
+}
+
+fn ends_address(c: Char) -> Bool {
+  c.is_space()
+    or c is '"' | '\'' | '`' | '<' | '>' | '\u{ff02}' | '\u{ff07}'
+    or unicode.category(c).label is "Ps" | "Pe" | "Pi" | "Pf"
+}
+
+// Returns the character that an escape here stands for, and the escape's size.
+fn Document.escape_at(self, at: Size) -> (Char, Size)? {
+  rest = @bytes[at..]
+  if rest.starts_with(`\/`) { return ('/', 2) }
+
+  size = match (@syntax, rest) {
+    (:json, ['\\', 'u', ..]) => `\u00a0`.size
+    (:json, ['\\', ..]) => `\n`.size
+    (:xml, ['&', ..]) => (try rest.first_items(max_entity_bytes).find(';')) + 1
+    else => return none
+  }
+
+  [c] = (try @syntax.unescape(rest.first_items(size).utf8_lossy())).char_list() else return none
+  (c, size)
+}
+
+// A CSV's separator is its first comma or semicolon outside quotes.
+fn Document.separator(self) -> u8 {
+  var is_quoted = false
+  for at, byte in @bytes {
+    if byte is ',' | ';' and not is_quoted { return byte }
+    is_quoted = @is_quoted_after(at, is_quoted)
+  }
+
+  ','
+}
+
+// Whether a CSV's quotes are open after this byte. The one in 5" opens none.
+fn Document.is_quoted_after(self, at: Size, was_quoted: Bool) -> Bool {
+  if @bytes[at] != '"' { return was_quoted }
+  not was_quoted and not (@bytes.get(at - 1) is some(byte) and alphanumerics.has(byte))
+}
