@@ -2368,3 +2368,12 @@ test "a web address ends with its cell or its brackets" with scenarios {
     },
   )
 }
+
+test "a copy to the folder above isn't made if a print would land in the archive" with scenarios {
+  with_texts([("prints/f1.tif", "scan"), ("prints/prints/f1_8x10.jpg", "print")], () => {
+    expect_refusal(
+      "-a prints {each("copy", "-n copy", "copy --new")} prints/f1.tif .",
+      "prints/f1_8x10.jpg would land inside the archive, at /here/prints/f1-2_8x10.jpg",
+    )
+  })
+}
