@@ -2377,3 +2377,27 @@ test "a copy to the folder above isn't made if a print would land in the archive
     )
   })
 }
+
+test "wherever the archive is, a copy to a folder outside changes no file in it" with scenarios {
+  archive = each("photos", "prints", "Prints", "prints/old", "masks", "out/prints")
+  folder = each("prints", "prints/old", "masks")
+  (command, destination) = (each("copy", "copy --new"), each(".", "out"))
+  ignores_case = each(false, true)
+  with_texts(
+    [("out/.keep", ""), ("{archive}/f1.tif", "scan"), ("{archive}/{folder}/f1.jpg", "")],
+    () => {
+      main_host().edit_disk(disk => disk.ignores_case = ignores_case)
+      (before, own) = (disk_contents(), names_in(archive))
+      done = run_command("-a {archive} {command} {archive}/f1.tif {destination}")
+      expect names_in(archive) == own and before.all(file => disk_contents().has(file))
+
+      top: Text = if ignores_case { archive.lower_ascii() } else { archive }
+      if "{destination}/{folder}/".trim_prefix("./").starts_with("{top}/") {
+        expect done.exit_code == 1 and done.stderr.contains("{folder}/f1.jpg")
+        expect disk_contents() == before
+      } else {
+        expect done.exit_code == 0 and disk_contents().size == before.size + 2
+      }
+    },
+  )
+}

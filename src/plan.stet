@@ -118,6 +118,11 @@ pub fn change_for(
     every step in result.steps { keeps_words(archive, step) }
   }
 
+  // A copy to a folder outside puts no file in the archive.
+  claim if succeeds and request.action is :export(_) {
+    every step in result.steps { step.is_there or not step.to.starts_with("{archive.top}/") }
+  }
+
   // A copy leaves the originals, and nothing else does.
   claim if succeeds {
     result.keeps_originals == (request.action is :duplicate(_) | :export(_))
