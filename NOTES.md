@@ -28,6 +28,7 @@
 12. Copying a roll with `--new` to an empty folder, and then again, changes nothing the second time.
 13. Putting back an interrupted copy never deletes the last copy of a file.
 14. A text in Latin-1 or Windows-1252 keeps the same files out of the bin as it would in UTF-8.
+15. A copy to a folder outside the archive changes no file in the archive.
 
 ## Other rules
 

@@ -25,7 +25,9 @@ it was a copy outside the archive, run that command on the folder outside, as in
 gone or changed since is kept as `NAME.kept`, with a warning.
 
 A change is refused, with the text's name, if it would add `#` to a path in an .html, .htm, .yaml or
-.yml file, or a character beyond ASCII to a text that's neither UTF-8 nor UTF-16.
+.yml file, or a character beyond ASCII to a text that's neither UTF-8 nor UTF-16. A copy to a folder
+outside is refused if a file would land inside the archive, as a print would if the archive is called
+`prints` and you copy to the folder above it.
 
 It exits with 1 if it was refused or put back, 2 for a wrong command line, 3 if a change is left
 unfinished until you mend what the message names, and 4 if only the output was lost.
@@ -163,6 +165,8 @@ Proved, about the change that a command plans, if it isn't refused:
 - Every member of a family gets the same suffix, or none does, and so do scans that share a title in
   one folder.
 - No two files get one path, and none is put where a file was found that stays.
+- A copy to a folder outside puts no file at a path in the archive. Knowing the archive by another
+  path, as on a disk that ignores case, is only tested.
 - A file is only left out as already there with `--new`, and only after it has passed a comparison with
   what its copy would hold. The comparison itself is only tested.
 - No two frames arrive under one title, unless they already shared it in one folder. Reading a title

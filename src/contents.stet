@@ -1,6 +1,7 @@
 // Reads the files that are where a copy would go, to compare them with the originals.
 import io
 import tasks
+import ./paths
 import ./references { Document }
 import ./survey { Root }
 
@@ -8,6 +9,9 @@ import ./survey { Root }
 pub trait Contents {
   // A disk that ignores case may have a file at a path that its listing spells another way.
   exists(self, path: Str) -> Bool fails io.Error
+
+  // Whether a folder on the way to `path` is the archive, however it's spelled or mounted there.
+  enters_archive(self, path: Str) -> Bool fails io.Error
 
   // Whether there's a plain file at `path`, with just the original's bytes.
   is_same(edit self, original: Str, path: Str) -> Bool fails io.Error
@@ -29,6 +33,13 @@ pub fn DiskContents.new(source: Root, destination: Root) -> DiskContents {
 
 pub DiskContents is Contents {
   fn exists(self, path: Str) -> Bool { stat(@destination, path) is not none }
+
+  fn enters_archive(self, path: Str) -> Bool {
+    paths.folders_above(@destination.inside(path)).any(folder => {
+      stat(@destination, "{@destination.top}/{folder}") is some(found)
+        and @source.folder.stat()?.is_same_file(found) == true
+    })
+  }
 
   fn is_same(edit self, original: Str, path: Str) -> Bool {
     pair: (Text, Text) = (original, path)

@@ -35,7 +35,7 @@ spec fn keeps_words(archive: Archive, step: Step) -> Bool {
     and if step.contents is some(stored) { relink.keeps_words(file, stored) }
 }
 
-// `destination` is the archive itself, except in an export. `disk` is only asked with `only_new`.
+// `destination` is the archive itself, except in an export. `disk` is only asked about a copy.
 pub fn change_for(
   archive: Archive,
   destination: Archive,
@@ -170,6 +170,7 @@ pub fn change_for(
 
   there = if request.only_new { reuse.occupied(destination, new_paths, disk) } else { Set<Text>() }
   steps = steps_for(archive, destination, new_paths, family_by_path, leaving, there)
+  if request.action is :export(_) { ensure_outside(archive, steps, disk) }
   reuse.ensure_done(steps, edit disk)
   prove every slot in slots {
     suffixes.get(slot.group) is some(suffix)
@@ -276,6 +277,20 @@ fn steps_for(
   }
 
   steps
+}
+
+// The archive may be one of the companion folders of the folder above it, such as prints.
+fn ensure_outside(archive: Archive, steps: [Step], disk: any Contents) {
+  claim if succeeds {
+    every step in steps { step.is_there or not step.to.starts_with("{archive.top}/") }
+  }
+
+  for step in steps {
+    if step.is_there { continue }
+    if step.to.starts_with("{archive.top}/") or disk.enters_archive(step.to) {
+      fail Refusal("{archive.shown(step.from)} would land inside the archive, at {step.to}")
+    }
+  }
 }
 
 // Returns the texts that stay behind and refer to a file that's leaving.

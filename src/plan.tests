@@ -109,6 +109,8 @@ type ShelfContents { shelf: Shelf }
 ShelfContents is Contents {
   fn exists(self, path: Str) -> Bool { @shelf.has(path) }
 
+  fn enters_archive(self, path: Str) -> Bool { path.starts_with("/p/") }
+
   fn is_same(edit self, original: Str, path: Str) -> Bool { @shelf.get(path) == @shelf[original] }
 
   fn text_at(self, path: Str) -> Document? {
