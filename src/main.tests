@@ -2401,3 +2401,37 @@ test "wherever the archive is, a copy to a folder outside changes no file in it"
     },
   )
 }
+
+fn add_to_album(title: Str) {
+  write_file("in/album/{title}.tif", title)
+  write_file("in/album/{title}.pp3", "P=../presets/warm.icc")
+}
+
+// A frame elsewhere uses the album's profile too.
+fn with_album(count: Size, scene: fn()) {
+  with_texts(
+    [
+      ("in/other.tif", "other"),
+      ("in/other.pp3", "P=presets/warm.icc"),
+      ("in/presets/warm.icc", "profile"),
+      ("stick/.keep", ""),
+    ],
+    () => {
+      for n in 1..=count { add_to_album("f{n.zero_pad(2)}") }
+      scene()
+    },
+  )
+}
+
+test "one new frame doesn't bring the whole album again" with scenarios {
+  with_album(36, () => {
+    expect run_command("-a in copy --new in/album stick").exit_code == 0
+    add_to_album("f37")
+    lines = run_command("-a in copy --new in/album stick").stdout.lines().map(line => Text(line))
+    expect lines.filter(line => line.contains(" -> "))
+      == ["album/f37.tif -> /here/stick/f37.tif", "album/f37.pp3 -> /here/stick/f37.pp3"]
+    expect lines.has("presets/warm.icc is already at /here/stick/presets/f36_shared_warm.icc")
+    expect read_file("stick/f37.pp3") == "P=presets/f36_shared_warm.icc"
+    expect_all_there("-a in copy --new in/album/f01.tif stick")
+  })
+}
