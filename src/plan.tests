@@ -1208,3 +1208,49 @@ fn is_tangled(archive: Archive, request: Request) -> Bool {
 
   do_vie and names_other
 }
+
+// Presets and profiles that frames share. Each bit of `uses` has a text name one of them.
+const supplies: List<Text> = [
+  "presets/warm.ini", "presets/soft.ini", "profiles/film.icc", "paper.icc",
+]
+
+fn settings_at(path: Str, uses: u8) -> List<u8> {
+  var text = "#{paths.name_of(path).cut('.').0}"
+  for at, supply in supplies {
+    if (Int(uses) >> at) & 1 == 1 {
+      text.add("\nPreset={paths.relative(paths.folder_of(path), "/p/{supply}")}")
+    }
+  }
+
+  text.into_bytes()
+}
+
+// Before each copy, one more frame is scanned. The presets use profiles, and may use each other.
+test "whichever of an album's frames are copied with --new, no file comes to the stick twice" (
+  presets: [u8; 2],
+  history: [(u8, u8, Bool); 5],
+) {
+  var shelf: Shelf = Map()
+  for at, supply in supplies {
+    shelf["/p/{supply}"] = settings_at("/p/{supply}", presets.get(at) else 0)
+  }
+
+  var scans = List<Text>(), copied = Set<Text>()
+  for n, (uses, left_out, is_reversed) in history {
+    scans.push("/p/roll/f{n}.tif")
+    shelf["/p/roll/f{n}.tif"] = "#scan {n}".bytes
+    shelf["/p/roll/f{n}.pp3"] = settings_at("/p/roll/f{n}.pp3", uses)
+    chosen = scans.filter(scan => {
+      at = scans.find(scan) else never
+      at == n or (Int(left_out) >> at) & 1 == 0
+    })
+
+    request = Album.stick.request(if is_reversed { chosen.reversed() } else { chosen })
+    change = planned_copy(shelf, request) else panic("it's refused")
+    for step in change.steps { expect step.is_there != copied.add(step.from) }
+    shelf = with_new_copies(shelf, change)
+
+    new_paths = Map.of(change.steps, step => (copy step.from, copy step.to))
+    for from, to in new_paths { expect meaning(shelf, to) == meaning(shelf, from, new_paths) }
+  }
+}
