@@ -2,17 +2,15 @@
 
 ## Open questions about the spec
 
-- **Should `copy --new` bring a whole frame again when just one of its files has changed?** It does
-  now, since nothing is overwritten and a family has one suffix. So after an edit to `f1.xmp`, the scan
-  comes again as `f1-2.tif`, and so does any frame whose texts name a file that gets a new path. That
-  includes a stick's `f12_shared_NAME`, once a later frame is the last to share it.
+None.
 
 ## Rules that must always hold
 
 1. The frames of one command all go, with their whole families, or are all put back, whatever fails
    and whenever the power goes.
 2. No file of mine is overwritten or lost, and no edit that I save meanwhile is thrown away.
-3. If a name is taken, every member of that family gets the same new suffix.
+3. If a name is taken, every member of that family gets the same new suffix. A shared file that
+   `--new` finds outside the archive keeps the name that it has there.
 4. A companion that several frames share is never discarded while one of them remains, however many
    I discard at once, and whichever linked folders its path leads through.
 5. Doubtful companions, strays and other frames stay where they are.
@@ -34,8 +32,8 @@
 
 - Only the archive is read, so a frame outside it doesn't make a companion shared. Folders outside are
   looked up, to follow a path, and a lookup that fails is no error. No file there is opened, except
-  that `--new` reads those at the paths that its copies could get. Putting back a copy looks up its
-  originals too, wherever they are.
+  that `--new` reads those at the paths that its copies could get, or a shared file could have. Putting
+  back a copy looks up its originals too, wherever they are.
 - Hidden files and folders are ignored, apart from `.discarded`, and so is any `lost+found`.
 - Links, pipes and devices are strays, so a command on a link to a scan is refused. A link to a folder
   stands for that folder's scans.
@@ -101,6 +99,9 @@
 - With `--new`, a family takes the first suffix at which each member is already there or has a free
   name. So it's copied again if an earlier name has come free, and a frame that's copied to its own
   folder is already at its own path.
+- Outside the archive, `--new` looks for a shared file under the name that it would get with its suffix,
+  then under that name with none, and then under the others in byte order. A file counts as shared for
+  this even if its other frames are in the bin. One file there may stand for several that are alike.
 - If the texts that are there fit more than one choice of suffixes, as when two each name the other's
   frame under a later one, the choice that leaves less to copy is taken.
 - Only a plain file can be already there. A link isn't, and nor is a file that I may not read.

@@ -65,6 +65,10 @@ it, and with `-n`.
 - **What's there is left untouched,** and references among the copies lead to it.
 - **A new print or note arrives beside its frame.** If the scan is there, other files with its title,
   such as notes that were written on the stick, aren't in the way.
+- **A shared file is found whichever frame brought it.** Outside the archive, one that's named after no
+  frame is there if its folder has the right bytes under its own name, or under any `TITLE_shared_NAME`.
+  It then takes no suffix, and references lead to it. Among several, it takes the name that it would
+  get anyway, or else the first in byte order.
 - **A different file under a member's name still means a suffix** for the whole family, and the next
   run finds it under that suffix. Nothing is replaced, so once you've edited `f1.xmp`, here or there,
   the frame comes again as `f1-2.tif`. So do the frames whose texts name it.
@@ -163,8 +167,9 @@ Proved, about the change that a command plans, if it isn't refused:
   also takes the shared ones that are named after these frames, each in its frame's family.
 - A discard takes no companion while another frame that claims it remains.
 - Every member of a family gets the same suffix, or none does, and so do scans that share a title in
-  one folder.
-- No two files get one path, and none is put where a file was found that stays.
+  one folder. The one exception is a shared file that's named after no frame, and that `--new` finds
+  outside the archive.
+- No two files are put at one path, and none is put where a file was found that stays.
 - A copy to a folder outside puts no file at a path in the archive. Knowing the archive by another
   path, as on a disk that ignores case, is only tested.
 - A file is only left out as already there with `--new`, and only after it has passed a comparison with
@@ -192,8 +197,9 @@ and [REVIEWS.md](REVIEWS.md) give the known cases.
 
 What `--new` finds is only tested. Generated rolls are copied to an empty folder, in the archive and
 outside, and the second run has to change nothing. Others are copied again and again, with edits and
-deletions in between, and on a stick their suffixes are checked against a plain model. Comparing two
-files on the disk has only examples.
+deletions in between, and on a stick their suffixes are checked against a plain model. Albums that
+grow are copied a few frames at a time, and no file may come twice. Which of a shared file's copies is
+taken, and comparing two files on the disk, have only examples.
 
 Proved, about the disk:
 

@@ -134,6 +134,14 @@ fn Slot.holder(self) -> Holder {
 
 fn Slot.short_holder(self) -> Holder { Holder { ..@holder(), origin: @old_short_key } }
 
+// Whether the two members' copies hold no title against each other.
+pub fn Slot.is_kin(self, other: Slot) -> Bool {
+  @group == other.group
+    or @old_key == other.old_key
+    or @old_short_key == other.old_key
+    or other.old_short_key == @old_key
+}
+
 // The suffix follows the scan's title in a name that begins with that, so the names still match.
 // A file in a companion folder, such as prints, goes to one of the same name in `home`.
 pub fn Slot.new(member: File, scan: File, home: Str, new_title: Str? = none) -> Slot {
@@ -161,6 +169,8 @@ pub fn Slot.new(member: File, scan: File, home: Str, new_title: Str? = none) -> 
   }
 }
 
+pub const shared_mark = "_shared_"
+
 // Like `new`, for a copy of a shared companion. Its name begins as frame12_shared_, so
 // that it clashes neither with the frame's own files nor with the copy that the next frame brings.
 pub fn Slot.for_private_copy(member: File, scan: File, home: Str) -> Slot {
@@ -171,7 +181,7 @@ pub fn Slot.for_private_copy(member: File, scan: File, home: Str) -> Slot {
   Slot {
     ..slot,
     head: "{paths.folder_of(slot.head)}/{title}",
-    tail: "_shared_{paths.name_of(slot.from)}",
+    tail: "{shared_mark}{paths.name_of(slot.from)}",
   }
 }
 
@@ -366,7 +376,12 @@ fn free_suffix<E>(
 }
 
 // Returns each member's new path. Two members may come from different folders with the same name.
-pub fn new_paths(slots: [Slot], suffixes: Map<Group, Text>) -> Map<Text, Text> {
+// Those in `found` are already at a path, which may serve several.
+pub fn new_paths(
+  slots: [Slot],
+  suffixes: Map<Group, Text>,
+  found: Map<Text, Text>,
+) -> Map<Text, Text> {
   proved require slots.all_distinct(slot => slot.from)
   claim if succeeds {
     every slot in slots {
@@ -398,6 +413,11 @@ pub fn new_paths(slots: [Slot], suffixes: Map<Group, Text>) -> Map<Text, Text> {
         and targets.get(done.from) is some(to)
         and to == done.path(suffix)
         and done.is_filled_by(to, suffix)
+    }
+
+    if found.get(slot.from) is some(there) {
+      targets[slot.from] = there
+      continue
     }
 
     path = slot.path(suffixes[slot.group])

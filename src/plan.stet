@@ -7,7 +7,7 @@ import ./naming { Group, Slot, Taken }
 import ./paths
 import ./refusal { Refusal }
 import ./relink
-import ./reuse { Search }
+import ./reuse { Places, Search }
 import ./survey
 import ./travel { Action, Traveler }
 
@@ -138,19 +138,26 @@ pub fn change_for(
   wanted = Set.of(slots.map(slot => slot.path("")))
   awaiting =
     relink.awaiting_texts(destination, path => naming.is_wanted_with_any_suffix(wanted, path))
-  suffixes = if request.only_new {
-    Search(archive, destination, slots, awaiting).suffixes(edit disk)
+  Places { suffixes, found } = if request.only_new {
+    search = Search(archive, destination, slots, awaiting)
+    if request.action is :export(_) {
+      search.places_outside(edit disk)
+    } else {
+      Places { suffixes: search.suffixes(edit disk) }
+    }
   } else {
-    naming.free_suffixes(
-      slots,
-      Taken(destination, leaving),
-      (slot, path) => awaiting.get(path) is some(texts) and texts.any(text => {
-        not leaving.has(text) or family_by_path.get(text) != slot.family
-      }),
-    )
+    Places {
+      suffixes: naming.free_suffixes(
+        slots,
+        Taken(destination, leaving),
+        (slot, path) => awaiting.get(path) is some(texts) and texts.any(text => {
+          not leaving.has(text) or family_by_path.get(text) != slot.family
+        }),
+      ),
+    }
   }
 
-  new_paths = naming.new_paths(slots, suffixes)
+  new_paths = naming.new_paths(slots, suffixes, found)
   spec companions = travel.companions(archive, going, request.action)
   prove every from, _ in new_paths {
     going.has(from) or any one in companions { one.path == from }
@@ -168,7 +175,13 @@ pub fn change_for(
     }
   }
 
-  there = if request.only_new { reuse.occupied(destination, new_paths, disk) } else { Set<Text>() }
+  var there = if request.only_new {
+    reuse.occupied(destination, new_paths, disk)
+  } else {
+    Set<Text>()
+  }
+
+  there.extend(found.values())
   steps = steps_for(archive, destination, new_paths, family_by_path, leaving, there)
   if request.action is :export(_) { ensure_outside(archive, steps, disk) }
   reuse.ensure_done(steps, edit disk)

@@ -4,38 +4,47 @@
 // file is in the way depends on whether it's another member's copy. So each file with a member's
 // name is taken on trust until every group has a suffix. If that then turns out wrong, it's noted,
 // and they all choose again.
+part shared_copies
+
+import system
 import ./contents { Contents }
-import ./families { Archive }
+import ./families { Archive, File }
 import ./journal { Step }
 import ./naming { Group, Slot, Taken }
+import ./paths
 import ./refusal { Refusal }
 import ./relink
 
 pub type Search {
   archive: read Archive,
   destination: read Archive,
-  slots: [Slot],
+  slots: List<Slot>,  // those that take a suffix
   awaiting: read Map<Text, List<Text>>,
+  found: Map<Text, Text>,
   slots_by_path: Map<Text, Slot>,
   members: Map<Group, List<Slot>>,
   taken: Taken,
   folders: Taken,  // the names that are taken whatever the files hold
 }
 
-// `awaiting` has the texts that already name a path where there's no file, by that path.
+// `awaiting` has the texts that already name a path where there's no file, by that path. `found`
+// has the members that are known to be there already, with their paths.
 pub fn Search.new(
   archive: Archive,
   destination: Archive,
   slots: [Slot],
   awaiting: Map<Text, List<Text>>,
+  found: Map<Text, Text> = Map(),
 ) -> Search {
+  rest = slots.filter(slot => not found.has(slot.from))
   Search {
     archive,
     destination,
-    slots,
+    slots: rest,
     awaiting,
+    found,
     slots_by_path: Map.of(slots, slot => (copy slot.from, slot)),
-    members: slots.group_by(slot => copy slot.group),
+    members: rest.group_by(slot => copy slot.group),
     taken: Taken(destination, Set()),
     folders: Taken(destination, Set.of(destination.files.keys())),
   }
@@ -150,9 +159,15 @@ fn Search.rules_out(
 }
 
 // Returns the files that keep a member from a free path, by their titles or their references. Its
-// group's own files don't, and nor do those with the title of a scan of theirs that's there.
+// group's own files don't, and nor do those with the title of a scan of theirs that's there, or a
+// shared file that had this title with it before.
 fn Search.rivals(self, slot: Slot, path: Str, edit disk: any Contents) -> List<Text> {
   var rivals = @taken.rivals(slot, path) + (@awaiting.get(path) else [])
+  for from, its_path in @found {
+    if rivals.is_empty() { break }
+    if @slots_by_path[from].is_kin(slot) { rivals.retain(rival => rival != its_path) }
+  }
+
   for member in @members[slot.group] {
     if rivals.is_empty() { break }
     its_path = member.path(slot.suffix_in(path))
@@ -193,25 +208,32 @@ fn Search.needs(self, choice: Choice, edit known: Findings, disk: any Contents) 
       file = @archive.file(slot.from)
       path = slot.path(choice.1)
       if file.references.is_empty() or not is_occupied(@destination, path, disk) { continue }
-      place = families.place_of(@destination.top, path)
-      targets = try relink.paths_to_become(
-        file,
-        try disk.text_at(path),
-        place,
-        @archive.tree,
-        (target, line) => {
-          named = @slots_by_path.get(target) else return [target]
-          naming.suffixes_in(line).map(suffix => named.path(suffix))
-        },
-      )
-
+      targets = try @targets_in(path, file, Map(), disk)
       for at, reference in file.references {
+        if @found.has(reference.target) { continue }
         named = @slots_by_path.get(reference.target) else continue
         _ = needs.add((named.group, named.suffix_in(targets[at])))
       }
     }
 
     needs.keys()
+  })
+}
+
+// Returns where each of the file's references would have to lead for the text at `path` to be its
+// copy, or none if nothing would do. A member may have a suffix, or one of its `options`.
+fn Search.targets_in(
+  self,
+  path: Str,
+  file: File,
+  options: Map<Text, List<Text>>,
+  disk: any Contents,
+) -> List<Text>? {
+  place = families.place_of(@destination.top, path)
+  relink.paths_to_become(file, try disk.text_at(path), place, @archive.tree, (target, line) => {
+    if @found.get(target) is some(there) { return [there] }
+    named = @slots_by_path.get(target) else return [target]
+    naming.suffixes_in(line).map(suffix => named.path(suffix)) + (options.get(target) else [])
   })
 }
 

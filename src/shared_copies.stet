@@ -1,0 +1,114 @@
+// Finds the shared files that are already in a folder outside, whichever frame brought them there.
+//
+// Whether a text is right depends on the paths of the files that it names, and theirs may depend on
+// its own. So each shared file tries its names in turn, and keeps one until that proves wrong.
+part of reuse
+
+// `found` has the shared files that are already there, with their paths. They take no suffix.
+pub data Places { suffixes: Map<Group, Text>, found: Map<Text, Text> = Map() }
+
+// A file that's a shared file's copy, if each file in `needs` gets the path that it has there.
+data Candidate { at: Size, path: Text, needs: List<(Text, Text)> }
+
+// Whether the file is shared, and named after no frame.
+pub fn is_common(archive: Archive, path: Str) -> Bool {
+  archive.files.get(path) is some(file)
+    and file.standing is :owned(owners, none)
+    and owners.size > 1
+}
+
+// Like `suffixes`, for a copy outside the archive.
+pub fn Search.places_outside(self, edit disk: any Contents) -> Places {
+  usual = @suffixes(edit disk)
+  options = @shared_options(usual)
+  var candidates = Map<Text, Candidate>(), to_try = options.keys()
+  loop {
+    for from in to_try {
+      first = candidates.get(from).map(last => last.at + 1) else 0
+      match @next_candidate(from, options, first, edit disk) {
+        some(candidate) => candidates[from] = candidate
+        none => _ = candidates.swap_remove(from)
+      }
+    }
+
+    found = Map.of_pairs(candidates.map((from, candidate) => (copy from, copy candidate.path)))
+    if found.all((from, path) => path == @path_with(from, usual)) {
+      return Places { suffixes: usual }
+    }
+
+    // These are wrong whatever the frames' suffixes, and would mislead the search for those.
+    to_try = misfits(candidates, (target, path) => (found.get(target) else path) == path)
+    if not to_try.is_empty() { continue }
+
+    suffixes = Search(@archive, @destination, @slots, @awaiting, found).suffixes(edit disk)
+    to_try = misfits(
+      candidates,
+      (target, path) => found.has(target) or @path_with(target, suffixes) == path,
+    )
+    if to_try.is_empty() { return Places { suffixes, found } }
+  }
+}
+
+fn Search.path_with(self, from: Str, suffixes: Map<Group, Text>) -> Text {
+  slot = @slots_by_path.get(from) else return from
+  slot.path(suffixes[slot.group])
+}
+
+// Returns the paths where each shared file may be, with the best first.
+fn Search.shared_options(self, usual: Map<Group, Text>) -> Map<Text, List<Text>> {
+  // These are in lower case, since the disk may ignore it. It's then asked for the exact spelling.
+  var titles_by_path = Map<Text, List<Text>>()
+  for path, _ in @destination.files {
+    name = paths.name_of(path)
+    for at in 1..name.size {
+      if not name.bytes[at..].starts_with(naming.shared_mark) { continue }
+      plain = "{paths.folder_of(path)}/{name[at + naming.shared_mark.size..]}"
+      titles_by_path.get_or_insert(plain.lower_ascii(), []).push(name[..at])
+    }
+  }
+
+  Map.of(@slots.filter(slot => is_common(@archive, slot.from)), slot => {
+    (folder, name) = (paths.folder_of(slot.head), paths.name_of(slot.from))
+    plain = "{folder}/{name}"
+    titles = titles_by_path.get(plain.lower_ascii()) else []
+    others = titles.map(title => "{folder}/{title}{naming.shared_mark}{name}") + [plain]
+    own: List<Text> = [slot.path(usual[slot.group]), slot.path("")]
+    (copy slot.from, Set.of(own + others.sorted_by(path => system.raw_name_bytes(path))).keys())
+  })
+}
+
+// Returns the first of the file's options, from `first` on, that could be its copy.
+fn Search.next_candidate(
+  self,
+  from: Str,
+  options: Map<Text, List<Text>>,
+  first: Size,
+  edit disk: any Contents,
+) -> Candidate? {
+  file = @archive.file(from)
+  for at in first..options[from].size {
+    path = options[from][at]
+    if file.references.is_empty() {
+      if disk.is_same(from, path) { return Candidate { at, path, needs: [] } }
+    } else if @targets_in(path, file, options, disk) is some(targets) {
+      needs = List.filled_by(targets.size, n => (copy file.references[n].target, copy targets[n]))
+      return Candidate { at, path, needs }
+    }
+  }
+
+  none
+}
+
+// Returns the files that have to give up their candidates. One that needs another such file waits,
+// since that one's next may suit it, unless they all wait.
+fn misfits(candidates: Map<Text, Candidate>, is_met: fn(Str, Str) -> Bool) -> List<Text> {
+  wrong = Set.of(candidates.keys().filter(from => {
+    not candidates[from].needs.all(((target, path)) => is_met(target, path))
+  }))
+
+  ready = wrong.keys().filter(from => {
+    candidates[from].needs.all(((target, _)) => target == from or not wrong.has(target))
+  })
+
+  if ready.is_empty() { copy wrong.keys().first_items(1) } else { ready }
+}
