@@ -121,7 +121,7 @@ None.
   original has gone since is kept as `NAME.kept`.
 - In a copy that's put back, a whole file is kept as `NAME.kept` even if it had no name yet, unless its
   original is in place, unchanged. Any change counts, even of its permissions, and so does an original
-  that can't be looked up, as when its disk is missing or mounted elsewhere.
+  that can't be looked up, as when a stick's copy is put back while the archive isn't where it was.
 - An earlier release's journal names no originals, so all its copies are kept if it had finished
   writing them, and otherwise none is.
 - If an interrupted change used a disk inside the archive, every command exits with 3 until that's

@@ -129,7 +129,7 @@ fn Journal.new(source: Root, root: Root, change: Change, crosses_disks: Bool) ->
   for step in change.steps {
     to = root.inside(step.to)
     folders.extend(paths.folders_above(to))
-    if not change.keeps_originals { folders.extend(paths.folders_above(root.inside(step.from))) }
+    if paths.below(root.top, step.from) is some(from) { folders.extend(paths.folders_above(from)) }
     must_copy = crosses_disks and paths.folder_of(step.from) != paths.folder_of(step.to)
     items.push(Item {
       from: if change.keeps_originals { none } else { root.inside(step.from) },

@@ -393,6 +393,18 @@ test "putting a move back never removes the last copy of a file" (drawn: Drawn) 
 
 fn copying() -> Change { Change { steps: filing().steps[..2], keeps_originals: true } }
 
+test "recovery waits for the disk that a copy's original is on" {
+  mount_second_disk()
+  io.save("new/b.tif", "another scan")
+  interrupt(Change { steps: [step("new/b.tif", "b.tif", none)], keeps_originals: true })
+  without_disk("new", () => {
+    expect recover_here() fails Unsettled { cause: "the disk at new isn't mounted" }
+  })
+
+  expect recover_here() == :put_back
+  expect files_on_disk() == (before + [("new/b.tif", "another scan")]).sorted()
+}
+
 test "a copy that an earlier release began is kept, since its journal names no originals" {
   interrupt(copying())
   journal = load(io.Folder.open_to_edit("."), placing_file) else panic("there's no journal")
