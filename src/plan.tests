@@ -1138,7 +1138,7 @@ fn expect_first_suffixes(shelf: Shelf, request: Request, change: Change) {
   expect given.keys() == families_of(archive, request).flat_map(family => copy family.members)
 
   // A shared file that's named after no frame is there if one of its names has the right bytes.
-  var found = List<Text>()
+  var choices: List<List<Text>> = [[]]
   for step in change.steps {
     if archive.file(step.from).standing is not :owned([_, _, ..], none) { continue }
     name = paths.name_of(step.from)
@@ -1151,11 +1151,15 @@ fn expect_first_suffixes(shelf: Shelf, request: Request, change: Change) {
     })
 
     expect step.is_there or copies.is_empty()
-    if step.is_there { found.push(step.from) }
+    if not step.is_there { continue }
+
+    // Under any other name, it was found by its usual suffix or by the one that its family has now.
+    with_it = choices.map(found => found + [step.from])
+    choices = if copies.has(step.to) { with_it } else { choices + with_it }
   }
 
   // It then takes no suffix, unless each has the name that it would get anyway.
-  expect has_first_suffixes(archive, shelf, request, given, found)
+  expect choices.any(found => has_first_suffixes(archive, shelf, request, given, found))
     or has_first_suffixes(archive, shelf, request, given, [])
 }
 
@@ -1180,7 +1184,7 @@ fn has_first_suffixes(
       }))
 
       is_given = wanted.all((member, path) => given[member] == path)
-      if (is_given or is_plain)
+      if (is_given or (is_plain and not is_deadlocked(archive, shelf, wanted, given)))
           and may_arrive(archive, shelf, wanted, given, left_out, apart) != is_given {
         return false
       }
@@ -1191,6 +1195,24 @@ fn has_first_suffixes(
   }
 
   true
+}
+
+// Whether these members name another family, whose text that's there names them by their paths in
+// `given`. Only one of the two can have its first suffix then, and NOTES.md says which.
+fn is_deadlocked(
+  archive: Archive,
+  shelf: Shelf,
+  wanted: Map<Text, Text>,
+  given: Map<Text, Text>,
+) -> Bool {
+  others = given.keys().filter(path => not wanted.has(path))
+  wanted.any((member, path) => {
+    shelf.has(path) and archive.file(member).references.any(found => others.has(found.target))
+  })
+    and others.any(other => {
+      shelf.has(given[other])
+        and archive.file(other).references.any(found => wanted.has(found.target))
+    })
 }
 
 // Whether these members could have the paths in `wanted`, if the others keep those in `given`.
