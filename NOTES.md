@@ -100,8 +100,9 @@ None.
   name. So it's copied again if an earlier name has come free, and a frame that's copied to its own
   folder is already at its own path.
 - Outside the archive, `--new` looks for a shared file under the name that it would get with its suffix,
-  then under that name with none, and then under the others in byte order. A file counts as shared for
-  this even if its other frames are in the bin. One file there may stand for several that are alike.
+  then under that name with none, and then under the others in byte order. The first of these is passed
+  over if that leaves nothing to copy, and taking it wouldn't. A file counts as shared for this even if
+  its other frames are in the bin. One file there may stand for several that are alike.
 - If the texts that are there fit more than one choice of suffixes, as when two each name the other's
   frame under a later one, the choice that leaves less to copy is taken.
 - Only a plain file can be already there. A link isn't, and nor is a file that I may not read.

@@ -2542,3 +2542,20 @@ test "a shared file that's there doesn't hold its title against one that it came
     expect read_file("stick/presets/warm.dcp") == "f01's own"
   })
 }
+
+test "a frame doesn't come again for the sake of a shared file's copy with a suffix"
+    with scenarios {
+  with_album(1, () => {
+    expect profile_among(["a_shared_warm.icc", "f01-2_shared_warm.icc"]) == "a_shared_warm.icc"
+    expect_all_there("-a in copy --new in/album stick")
+  })
+}
+
+test "but it takes that copy if it needs that suffix anyway" with scenarios {
+  with_album(1, () => {
+    write_file("stick/f01.tif", "another scan")
+    _ = profile_among(["a_shared_warm.icc", "f01-2_shared_warm.icc"])
+    expect read_file("stick/f01-2.pp3") == "P=presets/f01-2_shared_warm.icc"
+    expect_all_there("-a in copy --new in/album stick")
+  })
+}

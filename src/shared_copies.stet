@@ -20,7 +20,30 @@ pub fn is_common(archive: Archive, path: Str) -> Bool {
 // Like `suffixes`, for a copy outside the archive.
 pub fn Search.places_outside(self, edit disk: any Contents) -> Places {
   usual = @suffixes(edit disk)
-  options = @shared_options(usual)
+  (options, unsuffixed) = (@shared_options(usual), @shared_options(Map()))
+  places = @places_among(options, usual, edit disk)
+  if options == unsuffixed or @is_all_there(places, disk) { return places }
+
+  // An earlier run's texts may name another copy of a shared file, and only that gives their family
+  // its usual suffix. It mustn't come again because a third copy has that suffix.
+  earlier = @places_among(unsuffixed, usual, edit disk)
+  if @is_all_there(earlier, disk) { earlier } else { places }
+}
+
+fn Search.is_all_there(self, places: Places, disk: any Contents) -> Bool {
+  @slots.all(slot => {
+    places.found.has(slot.from)
+      or is_occupied(@destination, @path_with(slot.from, places.suffixes), disk)
+  })
+}
+
+// `usual` has the suffixes for when every shared file goes with its family.
+fn Search.places_among(
+  self,
+  options: Map<Text, List<Text>>,
+  usual: Map<Group, Text>,
+  edit disk: any Contents,
+) -> Places {
   var candidates = Map<Text, Candidate>(), to_try = options.keys()
   loop {
     for from in to_try {
@@ -55,7 +78,7 @@ fn Search.path_with(self, from: Str, suffixes: Map<Group, Text>) -> Text {
 }
 
 // Returns the paths where each shared file may be, with the best first.
-fn Search.shared_options(self, usual: Map<Group, Text>) -> Map<Text, List<Text>> {
+fn Search.shared_options(self, suffixes: Map<Group, Text>) -> Map<Text, List<Text>> {
   // These are in lower case, since the disk may ignore it. It's then asked for the exact spelling.
   var titles_by_path = Map<Text, List<Text>>()
   for path, _ in @destination.files {
@@ -72,7 +95,7 @@ fn Search.shared_options(self, usual: Map<Group, Text>) -> Map<Text, List<Text>>
     plain = "{folder}/{name}"
     titles = titles_by_path.get(plain.lower_ascii()) else []
     others = titles.map(title => "{folder}/{title}{naming.shared_mark}{name}") + [plain]
-    own: List<Text> = [slot.path(usual[slot.group]), slot.path("")]
+    own: List<Text> = [slot.path(suffixes.get(slot.group) else ""), slot.path("")]
     (copy slot.from, Set.of(own + others.sorted_by(path => system.raw_name_bytes(path))).keys())
   })
 }
