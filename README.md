@@ -125,7 +125,8 @@ it before you move or discard the other scan.
 - **`--new` may not find an earlier copy of frames that vie for one title** in one command, as `a/f1.tif`
   and `b/f1.tif` do, if their scans are identical or texts name other frames' files. That only happens
   if the folder's files weren't all made by one run of the same command. The frames are then copied
-  again, under a suffix.
+  again, under a suffix. It may also pass over the copy of a shared text that names frames, if those
+  would get other suffixes once that copy was taken.
 - **Texts are read as UTF-8, UTF-16 or Windows-1252,** which covers Latin-1, and an update keeps the
   encoding. In any other, such as Mac Roman, KOI8-R or Shift JIS, a path may be missed if it has a
   character beyond ASCII in it or next to it. It then isn't updated, and protects nothing.

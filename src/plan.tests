@@ -1150,7 +1150,7 @@ fn expect_first_suffixes(shelf: Shelf, request: Request, change: Change) {
         and shelf[path] == copy_of(archive, shelf, step.from, new_paths)
     })
 
-    expect step.is_there or copies.is_empty()
+    expect step.is_there or copies.is_empty() or is_circular(archive, request, step.from)
     if not step.is_there { continue }
 
     // Under any other name, it was found by its usual suffix or by the one that its family has now.
@@ -1161,6 +1161,26 @@ fn expect_first_suffixes(shelf: Shelf, request: Request, change: Change) {
   // It then takes no suffix, unless each has the name that it would get anyway.
   expect choices.any(found => has_first_suffixes(archive, shelf, request, given, found))
     or has_first_suffixes(archive, shelf, request, given, [])
+}
+
+// Whether a shared text names a family whose suffix depends on that text in turn, however
+// indirectly. A copy of it may then be right only as long as it isn't taken, so no answer fits.
+fn is_circular(archive: Archive, request: Request, text: Str) -> Bool {
+  all = families_of(archive, request)
+  var reached = Set<Text>(), waiting = archive.file(text).references.map(found => copy found.target)
+  while waiting.pop() is some(path) {
+    family = all.first_where(one => one.members.has(path)) else continue
+    if path == text or not reached.add(path) { continue }
+    for one in all.filter(other => family.shares_suffix_with(other)) {
+      named = one.members.flat_map(
+        member => archive.file(member).references.map(found => copy found.target)
+      )
+      if one.members.has(text) or named.has(text) { return true }
+      waiting.extend(named)
+    }
+  }
+
+  false
 }
 
 fn has_first_suffixes(
