@@ -261,7 +261,7 @@ spec fn names_ten_scans(files: Map<Text, File>, found: [Reference]) -> Bool {
 
 spec fn names_scans(files: Map<Text, File>, found: [Reference], scans: [Text]) -> Bool {
   scans.all_distinct(scan => scan) and every scan in scans {
-    is_scan(files, scan) and any reference in found { reference.files().has(scan) }
+    is_scan(files, scan) and any reference in found { reference.names(scan) }
   }
 }
 

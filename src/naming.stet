@@ -375,6 +375,22 @@ fn free_suffix<E>(
   suffix
 }
 
+pub spec fn is_placed(
+  targets: Map<Text, Text>,
+  slot: Slot,
+  suffixes: Map<Group, Text>,
+  found: Map<Text, Text>,
+) -> Bool {
+  targets.get(slot.from) is some(to)
+    and if found.get(slot.from) is some(there) {
+      to == there
+    } else {
+      suffixes.get(slot.group) is some(suffix)
+        and to == slot.path(suffix)
+        and slot.is_filled_by(to, suffix)
+    }
+}
+
 // Returns each member's new path. Two members may come from different folders with the same name.
 // Those in `found` are already at a path, which may serve several.
 pub fn new_paths(
@@ -384,12 +400,7 @@ pub fn new_paths(
 ) -> Map<Text, Text> {
   proved require slots.all_distinct(slot => slot.from)
   claim if succeeds {
-    every slot in slots {
-      suffixes.get(slot.group) is some(suffix)
-        and result.get(slot.from) is some(to)
-        and to == slot.path(suffix)
-        and slot.is_filled_by(to, suffix)
-    }
+    every slot in slots { is_placed(result, slot, suffixes, found) }
   }
 
   claim if succeeds {
@@ -401,19 +412,16 @@ pub fn new_paths(
   // No two land on one path.
   claim if succeeds {
     every from, to in result {
-      every other, its in result { from == other or to != its }
+      every other, its in result {
+        from == other or to != its or found.has(from) or found.has(other)
+      }
     }
   }
 
   var sources = Map<Text, Text>(), targets = Map<Text, Text>()
   for at, slot in slots {
-    invariant every from, to in targets { sources.get(to) == from }
-    invariant every done in slots[..at] {
-      suffixes.get(done.group) is some(suffix)
-        and targets.get(done.from) is some(to)
-        and to == done.path(suffix)
-        and done.is_filled_by(to, suffix)
-    }
+    invariant every from, to in targets { found.has(from) or sources.get(to) == from }
+    invariant every done in slots[..at] { is_placed(targets, done, suffixes, found) }
 
     if found.get(slot.from) is some(there) {
       targets[slot.from] = there

@@ -200,10 +200,11 @@ fn File.mentioned_scans(self, files: Map<Text, File>) -> List<Text> {
 
   claim result.all_distinct(scan => scan)
   claim every scan in result {
-    is_scan(files, scan) and any reference in @references { reference.files().has(scan) }
+    is_scan(files, scan) and any reference in @references { reference.names(scan) }
   }
 
-  targets = Set.of(@references.flat_map(reference => reference.files())).keys()
+  twins = @references.filter_map(reference => copy reference.twin)
+  targets = Set.of(@references.map(reference => reference.target) + twins).keys()
   targets.filter(target => files.get(target)?.standing is some(:scan))
 }
 

@@ -22,9 +22,26 @@ spec fn goes_to(steps: [Step], slot: Slot, suffix: Text) -> Bool {
     and every step in steps { step.from != slot.from or slot.is_filled_by(step.to, suffix) }
 }
 
-spec fn all_go_to_slots(steps: [Step], slots: [Slot], suffixes: Map<Group, Text>) -> Bool {
+// A shared file that's named after no frame may be outside the archive already, by another name.
+spec fn is_found_outside(archive: Archive, request: Request, steps: [Step], slot: Slot) -> Bool {
+  request.only_new
+    and request.action is :export(_)
+    and archive.files.get(slot.from) is some(file)
+    and file.standing is :owned(owners, none)
+    and owners.size > 1
+    and any step in steps { step.from == slot.from and step.is_there }
+}
+
+spec fn all_go_to_slots(
+  archive: Archive,
+  request: Request,
+  steps: [Step],
+  slots: [Slot],
+  suffixes: Map<Group, Text>,
+) -> Bool {
   every slot in slots {
-    suffixes.get(slot.group) is some(suffix) and goes_to(steps, slot, suffix)
+    (suffixes.get(slot.group) is some(suffix) and goes_to(steps, slot, suffix))
+      or is_found_outside(archive, request, steps, slot)
   }
 }
 
@@ -72,8 +89,9 @@ pub fn change_for(
       and if going.is_empty() {
         result.steps.is_empty()
       } else {
-        slots_for(archive, going, request.action) returns slots
-          and any suffixes: Map<Group, Text> { all_go_to_slots(result.steps, slots, suffixes) }
+        slots_for(archive, going, request.action) returns slots and any suffixes: Map<Group, Text> {
+          all_go_to_slots(archive, request, result.steps, slots, suffixes)
+        }
       }
   }
 
@@ -157,6 +175,11 @@ pub fn change_for(
     }
   }
 
+  prove every from, _ in found {
+    request.only_new and request.action is :export(_) and reuse.is_common(archive, from)
+  }
+
+  prove reuse.are_apart(destination.top, slots, suffixes, found)
   new_paths = naming.new_paths(slots, suffixes, found)
   spec companions = travel.companions(archive, going, request.action)
   prove every from, _ in new_paths {
@@ -186,14 +209,18 @@ pub fn change_for(
   if request.action is :export(_) { ensure_outside(archive, steps, disk) }
   reuse.ensure_done(steps, edit disk)
   prove every slot in slots {
-    suffixes.get(slot.group) is some(suffix)
-      and new_paths.get(slot.from) is some(to)
-      and slot.is_filled_by(to, suffix)
+    if found.has(slot.from) {
+      is_found_outside(archive, request, steps, slot)
+    } else {
+      suffixes.get(slot.group) is some(suffix)
+        and new_paths.get(slot.from) is some(to)
+        and slot.is_filled_by(to, suffix)
+    }
   }
 
-  prove all_go_to_slots(steps, slots, suffixes)
+  prove all_go_to_slots(archive, request, steps, slots, suffixes)
   prove every from, to in new_paths {
-    every other, its in new_paths { from == other or to != its }
+    every other, its in new_paths { from == other or to != its or keeps_originals }
   }
 
   prove every _, to in new_paths {
@@ -247,7 +274,7 @@ fn steps_for(
 
   claim if succeeds {
     every from, to in new_paths {
-      to == from or any step in result { step.from == from }
+      (to == from and not there.has(to)) or any step in result { step.from == from }
     }
   }
 

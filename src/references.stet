@@ -84,7 +84,8 @@ pub type Anchor = folder | home | absolute
 // The document's bytes from `start` to `end` are `path`, once their escapes are read. That leads
 // from `anchor`, through any linked folders, to the absolute path `target`. If no file is known
 // there, nothing shows where the path really ends, and it may run on into the words after it.
-// `twin` is another file that the same bytes name in Windows-1252, if both are there.
+// `twin` is another file that the same bytes name in Windows-1252, if both are there. The text
+// is tied to that one too, but only `target` is kept up.
 pub data Reference {
   start: Size,
   end: Size,
@@ -98,10 +99,7 @@ pub data Reference {
   twin: Text? = none,
 }
 
-// The files that the text has a use for here. Only `target` is kept up.
-pub fn Reference.files(self) -> List<Text> {
-  if @twin is some(twin) { [@target, twin] } else { [@target] }
-}
+pub spec fn Reference.names(self, path: Text) -> Bool { @target == path or @twin == path }
 
 // Linux's limits on a name and a path, allowing for escapes.
 const max_name_bytes = 255 * 3

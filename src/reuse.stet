@@ -36,6 +36,10 @@ pub fn Search.new(
   awaiting: Map<Text, List<Text>>,
   found: Map<Text, Text> = Map(),
 ) -> Search {
+  claim identical(result.archive, archive) and identical(result.destination, destination)
+  claim result.folders.top == destination.top
+  claim every slot in slots { found.has(slot.from) or result.slots.has(slot) }
+
   rest = slots.filter(slot => not found.has(slot.from))
   Search {
     archive,

@@ -17,8 +17,31 @@ pub fn is_common(archive: Archive, path: Str) -> Bool {
     and owners.size > 1
 }
 
+// No member that takes a suffix gets a title that it holds against one of another group.
+pub spec fn are_apart(
+  top: Text,
+  slots: [Slot],
+  suffixes: Map<Group, Text>,
+  found: Map<Text, Text>,
+) -> Bool {
+  every one in slots {
+    every other in slots {
+      found.has(one.from) or found.has(other.from) or naming.are_apart(top, suffixes, one, other)
+    }
+  }
+}
+
 // Like `suffixes`, for a copy outside the archive.
 pub fn Search.places_outside(self, edit disk: any Contents) -> Places {
+  proved require @folders.top == @destination.top
+  claim if succeeds {
+    are_apart(@folders.top, @slots, result.suffixes, result.found)
+  }
+
+  claim if succeeds {
+    every from, _ in result.found { is_common(@archive, from) }
+  }
+
   usual = @suffixes(edit disk)
   (options, unsuffixed) = (@shared_options(usual), @shared_options(Map()))
   places = @places_among(options, usual, edit disk)
@@ -44,9 +67,22 @@ fn Search.places_among(
   usual: Map<Group, Text>,
   edit disk: any Contents,
 ) -> Places {
+  proved require @folders.top == @destination.top and @keeps_apart(usual)
+  claim if succeeds {
+    are_apart(@folders.top, @slots, result.suffixes, result.found)
+  }
+
+  claim if succeeds {
+    every from, _ in result.found { options.has(from) }
+  }
+
   var candidates = Map<Text, Candidate>(), to_try = options.keys()
   loop {
+    invariant every from, _ in candidates { options.has(from) }
+
     for from in to_try {
+      invariant every other, _ in candidates { options.has(other) }
+
       first = candidates.get(from).map(last => last.at + 1) else 0
       match @next_candidate(from, options, first, edit disk) {
         some(candidate) => candidates[from] = candidate
@@ -79,6 +115,8 @@ fn Search.path_with(self, from: Str, suffixes: Map<Group, Text>) -> Text {
 
 // Returns the paths where each shared file may be, with the best first.
 fn Search.shared_options(self, suffixes: Map<Group, Text>) -> Map<Text, List<Text>> {
+  claim every from, _ in result { is_common(@archive, from) }
+
   // These are in lower case, since the disk may ignore it. It's then asked for the exact spelling.
   var titles_by_path = Map<Text, List<Text>>()
   for path, _ in @destination.files {
@@ -108,6 +146,8 @@ fn Search.next_candidate(
   first: Size,
   edit disk: any Contents,
 ) -> Candidate? {
+  require options.has(from)
+
   file = @archive.file(from)
   for at in first..options[from].size {
     path = options[from][at]
