@@ -81,8 +81,6 @@ fn Search.places_among(
     invariant every from, _ in candidates { options.has(from) }
 
     for from in to_try {
-      invariant every other, _ in candidates { options.has(other) }
-
       first = candidates.get(from).map(last => last.at + 1) else 0
       match @next_candidate(from, options, first, edit disk) {
         some(candidate) => candidates[from] = candidate
