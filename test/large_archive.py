@@ -66,6 +66,11 @@ copied = run("copy", "--new", "all", "../album")
 found = run("copy", "--new", "all", "../album")
 assert found == [line.replace(" -> ", " is already at ") for line in copied if not line.startswith("updated")]
 
+# One more frame that uses their profile comes alone.
+Path("all/new.tif").write_text("new")
+Path("all/new.xmp").write_text('<x icc="../presets/film.icc"/>')
+assert sum(" -> " in line for line in run("copy", "--new", "all", "../album")) == 2
+
 assert run("check") == []
 assert all(os.path.exists(path) for path in json.loads(Path("catalog.json").read_text()))
 assert all(os.path.exists(line[66:]) for line in Path("SHA256SUMS").read_text().splitlines())
