@@ -1016,7 +1016,11 @@ fn planned_copy(shelf: Shelf, request: Request) -> Change? {
   }
 
   change_for(archive, destination_of(shelf, request), request, edit disk) catch Refusal(refusal) {
-    expect refusal.message.contains("the same name")
+    // Once a copy has been deleted, a text in the album may have a stale path to it, and another
+    // that now leads to some other frame, whose companion it has become.
+    is_stale = refusal.message.starts_with("{Album.inside.path}/")
+      and refusal.message.contains("would come to refer to {Album.inside.path}/")
+    expect refusal.message.contains("the same name") or is_stale
     none
   }
 }
