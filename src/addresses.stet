@@ -9,8 +9,7 @@ fn Document.addresses(self) -> List<Address> {
   separator: u8? = if @syntax is :csv { @separator() } else { none }
   var found = List<Address>(), at: Size = 0, is_quoted = false
   while at < @bytes.size {
-    if @bytes[at] is 'h' | 'H' | '&' | '\\'
-        and (@spells("http://", at) or @spells("https://", at)) {
+    if may_be_scheme(@bytes[at..]) and (@spells("http://", at) or @spells("https://", at)) {
       end = @address_end(at, if is_quoted { none } else { separator })
       found.push(Address { start: at, end })
       at = end
@@ -26,6 +25,11 @@ fn Document.addresses(self) -> List<Address> {
 fn is_in_address(addresses: [Address], at: Size) -> Bool {
   next = addresses.get(addresses.partition_point(address => address.end <= at)) else return false
   next.start <= at
+}
+
+// A quick look for "ht", or for an escape that could be one of those letters.
+fn may_be_scheme(rest: [u8]) -> Bool {
+  rest is ['h' | 'H', 't' | 'T' | '&' | '\\', ..] | ['&', '#', ..] | ['\\', 'u', ..]
 }
 
 // Whether the text has this word here, in any case, and with or without escapes.
