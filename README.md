@@ -127,6 +127,8 @@ it before you move or discard the other scan.
   if the folder's files weren't all made by one run of the same command. The frames are then copied
   again, under a suffix. It may also pass over the copy of a shared text that names frames, if those
   would get other suffixes once that copy was taken.
+- **A shared file has one name in a run of `--new`.** If a stick's frames name different copies of it,
+  as after plain copies of one frame at a time, those that name any other copy come again.
 - **Texts are read as UTF-8, UTF-16 or Windows-1252,** which covers Latin-1, and an update keeps the
   encoding. In any other, such as Mac Roman, KOI8-R or Shift JIS, a path may be missed if it has a
   character beyond ASCII in it or next to it. It then isn't updated, and protects nothing.
@@ -152,7 +154,8 @@ Proved, about whose companion a file is:
   only tested.
 
 These proofs take the files, their titles and their references as found. They don't cover `copy --new`
-inside the archive, which may work out the owners a second time.
+inside the archive, which may work out the owners a second time, or the second file if a path names
+one by its bytes and another in Windows-1252.
 
 These are only tested, against a plain model on generated archives: telling scans from companions,
 names such as `f12_8x10.jpg` that fit only in part, which of the bin's folders has the same path, which
@@ -182,19 +185,19 @@ Proved, about the change that a command plans, if it isn't refused:
 - No other change is ever started, and a dry run starts none. But even a dry run first finishes or
   puts back a change that was interrupted.
 
-Which scans the operands choose has only examples. That a fair command isn't refused, which family
-takes any other shared file, which folder and name each member gets, which suffix is chosen and where
-in the name it goes, are only tested, on generated archives and commands. So is finding every
-reference, just where it begins and ends, and writing its new path. Those tests cover plain text,
-XML, JSON, Markdown and UTF-16, relative and absolute paths, `file://` URLs, paths into hidden and
-linked folders, chains of links that lead back into the archive, and copies outside it. Texts in
-Windows-1252 have to give the same owners and updates as in UTF-8. A path that starts from the scans'
-folder, and not the text's own, is generated only for moves. Web addresses are generated in plain text, XML,
-JSON and CSV. Otherwise CSV, HTML and YAML have only examples.
+Which scans the operands choose has only examples. That a fair command isn't refused, which family takes
+any other shared file, which folder and name each member gets, which suffix is chosen and where in the
+name it goes, are only tested, on generated archives and commands. So is finding every reference, just
+where it begins and ends, and writing its new path. Those tests cover plain text, XML, JSON, Markdown
+and UTF-16, relative and absolute paths, `file://` URLs, paths into hidden and linked folders, chains of
+links that lead back into the archive, and copies outside it. Texts in Windows-1252 have to give the
+same owners and updates as in UTF-8. A path that starts from the scans' folder, and not the text's own,
+is generated only for moves. Web addresses are generated in plain text, XML, JSON and CSV. Otherwise
+CSV, HTML and YAML have only examples.
 
 So a reference can be missed, and then it isn't updated and doesn't keep its file out of the bin. Words
-that only look like one, such as the end of an `ftp://` address, can be rewritten. The limits above, NOTES.md
-and [REVIEWS.md](REVIEWS.md) give the known cases.
+that only look like one, such as the end of an `ftp://` address, can be rewritten. The limits above,
+NOTES.md and [REVIEWS.md](REVIEWS.md) give the known cases.
 
 What `--new` finds is only tested. Generated rolls are copied to an empty folder, in the archive and
 outside, and the second run has to change nothing. Others are copied again and again, with edits and

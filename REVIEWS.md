@@ -1,5 +1,8 @@
 # Reviews
 
+Each is as it was written. Since fixed: bugs 1 and 2 of the first, its first question, and bugs 1 and 3
+of the second. The first's bug 3 is fixed in the order shown, but not in the other.
+
 ## 2027-01-07, at 3c29899
 
 Tried on the built program:
