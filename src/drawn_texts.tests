@@ -151,3 +151,20 @@ pub fn read_text(stored: [u8]) -> (Coding, Text) {
   expect coding.stored(text) == stored
   (coding, text)
 }
+
+// The code points of Windows-1252's bytes from 0x80 to 0x9f, as Python's cp1252 has them.
+const windows_codes: List<Int> = [
+  0x20ac, 0x81, 0x201a, 0x192, 0x201e, 0x2026, 0x2020, 0x2021, 0x2c6, 0x2030, 0x160,
+  0x2039, 0x152, 0x8d, 0x17d, 0x8f, 0x90, 0x2018, 0x2019, 0x201c, 0x201d, 0x2022,
+  0x2013, 0x2014, 0x2dc, 0x2122, 0x161, 0x203a, 0x153, 0x9d, 0x17e, 0x178,
+]
+
+// All of its characters beyond ASCII, in order.
+pub const windows_characters: List<Char> =
+  List.filled_by(128, n => Char.of(u32(windows_codes.get(n) else (128 + n))) else never)
+
+pub fn in_windows_1252(text: Str) -> List<u8> {
+  text.char_list().map(c => {
+    u8(if Int(c) < 128 { Int(c) } else { 128 + (windows_characters.find(c) else never) })
+  })
+}

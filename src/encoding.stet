@@ -1,6 +1,5 @@
 // Some Windows programs save text as UTF-16. That's converted to UTF-8 to be searched, and back
 // again to be saved. Any other text is left as the bytes that it is.
-import charset
 import system
 
 pub type Encoding = bytes | utf16_little | utf16_big
@@ -51,18 +50,27 @@ pub type Alphabet = raw | windows_1252
 
 pub fn Alphabet.text_of(self, written: [u8]) -> Text {
   if self is :raw { return system.decode_file_name(written) }
-  charset.table_for(:windows_1252).decode_lossy(written)
+
+  var text = ""
+  for byte in written { text.push_char(windows_1252[Int(byte)]) }
+  text
 }
 
 // Returns none if the alphabet lacks one of the characters.
 pub fn Alphabet.bytes_of(self, text: Str) -> List<u8>? {
   if self is :raw { return system.raw_name_bytes(text) }
-  charset.table_for(:windows_1252).encode(text) catch _ { none }
+
+  var written = List<u8>()
+  for c in text.chars { written.push(u8(try windows_1252.find(c))) }
+  written
 }
+
+// The bytes from 0x80 to 0x9f. Five of them are unused, and stay Latin-1's controls.
+const windows_extras = "€\u{81}‚ƒ„…†‡ˆ‰Š‹Œ\u{8d}Ž\u{8f}\u{90}‘’“”•–—˜™š›œ\u{9d}žŸ"
 
 // Each byte's character.
 pub const windows_1252: List<Char> =
-  Alphabet.windows_1252.text_of(List.filled_by(256, n => u8(n))).char_list()
+  List.filled_by(256, n => windows_extras.char_list().get(n - 0x80) else Char(u8(n)))
 
 expect Encoding.utf16_big.decode([0xfe, 0xff, 0, 'a']) == copy "\u{feff}a".bytes
 expect Encoding.utf16_little.decode([0xff, 0xfe, 0x00, 0xd8]) is none

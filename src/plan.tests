@@ -1,7 +1,6 @@
 // Runs generated commands on generated archives, in memory, and checks the rules of NOTES.md after
 // each one. Every file's first line is its identity, and every other line is a path to a file, in
 // some wording of the file's format.
-import charset
 import csv
 import system { FileTime }
 import ./drawn_texts { Coding, Format, Style, Wording }
@@ -957,7 +956,7 @@ test "a move is refused just if it adds a # or an accent that the text's reader 
 
 fn in_windows_1252(shelf: Shelf) -> Shelf {
   Map.of_pairs(shelf.map((path, stored) => {
-    (copy path, charset.table_for(:windows_1252).encode(stored.utf8_lossy()) catch _ { never })
+    (copy path, drawn_texts.in_windows_1252(stored.utf8_lossy()))
   }))
 }
 
