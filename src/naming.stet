@@ -379,10 +379,10 @@ pub spec fn is_placed(
   targets: Map<Text, Text>,
   slot: Slot,
   suffixes: Map<Group, Text>,
-  found: Map<Text, Text>,
+  shared_copies: Map<Text, Text>,
 ) -> Bool {
   targets.get(slot.from) is some(to)
-    and if found.get(slot.from) is some(there) {
+    and if shared_copies.get(slot.from) is some(there) {
       to == there
     } else {
       suffixes.get(slot.group) is some(suffix)
@@ -392,15 +392,15 @@ pub spec fn is_placed(
 }
 
 // Returns each member's new path. Two members may come from different folders with the same name.
-// Those in `found` are already at a path, which may serve several.
+// Those in `shared_copies` are already at a path, which may serve several.
 pub fn new_paths(
   slots: [Slot],
   suffixes: Map<Group, Text>,
-  found: Map<Text, Text>,
+  shared_copies: Map<Text, Text>,
 ) -> Map<Text, Text> {
   proved require slots.all_distinct(slot => slot.from)
   claim if succeeds {
-    every slot in slots { is_placed(result, slot, suffixes, found) }
+    every slot in slots { is_placed(result, slot, suffixes, shared_copies) }
   }
 
   claim if succeeds {
@@ -413,17 +413,17 @@ pub fn new_paths(
   claim if succeeds {
     every from, to in result {
       every other, its in result {
-        from == other or to != its or found.has(from) or found.has(other)
+        from == other or to != its or shared_copies.has(from) or shared_copies.has(other)
       }
     }
   }
 
   var sources = Map<Text, Text>(), targets = Map<Text, Text>()
   for at, slot in slots {
-    invariant every from, to in targets { found.has(from) or sources.get(to) == from }
-    invariant every done in slots[..at] { is_placed(targets, done, suffixes, found) }
+    invariant every from, to in targets { shared_copies.has(from) or sources.get(to) == from }
+    invariant every done in slots[..at] { is_placed(targets, done, suffixes, shared_copies) }
 
-    if found.get(slot.from) is some(there) {
+    if shared_copies.get(slot.from) is some(there) {
       targets[slot.from] = there
       continue
     }

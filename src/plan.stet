@@ -23,7 +23,12 @@ spec fn goes_to(steps: [Step], slot: Slot, suffix: Text) -> Bool {
 }
 
 // A shared file that's named after no frame may be outside the archive already, by another name.
-spec fn is_found_outside(archive: Archive, request: Request, steps: [Step], slot: Slot) -> Bool {
+spec fn has_shared_copy_outside(
+  archive: Archive,
+  request: Request,
+  steps: [Step],
+  slot: Slot,
+) -> Bool {
   request.only_new
     and request.action is :export(_)
     and archive.files.get(slot.from) is some(file)
@@ -41,7 +46,7 @@ spec fn all_go_to_slots(
 ) -> Bool {
   every slot in slots {
     (suffixes.get(slot.group) is some(suffix) and goes_to(steps, slot, suffix))
-      or is_found_outside(archive, request, steps, slot)
+      or has_shared_copy_outside(archive, request, steps, slot)
   }
 }
 
@@ -156,7 +161,7 @@ pub fn change_for(
   wanted = Set.of(slots.map(slot => slot.path("")))
   awaiting =
     relink.awaiting_texts(destination, path => naming.is_wanted_with_any_suffix(wanted, path))
-  Places { suffixes, found } = if request.only_new {
+  Places { suffixes, shared_copies } = if request.only_new {
     search = Search(archive, destination, slots, awaiting)
     if request.action is :export(_) {
       search.places_outside(edit disk)
@@ -175,12 +180,12 @@ pub fn change_for(
     }
   }
 
-  prove every from, _ in found {
-    request.only_new and request.action is :export(_) and reuse.is_common(archive, from)
+  prove every from, _ in shared_copies {
+    request.only_new and request.action is :export(_) and reuse.may_have_another_name(archive, from)
   }
 
-  prove reuse.are_apart(destination.top, slots, suffixes, found)
-  new_paths = naming.new_paths(slots, suffixes, found)
+  prove reuse.are_apart(destination.top, slots, suffixes, shared_copies)
+  new_paths = naming.new_paths(slots, suffixes, shared_copies)
   spec companions = travel.companions(archive, going, request.action)
   prove every from, _ in new_paths {
     going.has(from) or any one in companions { one.path == from }
@@ -204,13 +209,13 @@ pub fn change_for(
     Set<Text>()
   }
 
-  there.extend(found.values())
+  there.extend(shared_copies.values())
   steps = steps_for(archive, destination, new_paths, family_by_path, leaving, there)
   if request.action is :export(_) { ensure_outside(archive, steps, disk) }
   reuse.ensure_done(steps, edit disk)
   prove every slot in slots {
-    if found.has(slot.from) {
-      is_found_outside(archive, request, steps, slot)
+    if shared_copies.has(slot.from) {
+      has_shared_copy_outside(archive, request, steps, slot)
     } else {
       suffixes.get(slot.group) is some(suffix)
         and new_paths.get(slot.from) is some(to)

@@ -20,37 +20,37 @@ pub type Search {
   destination: read Archive,
   slots: List<Slot>,  // those that take a suffix
   awaiting: read Map<Text, List<Text>>,
-  found: Map<Text, Text>,
+  shared_copies: Map<Text, Text>,
   slots_by_path: Map<Text, Slot>,
   members: Map<Group, List<Slot>>,
-  taken: Taken,
-  folders: Taken,  // the names that are taken whatever the files hold
+  taken_by_anything: Taken,
+  taken_by_folders: Taken,  // These names stay taken whatever the files turn out to hold.
 }
 
-// `awaiting` has the texts that already name a path where there's no file, by that path. `found`
-// has the members that are known to be there already, with their paths.
+// `awaiting` has the texts that already name a path where there's no file, by that path.
+// `shared_copies` has the shared files whose copies are settled on, with those copies' paths.
 pub fn Search.new(
   archive: Archive,
   destination: Archive,
   slots: [Slot],
   awaiting: Map<Text, List<Text>>,
-  found: Map<Text, Text> = Map(),
+  shared_copies: Map<Text, Text> = Map(),
 ) -> Search {
   claim identical(result.archive, archive) and identical(result.destination, destination)
-  claim result.folders.top == destination.top
-  claim every slot in slots { found.has(slot.from) or result.slots.has(slot) }
+  claim result.taken_by_folders.top == destination.top
+  claim every slot in slots { shared_copies.has(slot.from) or result.slots.has(slot) }
 
-  rest = slots.filter(slot => not found.has(slot.from))
+  rest = slots.filter(slot => not shared_copies.has(slot.from))
   Search {
     archive,
     destination,
     slots: rest,
     awaiting,
-    found,
+    shared_copies,
     slots_by_path: Map.of(slots, slot => (copy slot.from, slot)),
     members: rest.group_by(slot => copy slot.group),
-    taken: Taken(destination, Set()),
-    folders: Taken(destination, Set.of(destination.files.keys())),
+    taken_by_anything: Taken(destination, Set()),
+    taken_by_folders: Taken(destination, Set.of(destination.files.keys())),
   }
 }
 
@@ -91,7 +91,9 @@ pub fn Search.suffixes(self, edit disk: any Contents) -> Map<Group, Text> {
 // No member gets a title that it holds against a member of another group.
 pub spec fn Search.keeps_apart(self, suffixes: Map<Group, Text>) -> Bool {
   every one in @slots {
-    every other in @slots { naming.are_apart(@folders.top, suffixes, one, other) }
+    every other in @slots {
+      naming.are_apart(@taken_by_folders.top, suffixes, one, other)
+    }
   }
 }
 
@@ -101,7 +103,7 @@ fn Search.first_suffixes(self, edit known: Findings, edit disk: any Contents) ->
 
   naming.free_suffixes(
     @slots,
-    @folders,
+    @taken_by_folders,
     (slot, path) => @rules_out(slot, path, edit known, edit disk),
   )
 }
@@ -166,8 +168,8 @@ fn Search.rules_out(
 // group's own files don't, and nor do those with the title of a scan of theirs that's there, or a
 // shared file that had this title with it before.
 fn Search.rivals(self, slot: Slot, path: Str, edit disk: any Contents) -> List<Text> {
-  var rivals = @taken.rivals(slot, path) + (@awaiting.get(path) else [])
-  for from, its_path in @found {
+  var rivals = @taken_by_anything.rivals(slot, path) + (@awaiting.get(path) else [])
+  for from, its_path in @shared_copies {
     if rivals.is_empty() { break }
     if @slots_by_path[from].is_kin(slot) { rivals.retain(rival => rival != its_path) }
   }
@@ -214,7 +216,7 @@ fn Search.needs(self, choice: Choice, edit known: Findings, disk: any Contents) 
       if file.references.is_empty() or not is_occupied(@destination, path, disk) { continue }
       targets = try @targets_in(path, file, Map(), disk)
       for at, reference in file.references {
-        if @found.has(reference.target) { continue }
+        if @shared_copies.has(reference.target) { continue }
         named = @slots_by_path.get(reference.target) else continue
         _ = needs.add((named.group, named.suffix_in(targets[at])))
       }
@@ -235,7 +237,7 @@ fn Search.targets_in(
 ) -> List<Text>? {
   place = families.place_of(@destination.top, path)
   relink.paths_to_become(file, try disk.text_at(path), place, @archive.tree, (target, line) => {
-    if @found.get(target) is some(there) { return [there] }
+    if @shared_copies.get(target) is some(there) { return [there] }
     named = @slots_by_path.get(target) else return [target]
     naming.suffixes_in(line).map(suffix => named.path(suffix)) + (options.get(target) else [])
   })
@@ -271,20 +273,20 @@ fn Search.wrong_groups(
   edit known: Findings,
   edit disk: any Contents,
 ) -> Set<Group> {
-  var misfits = List<Group>(), followers = Map<Group, List<Group>>()
+  var mismatched = List<Group>(), followers = Map<Group, List<Group>>()
   for group, suffix in suffixes {
     if @needs((group, suffix), edit known, disk) is some(needs)
         and needs.all(((other, its)) => suffixes[other] == its) {
       for (other, _) in needs { followers.get_or_insert(other, []).push(group) }
     } else {
-      misfits.push(group)
+      mismatched.push(group)
     }
   }
 
   // A group is likely to get what it needs if that only moves unsettled ones to later suffixes.
-  unsettled = with_followers(misfits, followers)
+  unsettled = with_followers(mismatched, followers)
   var impossible = List<Group>(), unlikely = List<Group>(), likely = List<Map<Group, Text>>()
-  for group in misfits {
+  for group in mismatched {
     match @with_needs((group, suffixes[group]), edit known, edit disk) {
       none => impossible.push(group)
       some(needs)
@@ -325,12 +327,12 @@ pub fn occupied(destination: Archive, new_paths: Map<Text, Text>, disk: any Cont
     every _, path in new_paths { result.has(path) or not destination.files.has(path) }
   }
 
-  var found = Set<Text>()
+  var there = Set<Text>()
   for _, path in new_paths {
-    if is_occupied(destination, path, disk) { _ = found.add(path) }
+    if is_occupied(destination, path, disk) { _ = there.add(path) }
   }
 
-  found
+  there
 }
 
 // The search isn't taken at its word. Each file that it found is held against the copy itself.
@@ -351,5 +353,5 @@ pub fn ensure_done(steps: [Step], edit disk: any Contents) {
 // Whether the step's new path already holds just what the step would put there.
 pub fn is_done(step: Step, edit disk: any Contents) -> Bool {
   contents = step.contents else return disk.is_same(step.from, step.to)
-  disk.text_at(step.to) is some(found) and found.encoding.encode(found.bytes) == contents
+  disk.text_at(step.to) is some(text) and text.encoding.encode(text.bytes) == contents
 }

@@ -4,14 +4,16 @@
 // its own. So each shared file tries its names in turn, and keeps one until that proves wrong.
 part of reuse
 
-// `found` has the shared files that are already there, with their paths. They take no suffix.
-pub data Places { suffixes: Map<Group, Text>, found: Map<Text, Text> = Map() }
+// `shared_copies` has the shared files that are already there, with their copies' paths. They take
+// no suffix. Any other file that's already there is at the path that its suffix gives it.
+pub data Places { suffixes: Map<Group, Text>, shared_copies: Map<Text, Text> = Map() }
 
 // A file that's a shared file's copy, if each file in `needs` gets the path that it has there.
 data Candidate { at: Size, path: Text, needs: List<(Text, Text)> }
 
-// Whether the file is shared, and named after no frame.
-pub fn is_common(archive: Archive, path: Str) -> Bool {
+// A file that several frames own, and that's named after none, gets its name outside from whichever
+// frame brings it. Unlike `travel.is_shared`, this doesn't depend on which frames go or remain.
+pub fn may_have_another_name(archive: Archive, path: Str) -> Bool {
   archive.files.get(path) is some(file)
     and file.standing is :owned(owners, none)
     and owners.size > 1
@@ -22,24 +24,26 @@ pub spec fn are_apart(
   top: Text,
   slots: [Slot],
   suffixes: Map<Group, Text>,
-  found: Map<Text, Text>,
+  shared_copies: Map<Text, Text>,
 ) -> Bool {
   every one in slots {
     every other in slots {
-      found.has(one.from) or found.has(other.from) or naming.are_apart(top, suffixes, one, other)
+      shared_copies.has(one.from)
+        or shared_copies.has(other.from)
+        or naming.are_apart(top, suffixes, one, other)
     }
   }
 }
 
 // Like `suffixes`, for a copy outside the archive.
 pub fn Search.places_outside(self, edit disk: any Contents) -> Places {
-  proved require @folders.top == @destination.top
+  proved require @taken_by_folders.top == @destination.top
   claim if succeeds {
-    are_apart(@folders.top, @slots, result.suffixes, result.found)
+    are_apart(@taken_by_folders.top, @slots, result.suffixes, result.shared_copies)
   }
 
   claim if succeeds {
-    every from, _ in result.found { is_common(@archive, from) }
+    every from, _ in result.shared_copies { may_have_another_name(@archive, from) }
   }
 
   usual = @suffixes(edit disk)
@@ -55,7 +59,7 @@ pub fn Search.places_outside(self, edit disk: any Contents) -> Places {
 
 fn Search.is_all_there(self, places: Places, disk: any Contents) -> Bool {
   @slots.all(slot => {
-    places.found.has(slot.from)
+    places.shared_copies.has(slot.from)
       or is_occupied(@destination, @path_with(slot.from, places.suffixes), disk)
   })
 }
@@ -67,13 +71,13 @@ fn Search.places_among(
   usual: Map<Group, Text>,
   edit disk: any Contents,
 ) -> Places {
-  proved require @folders.top == @destination.top and @keeps_apart(usual)
+  proved require @taken_by_folders.top == @destination.top and @keeps_apart(usual)
   claim if succeeds {
-    are_apart(@folders.top, @slots, result.suffixes, result.found)
+    are_apart(@taken_by_folders.top, @slots, result.suffixes, result.shared_copies)
   }
 
   claim if succeeds {
-    every from, _ in result.found { options.has(from) }
+    every from, _ in result.shared_copies { options.has(from) }
   }
 
   var candidates = Map<Text, Candidate>(), to_try = options.keys()
@@ -88,21 +92,23 @@ fn Search.places_among(
       }
     }
 
-    found = Map.of_pairs(candidates.map((from, candidate) => (copy from, copy candidate.path)))
-    if found.all((from, path) => path == @path_with(from, usual)) {
+    shared_copies =
+      Map.of_pairs(candidates.map((from, candidate) => (copy from, copy candidate.path)))
+    if shared_copies.all((from, path) => path == @path_with(from, usual)) {
       return Places { suffixes: usual }
     }
 
     // These are wrong whatever the frames' suffixes, and would mislead the search for those.
-    to_try = misfits(candidates, (target, path) => (found.get(target) else path) == path)
+    to_try =
+      files_to_retry(candidates, (target, path) => (shared_copies.get(target) else path) == path)
     if not to_try.is_empty() { continue }
 
-    suffixes = Search(@archive, @destination, @slots, @awaiting, found).suffixes(edit disk)
-    to_try = misfits(
+    suffixes = Search(@archive, @destination, @slots, @awaiting, shared_copies).suffixes(edit disk)
+    to_try = files_to_retry(
       candidates,
-      (target, path) => found.has(target) or @path_with(target, suffixes) == path,
+      (target, path) => shared_copies.has(target) or @path_with(target, suffixes) == path,
     )
-    if to_try.is_empty() { return Places { suffixes, found } }
+    if to_try.is_empty() { return Places { suffixes, shared_copies } }
   }
 }
 
@@ -113,7 +119,7 @@ fn Search.path_with(self, from: Str, suffixes: Map<Group, Text>) -> Text {
 
 // Returns the paths where each shared file may be, with the best first.
 fn Search.shared_options(self, suffixes: Map<Group, Text>) -> Map<Text, List<Text>> {
-  claim every from, _ in result { is_common(@archive, from) }
+  claim every from, _ in result { may_have_another_name(@archive, from) }
 
   // These are in lower case, since the disk may ignore it. It's then asked for the exact spelling.
   var titles_by_path = Map<Text, List<Text>>()
@@ -126,7 +132,7 @@ fn Search.shared_options(self, suffixes: Map<Group, Text>) -> Map<Text, List<Tex
     }
   }
 
-  Map.of(@slots.filter(slot => is_common(@archive, slot.from)), slot => {
+  Map.of(@slots.filter(slot => may_have_another_name(@archive, slot.from)), slot => {
     (folder, name) = (paths.folder_of(slot.head), paths.name_of(slot.from))
     plain = "{folder}/{name}"
     titles = titles_by_path.get(plain.lower_ascii()) else []
@@ -162,7 +168,7 @@ fn Search.next_candidate(
 
 // Returns the files that have to give up their candidates. One that needs another such file waits,
 // since that one's next may suit it, unless they all wait.
-fn misfits(candidates: Map<Text, Candidate>, is_met: fn(Str, Str) -> Bool) -> List<Text> {
+fn files_to_retry(candidates: Map<Text, Candidate>, is_met: fn(Str, Str) -> Bool) -> List<Text> {
   wrong = Set.of(candidates.keys().filter(from => {
     not candidates[from].needs.all(((target, path)) => is_met(target, path))
   }))
