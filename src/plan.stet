@@ -2,12 +2,13 @@
 import ./contents { Contents }
 import ./families { Archive, File }
 import ./journal { Change, Step }
+import ./layout { Layout }
 import ./names
-import ./naming { Group, Slot, Taken }
+import ./naming { Group, Slot }
 import ./paths
 import ./refusal { Refusal }
 import ./relink
-import ./reuse { Places, Search }
+import ./reuse
 import ./survey
 import ./travel { Action, Traveler }
 
@@ -156,83 +157,31 @@ pub fn change_for(
   if going.is_empty() { return Change { steps: [], keeps_originals } }
 
   slots = slots_for(archive, going, request.action)
-  leaving = if keeps_originals { Set<Text>() } else { Set.of(slots.map(slot => copy slot.from)) }
-  family_by_path = Map.of(slots, slot => (copy slot.from, copy slot.family))
-  wanted = Set.of(slots.map(slot => slot.path("")))
-  awaiting =
-    relink.awaiting_texts(destination, path => naming.is_wanted_with_any_suffix(wanted, path))
-  Places { suffixes, shared_copies } = if request.only_new {
-    search = Search(archive, destination, slots, awaiting)
-    if request.action is :export(_) {
-      search.places_outside(edit disk)
-    } else {
-      Places { suffixes: search.suffixes(edit disk) }
-    }
+  chosen = if request.only_new {
+    layout.among_earlier_copies(archive, destination, slots, request.action, edit disk)
   } else {
-    Places {
-      suffixes: naming.free_suffixes(
-        slots,
-        Taken(destination, leaving),
-        (slot, path) => awaiting.get(path) is some(texts) and texts.any(text => {
-          not leaving.has(text) or family_by_path.get(text) != slot.family
-        }),
-      ),
-    }
+    layout.at_free_names(destination, slots, request.action)
   }
 
-  prove every from, _ in shared_copies {
-    request.only_new and request.action is :export(_) and reuse.may_have_another_name(archive, from)
-  }
-
-  prove reuse.are_apart(destination.top, slots, suffixes, shared_copies)
-  new_paths = naming.new_paths(slots, suffixes, shared_copies)
   spec companions = travel.companions(archive, going, request.action)
-  prove every from, _ in new_paths {
+  prove every from, _ in chosen.new_paths {
     going.has(from) or any one in companions { one.path == from }
   }
 
-  prove every from, to in new_paths {
-    every other, its in new_paths {
-      if archive.files.get(from) is some(one)
-          and archive.files.get(other) is some(two)
-          and one.standing is :scan
-          and two.standing is :scan
-          and one.key() != two.key() {
-        naming.key_at(destination.top, to) != naming.key_at(destination.top, its)
-      }
-    }
-  }
-
-  var there = if request.only_new {
-    reuse.occupied(destination, new_paths, disk)
-  } else {
-    Set<Text>()
-  }
-
-  there.extend(shared_copies.values())
-  steps = steps_for(archive, destination, new_paths, family_by_path, leaving, there)
+  proof frames_stay_apart(archive, destination, slots, chosen)
+  steps = steps_for(archive, destination, chosen)
   if request.action is :export(_) { ensure_outside(archive, steps, disk) }
   reuse.ensure_done(steps, edit disk)
-  prove every slot in slots {
-    if shared_copies.has(slot.from) {
-      has_shared_copy_outside(archive, request, steps, slot)
-    } else {
-      suffixes.get(slot.group) is some(suffix)
-        and new_paths.get(slot.from) is some(to)
-        and slot.is_filled_by(to, suffix)
-    }
+  proof members_go_to_slots(archive, destination, request, slots, chosen, steps)
+  prove every from, to in chosen.new_paths {
+    every other, its in chosen.new_paths { from == other or to != its or keeps_originals }
   }
 
-  prove all_go_to_slots(archive, request, steps, slots, suffixes)
-  prove every from, to in new_paths {
-    every other, its in new_paths { from == other or to != its or keeps_originals }
+  prove every _, to in chosen.new_paths {
+    not destination.files.has(to) or chosen.leaving.has(to) or chosen.there.has(to)
   }
 
-  prove every _, to in new_paths {
-    not destination.files.has(to) or leaving.has(to) or there.has(to)
-  }
-
-  prove every path in leaving { new_paths.has(path) }
+  prove every path in chosen.leaving { not keeps_originals and chosen.new_paths.has(path) }
   Change { steps, keeps_originals }
 }
 
@@ -264,31 +213,24 @@ pub fn going_scans(archive: Archive, request: Request) -> Set<Text> {
 }
 
 // Returns a step for each member that gets a new path, and for each text that needs rewriting.
-// `there` has the new paths that hold their copies already.
-fn steps_for(
-  archive: Archive,
-  destination: Archive,
-  new_paths: Map<Text, Text>,
-  family_by_path: Map<Text, Text>,
-  leaving: Set<Text>,
-  there: Set<Text>,
-) -> List<Step> {
+fn steps_for(archive: Archive, destination: Archive, chosen: Layout) -> List<Step> {
   claim if succeeds {
-    every step in result { step.to == (new_paths.get(step.from) else step.from) }
+    every step in result { step.to == (chosen.new_paths.get(step.from) else step.from) }
   }
 
   claim if succeeds {
-    every from, to in new_paths {
-      (to == from and not there.has(to)) or any step in result { step.from == from }
+    every from, to in chosen.new_paths {
+      (to == from and not chosen.there.has(to)) or any step in result { step.from == from }
     }
   }
 
   claim if succeeds {
     every step in result {
-      keeps_words(archive, step) and step.is_there == there.has(step.to)
+      keeps_words(archive, step) and step.is_there == chosen.there.has(step.to)
     }
   }
 
+  Layout { new_paths, family_by_path, leaving, there, .. } = chosen
   family_by_new_path =
     Map.of_pairs(new_paths.map((from, to) => (copy to, copy family_by_path[from])))
   var steps = List<Step>()
@@ -447,4 +389,51 @@ fn ensure_scans_belong_in(archive: Archive, folder: Str) {
   if not is_for_scans or archive.is_discarded("{folder}/") or archive.files.has(folder) {
     fail Refusal("{inside} isn't a folder for scans")
   }
+}
+
+proof fn frames_stay_apart(archive: Archive, destination: Archive, slots: [Slot], chosen: Layout) {
+  require chosen.fits(destination, slots), every slot in slots { is_scans_slot(archive, slot) }
+  require every from, _ in chosen.places.shared_copies {
+    reuse.may_have_another_name(archive, from)
+  }
+
+  claim every from, to in chosen.new_paths {
+    every other, its in chosen.new_paths {
+      if archive.files.get(from) is some(one)
+          and archive.files.get(other) is some(two)
+          and one.standing is :scan
+          and two.standing is :scan
+          and one.key() != two.key() {
+        naming.key_at(destination.top, to) != naming.key_at(destination.top, its)
+      }
+    }
+  }
+}
+
+proof fn members_go_to_slots(
+  archive: Archive,
+  destination: Archive,
+  request: Request,
+  slots: [Slot],
+  chosen: Layout,
+  steps: [Step],
+) {
+  require chosen.fits(destination, slots)
+  require every from, path in chosen.places.shared_copies {
+    request.only_new
+      and request.action is :export(_)
+      and reuse.may_have_another_name(archive, from)
+      and chosen.there.has(path)
+  }
+
+  require every step in steps {
+    step.to == (chosen.new_paths.get(step.from) else step.from)
+      and step.is_there == chosen.there.has(step.to)
+  }
+
+  require every from, to in chosen.new_paths {
+    (to == from and not chosen.there.has(to)) or any step in steps { step.from == from }
+  }
+
+  claim all_go_to_slots(archive, request, steps, slots, chosen.places.suffixes)
 }
