@@ -3,7 +3,7 @@ import io
 import ./contents { DiskContents }
 import ./families { Archive }
 import ./journal
-import ./plan { Request }
+import ./plan { Plan, Request }
 import ./report
 import ./selection
 import ./survey { Root }
@@ -30,14 +30,9 @@ pub fn change(
   claim if is_dry_run { journal.carry_out never called }
 
   _lock = root.folder.lock()
-  var archive = settled_archive(root)
+  archive = settled_archive(root)
   scans = if action is :rename(_) { Set.of(operands) } else { selection.scans(archive, operands) }
-  if only_new and action is :duplicate(folder) { archive.drop_claims_through_doubts(folder, scans) }
-  request = Request { scans, action, only_new }
-  var disk = DiskContents(root, root)
-  change = plan.change_for(archive, archive, request, edit disk)
-  if not is_dry_run { journal.carry_out(root, root, change) }
-  report.change(archive, request, change)
+  perform(Request { scans, action, only_new }, root, archive, root, none, is_dry_run)
 }
 
 // The archive doesn't change, so the journal is kept in the folder outside.
@@ -62,11 +57,23 @@ pub fn export(
     only_new,
   }
 
-  destination = Archive(outside.top, outside.top_entries())
-  var disk = DiskContents(root, outside)
-  change = plan.change_for(archive, destination, request, edit disk)
-  if not is_dry_run { journal.carry_out(root, outside, change) }
-  report.change(archive, request, change)
+  perform(request, root, archive, outside, Archive(outside.top, outside.top_entries()), is_dry_run)
+}
+
+// Plans the change, makes it unless this is a dry run, and reports it. `outside` is what's in
+// `destination`, if that isn't `source` itself.
+fn perform(
+  take request: Request,
+  source: Root,
+  take archive: Archive,
+  destination: Root,
+  outside: Archive?,
+  is_dry_run: Bool,
+) -> Text {
+  var disk = DiskContents(source, destination)
+  planned = Plan(archive, outside, request, edit disk)
+  if not is_dry_run { journal.carry_out(source, destination, planned.change) }
+  report.change(planned.archive, planned.request, planned.change)
 }
 
 fn settled_archive(root: Root) -> Archive {

@@ -17,6 +17,24 @@ import ./travel { Action, Traveler }
 pub data Request { scans: Set<Text>, action: Action, only_new: Bool = false }
   where not only_new or action.keeps_originals()
 
+// `archive` has the owners that the change was decided by, and a report has to go by those too.
+pub data Plan { archive: Archive, request: Request, change: Change }
+
+// Only an export has an `outside`, which is its folder. `disk` is only asked about a copy.
+pub fn Plan.new(
+  take archive: Archive,
+  outside: Archive?,
+  take request: Request,
+  edit disk: any Contents,
+) -> Plan {
+  if request.only_new and request.action is :duplicate(folder) {
+    archive.drop_claims_through_doubts(folder, request.scans)
+  }
+
+  change = change_for(archive, outside else archive, request, edit disk)
+  Plan { archive, request, change }
+}
+
 // A member that keeps its path needs no step.
 spec fn goes_to(steps: [Step], slot: Slot, suffix: Text) -> Bool {
   (slot.is_filled_by(slot.from, suffix) or any step in steps { step.from == slot.from })
@@ -58,8 +76,8 @@ spec fn keeps_words(archive: Archive, step: Step) -> Bool {
     and if step.contents is some(stored) { relink.keeps_words(file, stored) }
 }
 
-// `destination` is the archive itself, except in an export. `disk` is only asked about a copy.
-pub fn change_for(
+// `destination` is the archive itself, except in an export.
+fn change_for(
   archive: Archive,
   destination: Archive,
   request: Request,

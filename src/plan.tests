@@ -117,10 +117,15 @@ ShelfContents is Contents {
   }
 }
 
+fn change_on(shelf: Shelf, request: Request) -> Change {
+  var disk = ShelfContents { shelf }
+  Plan(archive_of(shelf), outside_of(shelf, request), request, edit disk).change
+}
+
 // For a request that compares no files.
 fn change_in(archive: Archive, request: Request) -> Change {
   var disk = ShelfContents { shelf: Map() }
-  change_for(archive, archive, request, edit disk)
+  Plan(archive, none, request, edit disk).change
 }
 
 fn shelf_of(scans: [(Folder, Title)], sketches: [Sketch]) -> Shelf {
@@ -193,8 +198,8 @@ fn archive_of(shelf: Shelf, top: Str = "/p") -> Archive {
 }
 
 // Of a folder outside, the program only sees the names at its top.
-fn destination_of(shelf: Shelf, request: Request) -> Archive {
-  :export(top) = request.action else return archive_of(shelf)
+fn outside_of(shelf: Shelf, request: Request) -> Archive? {
+  :export(top) = request.action else return none
   entries = archive_of(shelf, top: top).files
     .values()
     .filter(file => file.home == top)
@@ -659,13 +664,7 @@ test "a roll keeps the rules" (
 fn checked_change(shelf: Shelf, request: Request) -> Change? {
   archive = archive_of(shelf)
   expect_true_standings(shelf, archive)
-  var disk = ShelfContents { shelf }
-  change = change_for(
-    archive,
-    destination_of(shelf, request),
-    request,
-    edit disk,
-  ) catch Refusal(refusal) {
+  change = change_on(shelf, request) catch Refusal(refusal) {
     expect refusal.message.contains("the same name")
       or refusal.message.ends_with("already discarded")
     return none
@@ -981,13 +980,7 @@ test "texts in Windows-1252 have the same owners and updates as in UTF-8, unless
     List.filled_by(was.size, at => now[at] > was[at]).has(true)
   })
 
-  var disk = ShelfContents { shelf: old_shelf }
-  old_change = change_for(
-    old_archive,
-    destination_of(old_shelf, request),
-    request,
-    edit disk,
-  ) catch Refusal(refusal) {
+  old_change = change_on(old_shelf, request) catch Refusal(refusal) {
     expect adds_accent and refusal.message.contains("can't be written")
     return
   }
@@ -1009,12 +1002,7 @@ fn Album.request(self, scans: [Text], only_new: Bool = true) -> Request {
 
 // Returns none if the copy is fairly refused.
 fn planned_copy(shelf: Shelf, request: Request) -> Change? {
-  var disk = ShelfContents { shelf }, archive = archive_of(shelf)
-  if request.only_new and request.action is :duplicate(folder) {
-    archive.drop_claims_through_doubts(folder, request.scans)
-  }
-
-  change_for(archive, destination_of(shelf, request), request, edit disk) catch Refusal(refusal) {
+  change_on(shelf, request) catch Refusal(refusal) {
     // Once a copy has been deleted, a text in the album may have a stale path to it, and another
     // that now leads to some other frame, whose companion it has become.
     is_stale = refusal.message.starts_with("{Album.inside.path}/")
