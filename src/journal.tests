@@ -111,7 +111,7 @@ test "an edit that's made after a crash is kept" {
   expect files_on_disk() == before + [("roll.txt.edited", "is, and more")]
 }
 
-test "that edit is kept beside an earlier one, even if the power goes during recovery" {
+test "an edit after a crash is kept beside an earlier one, even if recovery loses power" {
   io.save("roll.txt.edited", "earlier")
   interrupt(filing())
   io.save("roll.txt", "later")

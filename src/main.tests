@@ -185,7 +185,7 @@ test "a member with a name of its own can clash, and takes the suffix too" with 
   })
 }
 
-test "two members can't be given one name" with scenarios {
+test "a move is refused if it would give two members one name" with scenarios {
   with_files(
     [("a.tif", ""), ("a.pp3", "x/k.icc y/k.icc"), ("x/k.icc", ""), ("y/k.icc", "")],
     () => {
@@ -194,7 +194,7 @@ test "two members can't be given one name" with scenarios {
   )
 }
 
-test "nor can a suffix give two members one name" with scenarios {
+test "a rename is refused if its suffix would give two members one name" with scenarios {
   with_files(
     [
       ("a.tif", ""),
@@ -463,7 +463,7 @@ test "a picture that stays behind is a scan from then on, and holds its title" w
   })
 }
 
-test "another frame still can't take the title of a discarded frame's note" with scenarios {
+test "another frame can't take the title of a discarded frame's note" with scenarios {
   with_texts(
     note_on_discarded_f3 + [("in/f3.tif", "another scan")],
     () => expect_output("move in/f3.tif .", ["in/f3.tif -> f3-2.tif"]),
@@ -690,14 +690,15 @@ test "a settings file in UTF-16 is read, and stays in UTF-16" with scenarios {
   })
 }
 
-test "a path that leads out of the archive still leads there" with scenarios {
+test "after a move, a path that leads out of the archive still leads there" with scenarios {
   with_files([("a.tif", ""), ("edits/a.pp3", "a.tif ../../icc/film.icc")], () => {
     expect run_command("move a.tif out").exit_code == 0
     expect read_file("out/edits/a.pp3") == "a.tif ../../../icc/film.icc"
   })
 }
 
-test "so does a path into a hidden folder, or through a link" with scenarios {
+test "after a move, a path into a hidden folder, or through a link, still leads there"
+    with scenarios {
   folder = each(".icc", "shortcut")
   with_files(
     [("in/a.tif", ""), ("in/a.pp3", "P=../{folder}/film.icc"), (".icc/film.icc", "")],
@@ -970,7 +971,8 @@ test "a path that would break a settings file is refused" with scenarios {
   })
 }
 
-test "so is a backslash between a setting's double quotes" with scenarios {
+test "a move is refused if it would put a backslash between a setting's double quotes"
+    with scenarios {
   with_files([("a.tif", ""), ("b.tif", ""), ("n.toml", `scans = ["a.tif", "b.tif"]`)], () => {
     expect_refusal(
       `move a.tif 'x\y'`,
@@ -979,7 +981,7 @@ test "so is a backslash between a setting's double quotes" with scenarios {
   })
 }
 
-test "so is a name that would add a column to a CSV, or end a quote early" with scenarios {
+test "a rename is refused if it would add a column to a CSV, or end a quote early" with scenarios {
   (file_name, text) =
     each(("n.csv", "a.tif,1962\nb.tif,1963\n"), ("n.toml", "a = 'see ./a.tif'\nb = 'b.tif'\n"))
   with_files([("a.tif", ""), ("b.tif", ""), (file_name, text)], () => {
@@ -990,7 +992,8 @@ test "so is a name that would add a column to a CSV, or end a quote early" with 
   })
 }
 
-test "so is a # in a web page's path, or an accent in a Latin-1 note" with scenarios {
+test "a rename is refused if it adds a # to a web page, or an accent to a Latin-1 note"
+    with scenarios {
   (file_name, text, name) = each(
     ("index.html", concat(["<img src=\"f1.tif\">\n"]), "Gran #2"),
     ("note.txt", concat(["L'", [0xe9], "glise: f1.tif\n"]), "Léa"),
@@ -1503,7 +1506,7 @@ test "a folder without scans, or a file that none of the frames claims, is refus
   })
 }
 
-test "a frame's companion is passed over, and one that's already there counts as staying"
+test "a companion among the operands is passed over, and a frame that's there stays"
     with scenarios {
   with_texts(
     [
@@ -1555,7 +1558,7 @@ test "scans that share a title in one folder get the same suffix, and their doub
   )
 }
 
-test "they do even if only one meets a clash, and a note on both may keep their title"
+test "scans with one title share a suffix if only one clashes, but a note on both needn't"
     with scenarios {
   with_texts(
     [
@@ -1698,7 +1701,8 @@ test "with --new, a frame that's already there isn't copied" with scenarios {
   )
 }
 
-test "a different picture still means a suffix, where the next run finds the frame" with scenarios {
+test "with --new, a different picture means a suffix, where the next run finds the frame"
+    with scenarios {
   with_texts(
     [("f1.tif", "one"), ("f1.xmp", "<x from=\"f1.tif\"/>\n"), ("album/f1.tif", "two")],
     () => {
@@ -1740,7 +1744,7 @@ test "--new is a wrong command line with any other command" with scenarios {
   })
 }
 
-test "a roll that's on the stick isn't copied again" with scenarios {
+test "with --new, a roll that's on the stick isn't copied again" with scenarios {
   scans = each("in", "in/a.tif")
   with_texts(roll + [("stick/.keep", "")], () => {
     expect run_command("-a in -n copy --new {scans} stick")
@@ -1751,7 +1755,7 @@ test "a roll that's on the stick isn't copied again" with scenarios {
   })
 }
 
-test "one byte's difference, wherever it is, makes it another scan" with scenarios {
+test "with --new, one byte's difference, wherever it is, makes it another scan" with scenarios {
   size = 2_200_000
   at = each(0, 4095, 4096, 8192, 1 << 20, 1 << 21, size - 1, size)
   scan = List.filled(size, u8(0))
@@ -1762,7 +1766,7 @@ test "one byte's difference, wherever it is, makes it another scan" with scenari
   })
 }
 
-test "a text is only there if it has the bytes that its copy would" with scenarios {
+test "with --new, a text is only there if it has the bytes that its copy would" with scenarios {
   found = each(
     concat(["\u{feff}Like b.tif."]),
     concat(["\u{feff}Like ../b.tif"]),
@@ -1785,7 +1789,7 @@ test "a text is only there if it has the bytes that its copy would" with scenari
   )
 }
 
-test "a link, or a file that can't be read, isn't taken for a copy" with scenarios {
+test "with --new, a link, or a file that can't be read, isn't taken for a copy" with scenarios {
   name = each("a.tif", "a.txt")
   is_link = each(false, true)
   with_texts([("in/a.tif", "scan"), ("in/a.txt", "a.tif"), ("stick/.keep", "")], () => {
@@ -1816,7 +1820,7 @@ const partly_copied: List<(Text, Text)> = [
   ("album/warm.icc", "profile"),
 ]
 
-test "a new print arrives beside its frame, and a new frame uses the profile that's there"
+test "with --new, a print joins its frame, and a new frame uses the profile that's there"
     with scenarios {
   with_texts(partly_copied, () => {
     before = disk_contents()
@@ -1837,7 +1841,8 @@ test "a new print arrives beside its frame, and a new frame uses the profile tha
   })
 }
 
-test "files that only share the title of a scan that's there aren't in its way" with scenarios {
+test "with --new, files that only share the title of a scan that's there aren't in its way"
+    with scenarios {
   other = each("f1_notes.txt", "f1_back.jpg", "prints/F1.png", "f1.dng")
   with_texts(
     [
@@ -1866,7 +1871,8 @@ test "files that only share the title of a scan that's there aren't in its way" 
   )
 }
 
-test "they are if only a companion is there" with scenarios {
+test "with --new, a file with the frame's title is in the way if only a companion is there"
+    with scenarios {
   with_texts([("in/a.tif", "scan"), ("in/a.txt", "Gran"), ("out/a.txt", "Gran")], () => {
     expect_output("-n copy --new in out", [
       "in/a.tif -> out/a.tif",
@@ -1878,8 +1884,7 @@ test "they are if only a companion is there" with scenarios {
   })
 }
 
-test "a copy that has been deleted comes back under the name that the others give it"
-    with scenarios {
+test "with --new, a deleted copy comes back under the name that the others give it" with scenarios {
   gone = each("a.tif", "b.tif", "warm.pp3", "roll.txt")
   with_roll(() => {
     expect run_command("copy in out").exit_code == 0
@@ -1891,7 +1896,7 @@ test "a copy that has been deleted comes back under the name that the others giv
   })
 }
 
-test "but a name that any other text awaits is still taken" with scenarios {
+test "with --new, a name is taken if a text that isn't one of the copies awaits it" with scenarios {
   text = each("lost.txt", "roll.txt", "a.xmp")
   with_texts(two_frames[..3] + [("in/a.xmp", "<x/>"), ("out/{text}", "Not b.tif")], () => {
     expect run_command("copy --new in out").stdout.contains("in/b.tif -> out/b-2.tif\n")
@@ -1899,7 +1904,7 @@ test "but a name that any other text awaits is still taken" with scenarios {
   })
 }
 
-test "a new frame doesn't take the title of another that's already there" with scenarios {
+test "with --new, a frame doesn't take the title of another that's already there" with scenarios {
   with_texts([("a/f1.tif", "one"), ("b/f1.dng", "two"), ("out/f1.dng", "two")], () => {
     expect_output("copy --new a b out", [
       "a/f1.tif -> out/f1-2.tif",
@@ -1908,7 +1913,8 @@ test "a new frame doesn't take the title of another that's already there" with s
   })
 }
 
-test "a scan that shares its title with one that's there arrives beside it" with scenarios {
+test "with --new, a scan that shares its title with one that's there arrives beside it"
+    with scenarios {
   with_texts(
     [("in/f1.dng", "raw"), ("in/f1.tif", "one"), ("out/f1.tif", "one"), ("out/f1.txt", "mine")],
     () => {
@@ -1920,7 +1926,7 @@ test "a scan that shares its title with one that's there arrives beside it" with
   )
 }
 
-test "a copy that's there may name a file that has come since, but not one that comes now"
+test "with --new, a copy may name a file that has come since, but not one that comes now"
     with scenarios {
   with_texts([("a/f1.tif", "one"), ("a/f1.txt", "Like f2.tif."), ("b/f2.tif", "two")], () => {
     expect run_command("copy a out").exit_code == 0
@@ -1933,7 +1939,7 @@ test "a copy that's there may name a file that has come since, but not one that 
   })
 }
 
-test "on a stick that ignores case, a file is found however the stick spells it" with scenarios {
+test "with --new, a file is found however a stick that ignores case spells it" with scenarios {
   with_texts(
     [
       ("in/a.tif", "scan"),
@@ -1954,7 +1960,8 @@ test "on a stick that ignores case, a file is found however the stick spells it"
   )
 }
 
-test "a frame isn't copied again because one that it names has a suffix" with scenarios {
+test "with --new, a frame isn't copied again because one that it names has a suffix"
+    with scenarios {
   // These are f2's notes on the stick, and now. Either may name f1 in turn.
   (was, now) = each(
     ("Gran", "Mum"),
@@ -1982,7 +1989,8 @@ test "a frame isn't copied again because one that it names has a suffix" with sc
   )
 }
 
-test "frames that name each other are found after each has been edited in turn" with scenarios {
+test "with --new, frames that name each other are found after each is edited in turn"
+    with scenarios {
   with_texts([("in/f1.tif", "one"), ("in/f1.txt", "f2.tif"), ("in/f2.tif", "two")], () => {
     for (name, text, suffix) in [
       ("f2", "f1.tif", ""),
@@ -1997,7 +2005,8 @@ test "frames that name each other are found after each has been edited in turn" 
   })
 }
 
-test "copies whose texts each want the other frame under a suffix settle on one" with scenarios {
+test "with --new, copies whose texts each want the other frame under a suffix settle on one"
+    with scenarios {
   with_texts([("stick/f1.txt", "f2-2.tif"), ("stick/f2.txt", "f1-2.tif")], () => {
     for (name, other) in [("f1", "f2"), ("f2", "f1")] {
       write_file("in/{name}.tif", name)
@@ -2014,7 +2023,8 @@ test "copies whose texts each want the other frame under a suffix settle on one"
   })
 }
 
-test "a copy that names a doubtful file doesn't make the next run see a shared one" with scenarios {
+test "with --new, a copy that names a doubtful file doesn't make that file's profile shared"
+    with scenarios {
   with_texts(
     [
       ("in/f1.tif", "one"),
@@ -2035,7 +2045,8 @@ test "a copy that names a doubtful file doesn't make the next run see a shared o
   )
 }
 
-test "of two such sets of copies, the one that's whole is found" with scenarios {
+test "with --new, of two sets of copies whose texts name each other, the whole one is found"
+    with scenarios {
   (path, text) = each(("f2-2.txt", "f1.tif"), ("f2-2.txt", "older words"), ("f2-2.tif", "other"))
   with_texts([("stick/f1.tif", "f1"), ("stick/f1.txt", "f2-2.tif"), ("stick/{path}", text)], () => {
     for (name, other, its_copy, others_copy) in [
@@ -2051,7 +2062,7 @@ test "of two such sets of copies, the one that's whole is found" with scenarios 
   })
 }
 
-test "a frame is found though another, before it gave way, pushed a shared file off its name"
+test "with --new, a frame is found though another pushed a shared file off its name at first"
     with scenarios {
   with_texts(
     [
@@ -2071,7 +2082,8 @@ test "a frame is found though another, before it gave way, pushed a shared file 
   )
 }
 
-test "a scan comes back to its settings, whichever frames have its title" with scenarios {
+test "with --new, a scan comes back to its settings, whichever frames have its title"
+    with scenarios {
   with_texts(
     [
       ("a/f1.tif", "one"),
@@ -2098,8 +2110,7 @@ const half_copied: List<(Text, Text)> = [
   ("out/roll.txt", "a.tif b.tif"),
 ]
 
-test "whatever fails, the new files all arrive or none does, and the others are kept"
-    with scenarios {
+test "whatever fails, --new brings all the new files or none, and keeps the others" with scenarios {
   (command, reader) = each(("copy --new in out", ""), ("-a in copy --new in out", "-a out "))
   with_texts(half_copied, () => check_all_or_nothing(command, reads: [
     "{reader}list",
@@ -2159,7 +2170,8 @@ test "an interrupted copy keeps the files whose originals have been discarded si
   })
 }
 
-test "so does one in the archive, whichever command puts it back" with scenarios {
+test "whichever command puts an interrupted copy back keeps a file whose original has gone"
+    with scenarios {
   (folder, command) = each(
     ("in/album", "-a in check"),
     ("in/album", "-a in -n discard in/f2.tif"),
@@ -2423,7 +2435,7 @@ fn with_album(count: Size, scene: fn()) {
   )
 }
 
-test "one new frame doesn't bring the whole album again" with scenarios {
+test "with --new, one new frame doesn't bring the whole album again" with scenarios {
   with_album(36, () => {
     expect run_command("-a in copy --new in/album stick").exit_code == 0
     add_to_album("f37")
@@ -2447,7 +2459,7 @@ fn profile_among(names: [Text], command: Str = "copy --new") -> Text {
   (read_file("stick/f01.pp3") else "").trim_prefix("P=presets/")
 }
 
-test "of a shared file's copies, the one with its usual name is taken, or else the first"
+test "of a shared file's copies, --new takes the one with its usual name, or else the first"
     with scenarios {
   (names, taken) = each(
     ("a_shared_warm.icc f02_shared_warm.icc warm.icc", "f02_shared_warm.icc"),
@@ -2462,7 +2474,8 @@ test "of a shared file's copies, the one with its usual name is taken, or else t
   with_album(2, () => expect profile_among(names.split(' ').map(name => Text(name))) == taken)
 }
 
-test "a plain copy, or one in the archive, looks for no such copy" with scenarios {
+test "a plain copy, or one in the archive, doesn't look for a shared file by other names"
+    with scenarios {
   with_album(2, () => {
     expect profile_among(["warm.icc"], "copy") == "f02_shared_warm.icc"
     write_file("in/best/presets/a_shared_warm.icc", "profile")
@@ -2471,7 +2484,8 @@ test "a plain copy, or one in the archive, looks for no such copy" with scenario
   })
 }
 
-test "nor is it looked for if the file is one frame's, or is named after a frame" with scenarios {
+test "--new doesn't look by other names for a file that's one frame's, or named after one"
+    with scenarios {
   name = each("own.icc", "f2_mask.png")
   with_texts(
     [
@@ -2485,7 +2499,7 @@ test "nor is it looked for if the file is one frame's, or is named after a frame
   )
 }
 
-test "a shared file that's there takes no suffix when its frame does" with scenarios {
+test "with --new, a shared file that's there takes no suffix when its frame does" with scenarios {
   with_album(2, () => {
     main_host().edit_disk(disk => disk.ignores_case = true)
     write_file("stick/Presets/f01_shared_WARM.icc", "profile")
@@ -2497,7 +2511,8 @@ test "a shared file that's there takes no suffix when its frame does" with scena
   })
 }
 
-test "two rolls that each have the same profile are found, together or apart" with scenarios {
+test "with --new, two rolls that each have the same profile are found, together or apart"
+    with scenarios {
   (earlier, later) = each((["in/a", "in/b"], "in/a in/b"), (["in/a in/b", "in/a"], "in/a in/b"))
   with_texts([("stick/.keep", "")], () => {
     for frame in ["a/a1", "a/a2", "b/b1", "b/b2"] {
@@ -2514,7 +2529,8 @@ test "two rolls that each have the same profile are found, together or apart" wi
   })
 }
 
-test "a shared note is only there if it names the frames as this copy would" with scenarios {
+test "with --new, a shared note is only there if it names the frames as this copy would"
+    with scenarios {
   with_texts(
     [
       ("in/f1.tif", "one"),
@@ -2533,7 +2549,7 @@ test "a shared note is only there if it names the frames as this copy would" wit
   )
 }
 
-test "a shared file that's there doesn't hold its title against one that it came with"
+test "with --new, a shared file doesn't hold its title against one that it came with"
     with scenarios {
   with_album(2, () => {
     write_file("in/album/f01.xmp", `<x p="../presets/warm.dcp"/>`)
@@ -2543,7 +2559,7 @@ test "a shared file that's there doesn't hold its title against one that it came
   })
 }
 
-test "a frame doesn't come again for the sake of a shared file's copy with a suffix"
+test "with --new, a frame doesn't come again for the sake of a shared file's suffixed copy"
     with scenarios {
   with_album(1, () => {
     expect profile_among(["a_shared_warm.icc", "f01-2_shared_warm.icc"]) == "a_shared_warm.icc"
@@ -2551,7 +2567,8 @@ test "a frame doesn't come again for the sake of a shared file's copy with a suf
   })
 }
 
-test "but it takes that copy if it needs that suffix anyway" with scenarios {
+test "with --new, a frame that needs a suffix anyway takes the shared file's copy with it"
+    with scenarios {
   with_album(1, () => {
     write_file("stick/f01.tif", "another scan")
     _ = profile_among(["a_shared_warm.icc", "f01-2_shared_warm.icc"])
