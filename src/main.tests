@@ -10,19 +10,86 @@ fn with_files(files: [(Str, [u8])], scene: fn()) {
   scenarios.run(main, autostart: false, files: files, scene)
 }
 
+fn with_texts(texts: [(Text, Text)], scene: fn()) {
+  with_files([], () => {
+    for (path, text) in texts { write_file(path, text) }
+    scene()
+  })
+}
+
 // Each file holds its own first name, in a form that isn't a reference.
 fn with_names(file_names: [Str], scene: fn()) {
   contents = file_names.map(name => "\0{name}")
   with_files(List.filled_by(file_names.size, i => (file_names[i], contents[i].bytes)), scene)
 }
 
-fn expect_output(arguments: Str, lines: [Str]) {
-  expect run_command(arguments) == CommandResult { stdout: lines.map(line => "{line}\n").join("") }
+const roll: List<(Text, Text)> = [
+  ("in/a.tif", "scan a"),
+  ("in/a.xmp", `<x from="a.tif" preset="warm.pp3"/>`),
+  ("in/b.tif", "scan b"),
+  ("in/b.xmp", `<x from="b.tif" preset="warm.pp3"/>`),
+  ("in/prints/a.jpg", "print"),
+  ("in/roll.txt", "Gran is in a.tif and b.tif."),
+  ("in/warm.pp3", "warmth=3"),
+]
+
+fn with_roll(scene: fn()) { with_texts(roll, scene) }
+
+const two_frames: List<(Text, Text)> = [
+  ("in/a.tif", "scan a"),
+  ("in/b.tif", "scan b"),
+  ("in/roll.txt", "a.tif b.tif"),
+  ("out/b.tif", "another scan"),
+]
+
+fn make_link(at: Str, target: Str) {
+  main_host()
+    .run_function(
+      () => {
+        io.make_folders(system.any_path(paths.folder_of(paths.resolve("/here", at))))
+        file_details.make_symlink(system.any_path(target), system.any_path(at))
+      } catch e {
+        panic("{e}")
+      }
+    )
+}
+
+fn delete(path: Str) {
+  main_host().run_function(() => io.remove_tree(system.any_path(path)) catch e { panic("{e}") })
+}
+
+fn make_unreadable(path: Str) {
+  main_host()
+    .run_function(() => file_details.chmod(system.any_path(path), 0) catch e { panic("{e}") })
+}
+
+fn ignore_case() { main_host().edit_disk(disk => disk.ignores_case = true) }
+
+// Starts a command, and kills it as soon as there's a file at `path`.
+fn kill_on_arrival(arguments: Str, path: Str) {
+  set_disk_fault(:slow(10ms))
+  process = start_command(arguments)
+  while read_file(path) is none { wait(5ms) }
+  process.signal(:kill)
+  _ = process.wait_for_exit(1m)
 }
 
 // Every file on the disk, hidden ones too.
 fn disk_contents() -> List<(Text, List<u8>)> {
   main_host().edit_disk(disk => disk.files.map((path, bytes) => (copy path, copy bytes)).sorted())
+}
+
+fn names_in(folder: Str) -> List<Text> {
+  disk_contents().filter_map(file => paths.below(folder, file.0))
+}
+
+// Unlike `read_file`, this follows links.
+fn text_at(path: Str) -> Text {
+  main_host().run_function(() => io.read_text(system.any_path(path)) catch e { panic("{e}") })
+}
+
+fn expect_output(arguments: Str, lines: [Str]) {
+  expect run_command(arguments) == CommandResult { stdout: lines.map(line => "{line}\n").join("") }
 }
 
 fn expect_files(expected: [Text]) { expect disk_contents().map(file => copy file.0) == expected }
@@ -32,6 +99,18 @@ fn expect_refusal(arguments: Str, message: Str) {
   expect run_command(arguments) == CommandResult { exit_code: 1, stderr: "negatives: {message}\n" }
   expect disk_contents() == before
 }
+
+// Runs a command that finds every file already there, and expects it not to write at all.
+fn expect_all_there(arguments: Str) {
+  before = main_host().edit_disk(disk => disk.changes_tried)
+  done = run_command(arguments)
+  expect done == CommandResult { stdout: done.stdout } and not done.stdout.is_empty()
+  expect done.stdout.lines()
+    .all(line => line.contains(" is already at ") or line.contains(" stays "))
+  expect main_host().edit_disk(disk => disk.changes_tried) == before
+}
+
+fn utf16(text: Str) -> List<u8> { text.to_utf16().flat_map(unit => copy unit.le_bytes()[..]) }
 
 test "companions are found by their names" with scenarios {
   with_names(
@@ -246,39 +325,8 @@ test "an unfinished change of another archive's stops every command" with scenar
   )
 }
 
-const roll: List<(Text, Text)> = [
-  ("in/a.tif", "scan a"),
-  ("in/a.xmp", `<x from="a.tif" preset="warm.pp3"/>`),
-  ("in/b.tif", "scan b"),
-  ("in/b.xmp", `<x from="b.tif" preset="warm.pp3"/>`),
-  ("in/prints/a.jpg", "print"),
-  ("in/roll.txt", "Gran is in a.tif and b.tif."),
-  ("in/warm.pp3", "warmth=3"),
-]
-
-fn with_texts(texts: [(Text, Text)], scene: fn()) {
-  with_files([], () => {
-    for (path, text) in texts { write_file(path, text) }
-    scene()
-  })
-}
-
-fn with_roll(scene: fn()) { with_texts(roll, scene) }
-
 // Ten scans, f0.tif to f9.tif.
 fn ten_scans() -> List<(Text, Text)> { List.filled_by(10, n => ("f{n}.tif", "scan")) }
-
-fn make_link(at: Str, target: Str) {
-  main_host()
-    .run_function(
-      () => {
-        io.make_folders(system.any_path(paths.folder_of(paths.resolve("/here", at))))
-        file_details.make_symlink(system.any_path(target), system.any_path(at))
-      } catch e {
-        panic("{e}")
-      }
-    )
-}
 
 test "a command acts on a scan, however its folder is reached, and never through a link to it"
     with scenarios {
@@ -287,16 +335,9 @@ test "a command acts on a scan, however its folder is reached, and never through
   folder = each("in", "/here/in", "shortcut", "./shortcut/../in")
   name = each("a.tif", "best.tif", "very_best.tif")
   with_roll(() => {
-    main_host()
-      .run_function(
-        () => {
-          file_details.make_symlink("in", "shortcut")
-          file_details.make_symlink("a.tif", "in/best.tif")
-          file_details.make_symlink("best.tif", "in/very_best.tif")
-        } catch e {
-          panic("{e}")
-        }
-      )
+    make_link("shortcut", "in")
+    make_link("in/best.tif", "a.tif")
+    make_link("in/very_best.tif", "best.tif")
 
     command = "{verb} {folder}/{name} {rest}"
     if name == "a.tif" {
@@ -681,8 +722,6 @@ test "a note that refers to a frame doesn't take that frame's name in its own fo
   )
 }
 
-fn utf16(text: Str) -> List<u8> { text.to_utf16().flat_map(unit => copy unit.le_bytes()[..]) }
-
 test "a settings file in UTF-16 is read, and stays in UTF-16" with scenarios {
   with_files([("a.tif", ""), ("job.ini", utf16("\u{feff}File=a.tif\r\n"))], () => {
     expect run_command("rename a.tif mémé").exit_code == 0
@@ -703,8 +742,7 @@ test "after a move, a path into a hidden folder, or through a link, still leads 
   with_files(
     [("in/a.tif", ""), ("in/a.pp3", "P=../{folder}/film.icc"), (".icc/film.icc", "")],
     () => {
-      main_host()
-        .run_function(() => file_details.make_symlink(".icc", "shortcut") catch e { panic("{e}") })
+      make_link("shortcut", ".icc")
       expect run_command("move in/a.tif .").exit_code == 0
       expect read_file("a.pp3") == "P={folder}/film.icc"
       expect run_command("move a.tif out").exit_code == 0
@@ -879,11 +917,6 @@ test "whichever linked folders a path leads through, its file is spared and it's
   )
 }
 
-// Unlike `read_file`, this follows links.
-fn text_at(path: Str) -> Text {
-  main_host().run_function(() => io.read_text(system.any_path(path)) catch e { panic("{e}") })
-}
-
 test "a path that leads out of the archive may have its slashes escaped" with scenarios {
   with_files([("a.tif", ""), ("a.json", `["..\/icc\/film.icc"]`)], () => {
     expect run_command("move a.tif out").exit_code == 0
@@ -1048,7 +1081,7 @@ test "a member may take the name that another is leaving" with scenarios {
 
 test "a rename can change only the case, even on a disk that ignores it" with scenarios {
   with_names(["gran.tif", "gran.xmp"], () => {
-    main_host().edit_disk(disk => disk.ignores_case = true)
+    ignore_case()
     expect_output("rename gran.tif Gran", ["gran.tif -> Gran.tif", "gran.xmp -> Gran.xmp"])
     expect_files(["Gran.tif", "Gran.xmp"])
   })
@@ -1310,12 +1343,7 @@ test "an edit that's saved during a move isn't lost" with scenarios {
 test "an edit that's saved while a move is being put back isn't lost" with scenarios {
   operation = each(1..=300)
   with_roll(() => {
-    set_disk_fault(:slow(10ms))
-    process = start_command("move in/a.tif 1962")
-    while read_file("1962/a.xmp") is none { wait(5ms) }
-    process.signal(:kill)
-    _ = process.wait_for_exit(1m)
-
+    kill_on_arrival("move in/a.tif 1962", "1962/a.xmp")
     was_saved = expect_edit_kept("check", operation, "1962/a.xmp", "<mine/>")
     if operation == 300 { expect not was_saved }  // So no operation was left out.
     expect read_file("in/a.xmp") == `<x from="a.tif" preset="warm.pp3"/>`
@@ -1650,13 +1678,6 @@ test "a name that another family's text awaits is taken, but not one that its ow
   })
 }
 
-const two_frames: List<(Text, Text)> = [
-  ("in/a.tif", "scan a"),
-  ("in/b.tif", "scan b"),
-  ("in/roll.txt", "a.tif b.tif"),
-  ("out/b.tif", "another scan"),
-]
-
 test "whatever fails, the frames of one command all go or are all put back" with scenarios {
   command = each("move in out", "discard in out", "copy in out")
   with_texts(two_frames, () => check_all_or_nothing(command, reads: ["list", "check"]))
@@ -1672,16 +1693,6 @@ test "a roll and another change are made as if one after the other" with scenari
   set_time_limit(120s)
   second = each("discard in/a.tif", "move out in")
   with_texts(two_frames, () => check_concurrent("move in out", second))
-}
-
-// Runs a command that finds every file already there, and expects it not to write at all.
-fn expect_all_there(arguments: Str) {
-  before = main_host().edit_disk(disk => disk.changes_tried)
-  done = run_command(arguments)
-  expect done == CommandResult { stdout: done.stdout } and not done.stdout.is_empty()
-  expect done.stdout.lines()
-    .all(line => line.contains(" is already at ") or line.contains(" stays "))
-  expect main_host().edit_disk(disk => disk.changes_tried) == before
 }
 
 test "with --new, a frame that's already there isn't copied" with scenarios {
@@ -1797,10 +1808,7 @@ test "with --new, a link, or a file that can't be read, isn't taken for a copy" 
       make_link("stick/{name}", "../in/{name}")
     } else {
       write_file("stick/{name}", read_file("in/{name}") else "")
-      main_host()
-        .run_function(() => file_details.chmod(system.any_path("stick/{name}"), 0) catch e {
-          panic("{e}")
-        })
+      make_unreadable("stick/{name}")
     }
 
     expect run_command("-a in copy --new in stick").stdout
@@ -1889,8 +1897,7 @@ test "with --new, a deleted copy comes back under the name that the others give 
   with_roll(() => {
     expect run_command("copy in out").exit_code == 0
     whole = disk_contents()
-    main_host()
-      .run_function(() => io.remove(system.any_path("out/{gone}")) catch e { panic("{e}") })
+    delete("out/{gone}")
     expect run_command("copy --new in out").stdout.count(" -> ") == 1
     expect disk_contents() == whole
   })
@@ -1948,7 +1955,7 @@ test "with --new, a file is found however a stick that ignores case spells it" w
       ("stick/Prints/b.jpg", ""),
     ],
     () => {
-      main_host().edit_disk(disk => disk.ignores_case = true)
+      ignore_case()
       expect run_command("-a in copy --new in stick").exit_code == 0
       expect_all_there("-a in copy --new in stick")
 
@@ -2136,20 +2143,8 @@ const two_to_copy: List<(Text, Text)> = [
 
 // Kills the copy once f1's files have their names in `folder`, and before f2's has.
 fn interrupt_copy_to(folder: Str) {
-  set_disk_fault(:slow(10ms))
-  process = start_command("-a in copy in/f1.tif in/f2.tif {folder}")
-  while read_file("{folder}/f1.txt") is none { wait(5ms) }
-  process.signal(:kill)
-  _ = process.wait_for_exit(1m)
+  kill_on_arrival("-a in copy in/f1.tif in/f2.tif {folder}", "{folder}/f1.txt")
   expect read_file("{folder}/f2.tif") is none
-}
-
-fn delete(path: Str) {
-  main_host().run_function(() => io.remove_tree(system.any_path(path)) catch e { panic("{e}") })
-}
-
-fn names_in(folder: Str) -> List<Text> {
-  disk_contents().filter_map(file => paths.below(folder, file.0))
 }
 
 test "an interrupted copy keeps the files whose originals have been discarded since"
@@ -2398,7 +2393,7 @@ test "wherever the archive is, a copy to a folder outside changes no file in it"
   with_texts(
     [("out/.keep", ""), ("{archive}/f1.tif", "scan"), ("{archive}/{folder}/f1.jpg", "")],
     () => {
-      main_host().edit_disk(disk => disk.ignores_case = ignores_case)
+      if ignores_case { ignore_case() }
       (before, own) = (disk_contents(), names_in(archive))
       done = run_command("-a {archive} {command} {archive}/f1.tif {destination}")
       expect names_in(archive) == own and before.all(file => disk_contents().has(file))
@@ -2501,7 +2496,7 @@ test "--new doesn't look by other names for a file that's one frame's, or named 
 
 test "with --new, a shared file that's there takes no suffix when its frame does" with scenarios {
   with_album(2, () => {
-    main_host().edit_disk(disk => disk.ignores_case = true)
+    ignore_case()
     write_file("stick/Presets/f01_shared_WARM.icc", "profile")
     expect run_command("-a in copy --new in/album stick").stdout.count(" -> ") == 4
     write_file("in/album/f02.pp3", "P=../presets/warm.icc\nSharp=1")
