@@ -1,4 +1,5 @@
-// These tests run the real main on a simulated machine, whose current folder is /here.
+// What the tests in scenes/ share. They run the real main on a simulated machine, whose current
+// folder is /here.
 import file_details
 import sim
 import server/scenarios {
@@ -6,11 +7,11 @@ import server/scenarios {
   set_disk_fault, start_command, wait, write_file,
 }
 
-fn with_files(files: [(Str, [u8])], scene: fn()) {
+pub fn with_files(files: [(Str, [u8])], scene: fn()) {
   scenarios.run(main, autostart: false, files: files, scene)
 }
 
-fn with_texts(texts: [(Text, Text)], scene: fn()) {
+pub fn with_texts(texts: [(Text, Text)], scene: fn()) {
   with_files([], () => {
     for (path, text) in texts { write_file(path, text) }
     scene()
@@ -18,12 +19,12 @@ fn with_texts(texts: [(Text, Text)], scene: fn()) {
 }
 
 // Each file holds its own first name, in a form that isn't a reference.
-fn with_names(file_names: [Str], scene: fn()) {
+pub fn with_names(file_names: [Str], scene: fn()) {
   contents = file_names.map(name => "\0{name}")
   with_files(List.filled_by(file_names.size, i => (file_names[i], contents[i].bytes)), scene)
 }
 
-const roll: List<(Text, Text)> = [
+pub const roll: List<(Text, Text)> = [
   ("in/a.tif", "scan a"),
   ("in/a.xmp", `<x from="a.tif" preset="warm.pp3"/>`),
   ("in/b.tif", "scan b"),
@@ -33,16 +34,25 @@ const roll: List<(Text, Text)> = [
   ("in/warm.pp3", "warmth=3"),
 ]
 
-fn with_roll(scene: fn()) { with_texts(roll, scene) }
+pub fn with_roll(scene: fn()) { with_texts(roll, scene) }
 
-const two_frames: List<(Text, Text)> = [
+pub const two_frames: List<(Text, Text)> = [
   ("in/a.tif", "scan a"),
   ("in/b.tif", "scan b"),
   ("in/roll.txt", "a.tif b.tif"),
   ("out/b.tif", "another scan"),
 ]
 
-fn make_link(at: Str, target: Str) {
+pub const half_copied: List<(Text, Text)> = [
+  ("in/a.tif", "scan a"),
+  ("in/b.tif", "scan b"),
+  ("in/prints/a.jpg", "print"),
+  ("in/roll.txt", "a.tif b.tif"),
+  ("out/a.tif", "scan a"),
+  ("out/roll.txt", "a.tif b.tif"),
+]
+
+pub fn make_link(at: Str, target: Str) {
   main_host()
     .run_function(
       () => {
@@ -54,19 +64,19 @@ fn make_link(at: Str, target: Str) {
     )
 }
 
-fn delete(path: Str) {
+pub fn delete(path: Str) {
   main_host().run_function(() => io.remove_tree(system.any_path(path)) catch e { panic("{e}") })
 }
 
-fn make_unreadable(path: Str) {
+pub fn make_unreadable(path: Str) {
   main_host()
     .run_function(() => file_details.chmod(system.any_path(path), 0) catch e { panic("{e}") })
 }
 
-fn ignore_case() { main_host().edit_disk(disk => disk.ignores_case = true) }
+pub fn ignore_case() { main_host().edit_disk(disk => disk.ignores_case = true) }
 
 // Starts a command, and kills it as soon as there's a file at `path`.
-fn kill_on_arrival(arguments: Str, path: Str) {
+pub fn kill_on_arrival(arguments: Str, path: Str) {
   set_disk_fault(:slow(10ms))
   process = start_command(arguments)
   while read_file(path) is none { wait(5ms) }
@@ -75,33 +85,35 @@ fn kill_on_arrival(arguments: Str, path: Str) {
 }
 
 // Every file on the disk, hidden ones too.
-fn disk_contents() -> List<(Text, List<u8>)> {
+pub fn disk_contents() -> List<(Text, List<u8>)> {
   main_host().edit_disk(disk => disk.files.map((path, bytes) => (copy path, copy bytes)).sorted())
 }
 
-fn names_in(folder: Str) -> List<Text> {
+pub fn names_in(folder: Str) -> List<Text> {
   disk_contents().filter_map(file => paths.below(folder, file.0))
 }
 
 // Unlike `read_file`, this follows links.
-fn text_at(path: Str) -> Text {
+pub fn text_at(path: Str) -> Text {
   main_host().run_function(() => io.read_text(system.any_path(path)) catch e { panic("{e}") })
 }
 
-fn expect_output(arguments: Str, lines: [Str]) {
+pub fn expect_output(arguments: Str, lines: [Str]) {
   expect run_command(arguments) == CommandResult { stdout: lines.map(line => "{line}\n").join("") }
 }
 
-fn expect_files(expected: [Text]) { expect disk_contents().map(file => copy file.0) == expected }
+pub fn expect_files(expected: [Text]) {
+  expect disk_contents().map(file => copy file.0) == expected
+}
 
-fn expect_refusal(arguments: Str, message: Str) {
+pub fn expect_refusal(arguments: Str, message: Str) {
   before = disk_contents()
   expect run_command(arguments) == CommandResult { exit_code: 1, stderr: "negatives: {message}\n" }
   expect disk_contents() == before
 }
 
 // Runs a command that finds every file already there, and expects it not to write at all.
-fn expect_all_there(arguments: Str) {
+pub fn expect_all_there(arguments: Str) {
   before = main_host().edit_disk(disk => disk.changes_tried)
   done = run_command(arguments)
   expect done == CommandResult { stdout: done.stdout } and not done.stdout.is_empty()
@@ -110,113 +122,7 @@ fn expect_all_there(arguments: Str) {
   expect main_host().edit_disk(disk => disk.changes_tried) == before
 }
 
-fn utf16(text: Str) -> List<u8> { text.to_utf16().flat_map(unit => copy unit.le_bytes()[..]) }
-
-test "companions are found by their names" with scenarios {
-  with_names(
-    [
-      "f1.tif", "f1.jpg", "F1.tif.xmp", "f1_notes.png", "f1_8x10.tif", "prints/f1.tif", "f1-2.jpg",
-      "f1-2.txt", "f10.tif", "gran_6x6.jpg", ".f1.xmp",
-    ],
-    () => {
-      expect_output("list", [
-        "f1-2.jpg", "  f1-2.txt", "f1.tif", "  F1.tif.xmp", "  f1.jpg", "  f1_8x10.tif",
-        "  f1_notes.png", "  prints/f1.tif", "f10.tif", "gran_6x6.jpg",
-      ])
-      expect_output("check", [])
-    },
-  )
-}
-
-test "strays and doubtful companions are listed" with scenarios {
-  with_names(
-    ["a.dng", "a.tif", "a.tif.pp3", "a.xmp", "a_beach.xmp", "b_print.jpg", "roll/a.xmp"],
-    () => {
-      expect_output("list", ["a.dng", "a.tif", "  a.tif.pp3"])
-      expect_output("check", [
-        "doubtful a.xmp: a.dng or a.tif",
-        "stray a_beach.xmp",
-        "stray b_print.jpg",
-        "stray roll/a.xmp",
-      ])
-      expect_output("--archive roll check", ["stray a.xmp"])
-    },
-  )
-}
-
-test "references tie files to frames, and may share them" with scenarios {
-  with_files(
-    [
-      ("a.tif", ""),
-      ("a.pp3", "Preset=presets/warm.pp3\nMask=masks/sky.png"),
-      ("a_print.jpg", ""),
-      ("b.tif", ""),
-      ("b.pp3", "Preset=presets/warm.pp3"),
-      ("evening.nlp", "source = b.tif"),
-      ("masks/sky.png", ""),
-      ("presets/warm.pp3", "Profile=film.icc"),
-      ("presets/film.icc", "\0 a.tif"),
-      ("roll.txt", "Gran is in a.tif and b.tif. I printed a_print.jpg."),
-    ],
-    () => expect_output("list", [
-      "a.tif",
-      "  a.pp3",
-      "  a_print.jpg (shared)",
-      "  masks/sky.png",
-      "  presets/film.icc (shared)",
-      "  presets/warm.pp3 (shared)",
-      "  roll.txt (shared)",
-      "b.tif",
-      "  a_print.jpg (shared)",
-      "  b.pp3",
-      "  evening.nlp",
-      "  presets/film.icc (shared)",
-      "  presets/warm.pp3 (shared)",
-      "  roll.txt (shared)",
-    ]),
-  )
-}
-
-test "a reference can settle a doubt, or pass one on" with scenarios {
-  with_files(
-    [
-      ("a.tif", ""),
-      ("a.dng", ""),
-      ("a.xmp", `<x from="a.dng"/>`),
-      ("b.tif", ""),
-      ("b.dng", ""),
-      ("b.xmp", `<x from="a.tif" curve="steep.acv"/>`),
-      ("steep.acv", ""),
-      ("one.ini", "two.ini"),
-      ("two.ini", "one.ini"),
-    ],
-    () => {
-      expect_output("list", ["a.dng", "  a.xmp", "a.tif", "b.dng", "b.tif"])
-      expect_output("check", [
-        "doubtful b.xmp: a.tif or b.dng or b.tif",
-        "stray one.ini",
-        "doubtful steep.acv: a.tif or b.dng or b.tif",
-        "stray two.ini",
-      ])
-    },
-  )
-}
-
-test "a catalog doesn't make its frames claim a doubtful file that it names" with scenarios {
-  listed = ten_scans() + [("a.tif", ""), ("a.dng", ""), ("a.xmp", "")]
-  with_texts(
-    listed + [("roll.txt", listed.map(file => copy file.0).join(" "))],
-    () => expect_output("check", ["doubtful a.xmp: a.dng or a.tif"]),
-  )
-}
-
-test "a wrong command line exits with 2, and a missing archive with 1" with scenarios {
-  with_names([], () => {
-    expect run_command("sort").exit_code == 2
-    expect run_command("-a gone list")
-      == CommandResult { exit_code: 1, stderr: "negatives: \"gone\": no such file or folder\n" }
-  })
-}
+pub fn utf16(text: Str) -> List<u8> { text.to_utf16().flat_map(unit => copy unit.le_bytes()[..]) }
 
 test "a family moves together, and a doubtful companion stays" with scenarios {
   with_names(["in/a.tif", "in/a.dng", "in/a.tif.pp3", "in/a.xmp", "in/prints/a.tif.jpg"], () => {
@@ -289,20 +195,6 @@ test "a rename is refused if its suffix would give two members one name" with sc
   )
 }
 
-test "a move that makes no sense is refused" with scenarios {
-  with_names(["in/a.tif", "in/a.xmp", "out/b.tif"], () => {
-    expect_refusal("move in/a.xmp out", "in/a.xmp isn't a scan")
-    expect_refusal("rename in gran", "/here/in isn't a file in the archive")
-    expect_refusal("move in/a.tif out/prints", "out/prints isn't a folder for scans")
-    expect_refusal("move in/a.tif .hidden/x", ".hidden/x isn't a folder for scans")
-    expect_refusal(
-      "-a in move in/a.tif out",
-      "/here/out is outside the archive; name a folder above both with --archive, or copy and then discard",
-    )
-    expect_refusal("move in/a.tif out/b.tif", "out/b.tif isn't a folder for scans")
-  })
-}
-
 test "a frame can be filed on a disk inside the archive, whose lost+found can't be read"
     with scenarios {
   with_names(["a.tif", "disk/lost+found/#12"], () => {
@@ -323,29 +215,6 @@ test "an unfinished change of another archive's stops every command" with scenar
       "in/.negatives-7-old-0 belongs to an unfinished change; run a command in the archive where it began",
     ),
   )
-}
-
-// Ten scans, f0.tif to f9.tif.
-fn ten_scans() -> List<(Text, Text)> { List.filled_by(10, n => ("f{n}.tif", "scan")) }
-
-test "a command acts on a scan, however its folder is reached, and never through a link to it"
-    with scenarios {
-  (verb, rest) =
-    each(("move", "1962"), ("rename", "gran"), ("copy", "1962"), ("copy", "/tmp"), ("discard", ""))
-  folder = each("in", "/here/in", "shortcut", "./shortcut/../in")
-  name = each("a.tif", "best.tif", "very_best.tif")
-  with_roll(() => {
-    make_link("shortcut", "in")
-    make_link("in/best.tif", "a.tif")
-    make_link("in/very_best.tif", "best.tif")
-
-    command = "{verb} {folder}/{name} {rest}"
-    if name == "a.tif" {
-      expect run_command(command).stdout.starts_with("in/a.tif -> ")
-    } else {
-      expect_refusal(command, "{folder}/{name} is a link, not a scan")
-    }
-  })
 }
 
 test "a shared companion stays until its last frame moves, and references follow" with scenarios {
@@ -516,99 +385,6 @@ test "whatever fails, a frame comes back from the bin to its note, or stays ther
     [(".discarded/f3.tif", "scan"), ("f3.txt", ".discarded/f3.tif beats f4.tif."), ("f4.tif", "")],
     () => check_all_or_nothing("move .discarded/f3.tif .", reads: ["list", "check"]),
   )
-}
-
-test "settings that name a flat-field picture follow their own frame" with scenarios {
-  with_files(
-    [
-      ("f1.nef", "scan"),
-      ("flat.nef", "scan"),
-      ("f1.nef.pp3", "FlatFieldFile=flat.nef\n"),
-      ("f1.xmp", "<x mask=\"masks/sky.png\"/>\n"),
-      ("masks/sky.png", "mask"),
-    ],
-    () => expect_output("rename f1.nef Gran", [
-      "f1.nef -> Gran.nef",
-      "f1.nef.pp3 -> Gran.nef.pp3",
-      "f1.xmp -> Gran.xmp",
-    ]),
-  )
-}
-
-test "settings that name two scans protect another frame's mask" with scenarios {
-  with_files(
-    [
-      ("f1.nef", "scan"),
-      ("f2.nef", "scan"),
-      ("flat.nef", "scan"),
-      ("f2_mask.png", "mask"),
-      ("f1_01.nef.xmp", "<x from=\"f1.nef\" flat=\"flat.nef\" mask=\"f2_mask.png\"/>\n"),
-    ],
-    () => expect_output("discard f2.nef", [
-      "f2.nef -> .discarded/f2.nef",
-      "f2_mask.png stays (shared)",
-    ]),
-  )
-}
-
-fn checksums(listed: [Text]) -> Text { listed.map(path => "0a1b  {path}\n").join("") }
-
-test "a checksum list hides no stray and holds no mask back, and it's kept up" with scenarios {
-  listed = ten_scans() + [
-    ("f1.xmp", "<x mask=\"masks/sky.png\"/>\n"),
-    ("masks/sky.png", "mask"),
-    ("lost.xmp", "<x/>\n"),
-  ]
-  with_texts(listed + [("SHA256SUMS", checksums(listed.map(file => copy file.0)))], () => {
-    expect_output("check", ["stray lost.xmp"])
-    expect_output("move f1.tif 1962", [
-      "f1.tif -> 1962/f1.tif",
-      "f1.xmp -> 1962/f1.xmp",
-      "masks/sky.png -> 1962/masks/sky.png",
-      "SHA256SUMS stays (shared)",
-      "updated references in SHA256SUMS",
-    ])
-    expect read_file("SHA256SUMS") == checksums([
-      "f0.tif", "1962/f1.tif", "f2.tif", "f3.tif", "f4.tif", "f5.tif", "f6.tif", "f7.tif",
-      "f8.tif", "f9.tif", "1962/f1.xmp", "1962/masks/sky.png", "lost.xmp",
-    ])
-
-    // It's still a catalog with some of its ten in the bin.
-    expect run_command("discard f2.tif").exit_code == 0
-    expect_output("check", ["stray lost.xmp"])
-  })
-}
-
-test "a note that fits two scans isn't a catalog, however many it names" with scenarios {
-  listed = ten_scans() + [("f1.dng", "scan"), ("f2_mask.png", "mask")]
-  with_texts(
-    listed + [("f1.txt", checksums(listed.map(file => copy file.0)))],
-    () => expect run_command("discard f2.tif").stdout.contains("f2_mask.png stays (shared)"),
-  )
-}
-
-test "a note that mentions another frame is doubtful only if its name fits two scans"
-    with scenarios {
-  with_files(
-    [
-      ("f1.tif", "scan"),
-      ("f1.dng", "scan"),
-      ("f2.tif", "scan"),
-      ("f1.txt", "Like f2.tif.\n"),
-      ("f2.txt", "Like f1.tif.\n"),
-    ],
-    () => expect_output("check", ["doubtful f1.txt: f1.dng or f1.tif or f2.tif"]),
-  )
-}
-
-test "a note that mentions both scans of its title is shared by them" with scenarios {
-  with_files([("a.tif", ""), ("a.dng", ""), ("a.txt", "a.tif was made from a.dng")], () => {
-    expect_output("discard a.dng", [
-      "a.dng -> .discarded/a.dng",
-      "a.txt stays (shared)",
-      "updated references in a.txt",
-    ])
-  })
 }
 
 test "a reference keeps its style" with scenarios {
@@ -1275,23 +1051,6 @@ test "two copies outside the archive are made as if one after the other" with sc
   )
 }
 
-test "a dry run prints what the command will, and changes nothing" with scenarios {
-  command = each(
-    "move in/a.tif 1962",
-    "discard in/a.tif",
-    "-a in copy in/a.tif .",
-    "move in 1962",
-    "discard in",
-    "-a in copy in .",
-  )
-  with_roll(() => {
-    before = disk_contents()
-    preview = run_command("--dry-run {command}")
-    expect disk_contents() == before
-    expect preview.exit_code == 0 and preview == run_command(command)
-  })
-}
-
 test "after Ctrl-C, the family is whole without another command" with scenarios {
   with_roll(() => {
     before = disk_contents()
@@ -1483,86 +1242,6 @@ test "one ground for refusal stops the whole roll" with scenarios {
   })
 }
 
-const inbox: List<(Text, Text)> = [
-  ("inbox/f1.tif", "scan"),
-  ("inbox/f2.tif", "scan"),
-  ("inbox/f3.tif", "scan"),
-  ("inbox/f1.pp3", "Profile=warm.icc\n"),
-  ("inbox/f2.pp3", "Profile=warm.icc\n"),
-  ("inbox/prints/f2_8x10.jpg", "print"),
-  ("inbox/warm.icc", "profile"),
-  ("inbox/roll.txt", "Lake: f1.tif, f2.tif, f3.tif\n"),
-  ("inbox/later/f4.tif", "scan"),
-  ("1962/f2.tif", "scan"),
-]
-
-test "a folder stands for the scans directly in it, however it's reached" with scenarios {
-  operands = each("inbox", "inbox/", "shortcut", "inbox/f1.tif inbox inbox/roll.txt")
-  with_texts(inbox, () => {
-    make_link("shortcut", "inbox")
-    expect_output("move {operands} 1962", [
-      "inbox/f1.tif -> 1962/f1.tif",
-      "inbox/f1.pp3 -> 1962/f1.pp3",
-      "inbox/f2.tif -> 1962/f2-2.tif",
-      "inbox/f2.pp3 -> 1962/f2-2.pp3",
-      "inbox/prints/f2_8x10.jpg -> 1962/prints/f2-2_8x10.jpg",
-      "inbox/f3.tif -> 1962/f3.tif",
-      "inbox/roll.txt -> 1962/roll.txt",
-      "inbox/warm.icc -> 1962/warm.icc",
-      "updated references in 1962/roll.txt",
-    ])
-    for name in ["f1", "f2-2"] { expect read_file("1962/{name}.pp3") == "Profile=warm.icc\n" }
-    expect read_file("1962/roll.txt") == "Lake: f1.tif, f2-2.tif, f3.tif\n"
-  })
-}
-
-test "a folder's scans are taken in byte order, even if a name isn't UTF-8" with scenarios {
-  latin = "\u{10fee9}"  // The byte e9, which comes before the ef that begins U+FF41.
-  with_names(["\u{ff41}.tif", "{latin}.tif", "b.tif", "a10.tif", "a9.tif", "Z.tif"], () => {
-    printed = run_command("-n discard .").stdout.lines().map(line => Text(line.cut('.').0))
-    expect printed == ["Z", "a10", "a9", "b", "\u{fffd}", "\u{ff41}"]
-  })
-}
-
-test "a folder without scans, or a file that none of the frames claims, is refused" with scenarios {
-  with_texts(inbox + [("inbox/lost.xmp", "")], () => {
-    expect_refusal("move inbox inbox/prints 1962", "inbox/prints has no scans")
-    expect_refusal("discard .", ". has no scans")
-    expect_refusal("discard inbox/lost.xmp inbox", "inbox/lost.xmp isn't a scan")
-    expect_refusal("copy inbox/f1.tif inbox/f2.pp3 /tmp", "inbox/f2.pp3 isn't a scan")
-    expect_refusal("discard inbox/f1.pp3 inbox/warm.icc", "inbox/f1.pp3 isn't a scan")
-  })
-}
-
-test "a companion among the operands is passed over, and a frame that's there stays"
-    with scenarios {
-  with_texts(
-    [
-      ("in/f1.tif", "scan"),
-      ("in/f1-Edit.tif", "edit"),
-      ("in/f2.tif", "scan"),
-      ("1962/f3.tif", "scan"),
-      ("in/roll.txt", "f1.tif f2.tif ../1962/f3.tif\n"),
-    ],
-    () => {
-      expect_output("move in/f1-Edit.tif in/f1.tif in/f2.tif 1962/f3.tif in/f1.tif 1962", [
-        "1962/f3.tif is already there",
-        "in/f1.tif -> 1962/f1.tif",
-        "in/f1-Edit.tif -> 1962/f1-Edit.tif",
-        "in/f2.tif -> 1962/f2.tif",
-        "in/roll.txt stays (shared)",
-        "updated references in in/roll.txt",
-      ])
-      expect read_file("in/roll.txt") == "../1962/f1.tif ../1962/f2.tif ../1962/f3.tif\n"
-      expect_output("move 1962/f2.tif 1962 1962/f1-Edit.tif 1962", [
-        "1962/f2.tif is already there",
-        "1962/f1.tif is already there",
-        "1962/f3.tif is already there",
-      ])
-    },
-  )
-}
-
 test "scans that share a title in one folder get the same suffix, and their doubtful note stays"
     with scenarios {
   with_texts(
@@ -1735,24 +1414,6 @@ test "with --new, a different picture means a suffix, where the next run finds t
       ])
     },
   )
-}
-
-test "--new is a wrong command line with any other command" with scenarios {
-  with_texts([("f1.tif", "one"), ("album/f1.tif", "one")], () => {
-    before = disk_contents()
-    for command in [
-      "move --new f1.tif album",
-      "rename --new f1.tif a",
-      "discard --new f1.tif",
-      "list --new",
-      "--new check",
-    ] {
-      done = run_command(command)
-      expect done.exit_code == 2 and done.stdout.is_empty() and done.stderr.contains("--new")
-    }
-
-    expect disk_contents() == before
-  })
 }
 
 test "with --new, a roll that's on the stick isn't copied again" with scenarios {
@@ -2108,15 +1769,6 @@ test "with --new, a scan comes back to its settings, whichever frames have its t
   )
 }
 
-const half_copied: List<(Text, Text)> = [
-  ("in/a.tif", "scan a"),
-  ("in/b.tif", "scan b"),
-  ("in/prints/a.jpg", "print"),
-  ("in/roll.txt", "a.tif b.tif"),
-  ("out/a.tif", "scan a"),
-  ("out/roll.txt", "a.tif b.tif"),
-]
-
 test "whatever fails, --new brings all the new files or none, and keeps the others" with scenarios {
   (command, reader) = each(("copy --new in out", ""), ("-a in copy --new in out", "-a out "))
   with_texts(half_copied, () => check_all_or_nothing(command, reads: [
@@ -2195,74 +1847,6 @@ test "an edit that's saved to an original while it's copied leaves no copy behin
 
     if operation == 250 { expect editor is none }  // So no operation was left out.
     expect names_in("stick") == if done.exit_code == 0 { [".keep", "f1.tif"] } else { [".keep"] }
-  })
-}
-
-test "a JPEG is the companion of a Hasselblad's raw file" with scenarios {
-  with_texts(
-    [("f3.3fr", "raw"), ("f3.jpg", "preview")],
-    () => expect_refusal("discard f3.jpg", "f3.jpg isn't a scan"),
-  )
-}
-
-test "a profile that a raw frame uses stays out of the bin" with scenarios {
-  with_texts(
-    [
-      ("f1.tif", "scan"),
-      ("f2.NRW", "raw"),
-      ("f1.pp3", "P=warm.icc\n"),
-      ("f2.pp3", "P=warm.icc\n"),
-      ("warm.icc", "profile"),
-    ],
-    () => {
-      expect_output("discard f1.tif", [
-        "f1.tif -> .discarded/f1.tif",
-        "f1.pp3 -> .discarded/f1.pp3",
-        "warm.icc stays (shared)",
-        "updated references in .discarded/f1.pp3",
-      ])
-      expect read_file(".discarded/f1.pp3") == "P=../warm.icc\n"
-    },
-  )
-}
-
-test "a folder's raw frames are filed with it" with scenarios {
-  with_texts(
-    [
-      ("in/f1.x3f", "raw"),
-      ("in/f2.srw", "raw"),
-      ("in/f2.jpg", "preview"),
-      ("in/f2.srw.xmp", "<x from=\"f2.srw\"/>\n"),
-    ],
-    () => expect_output("move in 1962", [
-      "in/f1.x3f -> 1962/f1.x3f",
-      "in/f2.srw -> 1962/f2.srw",
-      "in/f2.jpg -> 1962/f2.jpg",
-      "in/f2.srw.xmp -> 1962/f2.srw.xmp",
-    ]),
-  )
-}
-
-const readme: [u8] = embed "../README.md"
-
-// The endings in the item of README.md that begins with these words.
-fn endings_listed(words: Str) -> List<Text> {
-  text = readme.utf8_lossy()
-  item = text.cut_text("- **{words}").1 else panic("README.md has no such item")
-  listed = (item.cut(':').1 else "").cut('.').0
-  listed.trim_prefix("**").split(',').map(ending => Text(ending.trim()))
-}
-
-test "each ending that README.md lists makes a scan, in any case" with scenarios {
-  is_raw = each(true, false)
-  listed = each(endings_listed(if is_raw { "TIFF and raw" } else { "Others" }))
-  ending: Text = if each(false, true) { listed.upper_ascii() } else { listed }
-  scan = "f1.{ending}"
-  other = if is_raw { "f1.jpg" } else { "f1.tif" }
-  with_texts([(scan, "f2.tif"), ("{scan}.pp3", ""), ("f2.tif", "")], () => {
-    expect_output("list", [scan, "  {scan}.pp3", "f2.tif"])
-    write_file(other, "")
-    expect run_command("list").stdout.contains("  {if is_raw { other } else { scan }}\n")
   })
 }
 
