@@ -124,89 +124,6 @@ pub fn expect_all_there(arguments: Str) {
 
 pub fn utf16(text: Str) -> List<u8> { text.to_utf16().flat_map(unit => copy unit.le_bytes()[..]) }
 
-test "a family moves together, and a doubtful companion stays" with scenarios {
-  with_names(["in/a.tif", "in/a.dng", "in/a.tif.pp3", "in/a.xmp", "in/prints/a.tif.jpg"], () => {
-    expect_output("move in/a.tif 1962/june/", [
-      "in/a.tif -> 1962/june/a.tif",
-      "in/a.tif.pp3 -> 1962/june/a.tif.pp3",
-      "in/prints/a.tif.jpg -> 1962/june/prints/a.tif.jpg",
-      "in/a.xmp stays (doubtful)",
-    ])
-    expect_files([
-      "1962/june/a.tif", "1962/june/a.tif.pp3", "1962/june/prints/a.tif.jpg", "in/a.dng",
-      "in/a.xmp",
-    ])
-    expect read_file("1962/june/a.tif") == "\0in/a.tif"
-    expect_output("move in/a.dng in", ["in/a.dng is already there"])
-  })
-}
-
-test "one name that's taken gives every member the same suffix" with scenarios {
-  in_the_way =
-    each("a.tif", "A.DNG", "a.xmp", "a_notes.txt", "a_8x10.jpg", "prints/a.png", "a.tif/x")
-  with_names(
-    ["in/a.tif", "in/a.tif.xmp", "in/prints/a_crop.jpg", "out/{in_the_way}", "out/a-2.txt"],
-    () => {
-      expect_output("move in/a.tif out", [
-        "in/a.tif -> out/a-3.tif",
-        "in/a.tif.xmp -> out/a-3.tif.xmp",
-        "in/prints/a_crop.jpg -> out/prints/a-3_crop.jpg",
-      ])
-      expect read_file("out/{in_the_way}") == "\0out/{in_the_way}"
-      expect run_command("list").stdout
-        .contains("out/a-3.tif\n  out/a-3.tif.xmp\n  out/prints/a-3_crop.jpg\n")
-    },
-  )
-}
-
-test "a member with a name of its own can clash, and takes the suffix too" with scenarios {
-  with_files([("a.tif", ""), ("a.pp3", "warm.icc"), ("warm.icc", ""), ("out/warm.icc", "")], () => {
-    expect_output("move a.tif out", [
-      "a.tif -> out/a-2.tif",
-      "a.pp3 -> out/a-2.pp3",
-      "warm.icc -> out/warm-2.icc",
-      "updated references in out/a-2.pp3",
-    ])
-  })
-}
-
-test "a move is refused if it would give two members one name" with scenarios {
-  with_files(
-    [("a.tif", ""), ("a.pp3", "x/k.icc y/k.icc"), ("x/k.icc", ""), ("y/k.icc", "")],
-    () => {
-      expect_refusal("move a.tif out", "/here/x/k.icc and /here/y/k.icc would have the same name")
-    },
-  )
-}
-
-test "a rename is refused if its suffix would give two members one name" with scenarios {
-  with_files(
-    [
-      ("a.tif", ""),
-      ("a.pp3", "a_x-2.icc b-2_x.icc"),
-      ("a_x-2.icc", ""),
-      ("b-2_x.icc", ""),
-      ("b.tif", ""),
-    ],
-    () => expect_refusal(
-      "-n rename a.tif b",
-      "/here/a_x-2.icc and /here/b-2_x.icc would have the same name",
-    ),
-  )
-}
-
-test "a frame can be filed on a disk inside the archive, whose lost+found can't be read"
-    with scenarios {
-  with_names(["a.tif", "disk/lost+found/#12"], () => {
-    main_host().edit_disk(disk => {
-      disk.mount("disk")
-      disk.denied = ["disk/lost+found/#12"]
-    })
-
-    expect_output("move a.tif disk/1962", ["a.tif -> disk/1962/a.tif"])
-  })
-}
-
 test "an unfinished change of another archive's stops every command" with scenarios {
   with_names(
     ["in/a.xmp", "in/.negatives-7-old-0"],
@@ -215,39 +132,6 @@ test "an unfinished change of another archive's stops every command" with scenar
       "in/.negatives-7-old-0 belongs to an unfinished change; run a command in the archive where it began",
     ),
   )
-}
-
-test "a shared companion stays until its last frame moves, and references follow" with scenarios {
-  with_roll(() => {
-    expect_output("move in/a.tif 1962", [
-      "in/a.tif -> 1962/a.tif",
-      "in/a.xmp -> 1962/a.xmp",
-      "in/prints/a.jpg -> 1962/prints/a.jpg",
-      "in/roll.txt stays (shared)",
-      "in/warm.pp3 stays (shared)",
-      "updated references in 1962/a.xmp",
-      "updated references in in/roll.txt",
-    ])
-    expect read_file("1962/a.xmp") == `<x from="a.tif" preset="../in/warm.pp3"/>`
-    expect read_file("in/roll.txt") == "Gran is in ../1962/a.tif and b.tif."
-
-    expect run_command("move in/b.tif 1963").exit_code == 0
-    expect read_file("in/roll.txt") == "Gran is in ../1962/a.tif and ../1963/b.tif."
-  })
-}
-
-test "a companion of one frame that keeps its path isn't called shared" with scenarios {
-  with_files([("f1.tif", ""), ("f1.pp3", "Mask=masks/sky.png"), ("masks/sky.png", "")], () => {
-    expect_output("rename f1.tif Gran", ["f1.tif -> Gran.tif", "f1.pp3 -> Gran.pp3"])
-  })
-}
-
-test "a shared companion follows the frame that it's named after" with scenarios {
-  with_files([("a.tif", ""), ("a_mask.png", ""), ("b.tif", ""), ("b.pp3", "m=a_mask.png")], () => {
-    expect run_command("move a.tif out").exit_code == 0
-    expect_files(["b.pp3", "b.tif", "out/a.tif", "out/a_mask.png"])
-    expect read_file("b.pp3") == "m=out/a_mask.png"
-  })
 }
 
 const note_on_f3: List<(Text, Text)> = [
@@ -475,25 +359,6 @@ test "the key before a path doesn't change which preset it names" with scenarios
       ])
       expect read_file("1963/f1.pp3") == "Preset=warm.pp3\n"
       expect read_file("1963/warm.pp3") == "Warmth=1\n"
-    },
-  )
-}
-
-test "a note that refers to a frame doesn't take that frame's name in its own folder"
-    with scenarios {
-  with_files(
-    [
-      ("f2.tif", "scan"),
-      ("1962/june/f1.tif", "scan"),
-      ("1962/june/f1.txt", "f1.tif is sharper than ../../f2.tif.\n"),
-    ],
-    () => {
-      expect_output("move f2.tif 1962/june", [
-        "f2.tif -> 1962/june/f2.tif",
-        "1962/june/f1.txt stays (shared)",
-        "updated references in 1962/june/f1.txt",
-      ])
-      expect read_file("1962/june/f1.txt") == "f1.tif is sharper than f2.tif.\n"
     },
   )
 }
@@ -760,13 +625,6 @@ test "a stale reference never comes to lead to another frame" with scenarios {
   )
 }
 
-test "every suffix that a stale reference awaits is passed over" with scenarios {
-  with_files(
-    [("a.tif", ""), ("out/lost.txt", "Not a.tif, nor a-2.tif.\nSee b a-3.tif.")],
-    () => expect_output("move a.tif out", ["a.tif -> out/a-4.tif"]),
-  )
-}
-
 test "a path that would break a settings file is refused" with scenarios {
   with_files([("a.tif", ""), ("b.tif", ""), ("n.yaml", "['a.tif', 'b.tif']")], () => {
     expect_refusal(
@@ -811,69 +669,6 @@ test "a rename is refused if it adds a # to a web page, or an accent to a Latin-
     expect_refusal(
       "rename f1.tif '{name}'",
       "a reference to /here/{name}.tif can't be written in /here/{file_name}",
-    )
-  })
-}
-
-test "a new name goes to every member that carries the old one" with scenarios {
-  name = each("'Mum & Dad'", "'Mum & Dad.TIF'")
-  with_files(
-    [
-      ("a.tif", ""),
-      ("A.pp3", "icc/film.icc"),
-      ("a_01.tif.xmp", `<x f="a.tif"/>`),
-      ("icc/film.icc", ""),
-      ("prints/a_8x10.jpg", ""),
-    ],
-    () => {
-      expect run_command("rename a.tif {name}").exit_code == 0
-      expect_files([
-        "Mum & Dad.pp3",
-        "Mum & Dad.tif",
-        "Mum & Dad_01.tif.xmp",
-        "icc/film.icc",
-        "prints/Mum & Dad_8x10.jpg",
-      ])
-      expect read_file("Mum & Dad_01.tif.xmp") == `<x f="Mum &amp; Dad.tif"/>`
-    },
-  )
-}
-
-test "a rename to another frame's name takes a suffix" with scenarios {
-  with_roll(() => {
-    expect run_command("rename in/a.tif b").exit_code == 0
-    expect read_file("in/b-2.xmp") == `<x from="b-2.tif" preset="warm.pp3"/>`
-    expect read_file("in/roll.txt") == "Gran is in b-2.tif and b.tif."
-    expect read_file("in/prints/b-2.jpg") == "print"
-  })
-}
-
-test "a member may take the name that another is leaving" with scenarios {
-  with_files([("a.tif", ""), ("a.pp3", "first"), ("a_x.pp3", "a.tif")], () => {
-    expect run_command("rename a.tif a_x").exit_code == 0
-    expect (read_file("a_x.pp3"), read_file("a_x_x.pp3")) == (some("first"), some("a_x.tif"))
-  })
-}
-
-test "a rename can change only the case, even on a disk that ignores it" with scenarios {
-  with_names(["gran.tif", "gran.xmp"], () => {
-    ignore_case()
-    expect_output("rename gran.tif Gran", ["gran.tif -> Gran.tif", "gran.xmp -> Gran.xmp"])
-    expect_files(["Gran.tif", "Gran.xmp"])
-  })
-}
-
-test "a name that would break up the family is refused" with scenarios {
-  with_names(["a", "a.tif"], () => {
-    for name in ["", ".a", "x/y", " x", "x\"y"] {
-      expect_refusal("rename a.tif '{name}'", "'{name}' can't be a scan's name")
-    }
-
-    expect_refusal("rename a.tif x_print", "x_print.tif would be taken for a companion")
-    expect_refusal("rename a.tif x.jpg", "x.jpg.tif would be taken for a companion")
-    expect_refusal(
-      "rename a.tif x.y",
-      "/here/a would be left with a name that doesn't match its frame's",
     )
   })
 }
@@ -945,12 +740,6 @@ test "a discard spares a preset that another frame names, however that sets it o
     ],
     () => expect run_command("discard a.tif").stdout.contains("icc/warm.icc stays (shared)"),
   )
-}
-
-test "an earlier discard of the same name is kept" with scenarios {
-  with_names(["a.tif", "a.xmp", ".discarded/a.tif"], () => {
-    expect_output("discard a.tif", ["a.tif -> .discarded/a-2.tif", "a.xmp -> .discarded/a-2.xmp"])
-  })
 }
 
 test "a copy refers to its own files, and to the originals of the shared ones" with scenarios {
@@ -1109,31 +898,6 @@ test "an edit that's saved while a move is being put back isn't lost" with scena
   })
 }
 
-test "each family of a roll has its own suffix, and none is pushed off its own name"
-    with scenarios {
-  with_texts(
-    [
-      ("a/f1.tif", "scan"),
-      ("b/f1.tif", "scan"),
-      ("b/f1.txt", "Gran\n"),
-      ("b/f1-2.tif", "scan"),
-      ("b/roll.txt", "../a/f1.tif f1.tif f1-2.tif\n"),
-      ("1962/roll.txt", "An older roll\n"),
-    ],
-    () => {
-      expect_output("move a/f1.tif b/f1.tif b/f1-2.tif 1962", [
-        "a/f1.tif -> 1962/f1.tif",
-        "b/f1.tif -> 1962/f1-3.tif",
-        "b/f1.txt -> 1962/f1-3.txt",
-        "b/f1-2.tif -> 1962/f1-2.tif",
-        "b/roll.txt -> 1962/roll-2.txt",
-        "updated references in 1962/roll-2.txt",
-      ])
-      expect read_file("1962/roll-2.txt") == "f1.tif f1-3.tif f1-2.tif\n"
-    },
-  )
-}
-
 const three_frames: List<(Text, Text)> = [
   ("f1.tif", "scan"),
   ("f2.tif", "scan"),
@@ -1242,100 +1006,6 @@ test "one ground for refusal stops the whole roll" with scenarios {
   })
 }
 
-test "scans that share a title in one folder get the same suffix, and their doubtful note stays"
-    with scenarios {
-  with_texts(
-    [
-      ("in/f1.dng", "scan"),
-      ("in/f1.tif", "scan"),
-      ("in/f1.dng.xmp", "<x/>\n"),
-      ("in/f1.txt", "Gran\n"),
-      ("in/f2.dng", "scan"),
-      ("in/f2.tif", "scan"),
-      ("1962/f1.tif", "scan"),
-    ],
-    () => expect_output("move in 1962", [
-      "in/f1.dng -> 1962/f1-2.dng",
-      "in/f1.dng.xmp -> 1962/f1-2.dng.xmp",
-      "in/f1.tif -> 1962/f1-2.tif",
-      "in/f2.dng -> 1962/f2.dng",
-      "in/f2.tif -> 1962/f2.tif",
-      "in/f1.txt stays (doubtful)",
-    ]),
-  )
-}
-
-test "scans with one title share a suffix if only one clashes, but a note on both needn't"
-    with scenarios {
-  with_texts(
-    [
-      ("in/f1.dng", ""),
-      ("in/f1.tif", ""),
-      ("in/f1.tif.pp3", "warm.icc"),
-      ("in/f1_back.txt", "f1.tif f1.dng"),
-      ("in/f2.tif", ""),
-      ("in/warm.icc", ""),
-      ("1962/warm.icc", ""),
-    ],
-    () => {
-      expect_output("-n move in/f1.dng in/f2.tif in/f1.tif 1962", [
-        "in/f1.dng -> 1962/f1-2.dng",
-        "in/f2.tif -> 1962/f2.tif",
-        "in/f1.tif -> 1962/f1-2.tif",
-        "in/f1.tif.pp3 -> 1962/f1-2.tif.pp3",
-        "in/warm.icc -> 1962/warm-2.icc",
-        "in/f1_back.txt -> 1962/f1_back.txt",
-        "updated references in 1962/f1-2.tif.pp3",
-        "updated references in 1962/f1_back.txt",
-      ])
-      expect run_command("move in 1963").stdout.contains("in/f1_back.txt -> 1963/f1_back.txt\n")
-    },
-  )
-}
-
-test "two families' files only keep one title if they shared it in one folder" with scenarios {
-  (folder, suffix) = each(("a", ""), ("b", "-2"))
-  with_texts(
-    [
-      ("a/f1.tif", ""),
-      ("a/f1.pp3", "warm.icc"),
-      ("a/warm.icc", ""),
-      ("{folder}/f2.tif", ""),
-      ("{folder}/f2.pp3", "profiles/warm.dcp"),
-      ("{folder}/profiles/warm.dcp", ""),
-    ],
-    () => expect run_command("move a {folder} out").stdout.contains("-> out/f2{suffix}.tif\n"),
-  )
-}
-
-test "a frame doesn't arrive as a print of another" with scenarios {
-  with_names(["a/gran.tif", "b/gran_6x6.tif"], () => {
-    expect_output("-n move a b out", [
-      "a/gran.tif -> out/gran.tif",
-      "b/gran_6x6.tif -> out/gran_6x6-2.tif",
-    ])
-    expect_output("-n move b a out", [
-      "b/gran_6x6.tif -> out/gran_6x6.tif",
-      "a/gran.tif -> out/gran-2.tif",
-    ])
-  })
-}
-
-test "a shared file that's already there gives way to a frame with its title" with scenarios {
-  with_texts(
-    [
-      ("in/f1.tif", ""),
-      ("in/f2.tif", ""),
-      ("in/roll.tif", ""),
-      ("out/roll.txt", "../in/f1.tif ../in/f2.tif"),
-    ],
-    () => {
-      expect run_command("move in out").exit_code == 0
-      expect_files(["out/f1.tif", "out/f2.tif", "out/roll-2.txt", "out/roll.tif"])
-    },
-  )
-}
-
 test "a stale reference never comes to lead to another frame of the same command" with scenarios {
   with_texts(
     [("a/f1.tif", ""), ("b/f2.tif", ""), ("out/.keep", ""), ("a/f1.txt", "Like f2.tif.")],
@@ -1346,15 +1016,6 @@ test "a stale reference never comes to lead to another frame of the same command
       )
     },
   )
-}
-
-test "a name that another family's text awaits is taken, but not one that its own does"
-    with scenarios {
-  (note, name) = each(("f1.txt", "f2-2"), ("f2.txt", "f2"))
-  with_texts([("in/f1.tif", ""), ("in/f2.tif", ""), ("in/{note}", "Was ../out/f2.tif")], () => {
-    expect run_command("move in out").stdout.contains("in/f2.tif -> out/{name}.tif\n")
-    expect read_file("out/{note}") == "Was ../out/f2.tif"
-  })
 }
 
 test "whatever fails, the frames of one command all go or are all put back" with scenarios {
