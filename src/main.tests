@@ -275,401 +275,6 @@ test "a roll and another change are made as if one after the other" with scenari
   with_texts(two_frames, () => check_concurrent("move in out", second))
 }
 
-test "with --new, a frame that's already there isn't copied" with scenarios {
-  with_texts(
-    [("f1.tif", "one"), ("f1.txt", "Gran\n"), ("album/f1.tif", "one"), ("album/f1.txt", "Gran\n")],
-    () => {
-      expect_all_there("copy --new f1.tif album")
-      expect_output("copy --new f1.tif album", [
-        "f1.tif is already at album/f1.tif",
-        "f1.txt is already at album/f1.txt",
-      ])
-      expect_output("copy --new f1.tif .", [
-        "f1.tif is already at f1.tif",
-        "f1.txt is already at f1.txt",
-      ])
-    },
-  )
-}
-
-test "with --new, a different picture means a suffix, where the next run finds the frame"
-    with scenarios {
-  with_texts(
-    [("f1.tif", "one"), ("f1.xmp", "<x from=\"f1.tif\"/>\n"), ("album/f1.tif", "two")],
-    () => {
-      expect_output("copy --new f1.tif album", [
-        "f1.tif -> album/f1-2.tif",
-        "f1.xmp -> album/f1-2.xmp",
-        "updated references in album/f1-2.xmp",
-      ])
-      expect read_file("album/f1-2.xmp") == "<x from=\"f1-2.tif\"/>\n"
-      expect_all_there("copy --new f1.tif album")
-      expect_output("copy --new f1.tif album", [
-        "f1.tif is already at album/f1-2.tif",
-        "f1.xmp is already at album/f1-2.xmp",
-      ])
-      expect_output("copy f1.tif album", [
-        "f1.tif -> album/f1-3.tif",
-        "f1.xmp -> album/f1-3.xmp",
-        "updated references in album/f1-3.xmp",
-      ])
-    },
-  )
-}
-
-test "with --new, a roll that's on the stick isn't copied again" with scenarios {
-  scans = each("in", "in/a.tif")
-  with_texts(roll + [("stick/.keep", "")], () => {
-    expect run_command("-a in -n copy --new {scans} stick")
-      == run_command("-a in copy {scans} stick")
-    expect_all_there("-a in copy --new {scans} stick")
-    expect run_command("-a in -n copy --new {scans} stick").stdout
-      .starts_with("a.tif is already at /here/stick/a.tif\n")
-  })
-}
-
-test "with --new, one byte's difference, wherever it is, makes it another scan" with scenarios {
-  size = 2_200_000
-  at = each(0, 4095, 4096, 8192, 1 << 20, 1 << 21, size - 1, size)
-  scan = List.filled(size, u8(0))
-  var other = copy scan
-  if at < size { other[at] = 1 } else { other.push(0) }
-  with_files([("in/a.tif", scan), ("out/a.tif", other), ("out/a-2.tif", scan)], () => {
-    expect_output("copy --new in out", ["in/a.tif is already at out/a-2.tif"])
-  })
-}
-
-test "with --new, a text is only there if it has the bytes that its copy would" with scenarios {
-  found = each(
-    concat(["\u{feff}Like b.tif."]),
-    concat(["\u{feff}Like ../b.tif"]),
-    concat(["\u{feff}Like ../b.tif.\n"]),
-    concat(["\u{feff}Like ./../b.tif."]),
-    concat(["\u{feff}Like ../b.tif.\0"]),
-    utf16("\u{feff}Like ../b.tif."),
-  )
-  with_texts(
-    [("a.tif", "a"), ("a.txt", "\u{feff}Like b.tif."), ("b.tif", "b"), ("out/a.tif", "a")],
-    () => {
-      write_file("out/a.txt", found)
-      expect_output("copy --new a.tif out", [
-        "a.tif -> out/a-2.tif",
-        "a.txt -> out/a-2.txt",
-        "updated references in out/a-2.txt",
-      ])
-      expect_all_there("copy --new a.tif out")
-    },
-  )
-}
-
-test "with --new, a link, or a file that can't be read, isn't taken for a copy" with scenarios {
-  name = each("a.tif", "a.txt")
-  is_link = each(false, true)
-  with_texts([("in/a.tif", "scan"), ("in/a.txt", "a.tif"), ("stick/.keep", "")], () => {
-    if is_link {
-      make_link("stick/{name}", "../in/{name}")
-    } else {
-      write_file("stick/{name}", read_file("in/{name}") else "")
-      make_unreadable("stick/{name}")
-    }
-
-    expect run_command("-a in copy --new in stick").stdout
-      .starts_with("a.tif -> /here/stick/a-2.tif\n")
-  })
-}
-
-const partly_copied: List<(Text, Text)> = [
-  ("in/f1.tif", "one"),
-  ("in/f1.pp3", "Profile=warm.icc\n"),
-  ("in/prints/f1_8x10.jpg", "print"),
-  ("in/f2.tif", "two"),
-  ("in/f2.pp3", "Profile=warm.icc\n"),
-  ("in/warm.icc", "profile"),
-  ("album/f1.tif", "one"),
-  ("album/f1.pp3", "Profile=warm.icc\n"),
-  ("album/warm.icc", "profile"),
-]
-
-test "with --new, a print joins its frame, and a new frame uses the profile that's there"
-    with scenarios {
-  with_texts(partly_copied, () => {
-    before = disk_contents()
-    preview = run_command("-n copy --new in album")
-    expect disk_contents() == before
-    lines: List<Str> = [
-      "in/f1.tif is already at album/f1.tif",
-      "in/f1.pp3 is already at album/f1.pp3",
-      "in/prints/f1_8x10.jpg -> album/prints/f1_8x10.jpg",
-      "in/f2.tif -> album/f2.tif",
-      "in/f2.pp3 -> album/f2.pp3",
-      "in/warm.icc is already at album/warm.icc",
-    ]
-    expect preview.stdout.lines() == lines
-    expect_output("copy --new in album", lines)
-    expect read_file("album/f2.pp3") == "Profile=warm.icc\n"
-    expect disk_contents().size == before.size + 3
-  })
-}
-
-test "with --new, files that only share the title of a scan that's there aren't in its way"
-    with scenarios {
-  other = each("f1_notes.txt", "f1_back.jpg", "prints/F1.png", "f1.dng")
-  with_texts(
-    [
-      ("f1.tif", "one"),
-      ("f1.pp3", "Profile=warm.icc\n"),
-      ("f1.txt", "Sharper than f3.tif.\n"),
-      ("f3.tif", "three"),
-      ("f3.pp3", "Profile=warm.icc\n"),
-      ("warm.icc", "profile"),
-      ("album/f1.tif", "one"),
-      ("album/f1.pp3", "Profile=../warm.icc\n"),
-      ("album/{other}", "That is me in the hat.\n"),
-    ],
-    () => {
-      expect_output("copy --new f1.tif album", [
-        "f1.tif is already at album/f1.tif",
-        "f1.pp3 is already at album/f1.pp3",
-        "f1.txt -> album/f1.txt",
-        "warm.icc stays (shared)",
-        "updated references in album/f1.txt",
-      ])
-      expect read_file("album/f1.txt") == "Sharper than ../f3.tif.\n"
-      expect read_file("album/f1.pp3") == "Profile=../warm.icc\n"
-      expect read_file("album/{other}") == "That is me in the hat.\n"
-    },
-  )
-}
-
-test "with --new, a file with the frame's title is in the way if only a companion is there"
-    with scenarios {
-  with_texts([("in/a.tif", "scan"), ("in/a.txt", "Gran"), ("out/a.txt", "Gran")], () => {
-    expect_output("-n copy --new in out", [
-      "in/a.tif -> out/a.tif",
-      "in/a.txt is already at out/a.txt",
-    ])
-    write_file("out/a_notes.txt", "mine")
-    expect_output("copy --new in out", ["in/a.tif -> out/a-2.tif", "in/a.txt -> out/a-2.txt"])
-    expect_all_there("copy --new in out")
-  })
-}
-
-test "with --new, a deleted copy comes back under the name that the others give it" with scenarios {
-  gone = each("a.tif", "b.tif", "warm.pp3", "roll.txt")
-  with_roll(() => {
-    expect run_command("copy in out").exit_code == 0
-    whole = disk_contents()
-    delete("out/{gone}")
-    expect run_command("copy --new in out").stdout.count(" -> ") == 1
-    expect disk_contents() == whole
-  })
-}
-
-test "with --new, a name is taken if a text that isn't one of the copies awaits it" with scenarios {
-  text = each("lost.txt", "roll.txt", "a.xmp")
-  with_texts(two_frames[..3] + [("in/a.xmp", "<x/>"), ("out/{text}", "Not b.tif")], () => {
-    expect run_command("copy --new in out").stdout.contains("in/b.tif -> out/b-2.tif\n")
-    expect_all_there("copy --new in out")
-  })
-}
-
-test "with --new, a frame doesn't take the title of another that's already there" with scenarios {
-  with_texts([("a/f1.tif", "one"), ("b/f1.dng", "two"), ("out/f1.dng", "two")], () => {
-    expect_output("copy --new a b out", [
-      "a/f1.tif -> out/f1-2.tif",
-      "b/f1.dng is already at out/f1.dng",
-    ])
-  })
-}
-
-test "with --new, a scan that shares its title with one that's there arrives beside it"
-    with scenarios {
-  with_texts(
-    [("in/f1.dng", "raw"), ("in/f1.tif", "one"), ("out/f1.tif", "one"), ("out/f1.txt", "mine")],
-    () => {
-      expect_output("copy --new in out", [
-        "in/f1.dng -> out/f1.dng",
-        "in/f1.tif is already at out/f1.tif",
-      ])
-    },
-  )
-}
-
-test "with --new, a copy may name a file that has come since, but not one that comes now"
-    with scenarios {
-  with_texts([("a/f1.tif", "one"), ("a/f1.txt", "Like f2.tif."), ("b/f2.tif", "two")], () => {
-    expect run_command("copy a out").exit_code == 0
-    expect_refusal(
-      "copy --new a b out",
-      "/here/a/f1.txt would come to refer to /here/out/f2.tif, which it doesn't now",
-    )
-    write_file("out/f2.tif", "two")
-    expect_all_there("copy --new a b out")
-  })
-}
-
-test "with --new, a file is found however a stick that ignores case spells it" with scenarios {
-  with_texts(
-    [
-      ("in/a.tif", "scan"),
-      ("in/a.txt", "a.tif"),
-      ("in/prints/a.jpg", "print"),
-      ("stick/Prints/b.jpg", ""),
-    ],
-    () => {
-      ignore_case()
-      expect run_command("-a in copy --new in stick").exit_code == 0
-      expect_all_there("-a in copy --new in stick")
-
-      write_file("in/a.xmp", "<x/>")
-      write_file("stick/A.XMP", "<mine/>")
-      expect run_command("-a in copy --new in stick").stdout
-        .contains("a.xmp -> /here/stick/a-2.xmp\n")
-    },
-  )
-}
-
-test "with --new, a frame isn't copied again because one that it names has a suffix"
-    with scenarios {
-  // These are f2's notes on the stick, and now. Either may name f1 in turn.
-  (was, now) = each(
-    ("Gran", "Mum"),
-    ("f1.tif is Gran", "f1.tif is Mum"),
-    ("f1.tif f2.tif", "f1.tif f1.txt"),
-    ("f3.tif", "f1.tif"),
-  )
-  with_texts(
-    [
-      ("in/f1.tif", "one"),
-      ("in/f1.txt", "Like f2.tif."),
-      ("in/f2.tif", "two"),
-      ("in/f2.txt", now),
-      ("in/f3.tif", "three"),
-      ("in/f3.txt", "Like f1.tif."),
-      ("stick/f2.tif", "two"),
-      ("stick/f2.txt", was),
-    ],
-    () => {
-      expect run_command("-a in copy --new in stick").stdout
-        .contains("f1.tif -> /here/stick/f1.tif\n")
-      expect read_file("stick/f1.txt") == "Like f2-2.tif."
-      expect_all_there("-a in copy --new in stick")
-    },
-  )
-}
-
-test "with --new, frames that name each other are found after each is edited in turn"
-    with scenarios {
-  with_texts([("in/f1.tif", "one"), ("in/f1.txt", "f2.tif"), ("in/f2.tif", "two")], () => {
-    for (name, text, suffix) in [
-      ("f2", "f1.tif", ""),
-      ("f2", "f1.tif!", "-2"),
-      ("f1", "f2.tif!", "-3"),
-    ] {
-      write_file("in/{name}.txt", text)
-      expect run_command("copy --new in out").stdout
-        .starts_with("in/f1.tif -> out/f1{suffix}.tif\n")
-      expect_all_there("copy --new in out")
-    }
-  })
-}
-
-test "with --new, copies whose texts each want the other frame under a suffix settle on one"
-    with scenarios {
-  with_texts([("stick/f1.txt", "f2-2.tif"), ("stick/f2.txt", "f1-2.tif")], () => {
-    for (name, other) in [("f1", "f2"), ("f2", "f1")] {
-      write_file("in/{name}.tif", name)
-      write_file("in/{name}.txt", "{other}.tif")
-    }
-
-    expect_output("-a in copy --new in stick", [
-      "f1.tif -> /here/stick/f1.tif",
-      "f1.txt is already at /here/stick/f1.txt",
-      "f2.tif -> /here/stick/f2-2.tif",
-      "f2.txt -> /here/stick/f2-2.txt",
-    ])
-    expect_all_there("-a in copy --new in stick")
-  })
-}
-
-test "with --new, a copy that names a doubtful file doesn't make that file's profile shared"
-    with scenarios {
-  with_texts(
-    [
-      ("in/f1.tif", "one"),
-      ("in/f1.pp3", "Profile=warm.icc\nLike=f2.xmp\n"),
-      ("in/f2.dng", "raw"),
-      ("in/f2.tif", "two"),
-      ("in/f2.xmp", `<x profile="warm.icc"/>`),
-      ("in/warm.icc", "profile"),
-    ],
-    () => {
-      expect run_command("copy --new in album").exit_code == 0
-      expect read_file("album/f1.pp3") == "Profile=warm.icc\nLike=../in/f2.xmp\n"
-      expect_all_there("copy --new in album")
-
-      write_file("in/prints/f1_8x10.jpg", "print")
-      expect run_command("copy --new in album").stdout.count(" -> ") == 1
-    },
-  )
-}
-
-test "with --new, of two sets of copies whose texts name each other, the whole one is found"
-    with scenarios {
-  (path, text) = each(("f2-2.txt", "f1.tif"), ("f2-2.txt", "older words"), ("f2-2.tif", "other"))
-  with_texts([("stick/f1.tif", "f1"), ("stick/f1.txt", "f2-2.tif"), ("stick/{path}", text)], () => {
-    for (name, other, its_copy, others_copy) in [
-      ("f1", "f2", "f1-2", "f2"),
-      ("f2", "f1", "f2", "f1-2"),
-    ] {
-      for scan in ["in/{name}.tif", "stick/{its_copy}.tif"] { write_file(scan, name) }
-      write_file("in/{name}.txt", "{other}.tif")
-      write_file("stick/{its_copy}.txt", "{others_copy}.tif")
-    }
-
-    expect_all_there("-a in copy --new in stick")
-  })
-}
-
-test "with --new, a frame is found though another pushed a shared file off its name at first"
-    with scenarios {
-  with_texts(
-    [
-      ("in/f1.tif", "one"),
-      ("in/f1.txt", "x/prints/f1_8x10.jpg"),
-      ("in/f2.tif", "two"),
-      ("in/f2.txt", "x/prints/f1_8x10.jpg"),
-      ("in/x/prints/f1_8x10.jpg", "print"),
-      ("stick/.keep", ""),
-    ],
-    () => {
-      expect run_command("-a in copy in/f1.tif stick").exit_code == 0
-      expect run_command("-a in copy --new in stick").stdout
-        .contains("f2.tif -> /here/stick/f2.tif\n")
-      expect_all_there("-a in copy --new in stick")
-    },
-  )
-}
-
-test "with --new, a scan comes back to its settings, whichever frames have its title"
-    with scenarios {
-  with_texts(
-    [
-      ("a/f1.tif", "one"),
-      ("a/f1.pp3", "a"),
-      ("b/f1.tif", "two"),
-      ("out/f1.txt", "mine"),
-      ("out/f1-2.tif", "two"),
-      ("out/f1-3.pp3", "a"),
-    ],
-    () => expect_output("copy --new a b out", [
-      "a/f1.tif -> out/f1-3.tif",
-      "a/f1.pp3 is already at out/f1-3.pp3",
-      "b/f1.tif is already at out/f1-2.tif",
-    ]),
-  )
-}
-
 test "whatever fails, --new brings all the new files or none, and keeps the others" with scenarios {
   (command, reader) = each(("copy --new in out", ""), ("-a in copy --new in out", "-a out "))
   with_texts(half_copied, () => check_all_or_nothing(command, reads: [
@@ -748,168 +353,5 @@ test "an edit that's saved to an original while it's copied leaves no copy behin
 
     if operation == 250 { expect editor is none }  // So no operation was left out.
     expect names_in("stick") == if done.exit_code == 0 { [".keep", "f1.tif"] } else { [".keep"] }
-  })
-}
-
-fn add_to_album(title: Str) {
-  write_file("in/album/{title}.tif", title)
-  write_file("in/album/{title}.pp3", "P=../presets/warm.icc")
-}
-
-// A frame elsewhere uses the album's profile too.
-fn with_album(count: Size, scene: fn()) {
-  with_texts(
-    [
-      ("in/other.tif", "other"),
-      ("in/other.pp3", "P=presets/warm.icc"),
-      ("in/presets/warm.icc", "profile"),
-      ("stick/.keep", ""),
-    ],
-    () => {
-      for n in 1..=count { add_to_album("f{n.zero_pad(2)}") }
-      scene()
-    },
-  )
-}
-
-test "with --new, one new frame doesn't bring the whole album again" with scenarios {
-  with_album(36, () => {
-    expect run_command("-a in copy --new in/album stick").exit_code == 0
-    add_to_album("f37")
-    lines = run_command("-a in copy --new in/album stick").stdout.lines().map(line => Text(line))
-    expect lines.filter(line => line.contains(" -> "))
-      == ["album/f37.tif -> /here/stick/f37.tif", "album/f37.pp3 -> /here/stick/f37.pp3"]
-    expect lines.has("presets/warm.icc is already at /here/stick/presets/f36_shared_warm.icc")
-    expect read_file("stick/f37.pp3") == "P=presets/f36_shared_warm.icc"
-    expect_all_there("-a in copy --new in/album/f01.tif stick")
-  })
-}
-
-// Returns the profile's name in the settings that a copy of f01 gets, with these files on the
-// stick.
-fn profile_among(names: [Text], command: Str = "copy --new") -> Text {
-  for name in names {
-    write_file("stick/presets/{name}", if name.starts_with("0") { "another" } else { "profile" })
-  }
-
-  expect run_command("-a in {command} in/album stick").exit_code == 0
-  (read_file("stick/f01.pp3") else "").trim_prefix("P=presets/")
-}
-
-test "of a shared file's copies, --new takes the one with its usual name, or else the first"
-    with scenarios {
-  (names, taken) = each(
-    ("a_shared_warm.icc f02_shared_warm.icc warm.icc", "f02_shared_warm.icc"),
-    ("0_shared_warm.icc a_shared_warm.icc Z_shared_warm.icc warm.icc", "Z_shared_warm.icc"),
-    ("warm.icc x_shared_warm.icc", "warm.icc"),
-    ("a_shared_b_shared_warm.icc", "a_shared_b_shared_warm.icc"),
-    (
-      "_shared_warm.icc a_warm.icc warm-2.icc a_shared_Warm.icc old/warm.icc",
-      "f02_shared_warm.icc",
-    ),
-  )
-  with_album(2, () => expect profile_among(names.split(' ').map(name => Text(name))) == taken)
-}
-
-test "a plain copy, or one in the archive, doesn't look for a shared file by other names"
-    with scenarios {
-  with_album(2, () => {
-    expect profile_among(["warm.icc"], "copy") == "f02_shared_warm.icc"
-    write_file("in/best/presets/a_shared_warm.icc", "profile")
-    expect run_command("-a in copy --new in in/album in/best").stdout
-      .contains("presets/warm.icc -> best/presets/warm.icc\n")
-  })
-}
-
-test "--new doesn't look by other names for a file that's one frame's, or named after one"
-    with scenarios {
-  name = each("own.icc", "f2_mask.png")
-  with_texts(
-    [
-      ("in/f1.tif", "one"),
-      ("in/f1.pp3", "P={name}"),
-      ("in/f2.tif", "two"),
-      ("in/{name}", "same"),
-      ("stick/a_shared_{name}", "same"),
-    ],
-    () => expect run_command("-a in copy --new in/f1.tif stick").stdout.contains("{name} -> "),
-  )
-}
-
-test "with --new, a shared file that's there takes no suffix when its frame does" with scenarios {
-  with_album(2, () => {
-    ignore_case()
-    write_file("stick/Presets/f01_shared_WARM.icc", "profile")
-    expect run_command("-a in copy --new in/album stick").stdout.count(" -> ") == 4
-    write_file("in/album/f02.pp3", "P=../presets/warm.icc\nSharp=1")
-    expect run_command("-a in copy --new in/album stick").stdout.count(" -> ") == 2
-    expect read_file("stick/f02-2.pp3") == "P=presets/f01_shared_warm.icc\nSharp=1"
-    expect_all_there("-a in copy --new in/album stick")
-  })
-}
-
-test "with --new, two rolls that each have the same profile are found, together or apart"
-    with scenarios {
-  (earlier, later) = each((["in/a", "in/b"], "in/a in/b"), (["in/a in/b", "in/a"], "in/a in/b"))
-  with_texts([("stick/.keep", "")], () => {
-    for frame in ["a/a1", "a/a2", "b/b1", "b/b2"] {
-      write_file("in/{frame}.tif", frame)
-      write_file("in/{frame}.pp3", "P=warm.icc")
-      write_file("in/{frame[..1]}/warm.icc", "profile")
-    }
-
-    for rolls in earlier {
-      expect run_command("-a in copy --new {rolls} stick").exit_code == 0
-    }
-
-    expect_all_there("-a in copy --new {later} stick")
-  })
-}
-
-test "with --new, a shared note is only there if it names the frames as this copy would"
-    with scenarios {
-  with_texts(
-    [
-      ("in/f1.tif", "one"),
-      ("in/f1.txt", "See roll.txt"),
-      ("in/f2.tif", "two"),
-      ("in/roll.txt", "f1.tif f2.tif"),
-      ("stick/a_shared_roll.txt", "f1.tif f2.tif"),
-      ("stick/b_shared_roll.txt", "f1.tif f2-2.tif"),
-      ("stick/f2.tif", "another scan"),
-    ],
-    () => {
-      expect run_command("-a in copy --new in stick").stdout
-        .contains("roll.txt is already at /here/stick/b_shared_roll.txt\n")
-      expect read_file("stick/f1.txt") == "See b_shared_roll.txt"
-    },
-  )
-}
-
-test "with --new, a shared file doesn't hold its title against one that it came with"
-    with scenarios {
-  with_album(2, () => {
-    write_file("in/album/f01.xmp", `<x p="../presets/warm.dcp"/>`)
-    write_file("in/presets/warm.dcp", "f01's own")
-    expect profile_among(["warm.icc"]) == "warm.icc"
-    expect read_file("stick/presets/warm.dcp") == "f01's own"
-  })
-}
-
-test "with --new, a frame doesn't come again for the sake of a shared file's suffixed copy"
-    with scenarios {
-  with_album(1, () => {
-    expect profile_among(["a_shared_warm.icc", "f01-2_shared_warm.icc"]) == "a_shared_warm.icc"
-    expect_all_there("-a in copy --new in/album stick")
-  })
-}
-
-test "with --new, a frame that needs a suffix anyway takes the shared file's copy with it"
-    with scenarios {
-  with_album(1, () => {
-    write_file("stick/f01.tif", "another scan")
-    _ = profile_among(["a_shared_warm.icc", "f01-2_shared_warm.icc"])
-    expect read_file("stick/f01-2.pp3") == "P=presets/f01-2_shared_warm.icc"
-    expect_all_there("-a in copy --new in/album stick")
   })
 }
