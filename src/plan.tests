@@ -151,6 +151,19 @@ fn shelf_of(scans: [(Folder, Title)], sketches: [Sketch]) -> Shelf {
   )
 }
 
+// The first three scans lie in the first folder.
+fn in_two_folders(titles: [Title], folders: (Folder, Folder)) -> List<(Folder, Title)> {
+  List.filled_by(titles.size, n => (if n < 3 { folders.0 } else { folders.1 }, titles[n]))
+}
+
+// Gives the first `count` sketches the folder and the title of each scan in turn.
+fn named_after(scans: [(Folder, Title)], sketches: [Sketch], count: Size) -> List<Sketch> {
+  List.filled_by(sketches.size, n => {
+    (folder, title) = scans[n % scans.size]
+    if n < count { Sketch { ..sketches[n], folder, title } } else { sketches[n] }
+  })
+}
+
 fn Mention.line(self, sketch: Sketch, target: Str) -> Text {
   folder = paths.folder_of(sketch.path())
   detour = if unseen_profiles.has(target) { none } else { @by_way_of }
@@ -282,17 +295,17 @@ fn going_of(request: Request) -> List<Text> {
 fn expect_rules_kept(shelf: Shelf, request: Request, change: Change) {
   after = applied(shelf, change)
   going = going_of(request)
-  old_archive = archive_of(shelf)
-  new_archive = archive_of(after, top: if request.action is :export(top) { top } else { "/p" })
+  archive_before = archive_of(shelf)
+  archive_after = archive_of(after, top: if request.action is :export(top) { top } else { "/p" })
   new_paths = Map.of(change.steps, step => (copy step.from, copy step.to))
   expect change.keeps_originals == (request.action is :duplicate(_) | :export(_))
   for path, stored in shelf {
-    if change.keeps_originals or not old_archive.files.has(path) {
+    if change.keeps_originals or not archive_before.files.has(path) {
       expect bytes_at(after, path) == stored
     }
   }
 
-  for path, file in old_archive.files {
+  for path, file in archive_before.files {
     if listed_links.has(path) { continue }
     new_path = new_paths.get(path) else path
     if new_path != path or not change.keeps_originals {
@@ -313,10 +326,10 @@ fn expect_rules_kept(shelf: Shelf, request: Request, change: Change) {
     // The frames still have every companion that was theirs alone. One that's shared may only have
     // been a frame's by way of a doubtful file, which stays.
     if owners.all(owner => going.has(owner)) {
-      claimants = new_archive.file(new_path).standing.claimants()
+      claimants = archive_after.file(new_path).standing.claimants()
       for owner in owners {
         expect claimants.has(new_paths.get(owner) else owner)
-          or (owners.size > 1 and has_doubtful_file(old_archive, owner))
+          or (owners.size > 1 and has_doubtful_file(archive_before, owner))
       }
     }
   }
@@ -324,7 +337,7 @@ fn expect_rules_kept(shelf: Shelf, request: Request, change: Change) {
   // No frame has another's title, unless it did before.
   for scan in going {
     arrived = new_paths.get(scan) else scan
-    expect new_archive.file(arrived).standing is :scan
+    expect archive_after.file(arrived).standing is :scan
     for other in going {
       expect (home_and_title(arrived) == home_and_title(new_paths.get(other) else other))
         == (home_and_title(scan) == home_and_title(other))
@@ -635,15 +648,8 @@ test "a roll keeps the rules" (
   folders: (Folder, Folder),
   orders: [Order; 3],
 ) {
-  scans = List.filled_by(5, n => (if n < 3 { folders.0 } else { folders.1 }, titles[n]))
-  var shelf = shelf_of(scans, List.filled_by(8, n => {
-    if n < 5 {
-      Sketch { ..sketches[n], folder: scans[n].0, title: scans[n].1 }
-    } else {
-      sketches[n]
-    }
-  }))
-
+  scans = in_two_folders(titles, folders)
+  var shelf = shelf_of(scans, named_after(scans, sketches, count: 5))
   for order in orders {
     if order is :rename(_, _) { continue }
     archive = archive_of(shelf)
@@ -696,14 +702,7 @@ test "a frame that's discarded and moved straight back has the same companions" 
   earlier: [u8; 2],
   later: Order,
 ) {
-  var shelf = shelf_of(scans, List.filled_by(8, n => {
-    if n < 6 {
-      Sketch { ..sketches[n], folder: scans[n % 3].0, title: scans[n % 3].1 }
-    } else {
-      sketches[n]
-    }
-  }))
-
+  var shelf = shelf_of(scans, named_after(scans[..3], sketches, count: 6))
   for choice in earlier[..each(0..=2)] {
     request = request_for(:discard(Picks { first: choice }), archive_of(shelf)) else return
     shelf = applied(shelf, checked_change(shelf, request) else continue)
@@ -968,9 +967,9 @@ test "texts in Windows-1252 have the same owners and updates as in UTF-8, unless
 ) {
   var shelf = roll.shelf()
   for _, edit stored in shelf { stored = "#à{drawn_texts.read_text(stored).1}".into_bytes() }
-  old_shelf = in_windows_1252(shelf)
-  (archive, old_archive) = (archive_of(shelf), archive_of(old_shelf))
-  for path, file in archive.files { expect old_archive.file(path).standing == file.standing }
+  windows_shelf = in_windows_1252(shelf)
+  (archive, windows_archive) = (archive_of(shelf), archive_of(windows_shelf))
+  for path, file in archive.files { expect windows_archive.file(path).standing == file.standing }
 
   request = request_for(order, archive) else return
   change = checked_change(shelf, request) else return
@@ -980,13 +979,13 @@ test "texts in Windows-1252 have the same owners and updates as in UTF-8, unless
     List.filled_by(was.size, at => now[at] > was[at]).has(true)
   })
 
-  old_change = change_on(old_shelf, request) catch Refusal(refusal) {
+  windows_change = change_on(windows_shelf, request) catch Refusal(refusal) {
     expect adds_accent and refusal.message.contains("can't be written")
     return
   }
 
   expect not adds_accent
-    and applied(old_shelf, old_change) == in_windows_1252(applied(shelf, change))
+    and applied(windows_shelf, windows_change) == in_windows_1252(applied(shelf, change))
 }
 
 // Empty folders to copy to.
@@ -1028,15 +1027,8 @@ fn with_new_copies(shelf: Shelf, change: Change) -> Shelf {
 data Roll { titles: [Title; 5], sketches: [Sketch; 8], folders: (Folder, Folder), are_alike: Bool }
 
 fn Roll.shelf(self) -> Shelf {
-  scans = List.filled_by(5, n => (if n < 3 { @folders.0 } else { @folders.1 }, @titles[n]))
-  var shelf = shelf_of(scans, List.filled_by(8, n => {
-    if n < 6 {
-      Sketch { ..@sketches[n], folder: scans[n % 4].0, title: scans[n % 4].1 }
-    } else {
-      @sketches[n]
-    }
-  }))
-
+  scans = in_two_folders(@titles, @folders)
+  var shelf = shelf_of(scans, named_after(scans[..4], @sketches, count: 6))
   for path, edit stored in shelf {
     if @are_alike and path.ends_with(".tif") { stored = copy "#scan".bytes }
   }
@@ -1115,14 +1107,14 @@ test "whatever happens between copies, --new copies just what isn't there" (
     if album is :stick { expect_first_suffixes(shelf, request, change) }
     shelf = with_new_copies(shelf, change)
 
-    // By the ticket's own rule, a frame may settle on another's copy if their scans are alike.
+    // Only bytes tell copies apart, so a frame may settle on another's if their scans are alike.
     if is_tangled(archive_of(shelf), request) or roll.are_alike { continue }
     expect planned_copy(shelf, request) is some(again) and again.steps.all(step => step.is_there)
   }
 }
 
-// Works out from the ticket's words that each family may have its suffix, and no earlier one, given
-// where the others are. No text is read on a stick, so none there awaits a name.
+// Works out from README.md and NOTES.md that each family may have its suffix, and no earlier one,
+// given where the others are. No text is read on a stick, so none there awaits a name.
 fn expect_first_suffixes(shelf: Shelf, request: Request, change: Change) {
   archive = archive_of(shelf)
   given = Map.of(change.steps, step => (copy step.from, copy step.to))
@@ -1271,7 +1263,7 @@ fn copy_of(archive: Archive, shelf: Shelf, member: Str, new_paths: Map<Text, Tex
 
 // Whether a text names another family's file, while two families vie for one title. Then one's
 // suffix can push another off its own, and so change what the first one's text should say. Several
-// answers may fit the ticket then, or none, and it doesn't say which to give.
+// answers may fit the rules then, or none, and they don't say which to give.
 fn is_tangled(archive: Archive, request: Request) -> Bool {
   all = families_of(archive, request)
   var do_vie = false, names_other = false

@@ -10,7 +10,7 @@ test "a settings file in UTF-16 is read, and stays in UTF-16" with scenarios {
 }
 
 // f1 uses `profile`, and f2 has this text.
-fn with_old_text(profile: Str, file_name: Str, text: [u8], scene: fn()) {
+fn with_profile_and_text(profile: Str, file_name: Str, text: [u8], scene: fn()) {
   with_texts(
     [("f1.tif", "one"), ("f1.pp3", "P={profile}"), ("f2.tif", "two"), (profile, "")],
     () => {
@@ -24,7 +24,7 @@ test "a note in Windows-1252 or Latin-1 keeps a profile out of the bin, and is u
     with scenarios {
   (open, close): (u8, u8) = each((0x93, 0x94), (0xab, 0xbb))
   start = concat(["Printed with ", [open], "warm.icc", [close], ", like ", [open]])
-  with_old_text("warm.icc", "f2.txt", concat([start, "f1.tif", [close], "."]), () => {
+  with_profile_and_text("warm.icc", "f2.txt", concat([start, "f1.tif", [close], "."]), () => {
     expect_output("discard f1.tif", [
       "f1.tif -> .discarded/f1.tif",
       "f1.pp3 -> .discarded/f1.pp3",
@@ -45,7 +45,7 @@ fn latin1_settings(folder: Str) -> List<u8> {
 test "a name with an accent is found in Latin-1, and stays in Latin-1" with scenarios {
   (command, settings, folder) =
     each(("discard f1.tif", "f2.xmp", ""), ("move f2.tif 1962", "1962/f2.xmp", "../"))
-  with_old_text("sépia.icc", "f2.xmp", latin1_settings(""), () => {
+  with_profile_and_text("sépia.icc", "f2.xmp", latin1_settings(""), () => {
     expect run_command(command).stdout.contains("sépia.icc stays (shared)\n")
     expect main_host().read_file_bytes(settings) == latin1_settings(folder)
   })
@@ -54,7 +54,7 @@ test "a name with an accent is found in Latin-1, and stays in Latin-1" with scen
 test "a name in Latin-1 ties a text to the file with those bytes, and to its twin in UTF-8"
     with scenarios {
   ending = each("icc", "tif")
-  with_old_text("warm.icc", "f2.txt", concat(["s", [0xe9], "pia.{ending}"]), () => {
+  with_profile_and_text("warm.icc", "f2.txt", concat(["s", [0xe9], "pia.{ending}"]), () => {
     for accent in ["é", "\u{10fee9}"] { write_file("s{accent}pia.{ending}", "") }
     expect_output("check", [])
     expect run_command("list").stdout.count("f2.txt") == if ending == "tif" { 3 } else { 1 }
@@ -62,7 +62,7 @@ test "a name in Latin-1 ties a text to the file with those bytes, and to its twi
 }
 
 test "a path in Latin-1 keeps its accents through a link, and gains none" with scenarios {
-  with_old_text(
+  with_profile_and_text(
     "sépia.icc",
     "f2.txt",
     concat([[0xe9], "t", [0xe9], "/s", [0xe9], "pia.icc"]),
