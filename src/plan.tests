@@ -1,287 +1,21 @@
-// Runs generated commands on generated archives, in memory, and checks the rules of NOTES.md after
-// each one. Every file's first line is its identity, and every other line is a path to a file, in
-// some wording of the file's format.
+// Runs drawn commands on drawn archives, in memory, and checks each against the models.
 import csv
-import system { FileTime }
-import ./drawn_texts { Coding, Format, Style, Wording }
-import ./links { Folders, Found }
+import system
+import ./drawn/archives {
+  Folder, Mention, Pattern, Roll, Shelf, Sketch, Title, in_two_folders, listed_links, named_after,
+  shelf_of, unseen_profiles,
+}
+import ./drawn/orders { Album, Order, Picks, request_for, request_of }
+import ./drawn/shelves {
+  DrawnFolders, applied, archive_of, bytes_at, change_in, change_on, followed, meaning,
+  with_new_copies,
+}
+import ./drawn/texts as drawn_texts { Coding, Format, Wording }
+import ./links { Folders }
+import ./references { Syntax }
 import ./report
-import ./survey { Entry, Stamp }
-import ./references { Document, Syntax }
-
-table Folder | path: Str {
-  top        | "/p"
-  roll       | "/p/roll"
-  june       | "/p/roll/june"
-  box        | "/p/old box"
-}
-
-// A folder outside the archive, which is /p.
-table Outside | path: Str {
-  stick       | "/stick"
-  above       | ""
-}
-
-table Title | text: Str {
-  a         | "a"
-  second    | "a-2"
-  b         | "b"
-  spaced    | "Mum & b"
-  odd       | "Mémé's 50% (#1)"
-}
-
-table Pattern | before: Str | behind: Str {
-  raw         | ""          | ".dng"
-  sidecar     | ""          | ".xmp"
-  spelled     | ""          | ".tif.pp3"
-  note        | ""          | "_notes.txt"
-  recipe      | ""          | ".json"
-  story       | ""          | ".md"
-  edit_folder | "edits/"    | ".pp3"
-  export      | ""          | ".jpg"
-  print       | "prints/"   | "_8x10.jpg"
-  preset      | ""          | "warm.ini"
-}
-
-// Links to the archive's folders.
-table Shortcut | path: Str         | folder: Folder {
-  outside      | "/Mum & Mémé"     | :top
-  inside       | "/p/old box/best" | :june
-  hidden       | "/p/roll/.icc/up" | :roll
-}
-
-// A path may go by way of another folder, as old box/../a.tif does, or through a link.
-type Detour = folder(Folder) | link(Shortcut)
-
-data Mention { target: u8, wording: u8, style: Style, by_way_of: Detour?, escapes_more: Bool }
-
-data Sketch {
-  folder: Folder,
-  title: Title,
-  pattern: Pattern,
-  coding: Coding,
-  refers_to: (Mention?, Mention?),
-}
-
-type Order =
-  | move(Picks, Folder)
-  | rename(u8, Title)
-  | duplicate(Picks, Folder)
-  | export(Picks, Outside)
-  | discard(Picks)
-
-// One scan or several.
-data Picks { first: u8, others: [u8?; 3] = [none; 3] }
-
-// The bytes of each file, inside the archive or outside, by path.
-type Shelf = Map<Text, List<u8>>
-
-// The program never sees these files, but has to keep a relative path leading to them. One is
-// outside the archive, one in a hidden folder and one behind a link.
-const unseen_profiles: List<Text> = [
-  "/icc/Mum & Mémé.icc",
-  "{hidden_folder}/Mum & Mémé.icc",
-  "{linked_folder}/Mum & Mémé.icc",
-]
-
-const hidden_folder = "/p/roll/.icc"
-const linked_folder = "/p/old box/link"
-
-// The links that the survey sees.
-const listed_links: List<Text> = [linked_folder, Shortcut.inside.path]
-
-type DrawnFolders {}
-
-DrawnFolders is Folders {
-  fn look_up(self, path: Str) -> Found {
-    if path == hidden_folder { return :folder }
-    if path == linked_folder { return :link("/elsewhere") }
-    link = Shortcut.all.first_where(link => link.path == path) else return :nothing
-    :link(link.folder.path)
-  }
-}
 
 with Folders = DrawnFolders {}
-
-type ShelfContents { shelf: Shelf }
-
-ShelfContents is Contents {
-  fn exists(self, path: Str) -> Bool { @shelf.has(path) }
-
-  fn enters_archive(self, path: Str) -> Bool { path.starts_with("/p/") }
-
-  fn is_same(edit self, original: Str, path: Str) -> Bool { @shelf.get(path) == @shelf[original] }
-
-  fn text_at(self, path: Str) -> Document? {
-    Document.of(paths.name_of(path), try @shelf.get(path))
-  }
-}
-
-fn change_on(shelf: Shelf, request: Request) -> Change {
-  var disk = ShelfContents { shelf }
-  Plan(archive_of(shelf), outside_of(shelf, request), request, edit disk).change
-}
-
-// For a request that compares no files.
-fn change_in(archive: Archive, request: Request) -> Change {
-  var disk = ShelfContents { shelf: Map() }
-  Plan(archive, none, request, edit disk).change
-}
-
-fn shelf_of(scans: [(Folder, Title)], sketches: [Sketch]) -> Shelf {
-  var texts = Map<Text, Text>(), codings = Map<Text, Coding>()
-  for (folder, title) in scans { texts["{folder.path}/{title.text}.tif"] = "" }
-  for sketch in sketches { texts[sketch.path()] = "" }
-  for path in unseen_profiles { texts[path] = "" }
-
-  all_paths = texts.keys()
-  for index, path in all_paths { texts[path] = "#{index}" }
-  for sketch in sketches {
-    if sketch.pattern is :raw | :export | :print { continue }
-    codings[sketch.path()] = sketch.coding
-    for choice in [sketch.refers_to.0, sketch.refers_to.1] {
-      mention = choice else continue
-      line = mention.line(sketch, all_paths[Int(mention.target) % all_paths.size])
-      texts.get_or_insert(sketch.path(), "").add("\n{line}")
-    }
-  }
-
-  Map.of_pairs(
-    texts.map((path, text) => (copy path, (codings.get(path) else Coding.utf8).stored(text)))
-  )
-}
-
-// The first three scans lie in the first folder.
-fn in_two_folders(titles: [Title], folders: (Folder, Folder)) -> List<(Folder, Title)> {
-  List.filled_by(titles.size, n => (if n < 3 { folders.0 } else { folders.1 }, titles[n]))
-}
-
-// Gives the first `count` sketches the folder and the title of each scan in turn.
-fn named_after(scans: [(Folder, Title)], sketches: [Sketch], count: Size) -> List<Sketch> {
-  List.filled_by(sketches.size, n => {
-    (folder, title) = scans[n % scans.size]
-    if n < count { Sketch { ..sketches[n], folder, title } } else { sketches[n] }
-  })
-}
-
-fn Mention.line(self, sketch: Sketch, target: Str) -> Text {
-  folder = paths.folder_of(sketch.path())
-  detour = if unseen_profiles.has(target) { none } else { @by_way_of }
-  (via, reached): (Str, Str) = match detour {
-    some(:folder(other)) => (other.path, other.path)
-    some(:link(link)) => (link.path, link.folder.path)
-    none => (folder, folder)
-  }
-
-  var path = paths.relative(reached, target)
-  if @style is not :relative {
-    path = if detour is none { target } else { "{via}/{path}" }
-  } else if via != folder {
-    path.insert(0, paths.relative(folder, via).trim_suffix("/") + "/")
-  }
-
-  // With no known file after it, this wording's own ../negatives is the path that's kept up.
-  var wording = Wording.of(Format.of(sketch.path()), @wording)
-  if wording is :climbing and unseen_profiles.has(target) and @style is not :relative {
-    wording = :bare
-  }
-
-  wording.line(@style, path, @escapes_more)
-}
-
-fn Sketch.path(self) -> Text {
-  "{@folder.path}/{@pattern.before}{@title.text}{@pattern.behind}"
-}
-
-fn archive_of(shelf: Shelf, top: Str = "/p") -> Archive {
-  stamp = Stamp { size: 0, modified: FileTime.from_seconds(0) }
-  folders =
-    Folder.all.map(folder => Entry { path: folder.path, kind: :folder, stamp, document: none })
-  files = shelf.map((path, stored) => Entry {
-    path,
-    kind: :file,
-    stamp,
-    document: Document.of(paths.name_of(path), stored),
-  })
-
-  specials = listed_links.map(path => Entry { path, kind: :special, stamp, document: none })
-  hidden = Entry { path: hidden_folder, kind: :ignored, stamp, document: none }
-  seen = folders + files.filter(entry => not unseen_profiles.has(entry.path)) + specials + [hidden]
-  Archive(top, seen.filter(entry => entry.path.starts_with("{top}/")))
-}
-
-// Of a folder outside, the program only sees the names at its top.
-fn outside_of(shelf: Shelf, request: Request) -> Archive? {
-  :export(top) = request.action else return none
-  entries = archive_of(shelf, top: top).files
-    .values()
-    .filter(file => file.home == top)
-    .map(file => Entry { ..file.entry, document: none })
-  Archive(top, entries)
-}
-
-fn applied(shelf: Shelf, change: Change) -> Shelf {
-  var after = copy shelf
-  if not change.keeps_originals {
-    for step in change.steps { _ = after.swap_remove(step.from) }
-  }
-
-  for step in change.steps {
-    expect not after.has(step.to)
-    after[step.to] = step.contents else bytes_at(shelf, step.from)
-  }
-
-  after
-}
-
-fn bytes_at(shelf: Shelf, path: Str) -> List<u8> { shelf.get(path) else panic("{path} is missing") }
-
-// Follows a path as Linux does, which only passes through folders that are there.
-fn followed(shelf: Shelf, folder: Str, path: Str) -> Text {
-  var reached: Text = if path.starts_with("/") { "" } else { folder }
-  for name in path.split('/') {
-    expect Folder.all.any(known => known.path == reached)
-      or shelf.any((file, _) => file.starts_with("{reached}/"))
-    reached = paths.resolve(reached, name)
-    if Shortcut.all.first_where(link => link.path == reached) is some(link) {
-      reached = link.folder.path
-    }
-  }
-
-  reached
-}
-
-// How the file is saved, and each line's wording, its style and the place that it leads to, or the
-// place that `new_paths` takes that to.
-fn meaning(shelf: Shelf, path: Str, new_paths: Map<Text, Text> = Map()) -> List<Text> {
-  (coding, text) = drawn_texts.read_text(bytes_at(shelf, path))
-  text.split('\n').map(line => {
-    if line.starts_with("#") { return "{line} in {coding}" }
-    (wording, style, written) = drawn_texts.read_line(Format.of(path), line)
-    target = followed(shelf, paths.folder_of(path), written)
-    expect shelf.has(target)
-    "{wording}, {style}: {new_paths.get(target) else target}"
-  })
-}
-
-fn request_for(order: Order, archive: Archive) -> Request? {
-  scans = archive.files.keys().filter(path => archive.file(path).standing is :scan)
-  if scans.is_empty() { return none }
-  (picks, action): (Picks, Action) = match order {
-    :move(picks, folder) => (picks, :move(folder.path))
-    :rename(first, title) => (Picks { first }, :rename(title.text))
-    :duplicate(picks, folder) => (picks, :duplicate(folder.path))
-    :export(picks, outside) => (picks, :export(outside.path))
-    :discard(picks) => (picks, :discard)
-  }
-
-  choices = [picks.first] + picks.others.filter_map(choice => choice)
-  Request { scans: Set.of(choices.map(n => copy scans[Int(n) % scans.size])), action }
-}
-
-fn request_of(scan: Str, action: Action) -> Request {
-  Request { scans: Set.of<Text>([scan]), action }
-}
 
 // The frames that aren't already where a move or a rename would put them.
 fn going_of(request: Request) -> List<Text> {
@@ -469,9 +203,9 @@ fn targets_of(shelf: Shelf, path: Str) -> List<Text> {
 }
 
 // A family's files, the frame that takes them, and whether that frame is one of them.
-data Family { members: List<Text>, frame: Text, has_frame: Bool }
+pub data Family { members: List<Text>, frame: Text, has_frame: Bool }
 
-fn Family.shares_suffix_with(self, other: Family) -> Bool {
+pub fn Family.shares_suffix_with(self, other: Family) -> Bool {
   is_twin = home_and_title(other.frame) == home_and_title(@frame)
   other == self or (other.has_frame and @has_frame and is_twin)
 }
@@ -988,17 +722,6 @@ test "texts in Windows-1252 have the same owners and updates as in UTF-8, unless
     and applied(windows_shelf, windows_change) == in_windows_1252(applied(shelf, change))
 }
 
-// Empty folders to copy to.
-table Album | path: Str {
-  inside    | "/p/album"
-  stick     | "/stick"
-}
-
-fn Album.request(self, scans: [Text], only_new: Bool = true) -> Request {
-  action: Action = if self is :inside { :duplicate(@path) } else { :export(@path) }
-  Request { scans: Set.of(scans), action, only_new }
-}
-
 // Returns none if the copy is fairly refused.
 fn planned_copy(shelf: Shelf, request: Request) -> Change? {
   change_on(shelf, request) catch Refusal(refusal) {
@@ -1009,31 +732,6 @@ fn planned_copy(shelf: Shelf, request: Request) -> Change? {
     expect refusal.message.contains("the same name") or is_stale
     none
   }
-}
-
-// Like `applied`, but expects each file that's already there to have its copy's bytes.
-fn with_new_copies(shelf: Shelf, change: Change) -> Shelf {
-  for step in change.steps {
-    if step.is_there {
-      expect shelf.get(step.to) == (step.contents else bytes_at(shelf, step.from))
-    }
-  }
-
-  applied(shelf, Change { ..change, steps: change.steps.filter(step => not step.is_there) })
-}
-
-// The scans lie in a folder or two, and most other files are named after one. With `are_alike`,
-// all the scans have the same bytes.
-data Roll { titles: [Title; 5], sketches: [Sketch; 8], folders: (Folder, Folder), are_alike: Bool }
-
-fn Roll.shelf(self) -> Shelf {
-  scans = in_two_folders(@titles, @folders)
-  var shelf = shelf_of(scans, named_after(scans[..4], @sketches, count: 6))
-  for path, edit stored in shelf {
-    if @are_alike and path.ends_with(".tif") { stored = copy "#scan".bytes }
-  }
-
-  shelf
 }
 
 // Each bit of `left_out` drops a scan, but never the last one.

@@ -1,5 +1,5 @@
 import unicode
-import ./drawn_texts
+import ./drawn/texts
 
 const existing: List<Text> = [
   "/p/roll/a.tif",
@@ -104,10 +104,10 @@ test "any two characters around a name count in Windows-1252 as they do in UTF-8
   (file_name, start, end) =
     each(("x.txt", "", ""), ("x.xmp", `<x f="`, `"/>`), ("x.on1", `["\n.\/b.tif", "`, `"]`))
   name = each("a.tif", "Mum & Dad é.tif")
-  for mark in drawn_texts.windows_characters {
+  for mark in texts.windows_characters {
     for other in "É“ ".chars {
       for text in ["{start}{other}{mark}{name}{other}{end}", "{start}{other}{name}{mark}{end}"] {
-        stored = drawn_texts.in_windows_1252(text)
+        stored = texts.in_windows_1252(text)
         if stored.utf8() is none {
           expect targets(file_name, stored) == targets(file_name, text)
         }
@@ -118,7 +118,7 @@ test "any two characters around a name count in Windows-1252 as they do in UTF-8
 
 const upper_bytes: List<u8> = List.filled_by(128, n => u8(128 + n))
 
-expect Alphabet.windows_1252.text_of(upper_bytes).char_list() == drawn_texts.windows_characters
+expect Alphabet.windows_1252.text_of(upper_bytes).char_list() == texts.windows_characters
 expect Alphabet.windows_1252.bytes_of(Alphabet.windows_1252.text_of(upper_bytes)) == upper_bytes
 expect Alphabet.windows_1252.bytes_of("Łódź") is none
 
@@ -165,7 +165,7 @@ test "no reference begins in a web address, and one may begin right after it" (
   address = "{scheme}example.org{crumbs.map(crumb => crumb.text).join("")}a.tif"
   for mark in " \t\n\u{a0}\"'`“”«»()[]\{}<>".chars {
     note = "b.tif,{address}{mark}b.tif too"
-    stored = drawn_texts.in_windows_1252("{note} à")
+    stored = texts.in_windows_1252("{note} à")
     expect targets("x.txt", note) == ["b.tif", "b.tif"]
     expect targets("x.txt", stored) == ["b.tif", "b.tif"]
     expect targets("x.xmp", ascii_xml(note)) == ["b.tif", "b.tif"]

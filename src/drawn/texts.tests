@@ -1,5 +1,5 @@
-// Writes paths into the drawn texts of plan.tests as other programs would, and reads them back as
-// those programs would. None of this calls the code that finds or rewrites references.
+// Writes paths into drawn texts as other programs would, and reads them back as those programs
+// would. None of this calls the code that finds or rewrites references.
 import json
 
 pub type Format = plain | xml | json | markdown
