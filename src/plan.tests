@@ -12,19 +12,14 @@ import ./drawn/shelves {
 }
 import ./drawn/texts as drawn_texts { Coding, Format, Wording }
 import ./links { Folders }
+import ./models/new_names {
+  expect_true_names, families_of, going_of, is_free, is_shared, wanted_path,
+}
+import ./models/ownership { expect_true_standings, home_and_title, in_bin, is_scan }
 import ./references { Syntax }
 import ./report
 
 with Folders = DrawnFolders {}
-
-// The frames that aren't already where a move or a rename would put them.
-fn going_of(request: Request) -> List<Text> {
-  request.scans.keys().filter(scan => match request.action {
-    :move(folder) => paths.folder_of(scan) != folder
-    :rename(title) => home_and_title(scan).1 != title
-    else => true
-  })
-}
 
 fn expect_rules_kept(shelf: Shelf, request: Request, change: Change) {
   after = applied(shelf, change)
@@ -120,202 +115,6 @@ fn expect_namesakes_kept(archive: Archive, request: Request, change: Change) {
 
 fn Pattern.path_beside(self, scan: Str) -> Text {
   "{paths.folder_of(scan)}/{@before}{paths.name_of(scan).cut_last('.').0}{@behind}"
-}
-
-// Works out from README.md who has a claim on each file, and which files are doubtful.
-fn expect_true_standings(shelf: Shelf, archive: Archive) {
-  files = archive.files.keys()
-  scans = files.filter(path => is_scan(files, path))
-  companions = files.filter(path => not scans.has(path))
-  var claims = Set<(Text, Text)>(), certain = Set<Text>(), doubtful = Set<Text>()
-  var catalogs = Set<Text>(), mentions = List<(Text, Text)>(), namesakes = Map<Text, Text>()
-  for path in companions {
-    targets = targets_of(shelf, path)
-    for target in targets { mentions.push((path, target)) }
-    mentioned = scans.filter(scan => targets.has(scan))
-    var fitting = scans_fitting(scans, path)
-    if fitting.is_empty() and scans_fitting(scans, in_bin(path)) is [scan] { fitting = [scan] }
-    if fitting.any(scan => mentioned.has(scan)) { fitting.retain(scan => mentioned.has(scan)) }
-    if fitting is [scan] { namesakes[path] = scan }
-    for scan in fitting + mentioned { _ = claims.add((scan, path)) }
-    if fitting.size > 1 and not mentioned.has(fitting[0]) {
-      _ = doubtful.add(path)
-    } else if not (fitting + mentioned).is_empty() {
-      _ = certain.add(path)
-      if fitting.is_empty() and mentioned.size >= 10 { _ = catalogs.add(path) }
-    }
-  }
-
-  links = mentions.filter(((path, target)) => companions.has(target) and not catalogs.has(path))
-  var count = -1
-  while claims.size + certain.size > count {
-    count = claims.size + certain.size
-    for (path, target) in links {
-      for scan in scans {
-        if claims.has((scan, path)) { _ = claims.add((scan, target)) }
-      }
-
-      if certain.has(path) and not doubtful.has(target) { _ = certain.add(target) }
-    }
-  }
-
-  for path, file in archive.files {
-    claimants = scans.filter(scan => claims.has((scan, path))).sorted()
-    match file.standing {
-      :scan => expect scans.has(path)
-      :owned(owners, named_after) =>
-        expect certain.has(path) and owners == claimants and named_after == namesakes.get(path)
-      :doubtful(found) => expect not certain.has(path) and found == claimants and found.size > 1
-      :stray => expect companions.has(path) and claimants.is_empty()
-    }
-  }
-}
-
-fn scans_fitting(scans: [Text], path: Str) -> List<Text> {
-  same_title = scans.filter(scan => home_and_title(scan) == home_and_title(path))
-  spelled = same_title.filter(scan => path.starts_with("{scan}."))
-  if spelled.is_empty() { same_title } else { spelled }
-}
-
-fn in_bin(path: Str) -> Text { "/p/.discarded{path.trim_prefix("/p")}" }
-
-// The discarded frame that a file is, or is named after.
-fn discarded_frame(archive: Archive, path: Str) -> Text? {
-  frame: Text = match (try archive.files.get(path)).standing {
-    :scan => path
-    :owned(_, some(scan)) => scan
-    else => return none
-  }
-
-  if frame.contains(".discarded") { frame } else { none }
-}
-
-fn is_scan(files: [Text], path: Str) -> Bool {
-  (stem, extension) = path.cut_last('.')
-  has_master = files.has("{stem}.tif") or files.has("{stem}.dng")
-  extension is some("tif" | "dng")
-    or (extension == "jpg" and not has_master and not path.contains("/prints/"))
-}
-
-fn targets_of(shelf: Shelf, path: Str) -> List<Text> {
-  if listed_links.has(path) { return [] }
-  meaning(shelf, path)[1..].map(line => Text(line.cut_text(": ").1 else ""))
-}
-
-// A family's files, the frame that takes them, and whether that frame is one of them.
-pub data Family { members: List<Text>, frame: Text, has_frame: Bool }
-
-pub fn Family.shares_suffix_with(self, other: Family) -> Bool {
-  is_twin = home_and_title(other.frame) == home_and_title(@frame)
-  other == self or (other.has_frame and @has_frame and is_twin)
-}
-
-// Every member has the name that it should, with the first suffix that clashes with nothing.
-fn expect_true_names(archive: Archive, shelf: Shelf, request: Request, change: Change) {
-  all = families_of(archive, request)
-  leaving = if change.keeps_originals { [] } else { all.flat_map(family => copy family.members) }
-  staying = shelf.keys().filter(path => not leaving.has(path))
-  var given = Map<Text, Text>()
-  for last_number in [1, 99] {
-    for family in all {
-      if given.has(family.members[0]) { continue }
-      together = all.filter(other => family.shares_suffix_with(other))
-      for number in 1..=last_number {
-        suffix = if number == 1 { "" } else { "-{number}" }
-        wanted = together.flat_map(one => one.members.map(member => {
-          (copy member, wanted_path(archive, request, one.frame, member, suffix))
-        }))
-
-        if wanted.all(((member, path)) => is_free(archive, member, path, staying, given)) {
-          for (member, path) in wanted { given[member] = path }
-          break
-        }
-      }
-    }
-  }
-
-  wanted = all.flat_map(family => family.members.map(member => (copy member, copy given[member])))
-  made = change.steps.map(step => (copy step.from, copy step.to))
-  expect made.filter(((from, to)) => from != to) == wanted.filter(((from, to)) => from != to)
-}
-
-fn is_free(
-  archive: Archive,
-  member: Str,
-  path: Str,
-  staying: [Text],
-  given: Map<Text, Text>,
-) -> Bool {
-  if staying.has(path) or given.values().has(path) { return false }
-
-  frame = discarded_frame(archive, member)
-  rivals = given
-      .filter((from, _) => home_and_title(from) != home_and_title(member))
-      .map((from, to) => (copy from, copy to))
-    + staying.filter(_ => path != member).map(other => (copy other, copy other))
-  rivals.all(((was, now)) => {
-    is_kin = frame is not none and frame == discarded_frame(archive, was)
-    is_kin or home_and_title(now) != home_and_title(path)
-  })
-}
-
-fn families_of(archive: Archive, request: Request) -> List<Family> {
-  going = going_of(request)
-  var all = going.map(frame => Family { members: [frame], frame, has_frame: true })
-  for path, file in archive.files {
-    :owned(owners, named_after) = file.standing else continue
-    last = going.find_last_where(frame => owners.has(frame)) else continue
-    namesake = going.find_where(frame => named_after == frame)
-    if is_shared(owners, going) {
-      if request.action is :discard { continue }
-      if namesake is none and request.action is not :export(_) { continue }
-    } else if namesake is none and going.count(frame => owners.has(frame)) > 1 {
-      all.push(Family { members: [path], frame: going[last], has_frame: false })
-      continue
-    }
-
-    all[namesake else last].members.push(path)
-  }
-
-  all
-}
-
-fn is_shared(owners: [Text], going: [Text]) -> Bool {
-  owners.any(owner => not going.has(owner) and not owner.contains(".discarded"))
-}
-
-fn wanted_path(archive: Archive, request: Request, scan: Str, member: Str, suffix: Str) -> Text {
-  (old_home, _) = home_and_title(member)
-  (scan_home, scan_title) = home_and_title(scan)
-  home: Text = match request.action {
-    :move(folder) | :duplicate(folder) | :export(folder) => folder
-    :rename(_) => old_home
-    :discard =>
-      discarded_frame(archive, member).map(own => home_and_title(own).0) else in_bin(scan_home)
-  }
-
-  folder = "{home}{paths.folder_of(member).trim_prefix(old_home)}"
-  name = paths.name_of(member)
-  if name.strip_prefix(scan_title) is some(rest) and rest[0] is '.' | '_' | '-' {
-    title = if request.action is :rename(given) { given } else { scan_title }
-    return "{folder}/{title}{suffix}{rest}"
-  }
-
-  if request.action is :export(_)
-      and is_shared(archive.file(member).standing.claimants(), going_of(request)) {
-    return "{folder}/{scan_title}{suffix}_shared_{name}"
-  }
-
-  // With no scan of its own, a name such as b_8x10 is all title.
-  own_title = name.cut('.').0.trim_suffix("_notes")
-  "{folder}/{own_title}{suffix}{name.trim_prefix(own_title)}"
-}
-
-// This only knows the drawn names.
-fn home_and_title(path: Str) -> (Text, Text) {
-  stem = paths.name_of(path).cut('.').0
-  home = paths.folder_of(path).trim_suffix("/prints").trim_suffix("/edits")
-  (home, stem.trim_suffix("_notes").trim_suffix("_8x10"))
 }
 
 // What the command prints has to agree with what `list` showed before it.
