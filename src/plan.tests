@@ -12,6 +12,10 @@ import ./drawn/shelves {
 }
 import ./drawn/texts as drawn_texts { Coding, Format, Wording }
 import ./links { Folders }
+import ./models/excuses {
+  has_doubtful_file, is_circular, is_deadlocked, is_fair_copy_refusal, is_fair_refusal, is_tangled,
+  may_copy_again,
+}
 import ./models/new_names {
   expect_true_names, families_of, going_of, is_free, is_shared, wanted_path,
 }
@@ -52,8 +56,7 @@ fn expect_rules_kept(shelf: Shelf, request: Request, change: Change) {
       expect not new_path.contains(".discarded") or path.contains(".discarded")
     }
 
-    // The frames still have every companion that was theirs alone. One that's shared may only have
-    // been a frame's by way of a doubtful file, which stays.
+    // The frames still have every companion that was theirs alone.
     if owners.all(owner => going.has(owner)) {
       claimants = archive_after.file(new_path).standing.claimants()
       for owner in owners {
@@ -72,10 +75,6 @@ fn expect_rules_kept(shelf: Shelf, request: Request, change: Change) {
         == (home_and_title(scan) == home_and_title(other))
     }
   }
-}
-
-fn has_doubtful_file(archive: Archive, scan: Str) -> Bool {
-  archive.files.any((_, file) => file.standing is :doubtful(scans) and scans.has(scan))
 }
 
 // In a text that stays, a path to a file that stays keeps its detours and its escapes.
@@ -204,8 +203,7 @@ fn checked_change(shelf: Shelf, request: Request) -> Change? {
   archive = archive_of(shelf)
   expect_true_standings(shelf, archive)
   change = change_on(shelf, request) catch Refusal(refusal) {
-    expect refusal.message.contains("the same name")
-      or refusal.message.ends_with("already discarded")
+    expect is_fair_refusal(refusal)
     return none
   }
 
@@ -524,11 +522,7 @@ test "texts in Windows-1252 have the same owners and updates as in UTF-8, unless
 // Returns none if the copy is fairly refused.
 fn planned_copy(shelf: Shelf, request: Request) -> Change? {
   change_on(shelf, request) catch Refusal(refusal) {
-    // Once a copy has been deleted, a text in the album may have a stale path to it, and another
-    // that now leads to some other frame, whose companion it has become.
-    is_stale = refusal.message.starts_with("{Album.inside.path}/")
-      and refusal.message.contains("would come to refer to {Album.inside.path}/")
-    expect refusal.message.contains("the same name") or is_stale
+    expect is_fair_copy_refusal(refusal)
     none
   }
 }
@@ -604,8 +598,7 @@ test "whatever happens between copies, --new copies just what isn't there" (
     if album is :stick { expect_first_suffixes(shelf, request, change) }
     shelf = with_new_copies(shelf, change)
 
-    // Only bytes tell copies apart, so a frame may settle on another's if their scans are alike.
-    if is_tangled(archive_of(shelf), request) or roll.are_alike { continue }
+    if may_copy_again(archive_of(shelf), request, roll) { continue }
     expect planned_copy(shelf, request) is some(again) and again.steps.all(step => step.is_there)
   }
 }
@@ -643,26 +636,6 @@ fn expect_first_suffixes(shelf: Shelf, request: Request, change: Change) {
     or has_first_suffixes(archive, shelf, request, given, [])
 }
 
-// Whether a shared text names a family whose suffix depends on that text in turn, however
-// indirectly. A copy of it may then be right only as long as it isn't taken, so no answer fits.
-fn is_circular(archive: Archive, request: Request, text: Str) -> Bool {
-  all = families_of(archive, request)
-  var reached = Set<Text>(), waiting = archive.file(text).references.map(found => copy found.target)
-  while waiting.pop() is some(path) {
-    family = all.first_where(one => one.members.has(path)) else continue
-    if path == text or not reached.add(path) { continue }
-    for one in all.filter(other => family.shares_suffix_with(other)) {
-      named = one.members.flat_map(
-        member => archive.file(member).references.map(found => copy found.target)
-      )
-      if one.members.has(text) or named.has(text) { return true }
-      waiting.extend(named)
-    }
-  }
-
-  false
-}
-
 fn has_first_suffixes(
   archive: Archive,
   shelf: Shelf,
@@ -695,24 +668,6 @@ fn has_first_suffixes(
   }
 
   true
-}
-
-// Whether these members name another family, whose text that's there names them by their paths in
-// `given`. Only one of the two can have its first suffix then, and NOTES.md says which.
-fn is_deadlocked(
-  archive: Archive,
-  shelf: Shelf,
-  wanted: Map<Text, Text>,
-  given: Map<Text, Text>,
-) -> Bool {
-  others = given.keys().filter(path => not wanted.has(path))
-  wanted.any((member, path) => {
-    shelf.has(path) and archive.file(member).references.any(found => others.has(found.target))
-  })
-    and others.any(other => {
-      shelf.has(given[other])
-        and archive.file(other).references.any(found => wanted.has(found.target))
-    })
 }
 
 // Whether these members could have the paths in `wanted`, if the others keep those in `given`.
@@ -756,27 +711,6 @@ fn copy_of(archive: Archive, shelf: Shelf, member: Str, new_paths: Map<Text, Tex
     path => archive.files.has(path) or new_paths.values().has(path),
     _ => true,
   ) else bytes_at(shelf, member)
-}
-
-// Whether a text names another family's file, while two families vie for one title. Then one's
-// suffix can push another off its own, and so change what the first one's text should say. Several
-// answers may fit the rules then, or none, and they don't say which to give.
-fn is_tangled(archive: Archive, request: Request) -> Bool {
-  all = families_of(archive, request)
-  var do_vie = false, names_other = false
-  for one in all {
-    for other in all.filter(other => not one.shares_suffix_with(other)) {
-      titles = other.members.map(path => Text(home_and_title(path).1.trim_suffix("-2")))
-      for path in one.members {
-        if titles.has(home_and_title(path).1.trim_suffix("-2")) { do_vie = true }
-        if archive.file(path).references.any(found => other.members.has(found.target)) {
-          names_other = true
-        }
-      }
-    }
-  }
-
-  do_vie and names_other
 }
 
 // Presets and profiles that frames share. Each bit of `uses` has a text name one of them.
