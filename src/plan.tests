@@ -2,8 +2,8 @@
 import csv
 import system
 import ./drawn/archives {
-  Folder, Mention, Pattern, Roll, Shelf, Sketch, Title, in_two_folders, listed_links, named_after,
-  shelf_of, unseen_profiles,
+  Folder, Mention, Pattern, Roll, Shelf, Sketch, Title, in_two_folders, named_after, shelf_of,
+  unseen_profiles,
 }
 import ./drawn/orders { Album, Order, Picks, request_for, request_of }
 import ./drawn/shelves {
@@ -12,154 +12,13 @@ import ./drawn/shelves {
 }
 import ./drawn/texts as drawn_texts { Coding, Format, Wording }
 import ./links { Folders }
-import ./models/excuses {
-  has_doubtful_file, is_circular, is_deadlocked, is_fair_copy_refusal, is_fair_refusal, is_tangled,
-  may_copy_again,
-}
-import ./models/new_names {
-  expect_true_names, families_of, going_of, is_free, is_shared, wanted_path,
-}
+import ./models/excuses { is_fair_copy_refusal, may_copy_again }
+import ./models/only_new { expect_first_suffixes }
 import ./models/ownership { expect_true_standings, home_and_title, in_bin, is_scan }
+import ./models/rules { checked_change, expect_rules_kept }
 import ./references { Syntax }
-import ./report
 
 with Folders = DrawnFolders {}
-
-fn expect_rules_kept(shelf: Shelf, request: Request, change: Change) {
-  after = applied(shelf, change)
-  going = going_of(request)
-  archive_before = archive_of(shelf)
-  archive_after = archive_of(after, top: if request.action is :export(top) { top } else { "/p" })
-  new_paths = Map.of(change.steps, step => (copy step.from, copy step.to))
-  expect change.keeps_originals == (request.action is :duplicate(_) | :export(_))
-  for path, stored in shelf {
-    if change.keeps_originals or not archive_before.files.has(path) {
-      expect bytes_at(after, path) == stored
-    }
-  }
-
-  for path, file in archive_before.files {
-    if listed_links.has(path) { continue }
-    new_path = new_paths.get(path) else path
-    if new_path != path or not change.keeps_originals {
-      expect meaning(after, new_path) == meaning(shelf, path, new_paths)
-      if new_path == path { expect_other_paths_untouched(shelf, after, path, new_paths) }
-    }
-
-    :owned(owners, _) = file.standing else {
-      expect new_path == path or going.has(path)
-      continue
-    }
-
-    if not owners.any(owner => going.has(owner)) { expect new_path == path }
-    if is_shared(owners, going) {
-      expect not new_path.contains(".discarded") or path.contains(".discarded")
-    }
-
-    // The frames still have every companion that was theirs alone.
-    if owners.all(owner => going.has(owner)) {
-      claimants = archive_after.file(new_path).standing.claimants()
-      for owner in owners {
-        expect claimants.has(new_paths.get(owner) else owner)
-          or (owners.size > 1 and has_doubtful_file(archive_before, owner))
-      }
-    }
-  }
-
-  // No frame has another's title, unless it did before.
-  for scan in going {
-    arrived = new_paths.get(scan) else scan
-    expect archive_after.file(arrived).standing is :scan
-    for other in going {
-      expect (home_and_title(arrived) == home_and_title(new_paths.get(other) else other))
-        == (home_and_title(scan) == home_and_title(other))
-    }
-  }
-}
-
-// In a text that stays, a path to a file that stays keeps its detours and its escapes.
-fn expect_other_paths_untouched(shelf: Shelf, after: Shelf, path: Str, new_paths: Map<Text, Text>) {
-  (was, now) = (meaning(shelf, path), meaning(shelf, path, new_paths))
-  (_, old_text) = drawn_texts.read_text(bytes_at(shelf, path))
-  (_, new_text) = drawn_texts.read_text(bytes_at(after, path))
-  for at, line in old_text.split('\n') {
-    if was[at] == now[at] { expect new_text.split('\n').get(at) == line }
-  }
-}
-
-// Goes by the names alone, and not by who the program thinks owns a file.
-fn expect_namesakes_kept(archive: Archive, request: Request, change: Change) {
-  new_paths = Map.of(change.steps, step => (copy step.from, copy step.to))
-  scans = archive.files.keys().filter(path => archive.file(path).standing is :scan)
-  for scan in scans {
-    for pattern in Pattern.all {
-      if pattern is :preset { continue }  // Its title is its own.
-      path = pattern.path_beside(scan)
-      fitting = scans.filter(other => pattern.path_beside(other) == path)
-      is_spelled = pattern is :spelled and scan.ends_with(".tif")
-      if not archive.files.has(path) or scans.has(path) or (fitting.size > 1 and not is_spelled) {
-        continue
-      }
-
-      new_path = new_paths.get(path) else path
-      if request.scans.has(scan) and request.action is :move(_) | :rename(_) {
-        expect new_path == pattern.path_beside(new_paths.get(scan) else scan)
-      } else if not request.scans.has(scan) and not archive.is_discarded(scan) {
-        // A copy outside the archive brings copies of the shared ones along.
-        expect new_path == path or request.action is :export(_)
-      }
-    }
-  }
-}
-
-fn Pattern.path_beside(self, scan: Str) -> Text {
-  "{paths.folder_of(scan)}/{@before}{paths.name_of(scan).cut_last('.').0}{@behind}"
-}
-
-// What the command prints has to agree with what `list` showed before it.
-fn expect_true_report(archive: Archive, request: Request, change: Change) {
-  if change.steps.is_empty() { return }
-
-  var frames_by_companion = Map<Text, List<Text>>(), frame = ""
-  for line in report.families(archive).lines() {
-    if line.strip_prefix("  ") is some(companion) {
-      frames_by_companion.get_or_insert(companion.trim_suffix(" (shared)"), []).push(frame)
-    } else {
-      frame = line
-    }
-  }
-
-  lines = report.change(archive, request, change).lines().map(line => Text(line))
-  going = going_of(request).map(scan => archive.shown(scan))
-  for path in archive.files.keys().map(path => archive.shown(path)) {
-    frames = frames_by_companion.get(path) else []
-    has_other_frame = frames.any(other => not going.has(other))
-    if lines.has("{path} stays (shared)") {
-      expect has_other_frame
-    } else if has_other_frame and frames.any(other => going.has(other)) {
-      expect lines.any(line => line.starts_with("{path} -> "))
-    }
-  }
-
-  if request.scans.size > 1 { expect lines == roll_lines(archive, request, change, lines) }
-}
-
-// What's printed for several frames, with the `stays` lines that are in `printed`.
-fn roll_lines(archive: Archive, request: Request, change: Change, printed: [Text]) -> List<Text> {
-  there = request.scans.keys().filter(scan => not going_of(request).has(scan))
-  went = change.steps.filter(step => step.from != step.to)
-  others = change.steps.filter(step => step.from == step.to).sorted_by(step => copy step.to)
-  stays = archive.files.keys().flat_map(path => {
-    ["shared", "doubtful"].map(why => "{archive.shown(path)} stays ({why})")
-  })
-
-  there.map(scan => "{archive.shown(scan)} is already there")
-    + went.map(step => "{archive.shown(step.from)} -> {archive.shown(step.to)}")
-    + stays.filter(line => printed.has(line))
-    + (went + others)
-      .filter(step => step.contents is not none)
-      .map(step => "updated references in {archive.shown(step.to)}")
-}
 
 test "any commands keep the rules" (
   scans: [(Folder, Title); 4],
@@ -196,22 +55,6 @@ test "a roll keeps the rules" (
 
     shelf = applied(shelf, checked_change(shelf, request) else continue)
   }
-}
-
-// Returns none if the command is fairly refused.
-fn checked_change(shelf: Shelf, request: Request) -> Change? {
-  archive = archive_of(shelf)
-  expect_true_standings(shelf, archive)
-  change = change_on(shelf, request) catch Refusal(refusal) {
-    expect is_fair_refusal(refusal)
-    return none
-  }
-
-  expect_rules_kept(shelf, request, change)
-  expect_namesakes_kept(archive, request, change)
-  expect_true_names(archive, shelf, request, change)
-  expect_true_report(archive, request, change)
-  change
 }
 
 // The identities of a scan's companions, and of those among them that are named after it.
@@ -601,116 +444,6 @@ test "whatever happens between copies, --new copies just what isn't there" (
     if may_copy_again(archive_of(shelf), request, roll) { continue }
     expect planned_copy(shelf, request) is some(again) and again.steps.all(step => step.is_there)
   }
-}
-
-// Works out from README.md and NOTES.md that each family may have its suffix, and no earlier one,
-// given where the others are. No text is read on a stick, so none there awaits a name.
-fn expect_first_suffixes(shelf: Shelf, request: Request, change: Change) {
-  archive = archive_of(shelf)
-  given = Map.of(change.steps, step => (copy step.from, copy step.to))
-  expect given.keys() == families_of(archive, request).flat_map(family => copy family.members)
-
-  // A shared file that's named after no frame is there if one of its names has the right bytes.
-  var choices: List<List<Text>> = [[]]
-  for step in change.steps {
-    if archive.file(step.from).standing is not :owned([_, _, ..], none) { continue }
-    name = paths.name_of(step.from)
-    copies = shelf.keys().filter(path => {
-      var new_paths = copy given
-      new_paths[step.from] = path
-      paths.folder_of(path) == paths.folder_of(step.to)
-        and (paths.name_of(path) == name or path.ends_with("_shared_{name}"))
-        and shelf[path] == copy_of(archive, shelf, step.from, new_paths)
-    })
-
-    expect step.is_there or copies.is_empty() or is_circular(archive, request, step.from)
-    if not step.is_there { continue }
-
-    // Under any other name, it was found by its usual suffix or by the one that its family has now.
-    with_it = choices.map(found => found + [step.from])
-    choices = if copies.has(step.to) { with_it } else { choices + with_it }
-  }
-
-  // It then takes no suffix, unless each has the name that it would get anyway.
-  expect choices.any(found => has_first_suffixes(archive, shelf, request, given, found))
-    or has_first_suffixes(archive, shelf, request, given, [])
-}
-
-fn has_first_suffixes(
-  archive: Archive,
-  shelf: Shelf,
-  request: Request,
-  given: Map<Text, Text>,
-  left_out: [Text],
-) -> Bool {
-  all = families_of(archive, request)
-  is_plain = not is_tangled(archive, request)
-  for family in all {
-    together = all.filter(other => family.shares_suffix_with(other))
-    apart = left_out.filter(path => not together.any(one => one.members.has(path)))
-    for number in 1..=99 {
-      suffix = if number == 1 { "" } else { "-{number}" }
-      wanted = Map.of_pairs(together.flat_map(one => {
-        one.members.filter(member => not left_out.has(member)).map(member => {
-          (copy member, wanted_path(archive, request, one.frame, member, suffix))
-        })
-      }))
-
-      is_given = wanted.all((member, path) => given[member] == path)
-      if (is_given or (is_plain and not is_deadlocked(archive, shelf, wanted, given)))
-          and may_arrive(archive, shelf, wanted, given, left_out, apart) != is_given {
-        return false
-      }
-
-      if is_given { break }
-      if number == 99 { return false }
-    }
-  }
-
-  true
-}
-
-// Whether these members could have the paths in `wanted`, if the others keep those in `given`.
-// The shared files in `found` are there already. Those in `apart` came with other families, and
-// hold their titles as any file there does.
-fn may_arrive(
-  archive: Archive,
-  shelf: Shelf,
-  wanted: Map<Text, Text>,
-  given: Map<Text, Text>,
-  found: [Text],
-  apart: [Text],
-) -> Bool {
-  others = given.filter((from, _) => not wanted.has(from) and not found.has(from))
-  var new_paths = copy given
-  for member, path in wanted { new_paths[member] = path }
-  there = wanted.keys()
-    .filter(member => shelf.get(wanted[member]) == copy_of(archive, shelf, member, new_paths))
-  titles = there
-    .filter(member => archive.file(member).standing is :scan)
-    .map(scan => home_and_title(wanted[scan]))
-  strangers = shelf.keys()
-    .filter(path => not new_paths.values().has(path) and not titles.has(home_and_title(path)))
-  wanted.all((member, path) => {
-    if there.has(member) { return is_free(archive, member, path, [], others) }
-    rivals = apart
-      .filter(from => home_and_title(from) != home_and_title(member))
-      .map(from => copy given[from])
-      .filter(other => not titles.has(home_and_title(other)))
-    not shelf.has(path) and is_free(archive, member, path, strangers + rivals, others)
-  })
-}
-
-// The bytes that a plain copy would write on the stick.
-fn copy_of(archive: Archive, shelf: Shelf, member: Str, new_paths: Map<Text, Text>) -> List<u8> {
-  relink.updated_text(
-    archive.file(member),
-    families.place_of(Album.stick.path, new_paths[member]),
-    archive.tree,
-    new_paths,
-    path => archive.files.has(path) or new_paths.values().has(path),
-    _ => true,
-  ) else bytes_at(shelf, member)
 }
 
 // Presets and profiles that frames share. Each bit of `uses` has a text name one of them.
