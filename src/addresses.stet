@@ -6,7 +6,7 @@ data Address { start: Size, end: Size }
 
 // Returns them in order.
 fn Document.addresses(self) -> List<Address> {
-  separator: u8? = if @syntax is :csv { @separator() } else { none }
+  separator: u8? = if @syntax is :csv { csv_cells.separator(@bytes) } else { none }
   var found = List<Address>(), at: Size = 0, is_quoted = false
   while at < @bytes.size {
     if may_be_scheme(@bytes[at..]) and (@spells("http://", at) or @spells("https://", at)) {
@@ -14,7 +14,7 @@ fn Document.addresses(self) -> List<Address> {
       found.push(Address { start: at, end })
       at = end
     } else {
-      is_quoted = @is_quoted_after(at, is_quoted)
+      is_quoted = csv_cells.is_quoted_after(@bytes, at, is_quoted)
       at += 1
     }
   }
@@ -80,21 +80,4 @@ fn Document.escape_at(self, at: Size) -> (Char, Size)? {
 
   [c] = (try @syntax.unescape(rest.first_items(size).utf8_lossy())).char_list() else return none
   (c, size)
-}
-
-// A CSV's separator is its first comma or semicolon outside quotes.
-fn Document.separator(self) -> u8 {
-  var is_quoted = false
-  for at, byte in @bytes {
-    if byte is ',' | ';' and not is_quoted { return byte }
-    is_quoted = @is_quoted_after(at, is_quoted)
-  }
-
-  ','
-}
-
-// Whether a CSV's quotes are open after this byte. The one in 5" opens none.
-fn Document.is_quoted_after(self, at: Size, was_quoted: Bool) -> Bool {
-  if @bytes[at] != '"' { return was_quoted }
-  not was_quoted and not (@bytes.get(at - 1) is some(byte) and alphanumerics.has(byte))
 }

@@ -10,6 +10,7 @@ import html
 import json
 import system
 import unicode
+import ./csv_cells
 import ./encoding { Alphabet, Encoding }
 import ./links { Folders, Found, Route }
 import ./names

@@ -86,7 +86,7 @@ fn Document.can_hold(self, path: Str, start: Size) -> Bool {
   match @syntax {
     :plain => not (path.has('\'') and is_in_quotes(before, '\''))
       and not (path.has('\\') and is_in_quotes(before, '"'))
-    :csv => not path.has(@separator()) or before.count(byte => byte == '"') % 2 == 1
+    :csv => csv_cells.can_hold(@bytes, start, path)
     :prose | :xml | :json => true
   }
 }
