@@ -66,18 +66,8 @@ fn ends_address(c: Char) -> Bool {
     or unicode.category(c).label is "Ps" | "Pe" | "Pi" | "Pf"
 }
 
-// Returns the character that an escape here stands for, and the escape's size.
+// An address may have its slashes escaped in any syntax, as it does in a web page's script.
 fn Document.escape_at(self, at: Size) -> (Char, Size)? {
   rest = @bytes[at..]
-  if rest.starts_with(`\/`) { return ('/', 2) }
-
-  size = match (@syntax, rest) {
-    (:json, ['\\', 'u', ..]) => `\u00a0`.size
-    (:json, ['\\', ..]) => `\n`.size
-    (:xml, ['&', ..]) => (try rest.first_items(max_entity_bytes).find(';')) + 1
-    else => return none
-  }
-
-  [c] = (try @syntax.unescape(rest.first_items(size).utf8_lossy())).char_list() else return none
-  (c, size)
+  if rest.starts_with(`\/`) { ('/', 2) } else { @syntax.first_escape(rest) }
 }

@@ -5,18 +5,14 @@
 // Its part addresses finds the web addresses to pass over, and its part rewriting writes new paths.
 part addresses, rewriting
 
-import codec
-import html
-import json
 import system
 import unicode
 import ./csv_cells
 import ./encoding { Alphabet, Encoding }
+import ./escapes { Syntax }
 import ./links { Folders, Found, Route }
 import ./names
 import ./paths
-
-pub type Syntax = prose | plain | csv | xml | json
 
 // `bytes` are already decoded, and `encoding` is how the file stores them.
 pub data Document {
@@ -32,26 +28,10 @@ pub fn Document.of(file_name: Str, take stored: List<u8>) -> Document? {
   encoding = Encoding.of(stored)
   bytes = try encoding.decode(stored)
   extension = names.extension_of(file_name).lower_ascii()
-  syntax: Syntax = match extension {
-    "txt" | "md" => :prose
-    "csv" => :csv
-    "json" => :json
-    "xmp" | "xml" => :xml
-    else => Syntax.of((bytes.strip_prefix("\u{feff}") else bytes).trim_start())
-  }
-
+  syntax = Syntax.of(extension, bytes)
   is_unicode = bytes.utf8() is not none
   misreads_hash = extension is "html" | "htm" | "yaml" | "yml"
   Document { bytes, syntax, encoding, is_unicode, misreads_hash }
-}
-
-// Many editors give XML or JSON an extension of their own.
-fn Syntax.of(text: [u8]) -> Syntax {
-  match text {
-    ['<', ..] => :xml
-    ['{' | '[', ..] if json.find_error(text.utf8_lossy(), from_request: false) is none => :json
-    else => :plain
-  }
 }
 
 // Where a document is. A relative path in it starts from its folder, or else from its home.
@@ -107,8 +87,6 @@ pub spec fn Reference.names(self, path: Text) -> Bool { @target == path or @twin
 // Linux's limits on a name and a path, allowing for escapes.
 const max_name_bytes = 255 * 3
 pub const max_path_bytes = 4096
-
-const max_entity_bytes = "&#x0010ffff;".size
 
 const alphanumerics = ascii_set_where(c => c is 'a'..='z' | 'A'..='Z' | '0'..='9')
 const openers = ascii_set(" \t\r\n\"'`=:;,<>()[]\{}|*")
@@ -243,32 +221,6 @@ fn sets_off(c: Char) -> Bool {
   c.is_space() or c == '\u{feff}' or unicode.category(c).label.starts_with("P")
 }
 
-// Returns the character that these bytes end with, which may be written as an escape.
-fn Syntax.last_char(self, before: [u8]) -> Char? {
-  if self is :json {
-    for size in [`\n`.size, `\u00a0`.size] {
-      at = before.size - size
-      if at < 0 or before[at] != '\\' { continue }
-      is_escaped = (at - before[..at].trim_end_chars(`\`).size) % 2 == 1
-      if not is_escaped and @unescape(before[at..].utf8_lossy())?.char_list() is some([c]) {
-        return c
-      }
-    }
-  }
-
-  if self is :xml and before.ends_with(";") {
-    if before.last_items(max_entity_bytes).cut_last('&').1 is some(entity)
-        and @unescape("&{entity.utf8_lossy()}")?.char_list() is some([c]) {
-      return c
-    }
-  }
-
-  tail = before.last_items(4)
-  at = try tail.find_last_where(byte => byte is not 0x80..=0xbf)
-  (c, size) = try tail.decode_char(at)
-  if at + size == tail.size { c } else { none }
-}
-
 // Whether a name here would only be the end of one. A setting such as "copy of a.tif" names a file
 // of its own, even if that's missing.
 fn Document.ends_longer_name(self, start: Size, end: Size, previous_end: Size) -> Bool {
@@ -346,26 +298,5 @@ fn Place.base(self, anchor: Anchor) -> Str {
     :folder => @folder
     :home => @home
     :absolute => ""
-  }
-}
-
-fn Syntax.unescape(self, take written: Text) -> Text? {
-  match self {
-    :xml => html.unescape_attribute(written)
-    :json => json.try_decode<Text>("\"{written}\"")
-    :prose | :plain | :csv => written
-  }
-}
-
-const markup = ascii_set("&<>\"'")
-
-fn Syntax.escape(self, path: Str) -> Text {
-  match self {
-    :xml => codec.escape_markup(path, markup)
-    :json => {
-      quoted = json.quote(path)
-      quoted[1..quoted.size - 1]
-    }
-    :prose | :plain | :csv => path
   }
 }

@@ -1,3 +1,4 @@
+import json
 import unicode
 import ./drawn/texts
 

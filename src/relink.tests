@@ -7,10 +7,10 @@ import ./drawn/shelves {
   DrawnFolders, applied, archive_of, bytes_at, change_in, change_on, followed,
 }
 import ./drawn/texts as drawn_texts { Coding, Format, Wording }
+import ./escapes { Syntax }
 import ./links { Folders }
 import ./models/rules { checked_change, expect_rules_kept }
 import ./paths
-import ./references { Syntax }
 
 with Folders = DrawnFolders {}
 

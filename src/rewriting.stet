@@ -22,11 +22,11 @@ pub fn Document.spelling(
   var head: Text = if reference.anchor is :absolute { target } else { paths.relative(base, target) }
   var kept: [u8] = [], tail = List<u8>()
   if not reference.is_known {
-    (head, kept) = @syntax.with_new_start(written, reference.alphabet, old_base, base)
+    (head, kept) = @with_new_start(written, reference.alphabet, old_base, base)
   } else if @last_link_above(reference, old_way, target) is some((to_link, rest)) {
     tail = try @escaped(rest, reference)
     if base == old_base { return concat([to_link, tail]) }
-    (head, kept) = @syntax.with_new_start(to_link, reference.alphabet, old_base, base)
+    (head, kept) = @with_new_start(to_link, reference.alphabet, old_base, base)
   }
 
   needs_dot = reference.path.starts_with("./")
@@ -73,12 +73,14 @@ pub fn Document.adds_misread_character(self, reference: Reference, spelling: [u8
 
   was = reference.alphabet.text_of(@bytes[reference.start..reference.end])
   now = reference.alphabet.text_of(spelling)
-  if @misreads_hash and @syntax.count_hashes(now) > @syntax.count_hashes(was) { return true }
+  if @misreads_hash and @count_hashes(now) > @count_hashes(was) { return true }
   not @is_unicode
     and now.char_list().any(c => Int(c) >= 0x80 and now.count("{c}") > was.count("{c}"))
 }
 
-fn Syntax.count_hashes(self, written: Str) -> Int { (@unescape(written) else written).count("#") }
+fn Document.count_hashes(self, written: Str) -> Int {
+  (@syntax.unescape(written) else written).count("#")
+}
 
 // XML and JSON have escapes for whatever a path holds, and prose needs none.
 fn Document.can_hold(self, path: Str, start: Size) -> Bool {
@@ -116,7 +118,7 @@ fn Document.is_in_cdata(self, start: Size) -> Bool {
 
 // Returns the folders that a path from `old_base` has to begin with to lead from `base`, and the
 // rest of it as it's written.
-fn Syntax.with_new_start(
+fn Document.with_new_start(
   self,
   written: [u8],
   alphabet: Alphabet,
@@ -125,7 +127,7 @@ fn Syntax.with_new_start(
 ) -> (Text, [u8]) {
   var reached: Text = old_base, rest = written
   while rest.cut('/') is (before, some(after)) {
-    name = if self is :json { before.strip_suffix(`\`) else before } else { before }
+    name = if @syntax is :json { before.strip_suffix(`\`) else before } else { before }
     next = paths.resolve(reached, alphabet.text_of(name))
     if name is not "." | ".." and paths.below(next, base) is none { break }
     reached = next
