@@ -52,7 +52,7 @@ fn Document.address_end(self, start: Size, separator: u8?) -> Size {
       at += size
     } else {
       if @bytes.decode_char(at) is some((c, _)) and ends_address(c) { break }
-      if not @is_unicode and ends_address(encoding.windows_1252[Int(byte)]) { break }
+      if @encoding.legacy_char(byte) is some(c) and ends_address(c) { break }
       at += 1
     }
   }

@@ -18,8 +18,7 @@ import ./paths
 pub data Document {
   bytes: List<u8>,
   syntax: Syntax,
-  encoding: Encoding = :bytes,
-  is_unicode: Bool = true,      // It's in UTF-8 or UTF-16. If not, it's also read as Windows-1252.
+  encoding: Encoding = :utf8,
   misreads_hash: Bool = false,  // Its reader may take a # for a fragment or a comment.
 }
 
@@ -29,9 +28,8 @@ pub fn Document.of(file_name: Str, take stored: List<u8>) -> Document? {
   bytes = try encoding.decode(stored)
   extension = names.extension_of(file_name).lower_ascii()
   syntax = Syntax.of(extension, bytes)
-  is_unicode = bytes.utf8() is not none
   misreads_hash = extension is "html" | "htm" | "yaml" | "yml"
-  Document { bytes, syntax, encoding, is_unicode, misreads_hash }
+  Document { bytes, syntax, encoding, misreads_hash }
 }
 
 // Where a document is. A relative path in it starts from its folder, or else from its home.
@@ -192,7 +190,7 @@ fn Document.ends_name(self, end: Size) -> Bool {
   }
 
   if next >= 0x80 {
-    return (rest.decode_char(0) is some((c, _)) and sets_off(c)) or @is_old_mark(next)
+    return (rest.decode_char(0) is some((c, _)) and sets_off(c)) or @is_legacy_mark(next)
   }
 
   next is not '_' | '-' | '/' | '~'
@@ -206,13 +204,12 @@ fn Document.may_start(self, start: Size, end: Size, previous_end: Size) -> Bool 
   is_plainly_path = @bytes[start] is '.' | '/' or @bytes[start..].starts_with(`\/`)
   if @ends_longer_name(start, end, previous_end) and not is_plainly_path { return false }
 
-  (@syntax.last_char(before) is some(c) and sets_off(c)) or @is_old_mark(@bytes[start - 1])
+  (@syntax.last_char(before) is some(c) and sets_off(c)) or @is_legacy_mark(@bytes[start - 1])
 }
 
-// Whether the byte is a space or a punctuation mark beyond ASCII, in a text that may be
-// Windows-1252.
-fn Document.is_old_mark(self, byte: u8) -> Bool {
-  not @is_unicode and byte >= 0x80 and sets_off(encoding.windows_1252[Int(byte)])
+// Whether the byte is a space or a punctuation mark beyond ASCII, in a legacy text.
+fn Document.is_legacy_mark(self, byte: u8) -> Bool {
+  byte >= 0x80 and @encoding.legacy_char(byte) is some(c) and sets_off(c)
 }
 
 // Beyond ASCII, that's any space or punctuation, or the byte-order mark.
@@ -249,7 +246,7 @@ fn Document.readings(self, start: Size, end: Size, place: Place, tree: Tree) -> 
   var spellings = List<(Text, Bool, Alphabet)>()
   is_file_url = @is_file_url(start)
   for alphabet in Alphabet.all {
-    if alphabet is :windows_1252 and (@is_unicode or @bytes[start..end].is_ascii()) { continue }
+    if not @encoding.is_read_in(alphabet, @bytes[start..end]) { continue }
     written = @syntax.unescape(alphabet.text_of(@bytes[start..end])) else continue
     if not is_file_url { spellings.push((written, false, alphabet)) }
     if (is_file_url or written.has('%')) and from_url(written) is some(decoded) {

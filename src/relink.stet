@@ -85,7 +85,7 @@ pub fn paths_to_become(
     matched_to = reference.end
   }
 
-  if rest == document.bytes[matched_to..] and found.encoding == document.encoding {
+  if rest == document.bytes[matched_to..] and found.encoding.stores_like(document.encoding) {
     targets
   } else {
     none

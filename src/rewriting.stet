@@ -69,12 +69,12 @@ fn Document.escaped(self, part: Str, reference: Reference) -> List<u8>? {
 // Whether `spelling` has a character that the text's reader would misread, more often than the
 // reference that it replaces. The # in an escape such as &#39; doesn't count.
 pub fn Document.adds_misread_character(self, reference: Reference, spelling: [u8]) -> Bool {
-  if @is_unicode and not @misreads_hash { return false }
+  if @encoding is not :legacy and not @misreads_hash { return false }
 
   was = reference.alphabet.text_of(@bytes[reference.start..reference.end])
   now = reference.alphabet.text_of(spelling)
   if @misreads_hash and @count_hashes(now) > @count_hashes(was) { return true }
-  not @is_unicode
+  @encoding is :legacy
     and now.char_list().any(c => Int(c) >= 0x80 and now.count("{c}") > was.count("{c}"))
 }
 

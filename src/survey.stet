@@ -1,7 +1,7 @@
 // Reads what's in an archive from the disk.
 import io
 import system { FileTime }
-import ./encoding { Encoding }
+import ./encoding
 import ./names
 import ./paths
 import ./references { Document }
@@ -83,7 +83,7 @@ pub fn Root.document(self, path: Str) -> Document? {
 
   file = @folder.open(path)
   start = file.read_exact(0, 4096) else []
-  if Encoding.of(start) is :bytes and start.has(0) { return none }
+  if not encoding.may_begin_text(start) { return none }
   Document.of(file_name, file.read_all())
 }
 

@@ -1,6 +1,9 @@
 // Texts that aren't in UTF-8.
 import server/scenarios { main_host, run_command, write_file }
-import ../main { expect_output, expect_refusal, make_link, utf16, with_files, with_texts }
+import ../main {
+  disk_contents, expect_all_there, expect_output, expect_refusal, make_link, utf16, with_files,
+  with_texts,
+}
 
 test "a settings file in UTF-16 is read, and stays in UTF-16" with scenarios {
   with_files([("a.tif", ""), ("job.ini", utf16("\u{feff}File=a.tif\r\n"))], () => {
@@ -78,4 +81,18 @@ test "a path in Latin-1 keeps its accents through a link, and gains none" with s
         == concat(["../", [0xe9], "t", [0xe9], "/1962/s", [0xe9], "pia.icc"])
     },
   )
+}
+
+test "with --new, a text's copy is found though it has gained a name that isn't UTF-8"
+    with scenarios {
+  with_texts([("in/warm.icc", "profile"), ("stick/.keep", "")], () => {
+    for frame in ["in/roll/m\u{10fee9}", "in/other/b"] {
+      write_file("{frame}.tif", "scan")
+      write_file("{frame}.pp3", "P=../warm.icc")
+    }
+
+    expect run_command("-a in copy in/roll stick").exit_code == 0
+    expect disk_contents().any(file => file.1 == concat(["P=m", [0xe9], "_shared_warm.icc"]))
+    expect_all_there("-a in copy --new in/roll stick")
+  })
 }
