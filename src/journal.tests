@@ -418,6 +418,36 @@ test "a copy that an earlier release began is kept, since its journal names no o
     == (before + [("new/box/a.tif.kept", "scan"), ("new/box/a.xmp.kept", "new")]).sorted()
 }
 
+// The item goes to c, and its hidden files are named by their roles. `names` are the files that are
+// left, each with the role that it had.
+test "each kind of item is settled from a journal as the releases have written it" {
+  renamed = `{"from":"b","to":"c","is_fresh":false}`
+  replaced = `{"from":"b","to":"c","is_fresh":true}`
+  edited = `{"from":"b","to":"c","is_fresh":true,"written":{"size":9,"modified":"0"}}`
+  untraced = `{"to":"c","is_fresh":true}`
+  copied = `{"to":"c","is_fresh":true,"original":`
+    + `{"path":"b","seen":{"size":3,"modified":"0"},"changed":"0","copy_size":3}}`
+  (item, stage, roles, names): (Str, Str, Str, Str) = each(
+    (renamed, placing_file, "old", "b=old"),
+    (replaced, placing_file, "old new", "b=old"),
+    (replaced, gathering_file, "new", "c.kept=new"),
+    (replaced, done_file, "old", ""),
+    (edited, placing_file, "old new", "b=old c.edited=new"),
+    (copied[..], gathering_file, "new", "c.kept=new"),
+    (untraced, gathering_file, "new", ""),
+    (untraced, placing_file, "new", "c.kept=new"),
+  )
+
+  for role in roles.words() { io.save("./.negatives-7-{role}-0", role) }
+  for name in [gathering_file, stage] {
+    io.save("./{name}", `{"id":7,"new_folders":[],"items":[` + item + "]}")
+  }
+
+  expect recover_here() == if stage == done_file { Recovery.finished } else { :put_back }
+  left = files_on_disk().filter(file => not before.has(file))
+  expect left.map(((path, text)) => "{path}={text}").join(" ") == names
+}
+
 // What becomes of an original before its copy is put back. A double has its size and its date.
 type Fate = deleted | edited | replaced_by_double
 
