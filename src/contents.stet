@@ -32,11 +32,11 @@ pub fn DiskContents.new(source: Root, destination: Root) -> DiskContents {
 }
 
 pub DiskContents is Contents {
-  fn exists(self, path: Str) -> Bool { stat(@destination, path) is not none }
+  fn exists(self, path: Str) -> Bool { @destination.stat(path) is not none }
 
   fn enters_archive(self, path: Str) -> Bool {
     paths.folders_above(@destination.inside(path)).any(folder => {
-      stat(@destination, "{@destination.top}/{folder}") is some(found)
+      survey.stat_at(@destination.folder, folder) is some(found)
         and @source.folder.stat()?.is_same_file(found) == true
     })
   }
@@ -55,14 +55,9 @@ pub DiskContents is Contents {
   }
 
   fn text_at(self, path: Str) -> Document? {
-    if stat(@destination, path)?.kind is not some(:file) { return none }
+    if @destination.stat(path)?.kind is not some(:file) { return none }
     @destination.document(@destination.inside(path)) catch io.Error { reason: :denied, .. } { none }
   }
-}
-
-// No file can have a path that's too long or leads through a link, and the copy will say so.
-fn stat(root: Root, path: Str) -> io.Stat? {
-  root.folder.stat(root.inside(path)) catch io.Error { reason: :invalid | :link, .. } { none }
 }
 
 // Scans from one scanner often have one size, so the first piece is small.
@@ -70,7 +65,7 @@ const first_piece_bytes = 4096
 const max_piece_bytes = 1 << 20
 
 fn have_same_bytes(source: Root, original: Str, destination: Root, path: Str) -> Bool {
-  if stat(destination, path)?.kind is not some(:file) { return false }
+  if destination.stat(path)?.kind is not some(:file) { return false }
   one = source.folder.open(source.inside(original))
   other = destination.folder.open(destination.inside(path))
   size = one.size()

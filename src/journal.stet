@@ -276,7 +276,7 @@ fn Journal.undo_placing(self, folder: io.Folder) {
     drop_second_name(folder, hidden, item.to)
     if folder.exists(hidden) {
       folder.sync(paths.folder_of(hidden))
-    } else if destination_stat(folder, item.to) is not none {
+    } else if survey.stat_at(folder, item.to) is not none {
       hide_again(folder, item.to, hidden)
     } else if not item.is_fresh {
       Log.line("negatives: {item.to} is no longer there, so it isn't put back")
@@ -342,7 +342,7 @@ fn keep_copy(folder: io.Folder, hidden: Str, to: Str) {
 fn Journal.undo_gathering(self, folder: io.Folder) {
   for index, item in @items {
     arriving = @arriving(index, item)
-    if item.is_fresh and destination_stat(folder, arriving) is some(stat) {
+    if item.is_fresh and survey.stat_at(folder, arriving) is some(stat) {
       if item.from is some(from)
           and not folder.exists(from)
           and not folder.exists(@lifted(index, from)) {
@@ -365,7 +365,7 @@ fn Journal.undo_gathering(self, folder: io.Folder) {
   }
 
   for new_folder in reverse @new_folders {
-    if destination_stat(folder, new_folder) is not none {
+    if survey.stat_at(folder, new_folder) is not none {
       _ = folder.remove_folder_if_empty(new_folder)
     }
 
@@ -375,21 +375,15 @@ fn Journal.undo_gathering(self, folder: io.Folder) {
   folder.remove(gathering_file)
 }
 
-// A change may have failed because no file can have this path: it's too long, or leads through a
-// link. Nothing is there, then, and that mustn't keep the family from being put back.
-fn destination_stat(folder: io.Folder, path: Str) -> io.Stat? {
-  folder.stat(path) catch io.Error { reason: :invalid | :link, .. } { none }
-}
-
 fn sync_destination(folder: io.Folder, path: Str) {
   parent = paths.folder_of(path)
-  if destination_stat(folder, parent)?.kind is some(:folder) { folder.sync(parent) }
+  if survey.stat_at(folder, parent)?.kind is some(:folder) { folder.sync(parent) }
 }
 
 // On some disks, a rename that's interrupted leaves the file with both names.
 fn drop_second_name(folder: io.Folder, hidden: Str, visible: Str) {
   first = folder.stat(hidden) else return
-  second = destination_stat(folder, visible) else return
+  second = survey.stat_at(folder, visible) else return
   if first.is_same_file(second) {
     folder.sync(paths.folder_of(visible))
     folder.remove(hidden)

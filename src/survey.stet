@@ -31,6 +31,15 @@ pub fn Root.inside(self, path: Str) -> Text {
   paths.below(@top, path) else panic("the path is outside the open folder")
 }
 
+// Like `stat_at`, for an absolute path.
+pub fn Root.stat(self, path: Str) -> io.Stat? { stat_at(@folder, @inside(path)) }
+
+// No file can have a path that's too long or leads through a link, so nothing is there. That's left
+// for the change itself to report, and mustn't keep a family from being put back.
+pub fn stat_at(folder: io.Folder, path: Str) -> io.Stat? {
+  folder.stat(path) catch io.Error { reason: :invalid | :link, .. } { none }
+}
+
 // Anything that can't be read fails the survey, since it might show that a companion is shared.
 pub fn Root.entries(self) -> List<Entry> {
   var entries = @listing(is_surveyed)
