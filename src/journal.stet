@@ -7,6 +7,8 @@
 //
 // Until it's done, a change is undone backward. Every rename has a hidden name at one end, which
 // nobody else uses, so whether that name exists shows whether the rename has happened.
+part saved_journal
+
 import file_details
 import io
 import json { Json }
@@ -42,19 +44,25 @@ const done_file = ".negatives-done"
 
 // Paths are relative to the journal's folder, so the disk may be mounted elsewhere next time.
 // `mounts` are the folders on the way to any item where another disk begins.
-data Journal { id: u32, new_folders: List<Text>, items: List<Item>, mounts: List<Text> = [] }
+data Journal { id: u32, new_folders: List<Text>, items: List<Item>, mounts: List<Text> }
 
-Journal is Json { is_saved = true }
+// `written` describes the item's new file, once the placing has begun.
+data Item { kind: Kind, to: Text, written: Stamp? = none }
 
-// A copy has no `from`, but an `original`, unless an earlier release began it. A fresh item arrives
-// as a newly written file, which `written` describes once it's there. Any other arrives as the
-// original itself.
-data Item {
-  from: Text?,
-  to: Text,
-  is_fresh: Bool,
-  written: Stamp? = none,
-  original: Original? = none,
+type Kind =
+  | renamed(from: Text)   // The original itself arrives.
+  | replaced(from: Text)  // A new file takes the original's place, rewritten or on another disk.
+  | copied(Original)      // A new file arrives, and the original stays.
+  | copied_untraced       // An earlier release began this copy, and didn't note its original.
+
+fn Kind.has_new_file(self) -> Bool { self is not :renamed(_) }
+
+// Returns the path that the original leaves, if it does.
+fn Kind.vacated(self) -> Str? {
+  match self {
+    :renamed(from) | :replaced(from) => from
+    :copied(_) | :copied_untraced => none
+  }
 }
 
 // The file that a copy is made from. Its path is absolute if it's outside the journal's folder.
@@ -93,7 +101,7 @@ fn Journal.hidden(self, beside: Str, role: Str, index: Int) -> Text {
 fn Journal.lifted(self, index: Int, from: Str) -> Text { @hidden(from, "old", index) }
 
 fn Journal.arriving(self, index: Int, item: Item) -> Text {
-  if item.from is some(from) and not item.is_fresh { return @lifted(index, from) }
+  if item.kind is :renamed(from) { return @lifted(index, from) }
   @hidden(item.to, "new", index)
 }
 
@@ -131,12 +139,15 @@ fn Journal.new(source: Root, root: Root, change: Change, crosses_disks: Bool) ->
     folders.extend(paths.folders_above(to))
     if paths.below(root.top, step.from) is some(from) { folders.extend(paths.folders_above(from)) }
     must_copy = crosses_disks and paths.folder_of(step.from) != paths.folder_of(step.to)
-    items.push(Item {
-      from: if change.keeps_originals { none } else { root.inside(step.from) },
-      to,
-      is_fresh: change.keeps_originals or must_copy or step.contents is not none,
-      original: if change.keeps_originals { Original(source, root, step) } else { none },
-    })
+    kind: Kind = if change.keeps_originals {
+      :copied(Original(source, root, step))
+    } else if must_copy or step.contents is not none {
+      :replaced(root.inside(step.from))
+    } else {
+      :renamed(root.inside(step.from))
+    }
+
+    items.push(Item { kind, to })
   }
 
   new_folders = folders.keys().filter(path => not root.folder.exists(path))
@@ -154,7 +165,7 @@ fn Journal.gather(edit self, source: Root, root: Root, change: Change) {
   @save(root.folder, gathering_file)
   for folder in @new_folders { root.folder.make_folders(folder) }
   for index, step in change.steps {
-    if not @items[index].is_fresh { continue }
+    if not @items[index].kind.has_new_file() { continue }
     (original, hidden) = (source.inside(step.from), @arriving(index, @items[index]))
     @items[index].written = write_fresh(source, step, root.folder, hidden)
     ensure_unchanged(source, original, step) catch e {
@@ -165,7 +176,7 @@ fn Journal.gather(edit self, source: Root, root: Root, change: Change) {
   }
 
   for index, step in change.steps {
-    from = @items[index].from else continue
+    from = @items[index].kind.vacated() else continue
     root.folder.rename_new(from, @lifted(index, from))
 
     // No editor can open it under this name, so no later edit can be lost with it.
@@ -217,7 +228,7 @@ fn Journal.place(self, folder: io.Folder) {
 
 fn Journal.save(self, folder: io.Folder, name: Str) {
   file = folder.create_new(draft_file, replacing: none)
-  file.add(json.encode(self))
+  file.add(json.encode(@saved()))
   file.sync()
   file.close()
   folder.rename_new(draft_file, name)
@@ -246,11 +257,11 @@ fn settle(folder: io.Folder) -> Recovery {
 
 // A run that was killed may not have synced its last change, so this syncs before relying on it.
 fn load(folder: io.Folder, name: Str) -> Journal? {
-  saved = folder.read(name) catch io.Error { reason: :missing, .. } { return none }
+  stored = folder.read(name) catch io.Error { reason: :missing, .. } { return none }
   folder.sync()
-  journal = json.decode_saved<Journal>(saved) catch _ { fail folder.error(name, :invalid) }
-  for path in journal.mounts { ensure_mounted(folder, path) }
-  journal
+  saved = json.decode_saved<SavedJournal>(stored) catch _ { fail folder.error(name, :invalid) }
+  for path in saved.mounts { ensure_mounted(folder, path) }
+  saved.journal()
 }
 
 // Without its disk, the files there would seem to have gone. A folder that has files in it will do
@@ -264,7 +275,7 @@ fn ensure_mounted(folder: io.Folder, path: Str) {
 
 fn Journal.finish(self, folder: io.Folder) {
   for index, item in @items {
-    if item.is_fresh and item.from is some(from) { folder.remove(@lifted(index, from)) }
+    if item.kind is :replaced(from) { folder.remove(@lifted(index, from)) }
   }
 
   for name in [gathering_file, placing_file, done_file] { folder.remove(name) }
@@ -278,7 +289,7 @@ fn Journal.undo_placing(self, folder: io.Folder) {
       folder.sync(paths.folder_of(hidden))
     } else if survey.stat_at(folder, item.to) is not none {
       hide_again(folder, item.to, hidden)
-    } else if not item.is_fresh {
+    } else if item.kind is :renamed(_) {
       Log.line("negatives: {item.to} is no longer there, so it isn't put back")
     }
 
@@ -289,12 +300,12 @@ fn Journal.undo_placing(self, folder: io.Folder) {
     }
 
     // Every original was lifted before this stage, so a file under its old name is another one.
-    if item.is_fresh and item.from is some(from) and not folder.exists(@lifted(index, from)) {
+    if item.kind is :replaced(from) and not folder.exists(@lifted(index, from)) {
       if folder.exists(hidden) { keep_last_copy(folder, hidden, from, item.to) }
     }
 
     // Nothing in an earlier release's journal shows that a copy can be spared.
-    if item.from is none and item.original is none and folder.exists(hidden) {
+    if item.kind is :copied_untraced and folder.exists(hidden) {
       keep_copy(folder, hidden, item.to)
     }
 
@@ -342,12 +353,12 @@ fn keep_copy(folder: io.Folder, hidden: Str, to: Str) {
 fn Journal.undo_gathering(self, folder: io.Folder) {
   for index, item in @items {
     arriving = @arriving(index, item)
-    if item.is_fresh and survey.stat_at(folder, arriving) is some(stat) {
-      if item.from is some(from)
+    if item.kind.has_new_file() and survey.stat_at(folder, arriving) is some(stat) {
+      if item.kind is :replaced(from)
           and not folder.exists(from)
           and not folder.exists(@lifted(index, from)) {
         keep_last_copy(folder, arriving, from, item.to)
-      } else if item.original is some(original)
+      } else if item.kind is :copied(original)
           and stat.size == original.copy_size
           and not original.is_in_place(folder) {
         keep_copy(folder, arriving, item.to)
@@ -357,7 +368,7 @@ fn Journal.undo_gathering(self, folder: io.Folder) {
     }
 
     sync_destination(folder, item.to)
-    from = item.from else continue
+    from = item.kind.vacated() else continue
     hidden = @lifted(index, from)
     drop_second_name(folder, hidden, from)
     if folder.exists(hidden) { folder.rename_new(hidden, from) }

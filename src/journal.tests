@@ -408,9 +408,9 @@ test "recovery waits for the disk that a copy's original is on" {
 test "a copy that an earlier release began is kept, since its journal names no originals" {
   interrupt(copying())
   journal = load(io.Folder.open_to_edit("."), placing_file) else panic("there's no journal")
-  items = journal.items.map(item => Item { ..item, original: none })
+  items = journal.items.map(item => Item { ..item, kind: :copied_untraced })
   for name in [gathering_file, placing_file] {
-    io.save("./{name}", json.encode(Journal { ..journal, items }))
+    io.save("./{name}", json.encode(Journal { ..journal, items }.saved()))
   }
 
   expect recover_here() == :put_back
