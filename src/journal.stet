@@ -7,7 +7,9 @@
 //
 // Until it's done, a change is undone backward. Every rename has a hidden name at one end, which
 // nobody else uses, so whether that name exists shows whether the rename has happened.
-part saved_journal
+//
+// Its part disposal decides which new files are kept then, and saved_journal has the file's format.
+part disposal, saved_journal
 
 import file_details
 import io
@@ -293,22 +295,8 @@ fn Journal.undo_placing(self, folder: io.Folder) {
       Log.line("negatives: {item.to} is no longer there, so it isn't put back")
     }
 
-    // This is only asked once the file is hidden, or an edit could be saved just after the answer.
-    if item.written is some(written) and is_edited(folder, hidden, written) {
-      kept = keep(folder, hidden, item.to, ".edited")
-      Log.line("negatives: {item.to} was edited meanwhile, so that version is kept as {kept}")
-    }
-
-    // Every original was lifted before this stage, so a file under its old name is another one.
-    if item.kind is :replaced(from) and not folder.exists(@lifted(index, from)) {
-      if folder.exists(hidden) { keep_last_copy(folder, hidden, from, item.to) }
-    }
-
-    // Nothing in an earlier release's journal shows that a copy can be spared.
-    if item.kind is :copied_untraced and folder.exists(hidden) {
-      keep_copy(folder, hidden, item.to)
-    }
-
+    // This waits until the file is hidden, or an edit could be saved just after the verdict.
+    @dispose_of_new_file(folder, index, item, :placing)
     sync_destination(folder, item.to)
   }
 
@@ -324,49 +312,9 @@ fn hide_again(folder: io.Folder, path: Str, hidden: Str) {
   folder.rename_new(path, hidden) catch io.Error { reason: :cross_device, .. } {}
 }
 
-fn is_edited(folder: io.Folder, hidden: Str, written: Stamp) -> Bool {
-  if folder.is_open_for_writing(hidden) == true { return true }
-  folder.stat(hidden) is some(stat) and Stamp.of(stat) != written
-}
-
-// Saves a new file from being removed, and returns its name, which is `path` with an ending.
-fn keep(folder: io.Folder, hidden: Str, path: Str, ending: Str) -> Text {
-  var kept = "{path}{ending}"
-  while folder.exists(kept) { kept.add(ending) }
-  folder.rename_new(hidden, kept)
-  kept
-}
-
-// A folder that holds only hidden originals looks empty, so it may have been tidied away.
-fn keep_last_copy(folder: io.Folder, hidden: Str, from: Str, to: Str) {
-  kept = keep(folder, hidden, to, ".kept")
-  Log.line("negatives: the original of {from} has gone, so its copy is kept as {kept}")
-}
-
-fn keep_copy(folder: io.Folder, hidden: Str, to: Str) {
-  kept = keep(folder, hidden, to, ".kept")
-  Log.line(
-    "negatives: the original of {to} may have gone or changed, so the copy is kept as {kept}"
-  )
-}
-
 fn Journal.undo_gathering(self, folder: io.Folder) {
   for index, item in @items {
-    arriving = @arriving(index, item)
-    if item.kind.has_new_file() and survey.stat_at(folder, arriving) is some(stat) {
-      if item.kind is :replaced(from)
-          and not folder.exists(from)
-          and not folder.exists(@lifted(index, from)) {
-        keep_last_copy(folder, arriving, from, item.to)
-      } else if item.kind is :copied(original)
-          and stat.size == original.copy_size
-          and not original.is_in_place(folder) {
-        keep_copy(folder, arriving, item.to)
-      } else {
-        folder.remove(arriving)
-      }
-    }
-
+    @dispose_of_new_file(folder, index, item, :gathering)
     sync_destination(folder, item.to)
     from = item.kind.vacated() else continue
     hidden = @lifted(index, from)
