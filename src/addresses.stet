@@ -14,7 +14,7 @@ fn Document.addresses(self) -> List<Address> {
       found.push(Address { start: at, end })
       at = end
     } else {
-      is_quoted = csv_cells.is_quoted_after(@bytes, at, is_quoted)
+      if @syntax is :csv { is_quoted = csv_cells.is_quoted_after(@bytes, at, is_quoted) }
       at += 1
     }
   }

@@ -64,6 +64,8 @@ pub fn Syntax.last_char(self, text: [u8]) -> Char? {
     }
   }
 
+  if text.last() is some(last) and last < 0x80 { return Char(last) }
+
   tail = text.last_items(4)
   at = try tail.find_last_where(byte => byte is not 0x80..=0xbf)
   (c, size) = try tail.decode_char(at)
@@ -91,15 +93,16 @@ fn Shape.at_start_of(self, text: [u8]) -> [u8]? {
 }
 
 fn Shape.at_end_of(self, text: [u8]) -> [u8]? {
-  tail = text.last_items(@max_size)
   if @closing is some(closing) {
-    if tail.last() != closing { return none }
+    if text.last() != closing { return none }
+    tail = text.last_items(@max_size)
     return tail[try tail.find_last(@opening[0])..]
   }
 
-  if not tail.starts_with(@opening) { return none }
+  at = text.size - @max_size
+  if at < 0 or text[at] != @opening[0] { return none }
 
   // A backslash that's escaped itself opens nothing.
-  before = text[..text.size - tail.size]
-  if (before.size - before.trim_end_chars(`\`).size) % 2 == 1 { none } else { tail }
+  is_escaped = (at - text[..at].trim_end_chars(`\`).size) % 2 == 1
+  if is_escaped { none } else { text[at..] }
 }
