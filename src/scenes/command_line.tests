@@ -47,6 +47,45 @@ test "a dry run prints what the command will, and changes nothing" with scenario
   })
 }
 
+test "a list, a dry run and a move out of the archive all leave every file as it was"
+    with scenarios {
+  with_texts(
+    [
+      ("in/f1.tif", "one"),
+      ("in/f1.pp3", "P=warm.icc\n"),
+      ("in/prints/f1_8x10.jpg", "print"),
+      ("in/f2.tif", "two"),
+      ("in/f2.pp3", "P=warm.icc\n"),
+      ("in/warm.icc", "profile"),
+      ("in/lost.xmp", "<x/>\n"),
+    ],
+    () => {
+      before = disk_contents()
+      expect_output("list", [
+        "in/f1.tif",
+        "  in/f1.pp3",
+        "  in/prints/f1_8x10.jpg",
+        "  in/warm.icc (shared)",
+        "in/f2.tif",
+        "  in/f2.pp3",
+        "  in/warm.icc (shared)",
+      ])
+      expect_output("-n move in/f1.tif 1962", [
+        "in/f1.tif -> 1962/f1.tif",
+        "in/f1.pp3 -> 1962/f1.pp3",
+        "in/prints/f1_8x10.jpg -> 1962/prints/f1_8x10.jpg",
+        "in/warm.icc stays (shared)",
+        "updated references in 1962/f1.pp3",
+      ])
+      expect_refusal(
+        "--archive in move in/f1.tif 1962",
+        "/here/1962 is outside the archive; name a folder above both with --archive, or copy and then discard",
+      )
+      expect disk_contents() == before
+    },
+  )
+}
+
 test "a move that makes no sense is refused" with scenarios {
   with_names(["in/a.tif", "in/a.xmp", "out/b.tif"], () => {
     expect_refusal("move in/a.xmp out", "in/a.xmp isn't a scan")

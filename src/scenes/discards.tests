@@ -128,6 +128,12 @@ test "one ground for refusal stops the whole roll" with scenarios {
   })
 }
 
+test "no frame is discarded if one of them is in the bin already" with scenarios {
+  with_texts([("f1.tif", "one"), (".discarded/f2.tif", "two")], () => {
+    expect_refusal("discard f1.tif .discarded/f2.tif", ".discarded/f2.tif is already discarded")
+  })
+}
+
 test "a shared file goes to the bin where the last of its frames would take it" with scenarios {
   (first, last) = each(("a", "b"), ("b", "a"))
   with_texts([("a/f.tif", ""), ("b/f.tif", ""), ("roll.txt", "a/f.tif b/f.tif")], () => {

@@ -2,6 +2,7 @@
 import server/scenarios { main_host, read_file, run_command }
 import ../main {
   expect_files, expect_output, expect_refusal, ignore_case, with_files, with_names, with_roll,
+  with_texts,
 }
 
 test "a family moves together, and a doubtful companion stays" with scenarios {
@@ -117,5 +118,11 @@ test "a name that would break up the family is refused" with scenarios {
       "rename a.tif x.y",
       "/here/a would be left with a name that doesn't match its frame's",
     )
+  })
+}
+
+test "a rename is refused if a word of the new title is a label" with scenarios {
+  with_texts([("f1.tif", "scan"), ("f1.txt", "Gran\n")], () => {
+    expect_refusal("rename f1.tif 'Gran print'", "Gran print.tif would be taken for a companion")
   })
 }

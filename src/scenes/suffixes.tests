@@ -57,6 +57,21 @@ test "a move is refused if it would give two members one name" with scenarios {
   )
 }
 
+test "a move is refused if a frame's settings use two profiles with one name" with scenarios {
+  with_texts(
+    [
+      ("f1.tif", "scan"),
+      ("f1.pp3", "In=film/warm.icc\nOut=paper/warm.icc\n"),
+      ("film/warm.icc", "one"),
+      ("paper/warm.icc", "two"),
+    ],
+    () => expect_refusal(
+      "move f1.tif 1962",
+      "/here/film/warm.icc and /here/paper/warm.icc would have the same name",
+    ),
+  )
+}
+
 test "a rename is refused if its suffix would give two members one name" with scenarios {
   with_files(
     [
@@ -224,5 +239,13 @@ test "a name that another family's text awaits is taken, but not one that its ow
   with_texts([("in/f1.tif", ""), ("in/f2.tif", ""), ("in/{note}", "Was ../out/f2.tif")], () => {
     expect run_command("move in out").stdout.contains("in/f2.tif -> out/{name}.tif\n")
     expect read_file("out/{note}") == "Was ../out/f2.tif"
+  })
+}
+
+test "a name that a stray note awaits is taken, and that note isn't changed" with scenarios {
+  note = "The dog is in f1.tif.\n"
+  with_texts([("f1.tif", "scan"), ("f1.txt", "Gran\n"), ("1962/lost.txt", note)], () => {
+    expect_output("move f1.tif 1962", ["f1.tif -> 1962/f1-2.tif", "f1.txt -> 1962/f1-2.txt"])
+    expect read_file("1962/lost.txt") == note
   })
 }

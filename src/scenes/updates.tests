@@ -37,6 +37,31 @@ test "a reference keeps its style" with scenarios {
   })
 }
 
+test "a new title is escaped as each text's syntax needs" with scenarios {
+  with_texts(
+    [
+      ("f1.tif", "scan"),
+      ("f1.json", "\{\"from\": \"./f1.tif\"}\n"),
+      ("f1.md", "[the scan](f1.tif)\n"),
+      ("f1.xmp", "<x from=\"f1.tif\"/>\n"),
+    ],
+    () => {
+      expect_output("rename f1.tif 'Mum & Dad.tif'", [
+        "f1.tif -> Mum & Dad.tif",
+        "f1.json -> Mum & Dad.json",
+        "f1.md -> Mum & Dad.md",
+        "f1.xmp -> Mum & Dad.xmp",
+        "updated references in Mum & Dad.json",
+        "updated references in Mum & Dad.md",
+        "updated references in Mum & Dad.xmp",
+      ])
+      expect read_file("Mum & Dad.json") == "\{\"from\": \"./Mum & Dad.tif\"}\n"
+      expect read_file("Mum & Dad.md") == "[the scan](Mum%20%26%20Dad.tif)\n"
+      expect read_file("Mum & Dad.xmp") == "<x from=\"Mum &amp; Dad.tif\"/>\n"
+    },
+  )
+}
+
 test "the words before a path aren't part of it" with scenarios {
   (file_name, before, behind) = each(
     ("roll.txt", "Gran at the lake is also in ", "\n"),
