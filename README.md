@@ -152,45 +152,6 @@ it, and with `-n`.
   run finds it under that suffix. Nothing is replaced, so once you've edited `f1.xmp`, here or there,
   the frame comes again as `f1-2.tif`. So do the frames whose texts name it.
 
-## Whose companion is it?
-
-A *scan* is a picture that isn't a companion. A picture has one of these endings, in any case:
-
-- **TIFF and raw:** 3f, 3fr, arw, cr2, cr3, crw, dcr, dng, erf, fff, iiq, kdc, mef, mos, mrw, nef, nrw,
-  orf, pef, raf, raw, rw2, rwl, sr2, srf, srw, tif, tiff, x3f.
-- **Others,** which are companions beside a TIFF or raw file of the same title: avif, bmp, gif, heic,
-  jp2, jpeg, jpg, jxl, png, webp.
-
-These belong to `f12.tif`:
-
-- **By name,** in any case of A to Z: `f12.xmp`, `f12.tif.pp3`, `f12.txt`, `f12.jpg`, `f12_8x10.jpg`,
-  `f12_back.jpg`, and `f12_print_2.jpg` or the same with another label: crop, edit, mask, note,
-  preview, proof, settings or thumb. They may lie beside it, or in a folder there that's called crops,
-  edits, masks, notes, presets, prints, profiles or settings.
-- **By reference:** any text file that names `f12.tif`, and any companion that its companions name.
-  A path may lead through linked folders, inside the archive or outside, and so may a folder on the
-  command line. Links to files aren't followed.
-
-A file whose name fits exactly one scan belongs to that scan, whichever others it mentions. A
-companion that its name or references tie to several frames is *shared*. It follows only the frame
-that it's named after, or its last frames, and isn't discarded while any of them remains. It's
-*doubtful* if its name fits two scans, as with `f12.tif` and `f12.dng`, and it refers to neither.
-With no scan, it's a *stray*. [NOTES.md](NOTES.md) has the finer points.
-
-A *catalog* is a text that names ten or more different scans, counting discarded ones, and is named
-after none, such as a checksum list. Those scans share it, and its references are kept up, but it
-gives them no claim on the other files that it names. A shorter list does, like any other text.
-
-A companion that stays behind is still named after its discarded frame, if its name fits no scan
-beside it and exactly one in the bin's folder of the same path. It follows that frame out of the bin.
-Until then it follows its last remaining frame, and if that's discarded, it goes beside its own frame
-in the bin. Only names and folders make this tie, so **a suffix or a move can break it**: a suffix
-that the frame or the companion gets, or a move that takes the companion to another folder.
-
-**A doubt isn't remembered.** Once one of two scans with the same title has left, a doubtful file
-that stayed goes with the other, even to the bin. So when a command says `stays (doubtful)`, settle
-it before you move or discard the other scan.
-
 ## Limits
 
 These can lose an edit, or put a file that you need in the bin. Look in the bin before you empty it.
@@ -330,7 +291,7 @@ taken, and comparing two files on the disk, have only examples.
 
 ### What happens on the disk
 
-These are proved:
+These are proved of how the program uses the disk:
 
 - The program never writes to an existing file, or renames one over another.
 - It deletes only empty folders, and files whose path has `.negatives-` in it. Every rename has such a
