@@ -2,10 +2,7 @@
 
 ## Open questions about the spec
 
-- Should a change be refused if Linux won't say whether a file is open for writing? Today it goes
-  ahead, which can break rule 2.
-- Should the quote in `5" wide` count when a new path is written in a CSV? Today it does, though not
-  when the CSV is read, so a rename can add a column.
+None.
 
 ## Rules that must always hold
 

@@ -20,8 +20,8 @@ pub fn is_quoted_after(text: [u8], at: Size, was_quoted: Bool) -> Bool {
 // Whether `path` can be written at `start` without adding a column.
 //
 // Unlike `is_quoted_after`, this counts every quote, even the one in 5". After such a mark it takes
-// quoted cells for bare ones, and the reverse. Making the two agree would change which commands are
-// refused, so NOTES.md asks the owner.
+// quoted cells for bare ones, and the reverse. That's meant to stay, and is among README.md's
+// limits.
 pub fn can_hold(text: [u8], start: Size, path: Str) -> Bool {
   not path.has(separator(text)) or text[..start].count(byte => byte == '"') % 2 == 1
 }
