@@ -1,6 +1,13 @@
 // Which files are scans, and whose companion each other file is.
 import server/scenarios { read_file, run_command, write_file }
-import ../main { expect_output, expect_refusal, with_files, with_names, with_texts }
+import ../main { disk_contents, expect_output, expect_refusal, with_files, with_names, with_texts }
+
+// Expects `list` to print these lines, and to change no file.
+fn expect_listed(lines: [Str]) {
+  before = disk_contents()
+  expect_output("list", lines)
+  expect disk_contents() == before
+}
 
 test "companions are found by their names" with scenarios {
   with_names(
@@ -18,6 +25,21 @@ test "companions are found by their names" with scenarios {
   )
 }
 
+test "a name fits in any case, with a label, and in a companion folder" with scenarios {
+  with_texts(
+    [
+      ("f12.tif", "scan"),
+      ("F12.XMP", "<x/>\n"),
+      ("f12_back.jpg", "back"),
+      ("f12_thumb.png", "thumb"),
+      ("masks/f12.png", "mask"),
+    ],
+    () => expect_listed([
+      "f12.tif", "  F12.XMP", "  f12_back.jpg", "  f12_thumb.png", "  masks/f12.png",
+    ]),
+  )
+}
+
 test "strays and doubtful companions are listed" with scenarios {
   with_names(
     ["a.dng", "a.tif", "a.tif.pp3", "a.xmp", "a_beach.xmp", "b_print.jpg", "roll/a.xmp"],
@@ -31,6 +53,21 @@ test "strays and doubtful companions are listed" with scenarios {
       ])
       expect_output("--archive roll check", ["stray a.xmp"])
     },
+  )
+}
+
+test "a doubtful note stays, and then belongs to the scan that's left" with scenarios {
+  with_texts([("f12.tif", "one"), ("f12.dng", "two"), ("f12.txt", "Gran\n")], () => {
+    expect_output("move f12.tif 1962", ["f12.tif -> 1962/f12.tif", "f12.txt stays (doubtful)"])
+    expect read_file("f12.txt") == "Gran\n"
+    expect_listed(["1962/f12.tif", "f12.dng", "  f12.txt"])
+  })
+}
+
+test "a HEIC is a companion beside a raw file, and otherwise a scan" with scenarios {
+  with_texts(
+    [("f1.nef", "one"), ("f1.heic", "small"), ("f2.heic", "two"), ("f2.txt", "At the lake\n")],
+    () => expect_listed(["f1.nef", "  f1.heic", "f2.heic", "  f2.txt"]),
   )
 }
 
